@@ -8,14 +8,22 @@ import server/auth
 import server/config
 import server/http
 import server/members
+import server/private_rows
 import server/saved_state
+import ./access
 import ./accounts
 import ./grids
 import ./state { database }
+import ./teams
+
+// A grid's rows can only be read for someone on its team. That takes this claim and those in
+// access.stet.
+claim never uses private_rows.read_as except [access.viewer, access.writer]
 
 fn add_routes(edit router: http.Router<Text>) {
   accounts.add_routes(edit router)
   grids.add_routes(edit router)
+  teams.add_routes(edit router)
   router.health("/healthz", () => true)
 }
 

@@ -1,5 +1,7 @@
 // These tests run the real server on a simulated network, disk and clock.
-import server/scenarios { Reply, TestClient, anonymous, as_user }
+import server/access_test { Customer }
+import server/request_search
+import server/scenarios { Reply, TestClient, anonymous, as_user, kill, start }
 
 with scenarios
 
@@ -48,4 +50,83 @@ test "a grid that makes no sense is refused" {
       expect is_bad(ann.post("/grids", valley.replace(good, bad)), field)
     }
   })
+}
+
+// Returns the new grid's path.
+fn enter(analyst: TestClient, body: Str) -> Text {
+  "/grids/{analyst.post("/grids", body).text_at("id")}"
+}
+
+test "a grid outlasts a crash" {
+  with_server(() => {
+    ann = sign_up("ann")
+    entered = ann.post("/grids", valley)
+    kill()
+    start([])
+    expect ann.get("/grids/{entered.text_at("id")}").body == entered.body
+    expect ann.get("/grids").text_at("grids.0.name") == "Valley"
+  })
+}
+
+test "a member enters at most 100 grids" {
+  with_server(() => {
+    ann = sign_up("ann")
+    for _ in 0..100 { expect ann.post("/grids", valley).status() == 201 }
+    expect ann.post("/grids", valley).text_at("error") == "quota"
+  })
+}
+
+// ## Teams
+
+fn add_planner(analyst: TestClient, path: Str, name: Str) -> TestClient {
+  planner = sign_up(name)
+  expect analyst.put("{path}/team/{name}", `{"role":"planner"}`).status() == 200
+  planner
+}
+
+test "analysts choose who is on the team" {
+  with_server(() => {
+    ann = sign_up("ann")
+    path = enter(ann, valley)
+    bo = add_planner(ann, path, "bo")
+    expect bo.get("{path}/team").json_at("team")
+      == `[{"name":"ann","role":"analyst"},{"name":"bo","role":"planner"}]`
+    expect bo.put("{path}/team/bo", `{"role":"analyst"}`).status() == 403
+    expect bo.delete("{path}/team/ann").status() == 403
+    expect ann.delete("{path}/team/ann").text_at("error") == "own_role"
+    expect ann.put("{path}/team/nobody", `{"role":"analyst"}`).status() == 404
+
+    expect ann.delete("{path}/team/bo").status() == 204
+    expect bo.get(path).status() == 404
+    expect bo.get("/grids").int_at("grids.size") == 0
+  })
+}
+
+// ## Every route
+
+// The next two tests find each route by themselves. If one of them can't make a request work, send
+// that route one here.
+fn set_up_customer(name: Str) -> Customer {
+  analyst = sign_up(name)
+  path = enter(analyst, valley.replace("Valley", "{name} valley"))
+  planner = add_planner(analyst, path, "{name}-planner")
+  spare = add_planner(analyst, path, "{name}-spare")
+  Customer {
+    people: [analyst, planner],
+    refused: [(planner, "PUT DELETE /grids/:grid_id/team/*")],
+    leavers: [(spare, analyst.new_request("DELETE", "{path}/team/{name}-spare", ""))],
+  }
+}
+
+test "each route keeps teams apart" {
+  set_time_limit(5m)
+
+  // An analyst may add any member to their own team, whatever other teams that member is on.
+  access_test.run(with_server, set_up_customer, [
+    :shared_input("PUT /grids/:grid_id/team/:name", "name"),
+  ])
+}
+
+test "no sequence of requests breaks a rule" (seed: request_search.Seed) {
+  request_search.run(with_server, seed, set_up_customer)
 }

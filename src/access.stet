@@ -1,0 +1,45 @@
+// Who may do what. Handlers look inside rows only through these functions, and don't test the
+// caller themselves.
+import error
+import server/http
+import server/private_rows { Reader }
+import server/saved_state { Tx }
+import ./grid { Grid }
+import ./state { Role, State }
+
+// Someone on a grid's team. The fields are private, so that handlers can't test a role or read a
+// row themselves.
+pub check Teammate { reader: Reader, id: Text, role: Role }
+
+pub fn viewer(state: State, caller: http.SignedIn<Text>, grid_id: Str) -> Teammate {
+  claim if succeeds { state.roles.has((result.reader.owner, caller.id)) }
+
+  // To an outsider, the grid doesn't exist.
+  role = error.found(state.roles.get((grid_id, caller.id)))
+  Teammate { reader: private_rows.read_as(grid_id), id: caller.id, role }
+}
+
+// The same, for whoever a change is made for.
+pub fn writer(state: State, tx: Tx, grid_id: Str) -> Teammate {
+  claim if succeeds { state.roles.has((result.reader.owner, tx.user_id)) }
+
+  role = error.found(state.roles.get((grid_id, tx.user_id)))
+  Teammate { reader: private_rows.read_as(grid_id), id: tx.user_id, role }
+}
+
+pub fn Teammate.check_is_analyst(self) {
+  if @role is not :analyst { fail error.forbidden("Only an analyst may do that.") }
+}
+
+// Nobody changes their own place on a team, so a grid always has an analyst.
+pub fn Teammate.check_may_assign(self, member_id: Str) {
+  @check_is_analyst()
+  if member_id == @id {
+    fail error.conflict("Ask another analyst.", code: "own_role")
+  }
+}
+
+pub fn Teammate.grid(self, state: State) -> Grid {
+  stored = state.grids.get(@reader.owner) else panic("a team has a grid")
+  stored.read(@reader) else panic("a grid owns its rows")
+}

@@ -1,0 +1,33 @@
+// These tests break each rule in `State.rules` on purpose. The routes never do, so nothing else
+// would notice if a rule were weakened or removed.
+import ./grid { Line }
+
+fn twin_lines() -> Grid {
+  line = Line { name: "north", from: 0, to: 1, reactance: 1, limit: 100 }
+  Grid { name: "Twins", junctions: ["dam", "town"], lines: [line, Line { ..line, name: "south" }] }
+}
+
+// Returns whether the rules let `user_id` make this edit, starting from a grid "g" that has Ann as
+// its analyst and Bo as its planner.
+fn is_allowed(user_id: Str, make_edit: fn(edit State)) -> Bool {
+  var before = State {}
+  before.grids.put("g", Private("g", twin_lines()))
+  before.roles.put(("g", "ann"), :analyst)
+  before.roles.put(("g", "bo"), :planner)
+
+  var after = copy before, tx = saved_state.fake_tx(user_id, Moment.epoch())
+  make_edit(edit after)
+  saved_state.run_rules(before, after, edit tx)
+  tx.broken_rule is none
+}
+
+test "a grid never changes" {
+  expect is_allowed("ann", state => state.grids.put("h", Private("h", twin_lines())))
+  expect not is_allowed("ann", state => state.grids.remove("g"))
+}
+
+test "only a grid's analysts change its team" {
+  expect is_allowed("ann", state => state.roles.put(("g", "cy"), :planner))
+  expect not is_allowed("bo", state => state.roles.put(("g", "bo"), :analyst))
+  expect not is_allowed("cy", state => state.roles.remove(("g", "ann")))
+}
