@@ -78,7 +78,12 @@ fn NewGrid.to_grid(self) -> Grid {
     lines.push(Line { name: line.name, from, to, reactance: line.reactance, limit: line.limit_mw })
   }
 
-  Grid { name: @name, junctions: @junctions, lines }
+  entered = Grid { name: @name, junctions: @junctions, lines }
+  if not entered.is_in_one_piece() {
+    fail error.with_field(error.bad_request("must connect all of the junctions"), "lines")
+  }
+
+  entered
 }
 
 fn check_unique(names: [Name], field: Str) {

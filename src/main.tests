@@ -41,6 +41,7 @@ test "a grid that makes no sense is refused" {
     ann = sign_up("ann")
     for (good, bad, field) in [
       (`"farm"]`, `"farm", "dam"]`, "junctions[3]"),
+      (`"farm"]`, `"farm", "island"]`, "lines"),
       (`"middle"`, `"north"`, "lines[1]"),
       (`"from": "town"`, `"from": "city"`, "lines[2].from"),
       (`"to": "farm"`, `"to": "town"`, "lines[3]"),
