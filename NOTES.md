@@ -16,7 +16,7 @@
 ## Rules that must always hold
 1. An approved outage never disconnects a customer.
 2. An approved outage never overloads a line in the model, whatever else is booked on its days.
-3. Power balances at every junction to within 0.001 MW, and divides by the lines' reactances.
+3. Power balances at every junction to within 0.0001 MW, and divides by the lines' reactances.
 4. After a forecast changes, each booking is either reconfirmed or listed exactly once for review.
 5. The dates that a refusal suggests are clear, and no nearer ones are.
 6. Only a grid's team can see it or change it, and only its analysts can change its forecast.
