@@ -1,9 +1,11 @@
 // Who may do what. Handlers look inside rows only through these functions, and don't test the
 // caller themselves.
 import error
+import time { Date }
 import server/http
 import server/private_rows { Reader }
 import server/saved_state { Tx }
+import ./flow { Load }
 import ./grid { Grid }
 import ./state { Role, State }
 
@@ -41,5 +43,10 @@ pub fn Teammate.check_may_assign(self, member_id: Str) {
 
 pub fn Teammate.grid(self, state: State) -> Grid {
   stored = state.grids.get(@reader.owner) else panic("a team has a grid")
+  stored.read(@reader) else panic("a grid owns its rows")
+}
+
+pub fn Teammate.load(self, state: State, day: Date) -> Load? {
+  stored = try state.loads.get((@reader.owner, day))
   stored.read(@reader) else panic("a grid owns its rows")
 }

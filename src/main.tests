@@ -1,4 +1,6 @@
 // These tests run the real server on a simulated network, disk and clock.
+import json
+import time
 import server/access_test { Customer }
 import server/request_search
 import server/scenarios { Reply, TestClient, anonymous, as_user, kill, start }
@@ -103,18 +105,78 @@ test "analysts choose who is on the team" {
   })
 }
 
+// ## Forecasts
+
+// A day of March 2027, counting on past its end. Each test begins on the 1st.
+fn march(day: Int) -> Text {
+  first = time.Date.of(2027, 3, 1) else panic("that's a date")
+  "{first.plus_days(day - 1) else panic("that's a date")}"
+}
+
+// The dam supplies this much to the town and the farm.
+fn period(first: Int, last: Int, town: Int, farm: Int = 0) -> Text {
+  json.object()
+    .put("first_day", march(first))
+    .put("last_day", march(last))
+    .object("demand_mw", json.object().put("town", town).put("farm", farm))
+    .object("generation_mw", json.object().put("dam", town + farm))
+    .finish()
+}
+
+fn forecast(analyst: TestClient, path: Str, periods: [Text]) -> Reply {
+  analyst.post("{path}/forecast", "\{\"periods\": [{periods.join(", ")}]}")
+}
+
+test "a forecast replaces just the days that it covers" {
+  with_server(() => {
+    ann = sign_up("ann")
+    path = enter(ann, valley)
+    expect forecast(ann, path, [period(1, 731, 90)]).status() == 204
+    expect forecast(ann, path, [period(5, 6, 150, 10)]).status() == 204
+    expect ann.get("{path}/forecast/{march(6)}").json_at("demand_mw")
+      == `{"dam":0.000,"town":150.000,"farm":10.000}`
+    expect ann.get("{path}/forecast/{march(7)}").json_at("generation_mw.dam") == "90.000"
+    expect ann.get("{path}/forecast/{march(732)}").status() == 404
+  })
+}
+
+test "a forecast with a bad period saves nothing" {
+  with_server(() => {
+    ann = sign_up("ann")
+    path = enter(ann, valley)
+    for (bad, field) in [
+      (period(0, 1, 90), "periods[1]"),
+      (period(9, 8, 90), "periods[1]"),
+      (period(9, 732, 90), "periods[1]"),
+      (period(3, 4, 90), "periods[1]"),
+      (period(9, 9, 90).replace(`"dam":90`, `"dam":90.001`), "periods[1]"),
+      (period(9, 9, 90).replace("farm", "city"), "periods[1].demand_mw.city"),
+      (period(9, 9, 90).replace(`"farm":0`, `"town":90`), "periods[1].demand_mw.town"),
+    ] {
+      expect is_bad(forecast(ann, path, [period(2, 3, 90), bad]), field)
+    }
+
+    expect ann.get("{path}/forecast/{march(2)}").status() == 404
+  })
+}
+
 // ## Every route
 
 // The next two tests find each route by themselves. If one of them can't make a request work, send
 // that route one here.
 fn set_up_customer(name: Str) -> Customer {
   analyst = sign_up(name)
-  path = enter(analyst, valley.replace("Valley", "{name} valley"))
+  path = enter(analyst, valley.replace("Valley", "{name} valley").replace("farm", "{name} farm"))
   planner = add_planner(analyst, path, "{name}-planner")
   spare = add_planner(analyst, path, "{name}-spare")
+  _ = forecast(analyst, path, [period(1, 9, 150).replace("farm", "{name} farm")])
+  _ = planner.get("{path}/forecast/{march(2)}")
   Customer {
     people: [analyst, planner],
-    refused: [(planner, "PUT DELETE /grids/:grid_id/team/*")],
+    refused: [
+      (planner, "PUT DELETE /grids/:grid_id/team/*"),
+      (planner, "POST /grids/:grid_id/forecast"),
+    ],
     leavers: [(spare, analyst.new_request("DELETE", "{path}/team/{name}-spare", ""))],
   }
 }

@@ -1,6 +1,7 @@
 // These tests break each rule in `State.rules` on purpose. The routes never do, so nothing else
 // would notice if a rule were weakened or removed.
-import ./grid { Line }
+import ./grid { Line, Thousandths }
+import ./samples { load_of }
 
 fn twin_lines() -> Grid {
   line = Line { name: "north", from: 0, to: 1, reactance: 1, limit: 100 }
@@ -30,4 +31,14 @@ test "only a grid's analysts change its team" {
   expect is_allowed("ann", state => state.roles.put(("g", "cy"), :planner))
   expect not is_allowed("bo", state => state.roles.put(("g", "bo"), :analyst))
   expect not is_allowed("cy", state => state.roles.remove(("g", "ann")))
+}
+
+fn set_load(edit state: State, megawatts: Int) {
+  load = load_of([Thousandths(megawatts), Thousandths(-megawatts)])
+  state.loads.put(("g", time.date(Moment.epoch())), Private("g", load))
+}
+
+test "only a grid's analysts change its forecast" {
+  expect is_allowed("ann", state => set_load(edit state, 50))
+  expect not is_allowed(each("bo", "cy"), state => set_load(edit state, 50))
 }
