@@ -25,27 +25,27 @@ pub fn Grid.find_line(self, name: Str) -> Size? { @lines.find_where(line => line
 //
 // `is_out` has a flag for each line, which is set if that line is out of service.
 
-// Whether no working line has one end inside `part` and the other outside it.
-pub spec fn Grid.is_sealed(self, is_out: [Bool], part: Set<Int>) -> Bool {
+// `groups` puts each junction in a group. This says that no working line joins two groups.
+pub spec fn Grid.is_divided_into(self, is_out: [Bool], groups: [Int]) -> Bool {
   every i, line in @lines {
-    is_out.get(i) == true or part.has(line.from) == part.has(line.to)
+    is_out.get(i) == true or groups.get(line.from) == groups.get(line.to)
   }
 }
 
-// Whether working lines lead from `a` to `b`: however the junctions are divided so as to part the
-// two, a working line crosses the divide.
+// Whether working lines lead from `a` to `b`: there's no way to put the two in separate groups.
 pub spec fn Grid.connects(self, is_out: [Bool], a: Int, b: Int) -> Bool {
-  every part: Set<Int> {
-    if @is_sealed(is_out, part) { part.has(a) == part.has(b) }
+  every groups: List<Int> {
+    if @is_divided_into(is_out, groups) { groups.get(a) == groups.get(b) }
   }
 }
 
-// Returns a number for each junction, which two share only if they're connected.
+// For each junction, returns the one that stands for all those that it's connected to.
 pub fn Grid.islands(self, is_out: [Bool]) -> List<Int> {
   require is_out.size == @lines.size
   claim result.size == @junctions.size
-  claim every junction, island in result { @connects(is_out, junction, island) }
-  claim every i, line in @lines { is_out[i] or result[line.from] == result[line.to] }
+  claim every a in 0..result.size {
+    every b in 0..result.size { (result[a] == result[b]) == @connects(is_out, a, b) }
+  }
 
   var islands = List.filled_by(@junctions.size, junction => junction)
   for i, line in @lines {
@@ -60,6 +60,7 @@ pub fn Grid.islands(self, is_out: [Bool]) -> List<Int> {
     islands = islands.map(island => if island == merged { kept } else { island })
   }
 
+  prove @is_divided_into(is_out, islands)
   islands
 }
 
