@@ -8,6 +8,8 @@ pub const horizon = 730
 // Both ends are included.
 pub data Span { first: DayNumber, last: DayNumber } where first <= last
 
+pub fn Span.has(self, day: Int) -> Bool { @first <= day <= @last }
+
 pub fn day_of(now: Moment) -> DayNumber { time.date(now).day_number() }
 pub fn date_of(day: Int) -> Date { Date.from_day_number(day) }
 

@@ -1,4 +1,7 @@
 // Small grids for the other tests.
+import time { DayNumber }
+import ./calendar { Calendar }
+import ./dates { Span }
 import ./flow { Load }
 import ./grid { Grid, Line, Megawatts, Ohms, Thousandths }
 
@@ -26,3 +29,31 @@ pub fn load_of(megawatts: [Thousandths]) -> Load {
     generation: megawatts.map(surplus => Megawatts(max(surplus, 0))),
   }
 }
+
+// Junction 0 supplies junction 1 by three equal lines of 100 MW, and line 3 is a spur from there to
+// an idle junction. Today is day 0, and `demands` has the megawatts for each day from then on.
+pub fn three_lines(demands: [Thousandths]) -> Calendar {
+  Calendar {
+    grid: grid_of(3, [(0, 1, 1, 100), (0, 1, 1, 100), (0, 1, 1, 100), (1, 2, 1, 100)]),
+    today: 0,
+    loads: loads_of(demands),
+    jobs: [],
+  }
+}
+
+pub fn loads_of(demands: [Thousandths]) -> Map<Int, Load> {
+  Map.of_pairs(
+    List.filled_by(demands.size, day => (day, load_of([demands[day], -demands[day], 0])))
+  )
+}
+
+// The same, but line 0 is short and weak, so it's overloaded at 90 MW whenever it's in service
+// without both of the others. So an outage of line 1 is safe only during one of line 0.
+pub fn weak_shortcut(demands: [Thousandths]) -> Calendar {
+  Calendar {
+    ..three_lines(demands),
+    grid: grid_of(3, [(0, 1, 1, 50), (0, 1, 2, 100), (0, 1, 2, 100), (1, 2, 1, 100)]),
+  }
+}
+
+pub fn span(first: DayNumber, last: DayNumber) -> Span { Span { first, last } }

@@ -1,0 +1,42 @@
+import ./samples { span, three_lines, weak_shortcut }
+
+test "two harmless jobs can be unsafe together" {
+  var calendar = three_lines([150, 150, 150, 100])
+  expect calendar.book("a", 0, span(1, 3))
+  expect not calendar.book("b", 1, span(0, 1))
+  expect not calendar.book("b", 1, span(2, 3))
+  expect calendar.book("b", 1, span(0, 0)) and calendar.book("c", 1, span(3, 3))
+  expect calendar.jobs.map(job => job.id) == ["a", "b", "c"]
+}
+
+test "one bad day anywhere in a job refuses it" {
+  var calendar = three_lines([10, 10, 201, 10, 10])
+  expect not calendar.book("a", 0, span(each(0..=2), each(2..=4)))
+}
+
+test "a day with no forecast can't be booked" {
+  var calendar = three_lines([10, 10])
+  expect not calendar.book("a", 0, span(1, 2))
+}
+
+test "a line has one job at a time" {
+  var calendar = three_lines([10, 10, 10])
+  expect calendar.book("a", 0, span(0, 1))
+  expect not calendar.book("b", 0, span(1, 2))
+  expect calendar.book("b", 0, span(2, 2))
+}
+
+test "a job may depend on an approved one, but not on one that's under review" {
+  var calendar = weak_shortcut([90])
+  expect not calendar.has_room(1, 0)
+  expect calendar.book("a", 0, span(0, 0)) and calendar.has_room(1, 0)
+  calendar.jobs[0].outage.status = :under_review
+  expect not calendar.has_room(1, 0)
+}
+
+test "a job that's under review keeps its place" {
+  var calendar = three_lines([150])
+  expect calendar.book("a", 0, span(0, 0))
+  calendar.jobs[0].outage.status = :under_review
+  expect not calendar.has_room(each(0, 1), 0)
+}
