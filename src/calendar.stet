@@ -119,3 +119,90 @@ pub fn Calendar.book(edit self, id: Str, line: Size, days: Span) -> Bool {
   @jobs.push(Job { id, outage: Outage { line, status: :approved }, days })
   true
 }
+
+// ## Reviewing
+
+// The jobs' ids, by how a review left them.
+pub data Review { reconfirmed: List<Text>, for_review: List<Text> }
+
+// Decides afresh which jobs are approved. Every job that has an unsafe day is listed for review.
+pub fn Calendar.review(edit self) -> Review {
+  claim @is_sound()
+  claim identical(self, Calendar { ..old self, jobs: @jobs }) and are_same_jobs(old @jobs, @jobs)
+  claim every id: Text {
+    result.reconfirmed.count(each => each == id) + result.for_review.count(each => each == id)
+      == @jobs.count(job => job.id == id)
+  }
+
+  claim every job in @jobs {
+    match job.outage.status {
+      :approved => result.reconfirmed.has(job.id)
+      :under_review => result.for_review.has(job.id)
+    }
+  }
+
+  for edit job in @jobs { job.outage.status = :approved }
+
+  // A listed job may not go ahead, so its days are examined again, which can list others in turn.
+  var unexamined = @days_of(@jobs)
+  while not unexamined.is_empty() {
+    invariant identical(self, Calendar { ..old self, jobs: @jobs })
+      and are_same_jobs(old @jobs, @jobs)
+    invariant @is_sound_except(unexamined)
+
+    unsafe_days = unexamined.filter(day => @examine(day, @outages_on(day)) is not some(:safe))
+    unexamined = @list_jobs_on(unsafe_days)
+  }
+
+  Review { reconfirmed: @ids_of(:approved), for_review: @ids_of(:under_review) }
+}
+
+// Whether the two lists differ in nothing but statuses.
+spec fn are_same_jobs(before: [Job], after: [Job]) -> Bool {
+  before.size == after.size and every i, job in before {
+    after[i].id == job.id and after[i].outage.line == job.outage.line and after[i].days == job.days
+  }
+}
+
+spec fn Calendar.is_sound_except(self, days: [Int]) -> Bool {
+  every job in @jobs {
+    every day in max(job.days.first, @today)..job.days.last + 1 {
+      if job.outage.status is :approved and not days.has(day) {
+        @is_safe_with(day, booked_on(@jobs, day))
+      }
+    }
+  }
+}
+
+// Lists each approved job that has one of these days, and returns all the days of those jobs.
+fn Calendar.list_jobs_on(edit self, days: [Int]) -> List<Int> {
+  claim identical(self, Calendar { ..old self, jobs: @jobs }) and are_same_jobs(old @jobs, @jobs)
+  claim if (old self).is_sound_except(days) { @is_sound_except(result) }
+
+  listed = @jobs.filter(job => job.is_approved_on_any(days))
+  for edit job in @jobs {
+    if job.is_approved_on_any(days) { job.outage.status = :under_review }
+  }
+
+  @days_of(listed)
+}
+
+fn Job.is_approved_on_any(self, days: [Int]) -> Bool {
+  @outage.status is :approved and days.any(day => @days.has(day))
+}
+
+// The days from today on that any of these jobs has.
+fn Calendar.days_of(self, jobs: [Job]) -> List<Int> {
+  claim every job in jobs {
+    every day in max(job.days.first, @today)..job.days.last + 1 { result.has(day) }
+  }
+
+  last = jobs.max_by(job => job.days.last)?.days.last else return []
+  days = List.filled_by(max(last + 1 - @today, 0), ahead => @today + ahead)
+  prove every day in @today..last + 1 { days[day - @today] == day }
+  days.filter(day => jobs.any(job => job.days.has(day)))
+}
+
+fn Calendar.ids_of(self, status: Status) -> List<Text> {
+  @jobs.filter(job => job.outage.status == status).map(job => job.id)
+}

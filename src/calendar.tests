@@ -1,4 +1,4 @@
-import ./samples { span, three_lines, weak_shortcut }
+import ./samples { loads_of, span, three_lines, weak_shortcut }
 
 test "two harmless jobs can be unsafe together" {
   var calendar = three_lines([150, 150, 150, 100])
@@ -39,4 +39,34 @@ test "a job that's under review keeps its place" {
   expect calendar.book("a", 0, span(0, 0))
   calendar.jobs[0].outage.status = :under_review
   expect not calendar.has_room(each(0, 1), 0)
+}
+
+test "a review lists every job that has an unsafe day, once, and reconfirms the rest" {
+  var calendar = three_lines([90, 90, 90, 90])
+  expect calendar.book("a", 0, span(0, 2))
+  expect calendar.book("b", 1, span(1, 2))
+  expect calendar.book("c", 2, span(0, 0)) and calendar.book("d", 2, span(3, 3))
+
+  calendar.loads = loads_of([90, 150, 150, 150])
+  expect calendar.review() == Review { reconfirmed: ["c", "d"], for_review: ["a", "b"] }
+  expect calendar.review() == Review { reconfirmed: ["c", "d"], for_review: ["a", "b"] }
+
+  calendar.loads = loads_of([90, 100, 100, 150])
+  expect calendar.review() == Review { reconfirmed: ["a", "b", "c", "d"], for_review: [] }
+}
+
+test "a review ignores days that have passed" {
+  var calendar = three_lines([90, 90])
+  expect calendar.book("a", 0, span(0, 1))
+  calendar.loads = loads_of([250, 90])
+  expect calendar.review().for_review == ["a"]
+  calendar.today = 1
+  expect calendar.review().reconfirmed == ["a"]
+}
+
+test "a job that depends on a listed one is listed too" {
+  var calendar = weak_shortcut([90, 90])
+  expect calendar.book("a", 0, span(0, 1)) and calendar.book("b", 1, span(1, 1))
+  calendar.loads = loads_of([250, 90])
+  expect calendar.review().for_review == ["a", "b"]
 }
