@@ -10,6 +10,8 @@ pub data Span { first: DayNumber, last: DayNumber } where first <= last
 
 pub fn Span.has(self, day: Int) -> Bool { @first <= day <= @last }
 
+pub fn Span.moved_to(self, first: Int) -> Span { Span { first, last: first + (@last - @first) } }
+
 pub fn day_of(now: Moment) -> DayNumber { time.date(now).day_number() }
 pub fn date_of(day: Int) -> Date { Date.from_day_number(day) }
 

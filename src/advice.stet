@@ -1,0 +1,116 @@
+// Why a job doesn't fit in a calendar, and when it would.
+import ./calendar { Calendar, Outage }
+import ./dates { Span, horizon }
+import ./safety { Overload }
+
+pub type Problem = no_forecast | line_booked | cuts_off(List<Int>) | overloads(List<Overload>)
+
+// `conflicts` are the ids of other jobs.
+pub data BadDay { day: Int, problem: Problem, conflicts: List<Text> }
+
+// `earlier` and `later` are the nearest clear spans of the same length.
+pub data Advice { bad_days: List<BadDay>, earlier: Span?, later: Span? }
+
+pub fn advise(calendar: Calendar, line: Size, days: Span) -> Advice {
+  var bad_days = List<BadDay>()
+  for day in days.first..=days.last {
+    problem = problem_on(calendar, line, day) else continue
+    bad_days.push(BadDay { day, problem, conflicts: conflicts_on(calendar, line, day) })
+  }
+
+  (earlier, later) = nearest(clear_days(calendar, line), days)
+  Advice { bad_days, earlier, later }
+}
+
+fn problem_on(calendar: Calendar, line: Size, day: Int) -> Problem? {
+  booked = calendar.outages_on(day)
+  finding =
+    calendar.examine(day, booked + [Outage { line, status: :approved }]) else return :no_forecast
+  match finding {
+    :cuts_off(junctions) => :cuts_off(junctions)
+    :overloads(lines) => :overloads(lines)
+    :safe => if booked.any(outage => outage.line == line) { :line_booked } else { none }
+  }
+}
+
+// The jobs that stand in the way: without them the day would be clear. They're added back oldest
+// first, so where any one of several would have to give way, the newest is named. If the outage is
+// unsafe even by itself, only a job on the same line counts.
+fn conflicts_on(calendar: Calendar, line: Size, day: Int) -> List<Text> {
+  var kept: List<Outage> = [Outage { line, status: :approved }], conflicts = List<Text>()
+  is_safe_alone = calendar.examine(day, kept) is some(:safe)
+  for job in calendar.jobs {
+    if not job.days.has(day) { continue }
+    kept.push(job.outage)
+    if job.outage.line == line
+        or (is_safe_alone and calendar.examine(day, kept) is not some(:safe)) {
+      _ = kept.pop()
+      conflicts.push(job.id)
+    }
+  }
+
+  conflicts
+}
+
+// ## The nearest clear dates
+
+// The days on which there's room for a job on this line.
+fn clear_days(calendar: Calendar, line: Size) -> Set<Int> {
+  claim every day in result { calendar.today <= day <= calendar.today + horizon }
+  claim every day in calendar.today..calendar.today + horizon + 1 {
+    result.has(day) == calendar.has_room(line, day)
+  }
+
+  var clear = Set<Int>()
+  for day in calendar.today..calendar.today + horizon + 1 {
+    if calendar.has_room(line, day) { clear.add(day) }
+  }
+
+  clear
+}
+
+// Whether a job as long as `days` would have only clear days, if it began on `first`.
+spec fn could_begin(clear: Set<Int>, days: Span, first: Int) -> Bool {
+  clear.has(first) and every day in first..first + days.last - days.first + 1 { clear.has(day) }
+}
+
+// Returns `days` moved back, and moved forward, by as little as makes all of them clear.
+fn nearest(clear: Set<Int>, days: Span) -> (Span?, Span?) {
+  spec length = days.last - days.first
+  claim if result.0 is some(earlier) {
+    earlier.first < days.first
+      and earlier.last == earlier.first + length
+      and could_begin(clear, days, earlier.first)
+  }
+
+  claim if result.1 is some(later) {
+    later.first > days.first
+      and later.last == later.first + length
+      and could_begin(clear, days, later.first)
+  }
+
+  claim every first: Int {
+    if could_begin(clear, days, first) and first != days.first {
+      if first < days.first {
+        result.0 is some(earlier) and first <= earlier.first
+      } else {
+        result.1 is some(later) and later.first <= first
+      }
+    }
+  }
+
+  firsts = clear.keys().filter(first => is_clear_from(clear, days, first))
+  earlier = firsts.filter(first => first < days.first).max()
+  later = firsts.filter(first => first > days.first).min()
+  (earlier.map(first => days.moved_to(first)), later.map(first => days.moved_to(first)))
+}
+
+fn is_clear_from(clear: Set<Int>, days: Span, first: Int) -> Bool {
+  claim result == could_begin(clear, days, first)
+
+  for day in first..first + days.last - days.first + 1 {
+    if not clear.has(day) { return false }
+  }
+
+  true
+}

@@ -1,0 +1,47 @@
+import ./grid { Thousandths }
+import ./samples { span, three_lines }
+
+test "advice names the overloaded line and the conflicting job, but not a harmless one" {
+  var calendar = three_lines(List.filled(10, 150))
+  expect calendar.book("spur", 3, span(0, 9)) and calendar.book("a", 0, span(4, 5))
+
+  overload = Overload { line: 2, watts: 150_000_000 }
+  expect advise(calendar, 1, span(3, 4)) == Advice {
+    bad_days: [BadDay { day: 4, problem: :overloads([overload]), conflicts: ["a"] }],
+    earlier: span(2, 3),
+    later: span(6, 7),
+  }
+}
+
+test "no job is blamed for an outage that's unsafe by itself" {
+  var calendar = three_lines([250])
+  expect calendar.book("spur", 3, span(0, 0))
+  expect advise(calendar, 0, span(0, 0)).bad_days.map(bad => bad.conflicts.size) == [0]
+}
+
+test "where either of two jobs could give way, the newer is named" {
+  var calendar = three_lines([50])
+  expect calendar.book("a", 0, span(0, 0)) and calendar.book("b", 1, span(0, 0))
+  expect advise(calendar, 2, span(0, 0)).bad_days
+    == [BadDay { day: 0, problem: :cuts_off([1]), conflicts: ["b"] }]
+}
+
+test "advice tells of a line that's booked and a day with no forecast" {
+  var calendar = three_lines([50, 50])
+  expect calendar.book("a", 0, span(1, 1))
+  expect advise(calendar, 0, span(1, 2)) == Advice {
+    bad_days: [
+      BadDay { day: 1, problem: :line_booked, conflicts: ["a"] },
+      BadDay { day: 2, problem: :no_forecast, conflicts: [] },
+    ],
+    earlier: none,
+    later: none,
+  }
+}
+
+test "clear dates skip gaps that are too short, and reach today and the horizon" {
+  var demands = List.filled(horizon + 1, Thousandths(250))
+  for day in [0, 1, 3, 9, horizon - 1, horizon] { demands[day] = 50 }
+  advice = advise(three_lines(demands), 0, span(5, 6))
+  expect advice.earlier == span(0, 1) and advice.later == span(horizon - 1, horizon)
+}
