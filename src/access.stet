@@ -1,13 +1,14 @@
 // Who may do what. Handlers look inside rows only through these functions, and don't test the
 // caller themselves.
 import error
-import time { Date }
+import time { Date, DayNumber }
 import server/http
 import server/private_rows { Reader }
 import server/saved_state { Tx }
+import ./calendar { Calendar }
 import ./flow { Load }
 import ./grid { Grid }
-import ./state { Role, State }
+import ./state { Booking, open, Role, State }
 
 // Someone on a grid's team. The fields are private, so that handlers can't test a role or read a
 // row themselves.
@@ -41,12 +42,16 @@ pub fn Teammate.check_may_assign(self, member_id: Str) {
   }
 }
 
-pub fn Teammate.grid(self, state: State) -> Grid {
-  stored = state.grids.get(@reader.owner) else panic("a team has a grid")
-  stored.read(@reader) else panic("a grid owns its rows")
+pub fn Teammate.grid(self, state: State) -> Grid { state.grid(@reader) }
+
+pub fn Teammate.calendar(self, state: State, today: DayNumber) -> Calendar {
+  state.calendar(@reader, today)
 }
 
-pub fn Teammate.load(self, state: State, day: Date) -> Load? {
-  stored = try state.loads.get((@reader.owner, day))
-  stored.read(@reader) else panic("a grid owns its rows")
+pub fn Teammate.load(self, state: State, day: Date) -> Load {
+  open(error.found(state.loads.get((@reader.owner, day))), @reader)
+}
+
+pub fn Teammate.booking(self, state: State, id: Str) -> Booking {
+  open(error.found(state.bookings.get((@reader.owner, id))), @reader)
 }

@@ -1,5 +1,6 @@
 // A grid's booked jobs, and the rules for approving them. Nothing here reads the store or the
 // clock.
+import json { Json }
 import time { DayNumber }
 import ./dates { Span }
 import ./flow { Load }
@@ -7,6 +8,7 @@ import ./grid { Grid }
 import ./safety { Finding }
 
 pub type Status = approved | under_review
+pub Status is Json
 
 pub data Outage { line: Size, status: Status }
 pub data Job { id: Text, outage: Outage, days: Span }

@@ -30,7 +30,7 @@ data DayReply is Json { day: Date, demand_mw: ByJunction, generation_mw: ByJunct
 fn show(caller: SignedIn<Text>, request: Request, grid_id: Str, day: Date) -> DayReply {
   database.read(request, state => {
     viewer = access.viewer(state, caller, grid_id)
-    (grid, load) = (viewer.grid(state), error.found(viewer.load(state, day)))
+    (grid, load) = (viewer.grid(state), viewer.load(state, day))
     DayReply {
       day,
       demand_mw: by_name(grid, load.demand),

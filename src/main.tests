@@ -1,5 +1,6 @@
 // These tests run the real server on a simulated network, disk and clock.
 import json
+import tasks
 import time
 import server/access_test { Customer }
 import server/request_search
@@ -160,6 +161,74 @@ test "a forecast with a bad period saves nothing" {
   })
 }
 
+// ## Bookings
+
+fn book(planner: TestClient, path: Str, line: Str, first: Int, last: Int) -> Reply {
+  body = json.object().put("line", line).put("first_day", march(first)).put("last_day", march(last))
+  planner.post("{path}/bookings", body.finish())
+}
+
+// Runs a scene with an analyst, a planner and a valley. All March it needs two of its three lines.
+fn in_valley(scene: fn(TestClient, TestClient, Text)) {
+  with_server(() => {
+    ann = sign_up("ann")
+    path = enter(ann, valley)
+    expect forecast(ann, path, [period(1, 31, 150)]).status() == 204
+    scene(ann, add_planner(ann, path, "bo"), path)
+  })
+}
+
+test "a safe outage is approved, and outlasts a crash" {
+  in_valley((ann, bo, path) => {
+    booked = book(bo, path, "north", 10, 12)
+    expect booked.status() == 201
+    expect booked.text_at("status") == "approved" and booked.text_at("planner") == "bo"
+
+    kill()
+    start([])
+    expect ann.get("{path}/bookings/{booked.text_at("id")}").body == booked.body
+    expect book(bo, path, "south", 12, 13).status() == 409
+    expect ann.get("{path}/bookings").json_at("bookings") == "[{booked.body}]"
+  })
+}
+
+test "a request needs a line of the grid, and dates between today and the horizon" {
+  in_valley((_, bo, path) => {
+    expect is_bad(book(bo, path, "east", 1, 1), "line")
+    for (first, last) in [(0, 1), (3, 2), (1, 732), (2_000_000, 2_000_000)] {
+      expect book(bo, path, "north", first, last).text_at("error") == "bad_dates"
+    }
+
+    expect book(bo, path, "north", 1, 1).status() == 201
+  })
+}
+
+test "of three requests at once that are unsafe together, exactly one is approved" {
+  in_valley((_, bo, path) => {
+    lines = ["north", "middle", "south"]
+    statuses =
+      simulate(only: [], () => tasks.map_index(3, i => book(bo, path, lines[i], 5, 6).status()))
+    expect statuses.sorted() == [201, 409, 409]
+  })
+}
+
+test "whatever fails, an approval is kept and a retry doesn't book twice" {
+  in_valley((_, bo, path) => {
+    clients = List.filled_by(2, i => bo.with_header("idempotency-key", "key-{i}"))
+    replies = simulate(() => tasks.map_index(2, i => book(clients[i], path, "north", 5 + i, 5 + i)))
+    saved = bo.get("{path}/bookings")
+    for reply in replies {
+      if reply.end is :status(201) { expect saved.contains(reply.text_at("id")) }
+    }
+
+    for i, client in clients {
+      expect book(client, path, "north", 5 + i, 5 + i).status() == 201
+    }
+
+    expect bo.get("{path}/bookings").int_at("bookings.size") == 2
+  })
+}
+
 // ## Every route
 
 // The next two tests find each route by themselves. If one of them can't make a request work, send
@@ -171,6 +240,7 @@ fn set_up_customer(name: Str) -> Customer {
   spare = add_planner(analyst, path, "{name}-spare")
   _ = forecast(analyst, path, [period(1, 9, 150).replace("farm", "{name} farm")])
   _ = planner.get("{path}/forecast/{march(2)}")
+  _ = book(planner, path, "north", 2, 3)
   Customer {
     people: [analyst, planner],
     refused: [

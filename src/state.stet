@@ -1,14 +1,28 @@
 // The stored data, and the rules that every change to it has to follow.
 import json { Json }
-import time { Date }
-import server/private_rows { Private }
+import time { Date, DayNumber }
+import server/private_rows { Private, Reader }
 import server/saved_state { Tx }
 import server/store
+import ./calendar { Calendar, Job, Outage, Status }
+import ./dates { Span }
 import ./flow { Load }
 import ./grid { Grid }
 
 pub type Role = analyst | planner
 pub Role is Json
+
+pub type Description = Text where it.char_count() <= 500, "must have at most 500 characters"
+
+pub data Booking {
+  line: Size,
+  first_day: Date,
+  last_day: Date,
+  status: Status,
+  description: Description,
+  planner_id: Text,
+  planner_name: Text,
+}
 
 pub data TeamIndexes { member: store.Index<Text> }
 
@@ -23,6 +37,9 @@ pub type State {
   // The forecast, by grid and day.
   pub loads: store.Table<(Text, Date), Private<Load>> = store.Table(),
 
+  // By grid and id, which puts each grid's oldest first.
+  pub bookings: store.Table<(Text, Text), Private<Booking>> = store.Table(),
+
   // By grid and member.
   pub roles: store.Table<(Text, Text), Role, store.InMemory, TeamIndexes> = store.Table(),
 
@@ -34,12 +51,42 @@ pub State is store.Tables
 
 pub const database = saved_state.Database<State>.new()
 
+// ## Reading a grid's rows
+
+pub fn open<T: Copy>(stored: Private<T>, reader: Reader) -> T {
+  stored.read(reader) else panic("a grid owns the rows under its id")
+}
+
+pub fn State.grid(self, reader: Reader) -> Grid {
+  open(@grids.get(reader.owner) else panic("no route removes a grid"), reader)
+}
+
+// The grid's forecast and bookings from `today` on.
+pub fn State.calendar(self, reader: Reader, today: DayNumber) -> Calendar {
+  var loads = Map<Int, Load>(), jobs = List<Job>()
+  for row in @loads.all().under(reader.owner).from((reader.owner, dates.date_of(today))) {
+    loads[row.key().1.day_number()] = open(row.value(), reader)
+  }
+
+  for row in @bookings.all().under(reader.owner) {
+    Booking { line, first_day, last_day, status, .. } = open(row.value(), reader)
+    days = Span { first: first_day.day_number(), last: last_day.day_number() }
+    if days.last >= today {
+      jobs.push(Job { id: row.key().1, outage: Outage { line, status }, days })
+    }
+  }
+
+  Calendar { grid: @grid(reader), today, loads, jobs }
+}
+
+// ## The rules
+
 pub State is saved_state.Stored {
   keeps_members = true
 
   fn rules(before: State, after: State, edit tx: Tx) {
     // A new table won't compile until it's listed here. Give it a rule, or write `name: _`.
-    State { grids, loads, roles, grids_entered: _ } = after
+    State { grids, loads, bookings, roles, grids_entered: _ } = after
 
     tx.guard_rule("a grid never changes", grids.all_old_rows(before.grids, _ => false))
 
@@ -56,5 +103,12 @@ pub State is saved_state.Stored {
 
     kept_forecast = tx.keeps_rule("only a grid's analysts change its forecast", analysts_forecast)
     proved require kept_forecast
+
+    team_books = bookings.all_changes(before.bookings, ((grid_id, _), _, _) => {
+      before.roles.has((grid_id, tx.user_id))
+    })
+
+    kept_bookings = tx.keeps_rule("only a grid's team changes its bookings", team_books)
+    proved require kept_bookings
   }
 }

@@ -42,3 +42,23 @@ test "only a grid's analysts change its forecast" {
   expect is_allowed("ann", state => set_load(edit state, 50))
   expect not is_allowed(each("bo", "cy"), state => set_load(edit state, 50))
 }
+
+fn add_booking(edit state: State, line: Size, status: Status) {
+  today = time.date(Moment.epoch())
+  booking = Booking {
+    line,
+    first_day: today,
+    last_day: today,
+    status,
+    description: "",
+    planner_id: "bo",
+    planner_name: "Bo",
+  }
+
+  state.bookings.put(("g", "job on {line}"), Private("g", booking))
+}
+
+test "only a grid's team changes its bookings" {
+  expect is_allowed("bo", state => add_booking(edit state, 0, :under_review))
+  expect not is_allowed("cy", state => add_booking(edit state, 0, :under_review))
+}
