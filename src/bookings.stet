@@ -1,13 +1,15 @@
 // The routes for requesting outages, and for reading the bookings.
 import error
+import format
 import json { Json }
 import time { Date }
 import server/http { Created, Reply, Request, Response, SignedIn }
 import server/private_rows { Private }
 import server/verbs { Verbs }
 import ./access
-import ./calendar { Status }
-import ./dates
+import ./calendar { Calendar, Status }
+import ./dates { Span }
+import ./explanation { Explanation }
 import ./grid { Grid, Name }
 import ./state { Booking, database, Description }
 
@@ -49,17 +51,61 @@ pub fn booking_reply(grid: Grid, id: Str, booking: Booking) -> BookingReply {
   }
 }
 
+// It begins as the server's other errors do.
+data Refusal {
+  error: Literal = "refused",
+  message: Literal = "The outage can't be approved for those days.",
+  why: format.Flat<Explanation>,
+}
+
+Refusal is Json { writes_null = true }
+
+// Returns the line's position and the days, or fails with 400.
+fn NewBooking.resolve(self, calendar: Calendar) -> (Size, Span) {
+  line = error.check_field("line", calendar.grid.find_line(@line), "isn't a line of this grid")
+  (line, dates.upcoming_span(@first_day, @last_day, calendar.today))
+}
+
 fn create(caller: SignedIn<Text>, request: Request, grid_id: Str, new: NewBooking) -> Response {
+  loop {
+    response = try_to_book(caller, request, grid_id, new)
+    if response.status != 409 { return response }
+
+    // Explaining takes far longer than deciding, so it's done where other writers don't wait for
+    // it.
+    today = dates.day_of(Clock.now())
+    why = database.read(request, state => {
+      calendar = access.viewer(state, caller, grid_id).calendar(state, today)
+      (line, days) = new.resolve(calendar)
+      explanation.explain(calendar, line, days)
+    })
+
+    // If there's no problem now, another change has just cleared the way, so it's tried again.
+    if not why.problems.is_empty() {
+      return http.json(409, json.encode(Refusal { why: format.Flat(why) }))
+    }
+  }
+}
+
+// Returns an empty 409 if the outage can't be approved, and fails for any other refusal.
+fn try_to_book(
+  caller: SignedIn<Text>,
+  request: Request,
+  grid_id: Str,
+  new: NewBooking,
+) -> Response {
   database.write(request, caller, (state, tx) => {
     var calendar = access.writer(state, tx, grid_id).calendar(state, dates.day_of(tx.now))
-    line = error.check_field("line", calendar.grid.find_line(new.line), "isn't a line of this grid")
-    days = dates.upcoming_span(new.first_day, new.last_day, calendar.today)
+    (line, days) = new.resolve(calendar)
     if calendar.jobs.size >= max_open_bookings {
       fail error.conflict("A grid has at most {max_open_bookings} open bookings.", code: "quota")
     }
 
     id = tx.new_id()
-    if not calendar.book(id, line, days) { fail error.conflict(code: "refused") }
+    if not calendar.book(id, line, days) {
+      tx.rollback()  // This lets the request write again.
+      return http.empty(409)
+    }
 
     booking = Booking {
       line,

@@ -192,6 +192,37 @@ test "a safe outage is approved, and outlasts a crash" {
   })
 }
 
+test "a refusal gives the overloaded lines, the conflicting jobs and the nearest clear dates" {
+  in_valley((_, bo, path) => {
+    id = book(bo, path, "north", 10, 12).text_at("id")
+    refused = book(bo, path, "middle", 12, 13)
+    expect refused.status() == 409 and refused.text_at("error") == "refused"
+    expect refused.int_at("problems.size") == 1
+    expect refused.text_at("problems.0.day") == "2027-03-12"
+    expect refused.text_at("problems.0.reason") == "overload"
+    expect refused.json_at("problems.0.overloaded_lines")
+      == `[{"line":"south","flow_mw":-150.000000,"limit_mw":100.000}]`
+    expect refused.text_at("problems.0.conflicts.0") == id
+    expect refused.text_at("conflicting_jobs.0.id") == id
+    expect refused.text_at("conflicting_jobs.0.line") == "north"
+    expect refused.json_at("clear_earlier") == `{"first_day":"2027-03-08","last_day":"2027-03-09"}`
+    expect refused.json_at("clear_later") == `{"first_day":"2027-03-13","last_day":"2027-03-14"}`
+    expect book(bo, path, "middle", 13, 14).status() == 201
+  })
+}
+
+test "a refusal names the customers who would be cut off, and the days with no forecast" {
+  in_valley((ann, bo, path) => {
+    _ = forecast(ann, path, [period(31, 31, 150, farm: 5)])
+    refused = book(bo, path, "spur", 31, 32)
+    expect refused.text_at("problems.0.reason") == "disconnection"
+    expect refused.json_at("problems.0.disconnected") == `["farm"]`
+    expect refused.text_at("problems.1.reason") == "no_forecast"
+    expect refused.text_at("clear_earlier.last_day") == "2027-03-30"
+    expect refused.json_at("clear_later") == "null"
+  })
+}
+
 test "a request needs a line of the grid, and dates between today and the horizon" {
   in_valley((_, bo, path) => {
     expect is_bad(book(bo, path, "east", 1, 1), "line")
@@ -209,6 +240,14 @@ test "of three requests at once that are unsafe together, exactly one is approve
     statuses =
       simulate(only: [], () => tasks.map_index(3, i => book(bo, path, lines[i], 5, 6).status()))
     expect statuses.sorted() == [201, 409, 409]
+  })
+}
+
+test "a key that's reused for another request is refused as that" {
+  in_valley((_, bo, path) => {
+    keyed = bo.with_header("idempotency-key", "k")
+    expect book(keyed, path, "north", 5, 5).status() == 201
+    expect book(keyed, path, "north", 6, 6).text_at("error") == "key_reused"
   })
 }
 

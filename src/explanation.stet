@@ -1,0 +1,81 @@
+// Advice as clients read it, with names and dates in place of positions and day numbers.
+import json { Json }
+import time { Date }
+import ./advice { BadDay }
+import ./calendar { Calendar, Job, Status }
+import ./dates { Span, date_of }
+import ./grid { Grid, Megawatts, Name }
+
+// A flow in megawatts, to the watt.
+pub type Flow = Decimal(6)
+
+data OverloadedLine { line: Name, flow_mw: Flow, limit_mw: Megawatts }
+type Reason = no_forecast | line_booked | disconnection | overload
+
+data DayProblem {
+  day: Date,
+  reason: Reason,
+  overloaded_lines: List<OverloadedLine> = [],
+  disconnected: List<Name> = [],
+  conflicts: List<Text>,
+}
+
+data ConflictingJob { id: Text, line: Name, first_day: Date, last_day: Date, status: Status }
+data Dates { first_day: Date, last_day: Date }
+
+pub data Explanation {
+  problems: List<DayProblem>,
+  conflicting_jobs: List<ConflictingJob>,
+  clear_earlier: Dates?,
+  clear_later: Dates?,
+}
+
+pub Explanation is Json { writes_null = true }
+
+pub fn explain(calendar: Calendar, line: Size, days: Span) -> Explanation {
+  found = advice.advise(calendar, line, days)
+  conflicts = Set.of(found.bad_days.flat_map(bad => bad.conflicts))
+  Explanation {
+    problems: found.bad_days.map(bad => day_problem(calendar.grid, bad)),
+    conflicting_jobs: calendar.jobs
+      .filter(job => conflicts.has(job.id))
+      .map(job => conflicting_job(calendar.grid, job)),
+    clear_earlier: found.earlier.map(span => dates_of(span)),
+    clear_later: found.later.map(span => dates_of(span)),
+  }
+}
+
+fn day_problem(grid: Grid, bad: BadDay) -> DayProblem {
+  (day, conflicts) = (date_of(bad.day), bad.conflicts)
+  match bad.problem {
+    :no_forecast => DayProblem { day, reason: :no_forecast, conflicts }
+    :line_booked => DayProblem { day, reason: :line_booked, conflicts }
+    :cuts_off(junctions) => {
+      disconnected = junctions.map(at => grid.junctions[at])
+      DayProblem { day, reason: :disconnection, disconnected, conflicts }
+    }
+    :overloads(overloads) => {
+      overloaded_lines = overloads.map(overload => OverloadedLine {
+        line: grid.lines[overload.line].name,
+        flow_mw: Flow.units(overload.watts),
+        limit_mw: grid.lines[overload.line].limit,
+      })
+
+      DayProblem { day, reason: :overload, overloaded_lines, conflicts }
+    }
+  }
+}
+
+fn conflicting_job(grid: Grid, job: Job) -> ConflictingJob {
+  ConflictingJob {
+    id: job.id,
+    line: grid.lines[job.outage.line].name,
+    first_day: date_of(job.days.first),
+    last_day: date_of(job.days.last),
+    status: job.outage.status,
+  }
+}
+
+fn dates_of(span: Span) -> Dates {
+  Dates { first_day: date_of(span.first), last_day: date_of(span.last) }
+}
