@@ -5,7 +5,7 @@ import time { Date, DayNumber }
 import server/http
 import server/private_rows { Reader }
 import server/saved_state { Tx }
-import ./calendar { Calendar }
+import ./calendar { Calendar, Review }
 import ./flow { Load }
 import ./grid { Grid }
 import ./state { Booking, open, Role, State }
@@ -24,7 +24,9 @@ pub fn viewer(state: State, caller: http.SignedIn<Text>, grid_id: Str) -> Teamma
 
 // The same, for whoever a change is made for.
 pub fn writer(state: State, tx: Tx, grid_id: Str) -> Teammate {
-  claim if succeeds { state.roles.has((result.reader.owner, tx.user_id)) }
+  claim if succeeds {
+    result.reader.owner == grid_id and state.roles.get((grid_id, tx.user_id)) == result.role
+  }
 
   role = error.found(state.roles.get((grid_id, tx.user_id)))
   Teammate { reader: private_rows.read_as(grid_id), id: tx.user_id, role }
@@ -54,4 +56,8 @@ pub fn Teammate.load(self, state: State, day: Date) -> Load {
 
 pub fn Teammate.booking(self, state: State, id: Str) -> Booking {
   open(error.found(state.bookings.get((@reader.owner, id))), @reader)
+}
+
+pub fn Teammate.review(self, edit state: State, today: DayNumber) -> Review {
+  state.review(@reader, today)
 }

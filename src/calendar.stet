@@ -104,6 +104,14 @@ pub fn Calendar.has_room(self, line: Size, day: Int) -> Bool {
   @examine(day, outages) is some(:safe)
 }
 
+// Examines every remaining day of every approved job.
+pub fn Calendar.are_approvals_safe(self) -> Bool {
+  claim if result { @is_sound() }
+
+  approved = @jobs.filter(job => job.outage.status is :approved)
+  @days_of(approved).all(day => @examine(day, @outages_on(day)) is some(:safe))
+}
+
 // ## Booking
 
 // Adds an approved job if there's room for it on each of its days, and returns whether there was.
@@ -126,6 +134,7 @@ pub fn Calendar.book(edit self, id: Str, line: Size, days: Span) -> Bool {
 
 // The jobs' ids, by how a review left them.
 pub data Review { reconfirmed: List<Text>, for_review: List<Text> }
+pub Review is Json
 
 // Decides afresh which jobs are approved. Every job that has an unsafe day is listed for review.
 pub fn Calendar.review(edit self) -> Review {

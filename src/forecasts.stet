@@ -3,7 +3,6 @@ import error
 import json { Json }
 import time { Date, DayNumber }
 import server/http { Request, Response, SignedIn }
-import server/private_rows { Private }
 import server/verbs { Verbs }
 import ./access
 import ./dates
@@ -43,11 +42,9 @@ fn change(caller: SignedIn<Text>, request: Request, grid_id: Str, new: NewForeca
   database.write(request, caller, (state, tx) => {
     writer = access.writer(state, tx, grid_id)
     writer.check_is_analyst()
-    for day, load in new.loads(writer.grid(state), dates.day_of(tx.now)) {
-      state.loads.put((grid_id, dates.date_of(day)), Private(grid_id, load))
-    }
-
-    http.empty(204)
+    today = dates.day_of(tx.now)
+    state.set_loads(grid_id, new.loads(writer.grid(state), today))
+    http.json_of(200, writer.review(edit state, today))
   })
 }
 

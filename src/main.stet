@@ -15,12 +15,13 @@ import ./accounts
 import ./bookings
 import ./forecasts
 import ./grids
+import ./reviews
 import ./state { database }
 import ./teams
 
-// A grid's rows can only be read for someone on its team. That takes this claim and those in
-// access.stet.
-claim never uses private_rows.read_as except [access.viewer, access.writer]
+// A grid's rows can only be read for someone on its team, or by the rules. That takes this claim
+// and those in access.stet.
+claim never uses private_rows.read_as except [access.viewer, access.writer, state.State.rules]
 
 fn add_routes(edit router: http.Router<Text>) {
   accounts.add_routes(edit router)
@@ -28,6 +29,7 @@ fn add_routes(edit router: http.Router<Text>) {
   teams.add_routes(edit router)
   forecasts.add_routes(edit router)
   bookings.add_routes(edit router)
+  reviews.add_routes(edit router)
   router.health("/healthz", () => true)
 }
 

@@ -4,7 +4,7 @@ import tasks
 import time
 import server/access_test { Customer }
 import server/request_search
-import server/scenarios { Reply, TestClient, anonymous, as_user, kill, start }
+import server/scenarios { Reply, TestClient, anonymous, as_user, kill, start, wait }
 
 with scenarios
 
@@ -132,8 +132,8 @@ test "a forecast replaces just the days that it covers" {
   with_server(() => {
     ann = sign_up("ann")
     path = enter(ann, valley)
-    expect forecast(ann, path, [period(1, 731, 90)]).status() == 204
-    expect forecast(ann, path, [period(5, 6, 150, 10)]).status() == 204
+    expect forecast(ann, path, [period(1, 731, 90)]).status() == 200
+    expect forecast(ann, path, [period(5, 6, 150, 10)]).status() == 200
     expect ann.get("{path}/forecast/{march(6)}").json_at("demand_mw")
       == `{"dam":0.000,"town":150.000,"farm":10.000}`
     expect ann.get("{path}/forecast/{march(7)}").json_at("generation_mw.dam") == "90.000"
@@ -163,9 +163,12 @@ test "a forecast with a bad period saves nothing" {
 
 // ## Bookings
 
+fn job_body(line: Str, first: Int, last: Int) -> json.Writer {
+  json.object().put("line", line).put("first_day", march(first)).put("last_day", march(last))
+}
+
 fn book(planner: TestClient, path: Str, line: Str, first: Int, last: Int) -> Reply {
-  body = json.object().put("line", line).put("first_day", march(first)).put("last_day", march(last))
-  planner.post("{path}/bookings", body.finish())
+  planner.post("{path}/bookings", job_body(line, first, last).finish())
 }
 
 // Runs a scene with an analyst, a planner and a valley. All March it needs two of its three lines.
@@ -173,7 +176,7 @@ fn in_valley(scene: fn(TestClient, TestClient, Text)) {
   with_server(() => {
     ann = sign_up("ann")
     path = enter(ann, valley)
-    expect forecast(ann, path, [period(1, 31, 150)]).status() == 204
+    expect forecast(ann, path, [period(1, 31, 150)]).status() == 200
     scene(ann, add_planner(ann, path, "bo"), path)
   })
 }
@@ -268,18 +271,96 @@ test "whatever fails, an approval is kept and a retry doesn't book twice" {
   })
 }
 
+// ## Reviews
+
+fn is_review(reply: Reply, reconfirmed: [Text], for_review: [Text]) -> Bool {
+  reply.body == json.object().put("reconfirmed", reconfirmed).put("for_review", for_review).finish()
+}
+
+test "a new forecast reconfirms each booking or lists it once" {
+  in_valley((ann, bo, path) => {
+    early = book(bo, path, "north", 2, 3).text_at("id")
+    late = book(bo, path, "north", 10, 14).text_at("id")
+    for peak in [210, 220] {
+      changed = forecast(ann, path, [period(10, 10, peak), period(13, 13, peak)])
+      expect is_review(changed, [early], [late])
+    }
+
+    kill()
+    start([])
+    listed = bo.get("{path}/bookings/{late}")
+    expect listed.text_at("status") == "under_review"
+    expect bo.get("{path}/review").json_at("bookings") == "[{listed.body}]"
+    expect bo.get("{path}/review/{early}").status() == 404
+
+    why = bo.get("{path}/review/{late}")
+    expect why.int_at("problems.size") == 2 and why.int_at("conflicting_jobs.size") == 0
+    expect why.text_at("problems.1.overloaded_lines.0.flow_mw") == "110.000000"
+    expect why.text_at("clear_later.first_day") == "2027-03-14"
+
+    expect is_review(forecast(ann, path, [period(10, 13, 200)]), [early, late], [])
+    expect bo.get("{path}/review").int_at("bookings.size") == 0
+  })
+}
+
+test "a review leaves out the days that have passed, and the bookings that have ended" {
+  in_valley((ann, bo, path) => {
+    ended = book(bo, path, "north", 1, 1).text_at("id")
+    begun = book(bo, path, "north", 2, 5).text_at("id")
+    expect is_review(forecast(ann, path, [period(1, 2, 250)]), [], [ended, begun])
+
+    wait(48h)
+    expect bo.get("{path}/review").int_at("bookings.size") == 1
+    expect bo.get("{path}/review/{begun}").int_at("problems.size") == 0
+    expect is_review(bo.post("{path}/review", ""), [begun], [])
+  })
+}
+
+test "a request that races a new forecast is refused or listed" {
+  in_valley((ann, bo, path) => {
+    replies = simulate(only: [], () => tasks.map_index(2, i => {
+      if i == 0 { book(bo, path, "north", 5, 5) } else { forecast(ann, path, [period(5, 5, 250)]) }
+    }))
+
+    if replies[0].status() == 201 {
+      expect is_review(replies[1], [], [replies[0].text_at("id")])
+    } else {
+      expect replies[0].text_at("problems.0.reason") == "overload" and is_review(replies[1], [], [])
+    }
+  })
+}
+
+test "whatever fails, a forecast and its review are saved together or not at all" {
+  in_valley((ann, bo, path) => {
+    id = book(bo, path, "north", 5, 5).text_at("id")
+    reply = simulate(() => forecast(ann, path, [period(5, 5, 250)]))
+    is_saved = bo.get("{path}/forecast/{march(5)}").text_at("demand_mw.town") == "250.000"
+    expect is_saved == (bo.get("{path}/bookings/{id}").text_at("status") == "under_review")
+    expect is_saved or reply.end is not :status(200)
+  })
+}
+
 // ## Every route
 
 // The next two tests find each route by themselves. If one of them can't make a request work, send
 // that route one here.
 fn set_up_customer(name: Str) -> Customer {
   analyst = sign_up(name)
-  path = enter(analyst, valley.replace("Valley", "{name} valley").replace("farm", "{name} farm"))
+  var grid = copy valley
+  for word in ["Valley", "farm", "middle", "south"] { grid = grid.replace(word, "{name} {word}") }
+  path = enter(analyst, grid)
   planner = add_planner(analyst, path, "{name}-planner")
   spare = add_planner(analyst, path, "{name}-spare")
-  _ = forecast(analyst, path, [period(1, 9, 150).replace("farm", "{name} farm")])
+  farm = "{name} farm"
+  _ = forecast(analyst, path, [period(1, 9, 150).replace("farm", farm)])
   _ = planner.get("{path}/forecast/{march(2)}")
-  _ = book(planner, path, "north", 2, 3)
+  job = job_body("north", 2, 3).put("description", "{name} paints the towers")
+  _ = planner.post("{path}/bookings", job.finish())
+
+  _ = forecast(analyst, path, [period(20, 21, 150).replace("farm", farm)])
+  listed = book(planner, path, "{name} south", 20, 21).text_at("id")
+  _ = forecast(analyst, path, [period(21, 21, 210).replace("farm", farm)])
+  _ = planner.get("{path}/review/{listed}")
   Customer {
     people: [analyst, planner],
     refused: [
@@ -300,5 +381,8 @@ test "each route keeps teams apart" {
 }
 
 test "no sequence of requests breaks a rule" (seed: request_search.Seed) {
-  request_search.run(with_server, seed, set_up_customer)
+  set_time_limit(5m)
+
+  // A repeated review saves something only once a listed booking's unsafe days have passed.
+  request_search.run(with_server, seed, set_up_customer, except: ["POST /grids/:grid_id/review"])
 }

@@ -4,7 +4,7 @@ import time { Date, DayNumber }
 import server/private_rows { Private, Reader }
 import server/saved_state { Tx }
 import server/store
-import ./calendar { Calendar, Job, Outage, Status }
+import ./calendar { Calendar, Job, Outage, Review, Status }
 import ./dates { Span }
 import ./flow { Load }
 import ./grid { Grid }
@@ -51,7 +51,7 @@ pub State is store.Tables
 
 pub const database = saved_state.Database<State>.new()
 
-// ## Reading a grid's rows
+// ## A grid's rows
 
 pub fn open<T: Copy>(stored: Private<T>, reader: Reader) -> T {
   stored.read(reader) else panic("a grid owns the rows under its id")
@@ -79,7 +79,49 @@ pub fn State.calendar(self, reader: Reader, today: DayNumber) -> Calendar {
   Calendar { grid: @grid(reader), today, loads, jobs }
 }
 
+// Replaces the forecast of the days in `loads`, which has them by number.
+pub fn State.set_loads(edit self, grid_id: Str, loads: Map<Int, Load>) {
+  claim every key: (Text, Date) {
+    key.0 == grid_id or identical(@loads.row(key), (old @loads).row(key))
+  }
+
+  for day, load in loads {
+    @loads.put((grid_id, dates.date_of(day)), Private(grid_id, load))
+  }
+}
+
+// Reviews the grid's bookings that haven't ended, and saves their statuses.
+pub fn State.review(edit self, reader: Reader, today: DayNumber) -> Review {
+  var calendar = @calendar(reader, today)
+  review = calendar.review()
+  for job in calendar.jobs {
+    key = (reader.owner, job.id)
+    booking = open(@bookings.get(key) else panic("each job is a booking"), reader)
+    if booking.status != job.outage.status {
+      @bookings.put(key, Private(reader.owner, Booking { ..booking, status: job.outage.status }))
+    }
+  }
+
+  review
+}
+
 // ## The rules
+
+// The grids whose forecast or bookings differ.
+fn rescheduled_grids(before: State, after: State) -> Set<Text> {
+  var ids = Set<Text>()
+  _ = after.loads.all_changes(before.loads, ((grid_id, _), _, _) => {
+    ids.add(grid_id)
+    true
+  })
+
+  _ = after.bookings.all_changes(before.bookings, ((grid_id, _), _, _) => {
+    ids.add(grid_id)
+    true
+  })
+
+  ids
+}
 
 pub State is saved_state.Stored {
   keeps_members = true
@@ -110,5 +152,13 @@ pub State is saved_state.Stored {
 
     kept_bookings = tx.keeps_rule("only a grid's team changes its bookings", team_books)
     proved require kept_bookings
+
+    // This works the flows out again from the rows that would be saved, so it also stops a route
+    // that forgets to review.
+    all_safe = rescheduled_grids(before, after).all(grid_id => {
+      after.calendar(private_rows.read_as(grid_id), dates.day_of(tx.now)).are_approvals_safe()
+    })
+
+    tx.guard_rule("an approved outage cuts nobody off and overloads no line", all_safe)
   }
 }

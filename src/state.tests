@@ -62,3 +62,17 @@ test "only a grid's team changes its bookings" {
   expect is_allowed("bo", state => add_booking(edit state, 0, :under_review))
   expect not is_allowed("cy", state => add_booking(edit state, 0, :under_review))
 }
+
+fn is_allowed_with(megawatts: Int, statuses: [Status]) -> Bool {
+  is_allowed("ann", state => {
+    set_load(edit state, megawatts)
+    for line, status in statuses { add_booking(edit state, line, status) }
+  })
+}
+
+test "an approved outage cuts nobody off and overloads no line" {
+  expect is_allowed_with(100, [:approved]) and is_allowed_with(101, [:under_review])
+  expect not is_allowed_with(101, [:approved])
+  expect not is_allowed_with(1, [:approved, each(Status.all)])
+  expect not is_allowed("ann", state => add_booking(edit state, 0, :approved))  // no forecast
+}

@@ -1,0 +1,52 @@
+// The routes for the bookings that are under review.
+import error
+import json { Json }
+import server/http { Request, Response, SignedIn }
+import server/verbs { Verbs }
+import ./access
+import ./bookings { BookingReply, booking_reply }
+import ./dates { Span }
+import ./explanation { Explanation }
+import ./state { database }
+
+pub fn add_routes(edit router: http.Router<Text>) {
+  router.read("GET /grids/:grid_id/review", list)
+  router.read("GET /grids/:grid_id/review/:id", explain)
+  router.write("POST /grids/:grid_id/review", repeat)
+}
+
+data ReviewList is Json { bookings: List<BookingReply> }
+
+fn list(caller: SignedIn<Text>, request: Request, grid_id: Str) -> ReviewList {
+  today = dates.day_of(Clock.now())
+  database.read(request, state => {
+    viewer = access.viewer(state, caller, grid_id)
+    calendar = viewer.calendar(state, today)
+    listed = calendar.jobs.filter(job => job.outage.status is :under_review)
+    ReviewList {
+      bookings: listed.map(
+        job => booking_reply(calendar.grid, job.id, viewer.booking(state, job.id))
+      ),
+    }
+  })
+}
+
+// Explains a listed booking as if its remaining days were being requested now.
+fn explain(caller: SignedIn<Text>, request: Request, grid_id: Str, id: Str) -> Explanation {
+  today = dates.day_of(Clock.now())
+  database.read(request, state => {
+    var calendar = access.viewer(state, caller, grid_id).calendar(state, today)
+    at = calendar.jobs.find_where(job => job.id == id and job.outage.status is :under_review)
+    job = calendar.jobs.remove(error.found(at))
+    remaining = Span { first: max(job.days.first, today), last: job.days.last }
+    explanation.explain(calendar, job.outage.line, remaining)
+  })
+}
+
+// Nothing runs as the days go by, so this reconfirms a booking whose unsafe days have passed.
+fn repeat(caller: SignedIn<Text>, request: Request, grid_id: Str) -> Response {
+  database.write(request, caller, (state, tx) => {
+    writer = access.writer(state, tx, grid_id)
+    http.json_of(200, writer.review(edit state, dates.day_of(tx.now)))
+  })
+}
