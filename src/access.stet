@@ -44,6 +44,10 @@ pub fn Teammate.check_may_assign(self, member_id: Str) {
   }
 }
 
+pub fn Teammate.check_may_cancel(self, booking: Booking) {
+  if booking.planner_id != @id { @check_is_analyst() }
+}
+
 pub fn Teammate.grid(self, state: State) -> Grid { state.grid(@reader) }
 
 pub fn Teammate.calendar(self, state: State, today: DayNumber) -> Calendar {

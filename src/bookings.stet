@@ -20,6 +20,7 @@ pub fn add_routes(edit router: http.Router<Text>) {
   router.write("POST /grids/:grid_id/bookings", create)
   router.read("GET /grids/:grid_id/bookings", list)
   router.read("GET /grids/:grid_id/bookings/:id", show)
+  router.write("DELETE /grids/:grid_id/bookings/:id", cancel)
 }
 
 data NewBooking is Json {
@@ -143,5 +144,20 @@ fn show(caller: SignedIn<Text>, request: Request, grid_id: Str, id: Str) -> Book
   database.read(request, state => {
     viewer = access.viewer(state, caller, grid_id)
     booking_reply(viewer.grid(state), id, viewer.booking(state, id))
+  })
+}
+
+// The others are reviewed, since a line's return can clear one of them, or make one unsafe.
+fn cancel(caller: SignedIn<Text>, request: Request, grid_id: Str, id: Str) -> Response {
+  database.write(request, caller, (state, tx) => {
+    writer = access.writer(state, tx, grid_id)
+    (booking, today) = (writer.booking(state, id), dates.day_of(tx.now))
+    writer.check_may_cancel(booking)
+    if booking.last_day.day_number() < today {
+      fail error.conflict("That booking has ended.", code: "ended")
+    }
+
+    state.bookings.remove((grid_id, id))
+    http.json_of(200, writer.review(edit state, today))
   })
 }

@@ -340,6 +340,58 @@ test "whatever fails, a forecast and its review are saved together or not at all
   })
 }
 
+// ## Cancelling
+
+test "a booking is cancelled by its planner or an analyst, until it has ended" {
+  in_valley((ann, bo, path) => {
+    cy = add_planner(ann, path, "cy")
+    paths =
+      [1, 2, 3].map(day => "{path}/bookings/{book(bo, path, "north", day, day).text_at("id")}")
+    wait(24h)
+    expect ann.delete(paths[0]).text_at("error") == "ended"
+    expect cy.delete(paths[1]).status() == 403
+    expect bo.delete(paths[1]).status() == 200 and ann.delete(paths[2]).status() == 200
+    expect bo.delete(paths[1]).status() == 404
+    expect book(cy, path, "south", 2, 3).status() == 201
+  })
+}
+
+test "cancelling one of an unsafe pair reconfirms the other" {
+  in_valley((ann, bo, path) => {
+    _ = forecast(ann, path, [period(5, 5, 90)])
+    ids = ["north", "south"].map(line => book(bo, path, line, 5, 5).text_at("id"))
+    expect is_review(forecast(ann, path, [period(5, 5, 150)]), [], ids)
+    expect bo.get("{path}/review/{ids[0]}").text_at("conflicting_jobs.0.id") == ids[1]
+    expect is_review(bo.delete("{path}/bookings/{ids[0]}"), [ids[1]], [])
+  })
+}
+
+test "cancelling an outage lists another that was safe only during it" {
+  with_server(() => {
+    // With just one other line, the north line takes half of the load, which is too much for it.
+    ann = sign_up("ann")
+    (north, rest) = valley.cut_text("100")
+    path = enter(ann, "{north}40{rest else panic("the north line has a limit")}")
+    _ = forecast(ann, path, [period(5, 5, 90)])
+    expect book(ann, path, "south", 5, 5).status() == 409
+
+    ids = ["north", "south"].map(line => book(ann, path, line, 5, 5).text_at("id"))
+    expect is_review(ann.delete("{path}/bookings/{ids[0]}"), [], [ids[1]])
+  })
+}
+
+test "a request that races a cancellation is approved, or told of the conflict" {
+  in_valley((_, bo, path) => {
+    id = book(bo, path, "north", 5, 5).text_at("id")
+    replies = simulate(only: [], () => tasks.map_index(2, i => {
+      if i == 0 { book(bo, path, "south", 5, 5) } else { bo.delete("{path}/bookings/{id}") }
+    }))
+
+    expect replies[1].status() == 200
+    expect replies[0].status() == 201 or replies[0].text_at("conflicting_jobs.0.id") == id
+  })
+}
+
 // ## Every route
 
 // The next two tests find each route by themselves. If one of them can't make a request work, send
