@@ -13,6 +13,7 @@ import server/saved_state
 import ./access
 import ./accounts
 import ./bookings
+import ./daily_flows
 import ./forecasts
 import ./grids
 import ./reviews
@@ -30,6 +31,7 @@ fn add_routes(edit router: http.Router<Text>) {
   forecasts.add_routes(edit router)
   bookings.add_routes(edit router)
   reviews.add_routes(edit router)
+  daily_flows.add_routes(edit router)
   router.health("/healthz", () => true)
 }
 

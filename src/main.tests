@@ -392,6 +392,37 @@ test "a request that races a cancellation is approved, or told of the conflict" 
   })
 }
 
+// ## Flows
+
+fn flows_of(reply: Reply) -> List<Text> {
+  List.filled_by(4, i => reply.json_at("lines.{i}.flow_mw"))
+}
+
+test "a day's flows take its outages into account" {
+  in_valley((ann, bo, path) => {
+    _ = forecast(ann, path, [period(5, 6, 99, farm: 1)])
+    _ = book(bo, path, "north", 6, 6)
+    usual = bo.get("{path}/flows/{march(5)}")
+    expect flows_of(usual) == ["33.333333", "33.333333", "-33.333333", "1.000000"]
+    expect usual.json_at("tolerance_mw") == "0.000100"
+
+    during = bo.get("{path}/flows/{march(6)}")
+    expect flows_of(during) == ["0.000000", "50.000000", "-50.000000", "1.000000"]
+    expect during.json_at("lines.0.is_out") == "true"
+    expect bo.get("{path}/flows/{march(32)}").status() == 404
+  })
+}
+
+test "a day on which a listed booking would cut someone off has no flows" {
+  in_valley((ann, bo, path) => {
+    id = book(bo, path, "spur", 5, 5).text_at("id")
+    expect is_review(forecast(ann, path, [period(5, 5, 99, farm: 1)]), [], [id])
+    shown = bo.get("{path}/flows/{march(5)}")
+    expect shown.json_at("disconnected") == `["farm"]`
+      and flows_of(shown).all(flow => flow == "null")
+  })
+}
+
 // ## Every route
 
 // The next two tests find each route by themselves. If one of them can't make a request work, send
@@ -406,6 +437,7 @@ fn set_up_customer(name: Str) -> Customer {
   farm = "{name} farm"
   _ = forecast(analyst, path, [period(1, 9, 150).replace("farm", farm)])
   _ = planner.get("{path}/forecast/{march(2)}")
+  _ = planner.get("{path}/flows/{march(2)}")
   job = job_body("north", 2, 3).put("description", "{name} paints the towers")
   _ = planner.post("{path}/bookings", job.finish())
 
