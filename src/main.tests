@@ -1,10 +1,12 @@
 // These tests run the real server on a simulated network, disk and clock.
 import json
+import random
 import tasks
 import time
 import server/access_test { Customer }
 import server/request_search
 import server/scenarios { Reply, TestClient, anonymous, as_user, kill, start, wait }
+import ./model { Booked, Demand, Model, line_names }
 
 with scenarios
 
@@ -24,6 +26,11 @@ const valley = """
     \{"name": "south", "from": "town", "to": "dam", "reactance": 10, "limit_mw": 100},
     \{"name": "spur", "from": "town", "to": "farm", "reactance": 2.5, "limit_mw": 20}]}
   """
+
+fn valley_with_weak_north() -> Text {
+  (north, rest) = valley.cut_text("100")
+  "{north}40{rest else panic("the north line has a limit")}"
+}
 
 fn is_bad(reply: Reply, field: Str) -> Bool {
   reply.status() == 400 and reply.text_at("field") == field
@@ -370,8 +377,7 @@ test "cancelling an outage lists another that was safe only during it" {
   with_server(() => {
     // With just one other line, the north line takes half of the load, which is too much for it.
     ann = sign_up("ann")
-    (north, rest) = valley.cut_text("100")
-    path = enter(ann, "{north}40{rest else panic("the north line has a limit")}")
+    path = enter(ann, valley_with_weak_north())
     _ = forecast(ann, path, [period(5, 5, 90)])
     expect book(ann, path, "south", 5, 5).status() == 409
 
@@ -421,6 +427,82 @@ test "a day on which a listed booking would cut someone off has no flows" {
     expect shown.json_at("disconnected") == `["farm"]`
       and flows_of(shown).all(flow => flow == "null")
   })
+}
+
+// ## Against a model
+
+test "the server agrees with a plain model" (seed: u64) {
+  set_time_limit(120s)
+  with_server(() => {
+    var rng = random.new(seed), expected = Model {}
+    ann = sign_up("ann")
+    path = enter(ann, valley_with_weak_north())
+    for _ in 0..60 {
+      first = expected.today + rng.below(6)
+      last = first + rng.below(3)
+      match rng.below(12) {
+        0..=5 => compare_request(ann, path, edit expected, rng.below(4), first, last)
+        6..=9 => {
+          (town, farm) = ([0, 40, 80, 90, 100, 200, 201][rng.below(7)], [0, 0, 0, 10][rng.below(4)])
+          for day in first..=last + 3 { expected.demands[day] = Demand { town, farm } }
+          compare_review(forecast(ann, path, [period(first, last + 3, town, farm)]), edit expected)
+        }
+        10 => if not expected.bookings.is_empty() {
+          cancelled = expected.bookings.remove(rng.below(expected.bookings.size))
+          compare_review(ann.delete("{path}/bookings/{cancelled.id}"), edit expected)
+        }
+        else => {
+          wait(24h)
+          expected.pass_day()
+        }
+      }
+
+      listed = ann.get("{path}/review")
+      expect List.filled_by(listed.int_at("bookings.size"), i => listed.text_at("bookings.{i}.id"))
+        == expected.ids(is_approved: false)
+    }
+  })
+}
+
+fn compare_review(reply: Reply, edit expected: Model) {
+  expected.review()
+  expect is_review(reply, expected.ids(is_approved: true), expected.ids(is_approved: false))
+}
+
+fn compare_request(
+  ann: TestClient,
+  path: Str,
+  edit expected: Model,
+  line: Int,
+  first: Int,
+  last: Int,
+) {
+  reply = book(ann, path, line_names[line], first, last)
+  bad_days = expected.bad_days(line, first, last)
+  if bad_days.is_empty() {
+    expect reply.status() == 201
+    return expected.bookings.push(Booked { id: reply.text_at("id"), line, first, last })
+  }
+
+  expect reply.status() == 409 and reply.int_at("problems.size") == bad_days.size
+  for i, day in bad_days {
+    expect reply.text_at("problems.{i}.day") == march(day)
+
+    // If the outage is safe alone, then it's safe without the jobs that it's said to conflict with.
+    conflicts = json.decode<List<Text>>(reply.json_at("problems.{i}.conflicts"))
+    if expected.has_room(line, day, ignored: expected.bookings.map(booked => booked.id)) {
+      expect expected.has_room(line, day, ignored: conflicts)
+    }
+  }
+
+  for (field, direction) in [("clear_earlier", -1), ("clear_later", 1)] {
+    if expected.nearest(line, first, last, direction) is some(day) {
+      expect reply.text_at("{field}.first_day") == march(day)
+      expect reply.text_at("{field}.last_day") == march(day + last - first)
+    } else {
+      expect reply.json_at(field) == "null"
+    }
+  }
 }
 
 // ## Every route
