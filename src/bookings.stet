@@ -16,11 +16,16 @@ import ./state { Booking, database, Description }
 // Bookings that have ended don't count.
 const max_open_bookings = 2_000
 
+// At the largest sizes, a change takes about 0.15 s, and explaining a refusal about 2 s.
+pub const solving: http.Options = http.Options { cpu: 10s }
+
 pub fn add_routes(edit router: http.Router<Text>) {
-  router.write("POST /grids/:grid_id/bookings", create)
   router.read("GET /grids/:grid_id/bookings", list)
   router.read("GET /grids/:grid_id/bookings/:id", show)
-  router.write("DELETE /grids/:grid_id/bookings/:id", cancel)
+  router.with(solving, group => {
+    group.write("POST /grids/:grid_id/bookings", create)
+    group.write("DELETE /grids/:grid_id/bookings/:id", cancel)
+  })
 }
 
 data NewBooking is Json {

@@ -11,8 +11,10 @@ import ./state { database }
 
 pub fn add_routes(edit router: http.Router<Text>) {
   router.read("GET /grids/:grid_id/review", list)
-  router.read("GET /grids/:grid_id/review/:id", explain)
-  router.write("POST /grids/:grid_id/review", repeat)
+  router.with(bookings.solving, group => {
+    group.read("GET /grids/:grid_id/review/:id", explain)
+    group.write("POST /grids/:grid_id/review", repeat)
+  })
 }
 
 data ReviewList is Json { bookings: List<BookingReply> }

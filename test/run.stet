@@ -1,13 +1,48 @@
-// Runs the built server, with real sockets and files. It's started in an empty folder, with the
-// program's path in PROGRAM, a free port in PORT, and its address in URL.
+// Runs the built server at the largest sizes that it accepts. It's started in an empty folder, with
+// the program's path in PROGRAM, a free port in PORT, and its address in URL.
 import exec
 import json { Json }
 import settings
+import tasks
+import time { Date }
 import unix
 import web
 
 data Login is Json { name: Text, password: Text }
 data Joined is Json { token: Text }
+data Line { name: Text, from: Text, to: Text, reactance: Int, limit_mw: Int }
+data Grid is Json { name: Text, junctions: List<Text>, lines: List<Line> }
+
+data Period {
+  first_day: Date,
+  last_day: Date,
+  demand_mw: Map<Text, Int>,
+  generation_mw: Map<Text, Int>,
+}
+
+data Forecast is Json { periods: List<Period> }
+data Job is Json { line: Text, first_day: Date, last_day: Date }
+data Made is Json { id: Text }
+data Review is Json { reconfirmed: List<Text>, for_review: List<Text> }
+data Problem { reason: Text }
+
+data Refusal is Json {
+  error: Text,
+  problems: List<Problem> = [],
+  conflicting_jobs: List<Made> = [],
+}
+
+data Listed is Json { bookings: List<Made> }
+
+// Days count from today. Day 0 isn't used, since it may pass while this runs.
+const last_day = 730
+
+fn check(holds: Bool, problem: Str) {
+  if not holds { panic("{problem}") }
+}
+
+fn long_name(number: Int) -> Text { "{number}".pad_end(60, 'x') }
+fn after(today: Date, days: Int) -> Date { today.plus_days(days) else panic("that's a date") }
 
 // Starts the server, and waits until it says that it's ready.
 fn start() -> exec.Child {
@@ -18,12 +53,93 @@ fn start() -> exec.Child {
   server
 }
 
+// The first 60 lines are a ring, and the other 60 cross it.
+fn enter_grid(api: web.Client) -> Text {
+  lines = List.filled_by(120, i => Line {
+    name: long_name(i),
+    from: long_name(i % 60),
+    to: long_name((if i < 60 { i + 1 } else { i * 7 + 11 }) % 60),
+    reactance: 1 + i * 37 % 1_000,
+    limit_mw: 5_000,
+  })
+
+  grid = Grid { name: "Largest", junctions: List.filled_by(60, i => long_name(i)), lines }
+  api.post_json<Made>("/grids", json.encode(grid)).id
+}
+
+// Gives each junction up to `peak` megawatts of demand, and of generation, differently each day.
+fn forecast(api: web.Client, grid_id: Str, today: Date, peak: Int) -> Review {
+  periods = List.filled_by(last_day, i => Period {
+    first_day: after(today, i + 1),
+    last_day: after(today, i + 1),
+    demand_mw: powers(peak, turn: i),
+    generation_mw: powers(peak, turn: i + 30),
+  })
+
+  api.post_json<Review>("/grids/{grid_id}/forecast", json.encode(Forecast { periods }))
+}
+
+fn powers(peak: Int, turn: Int) -> Map<Text, Int> {
+  Map.of_pairs(List.filled_by(60, at => (long_name(at), peak * (1 + (at + turn) % 60) / 60)))
+}
+
+fn job(line: Int, today: Date, first: Int, last: Int) -> Job {
+  Job { line: long_name(line), first_day: after(today, first), last_day: after(today, last) }
+}
+
+fn book(api: web.Client, grid_id: Str, wanted: Job) {
+  _ = api.post_json<Made>("/grids/{grid_id}/bookings", json.encode(wanted))
+}
+
+fn refusal(api: web.Client, grid_id: Str, wanted: Job) -> Refusal {
+  request = web.Request { method: "POST", body: :json(json.encode(wanted)) }
+  :response(response) = api.send("/grids/{grid_id}/bookings", request) else panic("no answer came")
+  check(response.status == 409, "a refusal had the status {response.status}")
+  json.decode<Refusal>(response.body)
+}
+
+// Takes out as many lines as can be out at once, for as long as can be booked. Explaining why one
+// more can't be is the most work that a request can cause.
+fn book_longest_jobs(api: web.Client, today: Date) -> Text {
+  grid_id = enter_grid(api)
+  _ = forecast(api, grid_id, today, peak: 60)
+  for line in 59..120 { book(api, grid_id, job(line, today, 1, last_day)) }
+
+  for refused in tasks.map_index(3, line => refusal(api, grid_id, job(line, today, 1, last_day))) {
+    check(refused.problems.size == last_day, "a day's problem is missing")
+    check(refused.conflicting_jobs.size > 0, "no job is said to conflict")
+  }
+
+  check(forecast(api, grid_id, today, peak: 100_000).for_review.size == 61, "a job isn't listed")
+  grid_id
+}
+
+fn book_most_jobs(api: web.Client, today: Date) {
+  grid_id = enter_grid(api)
+  _ = forecast(api, grid_id, today, peak: 60)
+  for i in 0..2_000 {
+    book(api, grid_id, job(60 + i % 60, today, 1 + i / 60, 1 + i / 60))
+  }
+
+  check(refusal(api, grid_id, job(0, today, 99, 99)).error == "quota", "there's no quota")
+  check(forecast(api, grid_id, today, peak: 90).reconfirmed.size == 2_000, "a job is missing")
+}
+
 fn main() {
   url = settings.url("URL") else panic("URL isn't set")
   var api = web.Client { site: web.site(url) }, server = start()
   login = Login { name: "ann", password: "a long password" }
   token = api.post_json<Joined>("/join", json.encode(login)).token
   api.auth = web.bearer_from_secret(copy token, url)
+
+  today = time.date(Clock.now())
+  book_most_jobs(api, today)
+  grid_id = book_longest_jobs(api, today)
+
+  // The review is really on the disk.
+  _ = exec.stop(server, :kill, 0s)
+  server = start()
+  check(api.get_json<Listed>("/grids/{grid_id}/review").bookings.size == 61, "the review is lost")
 
   // On Windows, :term is a kill.
   stopped = exec.stop(server, :term, 10s)
