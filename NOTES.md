@@ -20,3 +20,23 @@
 4. After a forecast changes, each booking is either reconfirmed or listed exactly once for review.
 5. The dates that a refusal suggests are clear, and no nearer ones are.
 6. Only a grid's team can see it or change it, and only its analysts can change its forecast.
+
+## Other rules
+- A grid has to be in one piece, and can't be changed or removed. To correct one, enter another.
+- Names of junctions and lines are matched exactly. Two lines may join the same junctions.
+- A flow is positive from a line's `from` to its `to`. It's rounded to the watt before it's compared
+  with the limit, and a line that's exactly at its limit isn't overloaded.
+- A junction that a forecast's period leaves out has 0. One request's periods mustn't overlap.
+- Today can be forecast and booked, but no earlier day can.
+- An outage is refused if any line would be overloaded, even one that's overloaded without it.
+- A refused request isn't saved, and suggested dates aren't held.
+- `disconnected` lists the junctions in use that aren't on the island with the most generation.
+- A day's conflicts are jobs without which it would be clear. If any one of several could give way,
+  the newest is named. If the outage is unsafe even alone, only a job on its own line is named.
+- A review covers the bookings that haven't ended, and only their days from today on. It reconfirms
+  one that was under review if it's now safe. A new booking never changes another's status.
+- A cancellation can put another booking under review, since a line's return can overload it.
+- A cancelled booking is deleted. One that has ended can't be cancelled, and keeps its last status.
+- To move a booking, cancel it and request the new dates.
+- Analysts may book too. Nobody changes their own role, so a grid always has an analyst.
+- An analyst can add any member to a team, unasked. Someone's bookings stay when they're removed.
