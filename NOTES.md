@@ -40,3 +40,4 @@
 - To move a booking, cancel it and request the new dates.
 - Analysts may book too. Nobody changes their own role, so a grid always has an analyst.
 - An analyst can add any member to a team, unasked. Someone's bookings stay when they're removed.
+- A member's name can't have an @ in it.

@@ -1,4 +1,5 @@
 // Signing up, logging in and logging out.
+import error
 import server/http { Anyone, NoLimit, Request, Response, SignedIn }
 import server/members
 import server/verbs { Verbs }
@@ -16,7 +17,16 @@ pub fn add_routes(edit router: http.Router<Text>) {
 
 // server/members limits the rate of these two itself.
 fn join(_: Anyone<NoLimit>, request: Request) -> Response {
-  members.sign_up_by_name(request, database)
+  // The library won't look up an email address until it's confirmed, and this server sends no mail.
+  // So nobody could add such a member to a team.
+  login = members.login_in(request, "name")
+  error.check(not login.name.contains("@"), "A name can't have an @ in it.", code: "bad_name")
+  members.sign_up_and_log_in(
+    request,
+    login,
+    database,
+    (_, member) => member.to_member().to_response(),
+  )
 }
 
 fn log_in(_: Anyone<NoLimit>, request: Request) -> Response {

@@ -113,6 +113,13 @@ test "analysts choose who is on the team" {
   })
 }
 
+test "nobody signs up with an email address, since no team could add them" {
+  with_server(() => {
+    joined = anonymous().post("/join", `{"name": "bo@example.com", "password": "a long password"}`)
+    expect joined.text_at("error") == "bad_name"
+  })
+}
+
 // ## Forecasts
 
 // A day of March 2027, counting on past its end. Each test begins on the 1st.
