@@ -157,8 +157,6 @@ pub fn Calendar.review(edit self) -> Review {
   // A listed job may not go ahead, so its days are examined again, which can list others in turn.
   var unexamined = @days_of(@jobs)
   while not unexamined.is_empty() {
-    invariant identical(self, Calendar { ..old self, jobs: @jobs })
-      and are_same_jobs(old @jobs, @jobs)
     invariant @is_sound_except(unexamined)
 
     unsafe_days = unexamined.filter(day => @examine(day, @outages_on(day)) is not some(:safe))

@@ -90,7 +90,6 @@ fn is_balanced(grid: Grid, load: Load, watts: [Int]) -> Bool {
 
   var outflows = List.filled(grid.junctions.size, 0)
   for i, line in grid.lines {
-    invariant outflows.size == grid.junctions.size
     invariant every junction, total in outflows { total == outflow(grid.lines, watts, junction, i) }
 
     outflows[line.from] += watts[i]

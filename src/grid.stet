@@ -49,7 +49,6 @@ pub fn Grid.islands(self, is_out: [Bool]) -> List<Int> {
 
   var islands = List.filled_by(@junctions.size, junction => junction)
   for i, line in @lines {
-    invariant islands.size == @junctions.size
     invariant every junction, island in islands { @connects(is_out, junction, island) }
     invariant every k in 0..i {
       is_out[k] or islands[@lines[k].from] == islands[@lines[k].to]
@@ -60,6 +59,7 @@ pub fn Grid.islands(self, is_out: [Bool]) -> List<Int> {
     islands = islands.map(island => if island == merged { kept } else { island })
   }
 
+  // No working line joins two islands, so junctions on different ones aren't connected.
   prove @is_divided_into(is_out, islands)
   islands
 }
