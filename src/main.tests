@@ -2,11 +2,12 @@
 import json
 import random
 import tasks
-import time
 import server/access_test { Customer }
 import server/request_search
 import server/scenarios { Reply, TestClient, anonymous, as_user, kill, start, wait }
-import ./model { Booked, Demand, Model, line_names }
+import ./comparison { Shape, compare_explanation, draw_model, draw_surpluses }
+import ./model { Booked, Model, up_to }
+import ./samples { march }
 
 with scenarios
 
@@ -121,12 +122,6 @@ test "nobody signs up with an email address, since no team could add them" {
 }
 
 // ## Forecasts
-
-// A day of March 2027, counting on past its end. Each test begins on the 1st.
-fn march(day: Int) -> Text {
-  first = time.Date.of(2027, 3, 1) else panic("that's a date")
-  "{first.plus_days(day - 1) else panic("that's a date")}"
-}
 
 // The dam supplies this much to the town and the farm.
 fn period(first: Int, last: Int, town: Int, farm: Int = 0) -> Text {
@@ -438,21 +433,35 @@ test "a day on which a listed booking would cut someone off has no flows" {
 
 // ## Against a model
 
-test "the server agrees with a plain model" (seed: u64) {
+test "the server agrees with a plain model of parallel lines" (seed: u64) {
   set_time_limit(120s)
+  compare_with_model(seed, :parallel)
+}
+
+test "the server agrees with a plain model of a mesh" (seed: u64, is_drawn: Bool) {
+  set_time_limit(120s)
+  compare_with_model(seed, if is_drawn { :drawn } else { :mesh })
+}
+
+fn compare_with_model(seed: u64, shape: Shape) {
   with_server(() => {
-    var rng = random.new(seed), expected = Model {}
+    var rng = random.new(seed)
+    var expected = draw_model(edit rng, shape)
     ann = sign_up("ann")
-    path = enter(ann, valley_with_weak_north())
+    path = enter(ann, grid_body(expected))
     for _ in 0..60 {
       first = expected.today + rng.below(6)
       last = first + rng.below(3)
       match rng.below(12) {
-        0..=5 => compare_request(ann, path, edit expected, rng.below(4), first, last)
+        0..=5 => {
+          wanted = Booked { id: "", line: rng.below(expected.lines.size), first, last }
+          compare_request(ann, path, edit expected, wanted)
+        }
         6..=9 => {
-          (town, farm) = ([0, 40, 80, 90, 100, 200, 201][rng.below(7)], [0, 0, 0, 10][rng.below(4)])
-          for day in first..=last + 3 { expected.demands[day] = Demand { town, farm } }
-          compare_review(forecast(ann, path, [period(first, last + 3, town, farm)]), edit expected)
+          surpluses = draw_surpluses(edit rng, expected.junction_count)
+          for day in first..=last + 3 { expected.surpluses[day] = surpluses }
+          changed = forecast(ann, path, [period_of(first, last + 3, surpluses)])
+          compare_review(changed, edit expected)
         }
         10 => if not expected.bookings.is_empty() {
           cancelled = expected.bookings.remove(rng.below(expected.bookings.size))
@@ -464,11 +473,34 @@ test "the server agrees with a plain model" (seed: u64) {
         }
       }
 
-      listed = ann.get("{path}/review")
-      expect List.filled_by(listed.int_at("bookings.size"), i => listed.text_at("bookings.{i}.id"))
-        == expected.ids(is_approved: false)
+      compare_listed(ann, path, expected, edit rng)
     }
   })
+}
+
+fn grid_body(expected: Model) -> Text {
+  lines = up_to(expected.lines.size).map(i => {
+    json.object()
+      .put("name", "line {i}")
+      .put("from", "junction {expected.lines[i].from}")
+      .put("to", "junction {expected.lines[i].to}")
+      .put("reactance", expected.lines[i].reactance)
+      .put("limit_mw", expected.lines[i].limit)
+      .finish()
+  })
+
+  junctions = json.encode(up_to(expected.junction_count).map(at => "junction {at}"))
+  "\{\"name\": \"Drawn\", \"junctions\": {junctions}, \"lines\": [{lines.join(", ")}]}"
+}
+
+fn period_of(first: Int, last: Int, surpluses: [Int]) -> Text {
+  junctions = up_to(surpluses.size)
+  json.object()
+    .put("first_day", march(first))
+    .put("last_day", march(last))
+    .put("demand_mw", Map.of(junctions, at => ("junction {at}", max(-surpluses[at], 0))))
+    .put("generation_mw", Map.of(junctions, at => ("junction {at}", max(surpluses[at], 0))))
+    .finish()
 }
 
 fn compare_review(reply: Reply, edit expected: Model) {
@@ -476,40 +508,28 @@ fn compare_review(reply: Reply, edit expected: Model) {
   expect is_review(reply, expected.ids(is_approved: true), expected.ids(is_approved: false))
 }
 
-fn compare_request(
-  ann: TestClient,
-  path: Str,
-  edit expected: Model,
-  line: Int,
-  first: Int,
-  last: Int,
-) {
-  reply = book(ann, path, line_names[line], first, last)
-  bad_days = expected.bad_days(line, first, last)
-  if bad_days.is_empty() {
+fn compare_request(ann: TestClient, path: Str, edit expected: Model, wanted: Booked) {
+  reply = book(ann, path, "line {wanted.line}", wanted.first, wanted.last)
+  if expected.bad_days(wanted.line, wanted.first, wanted.last).is_empty() {
     expect reply.status() == 201
-    return expected.bookings.push(Booked { id: reply.text_at("id"), line, first, last })
+    expected.bookings.push(Booked { ..wanted, id: reply.text_at("id") })
+  } else {
+    expect reply.status() == 409
+    compare_explanation(reply.body, expected, wanted)
   }
+}
 
-  expect reply.status() == 409 and reply.int_at("problems.size") == bad_days.size
-  for i, day in bad_days {
-    expect reply.text_at("problems.{i}.day") == march(day)
+// Compares the list of bookings under review, and the explanation of one of them.
+fn compare_listed(ann: TestClient, path: Str, expected: Model, edit rng: random.Rng) {
+  listed = ann.get("{path}/review")
+  expect List.filled_by(listed.int_at("bookings.size"), i => listed.text_at("bookings.{i}.id"))
+    == expected.ids(is_approved: false)
 
-    // If the outage is safe alone, then it's safe without the jobs that it's said to conflict with.
-    conflicts = json.decode<List<Text>>(reply.json_at("problems.{i}.conflicts"))
-    if expected.has_room(line, day, ignored: expected.bookings.map(booked => booked.id)) {
-      expect expected.has_room(line, day, ignored: conflicts)
-    }
-  }
-
-  for (field, direction) in [("clear_earlier", -1), ("clear_later", 1)] {
-    if expected.nearest(line, first, last, direction) is some(day) {
-      expect reply.text_at("{field}.first_day") == march(day)
-      expect reply.text_at("{field}.last_day") == march(day + last - first)
-    } else {
-      expect reply.json_at(field) == "null"
-    }
-  }
+  under_review = expected.bookings.filter(booked => not booked.is_approved)
+  chosen = rng.choice(under_review) else return
+  remaining = Booked { ..chosen, first: max(chosen.first, expected.today) }
+  why = ann.get("{path}/review/{chosen.id}")
+  compare_explanation(why.body, expected.without([chosen.id]), remaining)
 }
 
 // ## Every route

@@ -1,38 +1,125 @@
 // A slow, plain model of one grid, written from SPEC.md and NOTES.md. It calls none of the code.
 //
-// The grid is main.tests' valley, with a north line that's limited to 40 MW. The lines from the dam
-// are equal, so each working one carries the same share.
+// Powers are whole megawatts, and flows are exact fractions, which Cramer's rule gives.
 
-pub const line_names: List<Text> = ["north", "middle", "south", "spur"]
-const limits = [40, 100, 100]
-const spur = 3
-const spur_limit = 20
+// A reactance has to divide 12, so that each conductance is a whole number.
+pub data Wire { from: Int, to: Int, reactance: Int, limit: Int }
 
-pub data Demand { town: Int, farm: Int }
 pub data Booked { id: Text, line: Int, first: Int, last: Int, is_approved: Bool = true }
-pub data Model { today: Int = 1, demands: Map<Int, Demand> = Map(), bookings: List<Booked> = [] }
 
-fn Model.is_safe(self, day: Int, out: [Int]) -> Bool {
-  Demand { town, farm } = @demands.get(day) else return false
-  if farm > spur_limit or (farm > 0 and out.has(spur)) { return false }
-
-  working = [0, 1, 2].filter(line => not out.has(line))
-  if working.is_empty() { return town + farm == 0 }
-  working.all(line => town + farm <= limits[line] * working.size)
+// `surpluses` has, for each day, each junction's generation, or if it's negative, its demand.
+pub data Model {
+  junction_count: Size,
+  lines: List<Wire>,
+  today: Int = 1,
+  surpluses: Map<Int, List<Int>> = Map(),
+  bookings: List<Booked> = [],
 }
 
-fn Model.is_day_safe(self, day: Int, bookings: [Booked]) -> Bool {
-  on_day = bookings.filter(booked => booked.first <= day <= booked.last)
-  @is_safe(day, on_day.map(booked => booked.line))
-    and @is_safe(day, on_day.filter(booked => booked.is_approved).map(booked => booked.line))
+pub fn up_to(count: Int) -> List<Int> { List.filled_by(count, i => i) }
+
+// ## Flows
+
+// A line carries `megawatts / over`.
+pub data ExactFlow { line: Int, megawatts: Int, over: Int }
+
+// What goes wrong on a day. It's safe if both lists are empty.
+pub data Harm { disconnected: List<Int> = [], overloads: List<ExactFlow> = [] }
+
+fn Model.island_of(self, start: Int, out: [Int]) -> List<Int> {
+  var found: List<Int> = [start]
+  for _ in 0..@junction_count {
+    for i, wire in @lines {
+      if not out.has(i) and (found.has(wire.from) or found.has(wire.to)) {
+        found.push_unique(wire.from)
+        found.push_unique(wire.to)
+      }
+    }
+  }
+
+  found
 }
 
-// Whether the line could be booked for the day, if the bookings in `ignored` weren't there.
-pub fn Model.has_room(self, line: Int, day: Int, ignored: [Text] = []) -> Bool {
-  others = @bookings.filter(booked => not ignored.has(booked.id))
+fn determinant(rows: [List<Int>]) -> Int {
+  top = rows.first() else return 1
+  up_to(top.size).sum(column => {
+    minor = rows[1..].map(row => row[..column] + row[column + 1..])
+    (if column % 2 == 0 { 1 } else { -1 }) * top[column] * determinant(minor)
+  })
+}
+
+// The flows on an island, whose first junction has the angle 0.
+fn Model.flows(self, island: [Int], surpluses: [Int], out: [Int]) -> List<ExactFlow> {
+  working = up_to(@lines.size).filter(i => not out.has(i) and island.has(@lines[i].from))
+  rest = island[1..]
+  matrix = rest.map(a => rest.map(b => working.sum(i => {
+    @lines[i].sign_at(a) * @lines[i].sign_at(b) * 12 / @lines[i].reactance
+  })))
+
+  // The matrix is symmetric, so a row can be replaced in place of a column.
+  var angles = List.filled(@junction_count, 0)
+  for k, junction in rest {
+    var replaced = copy matrix
+    replaced[k] = rest.map(at => surpluses[at])
+    angles[junction] = determinant(replaced)
+  }
+
+  over = determinant(matrix)
+  working.map(line => {
+    Wire { from, to, reactance, .. } = @lines[line]
+    ExactFlow { line, megawatts: (angles[from] - angles[to]) * 12 / reactance, over }
+  })
+}
+
+fn Wire.sign_at(self, junction: Int) -> Int {
+  if junction == @from { 1 } else if junction == @to { -1 } else { 0 }
+}
+
+fn Model.harm(self, surpluses: [Int], out: [Int]) -> Harm {
+  in_use = up_to(@junction_count).filter(at => surpluses[at] != 0)
+  islands = in_use.map(at => @island_of(at, out))
+  main = islands.max_by(island => island.sum(at => max(surpluses[at], 0))) else return Harm {}
+  disconnected = in_use.filter(at => not main.has(at))
+  if not disconnected.is_empty() { return Harm { disconnected } }
+
+  flows = @flows(main, surpluses, out)
+  Harm { overloads: flows.filter(it => it.megawatts.abs() > @lines[it.line].limit * it.over) }
+}
+
+// ## Bookings
+
+pub fn Model.booked_on(self, day: Int) -> List<Booked> {
+  @bookings.filter(booked => booked.first <= day <= booked.last)
+}
+
+// The sets of lines that may be out during these bookings. In the first, all of them go ahead.
+fn outcomes(bookings: [Booked]) -> List<List<Int>> {
+  [bookings.map(it => it.line), bookings.filter(it => it.is_approved).map(it => it.line)]
+}
+
+// What goes wrong in each of the day's outcomes, or none if it has no forecast.
+pub fn Model.harms(self, day: Int) -> List<Harm>? {
+  surpluses = try @surpluses.get(day)
+  outcomes(@booked_on(day)).map(out => @harm(surpluses, out))
+}
+
+fn Model.is_day_safe(self, day: Int) -> Bool {
+  @harms(day) is some(harms) and harms.all(harm => harm == Harm {})
+}
+
+// The same grid, as if this line had been approved for this day.
+pub fn Model.with_outage(self, line: Int, day: Int) -> Model {
+  Model { ..self, bookings: @bookings + [Booked { id: "", line, first: day, last: day }] }
+}
+
+pub fn Model.without(self, ids: [Text]) -> Model {
+  Model { ..self, bookings: @bookings.filter(booked => not ids.has(booked.id)) }
+}
+
+pub fn Model.has_room(self, line: Int, day: Int) -> Bool {
   day >= @today
-    and not others.any(booked => booked.line == line and booked.first <= day <= booked.last)
-    and @is_day_safe(day, others + [Booked { id: "", line, first: day, last: day }])
+    and not @booked_on(day).any(booked => booked.line == line)
+    and @with_outage(line, day).is_day_safe(day)
 }
 
 pub fn Model.bad_days(self, line: Int, first: Int, last: Int) -> List<Int> {
@@ -51,7 +138,7 @@ pub fn Model.nearest(self, line: Int, first: Int, last: Int, direction: Int) -> 
 
 fn Model.has_unsafe_day(self, booked: Booked) -> Bool {
   for day in max(booked.first, @today)..=booked.last {
-    if not @is_day_safe(day, @bookings) { return true }
+    if not @is_day_safe(day) { return true }
   }
 
   false
@@ -59,10 +146,13 @@ fn Model.has_unsafe_day(self, booked: Booked) -> Bool {
 
 pub fn Model.review(edit self) {
   for edit booked in @bookings { booked.is_approved = true }
-  for _ in 0..@bookings.size {
-    @bookings = @bookings.map(booked => {
+  loop {
+    reviewed = @bookings.map(booked => {
       Booked { ..booked, is_approved: booked.is_approved and not @has_unsafe_day(booked) }
     })
+
+    if reviewed == @bookings { return }
+    @bookings = reviewed
   }
 }
 

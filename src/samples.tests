@@ -1,4 +1,4 @@
-// Small grids for the other tests.
+// Small grids and dates for the other tests.
 import time { DayNumber }
 import ./calendar { Calendar }
 import ./dates { Span }
@@ -57,3 +57,9 @@ pub fn weak_shortcut(demands: [Thousandths]) -> Calendar {
 }
 
 pub fn span(first: DayNumber, last: DayNumber) -> Span { Span { first, last } }
+
+// A day of March 2027, counting on past its end. Each scene begins on the 1st.
+pub fn march(day: Int) -> Text {
+  first = time.Date.of(2027, 3, 1) else panic("that's a date")
+  "{first.plus_days(day - 1) else panic("that's a date")}"
+}

@@ -1,0 +1,135 @@
+// What it takes to compare the code with the plain model: grids and loads to try, and a check of
+// all that an explanation says. Lines and junctions are named "line 0", "junction 0" and so on.
+import json { Json }
+import random
+import ./model { Booked, ExactFlow, Harm, Model, Wire, up_to }
+import ./samples { march }
+
+// ## Grids and loads
+
+// Each line is its two ends, its reactance and its limit.
+fn model_of(junction_count: Size, lines: [(Int, Int, Int, Int)]) -> Model {
+  Model {
+    junction_count,
+    lines: lines.map(((from, to, reactance, limit)) => Wire { from, to, reactance, limit }),
+  }
+}
+
+pub type Shape = parallel | mesh | drawn
+
+pub fn draw_model(edit rng: random.Rng, shape: Shape) -> Model {
+  match shape {
+    // Three equal lines, one of them weak, and a spur.
+    :parallel => model_of(3, [(0, 1, 4, 40), (0, 1, 4, 100), (1, 0, 4, 100), (1, 2, 1, 20)])
+
+    // Line 1 is weak. Line 0 can be out only while it is, and its return can overload it.
+    :mesh =>
+      model_of(3, [(0, 1, 1, 100), (0, 1, 4, 30), (0, 2, 2, 100), (0, 2, 4, 200), (2, 1, 4, 100)])
+
+    // A ring, with more lines across it or beside it.
+    :drawn => {
+      size = 3 + rng.below(2)
+      model_of(size, List.filled_by(size + 2 + rng.below(2), i => {
+        from = i % size
+        to = (from + 1 + if i < size { 0 } else { rng.below(size - 1) }) % size
+        (from, to, 1 + rng.below(4), [30, 50, 100, 100, 200][rng.below(5)])
+      }))
+    }
+  }
+}
+
+// Junction 0 supplies junction 1, and sometimes another junction takes or gives a little.
+pub fn draw_surpluses(edit rng: random.Rng, junction_count: Size) -> List<Int> {
+  var surpluses = List.filled(junction_count, 0)
+  surpluses[1] = -[0, 40, 80, 90, 90, 100, 200, 201][rng.below(8)]
+  surpluses[2 + rng.below(junction_count - 2)] = [0, 0, 0, -10, 25][rng.below(5)]
+  surpluses[0] = -surpluses.sum()
+  surpluses
+}
+
+// ## Explanations
+
+type Megawatts = Decimal(6)
+data Overloaded { line: Text, flow_mw: Megawatts, limit_mw: Megawatts }
+
+data Problem {
+  day: Text,
+  reason: Text,
+  overloaded_lines: List<Overloaded>,
+  disconnected: List<Text>,
+  conflicts: List<Text>,
+}
+
+data Conflict { id: Text, line: Text, first_day: Text, last_day: Text, status: Text }
+data Dates { first_day: Text, last_day: Text }
+
+data Explanation is Json {
+  problems: List<Problem>,
+  conflicting_jobs: List<Conflict>,
+  clear_earlier: Dates?,
+  clear_later: Dates?,
+}
+
+// Checks the JSON that explains why `wanted` doesn't fit among the model's bookings.
+pub fn compare_explanation(body: Str, expected: Model, wanted: Booked) {
+  Booked { line, first, last, .. } = wanted
+  why = json.decode<Explanation>(body)
+  bad_days = expected.bad_days(line, first, last)
+  expect why.problems.map(problem => problem.day) == bad_days.map(day => march(day))
+  for i, day in bad_days {
+    compare_harm(why.problems[i], expected.with_outage(line, day), day)
+    compare_conflicts(why.problems[i].conflicts, expected, line, day)
+  }
+
+  named = why.problems.flat_map(problem => problem.conflicts)
+  expect why.conflicting_jobs
+    == expected.bookings.filter(booked => named.has(booked.id)).map(booked => Conflict {
+      id: booked.id,
+      line: "line {booked.line}",
+      first_day: march(booked.first),
+      last_day: march(booked.last),
+      status: if booked.is_approved { "approved" } else { "under_review" },
+    })
+
+  for (shown, direction) in [(why.clear_earlier, -1), (why.clear_later, 1)] {
+    expect shown == expected.nearest(line, first, last, direction).map(day => {
+      Dates { first_day: march(day), last_day: march(day + last - first) }
+    })
+  }
+}
+
+fn compare_harm(problem: Problem, expected: Model, day: Int) {
+  harms = expected.harms(day)
+  harm = harms.map(all => all.first_where(it => it != Harm {}) else Harm {}) else Harm {}
+  expect shows(problem, harm, expected)
+  expect problem.reason
+    == if harms is none {
+      "no_forecast"
+    } else if not harm.disconnected.is_empty() {
+      "disconnection"
+    } else if not harm.overloads.is_empty() {
+      "overload"
+    } else {
+      "line_booked"
+    }
+}
+
+fn shows(problem: Problem, harm: Harm, expected: Model) -> Bool {
+  problem.disconnected == harm.disconnected.map(at => "junction {at}")
+    and problem.overloaded_lines.size == harm.overloads.size
+    and up_to(harm.overloads.size).all(i => {
+      (shown, ExactFlow { line, megawatts, over }) =
+        (problem.overloaded_lines[i], harm.overloads[i])
+      is_nearest_watt = 2 * (shown.flow_mw.units * over - megawatts * 1_000_000).abs() <= over
+      shown.line == "line {line}"
+        and shown.limit_mw == Megawatts(expected.lines[line].limit)
+        and is_nearest_watt
+    })
+}
+
+// If the outage is safe alone, then it's safe without the jobs that it's said to conflict with.
+fn compare_conflicts(named: [Text], expected: Model, line: Int, day: Int) {
+  if expected.without(expected.bookings.map(booked => booked.id)).has_room(line, day) {
+    expect expected.without(named).has_room(line, day)
+  }
+}
