@@ -9,8 +9,11 @@
 - **Which of two bookings goes to review when only the pair is unsafe?** Both. The spec gives no
   priorities, so people decide. Cancelling one reconfirms the other.
 - **Is a line out while its booking is under review?** It may be, since the work may have begun. So
-  the booking keeps its dates, and other outages have to be safe both if all the bookings under
-  review go ahead and if none does. Mixtures aren't tried until one is cancelled or reconfirmed.
+  the booking keeps its dates, and other outages have to be safe whichever of the bookings under
+  review go ahead.
+- **What if many bookings are under review on one day?** Each doubles the outcomes to solve, so up to
+  3 are allowed for. On a day with more, nothing is approved or reconfirmed, though it might be safe.
+  Raising `max_under_review` by one doubles the time of the slowest change.
 - **May two jobs share one outage of a line?** No. The second is refused, and told of the first.
 
 ## Rules that must always hold
@@ -31,6 +34,8 @@
 - An outage is refused if any line would be overloaded, even one that's overloaded without it.
 - A refused request isn't saved, and suggested dates aren't held.
 - `disconnected` lists the junctions in use that aren't on the island with the most generation.
+- A day's problem is what happens if all of its bookings go ahead. If that's safe, it's what happens
+  if some of those under review don't, so a line that's booked can be named as overloaded.
 - A day's conflicts are jobs without which it would be clear. If any one of several could give way,
   the newest is named. If the outage is unsafe even alone, only a job on its own line is named.
 - A review covers the bookings that haven't ended, and only their days from today on. It reconfirms

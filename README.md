@@ -60,9 +60,9 @@ each to three places. A write that's repeated with the same `idempotency-key` he
 The lists of grids and bookings come in pages: pass a reply's `next` as `?from=`.
 
 An explanation has:
-- `problems`, one for each bad day. Its `reason` is `overload`, `disconnection`, `line_booked` or
-  `no_forecast`. It lists the `overloaded_lines` with their flows, the `disconnected` junctions, and
-  the ids of that day's `conflicts`.
+- `problems`, one for each bad day. Its `reason` is `overload`, `disconnection`, `line_booked`,
+  `no_forecast` or `too_many_under_review`. It lists the `overloaded_lines` with their flows, the
+  `disconnected` junctions, and the ids of that day's `conflicts`.
 - `conflicting_jobs`, which has each of those bookings once.
 - `clear_earlier` and `clear_later`, the nearest clear dates of the same length, or null.
 

@@ -1,9 +1,6 @@
 // Why a job doesn't fit in a calendar, and when it would.
-import ./calendar { Calendar, Outage }
+import ./calendar { Calendar, Outage, Problem }
 import ./dates { Span, horizon }
-import ./safety { Overload }
-
-pub type Problem = no_forecast | line_booked | cuts_off(List<Int>) | overloads(List<Overload>)
 
 // `conflicts` are the ids of other jobs.
 pub data BadDay { day: Int, problem: Problem, conflicts: List<Text> }
@@ -24,13 +21,8 @@ pub fn advise(calendar: Calendar, line: Size, days: Span) -> Advice {
 
 fn problem_on(calendar: Calendar, line: Size, day: Int) -> Problem? {
   booked = calendar.outages_on(day)
-  finding =
-    calendar.examine(day, booked + [Outage { line, status: :approved }]) else return :no_forecast
-  match finding {
-    :cuts_off(junctions) => :cuts_off(junctions)
-    :overloads(lines) => :overloads(lines)
-    :safe => if booked.any(outage => outage.line == line) { :line_booked } else { none }
-  }
+  calendar.problem_with(day, booked + [Outage { line, status: :approved }])
+    else if booked.any(outage => outage.line == line) { some(:line_booked) } else { none }
 }
 
 // The jobs that stand in the way: without them the day would be clear. They're added back oldest
@@ -38,12 +30,11 @@ fn problem_on(calendar: Calendar, line: Size, day: Int) -> Problem? {
 // unsafe even by itself, only a job on the same line counts.
 fn conflicts_on(calendar: Calendar, line: Size, day: Int) -> List<Text> {
   var kept: List<Outage> = [Outage { line, status: :approved }], conflicts = List<Text>()
-  is_safe_alone = calendar.examine(day, kept) is some(:safe)
+  is_safe_alone = calendar.problem_with(day, kept) is none
   for job in calendar.jobs {
     if not job.days.has(day) { continue }
     kept.push(job.outage)
-    if job.outage.line == line
-        or (is_safe_alone and calendar.examine(day, kept) is not some(:safe)) {
+    if job.outage.line == line or (is_safe_alone and calendar.problem_with(day, kept) is not none) {
       _ = kept.pop()
       conflicts.push(job.id)
     }

@@ -1,4 +1,5 @@
 import ./grid { Thousandths }
+import ./safety { Overload }
 import ./samples { span, three_lines }
 
 test "advice names the overloaded line and the conflicting job, but not a harmless one" {

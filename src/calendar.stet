@@ -5,7 +5,10 @@ import time { DayNumber }
 import ./dates { Span }
 import ./flow { Load }
 import ./grid { Grid }
-import ./safety { Finding }
+import ./safety { Finding, Overload }
+
+// Each job under review doubles the work of examining a day, so a day with more has no room.
+pub const max_under_review = 3
 
 pub type Status = approved | under_review
 pub Status is Json
@@ -18,25 +21,32 @@ pub data Calendar { grid: Grid, today: DayNumber, loads: Map<Int, Load>, jobs: L
 
 // ## What has to hold
 
-// The lines that these outages take out of service, with or without those under review.
-spec fn flags(grid: Grid, outages: [Outage], with_review: Bool) -> [Bool] {
-  range_list(0, grid.lines.size).map(line => {
-    outages.any(outage => outage.line == line and (with_review or outage.status is :approved))
-  })
+// Whether `is_out` flags the lines that could be out of service during these outages. An approved
+// one goes ahead, and each that's under review may or may not.
+pub spec fn is_outcome(grid: Grid, outages: [Outage], is_out: [Bool]) -> Bool {
+  is_out.size == grid.lines.size and every line in 0..is_out.size {
+    if is_out[line] {
+      outages.any(outage => outage.line == line)
+    } else {
+      not outages.any(outage => outage.line == line and outage.status is :approved)
+    }
+  }
 }
 
-// A job under review may go ahead or not, and a line's return can overload another just as its
-// outage can. So a day has to be safe both with those jobs and without them.
-spec fn Calendar.is_safe_with(self, day: Int, outages: [Outage]) -> Bool {
-  @loads.get(day) is some(load)
-    and safety.is_safe(@grid, load, flags(@grid, outages, with_review: true))
-    and safety.is_safe(@grid, load, flags(@grid, outages, with_review: false))
+// A line's return can overload another just as its outage can, so every outcome has to be safe.
+pub spec fn Calendar.is_safe_with(self, day: Int, outages: [Outage]) -> Bool {
+  @loads.get(day) is some(load) and every is_out: List<Bool> {
+    if is_outcome(@grid, outages, is_out) { safety.is_safe(@grid, load, is_out) }
+  }
 }
 
+// The only grounds on which a day may be held against a job.
 spec fn Calendar.is_unsafe_with(self, day: Int, outages: [Outage]) -> Bool {
   load = @loads.get(day) else return true
-  safety.is_unsafe(@grid, load, flags(@grid, outages, with_review: true))
-    or safety.is_unsafe(@grid, load, flags(@grid, outages, with_review: false))
+  outages.count(outage => outage.status is :under_review) > max_under_review
+    or any is_out: List<Bool> {
+      is_outcome(@grid, outages, is_out) and safety.is_unsafe(@grid, load, is_out)
+    }
 }
 
 spec fn booked_on(jobs: [Job], day: Int) -> [Outage] {
@@ -60,31 +70,64 @@ pub fn Calendar.outages_on(self, day: Int) -> List<Outage> {
   @jobs.filter(job => job.days.has(day)).map(job => job.outage)
 }
 
+// The lines that these outages take out of service, with or without those under review.
 pub fn lines_out(grid: Grid, outages: [Outage], with_review: Bool) -> List<Bool> {
-  claim result == flags(grid, outages, with_review)
-
   List.filled_by(grid.lines.size, line => {
     outages.any(outage => outage.line == line and (with_review or outage.status is :approved))
   })
 }
 
-// Returns none if the day has no forecast.
-pub fn Calendar.examine(self, day: Int, outages: [Outage]) -> Finding? {
-  claim if result is some(:safe) {
-    @is_safe_with(day, outages)
-  } else {
-    @is_unsafe_with(day, outages)
-  }
+pub type Problem =
+  | no_forecast
+  | line_booked
+  | too_many_under_review
+  | cuts_off(List<Int>)
+  | overloads(List<Overload>)
 
-  load = try @loads.get(day)
+// Returns none if the day is safe in every outcome. The first that's tried has all the lines out.
+pub fn Calendar.problem_with(self, day: Int, outages: [Outage]) -> Problem? {
+  claim if result is none { @is_safe_with(day, outages) } else { @is_unsafe_with(day, outages) }
+
+  load = @loads.get(day) else return :no_forecast
   all_out = lines_out(@grid, outages, with_review: true)
   approved_out = lines_out(@grid, outages, with_review: false)
-  finding = safety.examine(@grid, load, all_out)
-  if finding is :safe and approved_out != all_out {
-    safety.examine(@grid, load, approved_out)
-  } else {
-    finding
+  is_crowded = outages.count(outage => outage.status is :under_review) > max_under_review
+  lines = List.filled_by(all_out.size, line => line)
+  undecided = lines.filter(line => not is_crowded and all_out[line] and not approved_out[line])
+  match examine_mixtures(@grid, load, all_out, undecided) {
+    :cuts_off(junctions) => :cuts_off(junctions)
+    :overloads(overloads) => :overloads(overloads)
+    :safe => if is_crowded { :too_many_under_review } else { none }
   }
+}
+
+// Whether `mixture` is `is_out` with any of the undecided lines back in service.
+spec fn is_mixture(mixture: [Bool], is_out: [Bool], undecided: [Int]) -> Bool {
+  mixture.size == is_out.size and every line in 0..is_out.size {
+    mixture[line] == is_out[line] or (undecided.has(line) and not mixture[line])
+  }
+}
+
+// Returns the first finding that isn't `:safe`, if any mixture has one.
+fn examine_mixtures(grid: Grid, load: Load, is_out: [Bool], undecided: [Int]) -> Finding {
+  claim terminates
+  claim if result is :safe {
+    every mixture: List<Bool> {
+      if is_mixture(mixture, is_out, undecided) { safety.is_safe(grid, load, mixture) }
+    }
+  } else {
+    any mixture: List<Bool> {
+      is_mixture(mixture, is_out, undecided) and safety.is_unsafe(grid, load, mixture)
+    }
+  }
+
+  line = undecided.first() else return safety.examine(grid, load, is_out)
+  finding = examine_mixtures(grid, load, is_out, undecided[1..])
+  if finding is not :safe { return finding }
+
+  var returned = copy is_out
+  returned[line] = false
+  examine_mixtures(grid, load, returned, undecided[1..])
 }
 
 // Whether one more job could be approved for this line and day.
@@ -101,7 +144,7 @@ pub fn Calendar.has_room(self, line: Size, day: Int) -> Bool {
   var outages = @outages_on(day)
   if outages.any(outage => outage.line == line) { return false }
   outages.push(Outage { line, status: :approved })
-  @examine(day, outages) is some(:safe)
+  @problem_with(day, outages) is none
 }
 
 // Examines every remaining day of every approved job.
@@ -109,7 +152,7 @@ pub fn Calendar.are_approvals_safe(self) -> Bool {
   claim if result { @is_sound() }
 
   approved = @jobs.filter(job => job.outage.status is :approved)
-  @days_of(approved).all(day => @examine(day, @outages_on(day)) is some(:safe))
+  @days_of(approved).all(day => @problem_with(day, @outages_on(day)) is none)
 }
 
 // ## Booking
@@ -159,11 +202,16 @@ pub fn Calendar.review(edit self) -> Review {
   while not unexamined.is_empty() {
     invariant @is_sound_except(unexamined)
 
-    unsafe_days = unexamined.filter(day => @examine(day, @outages_on(day)) is not some(:safe))
+    unsafe_days = unexamined.filter(day => @threatens_approval(day))
     unexamined = @list_jobs_on(unsafe_days)
   }
 
   Review { reconfirmed: @ids_of(:approved), for_review: @ids_of(:under_review) }
+}
+
+fn Calendar.threatens_approval(self, day: Int) -> Bool {
+  outages = @outages_on(day)
+  outages.any(outage => outage.status is :approved) and @problem_with(day, outages) is not none
 }
 
 // Whether the two lists differ in nothing but statuses.

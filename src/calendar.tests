@@ -1,4 +1,4 @@
-import ./samples { loads_of, span, three_lines, weak_shortcut }
+import ./samples { grid_of, loads_of, span, three_lines, weak_shortcut }
 
 test "two harmless jobs can be unsafe together" {
   var calendar = three_lines([150, 150, 150, 100])
@@ -69,4 +69,17 @@ test "a job that depends on a listed one is listed too" {
   expect calendar.book("a", 0, span(0, 1)) and calendar.book("b", 1, span(1, 1))
   calendar.loads = loads_of([250, 90])
   expect calendar.review().for_review == ["a", "b"]
+}
+
+test "a day has room beside three jobs under review, but not four" {
+  var calendar = three_lines([10, 10])
+  calendar.grid = grid_of(3, List.filled(6, (0, 1, 1, 100)) + [(1, 2, 1, 100)])
+  for line in 0..3 { expect calendar.book("job {line}", line, span(0, 1)) }
+  expect calendar.book("late", 3, span(1, 1))
+  calendar.loads = loads_of([900, 10])
+  expect calendar.review().reconfirmed == ["late"] and calendar.has_room(4, 1)
+
+  calendar.jobs[3].days = span(0, 1)
+  expect calendar.review().reconfirmed == [] and not calendar.has_room(4, 1)
+  expect calendar.problem_with(1, calendar.outages_on(1)) == :too_many_under_review
 }

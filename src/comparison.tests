@@ -98,17 +98,22 @@ pub fn compare_explanation(body: Str, expected: Model, wanted: Booked) {
   }
 }
 
+// If the day is unsafe with all of its lines out, that's what is shown. Otherwise it's too crowded
+// to examine, or any one of its unsafe outcomes is shown.
 fn compare_harm(problem: Problem, expected: Model, day: Int) {
-  harms = expected.harms(day)
-  harm = harms.map(all => all.first_where(it => it != Harm {}) else Harm {}) else Harm {}
-  expect shows(problem, harm, expected)
+  harms = expected.harms(day) else [Harm {}]
+  is_first = harms[0] != Harm {} or expected.is_crowded(day) or harms.all(harm => harm == Harm {})
+  allowed = if is_first { [copy harms[0]] } else { harms.filter(harm => harm != Harm {}) }
+  expect allowed.any(harm => shows(problem, harm, expected))
   expect problem.reason
-    == if harms is none {
+    == if not expected.surpluses.has(day) {
       "no_forecast"
-    } else if not harm.disconnected.is_empty() {
+    } else if not problem.disconnected.is_empty() {
       "disconnection"
-    } else if not harm.overloads.is_empty() {
+    } else if not problem.overloaded_lines.is_empty() {
       "overload"
+    } else if expected.is_crowded(day) {
+      "too_many_under_review"
     } else {
       "line_booked"
     }

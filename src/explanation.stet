@@ -10,7 +10,7 @@ import ./grid { Grid, Megawatts, Name }
 pub type Flow = Decimal(6)
 
 data OverloadedLine { line: Name, flow_mw: Flow, limit_mw: Megawatts }
-type Reason = no_forecast | line_booked | disconnection | overload
+type Reason = no_forecast | line_booked | too_many_under_review | disconnection | overload
 
 data DayProblem {
   day: Date,
@@ -50,6 +50,7 @@ fn day_problem(grid: Grid, bad: BadDay) -> DayProblem {
   match bad.problem {
     :no_forecast => DayProblem { day, reason: :no_forecast, conflicts }
     :line_booked => DayProblem { day, reason: :line_booked, conflicts }
+    :too_many_under_review => DayProblem { day, reason: :too_many_under_review, conflicts }
     :cuts_off(junctions) => {
       disconnected = junctions.map(at => grid.junctions[at])
       DayProblem { day, reason: :disconnection, disconnected, conflicts }

@@ -325,6 +325,37 @@ test "a review leaves out the days that have passed, and the bookings that have 
   })
 }
 
+// The main line can be out only while the weak one is. The east line can be out with both of them,
+// or with neither.
+const hill_country = """
+  \{"name": "Hill country", "junctions": ["dam", "town", "farm"], "lines": [
+    \{"name": "main", "from": "dam", "to": "town", "reactance": 1, "limit_mw": 100},
+    \{"name": "weak", "from": "dam", "to": "town", "reactance": 4, "limit_mw": 30},
+    \{"name": "east", "from": "dam", "to": "farm", "reactance": 2, "limit_mw": 100},
+    \{"name": "west", "from": "dam", "to": "farm", "reactance": 4, "limit_mw": 200},
+    \{"name": "down", "from": "farm", "to": "town", "reactance": 4, "limit_mw": 100}]}
+  """
+
+test "an outage has to be safe if only some of the listed jobs go ahead" {
+  with_server(() => {
+    ann = sign_up("ann")
+    path = enter(ann, hill_country)
+    _ = forecast(ann, path, [period(1, 2, 90)])
+    ids = [("weak", 1), ("main", 2), ("east", 2)].map(((line, first)) => {
+      book(ann, path, line, first, 2).text_at("id")
+    })
+
+    expect is_review(forecast(ann, path, [period(1, 1, 250)]), [], ids)
+    overload = `[{"line":"weak","flow_mw":60.000000,"limit_mw":30.000}]`
+    expect ann.get("{path}/review/{ids[2]}").json_at("problems.0.overloaded_lines") == overload
+
+    expect is_review(ann.delete("{path}/bookings/{ids[2]}"), [], ids[..2])
+    refused = book(ann, path, "east", 2, 2)
+    expect refused.status() == 409 and refused.json_at("problems.0.overloaded_lines") == overload
+    expect is_review(ann.post("{path}/review", ""), [], ids[..2])
+  })
+}
+
 test "a request that races a new forecast is refused or listed" {
   in_valley((ann, bo, path) => {
     replies = simulate(only: [], () => tasks.map_index(2, i => {

@@ -94,7 +94,14 @@ pub fn Model.booked_on(self, day: Int) -> List<Booked> {
 
 // The sets of lines that may be out during these bookings. In the first, all of them go ahead.
 fn outcomes(bookings: [Booked]) -> List<List<Int>> {
-  [bookings.map(it => it.line), bookings.filter(it => it.is_approved).map(it => it.line)]
+  [first, ..] = bookings else return [[]]
+  rest = outcomes(bookings[1..])
+  going_ahead = rest.map(out => out + [first.line])
+  if first.is_approved { going_ahead } else { going_ahead + rest }
+}
+
+pub fn Model.is_crowded(self, day: Int) -> Bool {
+  @booked_on(day).count(booked => not booked.is_approved) > 3
 }
 
 // What goes wrong in each of the day's outcomes, or none if it has no forecast.
@@ -104,7 +111,7 @@ pub fn Model.harms(self, day: Int) -> List<Harm>? {
 }
 
 fn Model.is_day_safe(self, day: Int) -> Bool {
-  @harms(day) is some(harms) and harms.all(harm => harm == Harm {})
+  not @is_crowded(day) and @harms(day) is some(harms) and harms.all(harm => harm == Harm {})
 }
 
 // The same grid, as if this line had been approved for this day.

@@ -1,0 +1,84 @@
+// These compare reviews and explanations with the plain model, on calendars that are drawn whole.
+// So they meet busy days, with several jobs under review, far more often than a run of requests
+// does.
+import random
+import ./calendar { Outage }
+import ./comparison { Shape, compare_explanation, draw_model, draw_surpluses }
+import ./grid { Ohms, Thousandths }
+import ./model { Booked, Model, up_to }
+import ./samples { grid_of, load_of, march }
+import ./flow
+
+// Three days, of which the first two are forecast, with at most one job on each line.
+fn draw_busy_model(edit rng: random.Rng, shape: Shape) -> Model {
+  var drawn = draw_model(edit rng, shape), lines = up_to(drawn.lines.size)
+  for day in 1..=2 {
+    drawn.surpluses[day] = draw_surpluses(edit rng, drawn.junction_count)
+  }
+
+  rng.shuffle(edit lines)
+  for line in lines[..min(1 + rng.below(5), lines.size)] {
+    (first, last) = [(1, 1), (1, 2), (1, 2), (2, 2), (2, 2), (2, 3)][rng.below(6)]
+    is_approved = rng.below(2) == 0
+    drawn.bookings.push(Booked { id: "job on {line}", line, first, last, is_approved })
+  }
+
+  drawn
+}
+
+fn day_number(day: Int) -> Int {
+  (Date.parse(march(day)) else panic("that's a date")).day_number()
+}
+
+fn span_of(booked: Booked) -> Span {
+  Span { first: day_number(booked.first), last: day_number(booked.last) }
+}
+
+fn calendar_of(drawn: Model) -> Calendar {
+  var lines = List<(Size, Size, Ohms, Megawatts)>(), loads = Map<Int, flow.Load>()
+  for wire in drawn.lines {
+    lines.push((wire.from, wire.to, Thousandths(wire.reactance), Thousandths(wire.limit)))
+  }
+
+  for day, surpluses in drawn.surpluses {
+    loads[day_number(day)] = load_of(surpluses.map(surplus => Thousandths(surplus)))
+  }
+
+  jobs = drawn.bookings.map(booked => {
+    status = if booked.is_approved { Status.approved } else { :under_review }
+    Job { id: booked.id, outage: Outage { line: booked.line, status }, days: span_of(booked) }
+  })
+
+  Calendar { grid: grid_of(drawn.junction_count, lines), today: day_number(1), loads, jobs }
+}
+
+test "decisions and explanations agree with a plain model" (seed: u64) {
+  var rng = random.new(seed)
+  for shape in Shape.all {
+    expected = draw_busy_model(edit rng, shape)
+    for line in 0..expected.lines.size {
+      var calendar = calendar_of(expected)
+      wanted = Booked { id: "new", line, first: 1 + rng.below(2), last: 2 }
+      compare_explanation(json.encode(explain(calendar, line, span_of(wanted))), expected, wanted)
+      expect calendar.book(wanted.id, line, span_of(wanted))
+        == expected.bad_days(line, wanted.first, wanted.last).is_empty()
+    }
+  }
+}
+
+test "a review agrees with a plain model, and each job that it lists has a problem" (seed: u64) {
+  var rng = random.new(seed)
+  for turn in 0..30 {
+    var expected = draw_busy_model(edit rng, Shape.all[turn % 3])
+    var calendar = calendar_of(expected)
+    expected.review()
+    expect calendar.review().for_review == expected.ids(is_approved: false)
+
+    for at, job in calendar.jobs {
+      var others = copy calendar
+      _ = others.jobs.remove(at)
+      expect explain(others, job.outage.line, job.days).problems.is_empty()
+        == (job.outage.status is :approved)
+    }
+  }
+}
