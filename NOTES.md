@@ -36,8 +36,9 @@
 - `disconnected` lists the junctions in use that aren't on the island with the most generation.
 - A day's problem is what happens if all of its bookings go ahead. If that's safe, it's what happens
   if some of those under review don't, so a line that's booked can be named as overloaded.
-- A day's conflicts are jobs without which it would be clear. If any one of several could give way,
-  the newest is named. If the outage is unsafe even alone, only a job on its own line is named.
+- A day's conflicts are jobs without which it would be clear, and it wouldn't be if any one of them
+  stayed. If any one of several could give way, the newest is named. If the outage is unsafe even
+  alone, only a job on its own line is named.
 - A review covers the bookings that haven't ended, and only their days from today on. It reconfirms
   one that was under review if it's now safe. A new booking never changes another's status.
 - A cancellation can put another booking under review, since a line's return can overload it.

@@ -1,5 +1,5 @@
 // Why a job doesn't fit in a calendar, and when it would.
-import ./calendar { Calendar, Outage, Problem }
+import ./calendar { Calendar, Job, Outage, Problem }
 import ./dates { Span, horizon }
 
 // `conflicts` are the ids of other jobs.
@@ -25,22 +25,45 @@ fn problem_on(calendar: Calendar, line: Size, day: Int) -> Problem? {
     else if booked.any(outage => outage.line == line) { some(:line_booked) } else { none }
 }
 
-// The jobs that stand in the way: without them the day would be clear. They're added back oldest
-// first, so where any one of several would have to give way, the newest is named. If the outage is
-// unsafe even by itself, only a job on the same line counts.
+// The jobs that stand in the way: without them the day would be clear, and it wouldn't if any one
+// of them stayed. If the outage is unsafe even by itself, only a job on the same line counts.
 fn conflicts_on(calendar: Calendar, line: Size, day: Int) -> List<Text> {
-  var kept: List<Outage> = [Outage { line, status: :approved }], conflicts = List<Text>()
+  jobs = calendar.jobs.filter(job => job.days.has(day))
+  var kept: List<Outage> = [Outage { line, status: :approved }]
   is_safe_alone = calendar.problem_with(day, kept) is none
-  for job in calendar.jobs {
-    if not job.days.has(day) { continue }
-    kept.push(job.outage)
-    if job.outage.line == line or (is_safe_alone and calendar.problem_with(day, kept) is not none) {
-      _ = kept.pop()
-      conflicts.push(job.id)
-    }
+  var in_the_way = jobs.filter(job => is_safe_alone and job.outage.line != line)
+
+  // One outage can make another safe, so a job that didn't fit is tried again once others have.
+  loop {
+    left = keep_those_that_fit(calendar, day, edit kept, in_the_way)
+    if left.size == in_the_way.size { break }
+    in_the_way = left
   }
 
-  conflicts
+  jobs.filter(job => job.outage.line == line or in_the_way.has(job)).map(job => job.id)
+}
+
+// Adds jobs to `kept` while the day stays safe, and returns the rest. The oldest go first, so where
+// any one of several would have to give way, the newest does. Most jobs fit, so they're tried in
+// halves and not one by one.
+fn keep_those_that_fit(
+  calendar: Calendar,
+  day: Int,
+  edit kept: List<Outage>,
+  jobs: [Job],
+) -> List<Job> {
+  claim terminates
+
+  if jobs.is_empty() { return [] }
+  with_all = kept + jobs.map(job => job.outage)
+  if calendar.problem_with(day, with_all) is none {
+    kept = with_all
+    return []
+  }
+
+  if jobs.size == 1 { return copy jobs }
+  older = keep_those_that_fit(calendar, day, edit kept, jobs[..jobs.size / 2])
+  older + keep_those_that_fit(calendar, day, edit kept, jobs[jobs.size / 2..])
 }
 
 // ## The nearest clear dates

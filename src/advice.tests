@@ -1,6 +1,6 @@
 import ./grid { Thousandths }
 import ./safety { Overload }
-import ./samples { span, three_lines }
+import ./samples { grid_of, span, three_lines }
 
 test "advice names the overloaded line and the conflicting job, but not a harmless one" {
   var calendar = three_lines(List.filled(10, 150))
@@ -25,6 +25,18 @@ test "where either of two jobs could give way, the newer is named" {
   expect calendar.book("a", 0, span(0, 0)) and calendar.book("b", 1, span(0, 0))
   expect advise(calendar, 2, span(0, 0)).bad_days
     == [BadDay { day: 0, problem: :cuts_off([1]), conflicts: ["b"] }]
+}
+
+test "a job isn't named if a newer one makes it harmless" {
+  // Line 1 is weak, and is overloaded if it's in service without lines 0 and 2.
+  var calendar = three_lines([90])
+  calendar.grid =
+    grid_of(3, [(0, 1, 1, 100), (0, 1, 4, 30), (0, 2, 2, 100), (0, 2, 4, 200), (2, 1, 4, 100)])
+  calendar.jobs = [0, 2, 1].map(line => {
+    Job { id: "job on {line}", outage: Outage { line, status: :approved }, days: span(0, 0) }
+  })
+
+  expect conflicts_on(calendar, 2, 0) == ["job on 2"]
 }
 
 test "advice tells of a line that's booked and a day with no forecast" {

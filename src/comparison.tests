@@ -132,9 +132,17 @@ fn shows(problem: Problem, harm: Harm, expected: Model) -> Bool {
     })
 }
 
-// If the outage is safe alone, then it's safe without the jobs that it's said to conflict with.
+// A job on the same line is always named. Others are only if the outage is safe alone. Then the day
+// is clear without those that are named, and isn't if any one of them stays.
 fn compare_conflicts(named: [Text], expected: Model, line: Int, day: Int) {
-  if expected.without(expected.bookings.map(booked => booked.id)).has_room(line, day) {
+  booked = expected.booked_on(day)
+  expect named == booked.map(it => it.id).filter(id => named.has(id))
+  if expected.without(booked.map(it => it.id)).has_room(line, day) {
     expect expected.without(named).has_room(line, day)
+    for staying in named {
+      expect not expected.without(named.filter(id => id != staying)).has_room(line, day)
+    }
+  } else {
+    expect named == booked.filter(it => it.line == line).map(it => it.id)
   }
 }
