@@ -9,17 +9,59 @@ pub data BadDay { day: Int, problem: Problem, conflicts: List<Text> }
 pub data Advice { bad_days: List<BadDay>, earlier: Span?, later: Span? }
 
 pub fn advise(calendar: Calendar, line: Size, days: Span) -> Advice {
+  // A request that's refused always has a problem to show, and one that would be approved has none.
+  claim every bad in result.bad_days { days.has(bad.day) and not calendar.has_room(line, bad.day) }
+  claim every day in days.first..days.last + 1 {
+    calendar.has_room(line, day) or result.bad_days.any(bad => bad.day == day)
+  }
+
+  // The dates that are suggested could be booked, and no nearer ones could.
+  spec length = days.last - days.first
+  claim if result.earlier is some(earlier) {
+    earlier.first < days.first
+      and earlier.last == earlier.first + length
+      and could_book(calendar, line, earlier.first, length)
+  }
+
+  claim if result.later is some(later) {
+    later.first > days.first
+      and later.last == later.first + length
+      and could_book(calendar, line, later.first, length)
+  }
+
+  claim every first: Int {
+    if could_book(calendar, line, first, length) and first != days.first {
+      if first < days.first {
+        result.earlier is some(earlier) and first <= earlier.first
+      } else {
+        result.later is some(later) and later.first <= first
+      }
+    }
+  }
+
   var bad_days = List<BadDay>()
-  for day in days.first..=days.last {
+  for day in days.first..days.last + 1 {
     problem = problem_on(calendar, line, day) else continue
     bad_days.push(BadDay { day, problem, conflicts: conflicts_on(calendar, line, day) })
   }
 
-  (earlier, later) = nearest(clear_days(calendar, line), days)
+  clear = clear_days(calendar, line)
+  prove every first: Int {
+    could_begin(clear, days, first) == could_book(calendar, line, first, length)
+  }
+
+  (earlier, later) = nearest(clear, days)
   Advice { bad_days, earlier, later }
 }
 
+spec fn could_book(calendar: Calendar, line: Size, first: Int, length: Int) -> Bool {
+  calendar.today <= first <= first + length <= calendar.today + horizon
+    and every day in first..first + length + 1 { calendar.has_room(line, day) }
+}
+
 fn problem_on(calendar: Calendar, line: Size, day: Int) -> Problem? {
+  claim (result is none) == calendar.has_room(line, day)
+
   booked = calendar.outages_on(day)
   calendar.problem_with(day, booked + [Outage { line, status: :approved }])
     else if booked.any(outage => outage.line == line) { some(:line_booked) } else { none }
@@ -62,6 +104,8 @@ fn keep_those_that_fit(
   }
 
   if jobs.size == 1 { return copy jobs }
+
+  // allow(deep-input): each level halves the jobs.
   older = keep_those_that_fit(calendar, day, edit kept, jobs[..jobs.size / 2])
   older + keep_those_that_fit(calendar, day, edit kept, jobs[jobs.size / 2..])
 }

@@ -1,5 +1,7 @@
 // A grid's booked jobs, and the rules for approving them. Nothing here reads the store or the
 // clock.
+part proofs/calendar
+
 import json { Json }
 import time { DayNumber }
 import ./dates { Span }
@@ -122,6 +124,8 @@ fn examine_mixtures(grid: Grid, load: Load, is_out: [Bool], undecided: [Int]) ->
   }
 
   line = undecided.first() else return safety.examine(grid, load, is_out)
+
+  // allow(deep-input): at most `max_under_review` lines are undecided.
   finding = examine_mixtures(grid, load, is_out, undecided[1..])
   if finding is not :safe { return finding }
 
@@ -179,9 +183,28 @@ pub fn Calendar.book(edit self, id: Str, line: Size, days: Span) -> Bool {
 pub data Review { reconfirmed: List<Text>, for_review: List<Text> }
 pub Review is Json
 
+// What would be booked on a day if the job at this position were approved.
+spec fn booked_if_approved(jobs: [Job], at: Int, day: Int) -> [Outage] {
+  job = jobs.get(at) else return []
+  booked_on(jobs[..at], day)
+    + [Outage { line: job.outage.line, status: :approved }]
+    + booked_on(jobs[at + 1..], day)
+}
+
+// The job at this position has a remaining day on which it couldn't be approved.
+spec fn Calendar.has_grounds_to_list(self, at: Int) -> Bool {
+  @jobs.get(at) is some(job) and any day in max(job.days.first, @today)..job.days.last + 1 {
+    @is_unsafe_with(day, booked_if_approved(@jobs, at, day))
+  }
+}
+
+pub spec fn Calendar.lists_none_needlessly(self) -> Bool {
+  every at, job in @jobs { job.outage.status is :approved or @has_grounds_to_list(at) }
+}
+
 // Decides afresh which jobs are approved. Every job that has an unsafe day is listed for review.
 pub fn Calendar.review(edit self) -> Review {
-  claim @is_sound()
+  claim @is_sound() and @lists_none_needlessly()
   claim identical(self, Calendar { ..old self, jobs: @jobs }) and are_same_jobs(old @jobs, @jobs)
   claim every id: Text {
     result.reconfirmed.count(each => each == id) + result.for_review.count(each => each == id)
@@ -201,9 +224,13 @@ pub fn Calendar.review(edit self) -> Review {
   var unexamined = @days_of(@jobs)
   while not unexamined.is_empty() {
     invariant @is_sound_except(unexamined)
+    invariant @lists_none_needlessly()
+    invariant every day in unexamined { day >= @today }
 
     unsafe_days = unexamined.filter(day => @threatens_approval(day))
+    spec before = self
     unexamined = @list_jobs_on(unsafe_days)
+    proof listing_is_needed(before, self, unsafe_days)
   }
 
   Review { reconfirmed: @ids_of(:approved), for_review: @ids_of(:under_review) }
@@ -235,6 +262,11 @@ spec fn Calendar.is_sound_except(self, days: [Int]) -> Bool {
 fn Calendar.list_jobs_on(edit self, days: [Int]) -> List<Int> {
   claim identical(self, Calendar { ..old self, jobs: @jobs }) and are_same_jobs(old @jobs, @jobs)
   claim if (old self).is_sound_except(days) { @is_sound_except(result) }
+  claim every day in result { day >= @today }
+  claim every at, job in old @jobs {
+    (@jobs[at].outage.status is :approved)
+      == (job.outage.status is :approved and not days.any(day => job.days.has(day)))
+  }
 
   listed = @jobs.filter(job => job.is_approved_on_any(days))
   for edit job in @jobs {
@@ -253,6 +285,8 @@ fn Calendar.days_of(self, jobs: [Job]) -> List<Int> {
   claim every job in jobs {
     every day in max(job.days.first, @today)..job.days.last + 1 { result.has(day) }
   }
+
+  claim every day in result { day >= @today }
 
   last = jobs.max_by(job => job.days.last)?.days.last else return []
   days = List.filled_by(max(last + 1 - @today, 0), ahead => @today + ahead)

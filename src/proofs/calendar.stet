@@ -1,0 +1,104 @@
+// Why a review lists no job needlessly: listing a job only adds to a day's outcomes, so a day that
+// was unsafe stays so.
+part of calendar
+
+// Whether `after` is the same jobs, with perhaps more of them under review.
+spec fn lists_more(before: [Job], after: [Job]) -> Bool {
+  are_same_jobs(before, after) and every i, job in after {
+    job.outage.status is :under_review or before[i].outage.status is :approved
+  }
+}
+
+// The same, of one day's outages.
+spec fn is_less_certain(before: [Outage], after: [Outage]) -> Bool {
+  before.size == after.size and every i, outage in after {
+    outage.line == before[i].line
+      and (outage.status is :under_review or before[i].status is :approved)
+  }
+}
+
+proof fn days_are_less_certain(before: [Job], after: [Job], day: Int) {
+  require lists_more(before, after)
+  claim is_less_certain(booked_on(before, day), booked_on(after, day))
+
+  if before.size > 0 {
+    days_are_less_certain(before[..before.size - 1], after[..after.size - 1], day)
+  }
+}
+
+proof fn no_fewer_are_listed(before: [Outage], after: [Outage]) {
+  require is_less_certain(before, after)
+  claim before.count(outage => outage.status is :under_review)
+    <= after.count(outage => outage.status is :under_review)
+
+  if before.size > 0 {
+    no_fewer_are_listed(before[..before.size - 1], after[..after.size - 1])
+  }
+}
+
+proof fn stays_unsafe(calendar: Calendar, day: Int, before: [Outage], after: [Outage]) {
+  require is_less_certain(before, after), calendar.is_unsafe_with(day, before)
+  claim calendar.is_unsafe_with(day, after)
+
+  no_fewer_are_listed(before, after)
+  prove every is_out: List<Bool> {
+    if is_outcome(calendar.grid, before, is_out) { is_outcome(calendar.grid, after, is_out) }
+  }
+}
+
+proof fn approved_is_booked(jobs: [Job], at: Int, day: Int) {
+  require 0 <= at < jobs.size, jobs[at].outage.status is :approved, jobs[at].days.has(day)
+  claim booked_if_approved(jobs, at, day) == booked_on(jobs, day)
+
+  prove jobs == jobs[..at] + [jobs[at]] + jobs[at + 1..]
+}
+
+proof fn grounds_remain(before: Calendar, after: Calendar, at: Int) {
+  require identical(after, Calendar { ..before, jobs: after.jobs }),
+    lists_more(before.jobs, after.jobs)
+  require before.has_grounds_to_list(at)
+  claim after.has_grounds_to_list(at)
+
+  prove every day in before.today..before.jobs[at].days.last + 1 {
+    if before.is_unsafe_with(day, booked_if_approved(before.jobs, at, day)) {
+      after.is_unsafe_with(day, booked_if_approved(after.jobs, at, day))
+    }
+  } by {
+    days_are_less_certain(before.jobs[..at], after.jobs[..at], day)
+    days_are_less_certain(before.jobs[at + 1..], after.jobs[at + 1..], day)
+    stays_unsafe(
+      before,
+      day,
+      booked_if_approved(before.jobs, at, day),
+      booked_if_approved(after.jobs, at, day),
+    )
+  }
+}
+
+proof fn listing_is_needed(before: Calendar, after: Calendar, days: [Int]) {
+  require identical(after, Calendar { ..before, jobs: after.jobs }),
+    are_same_jobs(before.jobs, after.jobs)
+  require before.lists_none_needlessly()
+  require every day in days {
+    day >= before.today and before.is_unsafe_with(day, booked_on(before.jobs, day))
+  }
+
+  require every at, job in before.jobs {
+    (after.jobs[at].outage.status is :approved)
+      == (job.outage.status is :approved and not days.any(day => job.days.has(day)))
+  }
+
+  claim after.lists_none_needlessly()
+
+  prove lists_more(before.jobs, after.jobs)
+  prove every at, job in after.jobs {
+    if job.outage.status is :under_review { after.has_grounds_to_list(at) }
+  } by {
+    if before.jobs[at].outage.status is :under_review {
+      grounds_remain(before, after, at)
+    } else if days.first_where(day => job.days.has(day)) is some(day) {
+      approved_is_booked(before.jobs, at, day)
+      grounds_remain(before, after, at)
+    }
+  }
+}
