@@ -1,4 +1,6 @@
 // The stored data, and the rules that every change to it has to follow.
+part state_specs, proofs/state
+
 import json { Json }
 import time { Date, DayNumber }
 import server/private_rows { Private, Reader }
@@ -63,12 +65,61 @@ pub fn State.grid(self, reader: Reader) -> Grid {
 
 // The grid's forecast and bookings from `today` on.
 pub fn State.calendar(self, reader: Reader, today: DayNumber) -> Calendar {
-  var loads = Map<Int, Load>(), jobs = List<Job>()
-  for row in @loads.all().under(reader.owner).from((reader.owner, dates.date_of(today))) {
-    loads[row.key().1.day_number()] = open(row.value(), reader)
+  claim result.today == today and @is_read_as(reader, result)
+
+  Calendar {
+    grid: @grid(reader),
+    today,
+    loads: @read_loads(reader, today),
+    jobs: @read_jobs(reader, today),
+  }
+}
+
+fn State.read_loads(self, reader: Reader, today: DayNumber) -> Map<Int, Load> {
+  claim @has_loads(reader, today, result)
+
+  var loads = Map<Int, Load>()
+  proof days_have_own_numbers()
+
+  // Past days are skipped here and not by `from`, since a proof doesn't know how dates sort as
+  // keys.
+  for row in @loads.all().under(reader.owner) {
+    invariant every day: Date {
+      if day.day_number() >= today {
+        loads.get(day.day_number())
+          == if _rest.rows_left().has((reader.owner, day)) {
+            none
+          } else {
+            @saved_load(reader, day)
+          }
+      }
+    }
+
+    number = row.key().1.day_number()
+    if number >= today { loads[number] = open(row.value(), reader) }
   }
 
+  loads
+}
+
+fn State.read_jobs(self, reader: Reader, today: DayNumber) -> List<Job> {
+  claim @has_jobs(reader, today, result)
+
+  var jobs = List<Job>()
   for row in @bookings.all().under(reader.owner) {
+    invariant every job in jobs {
+      @saved_booking(reader, job.id) is some(booking) and booking.is_read_as(job)
+    }
+
+    invariant every id: Text {
+      jobs.count(job => job.id == id)
+        == if @is_open(reader, id, today) and not _rest.rows_left().has((reader.owner, id)) {
+          1
+        } else {
+          0
+        }
+    }
+
     Booking { line, first_day, last_day, status, .. } = open(row.value(), reader)
     days = Span { first: first_day.day_number(), last: last_day.day_number() }
     if days.last >= today {
@@ -76,7 +127,7 @@ pub fn State.calendar(self, reader: Reader, today: DayNumber) -> Calendar {
     }
   }
 
-  Calendar { grid: @grid(reader), today, loads, jobs }
+  jobs
 }
 
 // Replaces the forecast of the days in `loads`, which has them by number.
