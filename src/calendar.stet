@@ -51,7 +51,7 @@ spec fn Calendar.is_unsafe_with(self, day: Int, outages: [Outage]) -> Bool {
     }
 }
 
-spec fn booked_on(jobs: [Job], day: Int) -> [Outage] {
+pub spec fn booked_on(jobs: [Job], day: Int) -> [Outage] {
   jobs.filter(job => job.days.first <= day <= job.days.last).map(job => job.outage)
 }
 

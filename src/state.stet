@@ -10,6 +10,7 @@ import ./calendar { Calendar, Job, Outage, Review, Status }
 import ./dates { Span }
 import ./flow { Load }
 import ./grid { Grid }
+import ./safety
 
 pub type Role = analyst | planner
 pub Role is Json
@@ -158,6 +159,14 @@ pub fn State.review(edit self, reader: Reader, today: DayNumber) -> Review {
 
 // ## The rules
 
+fn State.are_approvals_safe(self, reader: Reader, today: DayNumber) -> Bool {
+  claim if result { @is_sound(reader, today) }
+
+  calendar = @calendar(reader, today)
+  proof rows_are_sound(self, reader, calendar)
+  calendar.are_approvals_safe()
+}
+
 // The grids whose forecast or bookings differ.
 fn rescheduled_grids(before: State, after: State) -> Set<Text> {
   var ids = Set<Text>()
@@ -207,7 +216,7 @@ pub State is saved_state.Stored {
     // This works the flows out again from the rows that would be saved, so it also stops a route
     // that forgets to review.
     all_safe = rescheduled_grids(before, after).all(grid_id => {
-      after.calendar(private_rows.read_as(grid_id), dates.day_of(tx.now)).are_approvals_safe()
+      after.are_approvals_safe(private_rows.read_as(grid_id), dates.day_of(tx.now))
     })
 
     tx.guard_rule("an approved outage cuts nobody off and overloads no line", all_safe)

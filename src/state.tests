@@ -11,10 +11,16 @@ fn twin_lines() -> Grid {
 // Returns whether the rules let `user_id` make this edit, starting from a grid "g" that has Ann as
 // its analyst and Bo as its planner.
 fn is_allowed(user_id: Str, make_edit: fn(edit State)) -> Bool {
+  is_allowed_after(_ => {}, user_id, make_edit)
+}
+
+// The same, after `set_up` has added more rows.
+fn is_allowed_after(set_up: fn(edit State), user_id: Str, make_edit: fn(edit State)) -> Bool {
   var before = State {}
   before.grids.put("g", Private("g", twin_lines()))
   before.roles.put(("g", "ann"), :analyst)
   before.roles.put(("g", "bo"), :planner)
+  set_up(edit before)
 
   var after = copy before, tx = saved_state.fake_tx(user_id, Moment.epoch())
   make_edit(edit after)
@@ -75,4 +81,20 @@ test "an approved outage cuts nobody off and overloads no line" {
   expect not is_allowed_with(101, [:approved])
   expect not is_allowed_with(1, [:approved, each(Status.all)])
   expect not is_allowed("ann", state => add_booking(edit state, 0, :approved))  // no forecast
+}
+
+// The south line is out today, and the north one carries all that it can.
+fn book_south(edit state: State) {
+  set_load(edit state, 100)
+  add_booking(edit state, 1, :approved)
+}
+
+test "a change to just the forecast, or just the bookings, is checked too" {
+  expect is_allowed_after(book_south, "ann", state => set_load(edit state, 99))
+  expect not is_allowed_after(book_south, "ann", state => set_load(edit state, 101))
+  expect not is_allowed_after(book_south, "ann", state => {
+    state.loads.remove(("g", time.date(Moment.epoch())))
+  })
+
+  expect not is_allowed_after(book_south, "ann", state => add_booking(edit state, 0, :under_review))
 }

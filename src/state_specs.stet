@@ -50,3 +50,63 @@ spec fn State.is_read_as(self, reader: Reader, calendar: Calendar) -> Bool {
     and @has_loads(reader, calendar.today, calendar.loads)
     and @has_jobs(reader, calendar.today, calendar.jobs)
 }
+
+// ## Safety
+
+spec fn Booking.takes_out(self, line: Int, day: Date) -> Bool {
+  @line == line and @first_day.day_number() <= day.day_number() <= @last_day.day_number()
+}
+
+// Whether `is_out` flags the lines that could be out of service on this day: those of all the
+// approved bookings, and of any that are under review.
+spec fn State.could_be_out(self, reader: Reader, day: Date, is_out: [Bool]) -> Bool {
+  every line in 0..is_out.size {
+    if is_out[line] {
+      any id: Text {
+        @saved_booking(reader, id) is some(booking) and booking.takes_out(line, day)
+      }
+    } else {
+      not any id: Text {
+        @saved_booking(reader, id) is some(booking)
+          and booking.takes_out(line, day)
+          and booking.status is :approved
+      }
+    }
+  }
+}
+
+spec fn State.is_safe_on(self, reader: Reader, day: Date) -> Bool {
+  @saved_grid(reader) is some(grid)
+    and @saved_load(reader, day) is some(load)
+    and every is_out: List<Bool> {
+      if is_out.size == grid.lines.size and @could_be_out(reader, day, is_out) {
+        safety.is_safe(grid, load, is_out)
+      }
+    }
+}
+
+// Rules 1 and 2 of NOTES.md, of the saved rows. From today on, nobody is cut off and no line is
+// overloaded on any day of an approved booking.
+spec fn State.is_sound(self, reader: Reader, today: Int) -> Bool {
+  opaque
+  every id: Text {
+    every day: Date {
+      if @saved_booking(reader, id) is some(booking)
+          and booking.status is :approved
+          and booking.takes_out(booking.line, day)
+          and day.day_number() >= today {
+        @is_safe_on(reader, day)
+      }
+    }
+  }
+}
+
+// Whether the grid's forecast and bookings are the same in both.
+spec fn State.has_schedule_of(self, other: State, grid_id: Text) -> Bool {
+  (every day: Date {
+    @loads.row((grid_id, day)) == other.loads.row((grid_id, day))
+  })
+    and every id: Text {
+      @bookings.row((grid_id, id)) == other.bookings.row((grid_id, id))
+    }
+}
