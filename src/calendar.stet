@@ -242,7 +242,7 @@ fn Calendar.threatens_approval(self, day: Int) -> Bool {
 }
 
 // Whether the two lists differ in nothing but statuses.
-spec fn are_same_jobs(before: [Job], after: [Job]) -> Bool {
+pub spec fn are_same_jobs(before: [Job], after: [Job]) -> Bool {
   before.size == after.size and every i, job in before {
     after[i].id == job.id and after[i].outage.line == job.outage.line and after[i].days == job.days
   }

@@ -144,17 +144,50 @@ pub fn State.set_loads(edit self, grid_id: Str, loads: Map<Int, Load>) {
 
 // Reviews the grid's bookings that haven't ended, and saves their statuses.
 pub fn State.review(edit self, reader: Reader, today: DayNumber) -> Review {
+  claim @is_sound(reader, today) and @is_reported_by(reader, today, result)
+  claim @differs_only_in_statuses(old self, reader, today)
+
   var calendar = @calendar(reader, today)
+  spec before = self
+  spec loaded = calendar.jobs
   review = calendar.review()
-  for job in calendar.jobs {
+  proof same_jobs_same_counts(loaded, calendar.jobs)
+  @save_statuses(reader, today, calendar.jobs)
+  prove @has_jobs(reader, today, calendar.jobs)
+  prove @is_read_as(reader, calendar)
+  proof rows_are_sound(self, reader, calendar)
+  prove every id: Text {
+    if @is_open(reader, id, today) {
+      any job in calendar.jobs { job.id == id }
+    }
+  } by {
+    has_job(self, reader, today, calendar.jobs, id)
+  }
+
+  review
+}
+
+fn State.save_statuses(edit self, reader: Reader, today: DayNumber, jobs: [Job]) {
+  proved require every job in jobs { @is_open(reader, job.id, today) }
+  proved require every i, a in jobs {
+    every k, b in jobs { a.id != b.id or i == k }
+  }
+
+  claim @differs_only_in_statuses(old self, reader, today)
+  claim every job in jobs { @saved_booking(reader, job.id)?.status == job.outage.status }
+
+  for done, job in jobs {
+    invariant @differs_only_in_statuses(old self, reader, today)
+    invariant every i in 0..done {
+      @saved_booking(reader, jobs[i].id)?.status == jobs[i].outage.status
+    }
+
     key = (reader.owner, job.id)
     booking = open(@bookings.get(key) else panic("each job is a booking"), reader)
     if booking.status != job.outage.status {
       @bookings.put(key, Private(reader.owner, Booking { ..booking, status: job.outage.status }))
     }
   }
-
-  review
 }
 
 // ## The rules

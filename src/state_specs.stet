@@ -101,12 +101,30 @@ spec fn State.is_sound(self, reader: Reader, today: Int) -> Bool {
   }
 }
 
-// Whether the grid's forecast and bookings are the same in both.
-spec fn State.has_schedule_of(self, other: State, grid_id: Text) -> Bool {
-  (every day: Date {
-    @loads.row((grid_id, day)) == other.loads.row((grid_id, day))
-  })
+// ## Saving a review
+
+// Rule 4 of NOTES.md: each booking that hasn't ended is in `review` exactly once, in the list that
+// matches its saved status, and nothing else is.
+spec fn State.is_reported_by(self, reader: Reader, today: Int, review: Review) -> Bool {
+  every id: Text {
+    status = if @is_open(reader, id, today) { @saved_booking(reader, id)?.status } else { none }
+    review.reconfirmed.count(each => each == id) == (if status == :approved { 1 } else { 0 })
+      and review.for_review.count(each => each == id)
+        == (if status == :under_review { 1 } else { 0 })
+  }
+}
+
+// Whether nothing differs from `before` but the statuses of the grid's open bookings.
+spec fn State.differs_only_in_statuses(self, before: State, reader: Reader, today: Int) -> Bool {
+  identical(self, State { ..before, bookings: @bookings })
+    and (every key: (Text, Text) {
+      (key.0 == reader.owner and before.is_open(reader, key.1, today))
+        or identical(@bookings.row(key), before.bookings.row(key))
+    })
     and every id: Text {
-      @bookings.row((grid_id, id)) == other.bookings.row((grid_id, id))
+      if before.saved_booking(reader, id) is some(was) {
+        @saved_booking(reader, id) is some(booking)
+          and booking == Booking { ..was, status: booking.status }
+      }
     }
 }

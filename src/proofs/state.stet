@@ -70,3 +70,14 @@ proof fn rows_are_sound(state: State, reader: Reader, loaded: Calendar) {
     day_is_safe(state, reader, loaded, day)
   }
 }
+
+proof fn same_jobs_same_counts(before: [Job], after: [Job]) {
+  require calendar.are_same_jobs(before, after)
+  claim every id: Text {
+    before.count(job => job.id == id) == after.count(job => job.id == id)
+  }
+
+  if before.size > 0 {
+    same_jobs_same_counts(before[..before.size - 1], after[..after.size - 1])
+  }
+}
