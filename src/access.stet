@@ -65,3 +65,15 @@ pub fn Teammate.booking(self, state: State, id: Str) -> Booking {
 pub fn Teammate.review(self, edit state: State, today: DayNumber) -> Review {
   state.review(@reader, today)
 }
+
+pub fn Teammate.book(
+  self,
+  edit state: State,
+  take calendar: Calendar,
+  id: Text,
+  booking: Booking,
+) -> Bool {
+  proved require state.is_read_as(@reader, calendar)
+
+  state.book(@reader, calendar, id, booking)
+}

@@ -4,7 +4,6 @@ import format
 import json { Json }
 import time { Date }
 import server/http { Created, Reply, Request, Response, SignedIn }
-import server/private_rows { Private }
 import server/verbs { Verbs }
 import ./access
 import ./calendar { Calendar, Status }
@@ -101,18 +100,14 @@ fn try_to_book(
   new: NewBooking,
 ) -> Response {
   database.write(request, caller, (state, tx) => {
-    var calendar = access.writer(state, tx, grid_id).calendar(state, dates.day_of(tx.now))
-    (line, days) = new.resolve(calendar)
+    writer = access.writer(state, tx, grid_id)
+    calendar = writer.calendar(state, dates.day_of(tx.now))
+    (line, _) = new.resolve(calendar)
     if calendar.jobs.size >= max_open_bookings {
       fail error.conflict("A grid has at most {max_open_bookings} open bookings.", code: "quota")
     }
 
     id = tx.new_id()
-    if not calendar.book(id, line, days) {
-      tx.rollback()  // This lets the request write again.
-      return http.empty(409)
-    }
-
     booking = Booking {
       line,
       first_day: new.first_day,
@@ -123,8 +118,10 @@ fn try_to_book(
       planner_name: tx.members.get(tx.user_id)?.name else panic("the caller is a member"),
     }
 
-    state.bookings.insert((grid_id, id), Private(grid_id, booking))
-    Created(booking_reply(calendar.grid, id, booking)).respond()
+    reply = booking_reply(calendar.grid, id, booking)
+    if writer.book(edit state, calendar, id, booking) { return Created(reply).respond() }
+    tx.rollback()  // This lets the request write again.
+    http.empty(409)
   })
 }
 

@@ -142,6 +142,39 @@ pub fn State.set_loads(edit self, grid_id: Str, loads: Map<Int, Load>) {
   }
 }
 
+// Saves an approved booking if `calendar` has room for it, and returns whether it had.
+pub fn State.book(
+  edit self,
+  reader: Reader,
+  take calendar: Calendar,
+  id: Text,
+  booking: Booking,
+) -> Bool {
+  proved require @is_read_as(reader, calendar)
+  require booking.status is :approved, booking.first_day.day_number() >= calendar.today
+  claim result == every day in booking.first_day.day_number()..booking.last_day.day_number() + 1 {
+    (old calendar).has_room(booking.line, day)
+  }
+
+  claim if result {
+    @saved_booking(reader, id) == booking
+      and @bookings.differs_only_at(old @bookings, (reader.owner, id))
+      and identical(self, State { ..old self, bookings: @bookings })
+  } else {
+    identical(self, old self)
+  }
+
+  claim if (old self).is_sound(reader, old calendar.today) { @is_sound(reader, old calendar.today) }
+
+  proof calendar_is_sound(self, reader, calendar)
+  days = Span { first: booking.first_day.day_number(), last: booking.last_day.day_number() }
+  if not calendar.book(id, booking.line, days) { return false }
+  @bookings.insert((reader.owner, id), Private(reader.owner, booking))
+  prove @has_jobs(reader, calendar.today, calendar.jobs)
+  proof rows_are_sound(self, reader, calendar)
+  true
+}
+
 // Reviews the grid's bookings that haven't ended, and saves their statuses.
 pub fn State.review(edit self, reader: Reader, today: DayNumber) -> Review {
   claim @is_sound(reader, today) and @is_reported_by(reader, today, result)
@@ -253,5 +286,12 @@ pub State is saved_state.Stored {
     })
 
     tx.guard_rule("an approved outage cuts nobody off and overloads no line", all_safe)
+
+    // No route needs that check: each is proved to keep every grid's approved outages safe.
+    if not tx.skips_proof {
+      spec today = dates.day_of(tx.now)
+      proof untouched_grids_stay_sound(before, after, today)
+      proved require if before.is_sound_everywhere(today) { after.is_sound_everywhere(today) }
+    }
   }
 }

@@ -45,7 +45,7 @@ spec fn State.has_jobs(self, reader: Reader, today: Int, jobs: [Job]) -> Bool {
     }
 }
 
-spec fn State.is_read_as(self, reader: Reader, calendar: Calendar) -> Bool {
+pub spec fn State.is_read_as(self, reader: Reader, calendar: Calendar) -> Bool {
   @saved_grid(reader) == calendar.grid
     and @has_loads(reader, calendar.today, calendar.loads)
     and @has_jobs(reader, calendar.today, calendar.jobs)
@@ -99,6 +99,22 @@ spec fn State.is_sound(self, reader: Reader, today: Int) -> Bool {
       }
     }
   }
+}
+
+spec fn State.is_sound_everywhere(self, today: Int) -> Bool {
+  every grid_id: Text { @is_sound(private_rows.read_as(grid_id), today) }
+}
+
+// Whether the grid has the same forecast and bookings as in `before`, and the same lines if it was
+// there at all.
+spec fn State.has_rows_of(self, before: State, grid_id: Text) -> Bool {
+  (before.grids.row(grid_id) is none or identical(@grids.row(grid_id), before.grids.row(grid_id)))
+    and (every day: Date {
+      identical(@loads.row((grid_id, day)), before.loads.row((grid_id, day)))
+    })
+    and every id: Text {
+      identical(@bookings.row((grid_id, id)), before.bookings.row((grid_id, id)))
+    }
 }
 
 // ## Saving a review

@@ -81,3 +81,89 @@ proof fn same_jobs_same_counts(before: [Job], after: [Job]) {
     same_jobs_same_counts(before[..before.size - 1], after[..after.size - 1])
   }
 }
+
+proof fn outcomes_match_back(
+  state: State,
+  reader: Reader,
+  loaded: Calendar,
+  day: Date,
+  is_out: [Bool],
+) {
+  require state.has_jobs(reader, loaded.today, loaded.jobs), day.day_number() >= loaded.today
+  require calendar.is_outcome(
+    loaded.grid,
+    calendar.booked_on(loaded.jobs, day.day_number()),
+    is_out,
+  )
+  claim state.could_be_out(reader, day, is_out)
+
+  prove every id: Text {
+    if state.is_open(reader, id, loaded.today) {
+      any job in loaded.jobs { job.id == id }
+    }
+  } by {
+    has_job(state, reader, loaded.today, loaded.jobs, id)
+  }
+}
+
+proof fn job_is_safe(state: State, reader: Reader, loaded: Calendar, job: Job, number: DayNumber) {
+  require state.is_read_as(reader, loaded), state.is_sound(reader, loaded.today)
+  require loaded.jobs.has(job),
+    job.outage.status is :approved,
+    job.days.has(number),
+    number >= loaded.today
+  claim loaded.is_safe_with(number, calendar.booked_on(loaded.jobs, number))
+
+  day = dates.date_of(number)
+  time.date_round_trip_from_day(number)
+  prove state.is_safe_on(reader, day)
+  prove every is_out: List<Bool> {
+    if calendar.is_outcome(loaded.grid, calendar.booked_on(loaded.jobs, number), is_out) {
+      state.could_be_out(reader, day, is_out)
+    }
+  } by {
+    outcomes_match_back(state, reader, loaded, day, is_out)
+  }
+}
+
+proof fn calendar_is_sound(state: State, reader: Reader, loaded: Calendar) {
+  require state.is_read_as(reader, loaded)
+  claim if state.is_sound(reader, loaded.today) { loaded.is_sound() }
+
+  if not state.is_sound(reader, loaded.today) { return }
+  prove every job in loaded.jobs {
+    every day in max(job.days.first, loaded.today)..job.days.last + 1 {
+      if job.outage.status is :approved {
+        loaded.is_safe_with(day, calendar.booked_on(loaded.jobs, day))
+      }
+    }
+  } by {
+    job_is_safe(state, reader, loaded, job, day)
+  }
+}
+
+proof fn untouched_grid_stays_sound(before: State, after: State, reader: Reader, today: Int) {
+  require after.has_rows_of(before, reader.owner), before.is_sound(reader, today)
+  claim after.is_sound(reader, today)
+
+  prove every id: Text {
+    identical(after.saved_booking(reader, id), before.saved_booking(reader, id))
+  }
+
+  prove every day: Date {
+    if before.is_safe_on(reader, day) { after.is_safe_on(reader, day) }
+  }
+}
+
+proof fn untouched_grids_stay_sound(before: State, after: State, today: Int) {
+  claim every grid_id: Text {
+    if after.has_rows_of(before, grid_id)
+        and before.is_sound(private_rows.read_as(grid_id), today) {
+      after.is_sound(private_rows.read_as(grid_id), today)
+    }
+  } by {
+    untouched_grid_stays_sound(before, after, private_rows.read_as(grid_id), today)
+  }
+}
+
+pub proof fn new_state_is_sound(today: Int) { claim State {}.is_sound_everywhere(today) }
