@@ -265,6 +265,13 @@ pub State is saved_state.Stored {
     kept_team = tx.keeps_rule("only a grid's analysts change its team", analysts_pick_team)
     proved require kept_team
 
+    others_pick_role = roles.all_changes(before.roles, ((grid_id, member_id), _, _) => {
+      member_id != tx.user_id or not before.grids.has(grid_id)
+    })
+
+    kept_own_role = tx.keeps_rule("nobody changes their own role", others_pick_role)
+    proved require kept_own_role
+
     analysts_forecast = loads.all_changes(before.loads, ((grid_id, _), _, _) => {
       before.roles.get((grid_id, tx.user_id)) == :analyst
     })
@@ -278,6 +285,16 @@ pub State is saved_state.Stored {
 
     kept_bookings = tx.keeps_rule("only a grid's team changes its bookings", team_books)
     proved require kept_bookings
+
+    owner_cancels = bookings.all_changes(before.bookings, ((grid_id, _), was, now) => {
+      now is not none
+        or before.roles.get((grid_id, tx.user_id)) == :analyst
+        or was?.read(private_rows.read_as(grid_id))?.planner_id == tx.user_id
+    })
+
+    kept_cancelling =
+      tx.keeps_rule("only its planner or an analyst cancels a booking", owner_cancels)
+    proved require kept_cancelling
 
     // This works the flows out again from the rows that would be saved, so it also stops a route
     // that forgets to review.

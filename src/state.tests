@@ -39,6 +39,11 @@ test "only a grid's analysts change its team" {
   expect not is_allowed("cy", state => state.roles.remove(("g", "ann")))
 }
 
+test "nobody changes their own role" {
+  expect not is_allowed("ann", state => state.roles.put(("g", "ann"), :planner))
+  expect not is_allowed("ann", state => state.roles.remove(("g", "ann")))
+}
+
 fn set_load(edit state: State, megawatts: Int) {
   load = load_of([Thousandths(megawatts), Thousandths(-megawatts)])
   state.loads.put(("g", time.date(Moment.epoch())), Private("g", load))
@@ -97,4 +102,19 @@ test "a change to just the forecast, or just the bookings, is checked too" {
   })
 
   expect not is_allowed_after(book_south, "ann", state => add_booking(edit state, 0, :under_review))
+}
+
+test "only its planner or an analyst cancels a booking" {
+  for (user_id, may_cancel) in [("ann", true), ("bo", true), ("cy", false)] {
+    is_cancelled = is_allowed_after(
+      state => {
+        book_south(edit state)
+        state.roles.put(("g", "cy"), :planner)
+      },
+      user_id,
+      state => state.bookings.remove(("g", "job on 1")),
+    )
+
+    expect is_cancelled == may_cancel
+  }
 }
