@@ -4,7 +4,7 @@ import random
 import tasks
 import server/access_test { Customer }
 import server/request_search
-import server/scenarios { Reply, TestClient, anonymous, as_user, kill, start, wait }
+import server/scenarios { Reply, TestClient, anonymous, as_user, kill, set_disk_fault, start, wait }
 import ./comparison { Shape, compare_explanation, draw_model, draw_surpluses }
 import ./model { Booked, Model, up_to }
 import ./samples { march }
@@ -111,6 +111,30 @@ test "analysts choose who is on the team" {
     expect ann.delete("{path}/team/bo").status() == 204
     expect bo.get(path).status() == 404
     expect bo.get("/grids").int_at("grids.size") == 0
+  })
+}
+
+test "a team has at most 1,000 people" {
+  set_time_limit(120s)
+  scenarios.run(main, behind_proxy: true, () => {
+    ann = sign_up("ann")
+    path = enter(ann, valley)
+    for i in 1..1_000 {
+      // One address may sign up only so often.
+      visitor = anonymous().with_header("x-forwarded-for", "10.0.{i / 250}.{i % 250}")
+      _ = visitor.post("/join", "name=planner-{i}&password=a+long+password", :form)
+      expect ann.put("{path}/team/planner-{i}", `{"role":"planner"}`).status() == 200
+    }
+
+    _ = sign_up("bo")
+    expect ann.put("{path}/team/bo", `{"role":"planner"}`).text_at("error") == "quota"
+    expect ann.get("{path}/team").int_at("team.size") == 1_000
+
+    // A full team can still change a role, and doesn't count against another grid's.
+    expect ann.put("{path}/team/planner-1", `{"role":"analyst"}`).status() == 200
+    expect ann.put("{enter(ann, valley)}/team/bo", `{"role":"planner"}`).status() == 200
+    expect ann.delete("{path}/team/planner-2").status() == 204
+    expect ann.put("{path}/team/bo", `{"role":"planner"}`).status() == 200
   })
 }
 
@@ -428,6 +452,31 @@ test "a request that races a cancellation is approved, or told of the conflict" 
 
     expect replies[1].status() == 200
     expect replies[0].status() == 201 or replies[0].text_at("conflicting_jobs.0.id") == id
+  })
+}
+
+test "a request is tried again if its conflict is cancelled before the refusal is explained" {
+  in_valley((_, bo, path) => {
+    id = book(bo, path, "north", 5, 5).text_at("id")
+
+    // The request and then the cancellation queue behind a slow write, and are decided together. So
+    // the request is refused, and there's nothing left to explain.
+    set_disk_fault(:slow(1s))
+    keyed = bo.with_header("idempotency-key", "k")
+    replies = tasks.map_index(3, i => {
+      wait(100ms * i)
+      match i {
+        0 => book(bo, path, "north", 20, 20)
+        1 => book(keyed, path, "south", 5, 5)
+        else => bo.delete("{path}/bookings/{id}")
+      }
+    })
+
+    // The cancellation's review doesn't have the request's booking, which was made after it.
+    expect is_review(replies[2], [replies[0].text_at("id")], [])
+    expect replies[1].status() == 201
+    expect book(keyed, path, "south", 5, 5).body == replies[1].body
+    expect bo.get("{path}/bookings").int_at("bookings.size") == 2
   })
 }
 
