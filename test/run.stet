@@ -68,12 +68,20 @@ fn enter_grid(api: web.Client) -> Text {
 }
 
 // Gives each junction up to `peak` megawatts of demand, and of generation, differently each day.
-fn forecast(api: web.Client, grid_id: Str, today: Date, peak: Int) -> Review {
+// The first day may have a peak of its own.
+fn forecast(
+  api: web.Client,
+  grid_id: Str,
+  today: Date,
+  peak: Int,
+  first_peak: Int? = none,
+) -> Review {
+  peaks = List.filled_by(last_day, i => if i == 0 { first_peak else peak } else { peak })
   periods = List.filled_by(last_day, i => Period {
     first_day: after(today, i + 1),
     last_day: after(today, i + 1),
-    demand_mw: powers(peak, turn: i),
-    generation_mw: powers(peak, turn: i + 30),
+    demand_mw: powers(peaks[i], turn: i),
+    generation_mw: powers(peaks[i], turn: i + 30),
   })
 
   api.post_json<Review>("/grids/{grid_id}/forecast", json.encode(Forecast { periods }))
@@ -114,6 +122,21 @@ fn book_longest_jobs(api: web.Client, today: Date) -> Text {
   grid_id
 }
 
+// Has as many jobs under review as a day allows for, on each day of a job that's approved. Trying
+// all of their outcomes is the most work that a change can cause.
+fn book_beside_listed_jobs(api: web.Client, today: Date) {
+  grid_id = enter_grid(api)
+  _ = forecast(api, grid_id, today, peak: 60)
+  for line in 117..120 { book(api, grid_id, job(line, today, 1, last_day)) }
+  for line in 60..117 { book(api, grid_id, job(line, today, 2, last_day)) }
+
+  review = forecast(api, grid_id, today, peak: 60, first_peak: 100_000)
+  check(review.for_review.size == 3 and review.reconfirmed.size == 57, "the wrong jobs are listed")
+  book(api, grid_id, job(59, today, 2, last_day))
+  refused = refusal(api, grid_id, job(30, today, 2, last_day))
+  check(refused.problems.size == last_day - 1, "a day's problem is missing")
+}
+
 fn book_most_jobs(api: web.Client, today: Date) {
   grid_id = enter_grid(api)
   _ = forecast(api, grid_id, today, peak: 60)
@@ -134,6 +157,7 @@ fn main() {
 
   today = time.date(Clock.now())
   book_most_jobs(api, today)
+  book_beside_listed_jobs(api, today)
   grid_id = book_longest_jobs(api, today)
 
   // The review is really on the disk.
