@@ -15,7 +15,8 @@ import ./state { Booking, open, Role, State }
 pub check Teammate { reader: Reader, id: Text, role: Role }
 
 pub fn viewer(state: State, caller: http.SignedIn<Text>, grid_id: Str) -> Teammate {
-  claim if succeeds { state.roles.has((result.reader.owner, caller.id)) }
+  claim succeeds == state.roles.has((grid_id, caller.id))
+  claim if succeeds { result.reader.owner == grid_id }
 
   // To an outsider, the grid doesn't exist.
   role = error.found(state.roles.get((grid_id, caller.id)))
@@ -24,12 +25,36 @@ pub fn viewer(state: State, caller: http.SignedIn<Text>, grid_id: Str) -> Teamma
 
 // The same, for whoever a change is made for.
 pub fn writer(state: State, tx: Tx, grid_id: Str) -> Teammate {
+  claim succeeds == state.roles.has((grid_id, tx.user_id))
   claim if succeeds {
     result.reader.owner == grid_id and state.roles.get((grid_id, tx.user_id)) == result.role
   }
 
   role = error.found(state.roles.get((grid_id, tx.user_id)))
   Teammate { reader: private_rows.read_as(grid_id), id: tx.user_id, role }
+}
+
+// An outsider is refused in just the same way whatever is stored, even if there's no such grid.
+pub fn refuses_outsiders_alike(
+  one: State,
+  other: State,
+  caller: http.SignedIn<Text>,
+  tx: Tx,
+  grid_id: Str,
+) -> ProofOnly<Bool> fails nothing {
+  claim result
+
+  keys = [(grid_id, caller.id), (grid_id, tx.user_id)]
+  if keys.any(key => one.roles.has(key) or other.roles.has(key)) { return proof_only(true) }
+  reads =
+    (refusal(() => viewer(one, caller, grid_id)), refusal(() => viewer(other, caller, grid_id)))
+  writes = (refusal(() => writer(one, tx, grid_id)), refusal(() => writer(other, tx, grid_id)))
+  proof_only(identical(reads.0, reads.1) and identical(writes.0, writes.1))
+}
+
+fn refusal(admit: fn() -> Teammate fails error.Error) -> error.Error? {
+  _ = admit() catch e { return e }
+  none
 }
 
 pub fn Teammate.check_is_analyst(self) {

@@ -5,6 +5,7 @@ import tasks
 import server/access_test { Customer }
 import server/request_search
 import server/scenarios { Reply, TestClient, anonymous, as_user, kill, set_disk_fault, start, wait }
+import server/two_worlds
 import ./comparison { Shape, compare_explanation, draw_model, draw_surpluses }
 import ./model { Booked, Model, up_to }
 import ./samples { march }
@@ -651,6 +652,35 @@ test "each route keeps teams apart" {
   access_test.run(with_server, set_up_customer, [
     :shared_input("PUT /grids/:grid_id/team/:name", "name"),
   ])
+}
+
+test "an outsider can't tell that a grid exists, or what is booked on it" {
+  set_time_limit(120s)
+  two_worlds.run(with_server, worlds => {
+    (ann, bo) = (sign_up("ann"), sign_up("bo"))
+    own = enter(bo, valley)
+    _ = forecast(bo, own, [period(5, 6, 150)])
+    entered = worlds.secretly(owner: ann, outsiders: [bo, anonymous()], () => {
+      made = ann.post("/grids", valley)
+      hidden = "/grids/{made.text_at("id")}"
+      _ = forecast(ann, hidden, [period(5, 6, 150)])
+      _ = book(ann, hidden, "north", 5, 6)
+      _ = forecast(ann, hidden, [period(6, 6, 250)])
+      made
+    })
+
+    // Neither Bo's own grid, nor asking for Ann's, gives anything away.
+    path = "/grids/{entered.text_at("id")}"
+    expect book(bo, own, "south", 5, 6).status() == 201
+    expect book(bo, own, "middle", 5, 6).status() == 409
+    expect book(bo, path, "south", 5, 6).status() == 404
+    expect forecast(bo, path, [period(5, 5, 90)]).status() == 404
+    worlds.also_get([
+      "{path}/forecast/{march(5)}",
+      "{path}/flows/{march(5)}",
+      "{own}/flows/{march(5)}",
+    ])
+  })
 }
 
 test "no sequence of requests breaks a rule" (seed: request_search.Seed) {
