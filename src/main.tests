@@ -7,7 +7,7 @@ import server/request_search
 import server/scenarios { Reply, TestClient, anonymous, as_user, kill, set_disk_fault, start, wait }
 import server/two_worlds
 import ./comparison { Shape, compare_explanation, draw_model, draw_surpluses }
-import ./model { Booked, Model, up_to }
+import ./model { Booked, Model, Wire, up_to }
 import ./samples { march }
 
 with scenarios
@@ -378,6 +378,23 @@ test "an outage has to be safe if only some of the listed jobs go ahead" {
     refused = book(ann, path, "east", 2, 2)
     expect refused.status() == 409 and refused.json_at("problems.0.overloaded_lines") == overload
     expect is_review(ann.post("{path}/review", ""), [], ids[..2])
+  })
+}
+
+test "a day with four jobs under review has no room until one is cancelled" {
+  with_server(() => {
+    ann = sign_up("ann")
+    twin = Wire { from: 0, to: 1, reactance: 1, limit: 100 }
+    path = enter(ann, grid_body(Model { junction_count: 2, lines: List.filled(6, twin) }))
+    _ = forecast(ann, path, [period_of(1, 2, [90, -90])])
+    ids = up_to(4).map(line => book(ann, path, "line {line}", 1, 2).text_at("id"))
+    expect is_review(forecast(ann, path, [period_of(1, 1, [900, -900])]), [], ids)
+
+    refused = book(ann, path, "line 4", 2, 2)
+    expect refused.text_at("problems.0.reason") == "too_many_under_review"
+    expect refused.json_at("problems.0.conflicts") == json.encode([copy ids[3]])
+    _ = ann.delete("{path}/bookings/{ids[3]}")
+    expect book(ann, path, "line 4", 2, 2).status() == 201
   })
 }
 
