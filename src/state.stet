@@ -137,7 +137,27 @@ pub fn State.set_loads(edit self, grid_id: Str, loads: Map<Int, Load>) {
     key.0 == grid_id or identical(@loads.row(key), (old @loads).row(key))
   }
 
+  claim every day: Date {
+    @loads.row((grid_id, day))
+      == if loads.get(day.day_number()) is some(load) {
+        some(Private(grid_id, load))
+      } else {
+        (old @loads).row((grid_id, day))
+      }
+  }
+
+  proof days_have_own_numbers()
   for day, load in loads {
+    invariant every date: Date {
+      @loads.row((grid_id, date))
+        == if loads.get(date.day_number()) is some(given) and not _rest.has(date.day_number()) {
+          some(Private(grid_id, given))
+        } else {
+          (old @loads).row((grid_id, date))
+        }
+    }
+
+    proof time.date_round_trip_from_day(day)
     @loads.put((grid_id, dates.date_of(day)), Private(grid_id, load))
   }
 }
