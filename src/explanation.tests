@@ -80,5 +80,13 @@ test "a review agrees with a plain model, and each job that it lists has a probl
       expect explain(others, job.outage.line, job.days).problems.is_empty()
         == (job.outage.status is :approved)
     }
+
+    // Whatever is approved next, a review with nothing changed leaves it approved.
+    for line in 0..calendar.grid.lines.size {
+      _ = calendar.book("new on {line}", line, Span { first: day_number(2), last: day_number(2) })
+    }
+
+    was_listed = expected.ids(is_approved: false)
+    expect calendar.review().for_review.all(id => was_listed.has(id))
   }
 }
