@@ -23,6 +23,7 @@
 4. After a forecast changes, each booking is either reconfirmed or listed exactly once for review.
 5. The dates that a refusal suggests are clear, and no nearer ones are.
 6. Only a grid's team can see it or change it, and only its analysts can change its forecast.
+7. A review lists a booking only if one of its remaining days couldn't be approved.
 
 ## Other rules
 - A grid has to be in one piece, and can't be changed or removed. To correct one, enter another.

@@ -70,29 +70,60 @@ A grid has up to 60 junctions and 120 lines, with powers up to 100,000 MW and re
 to 1,000 ohms. Forecasts and bookings reach 730 days ahead. A member may enter 100 grids, and each
 may have 2,000 bookings that haven't ended and a team of 1,000. NOTES.md has the finer rules.
 
+An earlier version tried only all or none of the jobs under review. If it saved your data, send
+`POST /grids/:grid/review` for each grid that has two or more bookings under review. Until then an
+approval may stand that's now known to be unsafe, and if so, that grid's new requests fail with 500.
+
 ## How sure it is
+
+A day is *safe* if nobody is disconnected and no line is overloaded, whichever of its jobs under
+review go ahead.
 
 **Checked on every call.** Power balances at every junction to within **0.0001 MW**. The solver uses
 floating point and isn't proved, so each answer is checked in whole watts, and a request fails
-rather than use one that's out. The store also works the flows out again before it saves any change
-to a forecast or a booking, and refuses a change that leaves an approved outage unsafe.
+rather than use one that's out. What's proved about flows is proved to that tolerance. The store also
+works the flows out again before it saves any change to a forecast or a booking, and refuses one that
+leaves an approved outage unsafe, or that alters a grid.
 
-**Proved,** of a grid's calendar once it has been read from the store:
-- That check of the balance is right. A line that's out carries nothing, and any other carries the
+**Proved about the saved rows:**
+- Every route keeps each remaining day of each approved booking safe, on every grid. That starts from
+  an empty store, and supposes that the clock isn't set back to an earlier day.
+- If the store's own check passes a grid, then that holds of the grid's rows.
+- Reading a grid's calendar gives each day's forecast from today on, and each booking that hasn't
+  ended, once and as it's saved.
+- A review puts each booking that hasn't ended in exactly one of its two lists, once. It saves the
+  statuses that those lists give, and changes nothing else.
+- A booking is saved just when the calendar has room on each of its days, and saving it changes no
+  other. Saving a forecast replaces the days that it's given, and no others.
+- Routes read a grid's lines, forecast and bookings only for its team. The check that admits the team
+  refuses anyone else in the same way whether or not the grid exists.
+- Only its team changes a grid's bookings, and only its analysts change its forecast and its team.
+  Only its planner or an analyst cancels a booking, and nobody changes their own role.
+
+**Proved about a calendar that has been read:**
+- The check of the balance is right. A line that's out carries nothing, and any other carries the
   difference of its ends' angles over its reactance, to the nearest watt.
-- After a review, no approved outage disconnects a customer or overloads a line on any of its
-  remaining days, and approving another keeps that so.
-- The calendar refuses an outage only if one of its days has no forecast, already has a job on that
-  line, or would be unsafe.
-- A review puts each booking in exactly one of its two lists, once, and changes nothing but statuses.
-- The search for other dates finds exactly the days in the next 730 on which the line could be
-  booked, and the nearest long enough run of them in each direction.
+- A day has no room only if it has no forecast, already has a job on that line, has too many jobs
+  under review, or wouldn't be safe.
+- Each booking that a review lists has a remaining day that would have no forecast, have too many
+  other jobs under review, or not be safe, if it alone were approved again. That's as the review left
+  things: a later booking, or a day's passing, can clear one that stays listed until the next review.
+- The advice behind an explanation has a problem for just the days that have no room. The dates that
+  it suggests have room, and no nearer ones between today and 730 days on do.
 
-It's also proved that routes read a grid's lines, forecast and bookings only for its team, that only
-its team changes its bookings, and that only its analysts change its forecast and its team.
+The proofs take the store library's word for its tables. They say nothing of a request that panics or
+runs out of time, which saves nothing.
 
-**Only tested.** Reading a calendar from the store, saving a review, and putting explanations and
-replies together. Which lines, junctions and jobs an explanation names. That a review lists no booking
-needlessly. That flows are right to the watt, against an average over spanning trees. Who may cancel
-a booking. The server is compared with a plain model, and tried with racing requests, crashes, disk
-faults and its largest sizes.
+**Only tested:**
+- Turning requests into grids, forecasts and bookings, and results into replies. That includes the
+  JSON of a review, and that a forecast's route reviews even when no booking has become unsafe.
+- Which reason, lines, junctions and jobs an explanation gives, and that each job it names is needed.
+- That the solver finds an answer, and that flows are right to the watt.
+- That a review with nothing changed lists no approved booking.
+- Which grids the store's own check looks at.
+- That no other part of a reply tells an outsider about a grid.
+- The limits, and trying a request again when its conflict is cancelled before it's explained.
+
+The server, and busy calendars by themselves, are compared with a plain model that solves drawn
+meshes in exact fractions. The server is also tried with racing requests, crashes, disk faults and
+its largest sizes.

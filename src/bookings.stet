@@ -15,7 +15,8 @@ import ./state { Booking, database, Description }
 // Bookings that have ended don't count.
 const max_open_bookings = 2_000
 
-// At the largest sizes, a change takes about 0.15 s, and explaining a refusal about 2 s.
+// At the largest sizes, with jobs under review on every day, a change takes about 0.5 s, and
+// explaining a refusal about 1.5 s.
 pub const solving: http.Options = http.Options { cpu: 10s }
 
 pub fn add_routes(edit router: http.Router<Text>) {
