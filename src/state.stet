@@ -146,7 +146,6 @@ pub fn State.set_loads(edit self, grid_id: Str, loads: Map<Int, Load>) {
       }
   }
 
-  proof days_have_own_numbers()
   for day, load in loads {
     invariant every date: Date {
       @loads.row((grid_id, date))
@@ -157,7 +156,6 @@ pub fn State.set_loads(edit self, grid_id: Str, loads: Map<Int, Load>) {
         }
     }
 
-    proof time.date_round_trip_from_day(day)
     @loads.put((grid_id, dates.date_of(day)), Private(grid_id, load))
   }
 }
@@ -201,20 +199,16 @@ pub fn State.review(edit self, reader: Reader, today: DayNumber) -> Review {
   claim @differs_only_in_statuses(old self, reader, today)
 
   var calendar = @calendar(reader, today)
-  spec before = self
-  spec loaded = calendar.jobs
   review = calendar.review()
-  proof same_jobs_same_counts(loaded, calendar.jobs)
   @save_statuses(reader, today, calendar.jobs)
   prove @has_jobs(reader, today, calendar.jobs)
-  prove @is_read_as(reader, calendar)
   proof rows_are_sound(self, reader, calendar)
+
+  // The review reports on the jobs, and every open booking is one of them.
   prove every id: Text {
     if @is_open(reader, id, today) {
       any job in calendar.jobs { job.id == id }
     }
-  } by {
-    has_job(self, reader, today, calendar.jobs, id)
   }
 
   review
@@ -229,11 +223,8 @@ fn State.save_statuses(edit self, reader: Reader, today: DayNumber, jobs: [Job])
   claim @differs_only_in_statuses(old self, reader, today)
   claim every job in jobs { @saved_booking(reader, job.id)?.status == job.outage.status }
 
-  for done, job in jobs {
+  for job in jobs {
     invariant @differs_only_in_statuses(old self, reader, today)
-    invariant every i in 0..done {
-      @saved_booking(reader, jobs[i].id)?.status == jobs[i].outage.status
-    }
 
     key = (reader.owner, job.id)
     booking = open(@bookings.get(key) else panic("each job is a booking"), reader)

@@ -41,16 +41,11 @@ proof fn stays_unsafe(calendar: Calendar, day: Int, before: [Outage], after: [Ou
   claim calendar.is_unsafe_with(day, after)
 
   no_fewer_are_listed(before, after)
-  prove every is_out: List<Bool> {
-    if is_outcome(calendar.grid, before, is_out) { is_outcome(calendar.grid, after, is_out) }
-  }
 }
 
 proof fn approved_is_booked(jobs: [Job], at: Int, day: Int) {
   require 0 <= at < jobs.size, jobs[at].outage.status is :approved, jobs[at].days.has(day)
   claim booked_if_approved(jobs, at, day) == booked_on(jobs, day)
-
-  prove jobs == jobs[..at] + [jobs[at]] + jobs[at + 1..]
 }
 
 proof fn grounds_remain(before: Calendar, after: Calendar, at: Int) {
@@ -90,7 +85,6 @@ proof fn listing_is_needed(before: Calendar, after: Calendar, days: [Int]) {
 
   claim after.lists_none_needlessly()
 
-  prove lists_more(before.jobs, after.jobs)
   prove every at, job in after.jobs {
     if job.outage.status is :under_review { after.has_grounds_to_list(at) }
   } by {
@@ -98,6 +92,8 @@ proof fn listing_is_needed(before: Calendar, after: Calendar, days: [Int]) {
       grounds_remain(before, after, at)
     } else if days.first_where(day => job.days.has(day)) is some(day) {
       approved_is_booked(before.jobs, at, day)
+
+      // That day gave grounds to list it before, and still does.
       grounds_remain(before, after, at)
     }
   }

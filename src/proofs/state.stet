@@ -5,17 +5,11 @@ proof fn days_have_own_numbers() {
   claim every a: Date {
     every b: Date { (a.day_number() == b.day_number()) == (a == b) }
   }
-
-  prove every day: Date { time.date_of_epoch_day(time.epoch_day(day)) == day } by {
-    time.epoch_day_round_trip(day)
-  }
 }
 
 proof fn has_job(state: State, reader: Reader, today: Int, jobs: [Job], id: Text) {
   require state.has_jobs(reader, today, jobs), state.is_open(reader, id, today)
   claim any job in jobs { job.id == id }
-
-  prove jobs.count(job => job.id == id) == 1
 }
 
 proof fn outcomes_match(state: State, reader: Reader, loaded: Calendar, day: Date, is_out: [Bool]) {
@@ -50,14 +44,6 @@ proof fn rows_are_sound(state: State, reader: Reader, loaded: Calendar) {
   require state.is_read_as(reader, loaded)
   claim if loaded.is_sound() { state.is_sound(reader, loaded.today) }
 
-  prove every id: Text {
-    if state.is_open(reader, id, loaded.today) {
-      any job in loaded.jobs { job.id == id }
-    }
-  } by {
-    has_job(state, reader, loaded.today, loaded.jobs, id)
-  }
-
   prove every day: Date {
     if day.day_number() >= loaded.today
         and loaded.is_safe_with(
@@ -68,17 +54,6 @@ proof fn rows_are_sound(state: State, reader: Reader, loaded: Calendar) {
     }
   } by {
     day_is_safe(state, reader, loaded, day)
-  }
-}
-
-proof fn same_jobs_same_counts(before: [Job], after: [Job]) {
-  require calendar.are_same_jobs(before, after)
-  claim every id: Text {
-    before.count(job => job.id == id) == after.count(job => job.id == id)
-  }
-
-  if before.size > 0 {
-    same_jobs_same_counts(before[..before.size - 1], after[..after.size - 1])
   }
 }
 
@@ -101,8 +76,6 @@ proof fn outcomes_match_back(
     if state.is_open(reader, id, loaded.today) {
       any job in loaded.jobs { job.id == id }
     }
-  } by {
-    has_job(state, reader, loaded.today, loaded.jobs, id)
   }
 }
 
@@ -115,7 +88,6 @@ proof fn job_is_safe(state: State, reader: Reader, loaded: Calendar, job: Job, n
   claim loaded.is_safe_with(number, calendar.booked_on(loaded.jobs, number))
 
   day = dates.date_of(number)
-  time.date_round_trip_from_day(number)
   prove state.is_safe_on(reader, day)
   prove every is_out: List<Bool> {
     if calendar.is_outcome(loaded.grid, calendar.booked_on(loaded.jobs, number), is_out) {
@@ -145,10 +117,6 @@ proof fn calendar_is_sound(state: State, reader: Reader, loaded: Calendar) {
 proof fn untouched_grid_stays_sound(before: State, after: State, reader: Reader, today: Int) {
   require after.has_rows_of(before, reader.owner), before.is_sound(reader, today)
   claim after.is_sound(reader, today)
-
-  prove every id: Text {
-    identical(after.saved_booking(reader, id), before.saved_booking(reader, id))
-  }
 
   prove every day: Date {
     if before.is_safe_on(reader, day) { after.is_safe_on(reader, day) }
