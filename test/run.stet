@@ -63,6 +63,10 @@ fn enter_grid(api: web.Client) -> Text {
     limit_mw: 5_000,
   })
 
+  enter_lines(api, lines)
+}
+
+fn enter_lines(api: web.Client, lines: List<Line>) -> Text {
   grid = Grid { name: "Largest", junctions: List.filled_by(60, i => long_name(i)), lines }
   api.post_json<Made>("/grids", json.encode(grid)).id
 }
@@ -106,8 +110,7 @@ fn refusal(api: web.Client, grid_id: Str, wanted: Job) -> Refusal {
   json.decode<Refusal>(response.body)
 }
 
-// Takes out as many lines as can be out at once, for as long as can be booked. Explaining why one
-// more can't be is the most work that a request can cause.
+// Takes out as many lines as can be out at once, for as long as can be booked, and asks for more.
 fn book_longest_jobs(api: web.Client, today: Date) -> Text {
   grid_id = enter_grid(api)
   _ = forecast(api, grid_id, today, peak: 60)
@@ -137,6 +140,48 @@ fn book_beside_listed_jobs(api: web.Client, today: Date) {
   check(refused.problems.size == last_day - 1, "a day's problem is missing")
 }
 
+// The first 62 lines join junction 0 to junction 1, and the rest are an idle chain. Line 0 is weak,
+// and line 1 is short, so that it carries nearly everything.
+fn enter_corridor(api: web.Client) -> Text {
+  enter_lines(api, List.filled_by(120, i => Line {
+    name: long_name(i),
+    from: long_name(max(i - 61, 0)),
+    to: long_name(max(i - 60, 1)),
+    reactance: if i == 1 { 1 } else { 1_000 },
+    limit_mw: if i == 0 { 10 } else { 1_000 },
+  }))
+}
+
+fn send_down_corridor(api: web.Client, grid_id: Str, first: Date, last: Date, megawatts: Int) {
+  period = Period {
+    first_day: first,
+    last_day: last,
+    demand_mw: Map.of_pairs([(long_name(1), megawatts)]),
+    generation_mw: Map.of_pairs([(long_name(0), megawatts)]),
+  }
+
+  _ = api.post_json<Review>("/grids/{grid_id}/forecast", json.encode(Forecast {
+    periods: [period],
+  }))
+}
+
+// Every other job conflicts with an outage of the short line, but only if the weak line's job,
+// which is under review, doesn't go ahead. So each has to be tried by itself, in several outcomes.
+fn refuse_among_many_conflicts(api: web.Client, today: Date) {
+  grid_id = enter_corridor(api)
+  send_down_corridor(api, grid_id, after(today, 1), after(today, last_day), 605)
+  for line in [0, 118, 119] { book(api, grid_id, job(line, today, 1, last_day)) }
+  for line in 2..58 {
+    book(api, grid_id, job(line, today, 2, last_day))
+    book(api, grid_id, job(line + 60, today, 2, last_day))
+  }
+
+  send_down_corridor(api, grid_id, after(today, 1), after(today, 1), 100_000)
+  refused = refusal(api, grid_id, job(1, today, 2, last_day))
+  check(refused.problems.size == last_day - 1, "a day's problem is missing")
+  check(refused.conflicting_jobs.size == 56, "the wrong jobs are said to conflict")
+}
+
 fn book_most_jobs(api: web.Client, today: Date) {
   grid_id = enter_grid(api)
   _ = forecast(api, grid_id, today, peak: 60)
@@ -158,6 +203,7 @@ fn main() {
   today = time.date(Clock.now())
   book_most_jobs(api, today)
   book_beside_listed_jobs(api, today)
+  refuse_among_many_conflicts(api, today)
   grid_id = book_longest_jobs(api, today)
 
   // The review is really on the disk.
