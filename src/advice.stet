@@ -1,6 +1,7 @@
 // Why a job doesn't fit in a calendar, and when it would.
 import ./calendar { Calendar, Job, Outage, Problem }
 import ./dates { Span, horizon }
+import ./safety
 
 // `conflicts` are the ids of other jobs.
 pub data BadDay { day: Int, problem: Problem, conflicts: List<Text> }
@@ -37,6 +38,12 @@ pub fn advise(calendar: Calendar, line: Size, days: Span) -> Advice {
         result.later is some(later) and later.first <= first
       }
     }
+  }
+
+  // However many jobs are booked, the work is limited. Each day that's asked for, and each that
+  // could be suggested, has 8 outcomes at most, and the search for conflicts may examine 50,000.
+  claim if succeeds {
+    safety.examine.calls.size <= 8 * (length + 1) + 8 * (horizon + 1) + 50_000
   }
 
   var bad_days = List<BadDay>()
