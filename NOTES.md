@@ -40,6 +40,8 @@
 - A day's conflicts are jobs without which it would be clear, and it wouldn't be if any one of them
   stayed. If any one of several could give way, the newest is named. If the outage is unsafe even
   alone, only a job on its own line is named.
+- Conflicts are searched for from the first bad day on, in up to 100,000 outcomes for one explanation.
+  A day that the search doesn't finish has null, and adds nothing to `conflicting_jobs`.
 - A review covers the bookings that haven't ended, and only their days from today on. It reconfirms
   one that was under review if it's now safe. A new booking never changes another's status.
 - A cancellation can put another booking under review, since a line's return can overload it.

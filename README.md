@@ -62,7 +62,8 @@ The lists of grids and bookings come in pages: pass a reply's `next` as `?from=`
 An explanation has:
 - `problems`, one for each bad day. Its `reason` is `overload`, `disconnection`, `line_booked`,
   `no_forecast` or `too_many_under_review`. It lists the `overloaded_lines` with their flows, the
-  `disconnected` junctions, and the ids of that day's `conflicts`.
+  `disconnected` junctions, and the ids of that day's `conflicts`. Those are null if the search for
+  them ran out, which takes many bad days with many jobs on each. Ask for fewer days to see them.
 - `conflicting_jobs`, which has each of those bookings once.
 - `clear_earlier` and `clear_later`, the nearest clear dates of the same length, or null.
 
@@ -110,6 +111,8 @@ leaves an approved outage unsafe, or that alters a grid.
   things: a later booking, or a day's passing, can clear one that stays listed until the next review.
 - The advice behind an explanation has a problem for just the days that have no room. The dates that
   it suggests have room, and no nearer ones between today and 730 days on do.
+- However many jobs are booked, that advice examines at most 8 outcomes for each day that's asked for
+  or could be suggested, and 100,000 more to find conflicts.
 
 The proofs take the store library's word for its tables. They say nothing of a request that panics or
 runs out of time, which saves nothing.

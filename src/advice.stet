@@ -1,10 +1,14 @@
 // Why a job doesn't fit in a calendar, and when it would.
-import ./calendar { Calendar, Job, Outage, Problem }
+import ./calendar { Calendar, Job, Outage, Problem, max_under_review }
 import ./dates { Span, horizon }
 import ./safety
 
-// `conflicts` are the ids of other jobs.
-pub data BadDay { day: Int, problem: Problem, conflicts: List<Text> }
+// How many outcomes one piece of advice may examine to find conflicts. That takes up to 4 s on the
+// largest grid.
+const max_outcomes_searched = 100_000
+
+// `conflicts` are the ids of other jobs. It's none if the search for them ran out.
+pub data BadDay { day: Int, problem: Problem, conflicts: List<Text>? }
 
 // `earlier` and `later` are the nearest clear spans of the same length.
 pub data Advice { bad_days: List<BadDay>, earlier: Span?, later: Span? }
@@ -41,15 +45,19 @@ pub fn advise(calendar: Calendar, line: Size, days: Span) -> Advice {
   }
 
   // However many jobs are booked, the work is limited. Each day that's asked for, and each that
-  // could be suggested, has 8 outcomes at most, and the search for conflicts may examine 50,000.
+  // could be suggested, has 8 outcomes at most, and the search for conflicts may examine 100,000.
   claim if succeeds {
-    safety.examine.calls.size <= 8 * (length + 1) + 8 * (horizon + 1) + 50_000
+    safety.examine.calls.size <= 8 * (length + 1) + 8 * (horizon + 1) + 100_000
   }
 
-  var bad_days = List<BadDay>()
+  var bad_days = List<BadDay>(), search = Search { outcomes_left: max_outcomes_searched }
   for day in days.first..days.last + 1 {
+    invariant safety.examine.calls.size + search.outcomes_left
+      <= 8 * (day - days.first) + max_outcomes_searched
+
     problem = problem_on(calendar, line, day) else continue
-    bad_days.push(BadDay { day, problem, conflicts: conflicts_on(calendar, line, day) })
+    conflicts = some(search.conflicts_on(calendar, line, day)) catch RanOut {} { none }
+    bad_days.push(BadDay { day, problem, conflicts })
   }
 
   clear = clear_days(calendar, line)
@@ -68,23 +76,32 @@ spec fn could_book(calendar: Calendar, line: Size, first: Int, length: Int) -> B
 
 fn problem_on(calendar: Calendar, line: Size, day: Int) -> Problem? {
   claim (result is none) == calendar.has_room(line, day)
+  claim safety.examine.calls.size <= 8
 
   booked = calendar.outages_on(day)
   calendar.problem_with(day, booked + [Outage { line, status: :approved }])
     else if booked.any(outage => outage.line == line) { some(:line_booked) } else { none }
 }
 
+// ## Conflicts
+
+// One day's conflicts can take hundreds of tries to find, so all of the days share an allowance.
+type Search { outcomes_left: Size }
+data RanOut {}
+
 // The jobs that stand in the way: without them the day would be clear, and it wouldn't if any one
 // of them stayed. If the outage is unsafe even by itself, only a job on the same line counts.
-fn conflicts_on(calendar: Calendar, line: Size, day: Int) -> List<Text> {
+fn Search.conflicts_on(edit self, calendar: Calendar, line: Size, day: Int) -> List<Text> {
+  claim safety.examine.calls.size <= old @outcomes_left - @outcomes_left
+
   jobs = calendar.jobs.filter(job => job.days.has(day))
   var kept: List<Outage> = [Outage { line, status: :approved }]
-  is_safe_alone = calendar.problem_with(day, kept) is none
-  var in_the_way = jobs.filter(job => is_safe_alone and job.outage.line != line)
+  var in_the_way = jobs.filter(job => job.outage.line != line)
+  if not in_the_way.is_empty() and not @is_clear(calendar, day, kept) { in_the_way = [] }
 
   // One outage can make another safe, so a job that didn't fit is tried again once others have.
   loop {
-    left = keep_those_that_fit(calendar, day, edit kept, in_the_way)
+    left = @keep_those_that_fit(calendar, day, edit kept, in_the_way)
     if left.size == in_the_way.size { break }
     in_the_way = left
   }
@@ -95,17 +112,19 @@ fn conflicts_on(calendar: Calendar, line: Size, day: Int) -> List<Text> {
 // Adds jobs to `kept` while the day stays safe, and returns the rest. The oldest go first, so where
 // any one of several would have to give way, the newest does. Most jobs fit, so they're tried in
 // halves and not one by one.
-fn keep_those_that_fit(
+fn Search.keep_those_that_fit(
+  edit self,
   calendar: Calendar,
   day: Int,
   edit kept: List<Outage>,
   jobs: [Job],
 ) -> List<Job> {
   claim terminates
+  claim safety.examine.calls.size <= old @outcomes_left - @outcomes_left
 
   if jobs.is_empty() { return [] }
   with_all = kept + jobs.map(job => job.outage)
-  if calendar.problem_with(day, with_all) is none {
+  if @is_clear(calendar, day, with_all) {
     kept = with_all
     return []
   }
@@ -113,8 +132,19 @@ fn keep_those_that_fit(
   if jobs.size == 1 { return copy jobs }
 
   // allow(deep-input): each level halves the jobs.
-  older = keep_those_that_fit(calendar, day, edit kept, jobs[..jobs.size / 2])
-  older + keep_those_that_fit(calendar, day, edit kept, jobs[jobs.size / 2..])
+  older = @keep_those_that_fit(calendar, day, edit kept, jobs[..jobs.size / 2])
+  older + @keep_those_that_fit(calendar, day, edit kept, jobs[jobs.size / 2..])
+}
+
+fn Search.is_clear(edit self, calendar: Calendar, day: Int, outages: [Outage]) -> Bool {
+  claim safety.examine.calls.size <= old @outcomes_left - @outcomes_left
+
+  // A crowded day isn't clear whatever its flows are, so it costs nothing to say so.
+  listed = outages.count(outage => outage.status is :under_review)
+  if listed > max_under_review { return false }
+
+  @outcomes_left = Size.of(@outcomes_left - (1 << listed)) else fail RanOut {}
+  calendar.problem_with(day, outages) is none
 }
 
 // ## The nearest clear dates
@@ -126,8 +156,12 @@ fn clear_days(calendar: Calendar, line: Size) -> Set<Int> {
     result.has(day) == calendar.has_room(line, day)
   }
 
+  claim safety.examine.calls.size <= 8 * (horizon + 1)
+
   var clear = Set<Int>()
   for day in calendar.today..calendar.today + horizon + 1 {
+    invariant safety.examine.calls.size <= 8 * (day - calendar.today)
+
     if calendar.has_room(line, day) { clear.add(day) }
   }
 

@@ -17,7 +17,7 @@ test "advice names the overloaded line and the conflicting job, but not a harmle
 test "no job is blamed for an outage that's unsafe by itself" {
   var calendar = three_lines([250])
   expect calendar.book("spur", 3, span(0, 0))
-  expect advise(calendar, 0, span(0, 0)).bad_days.map(bad => bad.conflicts.size) == [0]
+  expect advise(calendar, 0, span(0, 0)).bad_days.map(bad => bad.conflicts?.size) == [0]
 }
 
 test "where either of two jobs could give way, the newer is named" {
@@ -36,7 +36,21 @@ test "a job isn't named if a newer one makes it harmless" {
     Job { id: "job on {line}", outage: Outage { line, status: :approved }, days: span(0, 0) }
   })
 
-  expect conflicts_on(calendar, 2, 0) == ["job on 2"]
+  expect advise(calendar, 2, span(0, 0)).bad_days[0].conflicts == ["job on 2"]
+}
+
+test "a search that runs out gives no answer, and not part of one" {
+  var calendar = three_lines([150])
+  expect calendar.book("a", 0, span(0, 0)) and calendar.book("spur", 3, span(0, 0))
+
+  // The outage is tried alone, with both jobs, with each, and then with "a" again.
+  var enough = Search { outcomes_left: 5 }, short = Search { outcomes_left: each(0..5) }
+  expect enough.conflicts_on(calendar, 1, 0) == ["a"]
+  expect short.conflicts_on(calendar, 1, 0) fails RanOut {}
+
+  // With no job on another line, there's nothing to search for.
+  calendar.jobs.truncate(1)
+  expect enough.outcomes_left == 0 and enough.conflicts_on(calendar, 0, 0) == ["a"]
 }
 
 test "advice tells of a line that's booked and a day with no forecast" {

@@ -16,7 +16,7 @@ import ./state { Booking, database, Description }
 const max_open_bookings = 2_000
 
 // At the largest sizes, with jobs under review on every day, a change takes about 0.5 s, and
-// explaining a refusal about 1.5 s.
+// explaining a refusal up to 4 s.
 pub const solving: http.Options = http.Options { cpu: 10s }
 
 pub fn add_routes(edit router: http.Router<Text>) {

@@ -89,6 +89,8 @@ pub type Problem =
 // Returns none if the day is safe in every outcome. The first that's tried has all the lines out.
 pub fn Calendar.problem_with(self, day: Int, outages: [Outage]) -> Problem? {
   claim if result is none { @is_safe_with(day, outages) } else { @is_unsafe_with(day, outages) }
+  claim safety.examine.calls.size
+    <= 1 << min(outages.count(outage => outage.status is :under_review), max_under_review)
 
   load = @loads.get(day) else return :no_forecast
   all_out = lines_out(@grid, outages, with_review: true)
@@ -96,6 +98,7 @@ pub fn Calendar.problem_with(self, day: Int, outages: [Outage]) -> Problem? {
   is_crowded = outages.count(outage => outage.status is :under_review) > max_under_review
   lines = List.filled_by(all_out.size, line => line)
   undecided = lines.filter(line => not is_crowded and all_out[line] and not approved_out[line])
+  proof each_line_takes_a_job(outages, undecided, lines.size)
   match examine_mixtures(@grid, load, all_out, undecided) {
     :cuts_off(junctions) => :cuts_off(junctions)
     :overloads(overloads) => :overloads(overloads)
@@ -113,6 +116,7 @@ spec fn is_mixture(mixture: [Bool], is_out: [Bool], undecided: [Int]) -> Bool {
 // Returns the first finding that isn't `:safe`, if any mixture has one.
 fn examine_mixtures(grid: Grid, load: Load, is_out: [Bool], undecided: [Int]) -> Finding {
   claim terminates
+  claim safety.examine.calls.size <= 1 << undecided.size
   claim if result is :safe {
     every mixture: List<Bool> {
       if is_mixture(mixture, is_out, undecided) { safety.is_safe(grid, load, mixture) }

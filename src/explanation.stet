@@ -17,8 +17,10 @@ data DayProblem {
   reason: Reason,
   overloaded_lines: List<OverloadedLine> = [],
   disconnected: List<Name> = [],
-  conflicts: List<Text>,
+  conflicts: List<Text>?,
 }
+
+DayProblem is Json { writes_null = true }
 
 data ConflictingJob { id: Text, line: Name, first_day: Date, last_day: Date, status: Status }
 data Dates { first_day: Date, last_day: Date }
@@ -34,7 +36,7 @@ pub Explanation is Json { writes_null = true }
 
 pub fn explain(calendar: Calendar, line: Size, days: Span) -> Explanation {
   found = advice.advise(calendar, line, days)
-  conflicts = Set.of(found.bad_days.flat_map(bad => bad.conflicts))
+  conflicts = Set.of(found.bad_days.flat_map(bad => bad.conflicts else []))
   Explanation {
     problems: found.bad_days.map(bad => day_problem(calendar.grid, bad)),
     conflicting_jobs: calendar.jobs

@@ -90,3 +90,8 @@ test "a review agrees with a plain model, and each job that it lists has a probl
     expect calendar.review().for_review.all(id => was_listed.has(id))
   }
 }
+
+test "conflicts that weren't searched for are null, and not an empty list" {
+  bad = BadDay { day: 0, problem: :line_booked, conflicts: none }
+  expect json.encode(day_problem(grid_of(2, []), bad)).contains(`"conflicts":null`)
+}

@@ -24,7 +24,7 @@ data Forecast is Json { periods: List<Period> }
 data Job is Json { line: Text, first_day: Date, last_day: Date }
 data Made is Json { id: Text }
 data Review is Json { reconfirmed: List<Text>, for_review: List<Text> }
-data Problem { reason: Text }
+data Problem { reason: Text, conflicts: List<Text>? }
 
 data Refusal is Json {
   error: Text,
@@ -103,6 +103,10 @@ fn book(api: web.Client, grid_id: Str, wanted: Job) {
   _ = api.post_json<Made>("/grids/{grid_id}/bookings", json.encode(wanted))
 }
 
+fn Refusal.has_every_day(self, count: Int) -> Bool {
+  @problems.size == count and @problems.all(problem => problem.conflicts is not none)
+}
+
 fn refusal(api: web.Client, grid_id: Str, wanted: Job) -> Refusal {
   request = web.Request { method: "POST", body: :json(json.encode(wanted)) }
   :response(response) = api.send("/grids/{grid_id}/bookings", request) else panic("no answer came")
@@ -117,11 +121,16 @@ fn book_longest_jobs(api: web.Client, today: Date) -> Text {
   for line in 59..120 { book(api, grid_id, job(line, today, 1, last_day)) }
 
   for refused in tasks.map_index(3, line => refusal(api, grid_id, job(line, today, 1, last_day))) {
-    check(refused.problems.size == last_day, "a day's problem is missing")
+    check(refused.has_every_day(last_day), "a day's problem is missing")
     check(refused.conflicting_jobs.size > 0, "no job is said to conflict")
   }
 
   check(forecast(api, grid_id, today, peak: 100_000).for_review.size == 61, "a job isn't listed")
+
+  // Now just the first day is unsafe, so on the others all but three of the jobs are in the way.
+  _ = forecast(api, grid_id, today, peak: 60, first_peak: 100_000)
+  crowded = refusal(api, grid_id, job(0, today, 2, last_day))
+  check(crowded.has_every_day(last_day - 1), "a crowded day's problem is missing")
   grid_id
 }
 
@@ -137,7 +146,7 @@ fn book_beside_listed_jobs(api: web.Client, today: Date) {
   check(review.for_review.size == 3 and review.reconfirmed.size == 57, "the wrong jobs are listed")
   book(api, grid_id, job(59, today, 2, last_day))
   refused = refusal(api, grid_id, job(30, today, 2, last_day))
-  check(refused.problems.size == last_day - 1, "a day's problem is missing")
+  check(refused.has_every_day(last_day - 1), "a day's problem is missing")
 }
 
 // The first 62 lines join junction 0 to junction 1, and the rest are an idle chain. Line 0 is weak,
@@ -180,6 +189,8 @@ fn refuse_among_many_conflicts(api: web.Client, today: Date) {
   refused = refusal(api, grid_id, job(1, today, 2, last_day))
   check(refused.problems.size == last_day - 1, "a day's problem is missing")
   check(refused.conflicting_jobs.size == 56, "the wrong jobs are said to conflict")
+  check(refused.problems[0].conflicts?.size == 56, "the first day's conflicts are missing")
+  check(refused.problems[last_day - 2].conflicts is none, "the search didn't run out")
 }
 
 fn book_most_jobs(api: web.Client, today: Date) {

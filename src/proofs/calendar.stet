@@ -1,6 +1,43 @@
-// Why a review lists no job needlessly: listing a job only adds to a day's outcomes, so a day that
-// was unsafe stays so.
+// Lemmas for the claims about a calendar.
 part of calendar
+
+// ## No more lines are undecided than jobs are under review
+
+spec fn listed_below(outages: [Outage], end: Int) -> Int {
+  outages.count(outage => outage.status is :under_review and outage.line < end)
+}
+
+proof fn line_adds_a_job(outages: [Outage], line: Int, end: Int) {
+  require line < end
+  claim listed_below(outages, line) <= listed_below(outages, end)
+  claim if outages.any(outage => outage.line == line and outage.status is :under_review) {
+    listed_below(outages, line) < listed_below(outages, end)
+  }
+
+  if outages.size > 0 { line_adds_a_job(outages[..outages.size - 1], line, end) }
+}
+
+proof fn each_line_takes_a_job(outages: [Outage], lines: [Int], end: Int) {
+  require every i, a in lines {
+    a < end and every k, b in lines { a < b or i >= k }
+  }
+
+  require every line in lines {
+    outages.any(outage => outage.line == line and outage.status is :under_review)
+  }
+
+  claim lines.size <= listed_below(outages, end)
+  claim lines.size <= outages.count(outage => outage.status is :under_review)
+
+  if lines.last() is some(last) {
+    each_line_takes_a_job(outages, lines[..lines.size - 1], last)
+    line_adds_a_job(outages, last, end)
+  }
+}
+
+// ## A review lists no job needlessly
+//
+// Listing a job only adds to a day's outcomes, so a day that was unsafe stays so.
 
 // Whether `after` is the same jobs, with perhaps more of them under review.
 spec fn lists_more(before: [Job], after: [Job]) -> Bool {
