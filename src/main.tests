@@ -7,6 +7,7 @@ import server/request_search
 import server/scenarios { Reply, TestClient, anonymous, as_user, kill, set_disk_fault, start, wait }
 import server/two_worlds
 import ./comparison { Shape, compare_explanation, draw_model, draw_surpluses }
+import ./earlier
 import ./model { Booked, Model, Wire, up_to }
 import ./samples { march }
 
@@ -628,6 +629,39 @@ fn compare_listed(ann: TestClient, path: Str, expected: Model, edit rng: random.
   remaining = Booked { ..chosen, first: max(chosen.first, expected.today) }
   why = ann.get("{path}/review/{chosen.id}")
   compare_explanation(why.body, expected.without([chosen.id]), remaining)
+}
+
+// ## An earlier version's data
+
+// Runs a scene in which the server first starts on these grids. Their paths are /grids/0 and so on.
+fn after_upgrade(saved: [Model], scene: fn(TestClient)) {
+  scenarios.run(main, autostart: false, () => {
+    scenarios.main_host().run_function(() => earlier.save(saved, "ann password"))
+    start([])
+    login = anonymous().post("/login", "name=ann&password=ann+password", :form)
+    scene(as_user("ann").with_login(login))
+  })
+}
+
+// The first version approved line 2 here, as it tried only both or neither of the listed jobs.
+fn with_unsafe_approval() -> Model {
+  var rng = random.new(0)
+  Model {
+    ..draw_model(edit rng, :mesh),
+    surpluses: Map.of_pairs([(1, [250, -250, 0]), (2, [90, -90, 0]), (3, [90, -90, 0])]),
+    bookings: [
+      Booked { id: "a", line: 1, first: 1, last: 2, is_approved: false },
+      Booked { id: "b", line: 0, first: 1, last: 2, is_approved: false },
+      Booked { id: "c", line: 2, first: 2, last: 2 },
+    ],
+  }
+}
+
+test "an unsafe approval by an earlier version is listed, and doesn't stop new requests" {
+  after_upgrade([with_unsafe_approval()], ann => {
+    expect ann.get("/grids/0/bookings/c").text_at("status") == "under_review"
+    expect book(ann, "/grids/0", "line 3", 3, 3).status() == 201
+  })
 }
 
 // ## Every route

@@ -1,0 +1,71 @@
+// Stands in for an earlier version of the server. It has the same tables but no rules, so it can
+// save approvals that this version wouldn't.
+import time { Date }
+import server/members
+import server/private_rows { Private }
+import server/rules
+import server/saved_state { Tx }
+import server/store
+import ./flow { Load }
+import ./grid { Grid, Megawatts, Ohms, Thousandths }
+import ./model { Booked, Model }
+import ./samples { grid_of, load_of, march }
+import ./state { Booking, Role }
+
+type Earlier {
+  grids: store.Table<Text, Private<Grid>> = store.Table(),
+  loads: store.Table<(Text, Date), Private<Load>> = store.Table(),
+  bookings: store.Table<(Text, Text), Private<Booking>> = store.Table(),
+  roles: store.Table<(Text, Text), Role> = store.Table(),
+}
+
+Earlier is store.Tables
+
+Earlier is saved_state.Stored {
+  keeps_members = true
+
+  fn rules(_before: Earlier, _after: Earlier, edit _tx: Tx) {}
+}
+
+const database = saved_state.Database<Earlier>.new()
+
+// Saves each model as a grid whose id is its position. Their analyst is "ann", with this password.
+pub fn save(models: [Model], password: Str) {
+  with saved_state.Store = database.open() {
+    hash = members.hash_password(password, database)
+    database.change(rules.no_caller(), (state, tx) => {
+      ann = members.add_account(edit tx, "ann", hash, database)
+      for i, saved in models { state.add("{i}", saved, analyst_id: ann.id) }
+    })
+  }
+}
+
+fn date_in_march(day: Int) -> Date { Date.parse(march(day)) else panic("that's a date") }
+
+fn Earlier.add(edit self, grid_id: Str, saved: Model, analyst_id: Str) {
+  var lines = List<(Size, Size, Ohms, Megawatts)>()
+  for wire in saved.lines {
+    lines.push((wire.from, wire.to, Thousandths(wire.reactance), Thousandths(wire.limit)))
+  }
+
+  @grids.insert(grid_id, Private(grid_id, grid_of(saved.junction_count, lines)))
+  @roles.insert((grid_id, analyst_id), :analyst)
+  for day, surpluses in saved.surpluses {
+    load = load_of(surpluses.map(surplus => Thousandths(surplus)))
+    @loads.insert((grid_id, date_in_march(day)), Private(grid_id, load))
+  }
+
+  for booked in saved.bookings {
+    booking = Booking {
+      line: booked.line,
+      first_day: date_in_march(booked.first),
+      last_day: date_in_march(booked.last),
+      status: if booked.is_approved { :approved } else { :under_review },
+      description: "",
+      planner_id: analyst_id,
+      planner_name: "ann",
+    }
+
+    @bookings.insert((grid_id, booked.id), Private(grid_id, booking))
+  }
+}
