@@ -47,6 +47,23 @@ pub fn draw_surpluses(edit rng: random.Rng, junction_count: Size) -> List<Int> {
   surpluses
 }
 
+// Three days, of which the first two are forecast, with at most one job on each line.
+pub fn draw_busy_model(edit rng: random.Rng, shape: Shape) -> Model {
+  var drawn = draw_model(edit rng, shape), lines = up_to(drawn.lines.size)
+  for day in 1..=2 {
+    drawn.surpluses[day] = draw_surpluses(edit rng, drawn.junction_count)
+  }
+
+  rng.shuffle(edit lines)
+  for line in lines[..min(1 + rng.below(5), lines.size)] {
+    (first, last) = [(1, 1), (1, 2), (1, 2), (2, 2), (2, 2), (2, 3)][rng.below(6)]
+    is_approved = rng.below(2) == 0
+    drawn.bookings.push(Booked { id: "job-{drawn.bookings.size}", line, first, last, is_approved })
+  }
+
+  drawn
+}
+
 // ## Explanations
 
 type Megawatts = Decimal(6)

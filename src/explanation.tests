@@ -3,28 +3,11 @@
 // does.
 import random
 import ./calendar { Outage }
-import ./comparison { Shape, compare_explanation, draw_model, draw_surpluses }
+import ./comparison { Shape, compare_explanation, draw_busy_model }
 import ./grid { Ohms, Thousandths }
 import ./model { Booked, Model, up_to }
 import ./samples { grid_of, load_of, march }
 import ./flow
-
-// Three days, of which the first two are forecast, with at most one job on each line.
-fn draw_busy_model(edit rng: random.Rng, shape: Shape) -> Model {
-  var drawn = draw_model(edit rng, shape), lines = up_to(drawn.lines.size)
-  for day in 1..=2 {
-    drawn.surpluses[day] = draw_surpluses(edit rng, drawn.junction_count)
-  }
-
-  rng.shuffle(edit lines)
-  for line in lines[..min(1 + rng.below(5), lines.size)] {
-    (first, last) = [(1, 1), (1, 2), (1, 2), (2, 2), (2, 2), (2, 3)][rng.below(6)]
-    is_approved = rng.below(2) == 0
-    drawn.bookings.push(Booked { id: "job on {line}", line, first, last, is_approved })
-  }
-
-  drawn
-}
 
 fn day_number(day: Int) -> Int {
   (Date.parse(march(day)) else panic("that's a date")).day_number()

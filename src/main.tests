@@ -6,7 +6,7 @@ import server/access_test { Customer }
 import server/request_search
 import server/scenarios { Reply, TestClient, anonymous, as_user, kill, set_disk_fault, start, wait }
 import server/two_worlds
-import ./comparison { Shape, compare_explanation, draw_model, draw_surpluses }
+import ./comparison { Shape, compare_explanation, draw_busy_model, draw_model, draw_surpluses }
 import ./earlier
 import ./model { Booked, Model, Wire, up_to }
 import ./samples { march }
@@ -661,6 +661,21 @@ test "an unsafe approval by an earlier version is listed, and doesn't stop new r
   after_upgrade([with_unsafe_approval()], ann => {
     expect ann.get("/grids/0/bookings/c").text_at("status") == "under_review"
     expect book(ann, "/grids/0", "line 3", 3, 3).status() == 201
+  })
+}
+
+test "whatever an earlier version saved, each grid is served as a review leaves it" (seed: u64) {
+  var rng = random.new(seed)
+  saved = List.filled_by(9, i => draw_busy_model(edit rng, Shape.all[i % 3]))
+  after_upgrade(saved, ann => {
+    for i in 0..saved.size {
+      var expected = copy saved[i]
+      expected.review()
+      compare_listed(ann, "/grids/{i}", expected, edit rng)
+
+      wanted = Booked { id: "", line: rng.below(expected.lines.size), first: 2, last: 2 }
+      compare_request(ann, "/grids/{i}", edit expected, wanted)
+    }
   })
 }
 
