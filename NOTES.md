@@ -22,8 +22,10 @@
 3. Power balances at every junction to within 0.0001 MW, and divides by the lines' reactances.
 4. After a forecast changes, each booking is either reconfirmed or listed exactly once for review.
 5. The dates that a refusal suggests are clear, and no nearer ones are.
-6. Only a grid's team can see it or change it, and only its analysts can change its forecast.
+6. Only a grid's team can see it or change it, and only its analysts can change its forecast. The one
+   exception is the review at the first start after an upgrade.
 7. A review lists a booking only if one of its remaining days couldn't be approved.
+8. Nothing in a booking changes but its status.
 
 ## Other rules
 - A grid has to be in one piece, and can't be changed or removed. To correct one, enter another.

@@ -71,9 +71,8 @@ A grid has up to 60 junctions and 120 lines, with powers up to 100,000 MW and re
 to 1,000 ohms. Forecasts and bookings reach 730 days ahead. A member may enter 100 grids, and each
 may have 2,000 bookings that haven't ended and a team of 1,000. NOTES.md has the finer rules.
 
-An earlier version tried only all or none of the jobs under review. If it saved your data, send
-`POST /grids/:grid/review` for each grid that has two or more bookings under review. Until then an
-approval may stand that's now known to be unsafe, and if so, that grid's new requests fail with 500.
+The first start on an earlier version's data reviews every grid before it serves any, which may list
+bookings that were approved. Going back to that version then takes a backup.
 
 ## How sure it is
 
@@ -88,7 +87,7 @@ leaves an approved outage unsafe, or that alters a grid.
 
 **Proved about the saved rows:**
 - Every route keeps each remaining day of each approved booking safe, on every grid. That starts from
-  an empty store, and supposes that the clock isn't set back to an earlier day.
+  an empty store or a review, and supposes that the clock isn't set back to an earlier day.
 - If the store's own check passes a grid, then that holds of the grid's rows.
 - Reading a grid's calendar gives each day's forecast from today on, and each booking that hasn't
   ended, once and as it's saved.
@@ -98,8 +97,9 @@ leaves an approved outage unsafe, or that alters a grid.
   other. Saving a forecast replaces the days that it's given, and no others.
 - Routes read a grid's lines, forecast and bookings only for its team. The check that admits the team
   refuses anyone else in the same way whether or not the grid exists.
-- Only its team changes a grid's bookings, and only its analysts change its forecast and its team.
-  Only its planner or an analyst cancels a booking, and nobody changes their own role.
+- Only its team makes a grid's bookings, and only its planner or an analyst cancels one. Nothing in a
+  booking changes but its status, which takes the team or an upgrade's review.
+- Only its analysts change a grid's forecast and its team, and nobody changes their own role.
 
 **Proved about a calendar that has been read:**
 - The check of the balance is right. A line that's out carries nothing, and any other carries the
@@ -123,7 +123,7 @@ runs out of time, which saves nothing.
 - Which reason, lines, junctions and jobs an explanation gives, and that each job it names is needed.
 - That the solver finds an answer, and that flows are right to the watt.
 - That a review with nothing changed lists no approved booking.
-- Which grids the store's own check looks at.
+- Which grids the store's own check looks at, and that an upgrade reviews them all.
 - That no other part of a reply tells an outsider about a grid.
 - The limits, and trying a request again when its conflict is cancelled before it's explained.
 

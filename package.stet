@@ -8,3 +8,6 @@ limits src/main.stet
   may edit ($DATA or data) including $MORE_DATA
   // The proofs about saved rows hold only if no route opts out of them.
   nobody may use saved_state.Tx.skip_proof
+  // It edits a grid without asking who is on its team, so no route may reach it.
+  only src/upgrade may use src/access.review_for_upgrade
+  only src/main may use src/upgrade.stet

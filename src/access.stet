@@ -34,6 +34,13 @@ pub fn writer(state: State, tx: Tx, grid_id: Str) -> Teammate {
   Teammate { reader: private_rows.read_as(grid_id), id: tx.user_id, role }
 }
 
+// An upgrade reviews each grid for nobody. It returns nothing, so nobody learns what's in them.
+pub fn review_for_upgrade(edit state: State, grid_id: Str, today: DayNumber) {
+  require state.awaits_upgrade()
+
+  _ = state.review(private_rows.read_as(grid_id), today)
+}
+
 // An outsider is refused in just the same way whatever is stored, even if there's no such grid.
 pub fn refuses_outsiders_alike(
   one: State,

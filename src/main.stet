@@ -19,10 +19,16 @@ import ./grids
 import ./reviews
 import ./state { database }
 import ./teams
+import ./upgrade
 
-// A grid's rows can only be read for someone on its team, or by the rules. That takes this claim
-// and those in access.stet.
-claim never uses private_rows.read_as except [access.viewer, access.writer, state.State.rules]
+// A grid's rows can only be read for someone on its team, by the rules or by an upgrade. That takes
+// this claim and those in access.stet.
+claim never uses private_rows.read_as except [
+  access.viewer,
+  access.writer,
+  access.review_for_upgrade,
+  state.State.rules,
+]
 
 fn add_routes(edit router: http.Router<Text>) {
   accounts.add_routes(edit router)
@@ -50,6 +56,7 @@ fn main() {
   // Check the settings first, since opening the data may upgrade it, and that can't be undone.
   http_config.validate(host)
   with saved_state.Store = database.open() {
+    upgrade.review_earlier_data()
     cores.each(config.core_count(port), _ => {
       http.serve(
         host,

@@ -633,13 +633,22 @@ fn compare_listed(ann: TestClient, path: Str, expected: Model, edit rng: random.
 
 // ## An earlier version's data
 
-// Runs a scene in which the server first starts on these grids. Their paths are /grids/0 and so on.
-fn after_upgrade(saved: [Model], scene: fn(TestClient)) {
+// Runs a scene on these grids, before the server's first start. Their paths are /grids/0 and so on.
+fn with_earlier_data(saved: [Model], scene: fn()) {
   scenarios.run(main, autostart: false, () => {
     scenarios.main_host().run_function(() => earlier.save(saved, "ann password"))
+    scene()
+  })
+}
+
+fn log_in_as_ann() -> TestClient {
+  as_user("ann").with_login(anonymous().post("/login", "name=ann&password=ann+password", :form))
+}
+
+fn after_upgrade(saved: [Model], scene: fn(TestClient)) {
+  with_earlier_data(saved, () => {
     start([])
-    login = anonymous().post("/login", "name=ann&password=ann+password", :form)
-    scene(as_user("ann").with_login(login))
+    scene(log_in_as_ann())
   })
 }
 
@@ -676,6 +685,32 @@ test "whatever an earlier version saved, each grid is served as a review leaves 
       wanted = Booked { id: "", line: rng.below(expected.lines.size), first: 2, last: 2 }
       compare_request(ann, "/grids/{i}", edit expected, wanted)
     }
+  })
+}
+
+test "whatever fails during an upgrade, every grid is reviewed before any is served" {
+  with_earlier_data(List.filled(2, with_unsafe_approval()), () => {
+    // Without `autostart`, the scene doesn't wait for the server to listen.
+    simulate(() => {
+      start([])
+      wait(1s)
+    })
+
+    expect scenarios.becomes_true(10s, () => anonymous().get("/healthz").end is :status(200))
+    ann = log_in_as_ann()
+    for i in 0..2 {
+      expect ann.get("/grids/{i}/review").int_at("bookings.size") == 3
+    }
+  })
+}
+
+test "only the first start after an upgrade reviews the grids" {
+  after_upgrade([with_unsafe_approval()], ann => {
+    wait(24h)
+    kill()
+    start([])
+    expect ann.get("/grids/0/review").int_at("bookings.size") == 3
+    expect is_review(ann.post("/grids/0/review", ""), ["a", "b", "c"], [])
   })
 }
 

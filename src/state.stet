@@ -48,9 +48,17 @@ pub type State {
 
   // How many grids each member has entered, for their quota.
   pub grids_entered: store.Table<Text, Size> = store.Table(),
+
+  // The latest `safety_version` by which every grid has been reviewed.
+  pub reviewed_by_version: Int = 0,
 }
 
 pub State is store.Tables
+
+// Raise this whenever less counts as safe, so that the next start reviews every grid.
+pub const safety_version = 1
+
+pub fn State.awaits_upgrade(self) -> Bool { @reviewed_by_version < safety_version }
 
 pub const database = saved_state.Database<State>.new()
 
@@ -265,7 +273,7 @@ pub State is saved_state.Stored {
 
   fn rules(before: State, after: State, edit tx: Tx) {
     // A new table won't compile until it's listed here. Give it a rule, or write `name: _`.
-    State { grids, loads, bookings, roles, grids_entered: _ } = after
+    State { grids, loads, bookings, roles, grids_entered: _, reviewed_by_version: _ } = after
 
     tx.guard_rule("a grid never changes", grids.all_old_rows(before.grids, _ => false))
 
@@ -290,8 +298,21 @@ pub State is saved_state.Stored {
     kept_forecast = tx.keeps_rule("only a grid's analysts change its forecast", analysts_forecast)
     proved require kept_forecast
 
-    team_books = bookings.all_changes(before.bookings, ((grid_id, _), _, _) => {
+    only_statuses = bookings.all_changes(before.bookings, ((grid_id, _), was, now) => {
+      reader = private_rows.read_as(grid_id)
+      match (was?.read(reader), now?.read(reader)) {
+        (some(saved), some(edited)) => edited == Booking { ..saved, status: edited.status }
+        else => true
+      }
+    })
+
+    kept_details = tx.keeps_rule("nothing in a booking changes but its status", only_statuses)
+    proved require kept_details
+
+    // An upgrade isn't on any team. It may edit a booking, but not add or remove one.
+    team_books = bookings.all_changes(before.bookings, ((grid_id, _), was, now) => {
       before.roles.has((grid_id, tx.user_id))
+        or (before.awaits_upgrade() and was is not none and now is not none)
     })
 
     kept_bookings = tx.keeps_rule("only a grid's team changes its bookings", team_books)

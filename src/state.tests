@@ -16,7 +16,7 @@ fn is_allowed(user_id: Str, make_edit: fn(edit State)) -> Bool {
 
 // The same, after `set_up` has added more rows.
 fn is_allowed_after(set_up: fn(edit State), user_id: Str, make_edit: fn(edit State)) -> Bool {
-  var before = State {}
+  var before = State { reviewed_by_version: safety_version }
   before.grids.put("g", Private("g", twin_lines()))
   before.roles.put(("g", "ann"), :analyst)
   before.roles.put(("g", "bo"), :planner)
@@ -117,4 +117,40 @@ test "only its planner or an analyst cancels a booking" {
 
     expect is_cancelled == may_cancel
   }
+}
+
+// Edits the booking that `book_south` saves.
+fn edit_south(edit state: State, make_edit: fn(edit Booking)) {
+  key = ("g", "job on 1")
+  var booking = open(state.bookings.get(key) else panic("it's booked"), private_rows.read_as("g"))
+  make_edit(edit booking)
+  state.bookings.put(key, Private("g", booking))
+}
+
+fn list_south(edit state: State) { edit_south(edit state, it => it.status = :under_review) }
+
+test "nothing in a booking changes but its status" {
+  expect is_allowed_after(book_south, "bo", list_south)
+  expect not is_allowed_after(book_south, "ann", state => edit_south(edit state, it => it.line = 0))
+  expect not is_allowed_after(book_south, "ann", state => {
+    edit_south(edit state, it => it.planner_id = "ann")
+  })
+}
+
+fn book_south_in_earlier_version(edit state: State) {
+  book_south(edit state)
+  state.reviewed_by_version = 0
+}
+
+test "an upgrade may change a status, but only until it's done, and may not book or cancel" {
+  expect is_allowed_after(book_south_in_earlier_version, "", list_south)
+  expect not is_allowed_after(book_south, each("", "cy"), list_south)
+  expect not is_allowed_after(book_south_in_earlier_version, "", state => {
+    state.bookings.remove(("g", "job on 1"))
+  })
+
+  expect not is_allowed_after(book_south_in_earlier_version, "", state => {
+    list_south(edit state)
+    add_booking(edit state, 0, :under_review)
+  })
 }
