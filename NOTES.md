@@ -1,6 +1,13 @@
 # Notes
 
 ## Open questions about the spec
+- **What if many bookings are under review on one day?** Each doubles the outcomes to solve, so up to
+  3 are allowed for. On a day with more, nothing is approved or reconfirmed, though it might be safe.
+  **That spreads**, since the jobs that are listed for it crowd their other days. Where five or more
+  jobs always overlap, one unsafe day lists the whole calendar, until that day is put right or has
+  passed and there's a review. Raising `max_under_review` by one allows one more job at a time, and
+  doubles the time of the slowest change, which is about 0.5 s. Or a job under review could count as
+  going ahead until it's cancelled. That needs no limit, but others could then depend on its outage.
 - **Who is a customer?** A junction that has demand on the day in question. One with generation has
   to stay connected too. A junction with neither that day may be cut off, or no spur line could ever
   be maintained. To protect one regardless, forecast 0.001 MW for it.
@@ -11,10 +18,20 @@
 - **Is a line out while its booking is under review?** It may be, since the work may have begun. So
   the booking keeps its dates, and other outages have to be safe whichever of the bookings under
   review go ahead.
-- **What if many bookings are under review on one day?** Each doubles the outcomes to solve, so up to
-  3 are allowed for. On a day with more, nothing is approved or reconfirmed, though it might be safe.
-  Raising `max_under_review` by one doubles the time of the slowest change.
 - **May two jobs share one outage of a line?** No. The second is refused, and told of the first.
+- **Which jobs conflict with an outage that's unsafe even alone?** Only one on its own line is named.
+  But one job may make it safe and another undo that, and then the second isn't named, though
+  cancelling it would clear the day. To be sure of finding it, every set of jobs would have to be tried.
+- **Who may sign up, and must they agree to join a team?** Anyone may, and an analyst can add any member
+  unasked. They can't leave. Removing them also makes a repeat of any of their earlier writes, on any
+  grid, get 409 `already_done`. So a stranger can be a nuisance, and can fill about 30 MB of memory with
+  each account's forecasts. Outside a trusted network, both would need invitations.
+- **Should a job that has begun be kept when it's cancelled?** It's deleted, so the flows of its past
+  days then show its line in service. It could be ended early instead.
+- **What if the clock is set back to an earlier day?** A booking that was reconfirmed once its unsafe
+  day had passed stays approved, and its grid's requests get 500, until a review or until that day
+  passes again. The service could remember the latest day instead, but a clock that had jumped ahead
+  would then end bookings for good.
 
 ## Rules that must always hold
 1. An approved outage never disconnects a customer.
@@ -40,8 +57,7 @@
 - A day's problem is what happens if all of its bookings go ahead. If that's safe, it's what happens
   if some of those under review don't, so a line that's booked can be named as overloaded.
 - A day's conflicts are jobs without which it would be clear, and it wouldn't be if any one of them
-  stayed. If any one of several could give way, the newest is named. If the outage is unsafe even
-  alone, only a job on its own line is named.
+  stayed. If any one of several could give way, the newest is named.
 - Conflicts are searched for from the first bad day on, in up to 100,000 outcomes for one explanation.
   A day that the search doesn't finish has null, and adds nothing to `conflicting_jobs`.
 - A review covers the bookings that haven't ended, and only their days from today on. It reconfirms
@@ -50,5 +66,5 @@
 - A cancelled booking is deleted. One that has ended can't be cancelled, and keeps its last status.
 - To move a booking, cancel it and request the new dates.
 - Analysts may book too. Nobody changes their own role, so a grid always has an analyst.
-- An analyst can add any member to a team, unasked. Someone's bookings stay when they're removed.
+- Someone's bookings stay when they're removed from a team.
 - A member's name can't have an @ in it.

@@ -109,6 +109,7 @@ leaves an approved outage unsafe, or that alters a grid.
 - Each booking that a review lists has a remaining day that would have no forecast, have too many
   other jobs under review, or not be safe, if it alone were approved again. That's as the review left
   things: a later booking, or a day's passing, can clear one that stays listed until the next review.
+  Those other jobs may be listed for the same reason, so this allows many safe ones to be (NOTES.md).
 - The advice behind an explanation has a problem for just the days that have no room. The dates that
   it suggests have room, and no nearer ones between today and 730 days on do.
 - However many jobs are booked, that advice examines at most 8 outcomes for each day that's asked for

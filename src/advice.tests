@@ -1,6 +1,6 @@
 import ./grid { Thousandths }
 import ./safety { Overload }
-import ./samples { grid_of, span, three_lines }
+import ./samples { grid_of, span, three_lines, weak_shortcut }
 
 test "advice names the overloaded line and the conflicting job, but not a harmless one" {
   var calendar = three_lines(List.filled(10, 150))
@@ -18,6 +18,14 @@ test "no job is blamed for an outage that's unsafe by itself" {
   var calendar = three_lines([250])
   expect calendar.book("spur", 3, span(0, 0))
   expect advise(calendar, 0, span(0, 0)).bad_days.map(bad => bad.conflicts?.size) == [0]
+}
+
+// NOTES.md asks the owner about this.
+test "nor is one blamed if the outage is unsafe by itself, but would be safe without that job" {
+  var calendar = weak_shortcut([90])
+  expect calendar.book("helps", 0, span(0, 0)) and calendar.has_room(1, 0)
+  expect calendar.book("hinders", 2, span(0, 0))
+  expect advise(calendar, 1, span(0, 0)).bad_days.map(bad => bad.conflicts?.size) == [0]
 }
 
 test "where either of two jobs could give way, the newer is named" {

@@ -1,3 +1,4 @@
+import ./grid { Thousandths }
 import ./samples { grid_of, loads_of, span, three_lines, weak_shortcut }
 
 test "two harmless jobs can be unsafe together" {
@@ -82,4 +83,24 @@ test "a day has room beside three jobs under review, but not four" {
   calendar.jobs[3].days = span(0, 1)
   expect calendar.review().reconfirmed == [] and not calendar.has_room(4, 1)
   expect calendar.problem_with(1, calendar.outages_on(1)) == :too_many_under_review
+}
+
+// NOTES.md asks the owner about this.
+test "with five jobs at a time, one unsafe day lists every job that a chain of overlaps reaches" {
+  for (length, listed) in [(4, 4), (5, 30)] {
+    var demands = List.filled(40, Thousandths(10))
+    var calendar = three_lines(demands)
+    calendar.grid = grid_of(3, List.filled(8, (0, 1, 1, 100)) + [(1, 2, 1, 100)])
+    for first in 0..30 {
+      expect calendar.book("job {first}", first % 8, span(first, first + length - 1))
+    }
+
+    demands[10] = 900
+    calendar.loads = loads_of(demands)
+    expect calendar.review().for_review.size == listed
+
+    // Once that day has passed, a review reconfirms them all.
+    calendar.today = 11
+    expect calendar.review().for_review == []
+  }
 }

@@ -351,6 +351,21 @@ test "a review leaves out the days that have passed, and the bookings that have 
   })
 }
 
+test "if the clock is set back to a booking's unsafe day, nothing is approved until a review" {
+  in_valley((ann, bo, path) => {
+    id = book(bo, path, "north", 1, 2).text_at("id")
+    _ = forecast(ann, path, [period(1, 1, 250)])
+    scenarios.move_clock(24h)
+    expect is_review(bo.post("{path}/review", ""), [id], [])
+
+    scenarios.move_clock(-24h)
+    expect bo.get("{path}/bookings/{id}").text_at("status") == "approved"
+    expect book(bo, path, "north", 9, 9).status() == 500
+    expect is_review(bo.post("{path}/review", ""), [], [id])
+    expect book(bo, path, "north", 9, 9).status() == 201
+  })
+}
+
 // The main line can be out only while the weak one is. The east line can be out with both of them,
 // or with neither.
 const hill_country = """
