@@ -61,6 +61,8 @@ pub fn advise(calendar: Calendar, line: Size, days: Span) -> Advice {
   }
 
   clear = clear_days(calendar, line)
+
+  // So what `nearest` claims of the clear days is true of the calendar.
   prove every first: Int {
     could_begin(clear, days, first) == could_book(calendar, line, first, length)
   }

@@ -50,6 +50,8 @@ pub fn Grid.islands(self, is_out: [Bool]) -> List<Int> {
   var islands = List.filled_by(@junctions.size, junction => junction)
   for i, line in @lines {
     invariant every junction, island in islands { @connects(is_out, junction, island) }
+
+    // Each working line so far has both of its ends on one island.
     invariant every k in 0..i {
       is_out[k] or islands[@lines[k].from] == islands[@lines[k].to]
     }

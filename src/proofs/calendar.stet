@@ -7,16 +7,6 @@ spec fn listed_below(outages: [Outage], end: Int) -> Int {
   outages.count(outage => outage.status is :under_review and outage.line < end)
 }
 
-proof fn line_adds_a_job(outages: [Outage], line: Int, end: Int) {
-  require line < end
-  claim listed_below(outages, line) <= listed_below(outages, end)
-  claim if outages.any(outage => outage.line == line and outage.status is :under_review) {
-    listed_below(outages, line) < listed_below(outages, end)
-  }
-
-  if outages.size > 0 { line_adds_a_job(outages[..outages.size - 1], line, end) }
-}
-
 proof fn each_line_takes_a_job(outages: [Outage], lines: [Int], end: Int) {
   require every i, a in lines {
     a < end and every k, b in lines { a < b or i >= k }
@@ -31,7 +21,6 @@ proof fn each_line_takes_a_job(outages: [Outage], lines: [Int], end: Int) {
 
   if lines.last() is some(last) {
     each_line_takes_a_job(outages, lines[..lines.size - 1], last)
-    line_adds_a_job(outages, last, end)
   }
 }
 

@@ -117,10 +117,6 @@ proof fn calendar_is_sound(state: State, reader: Reader, loaded: Calendar) {
 proof fn untouched_grid_stays_sound(before: State, after: State, reader: Reader, today: Int) {
   require after.has_rows_of(before, reader.owner), before.is_sound(reader, today)
   claim after.is_sound(reader, today)
-
-  prove every day: Date {
-    if before.is_safe_on(reader, day) { after.is_safe_on(reader, day) }
-  }
 }
 
 proof fn untouched_grids_stay_sound(before: State, after: State, today: Int) {
