@@ -1,41 +1,12 @@
 # Notes
 
 ## Open questions about the spec
-- **What if many bookings are under review on one day?** Each doubles the outcomes to solve, so up to
-  3 are allowed for. On a day with more, nothing is approved or reconfirmed, though it might be safe.
-  **That spreads**, since the jobs that are listed for it crowd their other days. Where five or more
-  jobs always overlap, one unsafe day lists the whole calendar, until that day is put right or has
-  passed and there's a review. Raising `max_under_review` by one allows one more job at a time, and
-  doubles the time of the slowest change, which is about 0.5 s. Or a job under review could count as
-  going ahead until it's cancelled. That needs no limit, but others could then depend on its outage.
-- **Who is a customer?** A junction that has demand on the day in question. One with generation has
-  to stay connected too. A junction with neither that day may be cut off, or no spur line could ever
-  be maintained. To protect one regardless, forecast 0.001 MW for it.
-- **What if generation doesn't equal demand?** The forecast is refused. The service doesn't pick a
-  generator to make up the difference, and doesn't redispatch to make an outage fit.
-- **Which of two bookings goes to review when only the pair is unsafe?** Both. The spec gives no
-  priorities, so people decide. Cancelling one reconfirms the other.
-- **Is a line out while its booking is under review?** It may be, since the work may have begun. So
-  the booking keeps its dates, and other outages have to be safe whichever of the bookings under
-  review go ahead.
-- **May two jobs share one outage of a line?** No. The second is refused, and told of the first.
-- **Which jobs conflict with an outage that's unsafe even alone?** Only one on its own line is named.
-  But one job may make it safe and another undo that, and then the second isn't named, though
-  cancelling it would clear the day. To be sure of finding it, every set of jobs would have to be tried.
-- **Who may sign up, and must they agree to join a team?** Anyone may, and an analyst can add any member
-  unasked. They can't leave. Removing them also makes a repeat of any of their earlier writes, on any
-  grid, get 409 `already_done`. So a stranger can be a nuisance, and can fill about 30 MB of memory with
-  each account's forecasts. Outside a trusted network, both would need invitations.
-- **Should a job that has begun be kept when it's cancelled?** It's deleted, so the flows of its past
-  days then show its line in service. It could be ended early instead.
-- **What if the clock is set back to an earlier day?** A booking that was reconfirmed once its unsafe
-  day had passed stays approved, and its grid's requests get 500, until a review or until that day
-  passes again. The service could remember the latest day instead, but a clock that had jumped ahead
-  would then end bookings for good.
+None.
 
 ## Rules that must always hold
-1. An approved outage never disconnects a customer.
-2. An approved outage never overloads a line in the model, whatever else is booked on its days.
+1. An approved outage never disconnects a customer, whichever of the jobs under review go ahead.
+2. An approved outage never overloads a line in the model, whatever else is booked on its days, and
+   whichever of the jobs under review go ahead.
 3. Power balances at every junction to within 0.0001 MW, and divides by the lines' reactances.
 4. After a forecast changes, each booking is either reconfirmed or listed exactly once for review.
 5. The dates that a refusal suggests are clear, and no nearer ones are.
@@ -43,6 +14,8 @@
    exception is the review at the first start after an upgrade.
 7. A review lists a booking only if one of its remaining days couldn't be approved.
 8. Nothing in a booking changes but its status.
+9. Every booking that covers a date in `unsafe_days` is under review.
+10. If `unsafe_days` is empty, a review reconfirms every booking.
 
 ## Other rules
 - A grid has to be in one piece, and can't be changed or removed. To correct one, enter another.
@@ -50,7 +23,13 @@
 - A flow is positive from a line's `from` to its `to`. It's rounded to the watt before it's compared
   with the limit, and a line that's exactly at its limit isn't overloaded.
 - A junction that a forecast's period leaves out has 0. One request's periods mustn't overlap.
+- A forecast whose generation doesn't equal its demand is refused. Nothing is redispatched.
+- A junction with demand or generation on a day has to stay connected. One with neither may be cut off.
 - Today can be forecast and booked, but no earlier day can.
+- A line has one job at a time. A second is refused, and told of the first.
+- A job under review keeps its dates, and may or may not go ahead.
+- A day is judged in every mixture of up to six jobs under review. On a day with seven or more, nothing
+  is approved or reconfirmed, though it might be safe.
 - An outage is refused if any line would be overloaded, even one that's overloaded without it.
 - A refused request isn't saved, and suggested dates aren't held.
 - `disconnected` lists the junctions in use that aren't on the island with the most generation.
@@ -58,13 +37,24 @@
   if some of those under review don't, so a line that's booked can be named as overloaded.
 - A day's conflicts are jobs without which it would be clear, and it wouldn't be if any one of them
   stayed. If any one of several could give way, the newest is named.
+- For an outage that's unsafe even alone, only a job on its own line is named.
 - Conflicts are searched for from the first bad day on, in up to 100,000 outcomes for one explanation.
   A day that the search doesn't finish has null, and adds nothing to `conflicting_jobs`.
 - A review covers the bookings that haven't ended, and only their days from today on. It reconfirms
   one that was under review if it's now safe. A new booking never changes another's status.
+- Both jobs of an unsafe pair are listed. Cancelling one reconfirms the other.
+- `unsafe_days` has each date from today on that a booking covers, and on which someone is disconnected
+  or a line is overloaded with all of its booked lines out. A day isn't in it merely for being crowded,
+  or for being unsafe only if some listed jobs don't go ahead. Asking for it changes no status.
+- The first start on data from when the limit was three reviews every grid by the limit of six.
+- If the clock is set back to an earlier day, a grid may need a review. Rules 1, 2 and 9 may not hold
+  of the days that have come back until it has had one.
 - A cancellation can put another booking under review, since a line's return can overload it.
-- A cancelled booking is deleted. One that has ended can't be cancelled, and keeps its last status.
+- A cancelled booking is deleted, even if it has begun, so its past days' flows show its line in service.
+- A booking that has ended can't be cancelled, and keeps its last status.
 - To move a booking, cancel it and request the new dates.
+- Anyone may sign up, and an analyst may add any member to a team, unasked.
 - Analysts may book too. Nobody changes their own role, so a grid always has an analyst.
-- Someone's bookings stay when they're removed from a team.
+- Someone's bookings stay when they're removed from a team. A repeat of any of their earlier writes, on
+  any grid, then gets 409 `already_done`.
 - A member's name can't have an @ in it.

@@ -20,7 +20,6 @@ test "no job is blamed for an outage that's unsafe by itself" {
   expect advise(calendar, 0, span(0, 0)).bad_days.map(bad => bad.conflicts?.size) == [0]
 }
 
-// NOTES.md asks the owner about this.
 test "nor is one blamed if the outage is unsafe by itself, but would be safe without that job" {
   var calendar = weak_shortcut([90])
   expect calendar.book("helps", 0, span(0, 0)) and calendar.has_room(1, 0)

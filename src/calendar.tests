@@ -85,7 +85,6 @@ test "a day has room beside three jobs under review, but not four" {
   expect calendar.problem_with(1, calendar.outages_on(1)) == :too_many_under_review
 }
 
-// NOTES.md asks the owner about this.
 test "with five jobs at a time, one unsafe day lists every job that a chain of overlaps reaches" {
   for (length, listed) in [(4, 4), (5, 30)] {
     var demands = List.filled(40, Thousandths(10))
