@@ -71,6 +71,10 @@ A grid has up to 60 junctions and 120 lines, with powers up to 100,000 MW and re
 to 1,000 ohms. Forecasts and bookings reach 730 days ahead. A member may enter 100 grids, and each
 may have 2,000 bookings that haven't ended and a team of 1,000. NOTES.md has the finer rules.
 
+A day is judged in every mixture of up to six jobs under review, and one with more has no room. That
+limit spreads where eight jobs always overlap, since the jobs that are listed crowd their other days.
+One unsafe day then lists them all, until it's put right, or has passed and there's a review.
+
 The first start on an earlier version's data reviews every grid before it serves any, which may list
 bookings that were approved. Going back to that version then takes a backup.
 
@@ -109,10 +113,10 @@ leaves an approved outage unsafe, or that alters a grid.
 - Each booking that a review lists has a remaining day that would have no forecast, have too many
   other jobs under review, or not be safe, if it alone were approved again. That's as the review left
   things: a later booking, or a day's passing, can clear one that stays listed until the next review.
-  Those other jobs may be listed for the same reason, so this allows many safe ones to be (NOTES.md).
+  Those other jobs may be listed for the same reason, so this allows the spreading that's described above.
 - The advice behind an explanation has a problem for just the days that have no room. The dates that
   it suggests have room, and no nearer ones between today and 730 days on do.
-- However many jobs are booked, that advice examines at most 8 outcomes for each day that's asked for
+- However many jobs are booked, that advice examines at most 64 outcomes for each day that's asked for
   or could be suggested, and 100,000 more to find conflicts.
 
 The proofs take the store library's word for its tables. They say nothing of a request that panics or

@@ -10,7 +10,7 @@ import ./grid { Grid }
 import ./safety { Finding, Overload }
 
 // Each job under review doubles the work of examining a day, so a day with more has no room.
-pub const max_under_review = 3
+pub const max_under_review = 6
 
 pub type Status = approved | under_review
 pub Status is Json

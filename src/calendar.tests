@@ -72,26 +72,26 @@ test "a job that depends on a listed one is listed too" {
   expect calendar.review().for_review == ["a", "b"]
 }
 
-test "a day has room beside three jobs under review, but not four" {
+test "a day has room beside six jobs under review, but not seven" {
   var calendar = three_lines([10, 10])
-  calendar.grid = grid_of(3, List.filled(6, (0, 1, 1, 100)) + [(1, 2, 1, 100)])
-  for line in 0..3 { expect calendar.book("job {line}", line, span(0, 1)) }
-  expect calendar.book("late", 3, span(1, 1))
+  calendar.grid = grid_of(3, List.filled(9, (0, 1, 1, 100)) + [(1, 2, 1, 100)])
+  for line in 0..6 { expect calendar.book("job {line}", line, span(0, 1)) }
+  expect calendar.book("late", 6, span(1, 1))
   calendar.loads = loads_of([900, 10])
-  expect calendar.review().reconfirmed == ["late"] and calendar.has_room(4, 1)
+  expect calendar.review().reconfirmed == ["late"] and calendar.has_room(7, 1)
 
-  calendar.jobs[3].days = span(0, 1)
-  expect calendar.review().reconfirmed == [] and not calendar.has_room(4, 1)
+  calendar.jobs[6].days = span(0, 1)
+  expect calendar.review().reconfirmed == [] and not calendar.has_room(7, 1)
   expect calendar.problem_with(1, calendar.outages_on(1)) == :too_many_under_review
 }
 
-test "with five jobs at a time, one unsafe day lists every job that a chain of overlaps reaches" {
-  for (length, listed) in [(4, 4), (5, 30)] {
+test "with eight jobs at a time, one unsafe day lists every job that a chain of overlaps reaches" {
+  for (length, listed) in [(4, 4), (5, 5), (7, 7), (8, 30)] {
     var demands = List.filled(40, Thousandths(10))
     var calendar = three_lines(demands)
-    calendar.grid = grid_of(3, List.filled(8, (0, 1, 1, 100)) + [(1, 2, 1, 100)])
+    calendar.grid = grid_of(3, List.filled(12, (0, 1, 1, 100)) + [(1, 2, 1, 100)])
     for first in 0..30 {
-      expect calendar.book("job {first}", first % 8, span(first, first + length - 1))
+      expect calendar.book("job {first}", first % 12, span(first, first + length - 1))
     }
 
     demands[10] = 900

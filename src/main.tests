@@ -397,23 +397,6 @@ test "an outage has to be safe if only some of the listed jobs go ahead" {
   })
 }
 
-test "a day with four jobs under review has no room until one is cancelled" {
-  with_server(() => {
-    ann = sign_up("ann")
-    twin = Wire { from: 0, to: 1, reactance: 1, limit: 100 }
-    path = enter(ann, grid_body(Model { junction_count: 2, lines: List.filled(6, twin) }))
-    _ = forecast(ann, path, [period_of(1, 2, [90, -90])])
-    ids = up_to(4).map(line => book(ann, path, "line {line}", 1, 2).text_at("id"))
-    expect is_review(forecast(ann, path, [period_of(1, 1, [900, -900])]), [], ids)
-
-    refused = book(ann, path, "line 4", 2, 2)
-    expect refused.text_at("problems.0.reason") == "too_many_under_review"
-    expect refused.json_at("problems.0.conflicts") == json.encode([copy ids[3]])
-    _ = ann.delete("{path}/bookings/{ids[3]}")
-    expect book(ann, path, "line 4", 2, 2).status() == 201
-  })
-}
-
 test "a request that races a new forecast is refused or listed" {
   in_valley((ann, bo, path) => {
     replies = simulate(only: [], () => tasks.map_index(2, i => {
@@ -435,6 +418,132 @@ test "whatever fails, a forecast and its review are saved together or not at all
     is_saved = bo.get("{path}/forecast/{march(5)}").text_at("demand_mw.town") == "250.000"
     expect is_saved == (bo.get("{path}/bookings/{id}").text_at("status") == "under_review")
     expect is_saved or reply.end is not :status(200)
+  })
+}
+
+// ## Many jobs under review
+//
+// Today is March 1, and `in_days(n)` is n days later. Lines count from 0.
+
+fn in_days(n: Int) -> Int { 1 + n }
+
+// The dam sends the town this much.
+fn sending(first: Int, last: Int, megawatts: Int) -> Text {
+  period_of(in_days(first), in_days(last), [megawatts, -megawatts])
+}
+
+// Twelve equal lines join the dam to the town.
+fn ladder() -> Model {
+  rung = Wire { from: 0, to: 1, reactance: 10, limit: 100 }
+  Model { junction_count: 2, lines: List.filled(12, rung) }
+}
+
+fn on_ladder(scene: fn(TestClient, Text)) {
+  with_server(() => {
+    ann = sign_up("ann")
+    path = enter(ann, grid_body(ladder()))
+    expect forecast(ann, path, [sending(0, 40, 10)]).status() == 200
+    scene(ann, path)
+  })
+}
+
+// Thirty jobs of this length, each a day after the last. They take the ladder's lines in turn.
+fn chain(length: Int) -> List<Booked> {
+  up_to(30).map(i => {
+    Booked {
+      id: "job-{(i + 1).zero_pad(2)}",
+      line: i % 12,
+      first: in_days(i + 1),
+      last: in_days(i + length),
+    }
+  })
+}
+
+fn book_chain(ann: TestClient, path: Str, length: Int) -> List<Text> {
+  chain(length).map(job => book(ann, path, "line {job.line}", job.first, job.last).text_at("id"))
+}
+
+// Books the first `count` lines for days 1 to 2.
+fn book_together(ann: TestClient, path: Str, count: Int) -> List<Text> {
+  up_to(count).map(line => book(ann, path, "line {line}", in_days(1), in_days(2)).text_at("id"))
+}
+
+test "with five jobs at a time, an unsafe day lists just its own" {
+  on_ladder((ann, path) => {
+    ids = book_chain(ann, path, 5)
+    expect is_review(forecast(ann, path, [sending(10, 10, 900)]), ids[..5] + ids[10..], ids[5..10])
+    expect book(ann, path, "line 5", in_days(25), in_days(25)).status() == 201
+  })
+}
+
+test "with seven jobs at a time, an unsafe day lists just its own" {
+  on_ladder((ann, path) => {
+    ids = book_chain(ann, path, 7)
+    expect is_review(forecast(ann, path, [sending(10, 10, 900)]), ids[..3] + ids[10..], ids[3..10])
+  })
+}
+
+test "with eight jobs at a time, an unsafe day lists them all until it's put right" {
+  on_ladder((ann, path) => {
+    ids = book_chain(ann, path, 8)
+    expect is_review(forecast(ann, path, [sending(10, 10, 900)]), [], ids)
+    expect is_review(forecast(ann, path, [sending(10, 10, 10)]), ids, [])
+  })
+}
+
+test "a day with six jobs under review has room" {
+  on_ladder((ann, path) => {
+    ids = book_together(ann, path, 6)
+    expect is_review(forecast(ann, path, [sending(1, 1, 900)]), [], ids)
+    expect book(ann, path, "line 6", in_days(2), in_days(2)).status() == 201
+  })
+}
+
+test "a day with seven jobs under review has no room until one is cancelled" {
+  on_ladder((ann, path) => {
+    ids = book_together(ann, path, 7)
+    expect is_review(forecast(ann, path, [sending(1, 1, 900)]), [], ids)
+
+    refused = book(ann, path, "line 7", in_days(2), in_days(2))
+    expect refused.status() == 409
+    expect refused.text_at("problems.0.reason") == "too_many_under_review"
+    expect refused.json_at("problems.0.conflicts") == json.encode([copy ids[6]])
+    expect refused.text_at("clear_earlier.first_day") == march(in_days(0))
+    expect refused.text_at("clear_later.first_day") == march(in_days(3))
+    _ = ann.delete("{path}/bookings/{ids[6]}")
+    expect book(ann, path, "line 7", in_days(2), in_days(2)).status() == 201
+  })
+}
+
+const two_ways = """
+  \{"name": "Two ways", "junctions": ["dam", "town", "mid", "hill"], "lines": [
+    \{"name": "main1", "from": "dam", "to": "town", "reactance": 2, "limit_mw": 100},
+    \{"name": "main2", "from": "dam", "to": "town", "reactance": 2, "limit_mw": 100},
+    \{"name": "weak1", "from": "dam", "to": "mid", "reactance": 2, "limit_mw": 30},
+    \{"name": "weak2", "from": "mid", "to": "town", "reactance": 2, "limit_mw": 30},
+    \{"name": "east", "from": "dam", "to": "hill", "reactance": 2, "limit_mw": 100},
+    \{"name": "west", "from": "dam", "to": "hill", "reactance": 4, "limit_mw": 200},
+    \{"name": "down", "from": "hill", "to": "town", "reactance": 4, "limit_mw": 100}]}
+  """
+
+test "an outage is refused if just one of sixteen mixtures is unsafe" {
+  with_server(() => {
+    ann = sign_up("ann")
+    path = enter(ann, two_ways)
+    _ = forecast(ann, path, [period(in_days(1), in_days(2), 90).replace("farm", "hill")])
+    ids = ["weak1", "weak2", "main1", "main2"].map(line => {
+      book(ann, path, line, in_days(1), in_days(2)).text_at("id")
+    })
+
+    peak = period(in_days(1), in_days(1), 250).replace("farm", "hill")
+    expect is_review(forecast(ann, path, [peak]), [], ids[..])
+
+    // That's if both main jobs go ahead, and neither weak one does.
+    refused = book(ann, path, "east", in_days(2), in_days(2))
+    expect refused.status() == 409 and refused.text_at("problems.0.reason") == "overload"
+    expect refused.json_at("problems.0.overloaded_lines")
+      == `[{"line":"weak1","flow_mw":60.000000,"limit_mw":30.000},`
+        + `{"line":"weak2","flow_mw":60.000000,"limit_mw":30.000}]`
   })
 }
 

@@ -101,7 +101,7 @@ fn outcomes(bookings: [Booked]) -> List<List<Int>> {
 }
 
 pub fn Model.is_crowded(self, day: Int) -> Bool {
-  @booked_on(day).count(booked => not booked.is_approved) > 3
+  @booked_on(day).count(booked => not booked.is_approved) > 6
 }
 
 // What goes wrong in each of the day's outcomes, or none if it has no forecast.
