@@ -64,6 +64,27 @@ pub fn draw_busy_model(edit rng: random.Rng, shape: Shape) -> Model {
   drawn
 }
 
+// Two days on a mesh with each line doubled. Six to eight lines have a job, and most of those are
+// under review, so that a day is near the limit on them, on one side or the other.
+pub fn draw_crowded_model(edit rng: random.Rng) -> Model {
+  var drawn = draw_model(edit rng, :mesh)
+  drawn.lines = drawn.lines + drawn.lines
+  for day in 1..=2 {
+    drawn.surpluses[day] = draw_surpluses(edit rng, drawn.junction_count)
+  }
+
+  // Lines 3 and 4 have no job, so that there's always a way round.
+  var lines: List<Int> = [0, 1, 2, 5, 6, 7, 8, 9]
+  rng.shuffle(edit lines)
+  for line in lines[..6 + rng.below(3)] {
+    (first, is_approved) = (if rng.below(6) == 0 { 2 } else { 1 }, rng.below(8) == 0)
+    id = "job-{drawn.bookings.size}"
+    drawn.bookings.push(Booked { id, line, first, last: 2, is_approved })
+  }
+
+  drawn
+}
+
 // ## Explanations
 
 type Megawatts = Decimal(6)

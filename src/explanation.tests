@@ -3,7 +3,7 @@
 // does.
 import random
 import ./calendar { Outage }
-import ./comparison { Shape, compare_explanation, draw_busy_model }
+import ./comparison { Shape, compare_explanation, draw_busy_model, draw_crowded_model }
 import ./grid { Ohms, Thousandths }
 import ./model { Booked, Model, up_to }
 import ./samples { grid_of, load_of, march }
@@ -40,13 +40,29 @@ test "decisions and explanations agree with a plain model" (seed: u64) {
   for shape in Shape.all {
     expected = draw_busy_model(edit rng, shape)
     for line in 0..expected.lines.size {
-      var calendar = calendar_of(expected)
-      wanted = Booked { id: "new", line, first: 1 + rng.below(2), last: 2 }
-      compare_explanation(json.encode(explain(calendar, line, span_of(wanted))), expected, wanted)
-      expect calendar.book(wanted.id, line, span_of(wanted))
-        == expected.bad_days(line, wanted.first, wanted.last).is_empty()
+      compare_decision(expected, Booked { id: "new", line, first: 1 + rng.below(2), last: 2 })
     }
   }
+}
+
+fn compare_decision(expected: Model, wanted: Booked) {
+  var calendar = calendar_of(expected)
+  why = explain(calendar, wanted.line, span_of(wanted))
+  compare_explanation(json.encode(why), expected, wanted)
+  expect calendar.book(wanted.id, wanted.line, span_of(wanted))
+    == expected.bad_days(wanted.line, wanted.first, wanted.last).is_empty()
+}
+
+test "near the limit on jobs under review, decisions and reviews agree with the model" (seed: u64) {
+  set_time_limit(120s)
+  var rng = random.new(seed)
+  var expected = draw_crowded_model(edit rng)
+  line = rng.below(expected.lines.size)
+  compare_decision(expected, Booked { id: "new", line, first: 2, last: 2 })
+
+  var calendar = calendar_of(expected)
+  expected.review()
+  expect calendar.review().for_review == expected.ids(is_approved: false)
 }
 
 test "a review agrees with a plain model, and each job that it lists has a problem" (seed: u64) {
