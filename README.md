@@ -76,7 +76,8 @@ limit spreads where eight jobs always overlap, since the jobs that are listed cr
 One unsafe day then lists them all, until it's put right, or has passed and there's a review.
 
 The first start on an earlier version's data reviews every grid before it serves any, which may list
-bookings that were approved. Going back to that version then takes a backup.
+bookings that were approved, and reconfirms those that only the old limit of three listed. Going back
+to that version then takes a backup.
 
 ## How sure it is
 

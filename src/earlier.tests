@@ -69,3 +69,30 @@ fn Earlier.add(edit self, grid_id: Str, saved: Model, analyst_id: Str) {
     @bookings.insert((grid_id, booked.id), Private(grid_id, booking))
   }
 }
+
+// The next version also saved which version had reviewed the grids. It allowed for three jobs under
+// review on a day.
+type VersionOne {
+  grids: store.Table<Text, Private<Grid>> = store.Table(),
+  loads: store.Table<(Text, Date), Private<Load>> = store.Table(),
+  bookings: store.Table<(Text, Text), Private<Booking>> = store.Table(),
+  roles: store.Table<(Text, Text), Role> = store.Table(),
+  reviewed_by_version: Int = 0,
+}
+
+VersionOne is store.Tables
+
+VersionOne is saved_state.Stored {
+  keeps_members = true
+
+  fn rules(_before: VersionOne, _after: VersionOne, edit _tx: Tx) {}
+}
+
+const version_one = saved_state.Database<VersionOne>.new()
+
+// Leaves what's saved as if that version had reviewed it.
+pub fn mark_as_version_one() {
+  with saved_state.Store = version_one.open() {
+    version_one.change(rules.no_caller(), (state, _) => state.reviewed_by_version = 1)
+  }
+}

@@ -312,6 +312,10 @@ fn is_review(reply: Reply, reconfirmed: [Text], for_review: [Text]) -> Bool {
   reply.body == json.object().put("reconfirmed", reconfirmed).put("for_review", for_review).finish()
 }
 
+fn listed_ids(reply: Reply) -> List<Text> {
+  List.filled_by(reply.int_at("bookings.size"), i => reply.text_at("bookings.{i}.id"))
+}
+
 test "a new forecast reconfirms each booking or lists it once" {
   in_valley((ann, bo, path) => {
     early = book(bo, path, "north", 2, 3).text_at("id")
@@ -745,8 +749,7 @@ fn compare_request(ann: TestClient, path: Str, edit expected: Model, wanted: Boo
 // Compares the list of bookings under review, and the explanation of one of them.
 fn compare_listed(ann: TestClient, path: Str, expected: Model, edit rng: random.Rng) {
   listed = ann.get("{path}/review")
-  expect List.filled_by(listed.int_at("bookings.size"), i => listed.text_at("bookings.{i}.id"))
-    == expected.ids(is_approved: false)
+  expect listed_ids(listed) == expected.ids(is_approved: false)
 
   under_review = expected.bookings.filter(booked => not booked.is_approved)
   chosen = rng.choice(under_review) else return
@@ -794,6 +797,21 @@ test "an unsafe approval by an earlier version is listed, and doesn't stop new r
   after_upgrade([with_unsafe_approval()], ann => {
     expect ann.get("/grids/0/bookings/c").text_at("status") == "under_review"
     expect book(ann, "/grids/0", "line 3", 3, 3).status() == 201
+  })
+}
+
+test "an upgrade reconfirms the bookings that only the limit of three had listed" {
+  var saved = ladder()
+  for n in 0..=40 {
+    saved.surpluses[in_days(n)] = if n == 10 { [900, -900] } else { [10, -10] }
+  }
+
+  saved.bookings = chain(5).map(job => Booked { ..job, is_approved: false })
+  with_earlier_data([copy saved], () => {
+    scenarios.main_host().run_function(() => earlier.mark_as_version_one())
+    start([])
+    expect listed_ids(log_in_as_ann().get("/grids/0/review"))
+      == ["job-06", "job-07", "job-08", "job-09", "job-10"]
   })
 }
 

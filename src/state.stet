@@ -55,8 +55,8 @@ pub type State {
 
 pub State is store.Tables
 
-// Raise this whenever less counts as safe, so that the next start reviews every grid.
-pub const safety_version = 1
+// Raise this whenever what may be approved changes, so that the next start reviews every grid.
+pub const safety_version = 2
 
 pub fn State.awaits_upgrade(self) -> Bool { @reviewed_by_version < safety_version }
 

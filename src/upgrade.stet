@@ -1,4 +1,4 @@
-// Reviews what an earlier version saved, since its approvals may not be safe by today's rules.
+// Reviews what an earlier version saved, since today's rules may give its bookings other statuses.
 import server/rules
 import ./access
 import ./dates
