@@ -54,10 +54,13 @@ each to three places. A write that's repeated with the same `idempotency-key` he
 | `POST /grids/:grid/bookings` | Requests an outage. It's 201 with the booking, or 409 with an explanation |
 | `GET /grids/:grid/bookings`, `/bookings/:id` | Lists the bookings, or shows one. Its `status` is `approved` or `under_review` |
 | `DELETE /grids/:grid/bookings/:id` | For its planner or an analyst. Cancels it, and reviews the others |
-| `GET /grids/:grid/review`, `/review/:id` | Lists the bookings under review, or explains one |
+| `GET /grids/:grid/review`, `/review/:id` | Lists the `bookings` under review and the `unsafe_days`, or explains one booking |
 | `POST /grids/:grid/review` | Reviews again, as when a booking's unsafe days have passed |
 
 The lists of grids and bookings come in pages: pass a reply's `next` as `?from=`.
+
+`unsafe_days` are the dates to put right, earliest first: those from today on that have a booking,
+and on which someone is disconnected or a line is overloaded with all of their booked lines out.
 
 An explanation has:
 - `problems`, one for each bad day. Its `reason` is `overload`, `disconnection`, `line_booked`,

@@ -163,6 +163,16 @@ pub fn Calendar.are_approvals_safe(self) -> Bool {
   @days_of(approved).all(day => @problem_with(day, @outages_on(day)) is none)
 }
 
+// The days to put right, earliest first. Each has a job, and is unsafe if all of its jobs go ahead.
+pub fn Calendar.unsafe_days(self) -> List<Int> {
+  @days_of(@jobs).filter(day => @is_unsafe_as_booked(day))
+}
+
+fn Calendar.is_unsafe_as_booked(self, day: Int) -> Bool {
+  load = @loads.get(day) else return false
+  safety.examine(@grid, load, lines_out(@grid, @outages_on(day), with_review: true)) is not :safe
+}
+
 // ## Booking
 
 // Adds an approved job if there's room for it on each of its days, and returns whether there was.
@@ -231,10 +241,10 @@ pub fn Calendar.review(edit self) -> Review {
     invariant @lists_none_needlessly()
     invariant every day in unexamined { day >= @today }
 
-    unsafe_days = unexamined.filter(day => @threatens_approval(day))
+    threatened = unexamined.filter(day => @threatens_approval(day))
     spec before = self
-    unexamined = @list_jobs_on(unsafe_days)
-    proof listing_is_needed(before, self, unsafe_days)
+    unexamined = @list_jobs_on(threatened)
+    proof listing_is_needed(before, self, threatened)
   }
 
   Review { reconfirmed: @ids_of(:approved), for_review: @ids_of(:under_review) }

@@ -61,6 +61,7 @@ test "near the limit on jobs under review, decisions and reviews agree with the 
   compare_decision(expected, Booked { id: "new", line, first: 2, last: 2 })
 
   var calendar = calendar_of(expected)
+  expect calendar.unsafe_days() == expected.unsafe_days().map(day => day_number(day))
   expected.review()
   expect calendar.review().for_review == expected.ids(is_approved: false)
 }
@@ -70,6 +71,7 @@ test "a review agrees with a plain model, and each job that it lists has a probl
   for turn in 0..30 {
     var expected = draw_busy_model(edit rng, Shape.all[turn % 3])
     var calendar = calendar_of(expected)
+    expect calendar.unsafe_days() == expected.unsafe_days().map(day => day_number(day))
     expected.review()
     expect calendar.review().for_review == expected.ids(is_approved: false)
 

@@ -442,6 +442,11 @@ fn ladder() -> Model {
   Model { junction_count: 2, lines: List.filled(12, rung) }
 }
 
+// Whether the grid's `unsafe_days` are these, which count from March 1 as `in_days` does.
+fn has_unsafe_days(ann: TestClient, path: Str, days: [Int]) -> Bool {
+  ann.get("{path}/review").json_at("unsafe_days") == json.encode(days.map(n => march(in_days(n))))
+}
+
 fn on_ladder(scene: fn(TestClient, Text)) {
   with_server(() => {
     ann = sign_up("ann")
@@ -475,7 +480,9 @@ fn book_together(ann: TestClient, path: Str, count: Int) -> List<Text> {
 test "with five jobs at a time, an unsafe day lists just its own" {
   on_ladder((ann, path) => {
     ids = book_chain(ann, path, 5)
+    expect has_unsafe_days(ann, path, [])
     expect is_review(forecast(ann, path, [sending(10, 10, 900)]), ids[..5] + ids[10..], ids[5..10])
+    expect has_unsafe_days(ann, path, [10])
     expect book(ann, path, "line 5", in_days(25), in_days(25)).status() == 201
   })
 }
@@ -491,7 +498,9 @@ test "with eight jobs at a time, an unsafe day lists them all until it's put rig
   on_ladder((ann, path) => {
     ids = book_chain(ann, path, 8)
     expect is_review(forecast(ann, path, [sending(10, 10, 900)]), [], ids)
+    expect has_unsafe_days(ann, path, [10])
     expect is_review(forecast(ann, path, [sending(10, 10, 10)]), ids, [])
+    expect has_unsafe_days(ann, path, [])
   })
 }
 
@@ -514,6 +523,7 @@ test "a day with seven jobs under review has no room until one is cancelled" {
     expect refused.json_at("problems.0.conflicts") == json.encode([copy ids[6]])
     expect refused.text_at("clear_earlier.first_day") == march(in_days(0))
     expect refused.text_at("clear_later.first_day") == march(in_days(3))
+    expect has_unsafe_days(ann, path, [1])
     _ = ann.delete("{path}/bookings/{ids[6]}")
     expect book(ann, path, "line 7", in_days(2), in_days(2)).status() == 201
   })
@@ -548,6 +558,53 @@ test "an outage is refused if just one of sixteen mixtures is unsafe" {
     expect refused.json_at("problems.0.overloaded_lines")
       == `[{"line":"weak1","flow_mw":60.000000,"limit_mw":30.000},`
         + `{"line":"weak2","flow_mw":60.000000,"limit_mw":30.000}]`
+    expect has_unsafe_days(ann, path, [1])
+  })
+}
+
+// ## The days to put right
+
+test "an unsafe day is named if it has a booking, until it has passed" {
+  on_ladder((ann, path) => {
+    _ = book(ann, path, "line 0", in_days(0), in_days(5))
+    _ = book(ann, path, "line 1", in_days(3), in_days(3))
+    _ = forecast(ann, path, [0, 3, 8].map(n => sending(n, n, 1_300)))
+    expect has_unsafe_days(ann, path, [0, 3])
+    wait(24h)
+    expect has_unsafe_days(ann, path, [3])
+
+    // Asking doesn't reconfirm a booking whose unsafe days have all passed.
+    wait(72h)
+    expect has_unsafe_days(ann, path, [])
+    id = ann.get("{path}/review").text_at("bookings.0.id")
+    expect is_review(ann.post("{path}/review", ""), [id], [])
+  })
+}
+
+test "a day on which someone would be disconnected is named until its job is cancelled" {
+  with_server(() => {
+    ann = sign_up("ann")
+    path = enter(ann, grid_body(Model { ..ladder(), lines: ladder().lines[..1] }))
+    _ = forecast(ann, path, [sending(1, 2, 0)])
+    id = book(ann, path, "line 0", in_days(1), in_days(2)).text_at("id")
+    _ = forecast(ann, path, [sending(2, 2, 10)])
+    expect has_unsafe_days(ann, path, [2])
+    _ = ann.delete("{path}/bookings/{id}")
+    expect has_unsafe_days(ann, path, [])
+  })
+}
+
+test "a day that's unsafe only if a listed job doesn't go ahead isn't named" {
+  with_server(() => {
+    ann = sign_up("ann")
+    path = enter(ann, valley_with_weak_north())
+    _ = forecast(ann, path, [period(5, 6, 90)])
+    ids = [("north", 5), ("south", 6)].map(((line, first)) => {
+      book(ann, path, line, first, 6).text_at("id")
+    })
+
+    expect is_review(forecast(ann, path, [period(5, 5, 250)]), [], ids)
+    expect ann.get("{path}/review").json_at("unsafe_days") == `["2027-03-05"]`
   })
 }
 
@@ -746,10 +803,13 @@ fn compare_request(ann: TestClient, path: Str, edit expected: Model, wanted: Boo
   }
 }
 
-// Compares the list of bookings under review, and the explanation of one of them.
+// Compares the list of bookings under review, the unsafe days, and one booking's explanation.
 fn compare_listed(ann: TestClient, path: Str, expected: Model, edit rng: random.Rng) {
   listed = ann.get("{path}/review")
   expect listed_ids(listed) == expected.ids(is_approved: false)
+  unsafe_days = expected.unsafe_days()
+  expect listed.json_at("unsafe_days") == json.encode(unsafe_days.map(day => march(day)))
+  expect unsafe_days.all(day => expected.booked_on(day).all(booked => not booked.is_approved))
 
   under_review = expected.bookings.filter(booked => not booked.is_approved)
   chosen = rng.choice(under_review) else return

@@ -114,6 +114,14 @@ fn Model.is_day_safe(self, day: Int) -> Bool {
   not @is_crowded(day) and @harms(day) is some(harms) and harms.all(harm => harm == Harm {})
 }
 
+// The days from today on that have a booking, and a harm when all of their booked lines are out.
+pub fn Model.unsafe_days(self) -> List<Int> {
+  @surpluses.keys().sorted().filter(day => {
+    out = @booked_on(day).map(booked => booked.line)
+    day >= @today and not out.is_empty() and @harm(@surpluses[day], out) != Harm {}
+  })
+}
+
 // The same grid, as if this line had been approved for this day.
 pub fn Model.with_outage(self, line: Int, day: Int) -> Model {
   Model { ..self, bookings: @bookings + [Booked { id: "", line, first: day, last: day }] }

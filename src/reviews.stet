@@ -1,6 +1,7 @@
 // The routes for the bookings that are under review.
 import error
 import json { Json }
+import time { Date }
 import server/http { Request, Response, SignedIn }
 import server/verbs { Verbs }
 import ./access
@@ -10,14 +11,14 @@ import ./explanation { Explanation }
 import ./state { database }
 
 pub fn add_routes(edit router: http.Router<Text>) {
-  router.read("GET /grids/:grid_id/review", list)
   router.with(bookings.solving, group => {
+    group.read("GET /grids/:grid_id/review", list)
     group.read("GET /grids/:grid_id/review/:id", explain)
     group.write("POST /grids/:grid_id/review", repeat)
   })
 }
 
-data ReviewList is Json { bookings: List<BookingReply> }
+data ReviewList is Json { bookings: List<BookingReply>, unsafe_days: List<Date> }
 
 fn list(caller: SignedIn<Text>, request: Request, grid_id: Str) -> ReviewList {
   today = dates.day_of(Clock.now())
@@ -29,6 +30,7 @@ fn list(caller: SignedIn<Text>, request: Request, grid_id: Str) -> ReviewList {
       bookings: listed.map(
         job => booking_reply(calendar.grid, job.id, viewer.booking(state, job.id))
       ),
+      unsafe_days: calendar.unsafe_days().map(day => dates.date_of(day)),
     }
   })
 }
