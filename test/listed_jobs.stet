@@ -1,0 +1,49 @@
+// Runs the built server at its largest sizes, with jobs under review on every day.
+import exec
+import time { Date }
+import web
+import ./support/largest {
+  after, book, check, enter_corridor, enter_grid, forecast, job, join, last_day, refusal,
+  send_down_corridor, start,
+}
+
+// With three jobs under review on each day, the search for conflicts still reaches the last day.
+fn book_beside_listed_jobs(api: web.Client, today: Date) {
+  grid_id = enter_grid(api)
+  _ = forecast(api, grid_id, today, peak: 60)
+  for line in 117..120 { book(api, grid_id, job(line, today, 1, last_day)) }
+  for line in 60..117 { book(api, grid_id, job(line, today, 2, last_day)) }
+
+  review = forecast(api, grid_id, today, peak: 60, first_peak: 100_000)
+  check(review.for_review.size == 3 and review.reconfirmed.size == 57, "the wrong jobs are listed")
+  book(api, grid_id, job(59, today, 2, last_day))
+  refused = refusal(api, grid_id, job(30, today, 2, last_day))
+  check(refused.has_every_day(last_day - 1), "a day's problem is missing")
+}
+
+// Every other job conflicts with an outage of the short line, but only if the weak line's job,
+// which is under review, doesn't go ahead. So each has to be tried by itself, in several outcomes.
+fn refuse_among_many_conflicts(api: web.Client, today: Date) {
+  grid_id = enter_corridor(api)
+  send_down_corridor(api, grid_id, after(today, 1), after(today, last_day), 605)
+  for line in [0, 118, 119] { book(api, grid_id, job(line, today, 1, last_day)) }
+  for line in 2..58 {
+    book(api, grid_id, job(line, today, 2, last_day))
+    book(api, grid_id, job(line + 60, today, 2, last_day))
+  }
+
+  send_down_corridor(api, grid_id, after(today, 1), after(today, 1), 100_000)
+  refused = refusal(api, grid_id, job(1, today, 2, last_day))
+  check(refused.problems.size == last_day - 1, "a day's problem is missing")
+  check(refused.conflicting_jobs.size == 56, "the wrong jobs are said to conflict")
+  check(refused.problems[0].conflicts?.size == 56, "the first day's conflicts are missing")
+  check(refused.problems[last_day - 2].conflicts is none, "the search didn't run out")
+}
+
+fn main() {
+  server = start()
+  (api, today) = (join(), time.date(Clock.now()))
+  book_beside_listed_jobs(api, today)
+  refuse_among_many_conflicts(api, today)
+  _ = exec.stop(server, :term, 10s)
+}
