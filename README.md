@@ -78,6 +78,11 @@ A day is judged in every mixture of up to six jobs under review, and one with mo
 limit spreads where eight jobs always overlap, since the jobs that are listed crowd their other days.
 One unsafe day then lists them all, until it's put right, or has passed and there's a review.
 
+At the largest sizes, with six listed jobs and an approved one on every day, the slowest request that
+was measured took **10 s**, and was a two-year refusal. The slowest forecast or cancellation took 6 s,
+and other writes wait for those. slow/most_work.stet times them. A request has 30 s, so several of the
+slowest at once can still run out of time.
+
 The first start on an earlier version's data reviews every grid before it serves any, which may list
 bookings that were approved, and reconfirms those that only the old limit of three listed. Going back
 to that version then takes a backup.

@@ -15,9 +15,9 @@ import ./state { Booking, database, Description }
 // Bookings that have ended don't count.
 const max_open_bookings = 2_000
 
-// At the largest sizes, with jobs under review on every day, a change takes about 0.5 s, and
-// explaining a refusal up to 4 s.
-pub const solving: http.Options = http.Options { cpu: 10s }
+// At the largest sizes, with six jobs under review on every day, a change takes up to about 6 s,
+// and a refusal with its explanation about 10 s.
+pub const solving: http.Options = http.Options { cpu: 16s }
 
 pub fn add_routes(edit router: http.Router<Text>) {
   router.read("GET /grids/:grid_id/bookings", list)

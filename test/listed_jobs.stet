@@ -3,7 +3,7 @@ import exec
 import time { Date }
 import web
 import ./support/largest {
-  after, book, check, enter_corridor, enter_grid, forecast, job, join, last_day, refusal,
+  Listed, after, book, check, enter_corridor, enter_grid, forecast, job, join, last_day, refusal,
   send_down_corridor, start,
 }
 
@@ -40,10 +40,28 @@ fn refuse_among_many_conflicts(api: web.Client, today: Date) {
   check(refused.problems[last_day - 2].conflicts is none, "the search didn't run out")
 }
 
+// Has as many jobs under review as a day allows for, on each day of a job that's approved.
+fn book_beside_six_listed_jobs(api: web.Client, today: Date) {
+  grid_id = enter_corridor(api)
+  send_down_corridor(api, grid_id, after(today, 1), after(today, last_day), 605)
+  for line in 2..8 { book(api, grid_id, job(line, today, 1, last_day)) }
+  book(api, grid_id, job(8, today, 2, last_day))
+
+  send_down_corridor(api, grid_id, after(today, 1), after(today, 1), 100_000)
+  listed = api.get_json<Listed>("/grids/{grid_id}/review")
+  check(listed.bookings.size == 6, "the wrong jobs are listed")
+  check(listed.unsafe_days == [after(today, 1)], "the wrong days are named")
+
+  book(api, grid_id, job(9, today, 2, last_day))
+  refused = refusal(api, grid_id, job(9, today, 2, last_day))
+  check(refused.problems.size == last_day - 1, "a day's problem is missing")
+}
+
 fn main() {
   server = start()
   (api, today) = (join(), time.date(Clock.now()))
   book_beside_listed_jobs(api, today)
   refuse_among_many_conflicts(api, today)
+  book_beside_six_listed_jobs(api, today)
   _ = exec.stop(server, :term, 10s)
 }

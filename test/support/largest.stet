@@ -29,7 +29,7 @@ pub data Refusal is Json {
   conflicting_jobs: List<Made> = [],
 }
 
-pub data Listed is Json { bookings: List<Made> }
+pub data Listed is Json { bookings: List<Made>, unsafe_days: List<Date> }
 
 // Days count from today. Day 0 isn't used, since it may pass while this runs.
 pub const last_day = 730
@@ -136,10 +136,11 @@ pub fn send_down_corridor(api: web.Client, grid_id: Str, first: Date, last: Date
   }))
 }
 
-// Signs up with the server, and returns a client that's signed in.
+// Signs up with the server, and returns a client that's signed in. It waits as long as the server
+// gives a request.
 pub fn join() -> web.Client {
   url = settings.url("URL") else panic("URL isn't set")
-  var api = web.Client { site: web.site(url) }
+  var api = web.Client { site: web.site(url), timeout: 30s }
   login = Login { name: "ann", password: "a long password" }
   token = api.post_json<Joined>("/join", json.encode(login)).token
   api.auth = web.bearer_from_secret(copy token, url)

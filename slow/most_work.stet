@@ -1,0 +1,96 @@
+// Runs the slowest change and the slowest refusal that are known, and prints their times. The
+// gate's build of the server is too slow for them, so this needs the real one:
+//
+//     stet build
+//     PROGRAM=$PWD/tmp/main DATA=$(mktemp -d) PORT=8099 URL=http://127.0.0.1:8099 stet run slow/most_work.stet
+import exec
+import time { Date }
+import web
+import /test/support/largest {
+  Line, Listed, after, book, check, enter_lines, forecast, job, join, last_day, long_name, refusal,
+  send_down_corridor, start,
+}
+
+fn timed<T, E>(name: Str, work: fn() -> T fails E) -> T {
+  began = Clock.monotonic()
+  outcome = work()
+  Console.print("{name}: {Clock.monotonic() - began}")
+  outcome
+}
+
+// The first 59 lines join junction 0 to each of the others, which is what the solver is slowest at.
+// The rest make a ring around it.
+fn enter_wheel(api: web.Client) -> Text {
+  enter_lines(api, List.filled_by(120, i => Line {
+    name: long_name(i),
+    from: long_name(if i < 59 { 0 } else { 1 + (i + 1) % 59 }),
+    to: long_name(1 + i % 59),
+    reactance: 1 + i * 37 % 1_000,
+    limit_mw: 5_000,
+  }))
+}
+
+// Six long jobs are listed one after another, so each day of a seventh, which stays approved, is
+// examined with one of them listed, then two, and so on. That's the most work a change can cause.
+fn list_six_jobs_in_turn(api: web.Client, today: Date) {
+  grid_id = enter_wheel(api)
+  _ = forecast(api, grid_id, today, peak: 60)
+  for day in 1..=6 { book(api, grid_id, job(60 + day, today, day, last_day)) }
+
+  // Once a day's short jobs are listed they crowd the next day, which lists the job that begins
+  // then.
+  for day in 1..=5 {
+    for i in 0..6 {
+      book(api, grid_id, job(80 + day % 2 * 6 + i, today, day, day + 1))
+    }
+  }
+
+  book(api, grid_id, job(70, today, 7, last_day))
+  review = timed("forecast", () => forecast(api, grid_id, today, peak: 60, first_peak: 100_000))
+  check(review.for_review.size == 36 and review.reconfirmed.size == 1, "the wrong jobs are listed")
+  listed = api.get_json<Listed>("/grids/{grid_id}/review")
+  check(listed.unsafe_days == [after(today, 1)], "the wrong days are named")
+
+  book(api, grid_id, job(71, today, 7, last_day))
+  request = web.Request { method: "DELETE" }
+  path: Url = "/grids/{grid_id}/bookings/{review.reconfirmed[0]}"
+  _ = timed("cancellation", () => api.request(path, request))
+}
+
+// Lines 0 to 5 are a weak path from junction 0 to junction 1. Beside it are line 6, which is short,
+// and 60 long ones. The rest are spurs from junction 0.
+fn enter_weak_path(api: web.Client) -> Text {
+  path = [0, 2, 3, 4, 5, 6, 1]
+  enter_lines(api, List.filled_by(120, i => Line {
+    name: long_name(i),
+    from: long_name(if i < 6 { path[i] } else { 0 }),
+    to: long_name(if i < 6 { path[i + 1] } else if i < 67 { 1 } else { i - 60 }),
+    reactance: if i < 6 { 167 } else if i == 6 { 1 } else { 1_000 },
+    limit_mw: if i < 6 { 10 } else { 1_000 },
+  }))
+}
+
+// The path's six jobs are under review, and it's overloaded only if none of them goes ahead, which
+// is the last outcome tried. Only the last 30 days are refused, so the decision examines nearly
+// every outcome too. That's the most work a refusal can cause.
+fn refuse_beside_six_listed_jobs(api: web.Client, today: Date) {
+  grid_id = enter_weak_path(api)
+  send_down_corridor(api, grid_id, after(today, 1), after(today, 700), 10)
+  send_down_corridor(api, grid_id, after(today, 701), after(today, last_day), 605)
+  for line in 0..6 { book(api, grid_id, job(line, today, 1, last_day)) }
+  for line in 7..63 { book(api, grid_id, job(line, today, 2, last_day)) }
+
+  send_down_corridor(api, grid_id, after(today, 1), after(today, 1), 100_000)
+  refused = timed("refusal", () => refusal(api, grid_id, job(6, today, 2, last_day)))
+  check(refused.problems.size == 30, "a day's problem is missing")
+  check(refused.problems[0].conflicts?.size == 56, "the first day's conflicts are missing")
+  check(refused.problems[29].conflicts is none, "the search didn't run out")
+}
+
+fn main() {
+  server = start()
+  (api, today) = (join(), time.date(Clock.now()))
+  list_six_jobs_in_turn(api, today)
+  refuse_beside_six_listed_jobs(api, today)
+  _ = exec.stop(server, :term, 10s)
+}
