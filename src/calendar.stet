@@ -165,10 +165,30 @@ pub fn Calendar.are_approvals_safe(self) -> Bool {
 
 // The days to put right, earliest first. Each has a job, and is unsafe if all of its jobs go ahead.
 pub fn Calendar.unsafe_days(self) -> List<Int> {
+  claim every day: Int {
+    result.has(day)
+      == (day >= @today and @jobs.any(job => job.days.has(day)) and @is_unsafe_as_booked(day))
+  }
+
+  claim every i in 1..result.size { result[i - 1] < result[i] }
+
   @days_of(@jobs).filter(day => @is_unsafe_as_booked(day))
 }
 
 fn Calendar.is_unsafe_as_booked(self, day: Int) -> Bool {
+  spec all_out = range_list(0, @grid.lines.size).map(line => {
+    booked_on(@jobs, day).any(outage => outage.line == line)
+  })
+
+  claim match @loads.get(day) {
+    some(load) => if result {
+      safety.is_unsafe(@grid, load, all_out)
+    } else {
+      safety.is_safe(@grid, load, all_out)
+    }
+    none => not result
+  }
+
   load = @loads.get(day) else return false
   safety.examine(@grid, load, lines_out(@grid, @outages_on(day), with_review: true)) is not :safe
 }
