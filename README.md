@@ -123,6 +123,11 @@ leaves an approved outage unsafe, or that alters a grid.
   other jobs under review, or not be safe, if it alone were approved again. That's as the review left
   things: a later booking, or a day's passing, can clear one that stays listed until the next review.
   Those other jobs may be listed for the same reason, so this allows the spreading that's described above.
+- The days to put right are in order, each once. Each is today or later, has a booking, and is unsafe
+  with all of its booked lines out. Any other booked day from today on is safe with them out, or has
+  no forecast.
+- A review lists every booking that has a remaining day which isn't safe with all of its booked lines
+  out. If each of those days has a forecast and none is unsafe like that, it reconfirms them all.
 - The advice behind an explanation has a problem for just the days that have no room. The dates that
   it suggests have room, and no nearer ones between today and 730 days on do.
 - However many jobs are booked, that advice examines at most 64 outcomes for each day that's asked for
@@ -136,6 +141,7 @@ runs out of time, which saves nothing.
   JSON of a review, and that a forecast's route reviews even when no booking has become unsafe.
 - Which reason, lines, junctions and jobs an explanation gives, and that each job it names is needed.
 - That the solver finds an answer, and that flows are right to the watt.
+- That `unsafe_days` and a review agree about a flow that's within the tolerance of its limit.
 - That a review with nothing changed lists no approved booking.
 - Which grids the store's own check looks at, and that an upgrade reviews them all.
 - That no other part of a reply tells an outsider about a grid.

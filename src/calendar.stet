@@ -64,6 +64,11 @@ pub spec fn Calendar.is_sound(self) -> Bool {
   }
 }
 
+// The lines that are out if all of these outages go ahead.
+spec fn all_lines_of(grid: Grid, outages: [Outage]) -> [Bool] {
+  range_list(0, grid.lines.size).map(line => outages.any(outage => outage.line == line))
+}
+
 // ## One day
 
 pub fn Calendar.outages_on(self, day: Int) -> List<Outage> {
@@ -176,10 +181,7 @@ pub fn Calendar.unsafe_days(self) -> List<Int> {
 }
 
 fn Calendar.is_unsafe_as_booked(self, day: Int) -> Bool {
-  spec all_out = range_list(0, @grid.lines.size).map(line => {
-    booked_on(@jobs, day).any(outage => outage.line == line)
-  })
-
+  spec all_out = all_lines_of(@grid, booked_on(@jobs, day))
   claim match @loads.get(day) {
     some(load) => if result {
       safety.is_unsafe(@grid, load, all_out)
@@ -236,6 +238,22 @@ pub spec fn Calendar.lists_none_needlessly(self) -> Bool {
   every at, job in @jobs { job.outage.status is :approved or @has_grounds_to_list(at) }
 }
 
+// Whether the day has a forecast, and is safe with all of its booked lines out.
+spec fn Calendar.is_safe_as_booked(self, day: Int) -> Bool {
+  @loads.get(day) is some(load)
+    and safety.is_safe(@grid, load, all_lines_of(@grid, booked_on(@jobs, day)))
+}
+
+// Whether each remaining day of each job has a forecast, and isn't unsafe with all of them out.
+spec fn Calendar.has_no_unsafe_day(self) -> Bool {
+  every job in @jobs {
+    every day in max(job.days.first, @today)..job.days.last + 1 {
+      @loads.get(day) is some(load)
+        and not safety.is_unsafe(@grid, load, all_lines_of(@grid, booked_on(@jobs, day)))
+    }
+  }
+}
+
 // Decides afresh which jobs are approved. Every job that has an unsafe day is listed for review.
 pub fn Calendar.review(edit self) -> Review {
   claim @is_sound() and @lists_none_needlessly()
@@ -252,7 +270,18 @@ pub fn Calendar.review(edit self) -> Review {
     }
   }
 
+  // A job on a day that isn't safe as booked is listed, and if no day is unsafe then none is.
+  claim every job in @jobs {
+    every day in max(job.days.first, @today)..job.days.last + 1 {
+      job.outage.status is :under_review or @is_safe_as_booked(day)
+    }
+  }
+
+  claim if (old self).has_no_unsafe_day() { result.for_review.is_empty() }
+
   for edit job in @jobs { job.outage.status = :approved }
+  proof nothing_threatens(old self, self)
+  spec afresh = self
 
   // A listed job may not go ahead, so its days are examined again, which can list others in turn.
   var unexamined = @days_of(@jobs)
@@ -260,6 +289,7 @@ pub fn Calendar.review(edit self) -> Review {
     invariant @is_sound_except(unexamined)
     invariant @lists_none_needlessly()
     invariant every day in unexamined { day >= @today }
+    invariant if (old self).has_no_unsafe_day() { @jobs == afresh.jobs }
 
     threatened = unexamined.filter(day => @threatens_approval(day))
     spec before = self
@@ -267,6 +297,8 @@ pub fn Calendar.review(edit self) -> Review {
     proof listing_is_needed(before, self, threatened)
   }
 
+  proof approvals_are_safe_as_booked(self)
+  proof each_job_has_one_status(@jobs)
   Review { reconfirmed: @ids_of(:approved), for_review: @ids_of(:under_review) }
 }
 
@@ -329,5 +361,10 @@ fn Calendar.days_of(self, jobs: [Job]) -> List<Int> {
 }
 
 fn Calendar.ids_of(self, status: Status) -> List<Text> {
+  claim every id: Text {
+    result.count(each => each == id)
+      == @jobs.count(job => job.id == id and job.outage.status == status)
+  }
+
   @jobs.filter(job => job.outage.status == status).map(job => job.id)
 }

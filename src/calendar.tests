@@ -65,6 +65,14 @@ test "a review ignores days that have passed" {
   expect calendar.review().reconfirmed == ["a"]
 }
 
+test "a day is named, and its job listed, once a line is over its limit by any amount" {
+  var calendar = three_lines([200, 200])
+  expect calendar.book("a", 0, span(0, 1))
+  expect calendar.unsafe_days() == [] and calendar.review().for_review == []
+  calendar.loads = loads_of([200, 200.001])
+  expect calendar.unsafe_days() == [1] and calendar.review().for_review == ["a"]
+}
+
 test "a job that depends on a listed one is listed too" {
   var calendar = weak_shortcut([90, 90])
   expect calendar.book("a", 0, span(0, 1)) and calendar.book("b", 1, span(1, 1))

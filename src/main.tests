@@ -790,6 +790,7 @@ fn period_of(first: Int, last: Int, surpluses: [Int]) -> Text {
 fn compare_review(reply: Reply, edit expected: Model) {
   expected.review()
   expect is_review(reply, expected.ids(is_approved: true), expected.ids(is_approved: false))
+  expect reply.int_at("for_review.size") == 0 or not expected.unsafe_days().is_empty()
 }
 
 fn compare_request(ann: TestClient, path: Str, edit expected: Model, wanted: Booked) {

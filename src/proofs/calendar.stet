@@ -124,3 +124,58 @@ proof fn listing_is_needed(before: Calendar, after: Calendar, days: [Int]) {
     }
   }
 }
+
+// ## A review and the days to put right
+
+proof fn approvals_are_safe_as_booked(calendar: Calendar) {
+  require calendar.is_sound()
+  claim every job in calendar.jobs {
+    every day in max(job.days.first, calendar.today)..job.days.last + 1 {
+      job.outage.status is :under_review or calendar.is_safe_as_booked(day)
+    }
+  }
+
+  prove every day: Int {
+    is_outcome(
+      calendar.grid,
+      booked_on(calendar.jobs, day),
+      all_lines_of(calendar.grid, booked_on(calendar.jobs, day)),
+    )
+  }
+}
+
+// With every job approved a day has just one outcome, which has all of its booked lines out.
+proof fn one_outcome(grid: Grid, before: [Job], after: [Job], day: Int) {
+  require are_same_jobs(before, after), every job in after { job.outage.status is :approved }
+  claim booked_on(after, day).count(outage => outage.status is :under_review) == 0
+  claim every is_out: List<Bool> {
+    if is_outcome(grid, booked_on(after, day), is_out) {
+      is_out == all_lines_of(grid, booked_on(before, day))
+    }
+  }
+
+  days_are_less_certain(after, before, day)
+}
+
+proof fn nothing_threatens(before: Calendar, after: Calendar) {
+  require identical(after, Calendar { ..before, jobs: after.jobs }),
+    are_same_jobs(before.jobs, after.jobs)
+  require every job in after.jobs { job.outage.status is :approved }
+  claim every job in after.jobs {
+    every day in max(job.days.first, after.today)..job.days.last + 1 {
+      if before.has_no_unsafe_day() { not after.is_unsafe_with(day, booked_on(after.jobs, day)) }
+    }
+  } by {
+    one_outcome(after.grid, before.jobs, after.jobs, day)
+  }
+}
+
+// ## A review reports each job once
+
+proof fn each_job_has_one_status(jobs: [Job]) {
+  claim every id: Text {
+    jobs.count(job => job.id == id and job.outage.status == :approved)
+        + jobs.count(job => job.id == id and job.outage.status == :under_review)
+      == jobs.count(job => job.id == id)
+  }
+}
