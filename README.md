@@ -10,8 +10,14 @@ with the overloaded lines, the conflicting jobs and the nearest clear dates.
     stet build    # writes tmp/main
     tmp/main      # serves http://127.0.0.1:8080, and keeps its data in data/
 
-`HOST`, `PORT` and `DATA` change those. This session, which needs curl and GNU date, enters three
-lines of 100 MW that carry 150 MW to a town:
+`HOST`, `PORT` and `DATA` change those. The service is meant for a trusted network, since anyone may
+sign up, and an analyst may add any member to a team.
+
+If the clock is set back to an earlier day, a grid may need a review. Until one of its team sends
+`POST /grids/:grid/review`, a booking may stay approved on an unsafe day that has come back, and the
+grid's requests for outages then get 500.
+
+This session, which needs curl and GNU date, enters three lines of 100 MW that carry 150 MW to a town:
 
 ```sh
 post() { curl -s "127.0.0.1:8080$1" ${token:+-H "Authorization: Bearer $token"} --json "$2"; echo; }

@@ -364,6 +364,7 @@ test "if the clock is set back to a booking's unsafe day, nothing is approved un
 
     scenarios.move_clock(-24h)
     expect bo.get("{path}/bookings/{id}").text_at("status") == "approved"
+    expect has_unsafe_days(bo, path, [0])
     expect book(bo, path, "north", 9, 9).status() == 500
     expect is_review(bo.post("{path}/review", ""), [], [id])
     expect book(bo, path, "north", 9, 9).status() == 201
