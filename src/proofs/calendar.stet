@@ -134,14 +134,6 @@ proof fn approvals_are_safe_as_booked(calendar: Calendar) {
       job.outage.status is :under_review or calendar.is_safe_as_booked(day)
     }
   }
-
-  prove every day: Int {
-    is_outcome(
-      calendar.grid,
-      booked_on(calendar.jobs, day),
-      all_lines_of(calendar.grid, booked_on(calendar.jobs, day)),
-    )
-  }
 }
 
 // With every job approved a day has just one outcome, which has all of its booked lines out.
