@@ -1,7 +1,9 @@
 # Notes
 
 ## Open questions about the spec
-None.
+- What should a study show for a day whose listed jobs already disconnect someone, before any trip?
+  For now every trip counts as disconnecting them, since there are no flows to compare. So it's `at_risk`
+  if one job is enough for that, and may be `disconnection` if not. The day is refused either way.
 
 ## Rules that must always hold
 1. An approved outage never disconnects a customer, whichever of the jobs under review go ahead.
@@ -16,6 +18,10 @@ None.
 8. Nothing in a booking changes but its status.
 9. Every booking that covers a date in `unsafe_days` is under review.
 10. If `unsafe_days` is empty, a review reconfirms every booking.
+11. No remaining day of an approved booking has a failing trip.
+12. Only a grid's analysts change its security setting, and each booking that hasn't ended is then
+    either reconfirmed or listed exactly once.
+13. On a grid that watches no lines, trips change no decision and add no work.
 
 ## Other rules
 - A grid has to be in one piece, and can't be changed or removed. To correct one, enter another.
@@ -31,25 +37,33 @@ None.
 - A day is judged in every mixture of up to six jobs under review. On a day with seven or more, nothing
   is approved or reconfirmed, though it might be safe.
 - An outage is refused if any line would be overloaded, even one that's overloaded without it.
+- A trip that overloads a line fails, even if it would without any job.
+- A trip is `at_risk` if it would disconnect anyone with at most one booked line out, even if that isn't
+  everyone whom it disconnects with all of them out. Its flows aren't worked out.
+- A trip that cuts off only junctions with no demand or generation that day disconnects nobody.
+- A past day's study has the lines out that were booked for it, and goes by the present setting.
 - A refused request isn't saved, and suggested dates aren't held.
 - `disconnected` lists the junctions in use that aren't on the island with the most generation.
 - A day's problem is what happens if all of its bookings go ahead. If that's safe, it's what happens
   if some of those under review don't, so a line that's booked can be named as overloaded.
 - A day's conflicts are jobs without which it would be clear, and it wouldn't be if any one of them
   stayed. If any one of several could give way, the newest is named.
-- For an outage that's unsafe even alone, only a job on its own line is named.
+- For an outage that's unsafe or fails a trip even alone, only a job on its own line is named.
 - Conflicts are searched for from the first bad day on, in up to 100,000 outcomes for one explanation.
-  A day that the search doesn't finish has null, and adds nothing to `conflicting_jobs`.
+  A day that the search doesn't finish has null, and adds nothing to `conflicting_jobs`. Each set of
+  jobs that it tries counts one for each mixture and one for each trip, even if an early one fails.
 - A review covers the bookings that haven't ended, and only their days from today on. It reconfirms
   one that was under review if it's now safe. A new booking never changes another's status.
 - Both jobs of an unsafe pair are listed. Cancelling one reconfirms the other.
 - `unsafe_days` has each date from today on that a booking covers, and on which someone is disconnected
-  or a line is overloaded with all of its booked lines out. A day isn't in it merely for being crowded,
-  or for being unsafe only if some listed jobs don't go ahead. Asking for it changes no status.
+  or a line is overloaded with all of its booked lines out, or a trip fails. A day isn't in it merely
+  for being crowded, or for being unsafe only if some listed jobs don't go ahead. Asking for it changes
+  no status.
 - The first start on data from when the limit was three reviews every grid by the limit of six.
-- If the clock is set back to an earlier day, a grid may need a review. Rules 1, 2 and 9 may not hold
-  of the days that have come back until it has had one.
-- A cancellation can put another booking under review, since a line's return can overload it.
+- If the clock is set back to an earlier day, a grid may need a review. Rules 1, 2, 9 and 11 may not
+  hold of the days that have come back until it has had one.
+- A cancellation can put another booking under review, since a line that returns can be overloaded,
+  or can trip.
 - A cancelled booking is deleted, even if it has begun, so its past days' flows show its line in service.
 - A booking that has ended can't be cancelled, and keeps its last status.
 - To move a booking, cancel it and request the new dates.
