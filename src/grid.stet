@@ -10,8 +10,16 @@ pub type Thousandths = Decimal(3)
 pub type Megawatts = Thousandths where 0 <= it <= 100_000
 pub type Ohms = Thousandths where 0.001 <= it <= 1_000
 
+// How much of its limit a line may carry. It's over 100 only after a trip.
+pub type Percent = Int where 100 <= it <= 200
+
 // Power that flows from `from` to `to` counts as positive. The limit applies in both directions.
 pub data Line { name: Name, from: Size, to: Size, reactance: Ohms, limit: Megawatts }
+
+// It's rounded down, and may be more than any ordinary limit.
+pub fn Line.limit_at(self, percent: Percent) -> Thousandths {
+  Thousandths.units(@limit.units * percent / 100)
+}
 
 pub data Grid { name: Name, junctions: List<Name>, lines: List<Line> }
   where junctions.size <= max_junctions,

@@ -1,6 +1,6 @@
 // Whether a grid can carry one day's load with some of its lines out of service.
 import ./flow { Load, PowerFlow }
-import ./grid { Grid }
+import ./grid { Grid, Percent }
 
 pub data Overload { line: Int, watts: Int }
 
@@ -20,33 +20,46 @@ pub spec fn connects_everyone(grid: Grid, load: Load, is_out: [Bool]) -> Bool {
   }
 }
 
-pub spec fn is_within_limits(grid: Grid, power: PowerFlow) -> Bool {
+pub spec fn is_within_limits(grid: Grid, power: PowerFlow, percent: Percent) -> Bool {
   power.watts.size == grid.lines.size and every i, line in grid.lines {
-    -line.limit.units * 1_000 <= power.watts[i] <= line.limit.units * 1_000
+    kilowatts = line.limit.units * percent / 100
+    -kilowatts * 1_000 <= power.watts[i] <= kilowatts * 1_000
+  }
+}
+
+pub spec fn is_safe_at(grid: Grid, load: Load, is_out: [Bool], percent: Percent) -> Bool {
+  connects_everyone(grid, load, is_out) and any power: PowerFlow {
+    power.fits_model(grid, load, is_out) and is_within_limits(grid, power, percent)
+  }
+}
+
+// This isn't just the opposite of `is_safe_at`, since within the tolerance there may be both a flow
+// that is over a limit and one that isn't.
+pub spec fn is_unsafe_at(grid: Grid, load: Load, is_out: [Bool], percent: Percent) -> Bool {
+  not connects_everyone(grid, load, is_out) or any power: PowerFlow {
+    power.fits_model(grid, load, is_out) and not is_within_limits(grid, power, percent)
   }
 }
 
 pub spec fn is_safe(grid: Grid, load: Load, is_out: [Bool]) -> Bool {
-  connects_everyone(grid, load, is_out) and any power: PowerFlow {
-    power.fits_model(grid, load, is_out) and is_within_limits(grid, power)
-  }
+  is_safe_at(grid, load, is_out, 100)
 }
 
-// This isn't just the opposite of `is_safe`, since within the tolerance there may be both a flow
-// that is over a limit and one that isn't.
 pub spec fn is_unsafe(grid: Grid, load: Load, is_out: [Bool]) -> Bool {
-  not connects_everyone(grid, load, is_out) or any power: PowerFlow {
-    power.fits_model(grid, load, is_out) and not is_within_limits(grid, power)
-  }
+  is_unsafe_at(grid, load, is_out, 100)
 }
 
-pub fn examine(grid: Grid, load: Load, is_out: [Bool]) -> Finding {
+pub fn examine(grid: Grid, load: Load, is_out: [Bool], percent: Percent = 100) -> Finding {
   require is_out.size == grid.lines.size, load.demand.size == grid.junctions.size
-  claim if result is :safe { is_safe(grid, load, is_out) } else { is_unsafe(grid, load, is_out) }
+  claim if result is :safe {
+    is_safe_at(grid, load, is_out, percent)
+  } else {
+    is_unsafe_at(grid, load, is_out, percent)
+  }
 
   stranded = cut_off(grid, load, is_out)
   if not stranded.is_empty() { return :cuts_off(stranded) }
-  overloaded = overloads(grid, flow.solve(grid, load, is_out))
+  overloaded = overloads(grid, flow.solve(grid, load, is_out), percent)
   if overloaded.is_empty() { :safe } else { :overloads(overloaded) }
 }
 
@@ -66,13 +79,15 @@ pub fn cut_off(grid: Grid, load: Load, is_out: [Bool]) -> List<Int> {
 }
 
 // A line that's exactly at its limit isn't overloaded.
-fn overloads(grid: Grid, power: PowerFlow) -> List<Overload> {
+fn overloads(grid: Grid, power: PowerFlow, percent: Percent) -> List<Overload> {
   require power.watts.size == grid.lines.size
-  claim result.is_empty() == is_within_limits(grid, power)
+  claim result.is_empty() == is_within_limits(grid, power, percent)
 
   var found = List<Overload>()
   for line, watts in power.watts {
-    if watts.abs() > grid.lines[line].limit.units * 1_000 { found.push(Overload { line, watts }) }
+    if watts.abs() > grid.lines[line].limit_at(percent).units * 1_000 {
+      found.push(Overload { line, watts })
+    }
   }
 
   found

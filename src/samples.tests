@@ -3,7 +3,8 @@ import time { DayNumber }
 import ./calendar { Calendar }
 import ./dates { Span }
 import ./flow { Load }
-import ./grid { Grid, Line, Megawatts, Ohms, Thousandths }
+import ./grid { Grid, Line, Megawatts, Ohms, Percent, Thousandths }
+import ./trips { Security }
 
 // Each line is its two ends, its reactance and its limit.
 pub fn grid_of(junction_count: Size, lines: [(Size, Size, Ohms, Megawatts)]) -> Grid {
@@ -20,6 +21,10 @@ pub fn grid_of(junction_count: Size, lines: [(Size, Size, Ohms, Megawatts)]) -> 
 // The flags for a grid in which just these lines are out of service.
 pub fn without(sample: Grid, lines: [Int]) -> List<Bool> {
   List.filled_by(sample.lines.size, i => lines.has(i))
+}
+
+pub fn watching_all(sample: Grid, emergency_percent: Percent) -> Security {
+  Security { watched_lines: List.filled_by(sample.lines.size, line => line), emergency_percent }
 }
 
 // Each entry is a junction's generation, or if it's negative, its demand.

@@ -1,0 +1,59 @@
+// Whether a grid would survive one more line's tripping, which control rooms call N-1.
+//
+// Here `is_out` flags all of a day's booked lines.
+import ./flow { Load }
+import ./grid { Grid, Percent }
+import ./safety { Finding }
+
+// A grid's setting. `watched_lines` are positions, in the grid's order.
+pub data Security { watched_lines: List<Size> = [], emergency_percent: Percent = 100 }
+  where every i in 1..watched_lines.size { watched_lines[i - 1] < watched_lines[i] }
+
+pub type Verdict = at_risk | disconnection | overload | ok
+pub data Trip { line: Size, verdict: Verdict, finding: Finding }
+
+pub fn Security.lines_to_trip(self, is_out: [Bool]) -> List<Size> {
+  @watched_lines.filter(line => not is_out[line])
+}
+
+pub fn Security.study(self, grid: Grid, load: Load, is_out: [Bool]) -> List<Trip> {
+  @lines_to_trip(is_out).map(line => @trip(grid, load, is_out, line))
+}
+
+pub fn Security.first_failure(self, grid: Grid, load: Load, is_out: [Bool]) -> Trip? {
+  for line in @lines_to_trip(is_out) {
+    trip = @trip(grid, load, is_out, line)
+    if trip.verdict is :disconnection | :overload { return trip }
+  }
+
+  none
+}
+
+fn Security.trip(self, grid: Grid, load: Load, is_out: [Bool], line: Size) -> Trip {
+  var tripped = copy is_out
+  tripped[line] = true
+  finding = safety.examine(grid, load, tripped, @emergency_percent)
+  verdict: Verdict = match finding {
+    :cuts_off(_) => if is_unavoidable(grid, load, tripped, line) {
+      :at_risk
+    } else {
+      :disconnection
+    }
+    :overloads(_) => :overload
+    :safe => :ok
+  }
+
+  Trip { line, verdict, finding }
+}
+
+// Whether this line's trip would disconnect someone with none, or just one, of the booked lines
+// out. `tripped` flags those and the line itself, which stands for none of them.
+fn is_unavoidable(grid: Grid, load: Load, tripped: [Bool], line: Size) -> Bool {
+  for other, is_out in tripped {
+    if not is_out { continue }
+    pair = List.filled_by(tripped.size, each => each == line or each == other)
+    if not safety.cut_off(grid, load, pair).is_empty() { return true }
+  }
+
+  false
+}
