@@ -9,6 +9,7 @@ import ./calendar { Calendar, Review }
 import ./flow { Load }
 import ./grid { Grid }
 import ./state { Booking, open, Role, State }
+import ./trips { Security }
 
 // Someone on a grid's team. The fields are private, so that handlers can't test a role or read a
 // row themselves.
@@ -81,6 +82,8 @@ pub fn Teammate.check_may_cancel(self, booking: Booking) {
 }
 
 pub fn Teammate.grid(self, state: State) -> Grid { state.grid(@reader) }
+
+pub fn Teammate.security(self, state: State) -> Security { state.security(@reader) }
 
 pub fn Teammate.calendar(self, state: State, today: DayNumber) -> Calendar {
   state.calendar(@reader, today)

@@ -86,7 +86,7 @@ fn NewGrid.to_grid(self) -> Grid {
   entered
 }
 
-fn check_unique(names: [Name], field: Str) {
+pub fn check_unique(names: [Name], field: Str) {
   for i, name in names {
     if names[..i].has(name) {
       fail error.with_field(error.bad_request("has the name of an earlier one"), "{field}[{i}]")

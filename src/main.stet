@@ -17,6 +17,7 @@ import ./daily_flows
 import ./forecasts
 import ./grids
 import ./reviews
+import ./security
 import ./state { database }
 import ./teams
 import ./upgrade
@@ -35,6 +36,7 @@ fn add_routes(edit router: http.Router<Text>) {
   grids.add_routes(edit router)
   teams.add_routes(edit router)
   forecasts.add_routes(edit router)
+  security.add_routes(edit router)
   bookings.add_routes(edit router)
   reviews.add_routes(edit router)
   daily_flows.add_routes(edit router)

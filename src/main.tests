@@ -8,6 +8,7 @@ import server/scenarios { Reply, TestClient, anonymous, as_user, kill, set_disk_
 import server/two_worlds
 import ./comparison { Shape, compare_explanation, draw_busy_model, draw_model, draw_surpluses }
 import ./earlier
+import ./grid { Thousandths }
 import ./model { Booked, Model, Wire, up_to }
 import ./samples { march }
 
@@ -716,6 +717,89 @@ test "a day on which a listed booking would cut someone off has no flows" {
   })
 }
 
+// ## The security setting
+
+// Each line is its name, its two ends, its reactance and its limit.
+fn named_grid(junctions: [Text], lines: [(Text, Str, Str, Int, Thousandths)]) -> Text {
+  entries = lines.map(((name, from, to, reactance, limit)) => {
+    json.object()
+      .put("name", name)
+      .put("from", from)
+      .put("to", to)
+      .put("reactance", reactance)
+      .put("limit_mw", limit)
+      .finish()
+  })
+
+  names = json.encode(junctions)
+  "\{\"name\": \"Named\", \"junctions\": {names}, \"lines\": [{entries.join(", ")}]}"
+}
+
+// Forecasts that the dam sends the town this much. Days count as in `in_days`.
+fn supply_town(ann: TestClient, path: Str, first: Int, last: Int, megawatts: Thousandths) -> Reply {
+  supply = json.object()
+    .put("first_day", march(in_days(first)))
+    .put("last_day", march(in_days(last)))
+    .object("demand_mw", json.object().put("town", megawatts))
+    .object("generation_mw", json.object().put("dam", megawatts))
+  forecast(ann, path, [supply.finish()])
+}
+
+const rungs: List<Text> = ["L1", "L2", "L3", "L4"]
+
+// Four equal lines of 100 MW carry 150 MW to the town, on days 0 to 10.
+fn on_short_ladder(scene: fn(TestClient, Text)) {
+  with_server(() => {
+    ann = sign_up("ann")
+    lines = rungs.map(name => (name, "dam", "town", 10, Thousandths(100)))
+    path = enter(ann, named_grid(["dam", "town"], lines))
+    expect supply_town(ann, path, 0, 10, 150).status() == 200
+    scene(ann, path)
+  })
+}
+
+fn setting(lines: [Text], percent: Int) -> Text {
+  json.object().put("watched_lines", lines).put("emergency_percent", percent).finish()
+}
+
+fn watch(analyst: TestClient, path: Str, lines: [Text], percent: Int) -> Reply {
+  analyst.put("{path}/security", setting(lines, percent))
+}
+
+test "a setting is replaced whole, reads back in the grid's order, and outlasts a crash" {
+  on_short_ladder((ann, path) => {
+    expect is_review(watch(ann, path, rungs, 200), [], [])
+    expect is_review(watch(ann, path, ["L4", "L3"], 120), [], [])
+    kill()
+    start([])
+    expect ann.get("{path}/security").body == setting(["L3", "L4"], 120)
+    expect ann.get("{enter(ann, valley)}/security").body == setting([], 100)
+  })
+}
+
+test "only an analyst changes a setting, and a bad one changes nothing" {
+  on_short_ladder((ann, path) => {
+    (bo, cy) = (add_planner(ann, path, "bo"), sign_up("cy"))
+    expect watch(bo, path, rungs, 120).status() == 403
+    expect watch(cy, path, rungs, 120).status() == 404
+    expect cy.get("{path}/security").status() == 404
+    for (bad, field) in [
+      (setting(rungs, 99), "emergency_percent"),
+      (setting(rungs, 201), "emergency_percent"),
+      (setting(rungs, 120).replace("120", "120.5"), "emergency_percent"),
+      (setting(["L1", "L9"], 120), "watched_lines[1]"),
+      (setting(["L1", "L2", "L1"], 120), "watched_lines[2]"),
+      (`{"watched_lines": ["L1"]}`, "emergency_percent"),
+      (`{"emergency_percent": 120}`, "watched_lines"),
+      (`{"watched_lines": null, "emergency_percent": 120}`, "watched_lines"),
+    ] {
+      expect is_bad(ann.put("{path}/security", bad), field)
+    }
+
+    expect bo.get("{path}/security").body == setting([], 100)
+  })
+}
+
 // ## Against a model
 
 test "the server agrees with a plain model of parallel lines" (seed: u64) {
@@ -933,6 +1017,7 @@ fn set_up_customer(name: Str) -> Customer {
   _ = forecast(analyst, path, [period(1, 9, 150).replace("farm", farm)])
   _ = planner.get("{path}/forecast/{march(2)}")
   _ = planner.get("{path}/flows/{march(2)}")
+  _ = watch(analyst, path, ["{name} middle"], 200)
   job = job_body("north", 2, 3).put("description", "{name} paints the towers")
   _ = planner.post("{path}/bookings", job.finish())
 
@@ -945,6 +1030,7 @@ fn set_up_customer(name: Str) -> Customer {
     refused: [
       (planner, "PUT DELETE /grids/:grid_id/team/*"),
       (planner, "POST /grids/:grid_id/forecast"),
+      (planner, "PUT /grids/:grid_id/security"),
     ],
     leavers: [(spare, analyst.new_request("DELETE", "{path}/team/{name}-spare", ""))],
   }

@@ -11,6 +11,7 @@ import ./dates { Span }
 import ./flow { Load }
 import ./grid { Grid }
 import ./safety
+import ./trips { Security }
 
 pub type Role = analyst | planner
 pub Role is Json
@@ -39,6 +40,9 @@ pub type State {
 
   // The forecast, by grid and day.
   pub loads: store.Table<(Text, Date), Private<Load>> = store.Table(),
+
+  // By grid. One that has no row watches no lines.
+  pub security_settings: store.Table<Text, Private<Security>> = store.Table(),
 
   // By grid and id, which puts each grid's oldest first.
   pub bookings: store.Table<(Text, Text), Private<Booking>> = store.Table(),
@@ -70,6 +74,10 @@ pub fn open<T: Copy>(stored: Private<T>, reader: Reader) -> T {
 
 pub fn State.grid(self, reader: Reader) -> Grid {
   open(@grids.get(reader.owner) else panic("no route removes a grid"), reader)
+}
+
+pub fn State.security(self, reader: Reader) -> Security {
+  open(@security_settings.get(reader.owner) else return Security {}, reader)
 }
 
 // The grid's forecast and bookings from `today` on.
@@ -273,7 +281,15 @@ pub State is saved_state.Stored {
 
   fn rules(before: State, after: State, edit tx: Tx) {
     // A new table won't compile until it's listed here. Give it a rule, or write `name: _`.
-    State { grids, loads, bookings, roles, grids_entered: _, reviewed_by_version: _ } = after
+    State {
+      grids,
+      loads,
+      security_settings,
+      bookings,
+      roles,
+      grids_entered: _,
+      reviewed_by_version: _,
+    } = after
 
     tx.guard_rule("a grid never changes", grids.all_old_rows(before.grids, _ => false))
 
@@ -297,6 +313,14 @@ pub State is saved_state.Stored {
 
     kept_forecast = tx.keeps_rule("only a grid's analysts change its forecast", analysts_forecast)
     proved require kept_forecast
+
+    analysts_set_security = security_settings.all_changes(before.security_settings, (id, _, _) => {
+      before.roles.get((id, tx.user_id)) == :analyst
+    })
+
+    kept_security =
+      tx.keeps_rule("only a grid's analysts change its security setting", analysts_set_security)
+    proved require kept_security
 
     only_statuses = bookings.all_changes(before.bookings, ((grid_id, _), was, now) => {
       reader = private_rows.read_as(grid_id)

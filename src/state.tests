@@ -54,6 +54,16 @@ test "only a grid's analysts change its forecast" {
   expect not is_allowed(each("bo", "cy"), state => set_load(edit state, 50))
 }
 
+fn watch_north(edit state: State) {
+  state.security_settings.put("g", Private("g", Security { watched_lines: [0] }))
+}
+
+test "only a grid's analysts change its security setting" {
+  expect is_allowed("ann", watch_north)
+  expect not is_allowed(each("bo", "cy"), watch_north)
+  expect not is_allowed_after(watch_north, "bo", state => state.security_settings.remove("g"))
+}
+
 fn add_booking(edit state: State, line: Size, status: Status) {
   today = time.date(Moment.epoch())
   booking = Booking {
