@@ -8,6 +8,7 @@ import ./dates { Span }
 import ./flow { Load }
 import ./grid { Grid }
 import ./safety { Finding, Overload }
+import ./trips { Security, Trip }
 
 // Each job under review doubles the work of examining a day, so a day with more has no room.
 pub const max_under_review = 6
@@ -19,7 +20,13 @@ pub data Outage { line: Size, status: Status }
 pub data Job { id: Text, outage: Outage, days: Span }
 
 // `loads` is the forecast by day. `jobs` are those that haven't ended, oldest first.
-pub data Calendar { grid: Grid, today: DayNumber, loads: Map<Int, Load>, jobs: List<Job> }
+pub data Calendar {
+  grid: Grid,
+  security: Security,
+  today: DayNumber,
+  loads: Map<Int, Load>,
+  jobs: List<Job>,
+}
 
 // ## What has to hold
 
@@ -141,6 +148,12 @@ fn examine_mixtures(grid: Grid, load: Load, is_out: [Bool], undecided: [Int]) ->
   var returned = copy is_out
   returned[line] = false
   examine_mixtures(grid, load, returned, undecided[1..])
+}
+
+// The day's trips, or none if it has no forecast.
+pub fn Calendar.study(self, day: Int) -> List<Trip>? {
+  load = try @loads.get(day)
+  @security.study(@grid, load, lines_out(@grid, @outages_on(day), with_review: true))
 }
 
 // Whether one more job could be approved for this line and day.

@@ -4,12 +4,13 @@ import time { Date }
 import ./advice { BadDay }
 import ./calendar { Calendar, Job, Status }
 import ./dates { Span, date_of }
-import ./grid { Grid, Megawatts, Name }
+import ./grid { Grid, Name, Percent, Thousandths }
+import ./safety { Finding }
 
 // A flow in megawatts, to the watt.
 pub type Flow = Decimal(6)
 
-data OverloadedLine { line: Name, flow_mw: Flow, limit_mw: Megawatts }
+pub data OverloadedLine { line: Name, flow_mw: Flow, limit_mw: Thousandths }
 type Reason = no_forecast | line_booked | too_many_under_review | disconnection | overload
 
 data DayProblem {
@@ -53,20 +54,33 @@ fn day_problem(grid: Grid, bad: BadDay) -> DayProblem {
     :no_forecast => DayProblem { day, reason: :no_forecast, conflicts }
     :line_booked => DayProblem { day, reason: :line_booked, conflicts }
     :too_many_under_review => DayProblem { day, reason: :too_many_under_review, conflicts }
-    :cuts_off(junctions) => {
-      disconnected = junctions.map(at => grid.junctions[at])
-      DayProblem { day, reason: :disconnection, disconnected, conflicts }
+    :cuts_off(junctions) => DayProblem {
+      day,
+      reason: :disconnection,
+      disconnected: disconnected(grid, :cuts_off(junctions)),
+      conflicts,
     }
-    :overloads(overloads) => {
-      overloaded_lines = overloads.map(overload => OverloadedLine {
-        line: grid.lines[overload.line].name,
-        flow_mw: Flow.units(overload.watts),
-        limit_mw: grid.lines[overload.line].limit,
-      })
-
-      DayProblem { day, reason: :overload, overloaded_lines, conflicts }
+    :overloads(overloads) => DayProblem {
+      day,
+      reason: :overload,
+      overloaded_lines: overloaded_lines(grid, :overloads(overloads), percent: 100),
+      conflicts,
     }
   }
+}
+
+pub fn disconnected(grid: Grid, finding: Finding) -> List<Name> {
+  :cuts_off(junctions) = finding else return []
+  junctions.map(at => grid.junctions[at])
+}
+
+pub fn overloaded_lines(grid: Grid, finding: Finding, percent: Percent) -> List<OverloadedLine> {
+  :overloads(overloads) = finding else return []
+  overloads.map(overload => OverloadedLine {
+    line: grid.lines[overload.line].name,
+    flow_mw: Flow.units(overload.watts),
+    limit_mw: grid.lines[overload.line].limit_at(percent),
+  })
 }
 
 fn conflicting_job(grid: Grid, job: Job) -> ConflictingJob {

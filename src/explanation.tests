@@ -4,9 +4,10 @@
 import random
 import ./calendar { Outage }
 import ./comparison { Shape, compare_explanation, draw_busy_model, draw_crowded_model }
-import ./grid { Ohms, Thousandths }
+import ./grid { Megawatts, Ohms }
 import ./model { Booked, Model, up_to }
 import ./samples { grid_of, load_of, march }
+import ./trips { Security }
 import ./flow
 
 fn day_number(day: Int) -> Int {
@@ -32,7 +33,13 @@ fn calendar_of(drawn: Model) -> Calendar {
     Job { id: booked.id, outage: Outage { line: booked.line, status }, days: span_of(booked) }
   })
 
-  Calendar { grid: grid_of(drawn.junction_count, lines), today: day_number(1), loads, jobs }
+  Calendar {
+    grid: grid_of(drawn.junction_count, lines),
+    security: Security {},
+    today: day_number(1),
+    loads,
+    jobs,
+  }
 }
 
 test "decisions and explanations agree with a plain model" (seed: u64) {

@@ -19,6 +19,7 @@ import ./grids
 import ./reviews
 import ./security
 import ./state { database }
+import ./studies
 import ./teams
 import ./upgrade
 
@@ -40,6 +41,7 @@ fn add_routes(edit router: http.Router<Text>) {
   bookings.add_routes(edit router)
   reviews.add_routes(edit router)
   daily_flows.add_routes(edit router)
+  studies.add_routes(edit router)
   router.health("/healthz", () => true)
 }
 

@@ -8,6 +8,7 @@ import server/scenarios { Reply, TestClient, anonymous, as_user, kill, set_disk_
 import server/two_worlds
 import ./comparison { Shape, compare_explanation, draw_busy_model, draw_model, draw_surpluses }
 import ./earlier
+import ./explanation { Flow }
 import ./grid { Thousandths }
 import ./model { Booked, Model, Wire, up_to }
 import ./samples { march }
@@ -800,6 +801,80 @@ test "only an analyst changes a setting, and a bad one changes nothing" {
   })
 }
 
+// ## A day's study
+
+fn study(client: TestClient, path: Str, day: Int) -> Reply {
+  client.get("{path}/trips/{march(in_days(day))}")
+}
+
+// The JSON for lines that have the same flow and the same limit.
+fn overloaded(lines: [Text], flow: Flow, limit: Thousandths) -> Text {
+  entries = lines.map(line => {
+    json.object().put("line", line).put("flow_mw", flow).put("limit_mw", limit).finish()
+  })
+
+  "[{entries.join(",")}]"
+}
+
+fn trip(line: Str, verdict: Str, overloads: Str = "[]", disconnected: [Text] = []) -> Text {
+  "\{\"line\":\"{line}\",\"result\":\"{verdict}\","
+    + "\"overloaded_lines\":{overloads},\"disconnected\":{json.encode(disconnected)}}"
+}
+
+fn has_trips(reply: Reply, trips: [Text]) -> Bool {
+  reply.json_at("trips") == "[{trips.join(",")}]"
+}
+
+// As `book`, with days that count as in `in_days`.
+fn ask_for(planner: TestClient, path: Str, line: Str, first: Int, last: Int) -> Reply {
+  book(planner, path, line, in_days(first), in_days(last))
+}
+
+test "the team can study any day with a forecast, booked or not" {
+  on_short_ladder((ann, path) => {
+    _ = watch(ann, path, rungs, 120)
+    _ = supply_town(ann, path, 6, 6, 390)
+    expect has_unsafe_days(ann, path, [])
+
+    shown = study(add_planner(ann, path, "bo"), path, 6)
+    expect shown.text_at("day") == "2027-03-07"
+    expect has_trips(shown, rungs.map(line => {
+      trip(line, "overload", overloaded(rungs.filter(other => other != line), 130, 120))
+    }))
+
+    expect study(ann, path, 11).status() == 404
+    expect study(sign_up("cy"), path, 6).status() == 404
+  })
+}
+
+test "a past day is studied with its jobs, by the present setting" {
+  on_short_ladder((ann, path) => {
+    _ = ask_for(ann, path, "L1", 0, 0)
+    wait(48h)
+    _ = watch(ann, path, ["L1", "L2"], 120)
+    expect has_trips(study(ann, path, 0), [trip("L2", "ok")])
+  })
+}
+
+test "an emergency limit may be over the largest ordinary one" {
+  with_server(() => {
+    ann = sign_up("ann")
+    lines = rungs[..2].map(name => (name, "dam", "town", 1, Thousandths(100_000)))
+      + [("feed", "gas", "dam", 1, 100_000), ("spur", "town", "mill", 1, 100_000)]
+    path = enter(ann, named_grid(["dam", "gas", "town", "mill"], lines))
+    busiest = period(1, 1, 100_000)
+      .replace(`"farm":0`, `"mill":100000`)
+      .replace(`"dam"`, `"gas":100000,"dam"`)
+    expect forecast(ann, path, [busiest]).status() == 200
+
+    _ = watch(ann, path, ["L1"], 199)
+    overloads = overloaded(["L2"], 200_000, 199_000)
+    expect has_trips(study(ann, path, 0), [trip("L1", "overload", overloads)])
+    _ = watch(ann, path, ["L1"], 200)
+    expect has_trips(study(ann, path, 0), [trip("L1", "ok")])
+  })
+}
+
 // ## Against a model
 
 test "the server agrees with a plain model of parallel lines" (seed: u64) {
@@ -1018,6 +1093,7 @@ fn set_up_customer(name: Str) -> Customer {
   _ = planner.get("{path}/forecast/{march(2)}")
   _ = planner.get("{path}/flows/{march(2)}")
   _ = watch(analyst, path, ["{name} middle"], 200)
+  _ = study(planner, path, 1)
   job = job_body("north", 2, 3).put("description", "{name} paints the towers")
   _ = planner.post("{path}/bookings", job.finish())
 
@@ -1057,6 +1133,7 @@ test "an outsider can't tell that a grid exists, or what is booked on it" {
       _ = forecast(ann, hidden, [period(5, 6, 150)])
       _ = book(ann, hidden, "north", 5, 6)
       _ = forecast(ann, hidden, [period(6, 6, 250)])
+      _ = watch(ann, hidden, ["middle"], 120)
       made
     })
 
@@ -1070,6 +1147,8 @@ test "an outsider can't tell that a grid exists, or what is booked on it" {
       "{path}/forecast/{march(5)}",
       "{path}/flows/{march(5)}",
       "{own}/flows/{march(5)}",
+      "{path}/trips/{march(5)}",
+      "{own}/trips/{march(5)}",
     ])
   })
 }

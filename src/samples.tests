@@ -40,6 +40,7 @@ pub fn load_of(megawatts: [Thousandths]) -> Load {
 pub fn three_lines(demands: [Thousandths]) -> Calendar {
   Calendar {
     grid: grid_of(3, [(0, 1, 1, 100), (0, 1, 1, 100), (0, 1, 1, 100), (1, 2, 1, 100)]),
+    security: Security {},
     today: 0,
     loads: loads_of(demands),
     jobs: [],

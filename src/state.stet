@@ -80,12 +80,13 @@ pub fn State.security(self, reader: Reader) -> Security {
   open(@security_settings.get(reader.owner) else return Security {}, reader)
 }
 
-// The grid's forecast and bookings from `today` on.
+// The grid's setting, and its forecast and bookings from `today` on.
 pub fn State.calendar(self, reader: Reader, today: DayNumber) -> Calendar {
   claim result.today == today and @is_read_as(reader, result)
 
   Calendar {
     grid: @grid(reader),
+    security: @security(reader),
     today,
     loads: @read_loads(reader, today),
     jobs: @read_jobs(reader, today),
