@@ -51,7 +51,8 @@
 - For an outage that's unsafe or fails a trip even alone, only a job on its own line is named.
 - Conflicts are searched for from the first bad day on, in up to 100,000 outcomes for one explanation.
   A day that the search doesn't finish has null, and adds nothing to `conflicting_jobs`. Each set of
-  jobs that it tries counts one for each mixture and one for each trip, even if an early one fails.
+  jobs that it tries counts one for each mixture and, if those are safe, one for each trip, even if an
+  early one fails.
 - A review covers the bookings that haven't ended, and only their days from today on. It reconfirms
   one that was under review if it's now safe. A new booking never changes another's status.
 - Both jobs of an unsafe pair are listed. Cancelling one reconfirms the other.

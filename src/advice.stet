@@ -3,8 +3,8 @@ import ./calendar { Calendar, Job, Outage, Problem, max_under_review }
 import ./dates { Span, horizon }
 import ./safety
 
-// How many outcomes one piece of advice may examine to find conflicts. That takes up to 4 s on the
-// largest grid.
+// How many outcomes one piece of advice may examine to find conflicts, where each trip counts as
+// one. That takes up to 4 s on the largest grid.
 const max_outcomes_searched = 100_000
 
 // `conflicts` are the ids of other jobs. It's none if the search for them ran out.
@@ -81,8 +81,10 @@ fn problem_on(calendar: Calendar, line: Size, day: Int) -> Problem? {
   claim safety.examine.calls.size <= 64
 
   booked = calendar.outages_on(day)
-  calendar.problem_with(day, booked + [Outage { line, status: :approved }])
-    else if booked.any(outage => outage.line == line) { some(:line_booked) } else { none }
+  with_new = booked + [Outage { line, status: :approved }]
+  if calendar.problem_with(day, with_new) is some(problem) { return problem }
+  if booked.any(outage => outage.line == line) { return :line_booked }
+  :trip(try calendar.failing_trip(day, with_new))
 }
 
 // ## Conflicts
@@ -145,8 +147,15 @@ fn Search.is_clear(edit self, calendar: Calendar, day: Int, outages: [Outage]) -
   listed = outages.count(outage => outage.status is :under_review)
   if listed > max_under_review { return false }
 
-  @outcomes_left = Size.of(@outcomes_left - (1 << listed)) else fail RanOut {}
-  calendar.problem_with(day, outages) is none
+  @spend(1 << listed)
+  if calendar.problem_with(day, outages) is not none { return false }
+
+  @spend(calendar.security.watched_lines.count(line => outages.all(outage => outage.line != line)))
+  calendar.failing_trip(day, outages) is none
+}
+
+fn Search.spend(edit self, outcomes: Int) {
+  @outcomes_left = Size.of(@outcomes_left - outcomes) else fail RanOut {}
 }
 
 // ## The nearest clear dates

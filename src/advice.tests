@@ -1,6 +1,6 @@
 import ./grid { Thousandths }
 import ./safety { Overload }
-import ./samples { grid_of, span, three_lines, weak_shortcut }
+import ./samples { grid_of, span, three_lines, watching_all, weak_shortcut }
 
 test "advice names the overloaded line and the conflicting job, but not a harmless one" {
   var calendar = three_lines(List.filled(10, 150))
@@ -58,6 +58,25 @@ test "a search that runs out gives no answer, and not part of one" {
   // With no job on another line, there's nothing to search for.
   calendar.jobs.truncate(1)
   expect enough.outcomes_left == 0 and enough.conflicts_on(calendar, 0, 0) == ["a"]
+}
+
+test "each trip counts as one outcome of the search" {
+  var calendar = three_lines([50])
+  calendar.security = watching_all(calendar.grid, 100)
+  expect calendar.book("a", 0, span(0, 0))
+
+  // The outage has a mixture and three trips alone, and a mixture and two trips with the job.
+  var enough = Search { outcomes_left: 7 }, short = Search { outcomes_left: each(0..7) }
+  expect enough.conflicts_on(calendar, 1, 0) == ["a"]
+  expect short.conflicts_on(calendar, 1, 0) fails RanOut {}
+}
+
+test "no job is blamed for an outage that fails a trip by itself" {
+  var calendar = three_lines([150])
+  calendar.security = watching_all(calendar.grid, 120)
+  expect calendar.book("spur", 3, span(0, 0))
+  bad = advise(calendar, 0, span(0, 0)).bad_days[0]
+  expect bad.problem is :trip(_) and bad.conflicts?.size == 0
 }
 
 test "advice tells of a line that's booked and a day with no forecast" {

@@ -97,6 +97,7 @@ pub type Problem =
   | too_many_under_review
   | cuts_off(List<Int>)
   | overloads(List<Overload>)
+  | trip(Trip)
 
 // Returns none if the day is safe in every outcome. The first that's tried has all the lines out.
 pub fn Calendar.problem_with(self, day: Int, outages: [Outage]) -> Problem? {
@@ -150,6 +151,13 @@ fn examine_mixtures(grid: Grid, load: Load, is_out: [Bool], undecided: [Int]) ->
   examine_mixtures(grid, load, returned, undecided[1..])
 }
 
+// The first trip that fails if all of these outages go ahead. Their statuses don't matter.
+pub fn Calendar.failing_trip(self, day: Int, outages: [Outage]) -> Trip? {
+  if @security.watched_lines.is_empty() { return none }
+  load = try @loads.get(day)
+  @security.first_failure(@grid, load, lines_out(@grid, outages, with_review: true))
+}
+
 // The day's trips, or none if it has no forecast.
 pub fn Calendar.study(self, day: Int) -> List<Trip>? {
   load = try @loads.get(day)
@@ -170,7 +178,7 @@ pub fn Calendar.has_room(self, line: Size, day: Int) -> Bool {
   var outages = @outages_on(day)
   if outages.any(outage => outage.line == line) { return false }
   outages.push(Outage { line, status: :approved })
-  @problem_with(day, outages) is none
+  @problem_with(day, outages) is none and @failing_trip(day, outages) is none
 }
 
 // Examines every remaining day of every approved job.

@@ -11,11 +11,12 @@ import ./safety { Finding }
 pub type Flow = Decimal(6)
 
 pub data OverloadedLine { line: Name, flow_mw: Flow, limit_mw: Thousandths }
-type Reason = no_forecast | line_booked | too_many_under_review | disconnection | overload
+type Reason = no_forecast | line_booked | too_many_under_review | disconnection | overload | trip
 
 data DayProblem {
   day: Date,
   reason: Reason,
+  tripped_line: Name? = none,
   overloaded_lines: List<OverloadedLine> = [],
   disconnected: List<Name> = [],
   conflicts: List<Text>?,
@@ -39,7 +40,7 @@ pub fn explain(calendar: Calendar, line: Size, days: Span) -> Explanation {
   found = advice.advise(calendar, line, days)
   conflicts = Set.of(found.bad_days.flat_map(bad => bad.conflicts else []))
   Explanation {
-    problems: found.bad_days.map(bad => day_problem(calendar.grid, bad)),
+    problems: found.bad_days.map(bad => day_problem(calendar, bad)),
     conflicting_jobs: calendar.jobs
       .filter(job => conflicts.has(job.id))
       .map(job => conflicting_job(calendar.grid, job)),
@@ -48,8 +49,8 @@ pub fn explain(calendar: Calendar, line: Size, days: Span) -> Explanation {
   }
 }
 
-fn day_problem(grid: Grid, bad: BadDay) -> DayProblem {
-  (day, conflicts) = (date_of(bad.day), bad.conflicts)
+fn day_problem(calendar: Calendar, bad: BadDay) -> DayProblem {
+  (grid, day, conflicts) = (calendar.grid, date_of(bad.day), bad.conflicts)
   match bad.problem {
     :no_forecast => DayProblem { day, reason: :no_forecast, conflicts }
     :line_booked => DayProblem { day, reason: :line_booked, conflicts }
@@ -64,6 +65,14 @@ fn day_problem(grid: Grid, bad: BadDay) -> DayProblem {
       day,
       reason: :overload,
       overloaded_lines: overloaded_lines(grid, :overloads(overloads), percent: 100),
+      conflicts,
+    }
+    :trip(trip) => DayProblem {
+      day,
+      reason: :trip,
+      tripped_line: grid.lines[trip.line].name,
+      overloaded_lines: overloaded_lines(grid, trip.finding, calendar.security.emergency_percent),
+      disconnected: disconnected(grid, trip.finding),
       conflicts,
     }
   }

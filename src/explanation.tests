@@ -6,7 +6,7 @@ import ./calendar { Outage }
 import ./comparison { Shape, compare_explanation, draw_busy_model, draw_crowded_model }
 import ./grid { Megawatts, Ohms }
 import ./model { Booked, Model, up_to }
-import ./samples { grid_of, load_of, march }
+import ./samples { grid_of, load_of, march, three_lines }
 import ./trips { Security }
 import ./flow
 
@@ -101,5 +101,5 @@ test "a review agrees with a plain model, and each job that it lists has a probl
 
 test "conflicts that weren't searched for are null, and not an empty list" {
   bad = BadDay { day: 0, problem: :line_booked, conflicts: none }
-  expect json.encode(day_problem(grid_of(2, []), bad)).contains(`"conflicts":null`)
+  expect json.encode(day_problem(three_lines([]), bad)).contains(`"conflicts":null`)
 }

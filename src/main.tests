@@ -875,6 +875,80 @@ test "an emergency limit may be over the largest ordinary one" {
   })
 }
 
+// ## Requests that fail a trip
+
+fn has_trip_problem(reply: Reply, day: Int, line: Str, conflicts: [Text]) -> Bool {
+  reply.int_at("problems.size") == 1
+    and reply.text_at("problems.0.day") == march(in_days(day))
+    and reply.text_at("problems.0.reason") == "trip"
+    and reply.text_at("problems.0.tripped_line") == line
+    and reply.json_at("problems.0.conflicts") == json.encode(conflicts)
+}
+
+test "an outage is refused if a trip would put a line over its emergency limit" {
+  on_short_ladder((ann, path) => {
+    _ = watch(ann, path, rungs, 120)
+    id = ask_for(ann, path, "L1", 2, 4).text_at("id")
+    refused = ask_for(ann, path, "L2", 4, 5)
+    expect refused.status() == 409 and has_trip_problem(refused, 4, "L3", [id])
+    expect refused.json_at("problems.0.overloaded_lines") == overloaded(["L4"], 150, 120)
+    expect refused.json_at("problems.0.disconnected") == "[]"
+    expect refused.json_at("clear_earlier") == `{"first_day":"2027-03-01","last_day":"2027-03-02"}`
+    expect refused.json_at("clear_later") == `{"first_day":"2027-03-06","last_day":"2027-03-07"}`
+
+    expect is_review(watch(ann, path, rungs, 150), [id], [])
+    expect ask_for(ann, path, "L2", 4, 5).status() == 201
+  })
+}
+
+test "a customer's two feeds can be maintained, but not two of three at once" {
+  with_server(() => {
+    ann = sign_up("ann")
+    path = enter(
+      ann,
+      named_grid(
+        ["dam", "town", "farm", "mill"],
+        [
+          ("A", "dam", "town", 10, 100),
+          ("B", "dam", "town", 10, 100),
+          ("C", "dam", "town", 10, 100),
+          ("spur", "town", "farm", 10, 100),
+          ("M1", "town", "mill", 10, 100),
+          ("M2", "town", "mill", 10, 100),
+        ],
+      ),
+    )
+
+    to_each = period(2, 2, 20, farm: 10).replace(`"town":20`, `"town":10,"mill":10`)
+    _ = forecast(ann, path, [to_each])
+    _ = watch(ann, path, ["A", "B", "C", "spur", "M1", "M2"], 100)
+    ids = ["M1", "A"].map(line => ask_for(ann, path, line, 1, 1).text_at("id"))
+    expect has_trips(study(ann, path, 1), [
+      trip("B", "ok"),
+      trip("C", "ok"),
+      trip("spur", "at_risk", disconnected: ["farm"]),
+      trip("M2", "at_risk", disconnected: ["mill"]),
+    ])
+
+    refused = ask_for(ann, path, "B", 1, 1)
+    expect refused.status() == 409 and has_trip_problem(refused, 1, "C", [ids[1]])
+    expect refused.json_at("problems.0.disconnected") == `["town","farm","mill"]`
+    expect refused.json_at("problems.0.overloaded_lines") == "[]"
+
+    _ = watch(ann, path, ["A", "B", "spur", "M1", "M2"], 100)
+    expect ask_for(ann, path, "B", 1, 1).status() == 201
+  })
+}
+
+test "of four requests at once, any two of which fail a trip, exactly one is approved" {
+  on_short_ladder((ann, path) => {
+    _ = watch(ann, path, rungs, 120)
+    statuses =
+      simulate(only: [], () => tasks.map_index(4, i => ask_for(ann, path, rungs[i], 1, 2).status()))
+    expect statuses.sorted() == [201, 409, 409, 409]
+  })
+}
+
 // ## Against a model
 
 test "the server agrees with a plain model of parallel lines" (seed: u64) {
