@@ -158,6 +158,10 @@ pub fn Calendar.failing_trip(self, day: Int, outages: [Outage]) -> Trip? {
   @security.first_failure(@grid, load, lines_out(@grid, outages, with_review: true))
 }
 
+fn Calendar.fails_trip_as_booked(self, day: Int) -> Bool {
+  not @security.watched_lines.is_empty() and @failing_trip(day, @outages_on(day)) is not none
+}
+
 // The day's trips, or none if it has no forecast.
 pub fn Calendar.study(self, day: Int) -> List<Trip>? {
   load = try @loads.get(day)
@@ -186,10 +190,13 @@ pub fn Calendar.are_approvals_safe(self) -> Bool {
   claim if result { @is_sound() }
 
   approved = @jobs.filter(job => job.outage.status is :approved)
-  @days_of(approved).all(day => @problem_with(day, @outages_on(day)) is none)
+  @days_of(approved).all(day => {
+    @problem_with(day, @outages_on(day)) is none and not @fails_trip_as_booked(day)
+  })
 }
 
-// The days to put right, earliest first. Each has a job, and is unsafe if all of its jobs go ahead.
+// The days to put right, earliest first. Each has a job, and is unsafe or fails a trip if all of
+// its jobs go ahead.
 pub fn Calendar.unsafe_days(self) -> List<Int> {
   claim every day: Int {
     result.has(day)
@@ -214,6 +221,7 @@ fn Calendar.is_unsafe_as_booked(self, day: Int) -> Bool {
 
   load = @loads.get(day) else return false
   safety.examine(@grid, load, lines_out(@grid, @outages_on(day), with_review: true)) is not :safe
+    or @fails_trip_as_booked(day)
 }
 
 // ## Booking
@@ -275,7 +283,8 @@ spec fn Calendar.has_no_unsafe_day(self) -> Bool {
   }
 }
 
-// Decides afresh which jobs are approved. Every job that has an unsafe day is listed for review.
+// Decides afresh which jobs are approved. Every job that has an unsafe day, or one with a failing
+// trip, is listed for review.
 pub fn Calendar.review(edit self) -> Review {
   claim @is_sound() and @lists_none_needlessly()
   claim identical(self, Calendar { ..old self, jobs: @jobs }) and are_same_jobs(old @jobs, @jobs)
@@ -303,6 +312,10 @@ pub fn Calendar.review(edit self) -> Review {
   for edit job in @jobs { job.outage.status = :approved }
   proof nothing_threatens(old self, self)
   spec afresh = self
+
+  // Listing a job doesn't change a day's trips, so they're studied just once.
+  failing = @days_of(@jobs).filter(day => @fails_trip_as_booked(day))
+  _ = @list_jobs_on(failing)
 
   // A listed job may not go ahead, so its days are examined again, which can list others in turn.
   var unexamined = @days_of(@jobs)

@@ -70,9 +70,9 @@ fn Earlier.add(edit self, grid_id: Str, saved: Model, analyst_id: Str) {
   }
 }
 
-// The next version also saved which version had reviewed the grids. It allowed for three jobs under
-// review on a day.
-type VersionOne {
+// Versions 1 and 2 also saved which version had reviewed the grids. They allowed for three and for
+// six jobs under review on a day, and had no security settings.
+type Versioned {
   grids: store.Table<Text, Private<Grid>> = store.Table(),
   loads: store.Table<(Text, Date), Private<Load>> = store.Table(),
   bookings: store.Table<(Text, Text), Private<Booking>> = store.Table(),
@@ -80,19 +80,19 @@ type VersionOne {
   reviewed_by_version: Int = 0,
 }
 
-VersionOne is store.Tables
+Versioned is store.Tables
 
-VersionOne is saved_state.Stored {
+Versioned is saved_state.Stored {
   keeps_members = true
 
-  fn rules(_before: VersionOne, _after: VersionOne, edit _tx: Tx) {}
+  fn rules(_before: Versioned, _after: Versioned, edit _tx: Tx) {}
 }
 
-const version_one = saved_state.Database<VersionOne>.new()
+const versioned = saved_state.Database<Versioned>.new()
 
 // Leaves what's saved as if that version had reviewed it.
-pub fn mark_as_version_one() {
-  with saved_state.Store = version_one.open() {
-    version_one.change(rules.no_caller(), (state, _) => state.reviewed_by_version = 1)
+pub fn mark_as_version(version: Int) {
+  with saved_state.Store = versioned.open() {
+    versioned.change(rules.no_caller(), (state, _) => state.reviewed_by_version = version)
   }
 }

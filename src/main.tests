@@ -949,6 +949,90 @@ test "of four requests at once, any two of which fail a trip, exactly one is app
   })
 }
 
+// ## Reviews and trips
+
+test "a new setting reconfirms each booking or lists it once" {
+  on_short_ladder((ann, path) => {
+    ids = [("L1", 2, 4), ("L2", 4, 5), ("L3", 8, 8)].map(((line, first, last)) => {
+      ask_for(ann, path, line, first, last).text_at("id")
+    })
+
+    expect is_review(watch(ann, path, ["L4", "L3"], 120), ids[2..], ids[..2])
+    expect ann.get("{path}/security").body == setting(["L3", "L4"], 120)
+    expect has_unsafe_days(ann, path, [4])
+    expect has_trips(study(ann, path, 4), [
+      trip("L3", "overload", overloaded(["L4"], 150, 120)),
+      trip("L4", "overload", overloaded(["L3"], 150, 120)),
+    ])
+    expect has_trips(study(ann, path, 8), [trip("L4", "ok")])
+
+    expect is_review(watch(ann, path, [], 120), ids, [])
+    expect has_trips(study(ann, path, 4), []) and has_unsafe_days(ann, path, [])
+  })
+}
+
+test "a forecast that fails a trip lists the job, and a day's other problems come first" {
+  on_short_ladder((ann, path) => {
+    _ = watch(ann, path, rungs, 120)
+    id = ask_for(ann, path, "L1", 2, 4).text_at("id")
+    expect is_review(supply_town(ann, path, 3, 3, 240), [id], [])
+    refused = ask_for(ann, path, "L2", 3, 3)
+    expect refused.text_at("problems.0.reason") == "overload"
+    expect refused.json_at("problems.0.overloaded_lines") == overloaded(["L3", "L4"], 120, 100)
+    expect refused.json_at("problems.0.tripped_line") == "null"
+
+    expect is_review(supply_town(ann, path, 3, 3, 240.002), [], [id])
+    why = ann.get("{path}/review/{id}")
+    expect has_trip_problem(why, 3, "L2", [])
+    expect why.json_at("problems.0.overloaded_lines") == overloaded(["L3", "L4"], 120.001, 120)
+    expect ask_for(ann, path, "L1", 3, 3).text_at("problems.0.reason") == "line_booked"
+  })
+}
+
+test "trips are studied with a listed job's line out, until it's cancelled" {
+  with_server(() => {
+    ann = sign_up("ann")
+    mains: List<Text> = ["main1", "main2", "main3"]
+    lines = mains.map(name => (name, "dam", "town", 2, Thousandths(100)))
+      + [("weak", "dam", "town", 2, 30.004)]
+    path = enter(ann, named_grid(["dam", "town"], lines))
+    _ = supply_town(ann, path, 1, 2, 90)
+    _ = watch(ann, path, mains, 120)
+    on_weak = ask_for(ann, path, "weak", 1, 2).text_at("id")
+    on_main = ask_for(ann, path, "main1", 2, 2).text_at("id")
+    expect is_review(supply_town(ann, path, 1, 1, 250), [on_main], [on_weak])
+
+    expect is_review(ann.delete("{path}/bookings/{on_weak}"), [], [on_main])
+    why = ann.get("{path}/review/{on_main}")
+    expect has_trip_problem(why, 2, "main2", [])
+    expect why.json_at("problems.0.overloaded_lines") == overloaded(["weak"], 45, 36.004)
+  })
+}
+
+test "a request that races a new setting is refused or listed" {
+  in_valley((ann, bo, path) => {
+    replies = simulate(only: [], () => tasks.map_index(2, i => {
+      if i == 0 { book(bo, path, "north", 5, 5) } else { watch(ann, path, ["south"], 120) }
+    }))
+
+    if replies[0].status() == 201 {
+      expect is_review(replies[1], [], [replies[0].text_at("id")])
+    } else {
+      expect replies[0].text_at("problems.0.reason") == "trip" and is_review(replies[1], [], [])
+    }
+  })
+}
+
+test "whatever fails, a setting and its review are saved together or not at all" {
+  in_valley((ann, bo, path) => {
+    id = book(bo, path, "north", 5, 5).text_at("id")
+    reply = simulate(() => watch(ann, path, ["south"], 120))
+    is_saved = bo.get("{path}/security").body == setting(["south"], 120)
+    expect is_saved == (bo.get("{path}/bookings/{id}").text_at("status") == "under_review")
+    expect is_saved or reply.end is not :status(200)
+  })
+}
+
 // ## Against a model
 
 test "the server agrees with a plain model of parallel lines" (seed: u64) {
@@ -1103,10 +1187,41 @@ test "an upgrade reconfirms the bookings that only the limit of three had listed
 
   saved.bookings = chain(5).map(job => Booked { ..job, is_approved: false })
   with_earlier_data([copy saved], () => {
-    scenarios.main_host().run_function(() => earlier.mark_as_version_one())
+    scenarios.main_host().run_function(() => earlier.mark_as_version(1))
     start([])
     expect listed_ids(log_in_as_ann().get("/grids/0/review"))
       == ["job-06", "job-07", "job-08", "job-09", "job-10"]
+  })
+}
+
+test "a grid from before there were trips watches no lines, until an analyst says so" {
+  saved = Model {
+    ..ladder(),
+    lines: ladder().lines[..4],
+    surpluses: Map.of(up_to(11), n => (in_days(n), [150, -150])),
+    bookings: [
+      Booked { id: "a", line: 0, first: in_days(2), last: in_days(4) },
+      Booked { id: "b", line: 1, first: in_days(4), last: in_days(5) },
+      Booked { id: "c", line: 2, first: in_days(8), last: in_days(8) },
+    ],
+  }
+
+  with_earlier_data([copy saved], () => {
+    scenarios.main_host().run_function(() => earlier.mark_as_version(2))
+    start([])
+    ann = log_in_as_ann()
+    for id in ["a", "b", "c"] {
+      expect ann.get("/grids/0/bookings/{id}").text_at("status") == "approved"
+    }
+
+    expect ann.get("/grids/0/security").body == setting([], 100)
+    lines = up_to(4).map(line => "line {line}")
+    expect is_review(watch(ann, "/grids/0", lines, 120), ["c"], ["a", "b"])
+
+    kill()
+    start([])
+    expect ann.get("/grids/0/security").body == setting(lines, 120)
+    expect listed_ids(ann.get("/grids/0/review")) == ["a", "b"]
   })
 }
 

@@ -261,10 +261,15 @@ fn State.are_approvals_safe(self, reader: Reader, today: DayNumber) -> Bool {
   calendar.are_approvals_safe()
 }
 
-// The grids whose forecast or bookings differ.
+// The grids whose forecast, setting or bookings differ.
 fn rescheduled_grids(before: State, after: State) -> Set<Text> {
   var ids = Set<Text>()
   _ = after.loads.all_changes(before.loads, ((grid_id, _), _, _) => {
+    ids.add(grid_id)
+    true
+  })
+
+  _ = after.security_settings.all_changes(before.security_settings, (grid_id, _, _) => {
     ids.add(grid_id)
     true
   })
@@ -359,7 +364,10 @@ pub State is saved_state.Stored {
       after.are_approvals_safe(private_rows.read_as(grid_id), dates.day_of(tx.now))
     })
 
-    tx.guard_rule("an approved outage cuts nobody off and overloads no line", all_safe)
+    tx.guard_rule(
+      "an approved outage cuts nobody off, overloads no line and fails no trip",
+      all_safe,
+    )
 
     // No route needs that check: each is proved to keep every grid's approved outages safe.
     if not tx.skips_proof {

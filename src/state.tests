@@ -114,6 +114,23 @@ test "a change to just the forecast, or just the bookings, is checked too" {
   expect not is_allowed_after(book_south, "ann", state => add_booking(edit state, 0, :under_review))
 }
 
+// The south line is out today, and either of two others would be overloaded without the other.
+fn book_one_of_three(edit state: State) {
+  var triplets = twin_lines()
+  triplets.lines.push(Line { ..triplets.lines[0], name: "middle" })
+  state.grids.put("g", Private("g", triplets))
+  set_load(edit state, 101)
+  add_booking(edit state, 1, :approved)
+}
+
+test "an approved outage fails no trip, even if just the setting changes" {
+  expect not is_allowed_after(book_one_of_three, "ann", watch_north)
+  expect is_allowed_after(book_one_of_three, "ann", state => {
+    watch_north(edit state)
+    if each(true, false) { list_south(edit state) } else { set_load(edit state, 100) }
+  })
+}
+
 test "only its planner or an analyst cancels a booking" {
   for (user_id, may_cancel) in [("ann", true), ("bo", true), ("cy", false)] {
     is_cancelled = is_allowed_after(
