@@ -47,6 +47,13 @@ pub fn draw_surpluses(edit rng: random.Rng, junction_count: Size) -> List<Int> {
   surpluses
 }
 
+// Watches about a quarter of the lines, or half, three quarters or all of them.
+pub fn draw_security(edit rng: random.Rng, edit drawn: Model) {
+  quarters = 1 + rng.below(4)
+  drawn.watched = up_to(drawn.lines.size).filter(_ => rng.below(4) < quarters)
+  drawn.emergency_percent = [100, 125, 150, 200, 100 + rng.below(101)][rng.below(5)]
+}
+
 // Three days, of which the first two are forecast, with at most one job on each line.
 pub fn draw_busy_model(edit rng: random.Rng, shape: Shape) -> Model {
   var drawn = draw_model(edit rng, shape), lines = up_to(drawn.lines.size)
@@ -93,6 +100,7 @@ data Overloaded { line: Text, flow_mw: Megawatts, limit_mw: Megawatts }
 data Problem {
   day: Text,
   reason: Text,
+  tripped_line: Text?,
   overloaded_lines: List<Overloaded>,
   disconnected: List<Text>,
   conflicts: List<Text>,
@@ -115,7 +123,7 @@ pub fn compare_explanation(body: Str, expected: Model, wanted: Booked) {
   bad_days = expected.bad_days(line, first, last)
   expect why.problems.map(problem => problem.day) == bad_days.map(day => march(day))
   for i, day in bad_days {
-    compare_harm(why.problems[i], expected.with_outage(line, day), day)
+    compare_problem(why.problems[i], expected, line, day)
     compare_conflicts(why.problems[i].conflicts, expected, line, day)
   }
 
@@ -136,13 +144,30 @@ pub fn compare_explanation(body: Str, expected: Model, wanted: Booked) {
   }
 }
 
+// A trip is shown only if the day would have room with no line watched.
+fn compare_problem(problem: Problem, expected: Model, line: Int, day: Int) {
+  requested = expected.with_outage(line, day)
+  unwatched = Model { ..expected, watched: [] }
+  if unwatched.has_room(line, day) {
+    first = requested.failing_trips(day)[0]
+    expect problem.reason == "trip" and problem.tripped_line == "line {first.line}"
+    expect shows(
+      problem.disconnected, problem.overloaded_lines, first.harm, expected,
+      expected.emergency_percent,
+    )
+  } else {
+    expect problem.tripped_line is none
+    compare_harm(problem, requested, day)
+  }
+}
+
 // If the day is unsafe with all of its lines out, that's what is shown. Otherwise it's too crowded
 // to examine, or any one of its unsafe outcomes is shown.
 fn compare_harm(problem: Problem, expected: Model, day: Int) {
   harms = expected.harms(day) else [Harm {}]
   is_first = harms[0] != Harm {} or expected.is_crowded(day) or harms.all(harm => harm == Harm {})
   allowed = if is_first { [copy harms[0]] } else { harms.filter(harm => harm != Harm {}) }
-  expect allowed.any(harm => shows(problem, harm, expected))
+  expect allowed.any(harm => shows(problem.disconnected, problem.overloaded_lines, harm, expected))
   expect problem.reason
     == if not expected.surpluses.has(day) {
       "no_forecast"
@@ -157,15 +182,20 @@ fn compare_harm(problem: Problem, expected: Model, day: Int) {
     }
 }
 
-fn shows(problem: Problem, harm: Harm, expected: Model) -> Bool {
-  problem.disconnected == harm.disconnected.map(at => "junction {at}")
-    and problem.overloaded_lines.size == harm.overloads.size
+fn shows(
+  disconnected: [Text],
+  overloaded: [Overloaded],
+  harm: Harm,
+  expected: Model,
+  percent: Int = 100,
+) -> Bool {
+  disconnected == harm.disconnected.map(at => "junction {at}")
+    and overloaded.size == harm.overloads.size
     and up_to(harm.overloads.size).all(i => {
-      (shown, ExactFlow { line, megawatts, over }) =
-        (problem.overloaded_lines[i], harm.overloads[i])
+      (shown, ExactFlow { line, megawatts, over }) = (overloaded[i], harm.overloads[i])
       is_nearest_watt = 2 * (shown.flow_mw.units * over - megawatts * 1_000_000).abs() <= over
       shown.line == "line {line}"
-        and shown.limit_mw == Megawatts(expected.lines[line].limit)
+        and shown.limit_mw * 100 == Megawatts(expected.lines[line].limit * percent)
         and is_nearest_watt
     })
 }
@@ -182,5 +212,20 @@ fn compare_conflicts(named: [Text], expected: Model, line: Int, day: Int) {
     }
   } else {
     expect named == booked.filter(it => it.line == line).map(it => it.id)
+  }
+}
+
+// ## Studies
+
+data Trip { line: Text, result: Text, overloaded_lines: List<Overloaded>, disconnected: List<Text> }
+data Study is Json { day: Text, trips: List<Trip> }
+
+pub fn compare_study(body: Str, expected: Model, day: Int) {
+  (study, trips) = (json.decode<Study>(body), expected.trips(day))
+  expect study.day == march(day) and study.trips.size == trips.size
+  for i, shown in study.trips {
+    expect shown.line == "line {trips[i].line}" and shown.result == trips[i].verdict
+    percent = expected.emergency_percent
+    expect shows(shown.disconnected, shown.overloaded_lines, trips[i].harm, expected, percent)
   }
 }

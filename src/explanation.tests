@@ -3,7 +3,9 @@
 // does.
 import random
 import ./calendar { Outage }
-import ./comparison { Shape, compare_explanation, draw_busy_model, draw_crowded_model }
+import ./comparison {
+  Shape, compare_explanation, draw_busy_model, draw_crowded_model, draw_security,
+}
 import ./grid { Megawatts, Ohms }
 import ./model { Booked, Model, up_to }
 import ./samples { grid_of, load_of, march, three_lines }
@@ -35,7 +37,10 @@ fn calendar_of(drawn: Model) -> Calendar {
 
   Calendar {
     grid: grid_of(drawn.junction_count, lines),
-    security: Security {},
+    security: Security {
+      watched_lines: drawn.watched.map(line => Size(line)),
+      emergency_percent: drawn.emergency_percent,
+    },
     today: day_number(1),
     loads,
     jobs,
@@ -45,10 +50,23 @@ fn calendar_of(drawn: Model) -> Calendar {
 test "decisions and explanations agree with a plain model" (seed: u64) {
   var rng = random.new(seed)
   for shape in Shape.all {
-    expected = draw_busy_model(edit rng, shape)
-    for line in 0..expected.lines.size {
-      compare_decision(expected, Booked { id: "new", line, first: 1 + rng.below(2), last: 2 })
-    }
+    compare_each_line(draw_busy_model(edit rng, shape), edit rng)
+  }
+}
+
+test "with lines watched, decisions and explanations agree with the model" (seed: u64) {
+  set_time_limit(120s)
+  var rng = random.new(seed)
+  for shape in Shape.all {
+    var expected = draw_busy_model(edit rng, shape)
+    draw_security(edit rng, edit expected)
+    compare_each_line(expected, edit rng)
+  }
+}
+
+fn compare_each_line(expected: Model, edit rng: random.Rng) {
+  for line in 0..expected.lines.size {
+    compare_decision(expected, Booked { id: "new", line, first: 1 + rng.below(2), last: 2 })
   }
 }
 
@@ -62,8 +80,18 @@ fn compare_decision(expected: Model, wanted: Booked) {
 
 test "near the limit on jobs under review, decisions and reviews agree with the model" (seed: u64) {
   set_time_limit(120s)
+  compare_near_limit(seed, is_watched: false)
+}
+
+test "near that limit, they agree with lines watched too" (seed: u64) {
+  set_time_limit(120s)
+  compare_near_limit(seed, is_watched: true)
+}
+
+fn compare_near_limit(seed: u64, is_watched: Bool) {
   var rng = random.new(seed)
   var expected = draw_crowded_model(edit rng)
+  if is_watched { draw_security(edit rng, edit expected) }
   line = rng.below(expected.lines.size)
   compare_decision(expected, Booked { id: "new", line, first: 2, last: 2 })
 
@@ -74,9 +102,19 @@ test "near the limit on jobs under review, decisions and reviews agree with the 
 }
 
 test "a review agrees with a plain model, and each job that it lists has a problem" (seed: u64) {
+  compare_reviews(seed, is_watched: false)
+}
+
+test "with lines watched, a review agrees with the model" (seed: u64) {
+  set_time_limit(120s)
+  compare_reviews(seed, is_watched: true)
+}
+
+fn compare_reviews(seed: u64, is_watched: Bool) {
   var rng = random.new(seed)
   for turn in 0..30 {
     var expected = draw_busy_model(edit rng, Shape.all[turn % 3])
+    if is_watched { draw_security(edit rng, edit expected) }
     var calendar = calendar_of(expected)
     expect calendar.unsafe_days() == expected.unsafe_days().map(day => day_number(day))
     expected.review()

@@ -6,7 +6,10 @@ import server/access_test { Customer }
 import server/request_search
 import server/scenarios { Reply, TestClient, anonymous, as_user, kill, set_disk_fault, start, wait }
 import server/two_worlds
-import ./comparison { Shape, compare_explanation, draw_busy_model, draw_model, draw_surpluses }
+import ./comparison {
+  Shape, compare_explanation, compare_study, draw_busy_model, draw_model, draw_security,
+  draw_surpluses,
+}
 import ./earlier
 import ./explanation { Flow }
 import ./grid { Thousandths }
@@ -1045,7 +1048,12 @@ test "the server agrees with a plain model of a mesh" (seed: u64, is_drawn: Bool
   compare_with_model(seed, if is_drawn { :drawn } else { :mesh })
 }
 
-fn compare_with_model(seed: u64, shape: Shape) {
+test "the server agrees with a plain model as the watched lines change" (seed: u64, shape: Shape) {
+  set_time_limit(120s)
+  compare_with_model(seed, shape, is_watched: true)
+}
+
+fn compare_with_model(seed: u64, shape: Shape, is_watched: Bool = false) {
   with_server(() => {
     var rng = random.new(seed)
     var expected = draw_model(edit rng, shape)
@@ -1075,9 +1083,26 @@ fn compare_with_model(seed: u64, shape: Shape) {
         }
       }
 
+      if is_watched { compare_trips(ann, path, edit expected, first, edit rng) }
       compare_listed(ann, path, expected, edit rng)
     }
   })
+}
+
+// Changes the setting now and then, and compares the day's study.
+fn compare_trips(ann: TestClient, path: Str, edit expected: Model, day: Int, edit rng: random.Rng) {
+  if rng.below(6) == 0 {
+    draw_security(edit rng, edit expected)
+    names = expected.watched.reversed().map(line => "line {line}")
+    compare_review(watch(ann, path, names, expected.emergency_percent), edit expected)
+  }
+
+  shown = ann.get("{path}/trips/{march(day)}")
+  if expected.surpluses.has(day) {
+    compare_study(shown.body, expected, day)
+  } else {
+    expect shown.status() == 404
+  }
 }
 
 fn grid_body(expected: Model) -> Text {

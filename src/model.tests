@@ -14,6 +14,9 @@ pub data Model {
   today: Int = 1,
   surpluses: Map<Int, List<Int>> = Map(),
   bookings: List<Booked> = [],
+  ended: List<Booked> = [],
+  watched: List<Int> = [],
+  emergency_percent: Int = 100,
 }
 
 pub fn up_to(count: Int) -> List<Int> { List.filled_by(count, i => i) }
@@ -75,7 +78,7 @@ fn Wire.sign_at(self, junction: Int) -> Int {
   if junction == @from { 1 } else if junction == @to { -1 } else { 0 }
 }
 
-fn Model.harm(self, surpluses: [Int], out: [Int]) -> Harm {
+fn Model.harm(self, surpluses: [Int], out: [Int], percent: Int = 100) -> Harm {
   in_use = up_to(@junction_count).filter(at => surpluses[at] != 0)
   islands = in_use.map(at => @island_of(at, out))
   main = islands.max_by(island => island.sum(at => max(surpluses[at], 0))) else return Harm {}
@@ -83,13 +86,50 @@ fn Model.harm(self, surpluses: [Int], out: [Int]) -> Harm {
   if not disconnected.is_empty() { return Harm { disconnected } }
 
   flows = @flows(main, surpluses, out)
-  Harm { overloads: flows.filter(it => it.megawatts.abs() > @lines[it.line].limit * it.over) }
+  Harm {
+    overloads: flows.filter(
+      it => 100 * it.megawatts.abs() > percent * @lines[it.line].limit * it.over
+    ),
+  }
+}
+
+// ## Trips
+
+pub data Tripped { line: Int, verdict: Text, harm: Harm }
+
+// A day that has no forecast has no trips.
+pub fn Model.trips(self, day: Int) -> List<Tripped> {
+  surpluses = @surpluses.get(day) else return []
+  out = @booked_on(day).map(booked => booked.line)
+  up_to(@lines.size).filter(line => @watched.has(line) and not out.has(line)).map(line => {
+    harm = @harm(surpluses, out + [line], @emergency_percent)
+    verdict = if harm.disconnected.is_empty() {
+      if harm.overloads.is_empty() { "ok" } else { "overload" }
+    } else if @disconnects(surpluses, [line])
+        or out.any(one => @disconnects(surpluses, [line, one])) {
+      "at_risk"
+    } else {
+      "disconnection"
+    }
+
+    Tripped { line, verdict, harm }
+  })
+}
+
+fn Model.disconnects(self, surpluses: [Int], out: [Int]) -> Bool {
+  in_use = up_to(@junction_count).filter(at => surpluses[at] != 0)
+  island = @island_of(in_use.first() else return false, out)
+  in_use.any(at => not island.has(at))
+}
+
+pub fn Model.failing_trips(self, day: Int) -> List<Tripped> {
+  @trips(day).filter(trip => trip.verdict == "disconnection" or trip.verdict == "overload")
 }
 
 // ## Bookings
 
 pub fn Model.booked_on(self, day: Int) -> List<Booked> {
-  @bookings.filter(booked => booked.first <= day <= booked.last)
+  (@ended + @bookings).filter(booked => booked.first <= day <= booked.last)
 }
 
 // The sets of lines that may be out during these bookings. In the first, all of them go ahead.
@@ -111,14 +151,20 @@ pub fn Model.harms(self, day: Int) -> List<Harm>? {
 }
 
 fn Model.is_day_safe(self, day: Int) -> Bool {
-  not @is_crowded(day) and @harms(day) is some(harms) and harms.all(harm => harm == Harm {})
+  not @is_crowded(day)
+    and @harms(day) is some(harms)
+    and harms.all(harm => harm == Harm {})
+    and @failing_trips(day).is_empty()
 }
 
-// The days from today on that have a booking, and a harm when all of their booked lines are out.
+// The days from today on that have a booking, and a harm or a failing trip when all of their booked
+// lines are out.
 pub fn Model.unsafe_days(self) -> List<Int> {
   @surpluses.keys().sorted().filter(day => {
     out = @booked_on(day).map(booked => booked.line)
-    day >= @today and not out.is_empty() and @harm(@surpluses[day], out) != Harm {}
+    day >= @today
+      and not out.is_empty()
+      and (@harm(@surpluses[day], out) != Harm {} or not @failing_trips(day).is_empty())
   })
 }
 
@@ -178,5 +224,6 @@ pub fn Model.ids(self, is_approved: Bool) -> List<Text> {
 pub fn Model.pass_day(edit self) {
   @today += 1
   today = @today
+  @ended.append(@bookings.filter(booked => booked.last < today))
   @bookings.retain(booked => booked.last >= today)
 }
