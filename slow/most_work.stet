@@ -7,8 +7,8 @@ import exec
 import time { Date }
 import web
 import /test/support/largest {
-  Line, Listed, after, book, check, enter_lines, forecast, job, join, last_day, long_name, refusal,
-  send_down_corridor, start,
+  Line, Listed, after, book, book_half_of_ring, check, enter_lines, forecast, job, join, last_day,
+  long_name, refusal, send_down_corridor, send_to, start, watch_all,
 }
 
 fn timed<T, E>(name: Str, work: fn() -> T fails E) -> T {
@@ -32,26 +32,36 @@ fn enter_wheel(api: web.Client) -> Text {
 
 // Six long jobs are listed one after another, so each day of a seventh, which stays approved, is
 // examined with one of them listed, then two, and so on. That's the most work a change can cause.
-fn list_six_jobs_in_turn(api: web.Client, today: Date) {
+// They take every other line of the ring, since two side by side would fail a trip.
+fn list_six_jobs_in_turn(api: web.Client, today: Date, is_watched: Bool) {
   grid_id = enter_wheel(api)
   _ = forecast(api, grid_id, today, peak: 60)
-  for day in 1..=6 { book(api, grid_id, job(60 + day, today, day, last_day)) }
+  for day in 1..=6 { book(api, grid_id, job(60 + 2 * day, today, day, last_day)) }
 
   // Once a day's short jobs are listed they crowd the next day, which lists the job that begins
   // then.
   for day in 1..=5 {
     for i in 0..6 {
-      book(api, grid_id, job(80 + day % 2 * 6 + i, today, day, day + 1))
+      book(api, grid_id, job(80 + day % 2 * 12 + 2 * i, today, day, day + 1))
     }
   }
 
-  book(api, grid_id, job(70, today, 7, last_day))
+  book(api, grid_id, job(74, today, 7, last_day))
+  if is_watched { _ = watch_all(api, grid_id) }
   review = timed("forecast", () => forecast(api, grid_id, today, peak: 60, first_peak: 100_000))
   check(review.for_review.size == 36 and review.reconfirmed.size == 1, "the wrong jobs are listed")
-  listed = api.get_json<Listed>("/grids/{grid_id}/review")
+  listed = timed("unsafe days", () => api.get_json<Listed>("/grids/{grid_id}/review"))
   check(listed.unsafe_days == [after(today, 1)], "the wrong days are named")
 
-  book(api, grid_id, job(71, today, 7, last_day))
+  if is_watched { _ = timed("setting", () => watch_all(api, grid_id)) }
+
+  timed("approval", () => book(api, grid_id, job(76, today, 7, last_day)))
+
+  // With so few jobs nearly every line can trip, and only the last days are refused.
+  book(api, grid_id, job(78, today, last_day - 60, last_day))
+  refused = timed("refusal beside 8 jobs", () => refusal(api, grid_id, job(78, today, 7, last_day)))
+  check(refused.has_every_day(61), "the wrong days are refused")
+
   request = web.Request { method: "DELETE" }
   path: Url = "/grids/{grid_id}/bookings/{review.reconfirmed[0]}"
   _ = timed("cancellation", () => api.request(path, request))
@@ -72,25 +82,50 @@ fn enter_weak_path(api: web.Client) -> Text {
 
 // The path's six jobs are under review, and it's overloaded only if none of them goes ahead, which
 // is the last outcome tried. Only the last 30 days are refused, so the decision examines nearly
-// every outcome too. That's the most work a refusal can cause.
-fn refuse_beside_six_listed_jobs(api: web.Client, today: Date) {
+// every outcome too. That's the most work a refusal can cause. The fewer `others` are booked,
+// the more lines can trip.
+fn refuse_beside_six_listed_jobs(api: web.Client, today: Date, others: Int, is_watched: Bool) {
   grid_id = enter_weak_path(api)
   send_down_corridor(api, grid_id, after(today, 1), after(today, 700), 10)
   send_down_corridor(api, grid_id, after(today, 701), after(today, last_day), 605)
   for line in 0..6 { book(api, grid_id, job(line, today, 1, last_day)) }
-  for line in 7..63 { book(api, grid_id, job(line, today, 2, last_day)) }
+  for line in 7..7 + others { book(api, grid_id, job(line, today, 2, last_day)) }
 
   send_down_corridor(api, grid_id, after(today, 1), after(today, 1), 100_000)
-  refused = timed("refusal", () => refusal(api, grid_id, job(6, today, 2, last_day)))
+  if is_watched { _ = watch_all(api, grid_id) }
+  refused = timed(
+    "refusal beside {others + 6} jobs",
+    () => refusal(api, grid_id, job(6, today, 2, last_day)),
+  )
   check(refused.problems.size == 30, "a day's problem is missing")
-  check(refused.problems[0].conflicts?.size == 56, "the first day's conflicts are missing")
+  check(refused.problems[0].conflicts?.size == others, "the first day's conflicts are missing")
   check(refused.problems[29].conflicts is none, "the search didn't run out")
+}
+
+// That's the most work it can take to tell which trips are at risk. Only the last 200 days are
+// refused, when junction 30 needs line 29, and the search for conflicts runs out among them.
+fn refuse_among_trips_at_risk(api: web.Client, today: Date) {
+  grid_id = book_half_of_ring(api, today)
+  send_to(api, grid_id, after(today, last_day - 199), after(today, last_day), [1, 30], 10)
+  review = timed("setting with trips at risk", () => watch_all(api, grid_id))
+  check(review.for_review.size == 6 and review.reconfirmed.size == 83, "the wrong jobs are listed")
+
+  wanted = job(29, today, 2, last_day)
+  refused = timed("refusal with trips at risk", () => refusal(api, grid_id, wanted))
+  check(refused.problems.size == 200, "the wrong days are refused")
+  check(refused.problems[199].conflicts is none, "the search didn't run out")
 }
 
 fn main() {
   server = start()
   (api, today) = (join(), time.date(Clock.now()))
-  list_six_jobs_in_turn(api, today)
-  refuse_beside_six_listed_jobs(api, today)
+  for is_watched in [false, true] {
+    Console.print(if is_watched { "With every line watched" } else { "With no line watched" })
+    list_six_jobs_in_turn(api, today, is_watched)
+    refuse_beside_six_listed_jobs(api, today, 56, is_watched)
+  }
+
+  refuse_beside_six_listed_jobs(api, today, 14, is_watched: true)
+  refuse_among_trips_at_risk(api, today)
   _ = exec.stop(server, :term, 10s)
 }

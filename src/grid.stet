@@ -55,7 +55,13 @@ pub fn Grid.islands(self, is_out: [Bool]) -> List<Int> {
     every b in 0..result.size { (result[a] == result[b]) == @connects(is_out, a, b) }
   }
 
-  var islands = List.filled_by(@junctions.size, junction => junction)
+  @join_islands(is_out, List.filled_by(@junctions.size, junction => junction))
+}
+
+// The same, but quicker, given the islands that there would be with more lines out.
+pub fn Grid.join_islands(self, is_out: [Bool], take islands: List<Int>) -> List<Int> {
+  require is_out.size == @lines.size, islands.size == @junctions.size
+
   for i, line in @lines {
     invariant every junction, island in islands { @connects(is_out, junction, island) }
 

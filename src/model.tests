@@ -116,7 +116,7 @@ pub fn Model.trips(self, day: Int) -> List<Tripped> {
   })
 }
 
-fn Model.disconnects(self, surpluses: [Int], out: [Int]) -> Bool {
+pub fn Model.disconnects(self, surpluses: [Int], out: [Int]) -> Bool {
   in_use = up_to(@junction_count).filter(at => surpluses[at] != 0)
   island = @island_of(in_use.first() else return false, out)
   in_use.any(at => not island.has(at))

@@ -69,13 +69,17 @@ pub fn cut_off(grid: Grid, load: Load, is_out: [Bool]) -> List<Int> {
   claim result.is_empty() == connects_everyone(grid, load, is_out)
 
   islands = grid.islands(is_out)
-  junctions = List.filled_by(islands.size, at => at)
-  in_use = junctions.filter(at => load.demand[at] > 0 or load.generation[at] > 0)
+  in_use = junctions_in_use(load)
 
   var generated = List.filled(islands.size, 0)
   for at in in_use { generated[islands[at]] += load.generation[at].units }
   hub = in_use.max_by(at => generated[islands[at]]) else return []
   in_use.filter(at => islands[at] != islands[hub])
+}
+
+pub fn junctions_in_use(load: Load) -> List<Int> {
+  junctions = List.filled_by(load.demand.size, at => at)
+  junctions.filter(at => load.demand[at] > 0 or load.generation[at] > 0)
 }
 
 // A line that's exactly at its limit isn't overloaded.

@@ -47,12 +47,29 @@ fn Security.trip(self, grid: Grid, load: Load, is_out: [Bool], line: Size) -> Tr
 }
 
 // Whether this line's trip would disconnect someone with none, or just one, of the booked lines
-// out. `tripped` flags those and the line itself, which stands for none of them.
+// out. `tripped` flags those and the line itself.
 fn is_unavoidable(grid: Grid, load: Load, tripped: [Bool], line: Size) -> Bool {
-  for other, is_out in tripped {
-    if not is_out { continue }
-    pair = List.filled_by(tripped.size, each => each == line or each == other)
-    if not safety.cut_off(grid, load, pair).is_empty() { return true }
+  search = Search { grid, in_use: safety.junctions_in_use(load), line }
+  search.needs_just_one(tripped, grid.islands(tripped), 0, tripped.size)
+}
+
+type Search { grid: read Grid, in_use: List<Int>, line: Size }
+
+// The same, where the booked lines in `tripped` are all in `first..end`, and it leaves `islands`.
+// Trying each of them would take far longer than solving the flows. So they're tried in halves,
+// since if nobody is disconnected with a whole half out, nobody is with just one of its lines out.
+fn Search.needs_just_one(self, tripped: [Bool], islands: [Int], first: Size, end: Size) -> Bool {
+  claim terminates
+
+  if @in_use.all(at => islands[at] == islands[@in_use[0]]) { return false }
+  if end - first <= 1 { return true }
+
+  middle = (first + end) / 2
+  for (from, to) in [(first, middle), (middle, end)] {
+    fewer = List.filled_by(tripped.size, i => i == @line or (tripped[i] and from <= i < to))
+
+    // allow(deep-input): each level halves the lines.
+    if @needs_just_one(fewer, @grid.join_islands(fewer, copy islands), from, to) { return true }
   }
 
   false

@@ -1,4 +1,6 @@
-import ./grid { Thousandths }
+import random
+import ./grid { Megawatts, Ohms, Thousandths }
+import ./model { Model, Wire, up_to }
 import ./safety { Overload }
 import ./samples { grid_of, load_of, watching_all, without }
 
@@ -62,4 +64,26 @@ test "a trip is at risk even if it disconnects more with all of the jobs than wi
 test "if one job already disconnects someone, every trip is at risk" {
   expect study_of(with_spur(), [20, -10, -10], [3], 100)
     == [0, 1, 2].map(line => Trip { line, verdict: :at_risk, finding: :cuts_off([2]) })
+}
+
+test "on larger grids, the same trips are at risk as in the model" (seed: u64) {
+  var rng = random.new(seed)
+  size = 2 + rng.below(9)
+  wires = List.filled_by(size - 1 + rng.below(size + 2), i => {
+    from = if i + 1 < size { i + 1 } else { 1 + rng.below(size - 1) }
+    Wire { from, to: rng.below(from), reactance: 1, limit: 100 }
+  })
+
+  var surpluses = List.filled_by(size, _ => -rng.below(2))
+  surpluses[0] -= surpluses.sum()
+  booked = up_to(wires.size).filter(_ => rng.below(4) == 0)
+
+  expected = Model { junction_count: size, lines: wires }
+  var lines = List<(Size, Size, Ohms, Megawatts)>()
+  for wire in wires { lines.push((wire.from, wire.to, 1, 100)) }
+  for trip in study_of(grid_of(size, lines), surpluses.map(it => Thousandths(it)), booked, 100) {
+    is_at_risk = expected.disconnects(surpluses, [trip.line])
+      or booked.any(one => expected.disconnects(surpluses, [trip.line, one]))
+    expect (trip.verdict is :at_risk) == is_at_risk
+  }
 }

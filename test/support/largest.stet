@@ -18,6 +18,7 @@ data Period {
 }
 
 data Forecast is Json { periods: List<Period> }
+data Security is Json { watched_lines: List<Text>, emergency_percent: Int }
 pub data Job is Json { line: Text, first_day: Date, last_day: Date }
 pub data Made is Json { id: Text }
 pub data Review is Json { reconfirmed: List<Text>, for_review: List<Text> }
@@ -30,6 +31,9 @@ pub data Refusal is Json {
 }
 
 pub data Listed is Json { bookings: List<Made>, unsafe_days: List<Date> }
+
+pub data Trip { result: Text }
+pub data Study is Json { trips: List<Trip> }
 
 // Days count from today. Day 0 isn't used, since it may pass while this runs.
 pub const last_day = 730
@@ -92,6 +96,13 @@ fn powers(peak: Int, turn: Int) -> Map<Text, Int> {
   Map.of_pairs(List.filled_by(60, at => (long_name(at), peak * (1 + (at + turn) % 60) / 60)))
 }
 
+pub fn watch_all(api: web.Client, grid_id: Str) -> Review {
+  watched_lines = List.filled_by(120, i => long_name(i))
+  body = json.encode(Security { watched_lines, emergency_percent: 200 })
+  request = web.Request { method: "PUT", body: :json(body) }
+  json.decode<Review>(api.request("/grids/{grid_id}/security", request).body)
+}
+
 pub fn job(line: Int, today: Date, first: Int, last: Int) -> Job {
   Job { line: long_name(line), first_day: after(today, first), last_day: after(today, last) }
 }
@@ -124,16 +135,52 @@ pub fn enter_corridor(api: web.Client) -> Text {
 }
 
 pub fn send_down_corridor(api: web.Client, grid_id: Str, first: Date, last: Date, megawatts: Int) {
+  send_to(api, grid_id, first, last, [1], megawatts)
+}
+
+// Junction 0 sends this much to each of the customers.
+pub fn send_to(
+  api: web.Client,
+  grid_id: Str,
+  first: Date,
+  last: Date,
+  customers: [Int],
+  megawatts: Int,
+) {
   period = Period {
     first_day: first,
     last_day: last,
-    demand_mw: Map.of_pairs([(long_name(1), megawatts)]),
-    generation_mw: Map.of_pairs([(long_name(0), megawatts)]),
+    demand_mw: Map.of(customers, at => (long_name(at), megawatts)),
+    generation_mw: Map.of_pairs([(long_name(0), megawatts * customers.size)]),
   }
 
   _ = api.post_json<Review>("/grids/{grid_id}/forecast", json.encode(Forecast {
     periods: [period],
   }))
+}
+
+// A ring. Lines 0 to 28 lead from junction 1 round to junction 0. The other way has 30 steps of
+// three lines each, and then line 119 by itself.
+fn enter_ring(api: web.Client) -> Text {
+  stops = List.filled_by(61, i => if i < 29 { i + 1 } else if i == 29 { 0 } else { max(i % 60, 1) })
+  enter_lines(api, List.filled_by(120, i => {
+    step = if i < 29 { i } else { 29 + (i - 29) / 3 }
+    (from, to) = (long_name(stops[step]), long_name(stops[step + 1]))
+    Line { name: long_name(i), from, to, reactance: 1, limit_mw: 1_000 }
+  }))
+}
+
+// Books all of the ring's other way but lines 29 and 30, from day 2 on, with six jobs listed.
+// A trip of any of the first 29 lines is then at risk, and only the last booked line shows that.
+pub fn book_half_of_ring(api: web.Client, today: Date) -> Text {
+  grid_id = enter_ring(api)
+  send_down_corridor(api, grid_id, after(today, 1), after(today, last_day), 10)
+  for line in reverse 31..120 {
+    book(api, grid_id, job(line, today, if line < 37 { 1 } else { 2 }, last_day))
+  }
+
+  send_down_corridor(api, grid_id, after(today, 1), after(today, 1), 100_000)
+  grid_id
 }
 
 // Signs up with the server, and returns a client that's signed in. It waits as long as the server
