@@ -60,7 +60,7 @@ pub fn advise(calendar: Calendar, line: Size, days: Span) -> Advice {
     bad_days.push(BadDay { day, problem, conflicts })
   }
 
-  clear = clear_days(calendar, line)
+  clear = clear_days(calendar, line, days, bad_days)
 
   // So what `nearest` claims of the clear days is true of the calendar.
   prove every first: Int {
@@ -160,8 +160,13 @@ fn Search.spend(edit self, outcomes: Int) {
 
 // ## The nearest clear dates
 
-// The days on which there's room for a job on this line.
-fn clear_days(calendar: Calendar, line: Size) -> Set<Int> {
+// The days on which there's room for a job on this line. `bad_days` are those of `days` that have
+// none, so that they aren't all examined again.
+fn clear_days(calendar: Calendar, line: Size, days: Span, bad_days: [BadDay]) -> Set<Int> {
+  proved require every day in days.first..days.last + 1 {
+    calendar.has_room(line, day) == not bad_days.any(bad => bad.day == day)
+  }
+
   claim every day in result { calendar.today <= day <= calendar.today + horizon }
   claim every day in calendar.today..calendar.today + horizon + 1 {
     result.has(day) == calendar.has_room(line, day)
@@ -173,7 +178,13 @@ fn clear_days(calendar: Calendar, line: Size) -> Set<Int> {
   for day in calendar.today..calendar.today + horizon + 1 {
     invariant safety.examine.calls.size <= 64 * (day - calendar.today)
 
-    if calendar.has_room(line, day) { clear.add(day) }
+    is_clear = if days.has(day) {
+      not bad_days.any(bad => bad.day == day)
+    } else {
+      calendar.has_room(line, day)
+    }
+
+    if is_clear { clear.add(day) }
   }
 
   clear

@@ -15,9 +15,9 @@ import ./state { Booking, database, Description }
 // Bookings that have ended don't count.
 const max_open_bookings = 2_000
 
-// At the largest sizes, with six jobs under review on every day, a change takes up to about 6 s,
-// and a refusal with its explanation about 10 s.
-pub const solving: http.Options = http.Options { cpu: 16s }
+// At the largest sizes, with six jobs under review on every day and every line watched, a change or
+// a refusal takes up to about 10 s. The rest is for a slower or busier machine.
+pub const solving: http.Options = http.Options { cpu: 30s }
 
 pub fn add_routes(edit router: http.Router<Text>) {
   router.read("GET /grids/:grid_id/bookings", list)
