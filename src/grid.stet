@@ -47,13 +47,18 @@ pub spec fn Grid.connects(self, is_out: [Bool], a: Int, b: Int) -> Bool {
   }
 }
 
-// For each junction, returns the one that stands for all those that it's connected to.
+// Whether `islands` has, for each junction, the one that stands for all that it's connected to.
+pub spec fn Grid.has_islands(self, is_out: [Bool], islands: [Int]) -> Bool {
+  islands.size == @junctions.size
+    and (every junction, island in islands { @connects(is_out, junction, island) })
+    and every a in 0..islands.size {
+      every b in 0..islands.size { (islands[a] == islands[b]) == @connects(is_out, a, b) }
+    }
+}
+
 pub fn Grid.islands(self, is_out: [Bool]) -> List<Int> {
   require is_out.size == @lines.size
-  claim result.size == @junctions.size
-  claim every a in 0..result.size {
-    every b in 0..result.size { (result[a] == result[b]) == @connects(is_out, a, b) }
-  }
+  claim @has_islands(is_out, result)
 
   @join_islands(is_out, List.filled_by(@junctions.size, junction => junction))
 }
@@ -61,6 +66,8 @@ pub fn Grid.islands(self, is_out: [Bool]) -> List<Int> {
 // The same, but quicker, given the islands that there would be with more lines out.
 pub fn Grid.join_islands(self, is_out: [Bool], take islands: List<Int>) -> List<Int> {
   require is_out.size == @lines.size, islands.size == @junctions.size
+  proved require every junction, island in islands { @connects(is_out, junction, island) }
+  claim @has_islands(is_out, result)
 
   for i, line in @lines {
     invariant every junction, island in islands { @connects(is_out, junction, island) }

@@ -7,7 +7,7 @@ pub data Overload { line: Int, watts: Int }
 // `:cuts_off` lists junctions. Flows aren't worked out then, since an island may not balance.
 pub type Finding = safe | cuts_off(List<Int>) | overloads(List<Overload>)
 
-spec fn is_in_use(load: Load, junction: Int) -> Bool {
+pub spec fn is_in_use(load: Load, junction: Int) -> Bool {
   0 <= junction < load.demand.size and (load.demand[junction] > 0 or load.generation[junction] > 0)
 }
 
@@ -78,6 +78,8 @@ pub fn cut_off(grid: Grid, load: Load, is_out: [Bool]) -> List<Int> {
 }
 
 pub fn junctions_in_use(load: Load) -> List<Int> {
+  claim every at: Int { result.has(at) == is_in_use(load, at) }
+
   junctions = List.filled_by(load.demand.size, at => at)
   junctions.filter(at => load.demand[at] > 0 or load.generation[at] > 0)
 }
