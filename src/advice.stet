@@ -45,15 +45,17 @@ pub fn advise(calendar: Calendar, line: Size, days: Span) -> Advice {
   }
 
   // However many jobs are booked, the work is limited. Each day that's asked for, and each that
-  // could be suggested, has 64 outcomes at most, and the search for conflicts may examine 100,000.
+  // could be suggested, has at most 64 mixtures and a trip for each watched line, and the search
+  // for conflicts may examine 100,000 of either.
+  spec daily = 64 + calendar.security.watched_lines.size
   claim if succeeds {
-    safety.examine.calls.size <= 64 * (length + 1) + 64 * (horizon + 1) + 100_000
+    safety.examine.calls.size <= daily * (length + 1) + daily * (horizon + 1) + 100_000
   }
 
   var bad_days = List<BadDay>(), search = Search { outcomes_left: max_outcomes_searched }
   for day in days.first..days.last + 1 {
     invariant safety.examine.calls.size + search.outcomes_left
-      <= 64 * (day - days.first) + max_outcomes_searched
+      <= daily * (day - days.first) + max_outcomes_searched
 
     problem = problem_on(calendar, line, day) else continue
     conflicts = some(search.conflicts_on(calendar, line, day)) catch RanOut {} { none }
@@ -78,7 +80,7 @@ spec fn could_book(calendar: Calendar, line: Size, first: Int, length: Int) -> B
 
 fn problem_on(calendar: Calendar, line: Size, day: Int) -> Problem? {
   claim (result is none) == calendar.has_room(line, day)
-  claim safety.examine.calls.size <= 64
+  claim safety.examine.calls.size <= 64 + calendar.security.watched_lines.size
 
   booked = calendar.outages_on(day)
   with_new = booked + [Outage { line, status: :approved }]
@@ -172,11 +174,12 @@ fn clear_days(calendar: Calendar, line: Size, days: Span, bad_days: [BadDay]) ->
     result.has(day) == calendar.has_room(line, day)
   }
 
-  claim safety.examine.calls.size <= 64 * (horizon + 1)
+  spec daily = 64 + calendar.security.watched_lines.size
+  claim safety.examine.calls.size <= daily * (horizon + 1)
 
   var clear = Set<Int>()
   for day in calendar.today..calendar.today + horizon + 1 {
-    invariant safety.examine.calls.size <= 64 * (day - calendar.today)
+    invariant safety.examine.calls.size <= daily * (day - calendar.today)
 
     is_clear = if days.has(day) {
       not bad_days.any(bad => bad.day == day)

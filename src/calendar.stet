@@ -49,10 +49,26 @@ pub spec fn Calendar.is_safe_with(self, day: Int, outages: [Outage]) -> Bool {
   }
 }
 
+// The lines that are out if all of these outages go ahead.
+pub spec fn all_lines_of(grid: Grid, outages: [Outage]) -> [Bool] {
+  range_list(0, grid.lines.size).map(line => outages.any(outage => outage.line == line))
+}
+
+// Trips are studied in just that outcome.
+pub spec fn Calendar.survives_trips_with(self, day: Int, outages: [Outage]) -> Bool {
+  load = @loads.get(day) else return true
+  @security.is_met(@grid, load, all_lines_of(@grid, outages))
+}
+
+spec fn Calendar.fails_trip_with(self, day: Int, outages: [Outage]) -> Bool {
+  @loads.get(day) is some(load) and @security.is_broken(@grid, load, all_lines_of(@grid, outages))
+}
+
 // The only grounds on which a day may be held against a job.
 spec fn Calendar.is_unsafe_with(self, day: Int, outages: [Outage]) -> Bool {
   load = @loads.get(day) else return true
   outages.count(outage => outage.status is :under_review) > max_under_review
+    or @fails_trip_with(day, outages)
     or any is_out: List<Bool> {
       is_outcome(@grid, outages, is_out) and safety.is_unsafe(@grid, load, is_out)
     }
@@ -62,18 +78,17 @@ pub spec fn booked_on(jobs: [Job], day: Int) -> [Outage] {
   jobs.filter(job => job.days.first <= day <= job.days.last).map(job => job.outage)
 }
 
-// On each remaining day of each approved job, nobody is cut off and no line is overloaded.
+// On each remaining day of each approved job, nobody is cut off, no line is overloaded and no trip
+// fails.
 pub spec fn Calendar.is_sound(self) -> Bool {
   every job in @jobs {
     every day in max(job.days.first, @today)..job.days.last + 1 {
-      if job.outage.status is :approved { @is_safe_with(day, booked_on(@jobs, day)) }
+      if job.outage.status is :approved {
+        @is_safe_with(day, booked_on(@jobs, day))
+          and @survives_trips_with(day, booked_on(@jobs, day))
+      }
     }
   }
-}
-
-// The lines that are out if all of these outages go ahead.
-spec fn all_lines_of(grid: Grid, outages: [Outage]) -> [Bool] {
-  range_list(0, grid.lines.size).map(line => outages.any(outage => outage.line == line))
 }
 
 // ## One day
@@ -153,12 +168,23 @@ fn examine_mixtures(grid: Grid, load: Load, is_out: [Bool], undecided: [Int]) ->
 
 // The first trip that fails if all of these outages go ahead. Their statuses don't matter.
 pub fn Calendar.failing_trip(self, day: Int, outages: [Outage]) -> Trip? {
+  claim if result is none {
+    @survives_trips_with(day, outages)
+  } else {
+    @fails_trip_with(day, outages)
+  }
+
+  claim safety.examine.calls.size <= @security.watched_lines.size
+
   if @security.watched_lines.is_empty() { return none }
   load = try @loads.get(day)
   @security.first_failure(@grid, load, lines_out(@grid, outages, with_review: true))
 }
 
 fn Calendar.fails_trip_as_booked(self, day: Int) -> Bool {
+  spec booked = booked_on(@jobs, day)
+  claim if result { @fails_trip_with(day, booked) } else { @survives_trips_with(day, booked) }
+
   not @security.watched_lines.is_empty() and @failing_trip(day, @outages_on(day)) is not none
 }
 
@@ -174,7 +200,7 @@ pub fn Calendar.has_room(self, line: Size, day: Int) -> Bool {
   spec is_taken = booked.any(outage => outage.line == line)
   spec with_new = booked + [Outage { line, status: :approved }]
   claim if result {
-    not is_taken and @is_safe_with(day, with_new)
+    not is_taken and @is_safe_with(day, with_new) and @survives_trips_with(day, with_new)
   } else {
     is_taken or @is_unsafe_with(day, with_new)
   }
@@ -212,9 +238,9 @@ fn Calendar.is_unsafe_as_booked(self, day: Int) -> Bool {
   spec all_out = all_lines_of(@grid, booked_on(@jobs, day))
   claim match @loads.get(day) {
     some(load) => if result {
-      safety.is_unsafe(@grid, load, all_out)
+      safety.is_unsafe(@grid, load, all_out) or @security.is_broken(@grid, load, all_out)
     } else {
-      safety.is_safe(@grid, load, all_out)
+      safety.is_safe(@grid, load, all_out) and @security.is_met(@grid, load, all_out)
     }
     none => not result
   }
@@ -273,12 +299,14 @@ spec fn Calendar.is_safe_as_booked(self, day: Int) -> Bool {
     and safety.is_safe(@grid, load, all_lines_of(@grid, booked_on(@jobs, day)))
 }
 
-// Whether each remaining day of each job has a forecast, and isn't unsafe with all of them out.
+// Whether each remaining day of each job has a forecast, isn't unsafe with all of them out, and
+// fails no trip.
 spec fn Calendar.has_no_unsafe_day(self) -> Bool {
   every job in @jobs {
     every day in max(job.days.first, @today)..job.days.last + 1 {
       @loads.get(day) is some(load)
         and not safety.is_unsafe(@grid, load, all_lines_of(@grid, booked_on(@jobs, day)))
+        and not @fails_trip_with(day, booked_on(@jobs, day))
     }
   }
 }
@@ -316,27 +344,38 @@ pub fn Calendar.review(edit self) -> Review {
   // Listing a job doesn't change a day's trips, so they're studied just once.
   failing = @days_of(@jobs).filter(day => @fails_trip_as_booked(day))
   _ = @list_jobs_on(failing)
+  proof listing_is_needed(afresh, self, failing)
 
   // A listed job may not go ahead, so its days are examined again, which can list others in turn.
   var unexamined = @days_of(@jobs)
   while not unexamined.is_empty() {
     invariant @is_sound_except(unexamined)
     invariant @lists_none_needlessly()
+    invariant every job in @jobs { not job.is_approved_on_any(failing) }
     invariant every day in unexamined { day >= @today }
     invariant if (old self).has_no_unsafe_day() { @jobs == afresh.jobs }
 
     threatened = unexamined.filter(day => @threatens_approval(day))
+    proof only_threats_are_left(self, unexamined, threatened)
     spec before = self
     unexamined = @list_jobs_on(threatened)
     proof listing_is_needed(before, self, threatened)
   }
 
+  proof approvals_survive_trips(afresh, self, failing)
   proof approvals_are_safe_as_booked(self)
   proof each_job_has_one_status(@jobs)
   Review { reconfirmed: @ids_of(:approved), for_review: @ids_of(:under_review) }
 }
 
+spec fn Calendar.is_no_threat(self, day: Int) -> Bool {
+  booked = booked_on(@jobs, day)
+  not booked.any(outage => outage.status is :approved) or @is_safe_with(day, booked)
+}
+
 fn Calendar.threatens_approval(self, day: Int) -> Bool {
+  claim if result { @is_unsafe_with(day, booked_on(@jobs, day)) } else { @is_no_threat(day) }
+
   outages = @outages_on(day)
   outages.any(outage => outage.status is :approved) and @problem_with(day, outages) is not none
 }

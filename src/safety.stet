@@ -28,6 +28,7 @@ pub spec fn is_within_limits(grid: Grid, power: PowerFlow, percent: Percent) -> 
 }
 
 pub spec fn is_safe_at(grid: Grid, load: Load, is_out: [Bool], percent: Percent) -> Bool {
+  opaque
   connects_everyone(grid, load, is_out) and any power: PowerFlow {
     power.fits_model(grid, load, is_out) and is_within_limits(grid, power, percent)
   }
@@ -36,6 +37,7 @@ pub spec fn is_safe_at(grid: Grid, load: Load, is_out: [Bool], percent: Percent)
 // This isn't just the opposite of `is_safe_at`, since within the tolerance there may be both a flow
 // that is over a limit and one that isn't.
 pub spec fn is_unsafe_at(grid: Grid, load: Load, is_out: [Bool], percent: Percent) -> Bool {
+  opaque
   not connects_everyone(grid, load, is_out) or any power: PowerFlow {
     power.fits_model(grid, load, is_out) and not is_within_limits(grid, power, percent)
   }

@@ -6,6 +6,12 @@ spec fn State.saved_grid(self, reader: Reader) -> Grid? {
   (try @grids.row(reader.owner)).read(reader)
 }
 
+spec fn State.saved_security(self, reader: Reader) -> Security? {
+  row = @security_settings.row(reader.owner)
+    else return Security { watched_lines: [], emergency_percent: 100 }
+  row.read(reader)
+}
+
 spec fn State.saved_load(self, reader: Reader, day: Date) -> Load? {
   (try @loads.row((reader.owner, day))).read(reader)
 }
@@ -47,6 +53,7 @@ spec fn State.has_jobs(self, reader: Reader, today: Int, jobs: [Job]) -> Bool {
 
 pub spec fn State.is_read_as(self, reader: Reader, calendar: Calendar) -> Bool {
   @saved_grid(reader) == calendar.grid
+    and @saved_security(reader) == calendar.security
     and @has_loads(reader, calendar.today, calendar.loads)
     and @has_jobs(reader, calendar.today, calendar.jobs)
 }
@@ -85,8 +92,28 @@ spec fn State.is_safe_on(self, reader: Reader, day: Date) -> Bool {
     }
 }
 
-// Rules 1 and 2 of NOTES.md, of the saved rows. From today on, nobody is cut off and no line is
-// overloaded on any day of an approved booking.
+// Whether `is_out` flags the lines of all of the day's bookings, whatever their statuses.
+spec fn State.is_all_out(self, reader: Reader, day: Date, is_out: [Bool]) -> Bool {
+  every line in 0..is_out.size {
+    is_out[line] == any id: Text {
+      @saved_booking(reader, id) is some(booking) and booking.takes_out(line, day)
+    }
+  }
+}
+
+spec fn State.survives_trips_on(self, reader: Reader, day: Date) -> Bool {
+  @saved_grid(reader) is some(grid)
+    and @saved_security(reader) is some(security)
+    and @saved_load(reader, day) is some(load)
+    and every is_out: List<Bool> {
+      if is_out.size == grid.lines.size and @is_all_out(reader, day, is_out) {
+        security.is_met(grid, load, is_out)
+      }
+    }
+}
+
+// Rules 1, 2 and 11 of NOTES.md, of the saved rows. From today on, nobody is cut off, no line is
+// overloaded and no trip fails on any day of an approved booking.
 spec fn State.is_sound(self, reader: Reader, today: Int) -> Bool {
   opaque
   every id: Text {
@@ -95,7 +122,7 @@ spec fn State.is_sound(self, reader: Reader, today: Int) -> Bool {
           and booking.status is :approved
           and booking.takes_out(booking.line, day)
           and day.day_number() >= today {
-        @is_safe_on(reader, day)
+        @is_safe_on(reader, day) and @survives_trips_on(reader, day)
       }
     }
   }
@@ -105,10 +132,11 @@ spec fn State.is_sound_everywhere(self, today: Int) -> Bool {
   every grid_id: Text { @is_sound(private_rows.read_as(grid_id), today) }
 }
 
-// Whether the grid has the same forecast and bookings as in `before`, and the same lines if it was
-// there at all.
+// Whether the grid has the same setting, forecast and bookings as in `before`, and the same lines
+// if it was there at all.
 spec fn State.has_rows_of(self, before: State, grid_id: Text) -> Bool {
   (before.grids.row(grid_id) is none or identical(@grids.row(grid_id), before.grids.row(grid_id)))
+    and identical(@security_settings.row(grid_id), before.security_settings.row(grid_id))
     and (every day: Date {
       identical(@loads.row((grid_id, day)), before.loads.row((grid_id, day)))
     })

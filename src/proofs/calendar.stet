@@ -62,11 +62,17 @@ proof fn no_fewer_are_listed(before: [Outage], after: [Outage]) {
   }
 }
 
+proof fn same_lines_are_out(grid: Grid, before: [Outage], after: [Outage]) {
+  require is_less_certain(before, after)
+  claim all_lines_of(grid, before) == all_lines_of(grid, after)
+}
+
 proof fn stays_unsafe(calendar: Calendar, day: Int, before: [Outage], after: [Outage]) {
   require is_less_certain(before, after), calendar.is_unsafe_with(day, before)
   claim calendar.is_unsafe_with(day, after)
 
   no_fewer_are_listed(before, after)
+  same_lines_are_out(calendar.grid, before, after)
 }
 
 proof fn approved_is_booked(jobs: [Job], at: Int, day: Int) {
@@ -125,6 +131,48 @@ proof fn listing_is_needed(before: Calendar, after: Calendar, days: [Int]) {
   }
 }
 
+// ## A review leaves no approved job unsafe
+
+proof fn only_threats_are_left(calendar: Calendar, unexamined: [Int], threatened: [Int]) {
+  require calendar.is_sound_except(unexamined)
+  require every day in unexamined { threatened.has(day) or calendar.is_no_threat(day) }
+  claim calendar.is_sound_except(threatened)
+}
+
+// ## Listing a job doesn't change a day's trips
+
+proof fn same_lines_are_booked(grid: Grid, before: [Job], after: [Job], day: Int) {
+  require lists_more(before, after)
+  claim all_lines_of(grid, booked_on(before, day)) == all_lines_of(grid, booked_on(after, day))
+
+  days_are_less_certain(before, after, day)
+  same_lines_are_out(grid, booked_on(before, day), booked_on(after, day))
+}
+
+proof fn approvals_survive_trips(before: Calendar, after: Calendar, failing: [Int]) {
+  require identical(after, Calendar { ..before, jobs: after.jobs }),
+    lists_more(before.jobs, after.jobs)
+  require every job in before.jobs {
+    every day in max(job.days.first, before.today)..job.days.last + 1 {
+      failing.has(day) or before.survives_trips_with(day, booked_on(before.jobs, day))
+    }
+  }
+
+  require every job in after.jobs {
+    job.outage.status is :under_review or not failing.any(day => job.days.has(day))
+  }
+
+  claim every job in after.jobs {
+    every day in max(job.days.first, after.today)..job.days.last + 1 {
+      if job.outage.status is :approved {
+        after.survives_trips_with(day, booked_on(after.jobs, day))
+      }
+    }
+  } by {
+    same_lines_are_booked(after.grid, before.jobs, after.jobs, day)
+  }
+}
+
 // ## A review and the days to put right
 
 proof fn approvals_are_safe_as_booked(calendar: Calendar) {
@@ -159,6 +207,7 @@ proof fn nothing_threatens(before: Calendar, after: Calendar) {
     }
   } by {
     one_outcome(after.grid, before.jobs, after.jobs, day)
+    same_lines_are_booked(after.grid, after.jobs, before.jobs, day)
   }
 }
 

@@ -40,6 +40,37 @@ proof fn day_is_safe(state: State, reader: Reader, loaded: Calendar, day: Date) 
   }
 }
 
+proof fn booked_lines_match(state: State, reader: Reader, loaded: Calendar, day: Date) {
+  require state.has_jobs(reader, loaded.today, loaded.jobs), day.day_number() >= loaded.today
+
+  spec booked = calendar.booked_on(loaded.jobs, day.day_number())
+  claim state.is_all_out(reader, day, calendar.all_lines_of(loaded.grid, booked))
+
+  prove every id: Text {
+    if state.is_open(reader, id, loaded.today) {
+      any job in loaded.jobs { job.id == id }
+    }
+  } by {
+    has_job(state, reader, loaded.today, loaded.jobs, id)
+  }
+}
+
+proof fn trips_match(state: State, reader: Reader, loaded: Calendar, day: Date) {
+  require state.is_read_as(reader, loaded), day.day_number() >= loaded.today
+
+  spec number = day.day_number()
+  claim state.survives_trips_on(reader, day)
+    == (loaded.loads.has(number)
+      and loaded.survives_trips_with(number, calendar.booked_on(loaded.jobs, number)))
+
+  booked_lines_match(state, reader, loaded, day)
+  prove every is_out: List<Bool> {
+    if is_out.size == loaded.grid.lines.size and state.is_all_out(reader, day, is_out) {
+      is_out == calendar.all_lines_of(loaded.grid, calendar.booked_on(loaded.jobs, number))
+    }
+  }
+}
+
 proof fn rows_are_sound(state: State, reader: Reader, loaded: Calendar) {
   require state.is_read_as(reader, loaded)
   claim if loaded.is_sound() { state.is_sound(reader, loaded.today) }
@@ -54,6 +85,19 @@ proof fn rows_are_sound(state: State, reader: Reader, loaded: Calendar) {
     }
   } by {
     day_is_safe(state, reader, loaded, day)
+  }
+
+  prove every day: Date {
+    if day.day_number() >= loaded.today
+        and loaded.loads.has(day.day_number())
+        and loaded.survives_trips_with(
+          day.day_number(),
+          calendar.booked_on(loaded.jobs, day.day_number()),
+        ) {
+      state.survives_trips_on(reader, day)
+    }
+  } by {
+    trips_match(state, reader, loaded, day)
   }
 }
 
@@ -86,9 +130,11 @@ proof fn job_is_safe(state: State, reader: Reader, loaded: Calendar, job: Job, n
     job.days.has(number),
     number >= loaded.today
   claim loaded.is_safe_with(number, calendar.booked_on(loaded.jobs, number))
+  claim loaded.survives_trips_with(number, calendar.booked_on(loaded.jobs, number))
 
   day = dates.date_of(number)
-  prove state.is_safe_on(reader, day)
+  trips_match(state, reader, loaded, day)
+  prove state.is_safe_on(reader, day) and state.survives_trips_on(reader, day)
   prove every is_out: List<Bool> {
     if calendar.is_outcome(loaded.grid, calendar.booked_on(loaded.jobs, number), is_out) {
       state.could_be_out(reader, day, is_out)
@@ -107,6 +153,7 @@ proof fn calendar_is_sound(state: State, reader: Reader, loaded: Calendar) {
     every day in max(job.days.first, loaded.today)..job.days.last + 1 {
       if job.outage.status is :approved {
         loaded.is_safe_with(day, calendar.booked_on(loaded.jobs, day))
+          and loaded.survives_trips_with(day, calendar.booked_on(loaded.jobs, day))
       }
     }
   } by {
