@@ -3,7 +3,8 @@
 An HTTP service that books maintenance on transmission lines. Analysts enter a small grid and its
 daily demand and generation, and planners request dates. For each day the service works out where
 the power would flow instead, by the linear ("DC") flow model. It approves the outage, or answers
-with the overloaded lines, the conflicting jobs and the nearest clear dates.
+with the overloaded lines, the conflicting jobs and the nearest clear dates. A grid can also refuse
+work that would leave it one trip from failing (N-1).
 
 ## Running it
 
@@ -56,6 +57,9 @@ each to three places. A write that's repeated with the same `idempotency-key` he
 | `PUT`, `DELETE /grids/:grid/team/:name` | For analysts. Gives a member the `role` of `analyst` or `planner`, or removes them |
 | `POST /grids/:grid/forecast` | For analysts. Replaces the forecast of some days, and returns the ids of the bookings that are `reconfirmed` and of those `for_review` |
 | `GET /grids/:grid/forecast/:day` | Shows a day's forecast |
+| `PUT /grids/:grid/security` | For analysts. Replaces the `watched_lines` and the `emergency_percent`, and answers as a forecast does |
+| `GET /grids/:grid/security` | Shows those two |
+| `GET /grids/:grid/trips/:day` | Shows the `trips` of any day that has a forecast, each with its `line`, `result`, `overloaded_lines` and `disconnected` |
 | `GET /grids/:grid/flows/:day` | Shows each line's flow, with all of that day's booked lines out |
 | `POST /grids/:grid/bookings` | Requests an outage. It's 201 with the booking, or 409 with an explanation |
 | `GET /grids/:grid/bookings`, `/bookings/:id` | Lists the bookings, or shows one. Its `status` is `approved` or `under_review` |
@@ -66,15 +70,34 @@ each to three places. A write that's repeated with the same `idempotency-key` he
 The lists of grids and bookings come in pages: pass a reply's `next` as `?from=`.
 
 `unsafe_days` are the dates to put right, earliest first: those from today on that have a booking,
-and on which someone is disconnected or a line is overloaded with all of their booked lines out.
+and on which someone is disconnected or a line is overloaded with all of their booked lines out, or a
+trip fails.
 
 An explanation has:
 - `problems`, one for each bad day. Its `reason` is `overload`, `disconnection`, `line_booked`,
-  `no_forecast` or `too_many_under_review`. It lists the `overloaded_lines` with their flows, the
-  `disconnected` junctions, and the ids of that day's `conflicts`. Those are null if the search for
-  them ran out, which takes many bad days with many jobs on each. Ask for fewer days to see them.
+  `no_forecast`, `too_many_under_review` or, if it's none of those, `trip`. It lists the
+  `overloaded_lines` with their flows, the `disconnected` junctions, and the ids of that day's
+  `conflicts`. Those are null if the search for them ran out, which comes sooner with more jobs and
+  more watched lines. Ask for fewer days to see them. For a `trip`, `tripped_line` is the first that
+  fails, and the lines and junctions are that trip's, with emergency limits. Otherwise it's null.
 - `conflicting_jobs`, which has each of those bookings once.
 - `clear_earlier` and `clear_later`, the nearest clear dates of the same length, or null.
+
+A day's trips are studied with all of its booked lines out, including those under review and any that's
+being requested. Each watched line that's still in service trips in turn, and nothing is redispatched.
+A line may then carry `emergency_percent` of its limit, from 100 to 200, rounded down to three places.
+A grid starts with no lines watched, and 100. Nothing is approved or reconfirmed on a day with a
+failing trip. A trip's `result` is the first of these that fits:
+
+| Result | When | Fails |
+|-|-|-|
+| `at_risk` | It disconnects someone, and also would with none, or just one, of the booked lines out | No |
+| `disconnection` | It disconnects someone | Yes |
+| `overload` | Any line, watched or not, is over its emergency limit | Yes |
+| `ok` | Otherwise | No |
+
+**Trips aren't studied in the other mixtures of listed jobs.** So if a listed job doesn't go ahead, an
+approved day may not survive a trip. Cancelling that job reviews the day without it.
 
 A grid has up to 60 junctions and 120 lines, with powers up to 100,000 MW and reactances from 0.001
 to 1,000 ohms. Forecasts and bookings reach 730 days ahead. A member may enter 100 grids, and each
@@ -84,32 +107,35 @@ A day is judged in every mixture of up to six jobs under review, and one with mo
 limit spreads where eight jobs always overlap, since the jobs that are listed crowd their other days.
 One unsafe day then lists them all, until it's put right, or has passed and there's a review.
 
-At the largest sizes, with six listed jobs and an approved one on every day, the slowest request that
-was measured took **10 s**, and was a two-year refusal. The slowest forecast or cancellation took 6 s,
-and other writes wait for those. slow/most_work.stet times them. A request has 30 s, so several of the
-slowest at once can still run out of time.
+At the largest sizes, with every line watched and six listed jobs on every day, the slowest request that
+was measured took **10.1 s**. It was a cancellation with eight jobs a day, which leaves nearly every
+line to trip, and other writes wait for it. The slowest two-year refusal took 9.3 s, or 5.8 s with
+62 jobs a day. With no line watched, nothing took over 5.3 s. slow/most_work.stet times them. A
+request has 30 s, so several of the slowest at once can still run out of time.
 
-The first start on an earlier version's data reviews every grid before it serves any, which may list
-bookings that were approved, and reconfirms those that only the old limit of three listed. Going back
-to that version then takes a backup.
+The first start on data from when a day allowed three listed jobs reviews every grid before it serves
+any, which may list bookings that were approved, and reconfirms those that only that limit listed.
+Going back to that version then takes a backup. Later data needs no review, but a version from before
+there were trips won't start once a security setting has been saved.
 
 ## How sure it is
 
 A day is *safe* if nobody is disconnected and no line is overloaded, whichever of its jobs under
-review go ahead.
+review go ahead. That's at the ordinary limits, and before any trip.
 
 **Checked on every call.** Power balances at every junction to within **0.0001 MW**. The solver uses
 floating point and isn't proved, so each answer is checked in whole watts, and a request fails
 rather than use one that's out. What's proved about flows is proved to that tolerance. The store also
-works the flows out again before it saves any change to a forecast or a booking, and refuses one that
-leaves an approved outage unsafe, or that alters a grid.
+works the flows out again before it saves any change to a forecast, a setting or a booking, and
+refuses one that leaves an approved outage unsafe or with a failing trip, or that alters a grid.
 
 **Proved about the saved rows:**
-- Every route keeps each remaining day of each approved booking safe, on every grid. That starts from
-  an empty store or a review, and supposes that the clock isn't set back to an earlier day.
+- Every route keeps each remaining day of each approved booking safe and free of failing trips, on
+  every grid. That starts from an empty store or a review, and supposes that the clock isn't set back
+  to an earlier day.
 - If the store's own check passes a grid, then that holds of the grid's rows.
-- Reading a grid's calendar gives each day's forecast from today on, and each booking that hasn't
-  ended, once and as it's saved.
+- Reading a grid's calendar gives its setting, each day's forecast from today on, and each booking
+  that hasn't ended, once and as it's saved.
 - A review puts each booking that hasn't ended in exactly one of its two lists, once. It saves the
   statuses that those lists give, and changes nothing else.
 - A booking is saved just when the calendar has room on each of its days, and saving it changes no
@@ -118,34 +144,41 @@ leaves an approved outage unsafe, or that alters a grid.
   refuses anyone else in the same way whether or not the grid exists.
 - Only its team makes a grid's bookings, and only its planner or an analyst cancels one. Nothing in a
   booking changes but its status, which takes the team or an upgrade's review.
-- Only its analysts change a grid's forecast and its team, and nobody changes their own role.
+- Only its analysts change a grid's forecast, its security setting and its team, and nobody changes
+  their own role.
 
 **Proved about a calendar that has been read:**
 - The check of the balance is right. A line that's out carries nothing, and any other carries the
   difference of its ends' angles over its reactance, to the nearest watt.
+- Given the lines that are out, a study has a trip for each watched line in service, in the grid's
+  order, and its result is as in the table above.
 - A day has no room only if it has no forecast, already has a job on that line, has too many jobs
-  under review, or wouldn't be safe.
+  under review, wouldn't be safe or would fail a trip.
 - Each booking that a review lists has a remaining day that would have no forecast, have too many
-  other jobs under review, or not be safe, if it alone were approved again. That's as the review left
-  things: a later booking, or a day's passing, can clear one that stays listed until the next review.
+  other jobs under review, not be safe or fail a trip, if it alone were approved again. That's as the
+  review left things: a later booking, or a day's passing, can clear one that stays listed until the
+  next review.
   Those other jobs may be listed for the same reason, so this allows the spreading that's described above.
 - The days to put right are in order, each once. Each is today or later, has a booking, and is unsafe
-  with all of its booked lines out. Any other booked day from today on is safe with them out, or has
-  no forecast.
-- A review lists every booking that has a remaining day which isn't safe with all of its booked lines
-  out. If each of those days has a forecast and none is unsafe like that, it reconfirms them all.
+  or fails a trip with all of its booked lines out. Any other booked day from today on is safe and
+  fails no trip with them out, or has no forecast.
+- A review lists every booking that has a remaining day which isn't safe, or fails a trip, with all of
+  its booked lines out. If each of those days has a forecast and none is like that, it reconfirms them all.
 - The advice behind an explanation has a problem for just the days that have no room. The dates that
   it suggests have room, and no nearer ones between today and 730 days on do.
-- However many jobs are booked, that advice examines at most 64 outcomes for each day that's asked for
-  or could be suggested, and 100,000 more to find conflicts.
+- However many jobs are booked, that advice examines at most 64 outcomes and one trip for each watched
+  line, on each day that's asked for or could be suggested, and 100,000 more to find conflicts. That
+  doesn't count the work of telling whether a trip is `at_risk`, which solves no flows.
 
 The proofs take the store library's word for its tables. They say nothing of a request that panics or
 runs out of time, which saves nothing.
 
 **Only tested:**
 - Turning requests into grids, forecasts and bookings, and results into replies. That includes the
-  JSON of a review, and that a forecast's route reviews even when no booking has become unsafe.
+  JSON of a review, and that a forecast or a setting is followed by a review even when no booking has
+  become unsafe.
 - Which reason, lines, junctions and jobs an explanation gives, and that each job it names is needed.
+  Also which failing trip it names, and the lines and junctions that a study lists.
 - That the solver finds an answer, and that flows are right to the watt.
 - That `unsafe_days` and a review agree about a flow that's within the tolerance of its limit.
 - That a review with nothing changed lists no approved booking.

@@ -59,7 +59,7 @@ pub type State {
 
 pub State is store.Tables
 
-// Raise this whenever what may be approved changes, so that the next start reviews every grid.
+// Raise this whenever what a saved grid may approve changes, so that the next start reviews each.
 pub const safety_version = 2
 
 pub fn State.awaits_upgrade(self) -> Bool { @reviewed_by_version < safety_version }
