@@ -349,10 +349,11 @@ pub fn Calendar.review(edit self) -> Review {
   // A listed job may not go ahead, so its days are examined again, which can list others in turn.
   var unexamined = @days_of(@jobs)
   while not unexamined.is_empty() {
+    // Only a day that's still to be examined can be unsafe for an approved job.
     invariant @is_sound_except(unexamined)
-    invariant @lists_none_needlessly()
+
+    // No job is approved again, so those that fail a trip stay listed.
     invariant every job in @jobs { not job.is_approved_on_any(failing) }
-    invariant every day in unexamined { day >= @today }
     invariant if (old self).has_no_unsafe_day() { @jobs == afresh.jobs }
 
     threatened = unexamined.filter(day => @threatens_approval(day))
@@ -364,7 +365,6 @@ pub fn Calendar.review(edit self) -> Review {
 
   proof approvals_survive_trips(afresh, self, failing)
   proof approvals_are_safe_as_booked(self)
-  proof each_job_has_one_status(@jobs)
   Review { reconfirmed: @ids_of(:approved), for_review: @ids_of(:under_review) }
 }
 

@@ -70,6 +70,7 @@ pub fn Grid.join_islands(self, is_out: [Bool], take islands: List<Int>) -> List<
   claim @has_islands(is_out, result)
 
   for i, line in @lines {
+    // Each junction is connected to the one that stands for its island.
     invariant every junction, island in islands { @connects(is_out, junction, island) }
 
     // Each working line so far has both of its ends on one island.

@@ -152,7 +152,6 @@ fn Search.needs_just_one(self, tripped: [Bool], islands: [Int], first: Size, end
   claim result == has_pair(@grid, @load, tripped, @line)
 
   is_connected = @in_use.all(at => islands[at] == islands[@in_use[0]])
-  prove is_connected == safety.connects_everyone(@grid, @load, tripped)
   proof pairs_are_no_worse(@grid, @load, tripped, @line)
   if is_connected { return false }
   if end - first <= 1 {
@@ -163,7 +162,6 @@ fn Search.needs_just_one(self, tripped: [Bool], islands: [Int], first: Size, end
   middle = (first + end) / 2
   for (from, to) in [(first, middle), (middle, end)] {
     fewer = List.filled_by(tripped.size, i => i == @line or (tripped[i] and from <= i < to))
-    proof returns_keep_connections(@grid, tripped, fewer)
 
     // allow(deep-input): each level halves the lines.
     if @needs_just_one(fewer, @grid.join_islands(fewer, copy islands), from, to) { return true }

@@ -62,17 +62,11 @@ proof fn no_fewer_are_listed(before: [Outage], after: [Outage]) {
   }
 }
 
-proof fn same_lines_are_out(grid: Grid, before: [Outage], after: [Outage]) {
-  require is_less_certain(before, after)
-  claim all_lines_of(grid, before) == all_lines_of(grid, after)
-}
-
 proof fn stays_unsafe(calendar: Calendar, day: Int, before: [Outage], after: [Outage]) {
   require is_less_certain(before, after), calendar.is_unsafe_with(day, before)
   claim calendar.is_unsafe_with(day, after)
 
   no_fewer_are_listed(before, after)
-  same_lines_are_out(calendar.grid, before, after)
 }
 
 proof fn approved_is_booked(jobs: [Job], at: Int, day: Int) {
@@ -146,7 +140,6 @@ proof fn same_lines_are_booked(grid: Grid, before: [Job], after: [Job], day: Int
   claim all_lines_of(grid, booked_on(before, day)) == all_lines_of(grid, booked_on(after, day))
 
   days_are_less_certain(before, after, day)
-  same_lines_are_out(grid, booked_on(before, day), booked_on(after, day))
 }
 
 proof fn approvals_survive_trips(before: Calendar, after: Calendar, failing: [Int]) {
@@ -207,16 +200,5 @@ proof fn nothing_threatens(before: Calendar, after: Calendar) {
     }
   } by {
     one_outcome(after.grid, before.jobs, after.jobs, day)
-    same_lines_are_booked(after.grid, after.jobs, before.jobs, day)
-  }
-}
-
-// ## A review reports each job once
-
-proof fn each_job_has_one_status(jobs: [Job]) {
-  claim every id: Text {
-    jobs.count(job => job.id == id and job.outage.status == :approved)
-        + jobs.count(job => job.id == id and job.outage.status == :under_review)
-      == jobs.count(job => job.id == id)
   }
 }

@@ -7,11 +7,6 @@ proof fn days_have_own_numbers() {
   }
 }
 
-proof fn has_job(state: State, reader: Reader, today: Int, jobs: [Job], id: Text) {
-  require state.has_jobs(reader, today, jobs), state.is_open(reader, id, today)
-  claim any job in jobs { job.id == id }
-}
-
 proof fn outcomes_match(state: State, reader: Reader, loaded: Calendar, day: Date, is_out: [Bool]) {
   require state.has_jobs(reader, loaded.today, loaded.jobs), day.day_number() >= loaded.today
   require is_out.size == loaded.grid.lines.size, state.could_be_out(reader, day, is_out)
@@ -21,8 +16,6 @@ proof fn outcomes_match(state: State, reader: Reader, loaded: Calendar, day: Dat
     if state.is_open(reader, id, loaded.today) {
       any job in loaded.jobs { job.id == id }
     }
-  } by {
-    has_job(state, reader, loaded.today, loaded.jobs, id)
   }
 }
 
@@ -50,8 +43,6 @@ proof fn booked_lines_match(state: State, reader: Reader, loaded: Calendar, day:
     if state.is_open(reader, id, loaded.today) {
       any job in loaded.jobs { job.id == id }
     }
-  } by {
-    has_job(state, reader, loaded.today, loaded.jobs, id)
   }
 }
 
@@ -64,11 +55,6 @@ proof fn trips_match(state: State, reader: Reader, loaded: Calendar, day: Date) 
       and loaded.survives_trips_with(number, calendar.booked_on(loaded.jobs, number)))
 
   booked_lines_match(state, reader, loaded, day)
-  prove every is_out: List<Bool> {
-    if is_out.size == loaded.grid.lines.size and state.is_all_out(reader, day, is_out) {
-      is_out == calendar.all_lines_of(loaded.grid, calendar.booked_on(loaded.jobs, number))
-    }
-  }
 }
 
 proof fn rows_are_sound(state: State, reader: Reader, loaded: Calendar) {
@@ -134,7 +120,6 @@ proof fn job_is_safe(state: State, reader: Reader, loaded: Calendar, job: Job, n
 
   day = dates.date_of(number)
   trips_match(state, reader, loaded, day)
-  prove state.is_safe_on(reader, day) and state.survives_trips_on(reader, day)
   prove every is_out: List<Bool> {
     if calendar.is_outcome(loaded.grid, calendar.booked_on(loaded.jobs, number), is_out) {
       state.could_be_out(reader, day, is_out)
