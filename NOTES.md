@@ -1,9 +1,7 @@
 # Notes
 
 ## Open questions about the spec
-- What should a study show for a day whose listed jobs already disconnect someone, before any trip?
-  For now every trip counts as disconnecting them, since there are no flows to compare. So it's `at_risk`
-  if one job is enough for that, and may be `disconnection` if not. The day is refused either way.
+None.
 
 ## Rules that must always hold
 1. An approved outage never disconnects a customer, whichever of the jobs under review go ahead.
@@ -15,13 +13,15 @@
 6. Only a grid's team can see it or change it, and only its analysts can change its forecast. The one
    exception is the review at the first start after an upgrade.
 7. A review lists a booking only if one of its remaining days couldn't be approved.
-8. Nothing in a booking changes but its status.
+8. Nothing in a booking changes but its status, and its last day when it's finished early.
 9. Every booking that covers a date in `unsafe_days` is under review.
 10. If `unsafe_days` is empty, a review reconfirms every booking.
 11. No remaining day of an approved booking has a failing trip.
 12. Only a grid's analysts change its security setting, and each booking that hasn't ended is then
     either reconfirmed or listed exactly once.
 13. On a grid that watches no lines, trips change no decision and add no work.
+14. A booking never gains a day, and finishing it never changes which lines were out on a day before today.
+15. Only its planner or an analyst finishes a booking, and a refused request changes nothing.
 
 ## Other rules
 - A grid has to be in one piece, and can't be changed or removed. To correct one, enter another.
@@ -41,6 +41,7 @@
 - A trip is `at_risk` if it would disconnect anyone with at most one booked line out, even if that isn't
   everyone whom it disconnects with all of them out. Its flows aren't worked out.
 - A trip that cuts off only junctions with no demand or generation that day disconnects nobody.
+- Where listed jobs already disconnect someone, every trip counts as disconnecting them.
 - A past day's study has the lines out that were booked for it, and goes by the present setting.
 - A refused request isn't saved, and suggested dates aren't held.
 - `disconnected` lists the junctions in use that aren't on the island with the most generation.
@@ -63,11 +64,15 @@
 - The first start on data from when the limit was three reviews every grid by the limit of six.
 - If the clock is set back to an earlier day, a grid may need a review. Rules 1, 2, 9 and 11 may not
   hold of the days that have come back until it has had one.
-- A cancellation can put another booking under review, since a line that returns can be overloaded,
-  or can trip.
+- A cancellation or an early finish can put another booking under review, since a line that returns can
+  be overloaded, or can trip. That can in turn list the finished job, if it has days left.
+- Every finish reviews the grid, even one that gives the present last day. Its answer doesn't name the
+  other bookings whose statuses changed.
+- A finish is refused with the first of 404, 403, 409 `ended` and 400 that fits. So a booking that has
+  ended gets 409 even if the date is missing or malformed. A date that's out of range is `bad_dates`.
 - A cancelled booking is deleted, even if it has begun, so its past days' flows show its line in service.
 - A booking that has ended can't be cancelled, and keeps its last status.
-- To move a booking, cancel it and request the new dates.
+- To move a booking, cancel it and request the new dates. Days that were handed back take a new request.
 - Anyone may sign up, and an analyst may add any member to a team, unasked.
 - Analysts may book too. Nobody changes their own role, so a grid always has an analyst.
 - Someone's bookings stay when they're removed from a team. A repeat of any of their earlier writes, on
