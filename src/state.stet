@@ -282,6 +282,25 @@ fn rescheduled_grids(before: State, after: State) -> Set<Text> {
   ids
 }
 
+fn Booking.may_end_on(self, day: Date, today: DayNumber) -> Bool {
+  max(@first_day.day_number(), today - 1) <= day.day_number() <= @last_day.day_number()
+}
+
+// Tests each booking that was edited, given its grid's id, what it was and what it has become.
+fn all_booking_edits(
+  before: State,
+  after: State,
+  allows: fn(Text, Booking, Booking) -> Bool,
+) -> Bool {
+  after.bookings.all_changes(before.bookings, ((grid_id, _), was, now) => {
+    reader = private_rows.read_as(grid_id)
+    match (was?.read(reader), now?.read(reader)) {
+      (some(saved), some(edited)) => allows(grid_id, saved, edited)
+      else => true
+    }
+  })
+}
+
 pub State is saved_state.Stored {
   keeps_members = true
 
@@ -328,16 +347,32 @@ pub State is saved_state.Stored {
       tx.keeps_rule("only a grid's analysts change its security setting", analysts_set_security)
     proved require kept_security
 
-    only_statuses = bookings.all_changes(before.bookings, ((grid_id, _), was, now) => {
-      reader = private_rows.read_as(grid_id)
-      match (was?.read(reader), now?.read(reader)) {
-        (some(saved), some(edited)) => edited == Booking { ..saved, status: edited.status }
-        else => true
-      }
+    same_details = all_booking_edits(before, after, (_, saved, edited) => {
+      edited == Booking { ..saved, status: edited.status, last_day: edited.last_day }
     })
 
-    kept_details = tx.keeps_rule("nothing in a booking changes but its status", only_statuses)
+    kept_details =
+      tx.keeps_rule("nothing in a booking changes but its status and last day", same_details)
     proved require kept_details
+
+    only_spare_days = all_booking_edits(before, after, (_, saved, edited) => {
+      edited.last_day == saved.last_day or saved.may_end_on(edited.last_day, dates.day_of(tx.now))
+    })
+
+    kept_days =
+      tx.keeps_rule("a booking gains no day, and keeps its first and past days", only_spare_days)
+    proved require kept_days
+
+    owner_finishes = all_booking_edits(before, after, (grid_id, saved, edited) => {
+      role = before.roles.get((grid_id, tx.user_id))
+      edited.last_day == saved.last_day
+        or role == :analyst
+        or (role == :planner and saved.planner_id == tx.user_id)
+    })
+
+    kept_finishing =
+      tx.keeps_rule("only its planner or an analyst finishes a booking", owner_finishes)
+    proved require kept_finishing
 
     // An upgrade isn't on any team. It may edit a booking, but not add or remove one.
     team_books = bookings.all_changes(before.bookings, ((grid_id, _), was, now) => {

@@ -1,7 +1,7 @@
 // These tests break each rule in `State.rules` on purpose. The routes never do, so nothing else
 // would notice if a rule were weakened or removed.
 import ./grid { Line, Thousandths }
-import ./samples { load_of }
+import ./samples { load_of, span }
 
 fn twin_lines() -> Grid {
   line = Line { name: "north", from: 0, to: 1, reactance: 1, limit: 100 }
@@ -64,9 +64,9 @@ test "only a grid's analysts change its security setting" {
   expect not is_allowed_after(watch_north, "bo", state => state.security_settings.remove("g"))
 }
 
-fn add_booking(edit state: State, line: Size, status: Status) {
+fn booking_for_today(line: Size, status: Status) -> Booking {
   today = time.date(Moment.epoch())
-  booking = Booking {
+  Booking {
     line,
     first_day: today,
     last_day: today,
@@ -75,8 +75,10 @@ fn add_booking(edit state: State, line: Size, status: Status) {
     planner_id: "bo",
     planner_name: "Bo",
   }
+}
 
-  state.bookings.put(("g", "job on {line}"), Private("g", booking))
+fn add_booking(edit state: State, line: Size, status: Status) {
+  state.bookings.put(("g", "job on {line}"), Private("g", booking_for_today(line, status)))
 }
 
 test "only a grid's team changes its bookings" {
@@ -156,12 +158,56 @@ fn edit_south(edit state: State, make_edit: fn(edit Booking)) {
 
 fn list_south(edit state: State) { edit_south(edit state, it => it.status = :under_review) }
 
-test "nothing in a booking changes but its status" {
+test "nothing in a booking changes but its status and last day" {
   expect is_allowed_after(book_south, "bo", list_south)
   expect not is_allowed_after(book_south, "ann", state => edit_south(edit state, it => it.line = 0))
   expect not is_allowed_after(book_south, "ann", state => {
     edit_south(edit state, it => it.planner_id = "ann")
   })
+
+  expect not may_change_days("ann", span(2, 6), span(each(1, 3), 6))
+}
+
+// Whether `user_id` may change the days of a listed job of Bo's. Today is day 0, Cy is another
+// planner, and an upgrade is under way.
+fn may_change_days(user_id: Str, from: Span, to: Span) -> Bool {
+  is_allowed_after(
+    state => {
+      book_south_in_earlier_version(edit state)
+      list_south(edit state)
+      move_south(edit state, from)
+      state.roles.put(("g", "cy"), :planner)
+    },
+    user_id,
+    state => move_south(edit state, to),
+  )
+}
+
+fn move_south(edit state: State, days: Span) {
+  today = dates.day_of(Moment.epoch())
+  edit_south(edit state, it => {
+    it.first_day = dates.date_of(today + days.first)
+    it.last_day = dates.date_of(today + days.last)
+  })
+}
+
+test "a booking gains no day, and keeps its first and past days" {
+  last = each(-3..=7)
+  expect may_change_days("ann", span(-3, 6), span(-3, last)) == (-1 <= last <= 6)
+  expect may_change_days("ann", span(-3, -2), span(-3, last)) == (last == -2)
+}
+
+// This can't go through the rules, since they go on to read the calendar, and such a job panics.
+test "a booking can't end before it begins" {
+  booking = booking_for_today(0, :approved)
+  today = booking.first_day.day_number()
+  expect booking.may_end_on(dates.date_of(today), today)
+  expect not booking.may_end_on(dates.date_of(today - 1), today)
+}
+
+test "only its planner or an analyst finishes a booking" {
+  expect may_change_days(each("ann", "bo"), span(2, 6), span(2, 4))
+  expect not may_change_days(each("cy", "outsider", ""), span(2, 6), span(2, 4))
 }
 
 fn book_south_in_earlier_version(edit state: State) {
