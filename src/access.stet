@@ -77,7 +77,7 @@ pub fn Teammate.check_may_assign(self, member_id: Str) {
   }
 }
 
-pub fn Teammate.check_may_cancel(self, booking: Booking) {
+pub fn Teammate.check_may_change(self, booking: Booking) {
   if booking.planner_id != @id { @check_is_analyst() }
 }
 
@@ -111,4 +111,8 @@ pub fn Teammate.book(
   proved require state.is_read_as(@reader, calendar)
 
   state.book(@reader, calendar, id, booking)
+}
+
+pub fn Teammate.finish(self, edit state: State, id: Text, last_day: Date, today: DayNumber) {
+  state.finish(@reader, id, last_day, today)
 }

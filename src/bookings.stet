@@ -2,7 +2,7 @@
 import error
 import format
 import json { Json }
-import time { Date }
+import time { Date, DayNumber }
 import server/http { Created, Reply, Request, Response, SignedIn }
 import server/verbs { Verbs }
 import ./access
@@ -25,6 +25,7 @@ pub fn add_routes(edit router: http.Router<Text>) {
   router.with(solving, group => {
     group.write("POST /grids/:grid_id/bookings", create)
     group.write("DELETE /grids/:grid_id/bookings/:id", cancel)
+    group.write("POST /grids/:grid_id/bookings/:id/finish", finish)
   })
 }
 
@@ -155,12 +156,48 @@ fn cancel(caller: SignedIn<Text>, request: Request, grid_id: Str, id: Str) -> Re
   database.write(request, caller, (state, tx) => {
     writer = access.writer(state, tx, grid_id)
     (booking, today) = (writer.booking(state, id), dates.day_of(tx.now))
-    writer.check_may_cancel(booking)
-    if booking.last_day.day_number() < today {
-      fail error.conflict("That booking has ended.", code: "ended")
-    }
+    writer.check_may_change(booking)
+    check_is_open(booking, today)
 
     state.bookings.remove((grid_id, id))
     http.json_of(200, writer.review(edit state, today))
   })
+}
+
+fn check_is_open(booking: Booking, today: DayNumber) {
+  if booking.last_day.day_number() < today {
+    fail error.conflict("That booking has ended.", code: "ended")
+  }
+}
+
+data EarlyFinish is Json { last_day: Date }
+data FinishReply is Json { booking: BookingReply }
+
+// The body is read last, so that the other refusals don't depend on it.
+fn finish(
+  caller: SignedIn<Text>,
+  request: Request,
+  grid_id: Str,
+  id: Str,
+  body: http.Later<EarlyFinish>,
+) -> Response {
+  database.write(request, caller, (state, tx) => {
+    writer = access.writer(state, tx, grid_id)
+    (booking, today) = (writer.booking(state, id), dates.day_of(tx.now))
+    writer.check_may_change(booking)
+    check_is_open(booking, today)
+    last_day = body.read().last_day
+    check_last_day(booking, last_day.day_number(), today)
+
+    writer.finish(edit state, id, last_day, today)
+    finished = booking_reply(writer.grid(state), id, writer.booking(state, id))
+    http.json_of(200, FinishReply { booking: finished })
+  })
+}
+
+fn check_last_day(booking: Booking, last: DayNumber, today: DayNumber) {
+  (first, booked_last) = (booking.first_day.day_number(), booking.last_day.day_number())
+  error.check(last >= first, "last_day is before first_day.", code: "bad_dates")
+  error.check(last >= today - 1, "last_day is before yesterday.", code: "bad_dates")
+  error.check(last <= booked_last, "last_day is after the booking's last day.", code: "bad_dates")
 }

@@ -1036,6 +1036,160 @@ test "whatever fails, a setting and its review are saved together or not at all"
   })
 }
 
+// ## Finishing early
+
+fn ending_on(day: Int) -> Text { json.object().put("last_day", march(day)).finish() }
+
+// The day counts as in `in_days`.
+fn finish(planner: TestClient, path: Str, id: Str, day: Int) -> Reply {
+  planner.post("{path}/bookings/{id}/finish", ending_on(in_days(day)))
+}
+
+// The JSON of a booking of several days, with nothing changed but its last day.
+fn shortened(booked: Reply, to: Int) -> Text {
+  booked.body.replace(booked.text_at("last_day"), march(in_days(to)))
+}
+
+test "the days that a job hands back are free at once" {
+  on_short_ladder((ann, path) => {
+    _ = watch(ann, path, rungs, 120)
+    job = job_body("L1", in_days(2), in_days(6)).put("description", "New insulators")
+    booked = ann.post("{path}/bookings", job.finish())
+    id = booked.text_at("id")
+    expect ask_for(ann, path, "L2", 5, 6).status() == 409
+
+    finished = finish(ann, path, id, 4)
+    expect finished.status() == 200 and finished.json_at("booking") == shortened(booked, to: 4)
+    expect ann.get("{path}/bookings/{id}").body == shortened(booked, to: 4)
+
+    during = ann.get("{path}/flows/{march(in_days(4))}")
+    expect during.json_at("lines.0.is_out") == "true"
+    expect flows_of(during) == ["0.000000", "50.000000", "50.000000", "50.000000"]
+    expect flows_of(ann.get("{path}/flows/{march(in_days(5))}")).all(flow => flow == "37.500000")
+    expect has_trips(study(ann, path, 5), rungs.map(line => trip(line, "ok")))
+
+    refused = ask_for(ann, path, "L2", 4, 5)
+    expect refused.status() == 409 and has_trip_problem(refused, 4, "L3", [id])
+    expect refused.json_at("clear_later") == `{"first_day":"2027-03-06","last_day":"2027-03-07"}`
+    expect ask_for(ann, path, "L2", 5, 6).status() == 201
+  })
+}
+
+test "a finished job keeps its place in the list, and can't take its days again" {
+  on_short_ladder((ann, path) => {
+    first = ask_for(ann, path, "L1", 0, 5).text_at("id")
+    finished = finish(ann, path, first, 0)
+    second = ask_for(ann, path, "L1", 1, 5).text_at("id")
+    repeated = finish(ann, path, first, 0)
+    expect repeated.status() == 200 and repeated.body == finished.body
+    expect finish(ann, path, first, 1).status() == 400
+    expect listed_ids(ann.get("{path}/bookings")) == [first, second]
+  })
+}
+
+test "a listed job is approved once it hands back its unsafe day" {
+  on_short_ladder((ann, path) => {
+    id = ask_for(ann, path, "L1", 2, 6).text_at("id")
+    expect is_review(supply_town(ann, path, 5, 5, 330), [], [id])
+    expect has_unsafe_days(ann, path, [5])
+    expect finish(ann, path, id, 5).text_at("booking.status") == "under_review"
+    expect finish(ann, path, id, 4).text_at("booking.status") == "approved"
+    expect listed_ids(ann.get("{path}/review")) == [] and has_unsafe_days(ann, path, [])
+  })
+}
+
+test "a finish needs a booking and one of its days, or it changes nothing" {
+  on_short_ladder((ann, path) => {
+    booked = ask_for(ann, path, "L1", 3, 6)
+    id = booked.text_at("id")
+    for day in [2, 7, -700_000, 2_000_000] {
+      refused = finish(ann, path, id, day)
+      expect refused.status() == 400 and refused.text_at("error") == "bad_dates"
+    }
+
+    for bad in [`{"last_day": "soon"}`, `{"last_day": "2027-02-30"}`, `{"last_day": null}`, `{}`] {
+      expect is_bad(ann.post("{path}/bookings/{id}/finish", bad), "last_day")
+    }
+
+    expect finish(ann, path, "unknown", 4).status() == 404
+    expect finish(ann, enter(ann, valley), id, 4).status() == 404
+    expect ann.get("{path}/bookings/{id}").body == booked.body
+  })
+}
+
+test "a booking is finished by its planner or an analyst" {
+  on_short_ladder((ann, path) => {
+    (bo, cy, di) = (add_planner(ann, path, "bo"), add_planner(ann, path, "cy"), sign_up("di"))
+    booked = ask_for(bo, path, "L1", 2, 8)
+    id = booked.text_at("id")
+    expect finish(cy, path, id, 7).status() == 403 and finish(di, path, id, 7).status() == 404
+    expect cy.post("{path}/bookings/{id}/finish", `{}`).status() == 403
+    expect di.post("{path}/bookings/{id}/finish", `{}`).status() == 404
+    expect ann.get("{path}/bookings/{id}").body == booked.body
+
+    expect finish(bo, path, id, 7).json_at("booking") == shortened(booked, to: 7)
+    expect finish(ann, path, id, 6).text_at("booking.planner") == "bo"
+
+    _ = ann.delete("{path}/team/bo")
+    expect finish(bo, path, id, 5).status() == 404
+    expect ann.get("{path}/bookings/{id}").body == shortened(booked, to: 6)
+  })
+}
+
+fn has_ended(reply: Reply) -> Bool { reply.status() == 409 and reply.text_at("error") == "ended" }
+
+test "a job that finished yesterday has ended, and keeps its past days" {
+  on_short_ladder((ann, path) => {
+    id = ask_for(ann, path, "L1", 0, 6).text_at("id")
+    expect finish(ann, path, id, -1).status() == 400
+    wait(72h)
+    expect finish(ann, path, id, 1).status() == 400
+    expect finish(ann, path, id, 2).text_at("booking.status") == "approved"
+    expect ann.get("{path}/flows/{march(in_days(2))}").json_at("lines.0.is_out") == "true"
+    expect ann.get("{path}/flows/{march(in_days(3))}").json_at("lines.0.is_out") == "false"
+
+    for day in -1..=7 { expect has_ended(finish(ann, path, id, day)) }
+    expect has_ended(ann.post("{path}/bookings/{id}/finish", `{"last_day": "soon"}`))
+    expect has_ended(ann.delete("{path}/bookings/{id}"))
+    expect ask_for(ann, path, "L1", 3, 3).status() == 201
+  })
+}
+
+test "a listed job that finished yesterday keeps its status, and the other of its pair is approved" {
+  on_short_ladder((ann, path) => {
+    ids = ["L1", "L2"].map(line => ask_for(ann, path, line, 0, 3).text_at("id"))
+    expect is_review(supply_town(ann, path, 3, 3, 250), [], ids)
+    wait(24h)
+    expect finish(ann, path, ids[0], 0).text_at("booking.status") == "under_review"
+    expect ann.get("{path}/bookings/{ids[1]}").text_at("status") == "approved"
+    expect listed_ids(ann.get("{path}/review")) == [] and has_unsafe_days(ann, path, [])
+  })
+}
+
+test "giving the present last day reviews a job, but a refused finish doesn't" {
+  on_short_ladder((ann, path) => {
+    id = ask_for(ann, path, "L1", 0, 3).text_at("id")
+    _ = supply_town(ann, path, 0, 0, 330)
+    wait(24h)
+    expect finish(ann, path, id, 4).status() == 400
+    expect listed_ids(ann.get("{path}/review")) == [id]
+    expect finish(ann, path, id, 3).text_at("booking.status") == "approved"
+  })
+}
+
+test "finishing early lists another planner's job that was safe only during the outage" {
+  with_server(() => {
+    ann = sign_up("ann")
+    path = enter(ann, valley_with_weak_north())
+    bo = add_planner(ann, path, "bo")
+    _ = supply_town(ann, path, 4, 5, 90)
+    on_north = ask_for(bo, path, "north", 4, 5).text_at("id")
+    on_south = ask_for(ann, path, "south", 5, 5).text_at("id")
+    expect finish(bo, path, on_north, 4).text_at("booking.status") == "approved"
+    expect listed_ids(ann.get("{path}/review")) == [on_south] and has_unsafe_days(ann, path, [5])
+  })
+}
+
 // ## Against a model
 
 test "the server agrees with a plain model of parallel lines" (seed: u64) {
@@ -1250,6 +1404,29 @@ test "a grid from before there were trips watches no lines, until an analyst say
   })
 }
 
+test "a job from before jobs could finish early can, and that outlasts a crash" {
+  saved = Model {
+    ..ladder(),
+    lines: ladder().lines[..4],
+    surpluses: Map.of(up_to(11), n => (in_days(n), [150, -150])),
+    bookings: [Booked { id: "a", line: 0, first: in_days(2), last: in_days(6) }],
+  }
+
+  with_earlier_data([copy saved], () => {
+    scenarios.main_host().run_function(() => earlier.mark_as_version(2))
+    start([])
+    ann = log_in_as_ann()
+    expect finish(ann, "/grids/0", "a", 3).status() == 200
+
+    kill()
+    start([])
+    shown = ann.get("/grids/0/bookings/a")
+    expect shown.text_at("first_day") == march(in_days(2))
+    expect shown.text_at("last_day") == march(in_days(3))
+    expect ask_for(ann, "/grids/0", "line 0", 4, 6).status() == 201
+  })
+}
+
 test "whatever an earlier version saved, each grid is served as a review leaves it" (seed: u64) {
   var rng = random.new(seed)
   saved = List.filled_by(9, i => draw_busy_model(edit rng, Shape.all[i % 3]))
@@ -1308,8 +1485,9 @@ fn set_up_customer(name: Str) -> Customer {
   _ = planner.get("{path}/flows/{march(2)}")
   _ = watch(analyst, path, ["{name} middle"], 200)
   _ = study(planner, path, 1)
-  job = job_body("north", 2, 3).put("description", "{name} paints the towers")
-  _ = planner.post("{path}/bookings", job.finish())
+  job = job_body("north", 2, 4).put("description", "{name} paints the towers")
+  painting = planner.post("{path}/bookings", job.finish()).text_at("id")
+  _ = planner.post("{path}/bookings/{painting}/finish", ending_on(3))
 
   _ = forecast(analyst, path, [period(20, 21, 150).replace("farm", farm)])
   listed = book(planner, path, "{name} south", 20, 21).text_at("id")

@@ -210,6 +210,15 @@ pub fn State.book(
   true
 }
 
+// Gives a booking a new last day. The grid is reviewed, since a line's early return can clear a
+// booking, or make one unsafe.
+pub fn State.finish(edit self, reader: Reader, id: Text, last_day: Date, today: DayNumber) {
+  key = (reader.owner, id)
+  booking = open(@bookings.get(key) else panic("the caller has read this booking"), reader)
+  @bookings.put(key, Private(reader.owner, Booking { ..booking, last_day }))
+  _ = @review(reader, today)
+}
+
 // Reviews the grid's bookings that haven't ended, and saves their statuses.
 pub fn State.review(edit self, reader: Reader, today: DayNumber) -> Review {
   claim @is_sound(reader, today) and @is_reported_by(reader, today, result)
