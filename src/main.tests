@@ -1213,10 +1213,10 @@ fn compare_with_model(seed: u64, shape: Shape, is_watched: Bool = false) {
     var expected = draw_model(edit rng, shape)
     ann = sign_up("ann")
     path = enter(ann, grid_body(expected))
-    for _ in 0..60 {
+    for _ in 0..70 {
       first = expected.today + rng.below(6)
       last = first + rng.below(3)
-      match rng.below(12) {
+      match rng.below(14) {
         0..=5 => {
           wanted = Booked { id: "", line: rng.below(expected.lines.size), first, last }
           compare_request(ann, path, edit expected, wanted)
@@ -1231,6 +1231,7 @@ fn compare_with_model(seed: u64, shape: Shape, is_watched: Bool = false) {
           cancelled = expected.bookings.remove(rng.below(expected.bookings.size))
           compare_review(ann.delete("{path}/bookings/{cancelled.id}"), edit expected)
         }
+        11 | 12 => compare_finish(ann, path, edit expected, edit rng)
         else => {
           wait(24h)
           expected.pass_day()
@@ -1298,6 +1299,31 @@ fn compare_request(ann: TestClient, path: Str, edit expected: Model, wanted: Boo
   } else {
     expect reply.status() == 409
     compare_explanation(reply.body, expected, wanted)
+  }
+}
+
+// Finishes a drawn booking, on one of its days or just outside them.
+fn compare_finish(ann: TestClient, path: Str, edit expected: Model, edit rng: random.Rng) {
+  if expected.bookings.is_empty() { return }
+  at = rng.below(expected.bookings.size)
+  was = expected.bookings[at]
+  last = was.first - 1 + rng.below(was.last - was.first + 3)
+  reply = ann.post("{path}/bookings/{was.id}/finish", ending_on(last))
+  if expected.finish(at, last) is some(finished) {
+    expect reply.json_at("booking") == ann.get("{path}/bookings/{was.id}").body
+
+    // If it has days left, it's approved just when a request for them would be.
+    bad_days = expected.without([was.id]).bad_days(was.line, max(was.first, expected.today), last)
+    expect last < expected.today or finished.is_approved == bad_days.is_empty()
+  } else {
+    expect reply.status() == 400
+  }
+
+  for booked in expected.ended + expected.bookings {
+    shown = ann.get("{path}/bookings/{booked.id}")
+    expect shown.text_at("first_day") == march(booked.first)
+    expect shown.text_at("last_day") == march(booked.last)
+    expect (shown.text_at("status") == "approved") == booked.is_approved
   }
 }
 

@@ -221,8 +221,22 @@ pub fn Model.ids(self, is_approved: Bool) -> List<Text> {
   @bookings.filter(booked => booked.is_approved == is_approved).map(booked => booked.id)
 }
 
+// Returns the booking as it then stands, or none if it can't have this last day.
+pub fn Model.finish(edit self, at: Int, last: Int) -> Booked? {
+  was = @bookings[at]
+  if last < was.first or last < @today - 1 or last > was.last { return none }
+  @bookings[at].last = last
+  @set_ended_aside()
+  @review()
+  (@ended + @bookings).first_where(booked => booked.id == was.id)
+}
+
 pub fn Model.pass_day(edit self) {
   @today += 1
+  @set_ended_aside()
+}
+
+fn Model.set_ended_aside(edit self) {
   today = @today
   @ended.append(@bookings.filter(booked => booked.last < today))
   @bookings.retain(booked => booked.last >= today)
