@@ -1190,6 +1190,47 @@ test "finishing early lists another planner's job that was safe only during the 
   })
 }
 
+test "of three finishes at once, the earliest day stands" {
+  on_short_ladder((ann, path) => {
+    booked = ask_for(ann, path, "L1", 2, 6)
+    id = booked.text_at("id")
+    replies = simulate(only: [], () => tasks.map_index(3, i => finish(ann, path, id, 3 + i)))
+    for i, reply in replies {
+      if i > 0 and reply.status() == 400 { continue }  // An earlier day was saved first.
+      expect reply.json_at("booking") == shortened(booked, to: 3 + i)
+    }
+
+    expect ann.get("{path}/bookings/{id}").body == shortened(booked, to: 3)
+  })
+}
+
+test "a request that races a finish is approved, or told of the job as it was" {
+  on_short_ladder((ann, path) => {
+    id = ask_for(ann, path, "L1", 2, 6).text_at("id")
+    replies = simulate(only: [], () => tasks.map_index(2, i => {
+      if i == 0 { ask_for(ann, path, "L1", 5, 6) } else { finish(ann, path, id, 4) }
+    }))
+
+    expect replies[1].status() == 200
+    expect replies[0].status() == 201
+      or replies[0].text_at("conflicting_jobs.0.last_day") == march(in_days(6))
+  })
+}
+
+test "whatever fails, a finish and its review are saved together, and a retry gets its answer" {
+  on_short_ladder((ann, path) => {
+    ids = ["L1", "L2"].map(line => ask_for(ann, path, line, 0, 3).text_at("id"))
+    _ = supply_town(ann, path, 3, 3, 250)
+    wait(24h)
+    keyed = ann.with_header("idempotency-key", "k")
+    reply = simulate(() => finish(keyed, path, ids[0], 0))
+    is_saved = ann.get("{path}/bookings/{ids[0]}").text_at("last_day") == march(in_days(0))
+    expect is_saved == (ann.get("{path}/bookings/{ids[1]}").text_at("status") == "approved")
+    expect is_saved or reply.end is not :status(200)
+    expect finish(keyed, path, ids[0], 0).text_at("booking.last_day") == march(in_days(0))
+  })
+}
+
 // ## Against a model
 
 test "the server agrees with a plain model of parallel lines" (seed: u64) {
