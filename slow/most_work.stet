@@ -7,8 +7,8 @@ import exec
 import time { Date }
 import web
 import /test/support/largest {
-  Line, Listed, after, book, book_half_of_ring, check, enter_lines, forecast, job, join, last_day,
-  long_name, refusal, send_down_corridor, send_to, start, watch_all,
+  Line, Listed, after, book, book_half_of_ring, check, enter_lines, finish, forecast, job, join,
+  last_day, long_name, refusal, send_down_corridor, send_to, start, watch_all,
 }
 
 fn timed<T, E>(name: Str, work: fn() -> T fails E) -> T {
@@ -61,6 +61,11 @@ fn list_six_jobs_in_turn(api: web.Client, today: Date, is_watched: Bool) {
   book(api, grid_id, job(78, today, last_day - 60, last_day))
   refused = timed("refusal beside 8 jobs", () => refusal(api, grid_id, job(78, today, 7, last_day)))
   check(refused.has_every_day(61), "the wrong days are refused")
+
+  // Handing back just one day leaves the most to review.
+  finished =
+    timed("finish", () => finish(api, grid_id, review.reconfirmed[0], after(today, last_day - 1)))
+  check(finished.status == "approved", "a safe job is listed")
 
   request = web.Request { method: "DELETE" }
   path: Url = "/grids/{grid_id}/bookings/{review.reconfirmed[0]}"

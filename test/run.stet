@@ -6,7 +6,7 @@ import time { Date }
 import unix
 import web
 import ./support/largest {
-  Listed, book, check, enter_grid, forecast, job, join, last_day, refusal, start,
+  Listed, after, book, check, enter_grid, finish, forecast, job, join, last_day, refusal, start,
 }
 
 // Takes out as many lines as can be out at once, for as long as can be booked, and asks for more.
@@ -37,7 +37,9 @@ fn book_most_jobs(api: web.Client, today: Date) {
   }
 
   check(refusal(api, grid_id, job(0, today, 99, 99)).error == "quota", "there's no quota")
-  check(forecast(api, grid_id, today, peak: 90).reconfirmed.size == 2_000, "a job is missing")
+  ids = forecast(api, grid_id, today, peak: 90).reconfirmed
+  check(ids.size == 2_000, "a job is missing")
+  check(finish(api, grid_id, ids[0], after(today, 1)).status == "approved", "a safe job is listed")
 }
 
 fn main() {

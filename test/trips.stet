@@ -2,7 +2,7 @@
 import exec
 import time
 import ./support/largest {
-  Listed, Study, after, book, book_half_of_ring, check, job, join, last_day, refusal, start,
+  Listed, Study, after, book, book_half_of_ring, check, finish, job, join, last_day, refusal, start,
   watch_all,
 }
 
@@ -23,5 +23,9 @@ fn main() {
 
   refused = refusal(api, grid_id, job(29, today, last_day, last_day))
   check(refused.has_every_day(1), "the day's problem is missing")
+
+  finished = finish(api, grid_id, review.for_review[0], after(today, 2))
+  check(finished.last_day == after(today, 2), "the job kept its days")
+  check(finished.status == "under_review", "a job is approved on an unsafe day")
   _ = exec.stop(server, :term, 10s)
 }

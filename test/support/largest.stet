@@ -32,6 +32,10 @@ pub data Refusal is Json {
 
 pub data Listed is Json { bookings: List<Made>, unsafe_days: List<Date> }
 
+data EarlyFinish is Json { last_day: Date }
+pub data Booking { last_day: Date, status: Text }
+data Finished is Json { booking: Booking }
+
 pub data Trip { result: Text }
 pub data Study is Json { trips: List<Trip> }
 
@@ -109,6 +113,11 @@ pub fn job(line: Int, today: Date, first: Int, last: Int) -> Job {
 
 pub fn book(api: web.Client, grid_id: Str, wanted: Job) {
   _ = api.post_json<Made>("/grids/{grid_id}/bookings", json.encode(wanted))
+}
+
+pub fn finish(api: web.Client, grid_id: Str, id: Str, day: Date) -> Booking {
+  body = json.encode(EarlyFinish { last_day: day })
+  api.post_json<Finished>("/grids/{grid_id}/bookings/{id}/finish", body).booking
 }
 
 pub fn Refusal.has_every_day(self, count: Int) -> Bool {
