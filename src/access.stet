@@ -114,5 +114,7 @@ pub fn Teammate.book(
 }
 
 pub fn Teammate.finish(self, edit state: State, id: Text, last_day: Date, today: DayNumber) {
+  proved require state.may_finish(@reader, id, last_day, today)
+
   state.finish(@reader, id, last_day, today)
 }

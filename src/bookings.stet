@@ -187,7 +187,7 @@ fn finish(
     writer.check_may_change(booking)
     check_is_open(booking, today)
     last_day = body.read().last_day
-    check_last_day(booking, last_day.day_number(), today)
+    check_last_day(booking, last_day, today)
 
     writer.finish(edit state, id, last_day, today)
     finished = booking_reply(writer.grid(state), id, writer.booking(state, id))
@@ -195,7 +195,10 @@ fn finish(
   })
 }
 
-fn check_last_day(booking: Booking, last: DayNumber, today: DayNumber) {
+fn check_last_day(booking: Booking, last_day: Date, today: DayNumber) {
+  claim succeeds == booking.may_end_on(last_day, today)
+
+  last = last_day.day_number()
   (first, booked_last) = (booking.first_day.day_number(), booking.last_day.day_number())
   error.check(last >= first, "last_day is before first_day.", code: "bad_dates")
   error.check(last >= today - 1, "last_day is before yesterday.", code: "bad_dates")

@@ -213,10 +213,17 @@ pub fn State.book(
 // Gives a booking a new last day. The grid is reviewed, since a line's early return can clear a
 // booking, or make one unsafe.
 pub fn State.finish(edit self, reader: Reader, id: Text, last_day: Date, today: DayNumber) {
+  proved require @may_finish(reader, id, last_day, today)
+  claim @is_sound(reader, today) and @has_same_past(old self, reader, today)
+  claim @differs_only_by_finish(old self, reader, id, last_day, today)
+
   key = (reader.owner, id)
   booking = open(@bookings.get(key) else panic("the caller has read this booking"), reader)
   @bookings.put(key, Private(reader.owner, Booking { ..booking, last_day }))
+  spec shortened = self
   _ = @review(reader, today)
+  proof review_keeps_finish(old self, shortened, self, reader, id, last_day, today)
+  proof finish_keeps_past(old self, self, reader, id, last_day, today)
 }
 
 // Reviews the grid's bookings that haven't ended, and saves their statuses.
@@ -291,7 +298,7 @@ fn rescheduled_grids(before: State, after: State) -> Set<Text> {
   ids
 }
 
-fn Booking.may_end_on(self, day: Date, today: DayNumber) -> Bool {
+pub fn Booking.may_end_on(self, day: Date, today: DayNumber) -> Bool {
   max(@first_day.day_number(), today - 1) <= day.day_number() <= @last_day.day_number()
 }
 

@@ -172,3 +172,55 @@ spec fn State.differs_only_in_statuses(self, before: State, reader: Reader, toda
       }
     }
 }
+
+// ## Finishing early
+
+pub spec fn State.may_finish(
+  self,
+  reader: Reader,
+  id: Text,
+  last_day: Date,
+  today: DayNumber,
+) -> Bool {
+  @saved_booking(reader, id) is some(booking) and booking.may_end_on(last_day, today)
+}
+
+// Rule 14 of NOTES.md: on each day before today, each booking has the same line out as in `before`.
+spec fn State.has_same_past(self, before: State, reader: Reader, today: Int) -> Bool {
+  every id: Text {
+    every line: Size {
+      every day: Date {
+        day.day_number() >= today
+          or (@saved_booking(reader, id) is some(booking) and booking.takes_out(line, day))
+            == (before.saved_booking(reader, id) is some(was) and was.takes_out(line, day))
+      }
+    }
+  }
+}
+
+// Whether the finished booking has this last day, and nothing else differs from `before` but the
+// statuses of the grid's bookings that are still open.
+spec fn State.differs_only_by_finish(
+  self,
+  before: State,
+  reader: Reader,
+  finished_id: Text,
+  last_day: Date,
+  today: Int,
+) -> Bool {
+  identical(self, State { ..before, bookings: @bookings })
+    and (every key: (Text, Text) {
+      (key.0 == reader.owner and before.saved_booking(reader, key.1) is not none)
+        or identical(@bookings.row(key), before.bookings.row(key))
+    })
+    and every id: Text {
+      if before.saved_booking(reader, id) is some(was) {
+        @saved_booking(reader, id) is some(booking)
+          and booking == Booking {
+            ..was,
+            last_day: if id == finished_id { last_day } else { was.last_day },
+            status: if @is_open(reader, id, today) { booking.status } else { was.status },
+          }
+      }
+    }
+}

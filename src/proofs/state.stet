@@ -163,3 +163,30 @@ proof fn untouched_grids_stay_sound(before: State, after: State, today: Int) {
 }
 
 pub proof fn new_state_is_sound(today: Int) { claim State {}.is_sound_everywhere(today) }
+
+proof fn review_keeps_finish(
+  before: State,
+  shortened: State,
+  after: State,
+  reader: Reader,
+  id: Text,
+  last_day: Date,
+  today: Int,
+) {
+  require shortened.differs_only_by_finish(before, reader, id, last_day, today)
+  require after.differs_only_in_statuses(shortened, reader, today)
+  claim after.differs_only_by_finish(before, reader, id, last_day, today)
+}
+
+proof fn finish_keeps_past(
+  before: State,
+  after: State,
+  reader: Reader,
+  id: Text,
+  last_day: Date,
+  today: DayNumber,
+) {
+  require before.may_finish(reader, id, last_day, today)
+  require after.differs_only_by_finish(before, reader, id, last_day, today)
+  claim after.has_same_past(before, reader, today)
+}
