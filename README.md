@@ -64,10 +64,17 @@ each to three places. A write that's repeated with the same `idempotency-key` he
 | `POST /grids/:grid/bookings` | Requests an outage. It's 201 with the booking, or 409 with an explanation |
 | `GET /grids/:grid/bookings`, `/bookings/:id` | Lists the bookings, or shows one. Its `status` is `approved` or `under_review` |
 | `DELETE /grids/:grid/bookings/:id` | For its planner or an analyst. Cancels it, and reviews the others |
+| `POST /grids/:grid/bookings/:id/finish` | For its planner or an analyst. Takes a new `last_day`, frees the days after it, and returns the `booking` as it now stands |
 | `GET /grids/:grid/review`, `/review/:id` | Lists the `bookings` under review and the `unsafe_days`, or explains one booking |
 | `POST /grids/:grid/review` | Reviews again, as when a booking's unsafe days have passed |
 
 The lists of grids and bookings come in pages: pass a reply's `next` as `?from=`.
+
+A job can finish early whatever its status, and whether or not it has begun. That's the only way that
+its dates change. The new `last_day` gets 400 if it's before the first day, before yesterday or after
+the present last day, and a booking that has already ended gets 409 `ended`. The grid is then reviewed,
+which may approve a listed job, or list one that needed the line to stay out. A job whose new last day
+is yesterday has ended, and keeps its status.
 
 `unsafe_days` are the dates to put right, earliest first: those from today on that have a booking,
 and on which someone is disconnected or a line is overloaded with all of their booked lines out, or a
@@ -110,8 +117,9 @@ One unsafe day then lists them all, until it's put right, or has passed and ther
 At the largest sizes, with every line watched and six listed jobs on every day, the slowest request that
 was measured took **10.1 s**. It was a cancellation with eight jobs a day, which leaves nearly every
 line to trip, and other writes wait for it. The slowest two-year refusal took 9.3 s, or 5.8 s with
-62 jobs a day. With no line watched, nothing took over 5.3 s. slow/most_work.stet times them. A
-request has 30 s, so several of the slowest at once can still run out of time.
+62 jobs a day. With no line watched, nothing took over 5.3 s. Finishing a job takes as long as
+cancelling it. slow/most_work.stet times them. A request has 30 s, so several of the slowest at once
+can still run out of time.
 
 The first start on data from when a day allowed three listed jobs reviews every grid before it serves
 any, which may list bookings that were approved, and reconfirms those that only that limit listed.
@@ -142,8 +150,12 @@ refuses one that leaves an approved outage unsafe or with a failing trip, or tha
   other. Saving a forecast replaces the days that it's given, and no others.
 - Routes read a grid's lines, forecast and bookings only for its team. The check that admits the team
   refuses anyone else in the same way whether or not the grid exists.
-- Only its team makes a grid's bookings, and only its planner or an analyst cancels one. Nothing in a
-  booking changes but its status, which takes the team or an upgrade's review.
+- Only its team makes a grid's bookings, and only its planner or an analyst cancels or shortens one.
+  Nothing in a booking changes but its last day, and its status, which takes the team or an upgrade's review.
+- No route gives a booking a later last day, or moves it to before the first day or before yesterday.
+  The check of a new last day refuses no other date.
+- Finishing a job saves the last day that it's given, and changes nothing else but the statuses of the
+  grid's bookings that still haven't ended. Each day before today keeps the lines that were out.
 - Only its analysts change a grid's forecast, its security setting and its team, and nobody changes
   their own role.
 
@@ -175,8 +187,9 @@ runs out of time, which saves nothing.
 
 **Only tested:**
 - Turning requests into grids, forecasts and bookings, and results into replies. That includes the
-  JSON of a review, and that a forecast or a setting is followed by a review even when no booking has
-  become unsafe.
+  JSON of a review, and that a forecast, a setting or a finish is followed by a review even when no
+  booking has become unsafe. It's that review which approves a finished job again.
+- Which refusal a finish gets, and that a refused one saves nothing.
 - Which reason, lines, junctions and jobs an explanation gives, and that each job it names is needed.
   Also which failing trip it names, and the lines and junctions that a study lists.
 - That the solver finds an answer, and that flows are right to the watt.
