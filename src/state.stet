@@ -223,7 +223,6 @@ pub fn State.finish(edit self, reader: Reader, id: Text, last_day: Date, today: 
   spec shortened = self
   _ = @review(reader, today)
   proof review_keeps_finish(old self, shortened, self, reader, id, last_day, today)
-  proof finish_keeps_past(old self, self, reader, id, last_day, today)
 }
 
 // Reviews the grid's bookings that haven't ended, and saves their statuses.

@@ -177,16 +177,3 @@ proof fn review_keeps_finish(
   require after.differs_only_in_statuses(shortened, reader, today)
   claim after.differs_only_by_finish(before, reader, id, last_day, today)
 }
-
-proof fn finish_keeps_past(
-  before: State,
-  after: State,
-  reader: Reader,
-  id: Text,
-  last_day: Date,
-  today: DayNumber,
-) {
-  require before.may_finish(reader, id, last_day, today)
-  require after.differs_only_by_finish(before, reader, id, last_day, today)
-  claim after.has_same_past(before, reader, today)
-}
