@@ -129,75 +129,88 @@ there were trips won't start once a security setting has been saved.
 ## How sure it is
 
 A day is *safe* if nobody is disconnected and no line is overloaded, whichever of its jobs under
-review go ahead. That's at the ordinary limits, and before any trip.
+review go ahead. That's at the ordinary limits, and before any trip. A *listed* job is one that's under
+review, and a grid's *calendar* is its setting, with its forecast and bookings from today on.
 
 **Checked on every call.** Power balances at every junction to within **0.0001 MW**. The solver uses
 floating point and isn't proved, so each answer is checked in whole watts, and a request fails
-rather than use one that's out. What's proved about flows is proved to that tolerance. The store also
-works the flows out again before it saves any change to a forecast, a setting or a booking, and
-refuses one that leaves an approved outage unsafe or with a failing trip, or that alters a grid.
+rather than use one that's out. The store also works the flows out again before it saves any change to
+a forecast, a setting or a booking. It refuses one that leaves an approved outage unsafe or with a
+failing trip, or that alters a grid.
 
-**Proved about the saved rows:**
-- Every route keeps each remaining day of each approved booking safe and free of failing trips, on
-  every grid. That starts from an empty store or a review, and supposes that the clock isn't set back
-  to an earlier day.
-- If the store's own check passes a grid, then that holds of the grid's rows.
-- Reading a grid's calendar gives its setting, each day's forecast from today on, and each booking
-  that hasn't ended, once and as it's saved.
-- A review puts each booking that hasn't ended in exactly one of its two lists, once. It saves the
-  statuses that those lists give, and changes nothing else.
-- A booking is saved just when the calendar has room on each of its days, and saving it changes no
-  other. Saving a forecast replaces the days that it's given, and no others.
-- Routes read a grid's lines, forecast and bookings only for its team. The check that admits the team
+**Proved of every route:**
+- Each remaining day of each approved booking stays safe and free of failing trips. That starts from an
+  empty store or a review, and supposes that the clock isn't set back to an earlier day.
+- A grid's lines, forecast and bookings are read only for its team. The check that admits the team
   refuses anyone else in the same way whether or not the grid exists.
 - Only its team makes a grid's bookings, and only its planner or an analyst cancels or shortens one.
-  Nothing in a booking changes but its last day, and its status, which takes the team or an upgrade's review.
-- No route gives a booking a later last day, or moves it to before the first day or before yesterday.
-  The check of a new last day refuses no other date.
-- Finishing a job saves the last day that it's given, and changes nothing else but the statuses of the
-  grid's bookings that still haven't ended. Each day before today keeps the lines that were out.
+- Nothing in a booking changes but its last day and its status. Only the team, or the review after an
+  upgrade, changes a status.
+- A booking's last day never moves later, or to before its first day, or to before yesterday.
 - Only its analysts change a grid's forecast, its security setting and its team, and nobody changes
   their own role.
 
-**Proved about a calendar that has been read:**
-- The check of the balance is right. A line that's out carries nothing, and any other carries the
-  difference of its ends' angles over its reactance, to the nearest watt.
+The next two lists are about the steps that routes are made of. That a route takes the right steps, and
+answers with their results, is only tested.
+
+**Proved about reading and saving:**
+- Reading a grid's calendar gives its setting, each day's forecast from today on, and each booking
+  that hasn't ended, once and as it's saved.
+- If the store's own check passes a grid, each remaining day of its approved bookings is safe and free
+  of failing trips.
+- A review either reconfirms or lists each booking that hasn't ended, exactly once. It saves those
+  statuses, and changes nothing else.
+- A booking is saved just when the calendar has room on each of its days, and saving it changes no
+  other. Saving a forecast replaces the days that it's given, and no others.
+- A new last day is accepted if it's one of the booking's days, and is yesterday or later.
+- Finishing a job saves that day, and never changes which lines were out before today. It changes
+  nothing else but the statuses of the grid's bookings that still haven't ended.
+
+**Proved about decisions and explanations:**
+- The check of the balance is right. A line that's out carries nothing, and power divides among the
+  others as the linear flow model says.
 - Given the lines that are out, a study has a trip for each watched line in service, in the grid's
   order, and its result is as in the table above.
 - A day has no room only if it has no forecast, already has a job on that line, has too many jobs
   under review, wouldn't be safe or would fail a trip.
-- Each booking that a review lists has a remaining day that would have no forecast, have too many
-  other jobs under review, not be safe or fail a trip, if it alone were approved again. That's as the
-  review left things: a later booking, or a day's passing, can clear one that stays listed until the
-  next review.
-  Those other jobs may be listed for the same reason, so this allows the spreading that's described above.
-- The days to put right are in order, each once. Each is today or later, has a booking, and is unsafe
-  or fails a trip with all of its booked lines out. Any other booked day from today on is safe and
-  fails no trip with them out, or has no forecast.
+- A review lists a booking only if, were it alone approved again, one of its remaining days would have
+  no forecast, have too many other listed jobs, not be safe or fail a trip. Those other jobs may be
+  listed for the same reason, so this allows the spreading that's described above. A booking whose
+  problem later goes away stays listed until the next review.
 - A review lists every booking that has a remaining day which isn't safe, or fails a trip, with all of
-  its booked lines out. If each of those days has a forecast and none is like that, it reconfirms them all.
-- The advice behind an explanation has a problem for just the days that have no room. The dates that
-  it suggests have room, and no nearer ones between today and 730 days on do.
-- However many jobs are booked, that advice examines at most 64 outcomes and one trip for each watched
-  line, on each day that's asked for or could be suggested, and 100,000 more to find conflicts. That
-  doesn't count the work of telling whether a trip is `at_risk`, which solves no flows.
+  its booked lines out. If every booked day has a forecast and none is like that, it reconfirms them all.
+- `unsafe_days` has just the booked days, from today on, that have a forecast and are unsafe or fail a
+  trip with all of their booked lines out. They're in order, each once.
+- An explanation has a problem for just the days that have no room. The dates that it suggests have
+  room, and no nearer ones between today and 730 days on do.
+- However many jobs are booked, an explanation examines at most 64 mixtures of jobs and one trip for each
+  watched line, on each day that's asked for or could be suggested, and 100,000 more to find conflicts.
+  That doesn't count the work of telling whether a trip is `at_risk`, which solves no flows.
 
-The proofs take the store library's word for its tables. They say nothing of a request that panics or
-runs out of time, which saves nothing.
+What's proved about flows is proved only to the tolerance above. So the proofs allow either verdict on a
+line that's at its limit, or so near it that the tolerance could tip it. They take the server library's
+word for its tables, and for who is signed in. They say nothing of a request that panics or runs out of
+time, which saves nothing.
 
 **Only tested:**
-- Turning requests into grids, forecasts and bookings, and results into replies. That includes the
-  JSON of a review, and that a forecast, a setting or a finish is followed by a review even when no
-  booking has become unsafe. It's that review which approves a finished job again.
-- Which refusal a finish gets, and that a refused one saves nothing.
+- Turning requests into grids, forecasts and bookings, and results into replies. That includes working
+  out today's date, and saving whoever made a booking as its planner.
+- That a forecast, a setting, a cancellation or a finish is followed by a review even when no booking
+  has become unsafe. It's that review which approves a listed job again.
+- Which refusal a finish gets, that a refused one saves nothing, and that a booking which has ended
+  can't be cancelled.
+- Which lines are taken to be out when a day's flows or its study are shown.
 - Which reason, lines, junctions and jobs an explanation gives, and that each job it names is needed.
-  Also which failing trip it names, and the lines and junctions that a study lists.
+  Also which failing trip it names, and the lines and junctions that a study lists. The jobs that it
+  names aren't always the newest or the fewest that could give way: see REVIEWS.md.
 - That the solver finds an answer, and that flows are right to the watt.
-- That `unsafe_days` and a review agree about a flow that's within the tolerance of its limit.
+- That a line which is exactly at its limit isn't overloaded, and that `unsafe_days` and a review agree
+  about one that's within the tolerance of it.
 - That a review with nothing changed lists no approved booking.
 - Which grids the store's own check looks at, and that an upgrade reviews them all.
-- That no other part of a reply tells an outsider about a grid.
-- The limits, and trying a request again when its conflict is cancelled before it's explained.
+- That an outsider can't see who is on a grid's team, or learn of the grid from any other part of a reply.
+- The limits, such as six listed jobs a day and 730 days ahead.
+- Trying a request again when its conflict is cancelled before it's explained.
 
 The server, and busy calendars by themselves, are compared with a plain model that solves drawn
 meshes in exact fractions. The server is also tried with racing requests, crashes, disk faults and
