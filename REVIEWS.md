@@ -56,3 +56,63 @@ Earlier tickets accepted these three:
   at once, 11 got 503 after 30 s, and none of those was saved.
 - A different forecast for each of 731 days at 60 junctions. With long names that aren't ASCII it's over
   8 MB and gets 413, so it has to be sent in parts. README.md doesn't give that limit.
+
+## 2027-01-07, a second review, at 75b79f5
+One new bug, in the dates that are suggested for a job under review. I saw no unsafe approval, lost data
+or access by an outsider. The code hasn't changed, so the bug above is still open. Lines and days are
+written as above.
+
+### Bug: the dates suggested for a listed job can be refused when it's moved there
+- **Input.** Enter lines A to D, where C's limit is 40 MW and D's is 25 MW. The dam sends the town 40 MW
+  on days 1 to 3. Watch A at 100 percent. Book C for days 1 to 2 and D for days 2 to 3. Raise days 1 and
+  2 to 90 MW, which lists just C's job. Its `GET /grids/:grid/review/:id` gives days 2 to 3 as
+  `clear_later`. Move it as NOTES.md says to: cancel it, and request C for days 2 to 3.
+- **Right answer.** Either 201, or a null `clear_later` in the first place. README.md calls these "the
+  nearest clear dates", and says of an explanation that "The dates that it suggests have room". Nobody
+  else changed anything in between.
+- **What it did.** 409 `overload` on day 2, with D at 30 MW, no conflicts and no clear dates. So the
+  planner has given up their booking for dates that they can't have, and D's job is now listed too.
+  Requesting before cancelling gets 409 as well, and so does finishing on day 1 in place of cancelling.
+
+It can also miss dates that are clear, even with no line watched. Enter A to C, where C's limit is 40 MW,
+with 90 MW on days 1 to 9. Book C for days 1 to 9 and B for days 1 to 2, and raise day 1 to 150 MW. B's
+explanation has null for both suggestions. But cancel B's job and request days 2 to 3, and it's approved.
+
+Both are rare. Moving a listed job on 2,684 random grids missed nearer dates seven times, and never had a
+suggestion refused. I built the first case by hand.
+
+### More gaps for the owner to decide
+I saw each of these. None breaks a written rule.
+
+9. **The version with the limit of three starts on today's data** (1a55506). README.md says that going
+   back takes a backup, but nothing stops an operator who skips it. With five listed jobs on a day, a
+   harmless request there got 500, and a forecast listed every job. Today's version doesn't review that
+   data again, so 31 jobs stayed listed, where a review lists 5.
+10. **A listed job's conflicts can stay null.** On the largest grid, with every line watched and eight
+    listed jobs of a year each, an explanation had null on 189 of 365 days. README.md says to ask for
+    fewer days, but `GET /grids/:grid/review/:id` takes no dates.
+11. **Nobody can change a password,** and logging out leaves a member's other sessions working. So a leaked
+    password gives lasting access, until another analyst removes that member from each team.
+12. **Strangers can stop everyone's bookings.** With `STET_MEMORY=256M`, four new accounts filled the store
+    with forecasts in 2 s, and another team's request then got 507. No route removes a grid or a forecast.
+
+An earlier ticket accepted this one:
+
+13. A refusal can name no job where cancelling one would clear the day. Enter A to D, where D's limit is
+    35 MW, with 120 MW on day 1. Book D and then C. B is refused with no conflicts, since it's unsafe
+    alone, but it's approved once C's job is cancelled.
+
+### What I tried
+- Following a listed job's advice, as above.
+- Upgrades from data that five earlier builds wrote, then going back, and forward again. Bookings, teams,
+  tokens and repeated keys came through, and the first version's unsafe approval was listed. No build from
+  before trips would start once a setting was saved.
+- Forty odd member names, each signed up and, if allowed, added to a team and removed. Logging out across
+  a restart, and a login's key reused with a wrong password.
+- Two analysts removing or demoting each other at once, eight copies of one keyed request at once, and a
+  refused request repeated with its key once the way was clear.
+- Full memory, and a limit on the size of files. Forecasts, finishes, cancellations and logins still worked,
+  and a restart kept the bookings and forecasts that had been acknowledged.
+- A 25 MB refusal (0.2 s), one bad day that lists 2,000 jobs (0.2 s), seven slow explanations at once
+  (under 5 s, and no other request waited), and pages of 300 grids.
+- README.md's session as it's written, a junction given twice in a forecast, and the years 0 and 9999.
