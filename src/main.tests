@@ -1231,6 +1231,72 @@ test "whatever fails, a finish and its review are saved together, and a retry ge
   })
 }
 
+// ## Moving a listed job
+
+// Enters lines A, B and so on from the dam to the town. Each is its reactance and its limit.
+fn enter_parallel(ann: TestClient, lines: [(Int, Thousandths)]) -> Text {
+  named = up_to(lines.size).map(i => ("{Char(u8('A' + i))}", "dam", "town", lines[i].0, lines[i].1))
+  enter(ann, named_grid(["dam", "town"], named))
+}
+
+fn enter_with_weak_c(ann: TestClient) -> Text {
+  enter_parallel(ann, [(10, 100), (10, 100), (10, 40)])
+}
+
+// The JSON of a suggestion. Its days count as in `in_days`.
+fn dates_json(first: Int, last: Int) -> Text {
+  json.object()
+    .put("first_day", march(in_days(first)))
+    .put("last_day", march(in_days(last)))
+    .finish()
+}
+
+test "a listed job isn't offered dates that its own cancellation would spoil" {
+  with_server(() => {
+    ann = sign_up("ann")
+    path = enter_parallel(ann, [(10, 100), (10, 100), (10, 40), (10, 25)])
+    _ = supply_town(ann, path, 1, 3, 40)
+    _ = watch(ann, path, ["A"], 100)
+    on_c = ask_for(ann, path, "C", 1, 2).text_at("id")
+    on_d = ask_for(ann, path, "D", 2, 3).text_at("id")
+    expect is_review(supply_town(ann, path, 1, 2, 90), [on_d], [on_c])
+
+    why = ann.get("{path}/review/{on_c}")
+    expect why.int_at("problems.size") == 1 and why.text_at("problems.0.day") == march(in_days(1))
+    expect why.json_at("problems.0.overloaded_lines") == overloaded(["D"], 30, 25)
+    expect why.json_at("clear_earlier") == "null" and why.json_at("clear_later") == "null"
+
+    _ = supply_town(ann, path, 4, 5, 40)
+    expect ann.get("{path}/review/{on_c}").json_at("clear_later") == dates_json(3, 4)
+    expect ann.get("{path}/bookings/{on_d}").text_at("status") == "approved"
+
+    expect is_review(ann.delete("{path}/bookings/{on_c}"), [], [on_d])
+    expect ask_for(ann, path, "C", 2, 3).status() == 409
+    expect ask_for(ann, path, "C", 3, 4).status() == 201
+  })
+}
+
+test "a listed job is offered dates that its own cancellation would clear" {
+  with_server(() => {
+    ann = sign_up("ann")
+    path = enter_with_weak_c(ann)
+    _ = supply_town(ann, path, 1, 9, 90)
+    on_c = ask_for(ann, path, "C", 1, 9).text_at("id")
+    on_b = ask_for(ann, path, "B", 1, 2).text_at("id")
+    expect is_review(supply_town(ann, path, 1, 1, 150), [], [on_c, on_b])
+
+    why = ann.get("{path}/review/{on_b}")
+    expect why.int_at("problems.size") == 2
+    expect why.json_at("problems.0.overloaded_lines") == overloaded(["A"], 150, 100)
+    expect why.json_at("problems.1.overloaded_lines") == overloaded(["C"], 45, 40)
+    expect why.json_at("clear_earlier") == "null" and why.json_at("clear_later") == dates_json(2, 3)
+    expect listed_ids(ann.get("{path}/review")) == [on_c, on_b]
+
+    expect is_review(ann.delete("{path}/bookings/{on_b}"), [on_c], [])
+    expect ask_for(ann, path, "B", 2, 3).status() == 201
+  })
+}
+
 // ## Against a model
 
 test "the server agrees with a plain model of parallel lines" (seed: u64) {
