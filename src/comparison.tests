@@ -92,6 +92,31 @@ pub fn draw_crowded_model(edit rng: random.Rng) -> Model {
   drawn
 }
 
+// Five or six lines side by side, of which some are weak, so that one job often depends on another.
+// Each of the first `days` days is forecast, and all but two of the lines have an approved job.
+pub fn draw_interlocked_model(edit rng: random.Rng, days: Int) -> Model {
+  var drawn = model_of(2, List.filled_by(5 + rng.below(2), _ => {
+    (0, 1, [2, 4, 4][rng.below(3)], [25, 35, 50, 100, 100, 200][rng.below(6)])
+  }))
+
+  for day in 1..=days {
+    megawatts = [60, 90, 90, 120, 120, 200][rng.below(6)]
+    drawn.surpluses[day] = [megawatts, -megawatts]
+  }
+
+  for line in 2..drawn.lines.size {
+    (one, other) = (1 + rng.below(days), 1 + rng.below(days))
+    drawn.bookings.push(Booked {
+      id: "job-{line}",
+      line,
+      first: min(one, other),
+      last: max(one, other),
+    })
+  }
+
+  drawn
+}
+
 // ## Explanations
 
 type Megawatts = Decimal(6)
@@ -118,8 +143,23 @@ data Explanation is Json {
 
 // Checks the JSON that explains why `wanted` doesn't fit among the model's bookings.
 pub fn compare_explanation(body: Str, expected: Model, wanted: Booked) {
-  Booked { line, first, last, .. } = wanted
   why = json.decode<Explanation>(body)
+  compare_problems(why, expected, wanted)
+  compare_suggestions(why, expected, wanted)
+}
+
+// The same, for one of the model's listed jobs. To move, it has to be cancelled first.
+pub fn compare_listed_explanation(body: Str, expected: Model, listed: Booked) {
+  why = json.decode<Explanation>(body)
+  remaining = Booked { ..listed, first: max(listed.first, expected.today) }
+  var others = expected.without([listed.id])
+  compare_problems(why, others, remaining)
+  others.review()
+  compare_suggestions(why, others, remaining)
+}
+
+fn compare_problems(why: Explanation, expected: Model, wanted: Booked) {
+  Booked { line, first, last, .. } = wanted
   bad_days = expected.bad_days(line, first, last)
   expect why.problems.map(problem => problem.day) == bad_days.map(day => march(day))
   for i, day in bad_days {
@@ -136,7 +176,10 @@ pub fn compare_explanation(body: Str, expected: Model, wanted: Booked) {
       last_day: march(booked.last),
       status: if booked.is_approved { "approved" } else { "under_review" },
     })
+}
 
+fn compare_suggestions(why: Explanation, expected: Model, wanted: Booked) {
+  Booked { line, first, last, .. } = wanted
   for (shown, direction) in [(why.clear_earlier, -1), (why.clear_later, 1)] {
     expect shown == expected.nearest(line, first, last, direction).map(day => {
       Dates { first_day: march(day), last_day: march(day + last - first) }

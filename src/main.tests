@@ -7,8 +7,8 @@ import server/request_search
 import server/scenarios { Reply, TestClient, anonymous, as_user, kill, set_disk_fault, start, wait }
 import server/two_worlds
 import ./comparison {
-  Shape, compare_explanation, compare_study, draw_busy_model, draw_model, draw_security,
-  draw_surpluses,
+  Shape, compare_explanation, compare_listed_explanation, compare_study, draw_busy_model,
+  draw_interlocked_model, draw_model, draw_security, draw_surpluses,
 }
 import ./earlier
 import ./explanation { Flow }
@@ -1297,6 +1297,55 @@ test "a listed job is offered dates that its own cancellation would clear" {
   })
 }
 
+// This asks the server itself what it would approve, so it shares no belief with the code or the
+// model.
+test "once a listed job is cancelled, the nearest dates approved are those suggested" (seed: u64) {
+  set_time_limit(120s)
+  with_server(() => {
+    var rng = random.new(seed)
+    ann = sign_up("ann")
+    for _ in 0..20 {
+      var drawn = draw_interlocked_model(edit rng, days: 6)
+      if rng.below(4) == 0 { draw_security(edit rng, edit drawn) }
+      path = enter_drawn(ann, edit drawn)
+      job = rng.choice(drawn.bookings.filter(booked => not booked.is_approved)) else continue
+      follow_advice(ann, path, job, [-1, 1][rng.below(2)])
+    }
+  })
+}
+
+// Enters a model's grid and returns its path. The jobs are booked while no power flows, so that
+// they're all approved, and the model is given their ids. Its setting and its forecast come last.
+fn enter_drawn(ann: TestClient, edit drawn: Model) -> Text {
+  path = enter(ann, grid_body(drawn))
+  idle = List.filled(drawn.junction_count, 0)
+  _ = forecast(ann, path, drawn.surpluses.map((day, _) => period_of(day, day, idle)))
+  for edit job in drawn.bookings {
+    job.id = book(ann, path, "line {job.line}", job.first, job.last).text_at("id")
+  }
+
+  _ = watch(ann, path, drawn.watched.map(line => "line {line}"), drawn.emergency_percent)
+  periods = drawn.surpluses.map((day, surpluses) => period_of(day, day, surpluses))
+  compare_review(forecast(ann, path, periods), edit drawn)
+  path
+}
+
+// Cancels the job, and requests dates further and further away in a direction, which is 1 or -1.
+fn follow_advice(ann: TestClient, path: Str, job: Booked, direction: Int) {
+  why = ann.get("{path}/review/{job.id}")
+  suggested = why.json_at(if direction < 0 { "clear_earlier" } else { "clear_later" })
+  expect ann.delete("{path}/bookings/{job.id}").status() == 200
+  for distance in 1..6 {
+    (first, last) = (job.first + distance * direction, job.last + distance * direction)
+    if book(ann, path, "line {job.line}", first, last).status() == 201 {
+      expect suggested == dates_json(first - in_days(0), last - in_days(0))
+      return
+    }
+  }
+
+  expect suggested == "null"
+}
+
 // ## Against a model
 
 test "the server agrees with a plain model of parallel lines" (seed: u64) {
@@ -1444,9 +1493,7 @@ fn compare_listed(ann: TestClient, path: Str, expected: Model, edit rng: random.
 
   under_review = expected.bookings.filter(booked => not booked.is_approved)
   chosen = rng.choice(under_review) else return
-  remaining = Booked { ..chosen, first: max(chosen.first, expected.today) }
-  why = ann.get("{path}/review/{chosen.id}")
-  compare_explanation(why.body, expected.without([chosen.id]), remaining)
+  compare_listed_explanation(ann.get("{path}/review/{chosen.id}").body, expected, chosen)
 }
 
 // ## An earlier version's data
