@@ -22,6 +22,7 @@ None.
 13. On a grid that watches no lines, trips change no decision and add no work.
 14. A booking never gains a day, and finishing it never changes which lines were out on a day before today.
 15. Only its planner or an analyst finishes a booking, and a refused request changes nothing.
+16. If nothing else changes, a listed job can be cancelled and booked on either of its suggested dates.
 
 ## Other rules
 - A grid has to be in one piece, and can't be changed or removed. To correct one, enter another.

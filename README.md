@@ -90,6 +90,11 @@ An explanation has:
 - `conflicting_jobs`, which has each of those bookings once.
 - `clear_earlier` and `clear_later`, the nearest clear dates of the same length, or null.
 
+A listed job's explanation is about its remaining days. Its suggestions are the nearest dates that would
+be approved if it were cancelled and nothing else was done. That reviews the other jobs, while its
+`problems` and `conflicting_jobs` describe them as they stand, so a suggestion may include a day that
+has a problem. Asking changes no status.
+
 A day's trips are studied with all of its booked lines out, including those under review and any that's
 being requested. Each watched line that's still in service trips in turn, and nothing is redispatched.
 A line may then carry `emergency_percent` of its limit, from 100 to 200, rounded down to three places.

@@ -14,39 +14,42 @@ pub data BadDay { day: Int, problem: Problem, conflicts: List<Text>? }
 pub data Advice { bad_days: List<BadDay>, earlier: Span?, later: Span? }
 
 pub fn advise(calendar: Calendar, line: Size, days: Span) -> Advice {
+  claim result.suggests_nearest(calendar, line, days)
+
+  advise_between(calendar, calendar, line, days)
+}
+
+// Advises on the remaining days of the job at this position. To move, it has to be cancelled first,
+// and that can change the other jobs' statuses.
+pub fn advise_listed(calendar: Calendar, at: Size) -> Advice {
+  require at < calendar.jobs.size
+  claim result.suggests_nearest(
+    calendar.after_cancelling(at),
+    calendar.jobs[at].outage.line,
+    calendar.jobs[at].days.remaining(calendar.today),
+  )
+
+  Job { outage, days, .. } = calendar.jobs[at]
+  remaining = days.remaining(calendar.today)
+  advise_between(calendar.without(at), calendar.after_cancelling(at), outage.line, remaining)
+}
+
+// The problems are those of `calendar`. The dates are for a request that's made in `eventual`,
+// which may have other jobs.
+fn advise_between(calendar: Calendar, eventual: Calendar, line: Size, days: Span) -> Advice {
+  proved require identical(eventual, Calendar { ..calendar, jobs: eventual.jobs })
+  claim result.suggests_nearest(eventual, line, days)
+
   // A request that's refused always has a problem to show, and one that would be approved has none.
   claim every bad in result.bad_days { days.has(bad.day) and not calendar.has_room(line, bad.day) }
   claim every day in days.first..days.last + 1 {
     calendar.has_room(line, day) or result.bad_days.any(bad => bad.day == day)
   }
 
-  // The dates that are suggested could be booked, and no nearer ones could.
-  spec length = days.last - days.first
-  claim if result.earlier is some(earlier) {
-    earlier.first < days.first
-      and earlier.last == earlier.first + length
-      and could_book(calendar, line, earlier.first, length)
-  }
-
-  claim if result.later is some(later) {
-    later.first > days.first
-      and later.last == later.first + length
-      and could_book(calendar, line, later.first, length)
-  }
-
-  claim every first: Int {
-    if could_book(calendar, line, first, length) and first != days.first {
-      if first < days.first {
-        result.earlier is some(earlier) and first <= earlier.first
-      } else {
-        result.later is some(later) and later.first <= first
-      }
-    }
-  }
-
   // However many jobs are booked, the work is limited. Each day that's asked for, and each that
   // could be suggested, has at most 64 mixtures and a trip for each watched line, and the search
   // for conflicts may examine 100,000 of either.
+  spec length = days.last - days.first
   spec daily = 64 + calendar.security.watched_lines.size
   claim if succeeds {
     safety.examine.calls.size <= daily * (length + 1) + daily * (horizon + 1) + 100_000
@@ -62,15 +65,39 @@ pub fn advise(calendar: Calendar, line: Size, days: Span) -> Advice {
     bad_days.push(BadDay { day, problem, conflicts })
   }
 
-  clear = clear_days(calendar, line, days, bad_days)
+  clear = clear_days(calendar, eventual, line, days, bad_days)
 
   // So what `nearest` claims of the clear days is true of the calendar.
   prove every first: Int {
-    could_begin(clear, days, first) == could_book(calendar, line, first, length)
+    could_begin(clear, days, first) == could_book(eventual, line, first, length)
   }
 
   (earlier, later) = nearest(clear, days)
   Advice { bad_days, earlier, later }
+}
+
+// The dates that are suggested could be booked, and no nearer ones could.
+spec fn Advice.suggests_nearest(self, calendar: Calendar, line: Size, days: Span) -> Bool {
+  length = days.last - days.first
+  (if @earlier is some(earlier) {
+    earlier.first < days.first
+      and earlier.last == earlier.first + length
+      and could_book(calendar, line, earlier.first, length)
+  })
+    and (if @later is some(later) {
+      later.first > days.first
+        and later.last == later.first + length
+        and could_book(calendar, line, later.first, length)
+    })
+    and every first: Int {
+      if could_book(calendar, line, first, length) and first != days.first {
+        if first < days.first {
+          @earlier is some(earlier) and first <= earlier.first
+        } else {
+          @later is some(later) and later.first <= first
+        }
+      }
+    }
 }
 
 spec fn could_book(calendar: Calendar, line: Size, first: Int, length: Int) -> Bool {
@@ -162,16 +189,23 @@ fn Search.spend(edit self, outcomes: Int) {
 
 // ## The nearest clear dates
 
-// The days on which there's room for a job on this line. `bad_days` are those of `days` that have
-// none, so that they aren't all examined again.
-fn clear_days(calendar: Calendar, line: Size, days: Span, bad_days: [BadDay]) -> Set<Int> {
+// The days on which `eventual` has room for a job on this line. `bad_days` are those of `days` that
+// have none in `calendar`, so that a day which is the same in both isn't examined again.
+fn clear_days(
+  calendar: Calendar,
+  eventual: Calendar,
+  line: Size,
+  days: Span,
+  bad_days: [BadDay],
+) -> Set<Int> {
+  proved require identical(eventual, Calendar { ..calendar, jobs: eventual.jobs })
   proved require every day in days.first..days.last + 1 {
     calendar.has_room(line, day) == not bad_days.any(bad => bad.day == day)
   }
 
   claim every day in result { calendar.today <= day <= calendar.today + horizon }
   claim every day in calendar.today..calendar.today + horizon + 1 {
-    result.has(day) == calendar.has_room(line, day)
+    result.has(day) == eventual.has_room(line, day)
   }
 
   spec daily = 64 + calendar.security.watched_lines.size
@@ -181,10 +215,10 @@ fn clear_days(calendar: Calendar, line: Size, days: Span, bad_days: [BadDay]) ->
   for day in calendar.today..calendar.today + horizon + 1 {
     invariant safety.examine.calls.size <= daily * (day - calendar.today)
 
-    is_clear = if days.has(day) {
+    is_clear = if days.has(day) and eventual.outages_on(day) == calendar.outages_on(day) {
       not bad_days.any(bad => bad.day == day)
     } else {
-      calendar.has_room(line, day)
+      eventual.has_room(line, day)
     }
 
     if is_clear { clear.add(day) }

@@ -441,3 +441,17 @@ fn Calendar.ids_of(self, status: Status) -> List<Text> {
 
   @jobs.filter(job => job.outage.status == status).map(job => job.id)
 }
+
+// ## Handing days back
+
+// The other jobs keep their statuses.
+pub fn Calendar.without(take self, at: Size) -> Calendar {
+  _ = @jobs.remove(at)
+  self
+}
+
+pub fn Calendar.after_cancelling(self, at: Size) -> Calendar {
+  var others = @without(at)
+  _ = others.review()
+  others
+}

@@ -12,6 +12,10 @@ pub fn Span.has(self, day: Int) -> Bool { @first <= day <= @last }
 
 pub fn Span.moved_to(self, first: Int) -> Span { Span { first, last: first + (@last - @first) } }
 
+pub fn Span.remaining(self, today: DayNumber) -> Span {
+  Span { first: max(@first, today), last: @last }
+}
+
 pub fn day_of(now: Moment) -> DayNumber { time.date(now).day_number() }
 pub fn date_of(day: Int) -> Date { Date.from_day_number(day) }
 

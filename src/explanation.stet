@@ -1,7 +1,7 @@
 // Advice as clients read it, with names and dates in place of positions and day numbers.
 import json { Json }
 import time { Date }
-import ./advice { BadDay }
+import ./advice { Advice, BadDay }
 import ./calendar { Calendar, Job, Status }
 import ./dates { Span, date_of }
 import ./grid { Grid, Name, Percent, Thousandths }
@@ -37,7 +37,14 @@ pub data Explanation {
 pub Explanation is Json { writes_null = true }
 
 pub fn explain(calendar: Calendar, line: Size, days: Span) -> Explanation {
-  found = advice.advise(calendar, line, days)
+  explanation_of(calendar, advice.advise(calendar, line, days))
+}
+
+pub fn explain_listed(calendar: Calendar, at: Size) -> Explanation {
+  explanation_of(calendar, advice.advise_listed(calendar, at))
+}
+
+fn explanation_of(calendar: Calendar, found: Advice) -> Explanation {
   conflicts = Set.of(found.bad_days.flat_map(bad => bad.conflicts else []))
   Explanation {
     problems: found.bad_days.map(bad => day_problem(calendar, bad)),

@@ -4,7 +4,8 @@
 import random
 import ./calendar { Outage }
 import ./comparison {
-  Shape, compare_explanation, draw_busy_model, draw_crowded_model, draw_security,
+  Shape, compare_explanation, compare_listed_explanation, draw_busy_model, draw_crowded_model,
+  draw_security,
 }
 import ./grid { Megawatts, Ohms }
 import ./model { Booked, Model, up_to }
@@ -134,6 +135,22 @@ fn compare_reviews(seed: u64, is_watched: Bool) {
 
     was_listed = expected.ids(is_approved: false)
     expect calendar.review().for_review.all(id => was_listed.has(id))
+  }
+}
+
+// The statuses are drawn, so a cancellation's review changes many of them.
+test "a listed job's explanation agrees with the model" (
+  seed: u64,
+  shape: Shape,
+  is_watched: Bool,
+) {
+  var rng = random.new(seed)
+  var expected = draw_busy_model(edit rng, shape)
+  if is_watched { draw_security(edit rng, edit expected) }
+  for at, booked in expected.bookings {
+    if booked.is_approved { continue }
+    why = explain_listed(calendar_of(expected), at)
+    compare_listed_explanation(json.encode(why), expected, booked)
   }
 }
 

@@ -6,7 +6,7 @@ import server/http { Request, Response, SignedIn }
 import server/verbs { Verbs }
 import ./access
 import ./bookings { BookingReply, booking_reply }
-import ./dates { Span }
+import ./dates
 import ./explanation { Explanation }
 import ./state { database }
 
@@ -35,15 +35,12 @@ fn list(caller: SignedIn<Text>, request: Request, grid_id: Str) -> ReviewList {
   })
 }
 
-// Explains a listed booking as if its remaining days were being requested now.
 fn explain(caller: SignedIn<Text>, request: Request, grid_id: Str, id: Str) -> Explanation {
   today = dates.day_of(Clock.now())
   database.read(request, state => {
-    var calendar = access.viewer(state, caller, grid_id).calendar(state, today)
+    calendar = access.viewer(state, caller, grid_id).calendar(state, today)
     at = calendar.jobs.find_where(job => job.id == id and job.outage.status is :under_review)
-    job = calendar.jobs.remove(error.found(at))
-    remaining = Span { first: max(job.days.first, today), last: job.days.last }
-    explanation.explain(calendar, job.outage.line, remaining)
+    explanation.explain_listed(calendar, error.found(at))
   })
 }
 
