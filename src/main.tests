@@ -1346,6 +1346,47 @@ fn follow_advice(ann: TestClient, path: Str, job: Booked, direction: Int) {
   expect suggested == "null"
 }
 
+// ## Who is asked to move
+
+fn names_just(refused: Reply, id: Text) -> Bool {
+  refused.status() == 409
+    and refused.json_at("problems.0.conflicts") == json.encode([id])
+    and refused.int_at("conflicting_jobs.size") == 1
+    and refused.text_at("conflicting_jobs.0.id") == id
+}
+
+test "a refusal names the newest job that could give way" {
+  with_server(() => {
+    ann = sign_up("ann")
+    path = enter_parallel(ann, [(10, 100), (10, 35), (10, 100), (10, 100), (10, 100)])
+    _ = supply_town(ann, path, 1, 1, 120)
+    ids = ["A", "B", "C"].map(line => ask_for(ann, path, line, 1, 1).text_at("id"))
+
+    refused = ask_for(ann, path, "D", 1, 1)
+    expect refused.json_at("problems.0.overloaded_lines") == overloaded(["E"], 120, 100)
+    expect names_just(refused, ids[2])
+
+    second = ask_for(ann, path, "A", 1, 1)
+    expect second.text_at("problems.0.reason") == "line_booked" and names_just(second, ids[0])
+  })
+}
+
+test "a refusal doesn't name two jobs where one would do" {
+  with_server(() => {
+    ann = sign_up("ann")
+    path = enter_parallel(ann, [(5, 200), (5, 200), (10, 100), (10, 100), (5, 200), (10, 50)])
+    _ = supply_town(ann, path, 1, 1, 150)
+    ids = ["A", "B", "C", "D"].map(line => ask_for(ann, path, line, 1, 1).text_at("id"))
+
+    refused = ask_for(ann, path, "E", 1, 1)
+    expect refused.json_at("problems.0.overloaded_lines") == overloaded(["F"], 150, 50)
+    expect names_just(refused, ids[1])
+
+    _ = ann.delete("{path}/bookings/{ids[1]}")
+    expect ask_for(ann, path, "E", 1, 1).status() == 201
+  })
+}
+
 // ## Against a model
 
 test "the server agrees with a plain model of parallel lines" (seed: u64) {
