@@ -244,17 +244,25 @@ fn shows(
 }
 
 // A job on the same line is always named. Others are only if the outage is safe alone. Then the day
-// is clear without those that are named, and isn't if any one of them stays.
+// is clear without those that are named, and isn't if any one of them stays. If taking away one
+// other line's job is enough, no other is named but the newest such.
 fn compare_conflicts(named: [Text], expected: Model, line: Int, day: Int) {
   booked = expected.booked_on(day)
+  on_line = booked.filter(it => it.line == line).map(it => it.id)
   expect named == booked.map(it => it.id).filter(id => named.has(id))
   if expected.without(booked.map(it => it.id)).has_room(line, day) {
     expect expected.without(named).has_room(line, day)
     for staying in named {
       expect not expected.without(named.filter(id => id != staying)).has_room(line, day)
     }
+
+    others = expected.without(on_line)
+    enough = others.booked_on(day).filter(it => others.without([it.id]).has_room(line, day))
+    if enough.last() is some(newest) {
+      expect named.all(id => on_line.has(id) or id == newest.id)
+    }
   } else {
-    expect named == booked.filter(it => it.line == line).map(it => it.id)
+    expect named == on_line
   }
 }
 

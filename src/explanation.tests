@@ -5,7 +5,7 @@ import random
 import ./calendar { Outage }
 import ./comparison {
   Shape, compare_explanation, compare_listed_explanation, draw_busy_model, draw_crowded_model,
-  draw_security,
+  draw_interlocked_model, draw_security,
 }
 import ./grid { Megawatts, Ohms }
 import ./model { Booked, Model, up_to }
@@ -62,6 +62,19 @@ test "with lines watched, decisions and explanations agree with the model" (seed
     var expected = draw_busy_model(edit rng, shape)
     draw_security(edit rng, edit expected)
     compare_each_line(expected, edit rng)
+  }
+}
+
+test "where jobs depend on each other, those that are named agree with the model" (seed: u64) {
+  set_time_limit(120s)
+  var rng = random.new(seed)
+  for _ in 0..10 {
+    var expected = draw_interlocked_model(edit rng, days: 1)
+    if rng.below(4) == 0 { draw_security(edit rng, edit expected) }
+    for edit booked in expected.bookings { booked.is_approved = rng.below(8) > 0 }
+    for line in 0..expected.lines.size {
+      compare_decision(expected, Booked { id: "new", line, first: 1, last: 1 })
+    }
   }
 }
 
