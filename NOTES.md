@@ -1,7 +1,9 @@
 # Notes
 
 ## Open questions about the spec
-None.
+- If an outage is unsafe even alone, but taking away one job would clear the day, should that job be
+  named? It isn't. The ticket about blaming the wrong job can be read either way, but it keeps the rule
+  for such an outage, and leaves the reviews' other gaps alone, of which this is number 13.
 
 ## Rules that must always hold
 1. An approved outage never disconnects a customer, whichever of the jobs under review go ahead.
@@ -49,7 +51,7 @@ None.
 - A day's problem is what happens if all of its bookings go ahead. If that's safe, it's what happens
   if some of those under review don't, so a line that's booked can be named as overloaded.
 - A day's conflicts are jobs without which it would be clear, and it wouldn't be if any one of them
-  stayed. If any one of several could give way, the newest is named.
+  stayed.
 - For an outage that's unsafe or fails a trip even alone, only a job on its own line is named.
 - Conflicts are searched for from the first bad day on, in up to 100,000 outcomes for one explanation.
   A day that the search doesn't finish has null, and adds nothing to `conflicting_jobs`. Each set of

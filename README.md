@@ -90,6 +90,11 @@ An explanation has:
 - `conflicting_jobs`, which has each of those bookings once.
 - `clear_earlier` and `clear_later`, the nearest clear dates of the same length, or null.
 
+A day's `conflicts` always have any job on the requested line. Where other lines' jobs are in the way,
+and taking away just one of them would clear the day, only the newest such is named. There are two
+limits. Where no one job is enough, those named needn't be the fewest or the newest. And conflicts go by
+the other jobs' present statuses, which a cancellation may change.
+
 A listed job's explanation is about its remaining days. Its suggestions are the nearest dates that would
 be approved if it were cancelled and nothing else was done. That reviews the other jobs, while its
 `problems` and `conflicting_jobs` describe them as they stand, so a suggestion may include a day that
@@ -205,9 +210,9 @@ time, which saves nothing.
 - Which refusal a finish gets, that a refused one saves nothing, and that a booking which has ended
   can't be cancelled.
 - Which lines are taken to be out when a day's flows or its study are shown.
-- Which reason, lines, junctions and jobs an explanation gives, and that each job it names is needed.
-  Also which failing trip it names, and the lines and junctions that a study lists. The jobs that it
-  names aren't always the newest or the fewest that could give way: see REVIEWS.md.
+- Which reason, lines, junctions and jobs an explanation gives, that each job it names is needed, and that
+  it names the newest where one is enough. Also which failing trip it names, and the lines and junctions
+  that a study lists.
 - That the solver finds an answer, and that flows are right to the watt.
 - That a line which is exactly at its limit isn't overloaded, and that `unsafe_days` and a review agree
   about one that's within the tolerance of it.

@@ -122,29 +122,48 @@ fn problem_on(calendar: Calendar, line: Size, day: Int) -> Problem? {
 type Search { outcomes_left: Size }
 data RanOut {}
 
-// The jobs that stand in the way: without them the day would be clear, and it wouldn't if any one
-// of them stayed. If the outage is unsafe even by itself, only a job on the same line counts.
+// Any job on the same line, and those on other lines that are in the way.
 fn Search.conflicts_on(edit self, calendar: Calendar, line: Size, day: Int) -> List<Text> {
   claim safety.examine.calls.size <= old @outcomes_left - @outcomes_left
 
   jobs = calendar.jobs.filter(job => job.days.has(day))
-  var kept: List<Outage> = [Outage { line, status: :approved }]
-  var in_the_way = jobs.filter(job => job.outage.line != line)
-  if not in_the_way.is_empty() and not @is_clear(calendar, day, kept) { in_the_way = [] }
-
-  // One outage can make another safe, so a job that didn't fit is tried again once others have.
-  loop {
-    left = @keep_those_that_fit(calendar, day, edit kept, in_the_way)
-    if left.size == in_the_way.size { break }
-    in_the_way = left
-  }
-
+  in_the_way = @jobs_in_the_way(calendar, line, day, jobs.filter(job => job.outage.line != line))
   jobs.filter(job => job.outage.line == line or in_the_way.has(job)).map(job => job.id)
 }
 
-// Adds jobs to `kept` while the day stays safe, and returns the rest. The oldest go first, so where
-// any one of several would have to give way, the newest does. Most jobs fit, so they're tried in
-// halves and not one by one.
+// Without the jobs that this returns the day would be clear, and it wouldn't if any one of them
+// stayed. If one is enough, it's the newest such. None is in the way of an outage that's unsafe
+// even by itself.
+fn Search.jobs_in_the_way(
+  edit self,
+  calendar: Calendar,
+  line: Size,
+  day: Int,
+  others: [Job],
+) -> List<Job> {
+  claim safety.examine.calls.size <= old @outcomes_left - @outcomes_left
+
+  var kept: List<Outage> = [Outage { line, status: :approved }]
+  if others.is_empty() or not @is_clear(calendar, day, kept) { return [] }
+  outages = others.map(job => job.outage) + kept
+  if @is_clear(calendar, day, outages) { return [] }
+  if others.size == 1 { return others }
+
+  for at, job in reverse others {
+    if @is_clear(calendar, day, outages[..at] + outages[at + 1..]) { return [job] }
+  }
+
+  // One outage can make another safe, so a job that didn't fit is tried again once others have.
+  var in_the_way = copy others
+  loop {
+    left = @keep_those_that_fit(calendar, day, edit kept, in_the_way)
+    if left.size == in_the_way.size { return left }
+    in_the_way = left
+  }
+}
+
+// Adds jobs to `kept`, oldest first, while the day stays safe, and returns the rest. Most jobs fit,
+// so they're tried in halves and not one by one.
 fn Search.keep_those_that_fit(
   edit self,
   calendar: Calendar,

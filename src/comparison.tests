@@ -258,9 +258,7 @@ fn compare_conflicts(named: [Text], expected: Model, line: Int, day: Int) {
 
     others = expected.without(on_line)
     enough = others.booked_on(day).filter(it => others.without([it.id]).has_room(line, day))
-    if enough.last() is some(newest) {
-      expect named.all(id => on_line.has(id) or id == newest.id)
-    }
+    if enough.last() is some(newest) { expect named.all(id => on_line.has(id) or id == newest.id) }
   } else {
     expect named == on_line
   }
