@@ -25,6 +25,7 @@
 14. A booking never gains a day, and finishing it never changes which lines were out on a day before today.
 15. Only its planner or an analyst finishes a booking, and a refused request changes nothing.
 16. If nothing else changes, a listed job can be cancelled and booked on either of its suggested dates.
+17. A finish or a cancellation names just the unsafe days that it hands back.
 
 ## Other rules
 - A grid has to be in one piece, and can't be changed or removed. To correct one, enter another.
@@ -69,8 +70,7 @@
   hold of the days that have come back until it has had one.
 - A cancellation or an early finish can put another booking under review, since a line that returns can
   be overloaded, or can trip. That can in turn list the finished job, if it has days left.
-- Every finish reviews the grid, even one that gives the present last day. Its answer doesn't name the
-  other bookings whose statuses changed.
+- Every finish reviews the grid, even one that gives the present last day.
 - A finish is refused with the first of 404, 403, 409 `ended` and 400 that fits. So a booking that has
   ended gets 409 even if the date is missing or malformed. A date that's out of range is `bad_dates`.
 - A cancelled booking is deleted, even if it has begun, so its past days' flows show its line in service.

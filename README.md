@@ -63,8 +63,8 @@ each to three places. A write that's repeated with the same `idempotency-key` he
 | `GET /grids/:grid/flows/:day` | Shows each line's flow, with all of that day's booked lines out |
 | `POST /grids/:grid/bookings` | Requests an outage. It's 201 with the booking, or 409 with an explanation |
 | `GET /grids/:grid/bookings`, `/bookings/:id` | Lists the bookings, or shows one. Its `status` is `approved` or `under_review` |
-| `DELETE /grids/:grid/bookings/:id` | For its planner or an analyst. Cancels it, and reviews the others |
-| `POST /grids/:grid/bookings/:id/finish` | For its planner or an analyst. Takes a new `last_day`, frees the days after it, and returns the `booking` as it now stands |
+| `DELETE /grids/:grid/bookings/:id` | For its planner or an analyst. Cancels it, reviews the others, and returns `reconfirmed`, `for_review` and `unsafe_freed_days` |
+| `POST /grids/:grid/bookings/:id/finish` | For its planner or an analyst. Takes a new `last_day`, frees the days after it, and returns those three beside the `booking` as it now stands |
 | `GET /grids/:grid/review`, `/review/:id` | Lists the `bookings` under review and the `unsafe_days`, or explains one booking |
 | `POST /grids/:grid/review` | Reviews again, as when a booking's unsafe days have passed |
 
@@ -79,6 +79,10 @@ is yesterday has ended, and keeps its status.
 `unsafe_days` are the dates to put right, earliest first: those from today on that have a booking,
 and on which someone is disconnected or a line is overloaded with all of their booked lines out, or a
 trip fails.
+
+`unsafe_freed_days` are the dates that a finish or a cancellation has just given up, from today on, and
+that are unsafe in that way with the lines that are still booked out. They're earliest first. It doesn't
+matter whether a day has any booking left, or was unsafe before, and the change still goes ahead.
 
 An explanation has:
 - `problems`, one for each bad day. Its `reason` is `overload`, `disconnection`, `line_booked`,

@@ -113,7 +113,13 @@ pub fn Teammate.book(
   state.book(@reader, calendar, id, booking)
 }
 
-pub fn Teammate.finish(self, edit state: State, id: Text, last_day: Date, today: DayNumber) {
+pub fn Teammate.finish(
+  self,
+  edit state: State,
+  id: Text,
+  last_day: Date,
+  today: DayNumber,
+) -> Review {
   proved require state.may_finish(@reader, id, last_day, today)
 
   state.finish(@reader, id, last_day, today)

@@ -6,7 +6,7 @@ import time { Date, DayNumber }
 import server/http { Created, Reply, Request, Response, SignedIn }
 import server/verbs { Verbs }
 import ./access
-import ./calendar { Calendar, Status }
+import ./calendar { Calendar, Review, Status }
 import ./dates { Span }
 import ./explanation { Explanation }
 import ./grid { Grid, Name }
@@ -151,6 +151,20 @@ fn show(caller: SignedIn<Text>, request: Request, grid_id: Str, id: Str) -> Book
   })
 }
 
+// What a cancellation or a finish has done to the grid.
+data HandBack is Json { review: format.Flat<Review>, unsafe_freed_days: List<Date> }
+
+// `calendar` is as the review has left it, and `was` is the booking before it gave up any days.
+fn HandBack.new(review: Review, calendar: Calendar, id: Str, was: Booking) -> HandBack {
+  proved require calendar.is_sound()
+
+  had = Span { first: was.first_day.day_number(), last: was.last_day.day_number() }
+  HandBack {
+    review: format.Flat(review),
+    unsafe_freed_days: calendar.unsafe_freed_days(id, had).map(day => dates.date_of(day)),
+  }
+}
+
 // The others are reviewed, since a line's return can clear one of them, or make one unsafe.
 fn cancel(caller: SignedIn<Text>, request: Request, grid_id: Str, id: Str) -> Response {
   database.write(request, caller, (state, tx) => {
@@ -160,7 +174,8 @@ fn cancel(caller: SignedIn<Text>, request: Request, grid_id: Str, id: Str) -> Re
     check_is_open(booking, today)
 
     state.bookings.remove((grid_id, id))
-    http.json_of(200, writer.review(edit state, today))
+    review = writer.review(edit state, today)
+    http.json_of(200, HandBack(review, writer.calendar(state, today), id, booking))
   })
 }
 
@@ -171,7 +186,7 @@ fn check_is_open(booking: Booking, today: DayNumber) {
 }
 
 data EarlyFinish is Json { last_day: Date }
-data FinishReply is Json { booking: BookingReply }
+data FinishReply is Json { booking: BookingReply, hand_back: format.Flat<HandBack> }
 
 // The body is read last, so that the other refusals don't depend on it.
 fn finish(
@@ -189,9 +204,10 @@ fn finish(
     last_day = body.read().last_day
     check_last_day(booking, last_day, today)
 
-    writer.finish(edit state, id, last_day, today)
+    review = writer.finish(edit state, id, last_day, today)
+    hand_back = HandBack(review, writer.calendar(state, today), id, booking)
     finished = booking_reply(writer.grid(state), id, writer.booking(state, id))
-    http.json_of(200, FinishReply { booking: finished })
+    http.json_of(200, FinishReply { booking: finished, hand_back: format.Flat(hand_back) })
   })
 }
 

@@ -455,3 +455,40 @@ pub fn Calendar.after_cancelling(self, at: Size) -> Calendar {
   _ = others.review()
   others
 }
+
+// The days that a job has given up, and that are unsafe or fail a trip if all of the jobs that are
+// left go ahead. It's given the days that the job had before it was finished or cancelled.
+pub fn Calendar.unsafe_freed_days(self, id: Str, had: Span) -> List<Int> {
+  proved require @is_sound()
+  claim every day in result {
+    all_out = all_lines_of(@grid, booked_on(@jobs, day))
+    @is_freed(id, had, day)
+      and @loads.get(day) is some(load)
+      and (safety.is_unsafe(@grid, load, all_out) or @security.is_broken(@grid, load, all_out))
+  }
+
+  claim every day: Int {
+    if @is_freed(id, had, day) and @loads.has(day) and not result.has(day) {
+      @is_safe_as_booked(day) and @survives_trips_with(day, booked_on(@jobs, day))
+    }
+  }
+
+  claim every i in 1..result.size { result[i - 1] < result[i] }
+
+  proof approvals_are_safe_as_booked(self)
+  var found = List<Int>()
+  for day in max(had.first, @today)..had.last + 1 {
+    if @jobs.any(job => job.id == id and job.days.has(day)) { continue }
+
+    // A day that has an approved job is safe, so its trips needn't be studied again.
+    if @jobs.any(job => job.outage.status is :approved and job.days.has(day)) { continue }
+    if @is_unsafe_as_booked(day) { found.push(day) }
+  }
+
+  found
+}
+
+spec fn Calendar.is_freed(self, id: Str, had: Span, day: Int) -> Bool {
+  max(had.first, @today) <= day <= had.last
+    and not any job in @jobs { job.id == id and job.days.first <= day <= job.days.last }
+}

@@ -317,6 +317,17 @@ fn is_review(reply: Reply, reconfirmed: [Text], for_review: [Text]) -> Bool {
   reply.body == json.object().put("reconfirmed", reconfirmed).put("for_review", for_review).finish()
 }
 
+// Whether a cancellation's answer is just these, or a finish's is just these after its booking. The
+// days count as in `in_days`.
+fn hands_back(reply: Reply, reconfirmed: [Text], for_review: [Text], unsafe_days: [Int]) -> Bool {
+  lists = json.object()
+    .put("reconfirmed", reconfirmed)
+    .put("for_review", for_review)
+    .put("unsafe_freed_days", unsafe_days.map(n => march(in_days(n))))
+    .finish()
+  reply.body == lists or reply.body == "\{\"booking\":{reply.json_at("booking")},{lists[1..]}"
+}
+
 fn listed_ids(reply: Reply) -> List<Text> {
   List.filled_by(reply.int_at("bookings.size"), i => reply.text_at("bookings.{i}.id"))
 }
@@ -400,7 +411,7 @@ test "an outage has to be safe if only some of the listed jobs go ahead" {
     overload = `[{"line":"weak","flow_mw":60.000000,"limit_mw":30.000}]`
     expect ann.get("{path}/review/{ids[2]}").json_at("problems.0.overloaded_lines") == overload
 
-    expect is_review(ann.delete("{path}/bookings/{ids[2]}"), [], ids[..2])
+    expect hands_back(ann.delete("{path}/bookings/{ids[2]}"), [], ids[..2], [])
     refused = book(ann, path, "east", 2, 2)
     expect refused.status() == 409 and refused.json_at("problems.0.overloaded_lines") == overload
     expect is_review(ann.post("{path}/review", ""), [], ids[..2])
@@ -636,7 +647,7 @@ test "cancelling one of an unsafe pair reconfirms the other" {
     ids = ["north", "south"].map(line => book(bo, path, line, 5, 5).text_at("id"))
     expect is_review(forecast(ann, path, [period(5, 5, 150)]), [], ids)
     expect bo.get("{path}/review/{ids[0]}").text_at("conflicting_jobs.0.id") == ids[1]
-    expect is_review(bo.delete("{path}/bookings/{ids[0]}"), [ids[1]], [])
+    expect hands_back(bo.delete("{path}/bookings/{ids[0]}"), [ids[1]], [], [])
   })
 }
 
@@ -649,7 +660,7 @@ test "cancelling an outage lists another that was safe only during it" {
     expect book(ann, path, "south", 5, 5).status() == 409
 
     ids = ["north", "south"].map(line => book(ann, path, line, 5, 5).text_at("id"))
-    expect is_review(ann.delete("{path}/bookings/{ids[0]}"), [], [ids[1]])
+    expect hands_back(ann.delete("{path}/bookings/{ids[0]}"), [], [ids[1]], [4])
   })
 }
 
@@ -683,7 +694,7 @@ test "a request is tried again if its conflict is cancelled before the refusal i
     })
 
     // The cancellation's review doesn't have the request's booking, which was made after it.
-    expect is_review(replies[2], [replies[0].text_at("id")], [])
+    expect hands_back(replies[2], [replies[0].text_at("id")], [], [])
     expect replies[1].status() == 201
     expect book(keyed, path, "south", 5, 5).body == replies[1].body
     expect bo.get("{path}/bookings").int_at("bookings.size") == 2
@@ -1005,7 +1016,7 @@ test "trips are studied with a listed job's line out, until it's cancelled" {
     on_main = ask_for(ann, path, "main1", 2, 2).text_at("id")
     expect is_review(supply_town(ann, path, 1, 1, 250), [on_main], [on_weak])
 
-    expect is_review(ann.delete("{path}/bookings/{on_weak}"), [], [on_main])
+    expect hands_back(ann.delete("{path}/bookings/{on_weak}"), [], [on_main], [1, 2])
     why = ann.get("{path}/review/{on_main}")
     expect has_trip_problem(why, 2, "main2", [])
     expect why.json_at("problems.0.overloaded_lines") == overloaded(["weak"], 45, 36.004)
@@ -1081,7 +1092,8 @@ test "a finished job keeps its place in the list, and can't take its days again"
     finished = finish(ann, path, first, 0)
     second = ask_for(ann, path, "L1", 1, 5).text_at("id")
     repeated = finish(ann, path, first, 0)
-    expect repeated.status() == 200 and repeated.body == finished.body
+    expect repeated.status() == 200 and repeated.json_at("booking") == finished.json_at("booking")
+    expect hands_back(finished, [first], [], []) and hands_back(repeated, [first, second], [], [])
     expect finish(ann, path, first, 1).status() == 400
     expect listed_ids(ann.get("{path}/bookings")) == [first, second]
   })
@@ -1270,7 +1282,7 @@ test "a listed job isn't offered dates that its own cancellation would spoil" {
     expect ann.get("{path}/review/{on_c}").json_at("clear_later") == dates_json(3, 4)
     expect ann.get("{path}/bookings/{on_d}").text_at("status") == "approved"
 
-    expect is_review(ann.delete("{path}/bookings/{on_c}"), [], [on_d])
+    expect hands_back(ann.delete("{path}/bookings/{on_c}"), [], [on_d], [1, 2])
     expect ask_for(ann, path, "C", 2, 3).status() == 409
     expect ask_for(ann, path, "C", 3, 4).status() == 201
   })
@@ -1292,7 +1304,7 @@ test "a listed job is offered dates that its own cancellation would clear" {
     expect why.json_at("clear_earlier") == "null" and why.json_at("clear_later") == dates_json(2, 3)
     expect listed_ids(ann.get("{path}/review")) == [on_c, on_b]
 
-    expect is_review(ann.delete("{path}/bookings/{on_b}"), [on_c], [])
+    expect hands_back(ann.delete("{path}/bookings/{on_b}"), [on_c], [], [])
     expect ask_for(ann, path, "B", 2, 3).status() == 201
   })
 }
@@ -1344,6 +1356,69 @@ fn follow_advice(ann: TestClient, path: Str, job: Booked, direction: Int) {
   }
 
   expect suggested == "null"
+}
+
+// ## Unsafe days that are handed back
+
+// C is booked for days 1 to 4, and B for day 3. C would be overloaded on days 2 and 3. The scene is
+// given the ids of C's job and of B's.
+fn with_weak_c_booked(scene: fn(TestClient, Text, Text, Text)) {
+  with_server(() => {
+    ann = sign_up("ann")
+    path = enter_with_weak_c(ann)
+    _ = supply_town(ann, path, 1, 4, 90)
+    on_c = ask_for(ann, path, "C", 1, 4).text_at("id")
+    on_b = ask_for(ann, path, "B", 3, 3).text_at("id")
+    expect is_review(supply_town(ann, path, 2, 2, 150), [on_c, on_b], [])
+    scene(ann, path, on_c, on_b)
+  })
+}
+
+test "a finish tells of the jobs that it lists, and the unsafe days that it hands back" {
+  with_weak_c_booked((ann, path, on_c, on_b) => {
+    expect hands_back(finish(ann, path, on_c, 4), [on_c, on_b], [], [])
+    finished = finish(ann, path, on_c, 1)
+    expect finished.status() == 200 and finished.text_at("booking.status") == "approved"
+    expect hands_back(finished, [on_c], [on_b], [2, 3])
+    for (day, flow) in [(2, "50.000000"), (3, "45.000000"), (4, "30.000000")] {
+      expect ann.get("{path}/flows/{march(in_days(day))}").json_at("lines.2.flow_mw") == flow
+    }
+
+    expect has_unsafe_days(ann, path, [3])
+    expect hands_back(finish(ann, path, on_c, 1), [on_c], [on_b], [])
+  })
+}
+
+test "a cancellation tells of the unsafe days that it hands back" {
+  with_weak_c_booked((ann, path, on_c, on_b) => {
+    expect hands_back(ann.delete("{path}/bookings/{on_c}"), [], [on_b], [2, 3])
+    expect hands_back(ann.delete("{path}/bookings/{on_b}"), [], [], [])
+  })
+}
+
+test "a job that has begun hands back today, but no earlier day" {
+  is_cancelled = each(false, true)
+  with_weak_c_booked((ann, path, on_c, on_b) => {
+    wait(72h)
+    reply = if is_cancelled {
+      ann.delete("{path}/bookings/{on_c}")
+    } else {
+      finish(ann, path, on_c, 2)
+    }
+
+    expect hands_back(reply, [], [on_b], [3])
+  })
+}
+
+test "a day that's handed back is unsafe if a trip fails" {
+  with_server(() => {
+    ann = sign_up("ann")
+    path = enter_with_weak_c(ann)
+    _ = supply_town(ann, path, 1, 2, 90)
+    _ = watch(ann, path, ["A"], 100)
+    id = ask_for(ann, path, "C", 1, 2).text_at("id")
+    expect hands_back(finish(ann, path, id, 1), [id], [], [2])
+  })
 }
 
 // ## Who is asked to move
@@ -1426,7 +1501,9 @@ fn compare_with_model(seed: u64, shape: Shape, is_watched: Bool = false) {
         }
         10 => if not expected.bookings.is_empty() {
           cancelled = expected.bookings.remove(rng.below(expected.bookings.size))
-          compare_review(ann.delete("{path}/bookings/{cancelled.id}"), edit expected)
+          reply = ann.delete("{path}/bookings/{cancelled.id}")
+          expected.review()
+          compare_hand_back(reply, expected, cancelled.first, cancelled.last)
         }
         11 | 12 => compare_finish(ann, path, edit expected, edit rng)
         else => {
@@ -1488,6 +1565,12 @@ fn compare_review(reply: Reply, edit expected: Model) {
   expect reply.int_at("for_review.size") == 0 or not expected.unsafe_days().is_empty()
 }
 
+fn compare_hand_back(reply: Reply, expected: Model, first: Int, last: Int) {
+  days = expected.unsafe_freed_days(first, last).map(day => day - in_days(0))
+  expect hands_back(reply, expected.ids(is_approved: true), expected.ids(is_approved: false), days)
+  expect reply.int_at("for_review.size") == 0 or not expected.unsafe_days().is_empty()
+}
+
 fn compare_request(ann: TestClient, path: Str, edit expected: Model, wanted: Booked) {
   reply = book(ann, path, "line {wanted.line}", wanted.first, wanted.last)
   if expected.bad_days(wanted.line, wanted.first, wanted.last).is_empty() {
@@ -1508,6 +1591,7 @@ fn compare_finish(ann: TestClient, path: Str, edit expected: Model, edit rng: ra
   reply = ann.post("{path}/bookings/{was.id}/finish", ending_on(last))
   if expected.finish(at, last) is some(finished) {
     expect reply.json_at("booking") == ann.get("{path}/bookings/{was.id}").body
+    compare_hand_back(reply, expected, last + 1, was.last)
 
     // If it has days left, it's approved just when a request for them would be.
     bad_days = expected.without([was.id]).bad_days(was.line, max(was.first, expected.today), last)

@@ -157,15 +157,21 @@ fn Model.is_day_safe(self, day: Int) -> Bool {
     and @failing_trips(day).is_empty()
 }
 
-// The days from today on that have a booking, and a harm or a failing trip when all of their booked
-// lines are out.
-pub fn Model.unsafe_days(self) -> List<Int> {
+// The days from today on that have a harm or a failing trip when all of their booked lines are out.
+fn Model.harmful_days(self) -> List<Int> {
   @surpluses.keys().sorted().filter(day => {
     out = @booked_on(day).map(booked => booked.line)
-    day >= @today
-      and not out.is_empty()
-      and (@harm(@surpluses[day], out) != Harm {} or not @failing_trips(day).is_empty())
+    day >= @today and (@harm(@surpluses[day], out) != Harm {} or not @failing_trips(day).is_empty())
   })
+}
+
+pub fn Model.unsafe_days(self) -> List<Int> {
+  @harmful_days().filter(day => not @booked_on(day).is_empty())
+}
+
+// A job has just given up the days from `first` to `last`.
+pub fn Model.unsafe_freed_days(self, first: Int, last: Int) -> List<Int> {
+  @harmful_days().filter(day => first <= day <= last)
 }
 
 // The same grid, as if this line had been approved for this day.

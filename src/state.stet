@@ -83,6 +83,9 @@ pub fn State.security(self, reader: Reader) -> Security {
 // The grid's setting, and its forecast and bookings from `today` on.
 pub fn State.calendar(self, reader: Reader, today: DayNumber) -> Calendar {
   claim result.today == today and @is_read_as(reader, result)
+  claim if @is_sound(reader, today) { result.is_sound() } by {
+    calendar_is_sound(self, reader, result)
+  }
 
   Calendar {
     grid: @grid(reader),
@@ -212,17 +215,25 @@ pub fn State.book(
 
 // Gives a booking a new last day. The grid is reviewed, since a line's early return can clear a
 // booking, or make one unsafe.
-pub fn State.finish(edit self, reader: Reader, id: Text, last_day: Date, today: DayNumber) {
+pub fn State.finish(
+  edit self,
+  reader: Reader,
+  id: Text,
+  last_day: Date,
+  today: DayNumber,
+) -> Review {
   proved require @may_finish(reader, id, last_day, today)
   claim @is_sound(reader, today) and @has_same_past(old self, reader, today)
   claim @differs_only_by_finish(old self, reader, id, last_day, today)
+  claim @is_reported_by(reader, today, result)
 
   key = (reader.owner, id)
   booking = open(@bookings.get(key) else panic("the caller has read this booking"), reader)
   @bookings.put(key, Private(reader.owner, Booking { ..booking, last_day }))
   spec shortened = self
-  _ = @review(reader, today)
+  review = @review(reader, today)
   proof review_keeps_finish(old self, shortened, self, reader, id, last_day, today)
+  review
 }
 
 // Reviews the grid's bookings that haven't ended, and saves their statuses.
