@@ -26,6 +26,7 @@
 15. Only its planner or an analyst finishes a booking, and a refused request changes nothing.
 16. If nothing else changes, a listed job can be cancelled and booked on either of its suggested dates.
 17. A finish or a cancellation names just the unsafe days that it hands back.
+18. Changing a password takes the old one, and ends every earlier session.
 
 ## Other rules
 - A grid has to be in one piece, and can't be changed or removed. To correct one, enter another.

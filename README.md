@@ -51,6 +51,7 @@ each to three places. A write that's repeated with the same `idempotency-key` he
 | Route | What it does |
 |-|-|
 | `POST /join`, `/login`, `/logout` | The first two take `name` and `password`, and return a bearer `token` |
+| `POST /password` | Takes your `old_password` and a `new_password`, answers as a login does, and ends all of your earlier sessions. A wrong old one gets 403, and a new one that signing up would refuse gets 400 |
 | `POST /grids` | Enters a grid |
 | `GET /grids`, `/grids/:grid` | Lists your grids, or shows one |
 | `GET /grids/:grid/team` | Lists its team |
