@@ -129,12 +129,13 @@ A day is judged in every mixture of up to six jobs under review, and one with mo
 limit spreads where eight jobs always overlap, since the jobs that are listed crowd their other days.
 One unsafe day then lists them all, until it's put right, or has passed and there's a review.
 
-At the largest sizes, with every line watched and six listed jobs on every day, the slowest request that
+At the largest sizes, with every line watched and six listed jobs on every day, the slowest change that
 was measured took **10.1 s**. It was a cancellation with eight jobs a day, which leaves nearly every
-line to trip, and other writes wait for it. The slowest two-year refusal took 9.3 s, or 5.8 s with
-62 jobs a day. With no line watched, nothing took over 5.3 s. Finishing a job takes as long as
-cancelling it. slow/most_work.stet times them. A request has 30 s, so several of the slowest at once
-can still run out of time.
+line to trip, and other writes wait for it. Finishing a job takes as long as cancelling it. The slowest
+two-year refusal took 9.3 s, or 5.7 to 7.1 s with 62 jobs a day. The slowest explanation of a listed job,
+which includes a review, took **9.6 to 11.5 s**, and no write waits for it. With no line watched, the
+slowest requests took 5 to 6 s. slow/most_work.stet times them, and a busy machine can take half as long
+again. A request has 30 s, so several of the slowest at once can still run out of time.
 
 The first start on data from when a day allowed three listed jobs reviews every grid before it serves
 any, which may list bookings that were approved, and reconfirms those that only that limit listed.

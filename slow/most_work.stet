@@ -7,8 +7,8 @@ import exec
 import time { Date }
 import web
 import /test/support/largest {
-  Line, Listed, after, book, book_half_of_ring, check, enter_lines, finish, forecast, job, join,
-  last_day, long_name, refusal, send_down_corridor, send_to, start, watch_all,
+  Line, Listed, after, book, book_half_of_ring, cancel, check, enter_lines, explain, finish,
+  forecast, job, join, last_day, long_name, refusal, send_down_corridor, send_to, start, watch_all,
 }
 
 fn timed<T, E>(name: Str, work: fn() -> T fails E) -> T {
@@ -33,10 +33,10 @@ fn enter_wheel(api: web.Client) -> Text {
 // Six long jobs are listed one after another, so each day of a seventh, which stays approved, is
 // examined with one of them listed, then two, and so on. That's the most work a change can cause.
 // They take every other line of the ring, since two side by side would fail a trip.
-fn list_six_jobs_in_turn(api: web.Client, today: Date, is_watched: Bool) {
+fn book_jobs_in_turn(api: web.Client, today: Date, last: Int) -> Text {
   grid_id = enter_wheel(api)
   _ = forecast(api, grid_id, today, peak: 60)
-  for day in 1..=6 { book(api, grid_id, job(60 + 2 * day, today, day, last_day)) }
+  for day in 1..=6 { book(api, grid_id, job(60 + 2 * day, today, day, last)) }
 
   // Once a day's short jobs are listed they crowd the next day, which lists the job that begins
   // then.
@@ -46,7 +46,12 @@ fn list_six_jobs_in_turn(api: web.Client, today: Date, is_watched: Bool) {
     }
   }
 
-  book(api, grid_id, job(74, today, 7, last_day))
+  book(api, grid_id, job(74, today, 7, last))
+  grid_id
+}
+
+fn list_six_jobs_in_turn(api: web.Client, today: Date, is_watched: Bool) {
+  grid_id = book_jobs_in_turn(api, today, last_day)
   if is_watched { _ = watch_all(api, grid_id) }
   review = timed("forecast", () => forecast(api, grid_id, today, peak: 60, first_peak: 100_000))
   check(review.for_review.size == 36 and review.reconfirmed.size == 1, "the wrong jobs are listed")
@@ -67,9 +72,27 @@ fn list_six_jobs_in_turn(api: web.Client, today: Date, is_watched: Bool) {
     timed("finish", () => finish(api, grid_id, review.reconfirmed[0], after(today, last_day - 1)))
   check(finished.status == "approved", "a safe job is listed")
 
-  request = web.Request { method: "DELETE" }
-  path: Url = "/grids/{grid_id}/bookings/{review.reconfirmed[0]}"
-  _ = timed("cancellation", () => api.request(path, request))
+  _ = timed("cancellation", () => cancel(api, grid_id, review.reconfirmed[0]))
+}
+
+// An eighth job is listed for its last day, which crowds all of its others. So its explanation
+// searches for conflicts on each of them, and then does all the work of that review.
+fn explain_beside_jobs_in_turn(api: web.Client, today: Date, is_watched: Bool) {
+  grid_id = book_jobs_in_turn(api, today, last_day - 1)
+  book(api, grid_id, job(76, today, 8, last_day))
+  send_down_corridor(api, grid_id, after(today, last_day), after(today, last_day), 100_000)
+  if is_watched { _ = watch_all(api, grid_id) }
+  send_down_corridor(api, grid_id, after(today, 1), after(today, 1), 100_000)
+  listed = api.get_json<Listed>("/grids/{grid_id}/review").bookings
+  why = timed("listed job's explanation", () => explain(api, grid_id, listed[37].id))
+  check(why.problems.size == last_day - 7, "a day's problem is missing")
+  check(why.clear_earlier?.first_day == after(today, 7), "the wrong dates are suggested")
+
+  // Once no approved job is left, each day that's handed back has to be studied.
+  freed = cancel(api, grid_id, listed[37].id).unsafe_freed_days
+  check(freed == [after(today, last_day)], "the wrong freed days are named")
+  last = timed("cancellation of the last approved job", () => cancel(api, grid_id, listed[36].id))
+  check(last.for_review.size == 36 and last.unsafe_freed_days.is_empty(), "a safe day is named")
 }
 
 // Lines 0 to 5 are a weak path from junction 0 to junction 1. Beside it are line 6, which is short,
@@ -107,18 +130,18 @@ fn refuse_beside_six_listed_jobs(api: web.Client, today: Date, others: Int, is_w
   check(refused.problems[29].conflicts is none, "the search didn't run out")
 }
 
-// That's the most work it can take to tell which trips are at risk. Only the last 200 days are
+// That's the most work it can take to tell which trips are at risk. Only the last 400 days are
 // refused, when junction 30 needs line 29, and the search for conflicts runs out among them.
 fn refuse_among_trips_at_risk(api: web.Client, today: Date) {
   grid_id = book_half_of_ring(api, today)
-  send_to(api, grid_id, after(today, last_day - 199), after(today, last_day), [1, 30], 10)
+  send_to(api, grid_id, after(today, last_day - 399), after(today, last_day), [1, 30], 10)
   review = timed("setting with trips at risk", () => watch_all(api, grid_id))
   check(review.for_review.size == 6 and review.reconfirmed.size == 83, "the wrong jobs are listed")
 
   wanted = job(29, today, 2, last_day)
   refused = timed("refusal with trips at risk", () => refusal(api, grid_id, wanted))
-  check(refused.problems.size == 200, "the wrong days are refused")
-  check(refused.problems[199].conflicts is none, "the search didn't run out")
+  check(refused.problems.size == 400, "the wrong days are refused")
+  check(refused.problems[399].conflicts is none, "the search didn't run out")
 }
 
 fn main() {
@@ -127,6 +150,7 @@ fn main() {
   for is_watched in [false, true] {
     Console.print(if is_watched { "With every line watched" } else { "With no line watched" })
     list_six_jobs_in_turn(api, today, is_watched)
+    explain_beside_jobs_in_turn(api, today, is_watched)
     refuse_beside_six_listed_jobs(api, today, 56, is_watched)
   }
 

@@ -16,7 +16,7 @@ import ./state { Booking, database, Description }
 const max_open_bookings = 2_000
 
 // At the largest sizes, with six jobs under review on every day and every line watched, a change or
-// a refusal takes up to about 10 s. The rest is for a slower or busier machine.
+// an explanation takes up to about 10 s. The rest is for a slower or busier machine.
 pub const solving: http.Options = http.Options { cpu: 30s }
 
 pub fn add_routes(edit router: http.Router<Text>) {

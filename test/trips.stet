@@ -2,8 +2,8 @@
 import exec
 import time
 import ./support/largest {
-  Listed, Study, after, book, book_half_of_ring, check, finish, job, join, last_day, refusal, start,
-  watch_all,
+  Listed, Study, after, book, book_half_of_ring, cancel, check, explain, finish, job, join,
+  last_day, refusal, start, watch_all,
 }
 
 fn main() {
@@ -27,5 +27,10 @@ fn main() {
   finished = finish(api, grid_id, review.for_review[0], after(today, 2))
   check(finished.last_day == after(today, 2), "the job kept its days")
   check(finished.status == "under_review", "a job is approved on an unsafe day")
+
+  why = explain(api, grid_id, review.for_review[0])
+  check(why.problems.size == 1, "a listed job has the wrong problems")
+  freed = cancel(api, grid_id, review.for_review[1]).unsafe_freed_days
+  check(freed == [after(today, 1)], "the wrong freed days are named")
   _ = exec.stop(server, :term, 10s)
 }

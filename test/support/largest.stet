@@ -30,6 +30,9 @@ pub data Refusal is Json {
   conflicting_jobs: List<Made> = [],
 }
 
+pub data Dates { first_day: Date, last_day: Date }
+pub data Explanation is Json { problems: List<Problem>, clear_earlier: Dates? }
+pub data HandBack is Json { for_review: List<Text>, unsafe_freed_days: List<Date> }
 pub data Listed is Json { bookings: List<Made>, unsafe_days: List<Date> }
 
 data EarlyFinish is Json { last_day: Date }
@@ -118,6 +121,15 @@ pub fn book(api: web.Client, grid_id: Str, wanted: Job) {
 pub fn finish(api: web.Client, grid_id: Str, id: Str, day: Date) -> Booking {
   body = json.encode(EarlyFinish { last_day: day })
   api.post_json<Finished>("/grids/{grid_id}/bookings/{id}/finish", body).booking
+}
+
+pub fn cancel(api: web.Client, grid_id: Str, id: Str) -> HandBack {
+  request = web.Request { method: "DELETE" }
+  json.decode<HandBack>(api.request("/grids/{grid_id}/bookings/{id}", request).body)
+}
+
+pub fn explain(api: web.Client, grid_id: Str, id: Str) -> Explanation {
+  api.get_json<Explanation>("/grids/{grid_id}/review/{id}")
 }
 
 pub fn Refusal.has_every_day(self, count: Int) -> Bool {
