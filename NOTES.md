@@ -82,3 +82,5 @@
 - Someone's bookings stay when they're removed from a team. A repeat of any of their earlier writes, on
   any grid, then gets 409 `already_done`.
 - A member's name can't have an @ in it.
+- A password can be changed to itself, which still ends the earlier sessions. After five wrong old
+  passwords, a further try waits or gets 429, as a login does.

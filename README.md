@@ -180,7 +180,8 @@ answers with their results, is only tested.
   other. Saving a forecast replaces the days that it's given, and no others.
 - A new last day is accepted if it's one of the booking's days, and is yesterday or later.
 - Finishing a job saves that day, and never changes which lines were out before today. It changes
-  nothing else but the statuses of the grid's bookings that still haven't ended.
+  nothing else but the statuses of the grid's bookings that still haven't ended, and reports each of
+  those exactly once, by its saved status.
 
 **Proved about decisions and explanations:**
 - The check of the balance is right. A line that's out carries nothing, and power divides among the
@@ -197,9 +198,12 @@ answers with their results, is only tested.
   its booked lines out. If every booked day has a forecast and none is like that, it reconfirms them all.
 - `unsafe_days` has just the booked days, from today on, that have a forecast and are unsafe or fail a
   trip with all of their booked lines out. They're in order, each once.
+- `unsafe_freed_days` has just the days like that, booked or not, which the job had and no longer has.
+  They're in order, each once.
 - An explanation has a problem for just the days that have no room. The dates that it suggests have
-  room, and no nearer ones between today and 730 days on do.
-- However many jobs are booked, an explanation examines at most 64 mixtures of jobs and one trip for each
+  room, and no nearer ones between today and 730 days on do. A listed job's problems are those of the
+  calendar without it, and its dates are those of that calendar after a review.
+- However many jobs are booked, explaining a refusal examines at most 64 mixtures of jobs and one trip for each
   watched line, on each day that's asked for or could be suggested, and 100,000 more to find conflicts.
   That doesn't count the work of telling whether a trip is `at_risk`, which solves no flows.
 
@@ -215,6 +219,9 @@ time, which saves nothing.
   has become unsafe. It's that review which approves a listed job again.
 - Which refusal a finish gets, that a refused one saves nothing, and that a booking which has ended
   can't be cancelled.
+- That a cancellation saves the very statuses which a listed job's suggestions supposed, so that the job
+  can then be booked on them. Also how much work its explanation takes.
+- That changing a password takes the old one, ends every earlier session, and refuses what signing up does.
 - Which lines are taken to be out when a day's flows or its study are shown.
 - Which reason, lines, junctions and jobs an explanation gives, that each job it names is needed, and that
   it names the newest where one is enough. Also which failing trip it names, and the lines and junctions

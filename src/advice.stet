@@ -14,7 +14,9 @@ pub data BadDay { day: Int, problem: Problem, conflicts: List<Text>? }
 pub data Advice { bad_days: List<BadDay>, earlier: Span?, later: Span? }
 
 pub fn advise(calendar: Calendar, line: Size, days: Span) -> Advice {
+  claim result.has_just_bad_days(calendar, line, days)
   claim result.suggests_nearest(calendar, line, days)
+  claim if succeeds { safety.examine.calls.size <= most_outcomes(calendar, days) }
 
   advise_between(calendar, calendar, line, days)
 }
@@ -23,38 +25,27 @@ pub fn advise(calendar: Calendar, line: Size, days: Span) -> Advice {
 // and that can change the other jobs' statuses.
 pub fn advise_listed(calendar: Calendar, at: Size) -> Advice {
   require at < calendar.jobs.size
-  claim result.suggests_nearest(
-    calendar.after_cancelling(at),
-    calendar.jobs[at].outage.line,
-    calendar.jobs[at].days.remaining(calendar.today),
-  )
 
-  Job { outage, days, .. } = calendar.jobs[at]
-  remaining = days.remaining(calendar.today)
-  advise_between(calendar.without(at), calendar.after_cancelling(at), outage.line, remaining)
+  spec line = calendar.jobs[at].outage.line
+  spec days = calendar.jobs[at].days
+  claim result.has_just_bad_days(calendar.without(at), line, days.remaining(calendar.today))
+  claim result.suggests_nearest(calendar.after_cancelling(at), line, days.remaining(calendar.today))
+
+  job = calendar.jobs[at]
+  remaining = job.days.remaining(calendar.today)
+  advise_between(calendar.without(at), calendar.after_cancelling(at), job.outage.line, remaining)
 }
 
 // The problems are those of `calendar`. The dates are for a request that's made in `eventual`,
-// which may have other jobs.
+// whose jobs may have other statuses.
 fn advise_between(calendar: Calendar, eventual: Calendar, line: Size, days: Span) -> Advice {
   proved require identical(eventual, Calendar { ..calendar, jobs: eventual.jobs })
+  claim result.has_just_bad_days(calendar, line, days)
   claim result.suggests_nearest(eventual, line, days)
+  claim if succeeds { safety.examine.calls.size <= most_outcomes(calendar, days) }
 
-  // A request that's refused always has a problem to show, and one that would be approved has none.
-  claim every bad in result.bad_days { days.has(bad.day) and not calendar.has_room(line, bad.day) }
-  claim every day in days.first..days.last + 1 {
-    calendar.has_room(line, day) or result.bad_days.any(bad => bad.day == day)
-  }
-
-  // However many jobs are booked, the work is limited. Each day that's asked for, and each that
-  // could be suggested, has at most 64 mixtures and a trip for each watched line, and the search
-  // for conflicts may examine 100,000 of either.
   spec length = days.last - days.first
   spec daily = 64 + calendar.security.watched_lines.size
-  claim if succeeds {
-    safety.examine.calls.size <= daily * (length + 1) + daily * (horizon + 1) + 100_000
-  }
-
   var bad_days = List<BadDay>(), search = Search { outcomes_left: max_outcomes_searched }
   for day in days.first..days.last + 1 {
     invariant safety.examine.calls.size + search.outcomes_left
@@ -74,6 +65,22 @@ fn advise_between(calendar: Calendar, eventual: Calendar, line: Size, days: Span
 
   (earlier, later) = nearest(clear, days)
   Advice { bad_days, earlier, later }
+}
+
+// A request that's refused always has a problem to show, and one that would be approved has none.
+spec fn Advice.has_just_bad_days(self, calendar: Calendar, line: Size, days: Span) -> Bool {
+  (every bad in @bad_days { days.has(bad.day) and not calendar.has_room(line, bad.day) })
+    and every day in days.first..days.last + 1 {
+      calendar.has_room(line, day) or @bad_days.any(bad => bad.day == day)
+    }
+}
+
+// However many jobs are booked, the work is limited. Each day that's asked for, and each that could
+// be suggested, has at most 64 mixtures and a trip for each watched line, and the search for
+// conflicts may examine 100,000 of either.
+spec fn most_outcomes(calendar: Calendar, days: Span) -> Int {
+  daily = 64 + calendar.security.watched_lines.size
+  daily * (days.last - days.first + 1) + daily * (horizon + 1) + 100_000
 }
 
 // The dates that are suggested could be booked, and no nearer ones could.

@@ -446,11 +446,20 @@ fn Calendar.ids_of(self, status: Status) -> List<Text> {
 
 // The other jobs keep their statuses.
 pub fn Calendar.without(take self, at: Size) -> Calendar {
+  require at < @jobs.size
+  claim identical(result, Calendar { ..old self, jobs: result.jobs })
+  claim result.jobs == (old @jobs)[..at] + (old @jobs)[at + 1..]
+
   _ = @jobs.remove(at)
   self
 }
 
 pub fn Calendar.after_cancelling(self, at: Size) -> Calendar {
+  require at < @jobs.size
+  claim identical(result, Calendar { ..self, jobs: result.jobs })
+  claim are_same_jobs(@jobs[..at] + @jobs[at + 1..], result.jobs)
+  claim result.is_sound() and result.lists_none_needlessly()
+
   var others = @without(at)
   _ = others.review()
   others
