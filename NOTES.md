@@ -1,32 +1,23 @@
 # Notes
 
-## Open questions about the spec
-- If an outage is unsafe even alone, but taking away one job would clear the day, should that job be
-  named? It isn't. The ticket about blaming the wrong job can be read either way, but it keeps the rule
-  for such an outage, and leaves the reviews' other gaps alone, of which this is number 13.
-
 ## Rules that must always hold
-1. An approved outage never disconnects a customer, whichever of the jobs under review go ahead.
-2. An approved outage never overloads a line in the model, whatever else is booked on its days, and
-   whichever of the jobs under review go ahead.
-3. Power balances at every junction to within 0.0001 MW, and divides by the lines' reactances.
-4. After a forecast changes, each booking is either reconfirmed or listed exactly once for review.
-5. The dates that a refusal suggests are clear, and no nearer ones are.
-6. Only a grid's team can see it or change it, and only its analysts can change its forecast. The one
-   exception is the review at the first start after an upgrade.
-7. A review lists a booking only if one of its remaining days couldn't be approved.
-8. Nothing in a booking changes but its status, and its last day when it's finished early.
-9. Every booking that covers a date in `unsafe_days` is under review.
-10. If `unsafe_days` is empty, a review reconfirms every booking.
-11. No remaining day of an approved booking has a failing trip.
-12. Only a grid's analysts change its security setting, and each booking that hasn't ended is then
-    either reconfirmed or listed exactly once.
-13. On a grid that watches no lines, trips change no decision and add no work.
-14. A booking never gains a day, and finishing it never changes which lines were out on a day before today.
-15. Only its planner or an analyst finishes a booking, and a refused request changes nothing.
-16. If nothing else changes, a listed job can be cancelled and booked on either of its suggested dates.
-17. A finish or a cancellation names just the unsafe days that it hands back.
-18. Changing a password takes the old one, and ends every earlier session.
+1. On its remaining days, an approved outage never disconnects a customer or overloads a line in the
+   model, whichever of the listed jobs go ahead. No trip fails on those days either.
+2. Power balances at every junction to within 0.0001 MW, and divides by the lines' reactances.
+3. After a forecast or a security setting changes, each booking that hasn't ended is either reconfirmed
+   or listed exactly once for review.
+4. A review lists a booking only if one of its remaining days couldn't be approved. Every booking that
+   covers a date in `unsafe_days` is listed, and if there's no such date, a review reconfirms them all.
+5. The dates that an explanation suggests are clear, and no nearer ones are. If nothing else changes, a
+   listed job can be cancelled and booked on either of its suggestions.
+6. Only a grid's team can see it or change it, apart from the review at the first start after an
+   upgrade. Only its analysts change its forecast or its security setting, and only a booking's planner
+   or an analyst finishes or cancels it.
+7. Nothing in a booking changes but its status, and its last day when it's finished early. It never
+   gains a day, and finishing it never changes which lines were out on a day before today.
+8. A refused request changes nothing.
+9. A finish or a cancellation names just the unsafe days that it hands back.
+10. Changing a password takes the old one, and ends every earlier session.
 
 ## Other rules
 - A grid has to be in one piece, and can't be changed or removed. To correct one, enter another.
@@ -48,13 +39,14 @@
 - A trip that cuts off only junctions with no demand or generation that day disconnects nobody.
 - Where listed jobs already disconnect someone, every trip counts as disconnecting them.
 - A past day's study has the lines out that were booked for it, and goes by the present setting.
-- A refused request isn't saved, and suggested dates aren't held.
+- Suggested dates aren't held.
 - `disconnected` lists the junctions in use that aren't on the island with the most generation.
 - A day's problem is what happens if all of its bookings go ahead. If that's safe, it's what happens
   if some of those under review don't, so a line that's booked can be named as overloaded.
 - A day's conflicts are jobs without which it would be clear, and it wouldn't be if any one of them
   stayed.
-- For an outage that's unsafe or fails a trip even alone, only a job on its own line is named.
+- For an outage that's unsafe or fails a trip even alone, only a job on its own line is named. That's so
+  even if taking away another line's job would clear the day.
 - Conflicts are searched for from the first bad day on, in up to 100,000 outcomes for one explanation.
   A day that the search doesn't finish has null, and adds nothing to `conflicting_jobs`. Each set of
   jobs that it tries counts one for each mixture and, if those are safe, one for each trip, even if an
@@ -67,7 +59,7 @@
   for being crowded, or for being unsafe only if some listed jobs don't go ahead. Asking for it changes
   no status.
 - The first start on data from when the limit was three reviews every grid by the limit of six.
-- If the clock is set back to an earlier day, a grid may need a review. Rules 1, 2, 9 and 11 may not
+- If the clock is set back to an earlier day, a grid may need a review. Rules 1 and 4 may not
   hold of the days that have come back until it has had one.
 - A cancellation or an early finish can put another booking under review, since a line that returns can
   be overloaded, or can trip. That can in turn list the finished job, if it has days left.

@@ -112,8 +112,8 @@ spec fn State.survives_trips_on(self, reader: Reader, day: Date) -> Bool {
     }
 }
 
-// Rules 1, 2 and 11 of NOTES.md, of the saved rows. From today on, nobody is cut off, no line is
-// overloaded and no trip fails on any day of an approved booking.
+// Rule 1 of NOTES.md, of the saved rows. From today on, nobody is cut off, no line is overloaded
+// and no trip fails on any day of an approved booking.
 spec fn State.is_sound(self, reader: Reader, today: Int) -> Bool {
   opaque
   every id: Text {
@@ -147,7 +147,7 @@ spec fn State.has_rows_of(self, before: State, grid_id: Text) -> Bool {
 
 // ## Saving a review
 
-// Rule 4 of NOTES.md: each booking that hasn't ended is in `review` exactly once, in the list that
+// Rule 3 of NOTES.md: each booking that hasn't ended is in `review` exactly once, in the list that
 // matches its saved status, and nothing else is.
 spec fn State.is_reported_by(self, reader: Reader, today: Int, review: Review) -> Bool {
   every id: Text {
@@ -185,7 +185,7 @@ pub spec fn State.may_finish(
   @saved_booking(reader, id) is some(booking) and booking.may_end_on(last_day, today)
 }
 
-// Rule 14 of NOTES.md: on each day before today, each booking has the same line out as in `before`.
+// Rule 7 of NOTES.md: on each day before today, each booking has the same line out as in `before`.
 spec fn State.has_same_past(self, before: State, reader: Reader, today: Int) -> Bool {
   every id: Text {
     every line: Size {
