@@ -3,7 +3,7 @@
 import json { Json }
 import random
 import ./model { Booked, ExactFlow, Harm, Model, Wire, up_to }
-import ./samples { march }
+import ./samples { date_text }
 
 // ## Grids and loads
 
@@ -57,13 +57,13 @@ pub fn draw_security(edit rng: random.Rng, edit drawn: Model) {
 // Three days, of which the first two are forecast, with at most one job on each line.
 pub fn draw_busy_model(edit rng: random.Rng, shape: Shape) -> Model {
   var drawn = draw_model(edit rng, shape), lines = up_to(drawn.lines.size)
-  for day in 1..=2 {
+  for day in 0..2 {
     drawn.surpluses[day] = draw_surpluses(edit rng, drawn.junction_count)
   }
 
   rng.shuffle(edit lines)
   for line in lines[..min(1 + rng.below(5), lines.size)] {
-    (first, last) = [(1, 1), (1, 2), (1, 2), (2, 2), (2, 2), (2, 3)][rng.below(6)]
+    (first, last) = [(0, 0), (0, 1), (0, 1), (1, 1), (1, 1), (1, 2)][rng.below(6)]
     is_approved = rng.below(2) == 0
     drawn.bookings.push(Booked { id: "job-{drawn.bookings.size}", line, first, last, is_approved })
   }
@@ -76,7 +76,7 @@ pub fn draw_busy_model(edit rng: random.Rng, shape: Shape) -> Model {
 pub fn draw_crowded_model(edit rng: random.Rng) -> Model {
   var drawn = draw_model(edit rng, :mesh)
   drawn.lines = drawn.lines + drawn.lines
-  for day in 1..=2 {
+  for day in 0..2 {
     drawn.surpluses[day] = draw_surpluses(edit rng, drawn.junction_count)
   }
 
@@ -84,9 +84,9 @@ pub fn draw_crowded_model(edit rng: random.Rng) -> Model {
   var lines: List<Int> = [0, 1, 2, 5, 6, 7, 8, 9]
   rng.shuffle(edit lines)
   for line in lines[..6 + rng.below(3)] {
-    (first, is_approved) = (if rng.below(6) == 0 { 2 } else { 1 }, rng.below(8) == 0)
+    (first, is_approved) = (if rng.below(6) == 0 { 1 } else { 0 }, rng.below(8) == 0)
     id = "job-{drawn.bookings.size}"
-    drawn.bookings.push(Booked { id, line, first, last: 2, is_approved })
+    drawn.bookings.push(Booked { id, line, first, last: 1, is_approved })
   }
 
   drawn
@@ -99,13 +99,13 @@ pub fn draw_interlocked_model(edit rng: random.Rng, days: Int) -> Model {
     (0, 1, [2, 4, 4][rng.below(3)], [25, 35, 50, 100, 100, 200][rng.below(6)])
   }))
 
-  for day in 1..=days {
+  for day in 0..days {
     megawatts = [60, 90, 90, 120, 120, 200][rng.below(6)]
     drawn.surpluses[day] = [megawatts, -megawatts]
   }
 
   for line in 2..drawn.lines.size {
-    (one, other) = (1 + rng.below(days), 1 + rng.below(days))
+    (one, other) = (rng.below(days), rng.below(days))
     drawn.bookings.push(Booked {
       id: "job-{line}",
       line,
@@ -161,7 +161,7 @@ pub fn compare_listed_explanation(body: Str, expected: Model, listed: Booked) {
 fn compare_problems(why: Explanation, expected: Model, wanted: Booked) {
   Booked { line, first, last, .. } = wanted
   bad_days = expected.bad_days(line, first, last)
-  expect why.problems.map(problem => problem.day) == bad_days.map(day => march(day))
+  expect why.problems.map(problem => problem.day) == bad_days.map(day => date_text(day))
   for i, day in bad_days {
     compare_problem(why.problems[i], expected, line, day)
     compare_conflicts(why.problems[i].conflicts, expected, line, day)
@@ -172,8 +172,8 @@ fn compare_problems(why: Explanation, expected: Model, wanted: Booked) {
     == expected.bookings.filter(booked => named.has(booked.id)).map(booked => Conflict {
       id: booked.id,
       line: "line {booked.line}",
-      first_day: march(booked.first),
-      last_day: march(booked.last),
+      first_day: date_text(booked.first),
+      last_day: date_text(booked.last),
       status: if booked.is_approved { "approved" } else { "under_review" },
     })
 }
@@ -182,7 +182,7 @@ fn compare_suggestions(why: Explanation, expected: Model, wanted: Booked) {
   Booked { line, first, last, .. } = wanted
   for (shown, direction) in [(why.clear_earlier, -1), (why.clear_later, 1)] {
     expect shown == expected.nearest(line, first, last, direction).map(day => {
-      Dates { first_day: march(day), last_day: march(day + last - first) }
+      Dates { first_day: date_text(day), last_day: date_text(day + last - first) }
     })
   }
 }
@@ -271,7 +271,7 @@ data Study is Json { day: Text, trips: List<Trip> }
 
 pub fn compare_study(body: Str, expected: Model, day: Int) {
   (study, trips) = (json.decode<Study>(body), expected.trips(day))
-  expect study.day == march(day) and study.trips.size == trips.size
+  expect study.day == date_text(day) and study.trips.size == trips.size
   for i, shown in study.trips {
     expect shown.line == "line {trips[i].line}" and shown.result == trips[i].verdict
     percent = expected.emergency_percent

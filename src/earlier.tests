@@ -9,7 +9,7 @@ import server/store
 import ./flow { Load }
 import ./grid { Grid, Megawatts, Ohms, Thousandths }
 import ./model { Booked, Model }
-import ./samples { grid_of, load_of, march }
+import ./samples { date, grid_of, load_of }
 import ./state { Booking, Role }
 
 type Earlier {
@@ -40,8 +40,6 @@ pub fn save(models: [Model], password: Str) {
   }
 }
 
-fn date_in_march(day: Int) -> Date { Date.parse(march(day)) else panic("that's a date") }
-
 fn Earlier.add(edit self, grid_id: Str, saved: Model, analyst_id: Str) {
   var lines = List<(Size, Size, Ohms, Megawatts)>()
   for wire in saved.lines {
@@ -52,14 +50,14 @@ fn Earlier.add(edit self, grid_id: Str, saved: Model, analyst_id: Str) {
   @roles.insert((grid_id, analyst_id), :analyst)
   for day, surpluses in saved.surpluses {
     load = load_of(surpluses.map(surplus => Thousandths(surplus)))
-    @loads.insert((grid_id, date_in_march(day)), Private(grid_id, load))
+    @loads.insert((grid_id, date(day)), Private(grid_id, load))
   }
 
   for booked in saved.bookings {
     booking = Booking {
       line: booked.line,
-      first_day: date_in_march(booked.first),
-      last_day: date_in_march(booked.last),
+      first_day: date(booked.first),
+      last_day: date(booked.last),
       status: if booked.is_approved { :approved } else { :under_review },
       description: "",
       planner_id: analyst_id,

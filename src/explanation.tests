@@ -9,16 +9,12 @@ import ./comparison {
 }
 import ./grid { Megawatts, Ohms }
 import ./model { Booked, Model, up_to }
-import ./samples { grid_of, load_of, march, three_lines }
+import ./samples { date, grid_of, load_of, three_lines }
 import ./trips { Security }
 import ./flow
 
-fn day_number(day: Int) -> Int {
-  (Date.parse(march(day)) else panic("that's a date")).day_number()
-}
-
 fn span_of(booked: Booked) -> Span {
-  Span { first: day_number(booked.first), last: day_number(booked.last) }
+  Span { first: date(booked.first).day_number(), last: date(booked.last).day_number() }
 }
 
 fn calendar_of(drawn: Model) -> Calendar {
@@ -28,7 +24,7 @@ fn calendar_of(drawn: Model) -> Calendar {
   }
 
   for day, surpluses in drawn.surpluses {
-    loads[day_number(day)] = load_of(surpluses.map(surplus => Thousandths(surplus)))
+    loads[date(day).day_number()] = load_of(surpluses.map(surplus => Thousandths(surplus)))
   }
 
   jobs = drawn.bookings.map(booked => {
@@ -42,7 +38,7 @@ fn calendar_of(drawn: Model) -> Calendar {
       watched_lines: drawn.watched.map(line => Size(line)),
       emergency_percent: drawn.emergency_percent,
     },
-    today: day_number(1),
+    today: date(0).day_number(),
     loads,
     jobs,
   }
@@ -73,14 +69,14 @@ test "where jobs depend on each other, those that are named agree with the model
     if rng.below(4) == 0 { draw_security(edit rng, edit expected) }
     for edit booked in expected.bookings { booked.is_approved = rng.below(8) > 0 }
     for line in 0..expected.lines.size {
-      compare_decision(expected, Booked { id: "new", line, first: 1, last: 1 })
+      compare_decision(expected, Booked { id: "new", line, first: 0, last: 0 })
     }
   }
 }
 
 fn compare_each_line(expected: Model, edit rng: random.Rng) {
   for line in 0..expected.lines.size {
-    compare_decision(expected, Booked { id: "new", line, first: 1 + rng.below(2), last: 2 })
+    compare_decision(expected, Booked { id: "new", line, first: rng.below(2), last: 1 })
   }
 }
 
@@ -107,10 +103,10 @@ fn compare_near_limit(seed: u64, is_watched: Bool) {
   var expected = draw_crowded_model(edit rng)
   if is_watched { draw_security(edit rng, edit expected) }
   line = rng.below(expected.lines.size)
-  compare_decision(expected, Booked { id: "new", line, first: 2, last: 2 })
+  compare_decision(expected, Booked { id: "new", line, first: 1, last: 1 })
 
   var calendar = calendar_of(expected)
-  expect calendar.unsafe_days() == expected.unsafe_days().map(day => day_number(day))
+  expect calendar.unsafe_days() == expected.unsafe_days().map(day => date(day).day_number())
   expected.review()
   expect calendar.review().for_review == expected.ids(is_approved: false)
 }
@@ -130,7 +126,7 @@ fn compare_reviews(seed: u64, is_watched: Bool) {
     var expected = draw_busy_model(edit rng, Shape.all[turn % 3])
     if is_watched { draw_security(edit rng, edit expected) }
     var calendar = calendar_of(expected)
-    expect calendar.unsafe_days() == expected.unsafe_days().map(day => day_number(day))
+    expect calendar.unsafe_days() == expected.unsafe_days().map(day => date(day).day_number())
     expected.review()
     expect calendar.review().for_review == expected.ids(is_approved: false)
 
@@ -143,7 +139,10 @@ fn compare_reviews(seed: u64, is_watched: Bool) {
 
     // Whatever is approved next, a review with nothing changed leaves it approved.
     for line in 0..calendar.grid.lines.size {
-      _ = calendar.book("new on {line}", line, Span { first: day_number(2), last: day_number(2) })
+      _ = calendar.book("new on {line}", line, Span {
+        first: date(1).day_number(),
+        last: date(1).day_number(),
+      })
     }
 
     was_listed = expected.ids(is_approved: false)

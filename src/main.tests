@@ -1,4 +1,5 @@
-// These tests run the real server on a simulated network, disk and clock.
+// These tests run the real server on a simulated network, disk and clock. Day n is n days after the
+// one on which a scene begins.
 import json
 import random
 import tasks
@@ -14,7 +15,7 @@ import ./earlier
 import ./explanation { Flow }
 import ./grid { Thousandths }
 import ./model { Booked, Model, Wire, up_to }
-import ./samples { march }
+import ./samples { date_text }
 
 with scenarios
 
@@ -252,8 +253,8 @@ test "nobody signs up with an email address, since no team could add them" {
 // The dam supplies this much to the town and the farm.
 fn period(first: Int, last: Int, town: Int, farm: Int = 0) -> Text {
   json.object()
-    .put("first_day", march(first))
-    .put("last_day", march(last))
+    .put("first_day", date_text(first))
+    .put("last_day", date_text(last))
     .object("demand_mw", json.object().put("town", town).put("farm", farm))
     .object("generation_mw", json.object().put("dam", town + farm))
     .finish()
@@ -267,12 +268,12 @@ test "a forecast replaces just the days that it covers" {
   with_server(() => {
     ann = sign_up("ann")
     path = enter(ann, valley)
-    expect forecast(ann, path, [period(1, 731, 90)]).status() == 200
-    expect forecast(ann, path, [period(5, 6, 150, 10)]).status() == 200
-    expect ann.get("{path}/forecast/{march(6)}").json_at("demand_mw")
+    expect forecast(ann, path, [period(0, 730, 90)]).status() == 200
+    expect forecast(ann, path, [period(4, 5, 150, 10)]).status() == 200
+    expect ann.get("{path}/forecast/{date_text(5)}").json_at("demand_mw")
       == `{"dam":0.000,"town":150.000,"farm":10.000}`
-    expect ann.get("{path}/forecast/{march(7)}").json_at("generation_mw.dam") == "90.000"
-    expect ann.get("{path}/forecast/{march(732)}").status() == 404
+    expect ann.get("{path}/forecast/{date_text(6)}").json_at("generation_mw.dam") == "90.000"
+    expect ann.get("{path}/forecast/{date_text(731)}").status() == 404
   })
 }
 
@@ -281,59 +282,63 @@ test "a forecast with a bad period saves nothing" {
     ann = sign_up("ann")
     path = enter(ann, valley)
     for (bad, field) in [
-      (period(0, 1, 90), "periods[1]"),
-      (period(9, 8, 90), "periods[1]"),
-      (period(9, 732, 90), "periods[1]"),
-      (period(3, 4, 90), "periods[1]"),
-      (period(9, 9, 90).replace(`"dam":90`, `"dam":90.001`), "periods[1]"),
-      (period(9, 9, 90).replace("farm", "city"), "periods[1].demand_mw.city"),
-      (period(9, 9, 90).replace(`"farm":0`, `"town":90`), "periods[1].demand_mw.town"),
+      (period(-1, 0, 90), "periods[1]"),
+      (period(8, 7, 90), "periods[1]"),
+      (period(8, 731, 90), "periods[1]"),
+      (period(2, 3, 90), "periods[1]"),
+      (period(8, 8, 90).replace(`"dam":90`, `"dam":90.001`), "periods[1]"),
+      (period(8, 8, 90).replace("farm", "city"), "periods[1].demand_mw.city"),
+      (period(8, 8, 90).replace(`"farm":0`, `"town":90`), "periods[1].demand_mw.town"),
     ] {
-      expect is_bad(forecast(ann, path, [period(2, 3, 90), bad]), field)
+      expect is_bad(forecast(ann, path, [period(1, 2, 90), bad]), field)
     }
 
-    expect ann.get("{path}/forecast/{march(2)}").status() == 404
+    expect ann.get("{path}/forecast/{date_text(1)}").status() == 404
   })
 }
 
 // ## Bookings
 
 fn job_body(line: Str, first: Int, last: Int) -> json.Writer {
-  json.object().put("line", line).put("first_day", march(first)).put("last_day", march(last))
+  json.object()
+    .put("line", line)
+    .put("first_day", date_text(first))
+    .put("last_day", date_text(last))
 }
 
 fn book(planner: TestClient, path: Str, line: Str, first: Int, last: Int) -> Reply {
   planner.post("{path}/bookings", job_body(line, first, last).finish())
 }
 
-// Runs a scene with an analyst, a planner and a valley. All March it needs two of its three lines.
+// Runs a scene with an analyst, a planner and a valley. On days 0 to 30 it needs two of its
+// three lines.
 fn in_valley(scene: fn(TestClient, TestClient, Text)) {
   with_server(() => {
     ann = sign_up("ann")
     path = enter(ann, valley)
-    expect forecast(ann, path, [period(1, 31, 150)]).status() == 200
+    expect forecast(ann, path, [period(0, 30, 150)]).status() == 200
     scene(ann, add_planner(ann, path, "bo"), path)
   })
 }
 
 test "a safe outage is approved, and outlasts a crash" {
   in_valley((ann, bo, path) => {
-    booked = book(bo, path, "north", 10, 12)
+    booked = book(bo, path, "north", 9, 11)
     expect booked.status() == 201
     expect booked.text_at("status") == "approved" and booked.text_at("planner") == "bo"
 
     kill()
     start([])
     expect ann.get("{path}/bookings/{booked.text_at("id")}").body == booked.body
-    expect book(bo, path, "south", 12, 13).status() == 409
+    expect book(bo, path, "south", 11, 12).status() == 409
     expect ann.get("{path}/bookings").json_at("bookings") == "[{booked.body}]"
   })
 }
 
 test "a refusal gives the overloaded lines, the conflicting jobs and the nearest clear dates" {
   in_valley((_, bo, path) => {
-    id = book(bo, path, "north", 10, 12).text_at("id")
-    refused = book(bo, path, "middle", 12, 13)
+    id = book(bo, path, "north", 9, 11).text_at("id")
+    refused = book(bo, path, "middle", 11, 12)
     expect refused.status() == 409 and refused.text_at("error") == "refused"
     expect refused.int_at("problems.size") == 1
     expect refused.text_at("problems.0.day") == "2027-03-12"
@@ -345,14 +350,14 @@ test "a refusal gives the overloaded lines, the conflicting jobs and the nearest
     expect refused.text_at("conflicting_jobs.0.line") == "north"
     expect refused.json_at("clear_earlier") == `{"first_day":"2027-03-08","last_day":"2027-03-09"}`
     expect refused.json_at("clear_later") == `{"first_day":"2027-03-13","last_day":"2027-03-14"}`
-    expect book(bo, path, "middle", 13, 14).status() == 201
+    expect book(bo, path, "middle", 12, 13).status() == 201
   })
 }
 
 test "a refusal names the customers who would be cut off, and the days with no forecast" {
   in_valley((ann, bo, path) => {
-    _ = forecast(ann, path, [period(31, 31, 150, farm: 5)])
-    refused = book(bo, path, "spur", 31, 32)
+    _ = forecast(ann, path, [period(30, 30, 150, farm: 5)])
+    refused = book(bo, path, "spur", 30, 31)
     expect refused.text_at("problems.0.reason") == "disconnection"
     expect refused.json_at("problems.0.disconnected") == `["farm"]`
     expect refused.text_at("problems.1.reason") == "no_forecast"
@@ -363,12 +368,12 @@ test "a refusal names the customers who would be cut off, and the days with no f
 
 test "a request needs a line of the grid, and dates between today and the horizon" {
   in_valley((_, bo, path) => {
-    expect is_bad(book(bo, path, "east", 1, 1), "line")
-    for (first, last) in [(0, 1), (3, 2), (1, 732), (2_000_000, 2_000_000)] {
+    expect is_bad(book(bo, path, "east", 0, 0), "line")
+    for (first, last) in [(-1, 0), (2, 1), (0, 731), (2_000_000, 2_000_000)] {
       expect book(bo, path, "north", first, last).text_at("error") == "bad_dates"
     }
 
-    expect book(bo, path, "north", 1, 1).status() == 201
+    expect book(bo, path, "north", 0, 0).status() == 201
   })
 }
 
@@ -376,7 +381,7 @@ test "of three requests at once that are unsafe together, exactly one is approve
   in_valley((_, bo, path) => {
     lines = ["north", "middle", "south"]
     statuses =
-      simulate(only: [], () => tasks.map_index(3, i => book(bo, path, lines[i], 5, 6).status()))
+      simulate(only: [], () => tasks.map_index(3, i => book(bo, path, lines[i], 4, 5).status()))
     expect statuses.sorted() == [201, 409, 409]
   })
 }
@@ -384,22 +389,22 @@ test "of three requests at once that are unsafe together, exactly one is approve
 test "a key that's reused for another request is refused as that" {
   in_valley((_, bo, path) => {
     keyed = bo.with_header("idempotency-key", "k")
-    expect book(keyed, path, "north", 5, 5).status() == 201
-    expect book(keyed, path, "north", 6, 6).text_at("error") == "key_reused"
+    expect book(keyed, path, "north", 4, 4).status() == 201
+    expect book(keyed, path, "north", 5, 5).text_at("error") == "key_reused"
   })
 }
 
 test "whatever fails, an approval is kept and a retry doesn't book twice" {
   in_valley((_, bo, path) => {
     clients = List.filled_by(2, i => bo.with_header("idempotency-key", "key-{i}"))
-    replies = simulate(() => tasks.map_index(2, i => book(clients[i], path, "north", 5 + i, 5 + i)))
+    replies = simulate(() => tasks.map_index(2, i => book(clients[i], path, "north", 4 + i, 4 + i)))
     saved = bo.get("{path}/bookings")
     for reply in replies {
       if reply.end is :status(201) { expect saved.contains(reply.text_at("id")) }
     }
 
     for i, client in clients {
-      expect book(client, path, "north", 5 + i, 5 + i).status() == 201
+      expect book(client, path, "north", 4 + i, 4 + i).status() == 201
     }
 
     expect bo.get("{path}/bookings").int_at("bookings.size") == 2
@@ -412,13 +417,12 @@ fn is_review(reply: Reply, reconfirmed: [Text], for_review: [Text]) -> Bool {
   reply.body == json.object().put("reconfirmed", reconfirmed).put("for_review", for_review).finish()
 }
 
-// Whether a cancellation's answer is just these, or a finish's is just these after its booking. The
-// days count as in `in_days`.
+// Whether a cancellation's answer is just these, or a finish's is just these after its booking.
 fn hands_back(reply: Reply, reconfirmed: [Text], for_review: [Text], unsafe_days: [Int]) -> Bool {
   lists = json.object()
     .put("reconfirmed", reconfirmed)
     .put("for_review", for_review)
-    .put("unsafe_freed_days", unsafe_days.map(n => march(in_days(n))))
+    .put("unsafe_freed_days", unsafe_days.map(n => date_text(n)))
     .finish()
   reply.body == lists or reply.body == "\{\"booking\":{reply.json_at("booking")},{lists[1..]}"
 }
@@ -429,10 +433,10 @@ fn listed_ids(reply: Reply) -> List<Text> {
 
 test "a new forecast reconfirms each booking or lists it once" {
   in_valley((ann, bo, path) => {
-    early = book(bo, path, "north", 2, 3).text_at("id")
-    late = book(bo, path, "north", 10, 14).text_at("id")
+    early = book(bo, path, "north", 1, 2).text_at("id")
+    late = book(bo, path, "north", 9, 13).text_at("id")
     for peak in [210, 220] {
-      changed = forecast(ann, path, [period(10, 10, peak), period(13, 13, peak)])
+      changed = forecast(ann, path, [period(9, 9, peak), period(12, 12, peak)])
       expect is_review(changed, [early], [late])
     }
 
@@ -448,16 +452,16 @@ test "a new forecast reconfirms each booking or lists it once" {
     expect why.text_at("problems.1.overloaded_lines.0.flow_mw") == "110.000000"
     expect why.text_at("clear_later.first_day") == "2027-03-14"
 
-    expect is_review(forecast(ann, path, [period(10, 13, 200)]), [early, late], [])
+    expect is_review(forecast(ann, path, [period(9, 12, 200)]), [early, late], [])
     expect bo.get("{path}/review").int_at("bookings.size") == 0
   })
 }
 
 test "a review leaves out the days that have passed, and the bookings that have ended" {
   in_valley((ann, bo, path) => {
-    ended = book(bo, path, "north", 1, 1).text_at("id")
-    begun = book(bo, path, "north", 2, 5).text_at("id")
-    expect is_review(forecast(ann, path, [period(1, 2, 250)]), [], [ended, begun])
+    ended = book(bo, path, "north", 0, 0).text_at("id")
+    begun = book(bo, path, "north", 1, 4).text_at("id")
+    expect is_review(forecast(ann, path, [period(0, 1, 250)]), [], [ended, begun])
 
     wait(48h)
     expect bo.get("{path}/review").int_at("bookings.size") == 1
@@ -468,17 +472,17 @@ test "a review leaves out the days that have passed, and the bookings that have 
 
 test "if the clock is set back to a booking's unsafe day, nothing is approved until a review" {
   in_valley((ann, bo, path) => {
-    id = book(bo, path, "north", 1, 2).text_at("id")
-    _ = forecast(ann, path, [period(1, 1, 250)])
+    id = book(bo, path, "north", 0, 1).text_at("id")
+    _ = forecast(ann, path, [period(0, 0, 250)])
     scenarios.move_clock(24h)
     expect is_review(bo.post("{path}/review", ""), [id], [])
 
     scenarios.move_clock(-24h)
     expect bo.get("{path}/bookings/{id}").text_at("status") == "approved"
     expect has_unsafe_days(bo, path, [0])
-    expect book(bo, path, "north", 9, 9).status() == 500
+    expect book(bo, path, "north", 8, 8).status() == 500
     expect is_review(bo.post("{path}/review", ""), [], [id])
-    expect book(bo, path, "north", 9, 9).status() == 201
+    expect book(bo, path, "north", 8, 8).status() == 201
   })
 }
 
@@ -497,17 +501,17 @@ test "an outage has to be safe if only some of the listed jobs go ahead" {
   with_server(() => {
     ann = sign_up("ann")
     path = enter(ann, hill_country)
-    _ = forecast(ann, path, [period(1, 2, 90)])
-    ids = [("weak", 1), ("main", 2), ("east", 2)].map(((line, first)) => {
-      book(ann, path, line, first, 2).text_at("id")
+    _ = forecast(ann, path, [period(0, 1, 90)])
+    ids = [("weak", 0), ("main", 1), ("east", 1)].map(((line, first)) => {
+      book(ann, path, line, first, 1).text_at("id")
     })
 
-    expect is_review(forecast(ann, path, [period(1, 1, 250)]), [], ids)
+    expect is_review(forecast(ann, path, [period(0, 0, 250)]), [], ids)
     overload = `[{"line":"weak","flow_mw":60.000000,"limit_mw":30.000}]`
     expect ann.get("{path}/review/{ids[2]}").json_at("problems.0.overloaded_lines") == overload
 
     expect hands_back(ann.delete("{path}/bookings/{ids[2]}"), [], ids[..2], [])
-    refused = book(ann, path, "east", 2, 2)
+    refused = book(ann, path, "east", 1, 1)
     expect refused.status() == 409 and refused.json_at("problems.0.overloaded_lines") == overload
     expect is_review(ann.post("{path}/review", ""), [], ids[..2])
   })
@@ -516,7 +520,7 @@ test "an outage has to be safe if only some of the listed jobs go ahead" {
 test "a request that races a new forecast is refused or listed" {
   in_valley((ann, bo, path) => {
     replies = simulate(only: [], () => tasks.map_index(2, i => {
-      if i == 0 { book(bo, path, "north", 5, 5) } else { forecast(ann, path, [period(5, 5, 250)]) }
+      if i == 0 { book(bo, path, "north", 4, 4) } else { forecast(ann, path, [period(4, 4, 250)]) }
     }))
 
     if replies[0].status() == 201 {
@@ -529,23 +533,19 @@ test "a request that races a new forecast is refused or listed" {
 
 test "whatever fails, a forecast and its review are saved together or not at all" {
   in_valley((ann, bo, path) => {
-    id = book(bo, path, "north", 5, 5).text_at("id")
-    reply = simulate(() => forecast(ann, path, [period(5, 5, 250)]))
-    is_saved = bo.get("{path}/forecast/{march(5)}").text_at("demand_mw.town") == "250.000"
+    id = book(bo, path, "north", 4, 4).text_at("id")
+    reply = simulate(() => forecast(ann, path, [period(4, 4, 250)]))
+    is_saved = bo.get("{path}/forecast/{date_text(4)}").text_at("demand_mw.town") == "250.000"
     expect is_saved == (bo.get("{path}/bookings/{id}").text_at("status") == "under_review")
     expect is_saved or reply.end is not :status(200)
   })
 }
 
 // ## Many jobs under review
-//
-// Today is March 1, and `in_days(n)` is n days later. Lines count from 0.
-
-fn in_days(n: Int) -> Int { 1 + n }
 
 // The dam sends the town this much.
 fn sending(first: Int, last: Int, megawatts: Int) -> Text {
-  period_of(in_days(first), in_days(last), [megawatts, -megawatts])
+  period_of(first, last, [megawatts, -megawatts])
 }
 
 // Twelve equal lines join the dam to the town.
@@ -554,9 +554,8 @@ fn ladder() -> Model {
   Model { junction_count: 2, lines: List.filled(12, rung) }
 }
 
-// Whether the grid's `unsafe_days` are these, which count from March 1 as `in_days` does.
 fn has_unsafe_days(ann: TestClient, path: Str, days: [Int]) -> Bool {
-  ann.get("{path}/review").json_at("unsafe_days") == json.encode(days.map(n => march(in_days(n))))
+  ann.get("{path}/review").json_at("unsafe_days") == json.encode(days.map(n => date_text(n)))
 }
 
 fn on_ladder(scene: fn(TestClient, Text)) {
@@ -571,12 +570,7 @@ fn on_ladder(scene: fn(TestClient, Text)) {
 // Thirty jobs of this length, each a day after the last. They take the ladder's lines in turn.
 fn chain(length: Int) -> List<Booked> {
   up_to(30).map(i => {
-    Booked {
-      id: "job-{(i + 1).zero_pad(2)}",
-      line: i % 12,
-      first: in_days(i + 1),
-      last: in_days(i + length),
-    }
+    Booked { id: "job-{(i + 1).zero_pad(2)}", line: i % 12, first: i + 1, last: i + length }
   })
 }
 
@@ -586,7 +580,7 @@ fn book_chain(ann: TestClient, path: Str, length: Int) -> List<Text> {
 
 // Books the first `count` lines for days 1 to 2.
 fn book_together(ann: TestClient, path: Str, count: Int) -> List<Text> {
-  up_to(count).map(line => book(ann, path, "line {line}", in_days(1), in_days(2)).text_at("id"))
+  up_to(count).map(line => book(ann, path, "line {line}", 1, 2).text_at("id"))
 }
 
 test "with five jobs at a time, an unsafe day lists just its own" {
@@ -595,7 +589,7 @@ test "with five jobs at a time, an unsafe day lists just its own" {
     expect has_unsafe_days(ann, path, [])
     expect is_review(forecast(ann, path, [sending(10, 10, 900)]), ids[..5] + ids[10..], ids[5..10])
     expect has_unsafe_days(ann, path, [10])
-    expect book(ann, path, "line 5", in_days(25), in_days(25)).status() == 201
+    expect book(ann, path, "line 5", 25, 25).status() == 201
   })
 }
 
@@ -620,7 +614,7 @@ test "a day with six jobs under review has room" {
   on_ladder((ann, path) => {
     ids = book_together(ann, path, 6)
     expect is_review(forecast(ann, path, [sending(1, 1, 900)]), [], ids)
-    expect book(ann, path, "line 6", in_days(2), in_days(2)).status() == 201
+    expect book(ann, path, "line 6", 2, 2).status() == 201
   })
 }
 
@@ -629,15 +623,15 @@ test "a day with seven jobs under review has no room until one is cancelled" {
     ids = book_together(ann, path, 7)
     expect is_review(forecast(ann, path, [sending(1, 1, 900)]), [], ids)
 
-    refused = book(ann, path, "line 7", in_days(2), in_days(2))
+    refused = book(ann, path, "line 7", 2, 2)
     expect refused.status() == 409
     expect refused.text_at("problems.0.reason") == "too_many_under_review"
     expect refused.json_at("problems.0.conflicts") == json.encode([copy ids[6]])
-    expect refused.text_at("clear_earlier.first_day") == march(in_days(0))
-    expect refused.text_at("clear_later.first_day") == march(in_days(3))
+    expect refused.text_at("clear_earlier.first_day") == date_text(0)
+    expect refused.text_at("clear_later.first_day") == date_text(3)
     expect has_unsafe_days(ann, path, [1])
     _ = ann.delete("{path}/bookings/{ids[6]}")
-    expect book(ann, path, "line 7", in_days(2), in_days(2)).status() == 201
+    expect book(ann, path, "line 7", 2, 2).status() == 201
   })
 }
 
@@ -656,16 +650,16 @@ test "an outage is refused if just one of sixteen mixtures is unsafe" {
   with_server(() => {
     ann = sign_up("ann")
     path = enter(ann, two_ways)
-    _ = forecast(ann, path, [period(in_days(1), in_days(2), 90).replace("farm", "hill")])
+    _ = forecast(ann, path, [period(1, 2, 90).replace("farm", "hill")])
     ids = ["weak1", "weak2", "main1", "main2"].map(line => {
-      book(ann, path, line, in_days(1), in_days(2)).text_at("id")
+      book(ann, path, line, 1, 2).text_at("id")
     })
 
-    peak = period(in_days(1), in_days(1), 250).replace("farm", "hill")
+    peak = period(1, 1, 250).replace("farm", "hill")
     expect is_review(forecast(ann, path, [peak]), [], ids[..])
 
     // That's if both main jobs go ahead, and neither weak one does.
-    refused = book(ann, path, "east", in_days(2), in_days(2))
+    refused = book(ann, path, "east", 2, 2)
     expect refused.status() == 409 and refused.text_at("problems.0.reason") == "overload"
     expect refused.json_at("problems.0.overloaded_lines")
       == `[{"line":"weak1","flow_mw":60.000000,"limit_mw":30.000},`
@@ -678,8 +672,8 @@ test "an outage is refused if just one of sixteen mixtures is unsafe" {
 
 test "an unsafe day is named if it has a booking, until it has passed" {
   on_ladder((ann, path) => {
-    _ = book(ann, path, "line 0", in_days(0), in_days(5))
-    _ = book(ann, path, "line 1", in_days(3), in_days(3))
+    _ = book(ann, path, "line 0", 0, 5)
+    _ = book(ann, path, "line 1", 3, 3)
     _ = forecast(ann, path, [0, 3, 8].map(n => sending(n, n, 1_300)))
     expect has_unsafe_days(ann, path, [0, 3])
     wait(24h)
@@ -698,7 +692,7 @@ test "a day on which someone would be disconnected is named until its job is can
     ann = sign_up("ann")
     path = enter(ann, grid_body(Model { ..ladder(), lines: ladder().lines[..1] }))
     _ = forecast(ann, path, [sending(1, 2, 0)])
-    id = book(ann, path, "line 0", in_days(1), in_days(2)).text_at("id")
+    id = book(ann, path, "line 0", 1, 2).text_at("id")
     _ = forecast(ann, path, [sending(2, 2, 10)])
     expect has_unsafe_days(ann, path, [2])
     _ = ann.delete("{path}/bookings/{id}")
@@ -710,12 +704,12 @@ test "a day that's unsafe only if a listed job doesn't go ahead isn't named" {
   with_server(() => {
     ann = sign_up("ann")
     path = enter(ann, valley_with_weak_north())
-    _ = forecast(ann, path, [period(5, 6, 90)])
-    ids = [("north", 5), ("south", 6)].map(((line, first)) => {
-      book(ann, path, line, first, 6).text_at("id")
+    _ = forecast(ann, path, [period(4, 5, 90)])
+    ids = [("north", 4), ("south", 5)].map(((line, first)) => {
+      book(ann, path, line, first, 5).text_at("id")
     })
 
-    expect is_review(forecast(ann, path, [period(5, 5, 250)]), [], ids)
+    expect is_review(forecast(ann, path, [period(4, 4, 250)]), [], ids)
     expect ann.get("{path}/review").json_at("unsafe_days") == `["2027-03-05"]`
   })
 }
@@ -726,21 +720,21 @@ test "a booking is cancelled by its planner or an analyst, until it has ended" {
   in_valley((ann, bo, path) => {
     cy = add_planner(ann, path, "cy")
     paths =
-      [1, 2, 3].map(day => "{path}/bookings/{book(bo, path, "north", day, day).text_at("id")}")
+      [0, 1, 2].map(day => "{path}/bookings/{book(bo, path, "north", day, day).text_at("id")}")
     wait(24h)
     expect ann.delete(paths[0]).text_at("error") == "ended"
     expect cy.delete(paths[1]).status() == 403
     expect bo.delete(paths[1]).status() == 200 and ann.delete(paths[2]).status() == 200
     expect bo.delete(paths[1]).status() == 404
-    expect book(cy, path, "south", 2, 3).status() == 201
+    expect book(cy, path, "south", 1, 2).status() == 201
   })
 }
 
 test "cancelling one of an unsafe pair reconfirms the other" {
   in_valley((ann, bo, path) => {
-    _ = forecast(ann, path, [period(5, 5, 90)])
-    ids = ["north", "south"].map(line => book(bo, path, line, 5, 5).text_at("id"))
-    expect is_review(forecast(ann, path, [period(5, 5, 150)]), [], ids)
+    _ = forecast(ann, path, [period(4, 4, 90)])
+    ids = ["north", "south"].map(line => book(bo, path, line, 4, 4).text_at("id"))
+    expect is_review(forecast(ann, path, [period(4, 4, 150)]), [], ids)
     expect bo.get("{path}/review/{ids[0]}").text_at("conflicting_jobs.0.id") == ids[1]
     expect hands_back(bo.delete("{path}/bookings/{ids[0]}"), [ids[1]], [], [])
   })
@@ -751,19 +745,19 @@ test "cancelling an outage lists another that was safe only during it" {
     // With just one other line, the north line takes half of the load, which is too much for it.
     ann = sign_up("ann")
     path = enter(ann, valley_with_weak_north())
-    _ = forecast(ann, path, [period(5, 5, 90)])
-    expect book(ann, path, "south", 5, 5).status() == 409
+    _ = forecast(ann, path, [period(4, 4, 90)])
+    expect book(ann, path, "south", 4, 4).status() == 409
 
-    ids = ["north", "south"].map(line => book(ann, path, line, 5, 5).text_at("id"))
+    ids = ["north", "south"].map(line => book(ann, path, line, 4, 4).text_at("id"))
     expect hands_back(ann.delete("{path}/bookings/{ids[0]}"), [], [ids[1]], [4])
   })
 }
 
 test "a request that races a cancellation is approved, or told of the conflict" {
   in_valley((_, bo, path) => {
-    id = book(bo, path, "north", 5, 5).text_at("id")
+    id = book(bo, path, "north", 4, 4).text_at("id")
     replies = simulate(only: [], () => tasks.map_index(2, i => {
-      if i == 0 { book(bo, path, "south", 5, 5) } else { bo.delete("{path}/bookings/{id}") }
+      if i == 0 { book(bo, path, "south", 4, 4) } else { bo.delete("{path}/bookings/{id}") }
     }))
 
     expect replies[1].status() == 200
@@ -773,7 +767,7 @@ test "a request that races a cancellation is approved, or told of the conflict" 
 
 test "a request is tried again if its conflict is cancelled before the refusal is explained" {
   in_valley((_, bo, path) => {
-    id = book(bo, path, "north", 5, 5).text_at("id")
+    id = book(bo, path, "north", 4, 4).text_at("id")
 
     // The request and then the cancellation queue behind a slow write, and are decided together. So
     // the request is refused, and there's nothing left to explain.
@@ -782,8 +776,8 @@ test "a request is tried again if its conflict is cancelled before the refusal i
     replies = tasks.map_index(3, i => {
       wait(100ms * i)
       match i {
-        0 => book(bo, path, "north", 20, 20)
-        1 => book(keyed, path, "south", 5, 5)
+        0 => book(bo, path, "north", 19, 19)
+        1 => book(keyed, path, "south", 4, 4)
         else => bo.delete("{path}/bookings/{id}")
       }
     })
@@ -791,7 +785,7 @@ test "a request is tried again if its conflict is cancelled before the refusal i
     // The cancellation's review doesn't have the request's booking, which was made after it.
     expect hands_back(replies[2], [replies[0].text_at("id")], [], [])
     expect replies[1].status() == 201
-    expect book(keyed, path, "south", 5, 5).body == replies[1].body
+    expect book(keyed, path, "south", 4, 4).body == replies[1].body
     expect bo.get("{path}/bookings").int_at("bookings.size") == 2
   })
 }
@@ -804,24 +798,24 @@ fn flows_of(reply: Reply) -> List<Text> {
 
 test "a day's flows take its outages into account" {
   in_valley((ann, bo, path) => {
-    _ = forecast(ann, path, [period(5, 6, 99, farm: 1)])
-    _ = book(bo, path, "north", 6, 6)
-    usual = bo.get("{path}/flows/{march(5)}")
+    _ = forecast(ann, path, [period(4, 5, 99, farm: 1)])
+    _ = book(bo, path, "north", 5, 5)
+    usual = bo.get("{path}/flows/{date_text(4)}")
     expect flows_of(usual) == ["33.333333", "33.333333", "-33.333333", "1.000000"]
     expect usual.json_at("tolerance_mw") == "0.000100"
 
-    during = bo.get("{path}/flows/{march(6)}")
+    during = bo.get("{path}/flows/{date_text(5)}")
     expect flows_of(during) == ["0.000000", "50.000000", "-50.000000", "1.000000"]
     expect during.json_at("lines.0.is_out") == "true"
-    expect bo.get("{path}/flows/{march(32)}").status() == 404
+    expect bo.get("{path}/flows/{date_text(31)}").status() == 404
   })
 }
 
 test "a day on which a listed booking would cut someone off has no flows" {
   in_valley((ann, bo, path) => {
-    id = book(bo, path, "spur", 5, 5).text_at("id")
-    expect is_review(forecast(ann, path, [period(5, 5, 99, farm: 1)]), [], [id])
-    shown = bo.get("{path}/flows/{march(5)}")
+    id = book(bo, path, "spur", 4, 4).text_at("id")
+    expect is_review(forecast(ann, path, [period(4, 4, 99, farm: 1)]), [], [id])
+    shown = bo.get("{path}/flows/{date_text(4)}")
     expect shown.json_at("disconnected") == `["farm"]`
       and flows_of(shown).all(flow => flow == "null")
   })
@@ -845,11 +839,11 @@ fn named_grid(junctions: [Text], lines: [(Text, Str, Str, Int, Thousandths)]) ->
   "\{\"name\": \"Named\", \"junctions\": {names}, \"lines\": [{entries.join(", ")}]}"
 }
 
-// Forecasts that the dam sends the town this much. Days count as in `in_days`.
+// Forecasts that the dam sends the town this much.
 fn supply_town(ann: TestClient, path: Str, first: Int, last: Int, megawatts: Thousandths) -> Reply {
   supply = json.object()
-    .put("first_day", march(in_days(first)))
-    .put("last_day", march(in_days(last)))
+    .put("first_day", date_text(first))
+    .put("last_day", date_text(last))
     .object("demand_mw", json.object().put("town", megawatts))
     .object("generation_mw", json.object().put("dam", megawatts))
   forecast(ann, path, [supply.finish()])
@@ -913,7 +907,7 @@ test "only an analyst changes a setting, and a bad one changes nothing" {
 // ## A day's study
 
 fn study(client: TestClient, path: Str, day: Int) -> Reply {
-  client.get("{path}/trips/{march(in_days(day))}")
+  client.get("{path}/trips/{date_text(day)}")
 }
 
 // The JSON for lines that have the same flow and the same limit.
@@ -932,11 +926,6 @@ fn trip(line: Str, verdict: Str, overloads: Str = "[]", disconnected: [Text] = [
 
 fn has_trips(reply: Reply, trips: [Text]) -> Bool {
   reply.json_at("trips") == "[{trips.join(",")}]"
-}
-
-// As `book`, with days that count as in `in_days`.
-fn ask_for(planner: TestClient, path: Str, line: Str, first: Int, last: Int) -> Reply {
-  book(planner, path, line, in_days(first), in_days(last))
 }
 
 test "the team can study any day with a forecast, booked or not" {
@@ -958,7 +947,7 @@ test "the team can study any day with a forecast, booked or not" {
 
 test "a past day is studied with its jobs, by the present setting" {
   on_short_ladder((ann, path) => {
-    _ = ask_for(ann, path, "L1", 0, 0)
+    _ = book(ann, path, "L1", 0, 0)
     wait(48h)
     _ = watch(ann, path, ["L1", "L2"], 120)
     expect has_trips(study(ann, path, 0), [trip("L2", "ok")])
@@ -971,7 +960,7 @@ test "an emergency limit may be over the largest ordinary one" {
     lines = rungs[..2].map(name => (name, "dam", "town", 1, Thousandths(100_000)))
       + [("feed", "gas", "dam", 1, 100_000), ("spur", "town", "mill", 1, 100_000)]
     path = enter(ann, named_grid(["dam", "gas", "town", "mill"], lines))
-    busiest = period(1, 1, 100_000)
+    busiest = period(0, 0, 100_000)
       .replace(`"farm":0`, `"mill":100000`)
       .replace(`"dam"`, `"gas":100000,"dam"`)
     expect forecast(ann, path, [busiest]).status() == 200
@@ -988,7 +977,7 @@ test "an emergency limit may be over the largest ordinary one" {
 
 fn has_trip_problem(reply: Reply, day: Int, line: Str, conflicts: [Text]) -> Bool {
   reply.int_at("problems.size") == 1
-    and reply.text_at("problems.0.day") == march(in_days(day))
+    and reply.text_at("problems.0.day") == date_text(day)
     and reply.text_at("problems.0.reason") == "trip"
     and reply.text_at("problems.0.tripped_line") == line
     and reply.json_at("problems.0.conflicts") == json.encode(conflicts)
@@ -997,8 +986,8 @@ fn has_trip_problem(reply: Reply, day: Int, line: Str, conflicts: [Text]) -> Boo
 test "an outage is refused if a trip would put a line over its emergency limit" {
   on_short_ladder((ann, path) => {
     _ = watch(ann, path, rungs, 120)
-    id = ask_for(ann, path, "L1", 2, 4).text_at("id")
-    refused = ask_for(ann, path, "L2", 4, 5)
+    id = book(ann, path, "L1", 2, 4).text_at("id")
+    refused = book(ann, path, "L2", 4, 5)
     expect refused.status() == 409 and has_trip_problem(refused, 4, "L3", [id])
     expect refused.json_at("problems.0.overloaded_lines") == overloaded(["L4"], 150, 120)
     expect refused.json_at("problems.0.disconnected") == "[]"
@@ -1006,7 +995,7 @@ test "an outage is refused if a trip would put a line over its emergency limit" 
     expect refused.json_at("clear_later") == `{"first_day":"2027-03-06","last_day":"2027-03-07"}`
 
     expect is_review(watch(ann, path, rungs, 150), [id], [])
-    expect ask_for(ann, path, "L2", 4, 5).status() == 201
+    expect book(ann, path, "L2", 4, 5).status() == 201
   })
 }
 
@@ -1028,10 +1017,10 @@ test "a customer's two feeds can be maintained, but not two of three at once" {
       ),
     )
 
-    to_each = period(2, 2, 20, farm: 10).replace(`"town":20`, `"town":10,"mill":10`)
+    to_each = period(1, 1, 20, farm: 10).replace(`"town":20`, `"town":10,"mill":10`)
     _ = forecast(ann, path, [to_each])
     _ = watch(ann, path, ["A", "B", "C", "spur", "M1", "M2"], 100)
-    ids = ["M1", "A"].map(line => ask_for(ann, path, line, 1, 1).text_at("id"))
+    ids = ["M1", "A"].map(line => book(ann, path, line, 1, 1).text_at("id"))
     expect has_trips(study(ann, path, 1), [
       trip("B", "ok"),
       trip("C", "ok"),
@@ -1039,13 +1028,13 @@ test "a customer's two feeds can be maintained, but not two of three at once" {
       trip("M2", "at_risk", disconnected: ["mill"]),
     ])
 
-    refused = ask_for(ann, path, "B", 1, 1)
+    refused = book(ann, path, "B", 1, 1)
     expect refused.status() == 409 and has_trip_problem(refused, 1, "C", [ids[1]])
     expect refused.json_at("problems.0.disconnected") == `["town","farm","mill"]`
     expect refused.json_at("problems.0.overloaded_lines") == "[]"
 
     _ = watch(ann, path, ["A", "B", "spur", "M1", "M2"], 100)
-    expect ask_for(ann, path, "B", 1, 1).status() == 201
+    expect book(ann, path, "B", 1, 1).status() == 201
   })
 }
 
@@ -1053,7 +1042,7 @@ test "of four requests at once, any two of which fail a trip, exactly one is app
   on_short_ladder((ann, path) => {
     _ = watch(ann, path, rungs, 120)
     statuses =
-      simulate(only: [], () => tasks.map_index(4, i => ask_for(ann, path, rungs[i], 1, 2).status()))
+      simulate(only: [], () => tasks.map_index(4, i => book(ann, path, rungs[i], 1, 2).status()))
     expect statuses.sorted() == [201, 409, 409, 409]
   })
 }
@@ -1063,7 +1052,7 @@ test "of four requests at once, any two of which fail a trip, exactly one is app
 test "a new setting reconfirms each booking or lists it once" {
   on_short_ladder((ann, path) => {
     ids = [("L1", 2, 4), ("L2", 4, 5), ("L3", 8, 8)].map(((line, first, last)) => {
-      ask_for(ann, path, line, first, last).text_at("id")
+      book(ann, path, line, first, last).text_at("id")
     })
 
     expect is_review(watch(ann, path, ["L4", "L3"], 120), ids[2..], ids[..2])
@@ -1083,9 +1072,9 @@ test "a new setting reconfirms each booking or lists it once" {
 test "a forecast that fails a trip lists the job, and a day's other problems come first" {
   on_short_ladder((ann, path) => {
     _ = watch(ann, path, rungs, 120)
-    id = ask_for(ann, path, "L1", 2, 4).text_at("id")
+    id = book(ann, path, "L1", 2, 4).text_at("id")
     expect is_review(supply_town(ann, path, 3, 3, 240), [id], [])
-    refused = ask_for(ann, path, "L2", 3, 3)
+    refused = book(ann, path, "L2", 3, 3)
     expect refused.text_at("problems.0.reason") == "overload"
     expect refused.json_at("problems.0.overloaded_lines") == overloaded(["L3", "L4"], 120, 100)
     expect refused.json_at("problems.0.tripped_line") == "null"
@@ -1094,7 +1083,7 @@ test "a forecast that fails a trip lists the job, and a day's other problems com
     why = ann.get("{path}/review/{id}")
     expect has_trip_problem(why, 3, "L2", [])
     expect why.json_at("problems.0.overloaded_lines") == overloaded(["L3", "L4"], 120.001, 120)
-    expect ask_for(ann, path, "L1", 3, 3).text_at("problems.0.reason") == "line_booked"
+    expect book(ann, path, "L1", 3, 3).text_at("problems.0.reason") == "line_booked"
   })
 }
 
@@ -1107,8 +1096,8 @@ test "trips are studied with a listed job's line out, until it's cancelled" {
     path = enter(ann, named_grid(["dam", "town"], lines))
     _ = supply_town(ann, path, 1, 2, 90)
     _ = watch(ann, path, mains, 120)
-    on_weak = ask_for(ann, path, "weak", 1, 2).text_at("id")
-    on_main = ask_for(ann, path, "main1", 2, 2).text_at("id")
+    on_weak = book(ann, path, "weak", 1, 2).text_at("id")
+    on_main = book(ann, path, "main1", 2, 2).text_at("id")
     expect is_review(supply_town(ann, path, 1, 1, 250), [on_main], [on_weak])
 
     expect hands_back(ann.delete("{path}/bookings/{on_weak}"), [], [on_main], [1, 2])
@@ -1121,7 +1110,7 @@ test "trips are studied with a listed job's line out, until it's cancelled" {
 test "a request that races a new setting is refused or listed" {
   in_valley((ann, bo, path) => {
     replies = simulate(only: [], () => tasks.map_index(2, i => {
-      if i == 0 { book(bo, path, "north", 5, 5) } else { watch(ann, path, ["south"], 120) }
+      if i == 0 { book(bo, path, "north", 4, 4) } else { watch(ann, path, ["south"], 120) }
     }))
 
     if replies[0].status() == 201 {
@@ -1134,7 +1123,7 @@ test "a request that races a new setting is refused or listed" {
 
 test "whatever fails, a setting and its review are saved together or not at all" {
   in_valley((ann, bo, path) => {
-    id = book(bo, path, "north", 5, 5).text_at("id")
+    id = book(bo, path, "north", 4, 4).text_at("id")
     reply = simulate(() => watch(ann, path, ["south"], 120))
     is_saved = bo.get("{path}/security").body == setting(["south"], 120)
     expect is_saved == (bo.get("{path}/bookings/{id}").text_at("status") == "under_review")
@@ -1144,48 +1133,46 @@ test "whatever fails, a setting and its review are saved together or not at all"
 
 // ## Finishing early
 
-fn ending_on(day: Int) -> Text { json.object().put("last_day", march(day)).finish() }
-
-// The day counts as in `in_days`.
 fn finish(planner: TestClient, path: Str, id: Str, day: Int) -> Reply {
-  planner.post("{path}/bookings/{id}/finish", ending_on(in_days(day)))
+  body = json.object().put("last_day", date_text(day)).finish()
+  planner.post("{path}/bookings/{id}/finish", body)
 }
 
 // The JSON of a booking of several days, with nothing changed but its last day.
 fn shortened(booked: Reply, to: Int) -> Text {
-  booked.body.replace(booked.text_at("last_day"), march(in_days(to)))
+  booked.body.replace(booked.text_at("last_day"), date_text(to))
 }
 
 test "the days that a job hands back are free at once" {
   on_short_ladder((ann, path) => {
     _ = watch(ann, path, rungs, 120)
-    job = job_body("L1", in_days(2), in_days(6)).put("description", "New insulators")
+    job = job_body("L1", 2, 6).put("description", "New insulators")
     booked = ann.post("{path}/bookings", job.finish())
     id = booked.text_at("id")
-    expect ask_for(ann, path, "L2", 5, 6).status() == 409
+    expect book(ann, path, "L2", 5, 6).status() == 409
 
     finished = finish(ann, path, id, 4)
     expect finished.status() == 200 and finished.json_at("booking") == shortened(booked, to: 4)
     expect ann.get("{path}/bookings/{id}").body == shortened(booked, to: 4)
 
-    during = ann.get("{path}/flows/{march(in_days(4))}")
+    during = ann.get("{path}/flows/{date_text(4)}")
     expect during.json_at("lines.0.is_out") == "true"
     expect flows_of(during) == ["0.000000", "50.000000", "50.000000", "50.000000"]
-    expect flows_of(ann.get("{path}/flows/{march(in_days(5))}")).all(flow => flow == "37.500000")
+    expect flows_of(ann.get("{path}/flows/{date_text(5)}")).all(flow => flow == "37.500000")
     expect has_trips(study(ann, path, 5), rungs.map(line => trip(line, "ok")))
 
-    refused = ask_for(ann, path, "L2", 4, 5)
+    refused = book(ann, path, "L2", 4, 5)
     expect refused.status() == 409 and has_trip_problem(refused, 4, "L3", [id])
     expect refused.json_at("clear_later") == `{"first_day":"2027-03-06","last_day":"2027-03-07"}`
-    expect ask_for(ann, path, "L2", 5, 6).status() == 201
+    expect book(ann, path, "L2", 5, 6).status() == 201
   })
 }
 
 test "a finished job keeps its place in the list, and can't take its days again" {
   on_short_ladder((ann, path) => {
-    first = ask_for(ann, path, "L1", 0, 5).text_at("id")
+    first = book(ann, path, "L1", 0, 5).text_at("id")
     finished = finish(ann, path, first, 0)
-    second = ask_for(ann, path, "L1", 1, 5).text_at("id")
+    second = book(ann, path, "L1", 1, 5).text_at("id")
     repeated = finish(ann, path, first, 0)
     expect repeated.status() == 200 and repeated.json_at("booking") == finished.json_at("booking")
     expect hands_back(finished, [first], [], []) and hands_back(repeated, [first, second], [], [])
@@ -1196,7 +1183,7 @@ test "a finished job keeps its place in the list, and can't take its days again"
 
 test "a listed job is approved once it hands back its unsafe day" {
   on_short_ladder((ann, path) => {
-    id = ask_for(ann, path, "L1", 2, 6).text_at("id")
+    id = book(ann, path, "L1", 2, 6).text_at("id")
     expect is_review(supply_town(ann, path, 5, 5, 330), [], [id])
     expect has_unsafe_days(ann, path, [5])
     expect finish(ann, path, id, 5).text_at("booking.status") == "under_review"
@@ -1207,7 +1194,7 @@ test "a listed job is approved once it hands back its unsafe day" {
 
 test "a finish needs a booking and one of its days, or it changes nothing" {
   on_short_ladder((ann, path) => {
-    booked = ask_for(ann, path, "L1", 3, 6)
+    booked = book(ann, path, "L1", 3, 6)
     id = booked.text_at("id")
     for day in [2, 7, -700_000, 2_000_000] {
       refused = finish(ann, path, id, day)
@@ -1227,7 +1214,7 @@ test "a finish needs a booking and one of its days, or it changes nothing" {
 test "a booking is finished by its planner or an analyst" {
   on_short_ladder((ann, path) => {
     (bo, cy, di) = (add_planner(ann, path, "bo"), add_planner(ann, path, "cy"), sign_up("di"))
-    booked = ask_for(bo, path, "L1", 2, 8)
+    booked = book(bo, path, "L1", 2, 8)
     id = booked.text_at("id")
     expect finish(cy, path, id, 7).status() == 403 and finish(di, path, id, 7).status() == 404
     expect cy.post("{path}/bookings/{id}/finish", `{}`).status() == 403
@@ -1247,24 +1234,24 @@ fn has_ended(reply: Reply) -> Bool { reply.status() == 409 and reply.text_at("er
 
 test "a job that finished yesterday has ended, and keeps its past days" {
   on_short_ladder((ann, path) => {
-    id = ask_for(ann, path, "L1", 0, 6).text_at("id")
+    id = book(ann, path, "L1", 0, 6).text_at("id")
     expect finish(ann, path, id, -1).status() == 400
     wait(72h)
     expect finish(ann, path, id, 1).status() == 400
     expect finish(ann, path, id, 2).text_at("booking.status") == "approved"
-    expect ann.get("{path}/flows/{march(in_days(2))}").json_at("lines.0.is_out") == "true"
-    expect ann.get("{path}/flows/{march(in_days(3))}").json_at("lines.0.is_out") == "false"
+    expect ann.get("{path}/flows/{date_text(2)}").json_at("lines.0.is_out") == "true"
+    expect ann.get("{path}/flows/{date_text(3)}").json_at("lines.0.is_out") == "false"
 
     for day in -1..=7 { expect has_ended(finish(ann, path, id, day)) }
     expect has_ended(ann.post("{path}/bookings/{id}/finish", `{"last_day": "soon"}`))
     expect has_ended(ann.delete("{path}/bookings/{id}"))
-    expect ask_for(ann, path, "L1", 3, 3).status() == 201
+    expect book(ann, path, "L1", 3, 3).status() == 201
   })
 }
 
 test "a listed job that finished yesterday keeps its status, and the other of its pair is approved" {
   on_short_ladder((ann, path) => {
-    ids = ["L1", "L2"].map(line => ask_for(ann, path, line, 0, 3).text_at("id"))
+    ids = ["L1", "L2"].map(line => book(ann, path, line, 0, 3).text_at("id"))
     expect is_review(supply_town(ann, path, 3, 3, 250), [], ids)
     wait(24h)
     expect finish(ann, path, ids[0], 0).text_at("booking.status") == "under_review"
@@ -1275,7 +1262,7 @@ test "a listed job that finished yesterday keeps its status, and the other of it
 
 test "giving the present last day reviews a job, but a refused finish doesn't" {
   on_short_ladder((ann, path) => {
-    id = ask_for(ann, path, "L1", 0, 3).text_at("id")
+    id = book(ann, path, "L1", 0, 3).text_at("id")
     _ = supply_town(ann, path, 0, 0, 330)
     wait(24h)
     expect finish(ann, path, id, 4).status() == 400
@@ -1290,8 +1277,8 @@ test "finishing early lists another planner's job that was safe only during the 
     path = enter(ann, valley_with_weak_north())
     bo = add_planner(ann, path, "bo")
     _ = supply_town(ann, path, 4, 5, 90)
-    on_north = ask_for(bo, path, "north", 4, 5).text_at("id")
-    on_south = ask_for(ann, path, "south", 5, 5).text_at("id")
+    on_north = book(bo, path, "north", 4, 5).text_at("id")
+    on_south = book(ann, path, "south", 5, 5).text_at("id")
     expect finish(bo, path, on_north, 4).text_at("booking.status") == "approved"
     expect listed_ids(ann.get("{path}/review")) == [on_south] and has_unsafe_days(ann, path, [5])
   })
@@ -1299,7 +1286,7 @@ test "finishing early lists another planner's job that was safe only during the 
 
 test "of three finishes at once, the earliest day stands" {
   on_short_ladder((ann, path) => {
-    booked = ask_for(ann, path, "L1", 2, 6)
+    booked = book(ann, path, "L1", 2, 6)
     id = booked.text_at("id")
     replies = simulate(only: [], () => tasks.map_index(3, i => finish(ann, path, id, 3 + i)))
     for i, reply in replies {
@@ -1313,28 +1300,28 @@ test "of three finishes at once, the earliest day stands" {
 
 test "a request that races a finish is approved, or told of the job as it was" {
   on_short_ladder((ann, path) => {
-    id = ask_for(ann, path, "L1", 2, 6).text_at("id")
+    id = book(ann, path, "L1", 2, 6).text_at("id")
     replies = simulate(only: [], () => tasks.map_index(2, i => {
-      if i == 0 { ask_for(ann, path, "L1", 5, 6) } else { finish(ann, path, id, 4) }
+      if i == 0 { book(ann, path, "L1", 5, 6) } else { finish(ann, path, id, 4) }
     }))
 
     expect replies[1].status() == 200
     expect replies[0].status() == 201
-      or replies[0].text_at("conflicting_jobs.0.last_day") == march(in_days(6))
+      or replies[0].text_at("conflicting_jobs.0.last_day") == date_text(6)
   })
 }
 
 test "whatever fails, a finish and its review are saved together, and a retry gets its answer" {
   on_short_ladder((ann, path) => {
-    ids = ["L1", "L2"].map(line => ask_for(ann, path, line, 0, 3).text_at("id"))
+    ids = ["L1", "L2"].map(line => book(ann, path, line, 0, 3).text_at("id"))
     _ = supply_town(ann, path, 3, 3, 250)
     wait(24h)
     keyed = ann.with_header("idempotency-key", "k")
     reply = simulate(() => finish(keyed, path, ids[0], 0))
-    is_saved = ann.get("{path}/bookings/{ids[0]}").text_at("last_day") == march(in_days(0))
+    is_saved = ann.get("{path}/bookings/{ids[0]}").text_at("last_day") == date_text(0)
     expect is_saved == (ann.get("{path}/bookings/{ids[1]}").text_at("status") == "approved")
     expect is_saved or reply.end is not :status(200)
-    expect finish(keyed, path, ids[0], 0).text_at("booking.last_day") == march(in_days(0))
+    expect finish(keyed, path, ids[0], 0).text_at("booking.last_day") == date_text(0)
   })
 }
 
@@ -1350,12 +1337,9 @@ fn enter_with_weak_c(ann: TestClient) -> Text {
   enter_parallel(ann, [(10, 100), (10, 100), (10, 40)])
 }
 
-// The JSON of a suggestion. Its days count as in `in_days`.
+// The JSON of a suggestion.
 fn dates_json(first: Int, last: Int) -> Text {
-  json.object()
-    .put("first_day", march(in_days(first)))
-    .put("last_day", march(in_days(last)))
-    .finish()
+  json.object().put("first_day", date_text(first)).put("last_day", date_text(last)).finish()
 }
 
 test "a listed job isn't offered dates that its own cancellation would spoil" {
@@ -1364,12 +1348,12 @@ test "a listed job isn't offered dates that its own cancellation would spoil" {
     path = enter_parallel(ann, [(10, 100), (10, 100), (10, 40), (10, 25)])
     _ = supply_town(ann, path, 1, 3, 40)
     _ = watch(ann, path, ["A"], 100)
-    on_c = ask_for(ann, path, "C", 1, 2).text_at("id")
-    on_d = ask_for(ann, path, "D", 2, 3).text_at("id")
+    on_c = book(ann, path, "C", 1, 2).text_at("id")
+    on_d = book(ann, path, "D", 2, 3).text_at("id")
     expect is_review(supply_town(ann, path, 1, 2, 90), [on_d], [on_c])
 
     why = ann.get("{path}/review/{on_c}")
-    expect why.int_at("problems.size") == 1 and why.text_at("problems.0.day") == march(in_days(1))
+    expect why.int_at("problems.size") == 1 and why.text_at("problems.0.day") == date_text(1)
     expect why.json_at("problems.0.overloaded_lines") == overloaded(["D"], 30, 25)
     expect why.json_at("clear_earlier") == "null" and why.json_at("clear_later") == "null"
 
@@ -1378,8 +1362,8 @@ test "a listed job isn't offered dates that its own cancellation would spoil" {
     expect ann.get("{path}/bookings/{on_d}").text_at("status") == "approved"
 
     expect hands_back(ann.delete("{path}/bookings/{on_c}"), [], [on_d], [1, 2])
-    expect ask_for(ann, path, "C", 2, 3).status() == 409
-    expect ask_for(ann, path, "C", 3, 4).status() == 201
+    expect book(ann, path, "C", 2, 3).status() == 409
+    expect book(ann, path, "C", 3, 4).status() == 201
   })
 }
 
@@ -1388,8 +1372,8 @@ test "a listed job is offered dates that its own cancellation would clear" {
     ann = sign_up("ann")
     path = enter_with_weak_c(ann)
     _ = supply_town(ann, path, 1, 9, 90)
-    on_c = ask_for(ann, path, "C", 1, 9).text_at("id")
-    on_b = ask_for(ann, path, "B", 1, 2).text_at("id")
+    on_c = book(ann, path, "C", 1, 9).text_at("id")
+    on_b = book(ann, path, "B", 1, 2).text_at("id")
     expect is_review(supply_town(ann, path, 1, 1, 150), [], [on_c, on_b])
 
     why = ann.get("{path}/review/{on_b}")
@@ -1400,7 +1384,7 @@ test "a listed job is offered dates that its own cancellation would clear" {
     expect listed_ids(ann.get("{path}/review")) == [on_c, on_b]
 
     expect hands_back(ann.delete("{path}/bookings/{on_b}"), [on_c], [], [])
-    expect ask_for(ann, path, "B", 2, 3).status() == 201
+    expect book(ann, path, "B", 2, 3).status() == 201
   })
 }
 
@@ -1445,7 +1429,7 @@ fn follow_advice(ann: TestClient, path: Str, job: Booked, direction: Int) {
   for distance in 1..6 {
     (first, last) = (job.first + distance * direction, job.last + distance * direction)
     if book(ann, path, "line {job.line}", first, last).status() == 201 {
-      expect suggested == dates_json(first - in_days(0), last - in_days(0))
+      expect suggested == dates_json(first, last)
       return
     }
   }
@@ -1462,8 +1446,8 @@ fn with_weak_c_booked(scene: fn(TestClient, Text, Text, Text)) {
     ann = sign_up("ann")
     path = enter_with_weak_c(ann)
     _ = supply_town(ann, path, 1, 4, 90)
-    on_c = ask_for(ann, path, "C", 1, 4).text_at("id")
-    on_b = ask_for(ann, path, "B", 3, 3).text_at("id")
+    on_c = book(ann, path, "C", 1, 4).text_at("id")
+    on_b = book(ann, path, "B", 3, 3).text_at("id")
     expect is_review(supply_town(ann, path, 2, 2, 150), [on_c, on_b], [])
     scene(ann, path, on_c, on_b)
   })
@@ -1476,7 +1460,7 @@ test "a finish tells of the jobs that it lists, and the unsafe days that it hand
     expect finished.status() == 200 and finished.text_at("booking.status") == "approved"
     expect hands_back(finished, [on_c], [on_b], [2, 3])
     for (day, flow) in [(2, "50.000000"), (3, "45.000000"), (4, "30.000000")] {
-      expect ann.get("{path}/flows/{march(in_days(day))}").json_at("lines.2.flow_mw") == flow
+      expect ann.get("{path}/flows/{date_text(day)}").json_at("lines.2.flow_mw") == flow
     }
 
     expect has_unsafe_days(ann, path, [3])
@@ -1511,7 +1495,7 @@ test "a day that's handed back is unsafe if a trip fails" {
     path = enter_with_weak_c(ann)
     _ = supply_town(ann, path, 1, 2, 90)
     _ = watch(ann, path, ["A"], 100)
-    id = ask_for(ann, path, "C", 1, 2).text_at("id")
+    id = book(ann, path, "C", 1, 2).text_at("id")
     expect hands_back(finish(ann, path, id, 1), [id], [], [2])
   })
 }
@@ -1530,13 +1514,13 @@ test "a refusal names the newest job that could give way" {
     ann = sign_up("ann")
     path = enter_parallel(ann, [(10, 100), (10, 35), (10, 100), (10, 100), (10, 100)])
     _ = supply_town(ann, path, 1, 1, 120)
-    ids = ["A", "B", "C"].map(line => ask_for(ann, path, line, 1, 1).text_at("id"))
+    ids = ["A", "B", "C"].map(line => book(ann, path, line, 1, 1).text_at("id"))
 
-    refused = ask_for(ann, path, "D", 1, 1)
+    refused = book(ann, path, "D", 1, 1)
     expect refused.json_at("problems.0.overloaded_lines") == overloaded(["E"], 120, 100)
     expect names_just(refused, ids[2])
 
-    second = ask_for(ann, path, "A", 1, 1)
+    second = book(ann, path, "A", 1, 1)
     expect second.text_at("problems.0.reason") == "line_booked" and names_just(second, ids[0])
   })
 }
@@ -1546,14 +1530,14 @@ test "a refusal doesn't name two jobs where one would do" {
     ann = sign_up("ann")
     path = enter_parallel(ann, [(5, 200), (5, 200), (10, 100), (10, 100), (5, 200), (10, 50)])
     _ = supply_town(ann, path, 1, 1, 150)
-    ids = ["A", "B", "C", "D"].map(line => ask_for(ann, path, line, 1, 1).text_at("id"))
+    ids = ["A", "B", "C", "D"].map(line => book(ann, path, line, 1, 1).text_at("id"))
 
-    refused = ask_for(ann, path, "E", 1, 1)
+    refused = book(ann, path, "E", 1, 1)
     expect refused.json_at("problems.0.overloaded_lines") == overloaded(["F"], 150, 50)
     expect names_just(refused, ids[1])
 
     _ = ann.delete("{path}/bookings/{ids[1]}")
-    expect ask_for(ann, path, "E", 1, 1).status() == 201
+    expect book(ann, path, "E", 1, 1).status() == 201
   })
 }
 
@@ -1621,7 +1605,7 @@ fn compare_trips(ann: TestClient, path: Str, edit expected: Model, day: Int, edi
     compare_review(watch(ann, path, names, expected.emergency_percent), edit expected)
   }
 
-  shown = ann.get("{path}/trips/{march(day)}")
+  shown = study(ann, path, day)
   if expected.surpluses.has(day) {
     compare_study(shown.body, expected, day)
   } else {
@@ -1647,8 +1631,8 @@ fn grid_body(expected: Model) -> Text {
 fn period_of(first: Int, last: Int, surpluses: [Int]) -> Text {
   junctions = up_to(surpluses.size)
   json.object()
-    .put("first_day", march(first))
-    .put("last_day", march(last))
+    .put("first_day", date_text(first))
+    .put("last_day", date_text(last))
     .put("demand_mw", Map.of(junctions, at => ("junction {at}", max(-surpluses[at], 0))))
     .put("generation_mw", Map.of(junctions, at => ("junction {at}", max(surpluses[at], 0))))
     .finish()
@@ -1661,7 +1645,7 @@ fn compare_review(reply: Reply, edit expected: Model) {
 }
 
 fn compare_hand_back(reply: Reply, expected: Model, first: Int, last: Int) {
-  days = expected.unsafe_freed_days(first, last).map(day => day - in_days(0))
+  days = expected.unsafe_freed_days(first, last)
   expect hands_back(reply, expected.ids(is_approved: true), expected.ids(is_approved: false), days)
   expect reply.int_at("for_review.size") == 0 or not expected.unsafe_days().is_empty()
 }
@@ -1683,7 +1667,7 @@ fn compare_finish(ann: TestClient, path: Str, edit expected: Model, edit rng: ra
   at = rng.below(expected.bookings.size)
   was = expected.bookings[at]
   last = was.first - 1 + rng.below(was.last - was.first + 3)
-  reply = ann.post("{path}/bookings/{was.id}/finish", ending_on(last))
+  reply = finish(ann, path, was.id, last)
   if expected.finish(at, last) is some(finished) {
     expect reply.json_at("booking") == ann.get("{path}/bookings/{was.id}").body
     compare_hand_back(reply, expected, last + 1, was.last)
@@ -1697,8 +1681,8 @@ fn compare_finish(ann: TestClient, path: Str, edit expected: Model, edit rng: ra
 
   for booked in expected.ended + expected.bookings {
     shown = ann.get("{path}/bookings/{booked.id}")
-    expect shown.text_at("first_day") == march(booked.first)
-    expect shown.text_at("last_day") == march(booked.last)
+    expect shown.text_at("first_day") == date_text(booked.first)
+    expect shown.text_at("last_day") == date_text(booked.last)
     expect (shown.text_at("status") == "approved") == booked.is_approved
   }
 }
@@ -1708,7 +1692,7 @@ fn compare_listed(ann: TestClient, path: Str, expected: Model, edit rng: random.
   listed = ann.get("{path}/review")
   expect listed_ids(listed) == expected.ids(is_approved: false)
   unsafe_days = expected.unsafe_days()
-  expect listed.json_at("unsafe_days") == json.encode(unsafe_days.map(day => march(day)))
+  expect listed.json_at("unsafe_days") == json.encode(unsafe_days.map(day => date_text(day)))
   expect unsafe_days.all(day => expected.booked_on(day).all(booked => not booked.is_approved))
 
   under_review = expected.bookings.filter(booked => not booked.is_approved)
@@ -1742,11 +1726,11 @@ fn with_unsafe_approval() -> Model {
   var rng = random.new(0)
   Model {
     ..draw_model(edit rng, :mesh),
-    surpluses: Map.of_pairs([(1, [250, -250, 0]), (2, [90, -90, 0]), (3, [90, -90, 0])]),
+    surpluses: Map.of_pairs([(0, [250, -250, 0]), (1, [90, -90, 0]), (2, [90, -90, 0])]),
     bookings: [
-      Booked { id: "a", line: 1, first: 1, last: 2, is_approved: false },
-      Booked { id: "b", line: 0, first: 1, last: 2, is_approved: false },
-      Booked { id: "c", line: 2, first: 2, last: 2 },
+      Booked { id: "a", line: 1, first: 0, last: 1, is_approved: false },
+      Booked { id: "b", line: 0, first: 0, last: 1, is_approved: false },
+      Booked { id: "c", line: 2, first: 1, last: 1 },
     ],
   }
 }
@@ -1754,14 +1738,14 @@ fn with_unsafe_approval() -> Model {
 test "an unsafe approval by an earlier version is listed, and doesn't stop new requests" {
   after_upgrade([with_unsafe_approval()], ann => {
     expect ann.get("/grids/0/bookings/c").text_at("status") == "under_review"
-    expect book(ann, "/grids/0", "line 3", 3, 3).status() == 201
+    expect book(ann, "/grids/0", "line 3", 2, 2).status() == 201
   })
 }
 
 test "an upgrade reconfirms the bookings that only the limit of three had listed" {
   var saved = ladder()
   for n in 0..=40 {
-    saved.surpluses[in_days(n)] = if n == 10 { [900, -900] } else { [10, -10] }
+    saved.surpluses[n] = if n == 10 { [900, -900] } else { [10, -10] }
   }
 
   saved.bookings = chain(5).map(job => Booked { ..job, is_approved: false })
@@ -1777,11 +1761,11 @@ test "a grid from before there were trips watches no lines, until an analyst say
   saved = Model {
     ..ladder(),
     lines: ladder().lines[..4],
-    surpluses: Map.of(up_to(11), n => (in_days(n), [150, -150])),
+    surpluses: Map.of(up_to(11), n => (n, [150, -150])),
     bookings: [
-      Booked { id: "a", line: 0, first: in_days(2), last: in_days(4) },
-      Booked { id: "b", line: 1, first: in_days(4), last: in_days(5) },
-      Booked { id: "c", line: 2, first: in_days(8), last: in_days(8) },
+      Booked { id: "a", line: 0, first: 2, last: 4 },
+      Booked { id: "b", line: 1, first: 4, last: 5 },
+      Booked { id: "c", line: 2, first: 8, last: 8 },
     ],
   }
 
@@ -1808,8 +1792,8 @@ test "a job from before jobs could finish early can, and that outlasts a crash" 
   saved = Model {
     ..ladder(),
     lines: ladder().lines[..4],
-    surpluses: Map.of(up_to(11), n => (in_days(n), [150, -150])),
-    bookings: [Booked { id: "a", line: 0, first: in_days(2), last: in_days(6) }],
+    surpluses: Map.of(up_to(11), n => (n, [150, -150])),
+    bookings: [Booked { id: "a", line: 0, first: 2, last: 6 }],
   }
 
   with_earlier_data([copy saved], () => {
@@ -1821,9 +1805,9 @@ test "a job from before jobs could finish early can, and that outlasts a crash" 
     kill()
     start([])
     shown = ann.get("/grids/0/bookings/a")
-    expect shown.text_at("first_day") == march(in_days(2))
-    expect shown.text_at("last_day") == march(in_days(3))
-    expect ask_for(ann, "/grids/0", "line 0", 4, 6).status() == 201
+    expect shown.text_at("first_day") == date_text(2)
+    expect shown.text_at("last_day") == date_text(3)
+    expect book(ann, "/grids/0", "line 0", 4, 6).status() == 201
   })
 }
 
@@ -1836,7 +1820,7 @@ test "whatever an earlier version saved, each grid is served as a review leaves 
       expected.review()
       compare_listed(ann, "/grids/{i}", expected, edit rng)
 
-      wanted = Booked { id: "", line: rng.below(expected.lines.size), first: 2, last: 2 }
+      wanted = Booked { id: "", line: rng.below(expected.lines.size), first: 1, last: 1 }
       compare_request(ann, "/grids/{i}", edit expected, wanted)
     }
   })
@@ -1885,18 +1869,18 @@ fn set_up_customer(name: Str) -> Customer {
   planner = add_planner(analyst, path, "{name}-planner")
   spare = add_planner(analyst, path, "{name}-spare")
   farm = "{name} farm"
-  _ = forecast(analyst, path, [period(1, 9, 150).replace("farm", farm)])
-  _ = planner.get("{path}/forecast/{march(2)}")
-  _ = planner.get("{path}/flows/{march(2)}")
+  _ = forecast(analyst, path, [period(0, 8, 150).replace("farm", farm)])
+  _ = planner.get("{path}/forecast/{date_text(1)}")
+  _ = planner.get("{path}/flows/{date_text(1)}")
   _ = watch(analyst, path, ["{name} middle"], 200)
   _ = study(planner, path, 1)
-  job = job_body("north", 2, 4).put("description", "{name} paints the towers")
+  job = job_body("north", 1, 3).put("description", "{name} paints the towers")
   painting = planner.post("{path}/bookings", job.finish()).text_at("id")
-  _ = planner.post("{path}/bookings/{painting}/finish", ending_on(3))
+  _ = finish(planner, path, painting, 2)
 
-  _ = forecast(analyst, path, [period(20, 21, 150).replace("farm", farm)])
-  listed = book(planner, path, "{name} south", 20, 21).text_at("id")
-  _ = forecast(analyst, path, [period(21, 21, 210).replace("farm", farm)])
+  _ = forecast(analyst, path, [period(19, 20, 150).replace("farm", farm)])
+  listed = book(planner, path, "{name} south", 19, 20).text_at("id")
+  _ = forecast(analyst, path, [period(20, 20, 210).replace("farm", farm)])
   _ = planner.get("{path}/review/{listed}")
   Customer {
     people: [analyst, planner],
@@ -1923,30 +1907,30 @@ test "an outsider can't tell that a grid exists, or what is booked on it" {
   two_worlds.run(with_server, worlds => {
     (ann, bo) = (sign_up("ann"), sign_up("bo"))
     own = enter(bo, valley)
-    _ = forecast(bo, own, [period(5, 6, 150)])
+    _ = forecast(bo, own, [period(4, 5, 150)])
     entered = worlds.secretly(owner: ann, outsiders: [bo, anonymous()], () => {
       made = ann.post("/grids", valley)
       hidden = "/grids/{made.text_at("id")}"
-      _ = forecast(ann, hidden, [period(5, 6, 150)])
-      _ = book(ann, hidden, "north", 5, 6)
-      _ = forecast(ann, hidden, [period(6, 6, 250)])
+      _ = forecast(ann, hidden, [period(4, 5, 150)])
+      _ = book(ann, hidden, "north", 4, 5)
+      _ = forecast(ann, hidden, [period(5, 5, 250)])
       _ = watch(ann, hidden, ["middle"], 120)
       made
     })
 
     // Neither Bo's own grid, nor asking for Ann's, gives anything away.
     path = "/grids/{entered.text_at("id")}"
-    expect book(bo, own, "south", 5, 6).status() == 201
-    expect book(bo, own, "middle", 5, 6).status() == 409
-    expect book(bo, path, "south", 5, 6).status() == 404
-    expect forecast(bo, path, [period(5, 5, 90)]).status() == 404
+    expect book(bo, own, "south", 4, 5).status() == 201
+    expect book(bo, own, "middle", 4, 5).status() == 409
+    expect book(bo, path, "south", 4, 5).status() == 404
+    expect forecast(bo, path, [period(4, 4, 90)]).status() == 404
     expect change_password(bo, "ann password", "a new long password").status() == 403
     worlds.also_get([
-      "{path}/forecast/{march(5)}",
-      "{path}/flows/{march(5)}",
-      "{own}/flows/{march(5)}",
-      "{path}/trips/{march(5)}",
-      "{own}/trips/{march(5)}",
+      "{path}/forecast/{date_text(4)}",
+      "{path}/flows/{date_text(4)}",
+      "{own}/flows/{date_text(4)}",
+      "{path}/trips/{date_text(4)}",
+      "{own}/trips/{date_text(4)}",
     ])
   })
 }

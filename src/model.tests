@@ -11,7 +11,7 @@ pub data Booked { id: Text, line: Int, first: Int, last: Int, is_approved: Bool 
 pub data Model {
   junction_count: Size,
   lines: List<Wire>,
-  today: Int = 1,
+  today: Int = 0,
   surpluses: Map<Int, List<Int>> = Map(),
   bookings: List<Booked> = [],
   ended: List<Booked> = [],

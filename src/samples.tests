@@ -1,5 +1,5 @@
 // Small grids and dates for the other tests.
-import time { DayNumber }
+import time { Date, DayNumber }
 import ./calendar { Calendar }
 import ./dates { Span }
 import ./flow { Load }
@@ -64,8 +64,9 @@ pub fn weak_shortcut(demands: [Thousandths]) -> Calendar {
 
 pub fn span(first: DayNumber, last: DayNumber) -> Span { Span { first, last } }
 
-// A day of March 2027, counting on past its end. Each scene begins on the 1st.
-pub fn march(day: Int) -> Text {
-  first = time.Date.of(2027, 3, 1) else panic("that's a date")
-  "{first.plus_days(day - 1) else panic("that's a date")}"
+// Every test counts days from the one on which it begins, which in a scene is March 1, 2027.
+pub fn date(day: Int) -> Date {
+  Date.of(2027, 3, 1)?.plus_days(day) else panic("that's a date")
 }
+
+pub fn date_text(day: Int) -> Text { "{date(day)}" }
