@@ -16,6 +16,7 @@ import ./explanation { Flow }
 import ./grid { Thousandths }
 import ./model { Booked, Model, Wire, up_to }
 import ./samples { date_text }
+import ./scenes/bodies { period, period_of_model, to_town }
 
 with scenarios
 
@@ -250,16 +251,6 @@ test "nobody signs up with an email address, since no team could add them" {
 
 // ## Forecasts
 
-// The dam supplies this much to the town and the farm.
-fn period(first: Int, last: Int, town: Int, farm: Int = 0) -> Text {
-  json.object()
-    .put("first_day", date_text(first))
-    .put("last_day", date_text(last))
-    .object("demand_mw", json.object().put("town", town).put("farm", farm))
-    .object("generation_mw", json.object().put("dam", town + farm))
-    .finish()
-}
-
 fn forecast(analyst: TestClient, path: Str, periods: [Text]) -> Reply {
   analyst.post("{path}/forecast", "\{\"periods\": [{periods.join(", ")}]}")
 }
@@ -268,8 +259,10 @@ test "a forecast replaces just the days that it covers" {
   with_server(() => {
     ann = sign_up("ann")
     path = enter(ann, valley)
-    expect forecast(ann, path, [period(0, 730, 90)]).status() == 200
-    expect forecast(ann, path, [period(4, 5, 150, 10)]).status() == 200
+    expect forecast(ann, path, [to_town(0, 730, 90)]).status() == 200
+    expect forecast(ann, path, [period(4, 5, [("dam", 160)], [("town", 150), ("farm", 10)])])
+        .status()
+      == 200
     expect ann.get("{path}/forecast/{date_text(5)}").json_at("demand_mw")
       == `{"dam":0.000,"town":150.000,"farm":10.000}`
     expect ann.get("{path}/forecast/{date_text(6)}").json_at("generation_mw.dam") == "90.000"
@@ -282,15 +275,15 @@ test "a forecast with a bad period saves nothing" {
     ann = sign_up("ann")
     path = enter(ann, valley)
     for (bad, field) in [
-      (period(-1, 0, 90), "periods[1]"),
-      (period(8, 7, 90), "periods[1]"),
-      (period(8, 731, 90), "periods[1]"),
-      (period(2, 3, 90), "periods[1]"),
-      (period(8, 8, 90).replace(`"dam":90`, `"dam":90.001`), "periods[1]"),
-      (period(8, 8, 90).replace("farm", "city"), "periods[1].demand_mw.city"),
-      (period(8, 8, 90).replace(`"farm":0`, `"town":90`), "periods[1].demand_mw.town"),
+      (to_town(-1, 0, 90), "periods[1]"),
+      (to_town(8, 7, 90), "periods[1]"),
+      (to_town(8, 731, 90), "periods[1]"),
+      (to_town(2, 3, 90), "periods[1]"),
+      (period(8, 8, [("dam", 90.001)], [("town", 90)]), "periods[1]"),
+      (period(8, 8, [("dam", 90)], [("town", 90), ("city", 0)]), "periods[1].demand_mw.city"),
+      (period(8, 8, [("dam", 90)], [("town", 90), ("town", 90)]), "periods[1].demand_mw.town"),
     ] {
-      expect is_bad(forecast(ann, path, [period(1, 2, 90), bad]), field)
+      expect is_bad(forecast(ann, path, [to_town(1, 2, 90), bad]), field)
     }
 
     expect ann.get("{path}/forecast/{date_text(1)}").status() == 404
@@ -316,7 +309,7 @@ fn in_valley(scene: fn(TestClient, TestClient, Text)) {
   with_server(() => {
     ann = sign_up("ann")
     path = enter(ann, valley)
-    expect forecast(ann, path, [period(0, 30, 150)]).status() == 200
+    expect forecast(ann, path, [to_town(0, 30, 150)]).status() == 200
     scene(ann, add_planner(ann, path, "bo"), path)
   })
 }
@@ -356,7 +349,7 @@ test "a refusal gives the overloaded lines, the conflicting jobs and the nearest
 
 test "a refusal names the customers who would be cut off, and the days with no forecast" {
   in_valley((ann, bo, path) => {
-    _ = forecast(ann, path, [period(30, 30, 150, farm: 5)])
+    _ = forecast(ann, path, [period(30, 30, [("dam", 155)], [("town", 150), ("farm", 5)])])
     refused = book(bo, path, "spur", 30, 31)
     expect refused.text_at("problems.0.reason") == "disconnection"
     expect refused.json_at("problems.0.disconnected") == `["farm"]`
@@ -435,8 +428,8 @@ test "a new forecast reconfirms each booking or lists it once" {
   in_valley((ann, bo, path) => {
     early = book(bo, path, "north", 1, 2).text_at("id")
     late = book(bo, path, "north", 9, 13).text_at("id")
-    for peak in [210, 220] {
-      changed = forecast(ann, path, [period(9, 9, peak), period(12, 12, peak)])
+    for peak in [Thousandths(210), 220] {
+      changed = forecast(ann, path, [to_town(9, 9, peak), to_town(12, 12, peak)])
       expect is_review(changed, [early], [late])
     }
 
@@ -452,7 +445,7 @@ test "a new forecast reconfirms each booking or lists it once" {
     expect why.text_at("problems.1.overloaded_lines.0.flow_mw") == "110.000000"
     expect why.text_at("clear_later.first_day") == "2027-03-14"
 
-    expect is_review(forecast(ann, path, [period(9, 12, 200)]), [early, late], [])
+    expect is_review(forecast(ann, path, [to_town(9, 12, 200)]), [early, late], [])
     expect bo.get("{path}/review").int_at("bookings.size") == 0
   })
 }
@@ -461,7 +454,7 @@ test "a review leaves out the days that have passed, and the bookings that have 
   in_valley((ann, bo, path) => {
     ended = book(bo, path, "north", 0, 0).text_at("id")
     begun = book(bo, path, "north", 1, 4).text_at("id")
-    expect is_review(forecast(ann, path, [period(0, 1, 250)]), [], [ended, begun])
+    expect is_review(forecast(ann, path, [to_town(0, 1, 250)]), [], [ended, begun])
 
     wait(48h)
     expect bo.get("{path}/review").int_at("bookings.size") == 1
@@ -473,7 +466,7 @@ test "a review leaves out the days that have passed, and the bookings that have 
 test "if the clock is set back to a booking's unsafe day, nothing is approved until a review" {
   in_valley((ann, bo, path) => {
     id = book(bo, path, "north", 0, 1).text_at("id")
-    _ = forecast(ann, path, [period(0, 0, 250)])
+    _ = forecast(ann, path, [to_town(0, 0, 250)])
     scenarios.move_clock(24h)
     expect is_review(bo.post("{path}/review", ""), [id], [])
 
@@ -501,12 +494,12 @@ test "an outage has to be safe if only some of the listed jobs go ahead" {
   with_server(() => {
     ann = sign_up("ann")
     path = enter(ann, hill_country)
-    _ = forecast(ann, path, [period(0, 1, 90)])
+    _ = forecast(ann, path, [to_town(0, 1, 90)])
     ids = [("weak", 0), ("main", 1), ("east", 1)].map(((line, first)) => {
       book(ann, path, line, first, 1).text_at("id")
     })
 
-    expect is_review(forecast(ann, path, [period(0, 0, 250)]), [], ids)
+    expect is_review(forecast(ann, path, [to_town(0, 0, 250)]), [], ids)
     overload = `[{"line":"weak","flow_mw":60.000000,"limit_mw":30.000}]`
     expect ann.get("{path}/review/{ids[2]}").json_at("problems.0.overloaded_lines") == overload
 
@@ -520,7 +513,7 @@ test "an outage has to be safe if only some of the listed jobs go ahead" {
 test "a request that races a new forecast is refused or listed" {
   in_valley((ann, bo, path) => {
     replies = simulate(only: [], () => tasks.map_index(2, i => {
-      if i == 0 { book(bo, path, "north", 4, 4) } else { forecast(ann, path, [period(4, 4, 250)]) }
+      if i == 0 { book(bo, path, "north", 4, 4) } else { forecast(ann, path, [to_town(4, 4, 250)]) }
     }))
 
     if replies[0].status() == 201 {
@@ -534,7 +527,7 @@ test "a request that races a new forecast is refused or listed" {
 test "whatever fails, a forecast and its review are saved together or not at all" {
   in_valley((ann, bo, path) => {
     id = book(bo, path, "north", 4, 4).text_at("id")
-    reply = simulate(() => forecast(ann, path, [period(4, 4, 250)]))
+    reply = simulate(() => forecast(ann, path, [to_town(4, 4, 250)]))
     is_saved = bo.get("{path}/forecast/{date_text(4)}").text_at("demand_mw.town") == "250.000"
     expect is_saved == (bo.get("{path}/bookings/{id}").text_at("status") == "under_review")
     expect is_saved or reply.end is not :status(200)
@@ -542,11 +535,6 @@ test "whatever fails, a forecast and its review are saved together or not at all
 }
 
 // ## Many jobs under review
-
-// The dam sends the town this much.
-fn sending(first: Int, last: Int, megawatts: Int) -> Text {
-  period_of(first, last, [megawatts, -megawatts])
-}
 
 // Twelve equal lines join the dam to the town.
 fn ladder() -> Model {
@@ -561,8 +549,9 @@ fn has_unsafe_days(ann: TestClient, path: Str, days: [Int]) -> Bool {
 fn on_ladder(scene: fn(TestClient, Text)) {
   with_server(() => {
     ann = sign_up("ann")
-    path = enter(ann, grid_body(ladder()))
-    expect forecast(ann, path, [sending(0, 40, 10)]).status() == 200
+    lines = up_to(12).map(i => ("line {i}", "dam", "town", 10, Thousandths(100)))
+    path = enter(ann, named_grid(["dam", "town"], lines))
+    expect forecast(ann, path, [to_town(0, 40, 10)]).status() == 200
     scene(ann, path)
   })
 }
@@ -587,7 +576,7 @@ test "with five jobs at a time, an unsafe day lists just its own" {
   on_ladder((ann, path) => {
     ids = book_chain(ann, path, 5)
     expect has_unsafe_days(ann, path, [])
-    expect is_review(forecast(ann, path, [sending(10, 10, 900)]), ids[..5] + ids[10..], ids[5..10])
+    expect is_review(forecast(ann, path, [to_town(10, 10, 900)]), ids[..5] + ids[10..], ids[5..10])
     expect has_unsafe_days(ann, path, [10])
     expect book(ann, path, "line 5", 25, 25).status() == 201
   })
@@ -596,16 +585,16 @@ test "with five jobs at a time, an unsafe day lists just its own" {
 test "with seven jobs at a time, an unsafe day lists just its own" {
   on_ladder((ann, path) => {
     ids = book_chain(ann, path, 7)
-    expect is_review(forecast(ann, path, [sending(10, 10, 900)]), ids[..3] + ids[10..], ids[3..10])
+    expect is_review(forecast(ann, path, [to_town(10, 10, 900)]), ids[..3] + ids[10..], ids[3..10])
   })
 }
 
 test "with eight jobs at a time, an unsafe day lists them all until it's put right" {
   on_ladder((ann, path) => {
     ids = book_chain(ann, path, 8)
-    expect is_review(forecast(ann, path, [sending(10, 10, 900)]), [], ids)
+    expect is_review(forecast(ann, path, [to_town(10, 10, 900)]), [], ids)
     expect has_unsafe_days(ann, path, [10])
-    expect is_review(forecast(ann, path, [sending(10, 10, 10)]), ids, [])
+    expect is_review(forecast(ann, path, [to_town(10, 10, 10)]), ids, [])
     expect has_unsafe_days(ann, path, [])
   })
 }
@@ -613,7 +602,7 @@ test "with eight jobs at a time, an unsafe day lists them all until it's put rig
 test "a day with six jobs under review has room" {
   on_ladder((ann, path) => {
     ids = book_together(ann, path, 6)
-    expect is_review(forecast(ann, path, [sending(1, 1, 900)]), [], ids)
+    expect is_review(forecast(ann, path, [to_town(1, 1, 900)]), [], ids)
     expect book(ann, path, "line 6", 2, 2).status() == 201
   })
 }
@@ -621,7 +610,7 @@ test "a day with six jobs under review has room" {
 test "a day with seven jobs under review has no room until one is cancelled" {
   on_ladder((ann, path) => {
     ids = book_together(ann, path, 7)
-    expect is_review(forecast(ann, path, [sending(1, 1, 900)]), [], ids)
+    expect is_review(forecast(ann, path, [to_town(1, 1, 900)]), [], ids)
 
     refused = book(ann, path, "line 7", 2, 2)
     expect refused.status() == 409
@@ -650,13 +639,12 @@ test "an outage is refused if just one of sixteen mixtures is unsafe" {
   with_server(() => {
     ann = sign_up("ann")
     path = enter(ann, two_ways)
-    _ = forecast(ann, path, [period(1, 2, 90).replace("farm", "hill")])
+    _ = forecast(ann, path, [to_town(1, 2, 90)])
     ids = ["weak1", "weak2", "main1", "main2"].map(line => {
       book(ann, path, line, 1, 2).text_at("id")
     })
 
-    peak = period(1, 1, 250).replace("farm", "hill")
-    expect is_review(forecast(ann, path, [peak]), [], ids[..])
+    expect is_review(forecast(ann, path, [to_town(1, 1, 250)]), [], ids[..])
 
     // That's if both main jobs go ahead, and neither weak one does.
     refused = book(ann, path, "east", 2, 2)
@@ -674,7 +662,7 @@ test "an unsafe day is named if it has a booking, until it has passed" {
   on_ladder((ann, path) => {
     _ = book(ann, path, "line 0", 0, 5)
     _ = book(ann, path, "line 1", 3, 3)
-    _ = forecast(ann, path, [0, 3, 8].map(n => sending(n, n, 1_300)))
+    _ = forecast(ann, path, [0, 3, 8].map(n => to_town(n, n, 1_300)))
     expect has_unsafe_days(ann, path, [0, 3])
     wait(24h)
     expect has_unsafe_days(ann, path, [3])
@@ -690,10 +678,10 @@ test "an unsafe day is named if it has a booking, until it has passed" {
 test "a day on which someone would be disconnected is named until its job is cancelled" {
   with_server(() => {
     ann = sign_up("ann")
-    path = enter(ann, grid_body(Model { ..ladder(), lines: ladder().lines[..1] }))
-    _ = forecast(ann, path, [sending(1, 2, 0)])
+    path = enter(ann, named_grid(["dam", "town"], [("line 0", "dam", "town", 10, 100)]))
+    _ = forecast(ann, path, [to_town(1, 2, 0)])
     id = book(ann, path, "line 0", 1, 2).text_at("id")
-    _ = forecast(ann, path, [sending(2, 2, 10)])
+    _ = forecast(ann, path, [to_town(2, 2, 10)])
     expect has_unsafe_days(ann, path, [2])
     _ = ann.delete("{path}/bookings/{id}")
     expect has_unsafe_days(ann, path, [])
@@ -704,12 +692,12 @@ test "a day that's unsafe only if a listed job doesn't go ahead isn't named" {
   with_server(() => {
     ann = sign_up("ann")
     path = enter(ann, valley_with_weak_north())
-    _ = forecast(ann, path, [period(4, 5, 90)])
+    _ = forecast(ann, path, [to_town(4, 5, 90)])
     ids = [("north", 4), ("south", 5)].map(((line, first)) => {
       book(ann, path, line, first, 5).text_at("id")
     })
 
-    expect is_review(forecast(ann, path, [period(4, 4, 250)]), [], ids)
+    expect is_review(forecast(ann, path, [to_town(4, 4, 250)]), [], ids)
     expect ann.get("{path}/review").json_at("unsafe_days") == `["2027-03-05"]`
   })
 }
@@ -732,9 +720,9 @@ test "a booking is cancelled by its planner or an analyst, until it has ended" {
 
 test "cancelling one of an unsafe pair reconfirms the other" {
   in_valley((ann, bo, path) => {
-    _ = forecast(ann, path, [period(4, 4, 90)])
+    _ = forecast(ann, path, [to_town(4, 4, 90)])
     ids = ["north", "south"].map(line => book(bo, path, line, 4, 4).text_at("id"))
-    expect is_review(forecast(ann, path, [period(4, 4, 150)]), [], ids)
+    expect is_review(forecast(ann, path, [to_town(4, 4, 150)]), [], ids)
     expect bo.get("{path}/review/{ids[0]}").text_at("conflicting_jobs.0.id") == ids[1]
     expect hands_back(bo.delete("{path}/bookings/{ids[0]}"), [ids[1]], [], [])
   })
@@ -745,7 +733,7 @@ test "cancelling an outage lists another that was safe only during it" {
     // With just one other line, the north line takes half of the load, which is too much for it.
     ann = sign_up("ann")
     path = enter(ann, valley_with_weak_north())
-    _ = forecast(ann, path, [period(4, 4, 90)])
+    _ = forecast(ann, path, [to_town(4, 4, 90)])
     expect book(ann, path, "south", 4, 4).status() == 409
 
     ids = ["north", "south"].map(line => book(ann, path, line, 4, 4).text_at("id"))
@@ -798,7 +786,7 @@ fn flows_of(reply: Reply) -> List<Text> {
 
 test "a day's flows take its outages into account" {
   in_valley((ann, bo, path) => {
-    _ = forecast(ann, path, [period(4, 5, 99, farm: 1)])
+    _ = forecast(ann, path, [period(4, 5, [("dam", 100)], [("town", 99), ("farm", 1)])])
     _ = book(bo, path, "north", 5, 5)
     usual = bo.get("{path}/flows/{date_text(4)}")
     expect flows_of(usual) == ["33.333333", "33.333333", "-33.333333", "1.000000"]
@@ -814,7 +802,11 @@ test "a day's flows take its outages into account" {
 test "a day on which a listed booking would cut someone off has no flows" {
   in_valley((ann, bo, path) => {
     id = book(bo, path, "spur", 4, 4).text_at("id")
-    expect is_review(forecast(ann, path, [period(4, 4, 99, farm: 1)]), [], [id])
+    expect is_review(
+      forecast(ann, path, [period(4, 4, [("dam", 100)], [("town", 99), ("farm", 1)])]),
+      [],
+      [id],
+    )
     shown = bo.get("{path}/flows/{date_text(4)}")
     expect shown.json_at("disconnected") == `["farm"]`
       and flows_of(shown).all(flow => flow == "null")
@@ -839,16 +831,6 @@ fn named_grid(junctions: [Text], lines: [(Text, Str, Str, Int, Thousandths)]) ->
   "\{\"name\": \"Named\", \"junctions\": {names}, \"lines\": [{entries.join(", ")}]}"
 }
 
-// Forecasts that the dam sends the town this much.
-fn supply_town(ann: TestClient, path: Str, first: Int, last: Int, megawatts: Thousandths) -> Reply {
-  supply = json.object()
-    .put("first_day", date_text(first))
-    .put("last_day", date_text(last))
-    .object("demand_mw", json.object().put("town", megawatts))
-    .object("generation_mw", json.object().put("dam", megawatts))
-  forecast(ann, path, [supply.finish()])
-}
-
 const rungs: List<Text> = ["L1", "L2", "L3", "L4"]
 
 // Four equal lines of 100 MW carry 150 MW to the town, on days 0 to 10.
@@ -857,7 +839,7 @@ fn on_short_ladder(scene: fn(TestClient, Text)) {
     ann = sign_up("ann")
     lines = rungs.map(name => (name, "dam", "town", 10, Thousandths(100)))
     path = enter(ann, named_grid(["dam", "town"], lines))
-    expect supply_town(ann, path, 0, 10, 150).status() == 200
+    expect forecast(ann, path, [to_town(0, 10, 150)]).status() == 200
     scene(ann, path)
   })
 }
@@ -931,7 +913,7 @@ fn has_trips(reply: Reply, trips: [Text]) -> Bool {
 test "the team can study any day with a forecast, booked or not" {
   on_short_ladder((ann, path) => {
     _ = watch(ann, path, rungs, 120)
-    _ = supply_town(ann, path, 6, 6, 390)
+    _ = forecast(ann, path, [to_town(6, 6, 390)])
     expect has_unsafe_days(ann, path, [])
 
     shown = study(add_planner(ann, path, "bo"), path, 6)
@@ -960,9 +942,8 @@ test "an emergency limit may be over the largest ordinary one" {
     lines = rungs[..2].map(name => (name, "dam", "town", 1, Thousandths(100_000)))
       + [("feed", "gas", "dam", 1, 100_000), ("spur", "town", "mill", 1, 100_000)]
     path = enter(ann, named_grid(["dam", "gas", "town", "mill"], lines))
-    busiest = period(0, 0, 100_000)
-      .replace(`"farm":0`, `"mill":100000`)
-      .replace(`"dam"`, `"gas":100000,"dam"`)
+    generation: List<(Text, Thousandths)> = [("gas", 100_000), ("dam", 100_000)]
+    busiest = period(0, 0, generation, [("town", 100_000), ("mill", 100_000)])
     expect forecast(ann, path, [busiest]).status() == 200
 
     _ = watch(ann, path, ["L1"], 199)
@@ -1017,7 +998,7 @@ test "a customer's two feeds can be maintained, but not two of three at once" {
       ),
     )
 
-    to_each = period(1, 1, 20, farm: 10).replace(`"town":20`, `"town":10,"mill":10`)
+    to_each = period(1, 1, [("dam", 30)], [("town", 10), ("mill", 10), ("farm", 10)])
     _ = forecast(ann, path, [to_each])
     _ = watch(ann, path, ["A", "B", "C", "spur", "M1", "M2"], 100)
     ids = ["M1", "A"].map(line => book(ann, path, line, 1, 1).text_at("id"))
@@ -1073,13 +1054,13 @@ test "a forecast that fails a trip lists the job, and a day's other problems com
   on_short_ladder((ann, path) => {
     _ = watch(ann, path, rungs, 120)
     id = book(ann, path, "L1", 2, 4).text_at("id")
-    expect is_review(supply_town(ann, path, 3, 3, 240), [id], [])
+    expect is_review(forecast(ann, path, [to_town(3, 3, 240)]), [id], [])
     refused = book(ann, path, "L2", 3, 3)
     expect refused.text_at("problems.0.reason") == "overload"
     expect refused.json_at("problems.0.overloaded_lines") == overloaded(["L3", "L4"], 120, 100)
     expect refused.json_at("problems.0.tripped_line") == "null"
 
-    expect is_review(supply_town(ann, path, 3, 3, 240.002), [], [id])
+    expect is_review(forecast(ann, path, [to_town(3, 3, 240.002)]), [], [id])
     why = ann.get("{path}/review/{id}")
     expect has_trip_problem(why, 3, "L2", [])
     expect why.json_at("problems.0.overloaded_lines") == overloaded(["L3", "L4"], 120.001, 120)
@@ -1094,11 +1075,11 @@ test "trips are studied with a listed job's line out, until it's cancelled" {
     lines = mains.map(name => (name, "dam", "town", 2, Thousandths(100)))
       + [("weak", "dam", "town", 2, 30.004)]
     path = enter(ann, named_grid(["dam", "town"], lines))
-    _ = supply_town(ann, path, 1, 2, 90)
+    _ = forecast(ann, path, [to_town(1, 2, 90)])
     _ = watch(ann, path, mains, 120)
     on_weak = book(ann, path, "weak", 1, 2).text_at("id")
     on_main = book(ann, path, "main1", 2, 2).text_at("id")
-    expect is_review(supply_town(ann, path, 1, 1, 250), [on_main], [on_weak])
+    expect is_review(forecast(ann, path, [to_town(1, 1, 250)]), [on_main], [on_weak])
 
     expect hands_back(ann.delete("{path}/bookings/{on_weak}"), [], [on_main], [1, 2])
     why = ann.get("{path}/review/{on_main}")
@@ -1184,7 +1165,7 @@ test "a finished job keeps its place in the list, and can't take its days again"
 test "a listed job is approved once it hands back its unsafe day" {
   on_short_ladder((ann, path) => {
     id = book(ann, path, "L1", 2, 6).text_at("id")
-    expect is_review(supply_town(ann, path, 5, 5, 330), [], [id])
+    expect is_review(forecast(ann, path, [to_town(5, 5, 330)]), [], [id])
     expect has_unsafe_days(ann, path, [5])
     expect finish(ann, path, id, 5).text_at("booking.status") == "under_review"
     expect finish(ann, path, id, 4).text_at("booking.status") == "approved"
@@ -1252,7 +1233,7 @@ test "a job that finished yesterday has ended, and keeps its past days" {
 test "a listed job that finished yesterday keeps its status, and the other of its pair is approved" {
   on_short_ladder((ann, path) => {
     ids = ["L1", "L2"].map(line => book(ann, path, line, 0, 3).text_at("id"))
-    expect is_review(supply_town(ann, path, 3, 3, 250), [], ids)
+    expect is_review(forecast(ann, path, [to_town(3, 3, 250)]), [], ids)
     wait(24h)
     expect finish(ann, path, ids[0], 0).text_at("booking.status") == "under_review"
     expect ann.get("{path}/bookings/{ids[1]}").text_at("status") == "approved"
@@ -1263,7 +1244,7 @@ test "a listed job that finished yesterday keeps its status, and the other of it
 test "giving the present last day reviews a job, but a refused finish doesn't" {
   on_short_ladder((ann, path) => {
     id = book(ann, path, "L1", 0, 3).text_at("id")
-    _ = supply_town(ann, path, 0, 0, 330)
+    _ = forecast(ann, path, [to_town(0, 0, 330)])
     wait(24h)
     expect finish(ann, path, id, 4).status() == 400
     expect listed_ids(ann.get("{path}/review")) == [id]
@@ -1276,7 +1257,7 @@ test "finishing early lists another planner's job that was safe only during the 
     ann = sign_up("ann")
     path = enter(ann, valley_with_weak_north())
     bo = add_planner(ann, path, "bo")
-    _ = supply_town(ann, path, 4, 5, 90)
+    _ = forecast(ann, path, [to_town(4, 5, 90)])
     on_north = book(bo, path, "north", 4, 5).text_at("id")
     on_south = book(ann, path, "south", 5, 5).text_at("id")
     expect finish(bo, path, on_north, 4).text_at("booking.status") == "approved"
@@ -1314,7 +1295,7 @@ test "a request that races a finish is approved, or told of the job as it was" {
 test "whatever fails, a finish and its review are saved together, and a retry gets its answer" {
   on_short_ladder((ann, path) => {
     ids = ["L1", "L2"].map(line => book(ann, path, line, 0, 3).text_at("id"))
-    _ = supply_town(ann, path, 3, 3, 250)
+    _ = forecast(ann, path, [to_town(3, 3, 250)])
     wait(24h)
     keyed = ann.with_header("idempotency-key", "k")
     reply = simulate(() => finish(keyed, path, ids[0], 0))
@@ -1346,18 +1327,18 @@ test "a listed job isn't offered dates that its own cancellation would spoil" {
   with_server(() => {
     ann = sign_up("ann")
     path = enter_parallel(ann, [(10, 100), (10, 100), (10, 40), (10, 25)])
-    _ = supply_town(ann, path, 1, 3, 40)
+    _ = forecast(ann, path, [to_town(1, 3, 40)])
     _ = watch(ann, path, ["A"], 100)
     on_c = book(ann, path, "C", 1, 2).text_at("id")
     on_d = book(ann, path, "D", 2, 3).text_at("id")
-    expect is_review(supply_town(ann, path, 1, 2, 90), [on_d], [on_c])
+    expect is_review(forecast(ann, path, [to_town(1, 2, 90)]), [on_d], [on_c])
 
     why = ann.get("{path}/review/{on_c}")
     expect why.int_at("problems.size") == 1 and why.text_at("problems.0.day") == date_text(1)
     expect why.json_at("problems.0.overloaded_lines") == overloaded(["D"], 30, 25)
     expect why.json_at("clear_earlier") == "null" and why.json_at("clear_later") == "null"
 
-    _ = supply_town(ann, path, 4, 5, 40)
+    _ = forecast(ann, path, [to_town(4, 5, 40)])
     expect ann.get("{path}/review/{on_c}").json_at("clear_later") == dates_json(3, 4)
     expect ann.get("{path}/bookings/{on_d}").text_at("status") == "approved"
 
@@ -1371,10 +1352,10 @@ test "a listed job is offered dates that its own cancellation would clear" {
   with_server(() => {
     ann = sign_up("ann")
     path = enter_with_weak_c(ann)
-    _ = supply_town(ann, path, 1, 9, 90)
+    _ = forecast(ann, path, [to_town(1, 9, 90)])
     on_c = book(ann, path, "C", 1, 9).text_at("id")
     on_b = book(ann, path, "B", 1, 2).text_at("id")
-    expect is_review(supply_town(ann, path, 1, 1, 150), [], [on_c, on_b])
+    expect is_review(forecast(ann, path, [to_town(1, 1, 150)]), [], [on_c, on_b])
 
     why = ann.get("{path}/review/{on_b}")
     expect why.int_at("problems.size") == 2
@@ -1410,13 +1391,13 @@ test "once a listed job is cancelled, the nearest dates approved are those sugge
 fn enter_drawn(ann: TestClient, edit drawn: Model) -> Text {
   path = enter(ann, grid_body(drawn))
   idle = List.filled(drawn.junction_count, 0)
-  _ = forecast(ann, path, drawn.surpluses.map((day, _) => period_of(day, day, idle)))
+  _ = forecast(ann, path, drawn.surpluses.map((day, _) => period_of_model(day, day, idle)))
   for edit job in drawn.bookings {
     job.id = book(ann, path, "line {job.line}", job.first, job.last).text_at("id")
   }
 
   _ = watch(ann, path, drawn.watched.map(line => "line {line}"), drawn.emergency_percent)
-  periods = drawn.surpluses.map((day, surpluses) => period_of(day, day, surpluses))
+  periods = drawn.surpluses.map((day, surpluses) => period_of_model(day, day, surpluses))
   compare_review(forecast(ann, path, periods), edit drawn)
   path
 }
@@ -1445,10 +1426,10 @@ fn with_weak_c_booked(scene: fn(TestClient, Text, Text, Text)) {
   with_server(() => {
     ann = sign_up("ann")
     path = enter_with_weak_c(ann)
-    _ = supply_town(ann, path, 1, 4, 90)
+    _ = forecast(ann, path, [to_town(1, 4, 90)])
     on_c = book(ann, path, "C", 1, 4).text_at("id")
     on_b = book(ann, path, "B", 3, 3).text_at("id")
-    expect is_review(supply_town(ann, path, 2, 2, 150), [on_c, on_b], [])
+    expect is_review(forecast(ann, path, [to_town(2, 2, 150)]), [on_c, on_b], [])
     scene(ann, path, on_c, on_b)
   })
 }
@@ -1493,7 +1474,7 @@ test "a day that's handed back is unsafe if a trip fails" {
   with_server(() => {
     ann = sign_up("ann")
     path = enter_with_weak_c(ann)
-    _ = supply_town(ann, path, 1, 2, 90)
+    _ = forecast(ann, path, [to_town(1, 2, 90)])
     _ = watch(ann, path, ["A"], 100)
     id = book(ann, path, "C", 1, 2).text_at("id")
     expect hands_back(finish(ann, path, id, 1), [id], [], [2])
@@ -1513,7 +1494,7 @@ test "a refusal names the newest job that could give way" {
   with_server(() => {
     ann = sign_up("ann")
     path = enter_parallel(ann, [(10, 100), (10, 35), (10, 100), (10, 100), (10, 100)])
-    _ = supply_town(ann, path, 1, 1, 120)
+    _ = forecast(ann, path, [to_town(1, 1, 120)])
     ids = ["A", "B", "C"].map(line => book(ann, path, line, 1, 1).text_at("id"))
 
     refused = book(ann, path, "D", 1, 1)
@@ -1529,7 +1510,7 @@ test "a refusal doesn't name two jobs where one would do" {
   with_server(() => {
     ann = sign_up("ann")
     path = enter_parallel(ann, [(5, 200), (5, 200), (10, 100), (10, 100), (5, 200), (10, 50)])
-    _ = supply_town(ann, path, 1, 1, 150)
+    _ = forecast(ann, path, [to_town(1, 1, 150)])
     ids = ["A", "B", "C", "D"].map(line => book(ann, path, line, 1, 1).text_at("id"))
 
     refused = book(ann, path, "E", 1, 1)
@@ -1575,7 +1556,7 @@ fn compare_with_model(seed: u64, shape: Shape, is_watched: Bool = false) {
         6..=9 => {
           surpluses = draw_surpluses(edit rng, expected.junction_count)
           for day in first..=last + 3 { expected.surpluses[day] = surpluses }
-          changed = forecast(ann, path, [period_of(first, last + 3, surpluses)])
+          changed = forecast(ann, path, [period_of_model(first, last + 3, surpluses)])
           compare_review(changed, edit expected)
         }
         10 => if not expected.bookings.is_empty() {
@@ -1626,16 +1607,6 @@ fn grid_body(expected: Model) -> Text {
 
   junctions = json.encode(up_to(expected.junction_count).map(at => "junction {at}"))
   "\{\"name\": \"Drawn\", \"junctions\": {junctions}, \"lines\": [{lines.join(", ")}]}"
-}
-
-fn period_of(first: Int, last: Int, surpluses: [Int]) -> Text {
-  junctions = up_to(surpluses.size)
-  json.object()
-    .put("first_day", date_text(first))
-    .put("last_day", date_text(last))
-    .put("demand_mw", Map.of(junctions, at => ("junction {at}", max(-surpluses[at], 0))))
-    .put("generation_mw", Map.of(junctions, at => ("junction {at}", max(surpluses[at], 0))))
-    .finish()
 }
 
 fn compare_review(reply: Reply, edit expected: Model) {
@@ -1859,6 +1830,11 @@ fn renew(member: TestClient, name: Str) -> TestClient {
   as_user(name).with_login(change_password(member, "{name} password", "{name} password"))
 }
 
+// The farm is named too, so that the forecast has a text of this customer's that could leak.
+fn customer_period(name: Str, first: Int, last: Int, megawatts: Thousandths) -> Text {
+  period(first, last, [("dam", megawatts)], [("town", megawatts), ("{name} farm", 0)])
+}
+
 // The next two tests find each route by themselves. If one of them can't make a request work, send
 // that route one here.
 fn set_up_customer(name: Str) -> Customer {
@@ -1868,8 +1844,7 @@ fn set_up_customer(name: Str) -> Customer {
   path = enter(analyst, grid)
   planner = add_planner(analyst, path, "{name}-planner")
   spare = add_planner(analyst, path, "{name}-spare")
-  farm = "{name} farm"
-  _ = forecast(analyst, path, [period(0, 8, 150).replace("farm", farm)])
+  _ = forecast(analyst, path, [customer_period(name, 0, 8, 150)])
   _ = planner.get("{path}/forecast/{date_text(1)}")
   _ = planner.get("{path}/flows/{date_text(1)}")
   _ = watch(analyst, path, ["{name} middle"], 200)
@@ -1878,9 +1853,9 @@ fn set_up_customer(name: Str) -> Customer {
   painting = planner.post("{path}/bookings", job.finish()).text_at("id")
   _ = finish(planner, path, painting, 2)
 
-  _ = forecast(analyst, path, [period(19, 20, 150).replace("farm", farm)])
+  _ = forecast(analyst, path, [customer_period(name, 19, 20, 150)])
   listed = book(planner, path, "{name} south", 19, 20).text_at("id")
-  _ = forecast(analyst, path, [period(20, 20, 210).replace("farm", farm)])
+  _ = forecast(analyst, path, [customer_period(name, 20, 20, 210)])
   _ = planner.get("{path}/review/{listed}")
   Customer {
     people: [analyst, planner],
@@ -1907,13 +1882,13 @@ test "an outsider can't tell that a grid exists, or what is booked on it" {
   two_worlds.run(with_server, worlds => {
     (ann, bo) = (sign_up("ann"), sign_up("bo"))
     own = enter(bo, valley)
-    _ = forecast(bo, own, [period(4, 5, 150)])
+    _ = forecast(bo, own, [to_town(4, 5, 150)])
     entered = worlds.secretly(owner: ann, outsiders: [bo, anonymous()], () => {
       made = ann.post("/grids", valley)
       hidden = "/grids/{made.text_at("id")}"
-      _ = forecast(ann, hidden, [period(4, 5, 150)])
+      _ = forecast(ann, hidden, [to_town(4, 5, 150)])
       _ = book(ann, hidden, "north", 4, 5)
-      _ = forecast(ann, hidden, [period(5, 5, 250)])
+      _ = forecast(ann, hidden, [to_town(5, 5, 250)])
       _ = watch(ann, hidden, ["middle"], 120)
       made
     })
@@ -1923,7 +1898,7 @@ test "an outsider can't tell that a grid exists, or what is booked on it" {
     expect book(bo, own, "south", 4, 5).status() == 201
     expect book(bo, own, "middle", 4, 5).status() == 409
     expect book(bo, path, "south", 4, 5).status() == 404
-    expect forecast(bo, path, [period(4, 4, 90)]).status() == 404
+    expect forecast(bo, path, [to_town(4, 4, 90)]).status() == 404
     expect change_password(bo, "ann password", "a new long password").status() == 403
     worlds.also_get([
       "{path}/forecast/{date_text(4)}",
