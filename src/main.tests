@@ -16,7 +16,10 @@ import ./explanation { Flow }
 import ./grid { Thousandths }
 import ./model { Booked, Model, Wire, up_to }
 import ./samples { date_text }
-import ./scenes/bodies { period, period_of_model, to_town }
+import ./scenes/bodies {
+  GridBody, LineBody, grid_of_model, ladder, ladder_with_weak_c, letter, parallel, period,
+  period_of_model, to_town, valley, valley_with_weak_north,
+}
 
 with scenarios
 
@@ -123,60 +126,52 @@ test "whatever fails, a password is changed just when its sessions are ended" {
 
 // ## Grids
 
-// Three equal lines carry power from the dam to the town, and a spur goes on to the farm.
-const valley = """
-  \{"name": "Valley", "junctions": ["dam", "town", "farm"], "lines": [
-    \{"name": "north", "from": "dam", "to": "town", "reactance": 10, "limit_mw": 100},
-    \{"name": "middle", "from": "dam", "to": "town", "reactance": 10, "limit_mw": 100},
-    \{"name": "south", "from": "town", "to": "dam", "reactance": 10, "limit_mw": 100},
-    \{"name": "spur", "from": "town", "to": "farm", "reactance": 2.5, "limit_mw": 20}]}
-  """
-
-fn valley_with_weak_north() -> Text {
-  (north, rest) = valley.cut_text("100")
-  "{north}40{rest else panic("the north line has a limit")}"
-}
-
 fn is_bad(reply: Reply, field: Str) -> Bool {
   reply.status() == 400 and reply.text_at("field") == field
 }
 
 test "a member enters a grid" {
   with_server(() => {
-    expect anonymous().post("/grids", valley).status() == 401
-    entered = sign_up("ann").post("/grids", valley)
+    expect post_grid(anonymous(), valley).status() == 401
+    entered = post_grid(sign_up("ann"), valley)
     expect entered.status() == 201
     expect entered.json_at("lines.3")
       == `{"name":"spur","from":"town","to":"farm","reactance":2.500,"limit_mw":20.000}`
   })
 }
 
+fn post_changed_valley(member: TestClient, change: fn(edit GridBody)) -> Reply {
+  var changed = copy valley
+  change(edit changed)
+  post_grid(member, changed)
+}
+
 test "a grid that makes no sense is refused" {
   with_server(() => {
     ann = sign_up("ann")
-    for (good, bad, field) in [
-      (`"farm"]`, `"farm", "dam"]`, "junctions[3]"),
-      (`"farm"]`, `"farm", "island"]`, "lines"),
-      (`"middle"`, `"north"`, "lines[1]"),
-      (`"from": "town"`, `"from": "city"`, "lines[2].from"),
-      (`"to": "farm"`, `"to": "town"`, "lines[3]"),
-      ("2.5", "0", "lines[3].reactance"),
-      ("20", "-20", "lines[3].limit_mw"),
-    ] {
-      expect is_bad(ann.post("/grids", valley.replace(good, bad)), field)
-    }
+    expect is_bad(post_changed_valley(ann, it => it.junctions.push("dam")), "junctions[3]")
+    expect is_bad(post_changed_valley(ann, it => it.junctions.push("island")), "lines")
+    expect is_bad(post_changed_valley(ann, it => it.lines[1].name = "north"), "lines[1]")
+    expect is_bad(post_changed_valley(ann, it => it.lines[2].from = "city"), "lines[2].from")
+    expect is_bad(post_changed_valley(ann, it => it.lines[3].to = "town"), "lines[3]")
+    expect is_bad(post_changed_valley(ann, it => it.lines[3].reactance = 0), "lines[3].reactance")
+    expect is_bad(post_changed_valley(ann, it => it.lines[3].limit_mw = -20), "lines[3].limit_mw")
   })
 }
 
+fn post_grid(member: TestClient, body: GridBody) -> Reply {
+  member.post("/grids", json.encode(body))
+}
+
 // Returns the new grid's path.
-fn enter(analyst: TestClient, body: Str) -> Text {
-  "/grids/{analyst.post("/grids", body).text_at("id")}"
+fn enter(analyst: TestClient, body: GridBody) -> Text {
+  "/grids/{post_grid(analyst, body).text_at("id")}"
 }
 
 test "a grid outlasts a crash" {
   with_server(() => {
     ann = sign_up("ann")
-    entered = ann.post("/grids", valley)
+    entered = post_grid(ann, valley)
     kill()
     start([])
     expect ann.get("/grids/{entered.text_at("id")}").body == entered.body
@@ -187,8 +182,8 @@ test "a grid outlasts a crash" {
 test "a member enters at most 100 grids" {
   with_server(() => {
     ann = sign_up("ann")
-    for _ in 0..100 { expect ann.post("/grids", valley).status() == 201 }
-    expect ann.post("/grids", valley).text_at("error") == "quota"
+    for _ in 0..100 { expect post_grid(ann, valley).status() == 201 }
+    expect post_grid(ann, valley).text_at("error") == "quota"
   })
 }
 
@@ -481,14 +476,16 @@ test "if the clock is set back to a booking's unsafe day, nothing is approved un
 
 // The main line can be out only while the weak one is. The east line can be out with both of them,
 // or with neither.
-const hill_country = """
-  \{"name": "Hill country", "junctions": ["dam", "town", "farm"], "lines": [
-    \{"name": "main", "from": "dam", "to": "town", "reactance": 1, "limit_mw": 100},
-    \{"name": "weak", "from": "dam", "to": "town", "reactance": 4, "limit_mw": 30},
-    \{"name": "east", "from": "dam", "to": "farm", "reactance": 2, "limit_mw": 100},
-    \{"name": "west", "from": "dam", "to": "farm", "reactance": 4, "limit_mw": 200},
-    \{"name": "down", "from": "farm", "to": "town", "reactance": 4, "limit_mw": 100}]}
-  """
+const hill_country = GridBody {
+  junctions: ["dam", "town", "farm"],
+  lines: [
+    LineBody { name: "main", reactance: 1 },
+    LineBody { name: "weak", reactance: 4, limit_mw: 30 },
+    LineBody { name: "east", from: "dam", to: "farm", reactance: 2 },
+    LineBody { name: "west", from: "dam", to: "farm", reactance: 4, limit_mw: 200 },
+    LineBody { name: "down", from: "farm", to: "town", reactance: 4 },
+  ],
+}
 
 test "an outage has to be safe if only some of the listed jobs go ahead" {
   with_server(() => {
@@ -536,21 +533,15 @@ test "whatever fails, a forecast and its review are saved together or not at all
 
 // ## Many jobs under review
 
-// Twelve equal lines join the dam to the town.
-fn ladder() -> Model {
-  rung = Wire { from: 0, to: 1, reactance: 10, limit: 100 }
-  Model { junction_count: 2, lines: List.filled(12, rung) }
-}
-
 fn has_unsafe_days(ann: TestClient, path: Str, days: [Int]) -> Bool {
   ann.get("{path}/review").json_at("unsafe_days") == json.encode(days.map(n => date_text(n)))
 }
 
+// Twelve equal lines of 100 MW carry 10 MW to the town, on days 0 to 40.
 fn on_ladder(scene: fn(TestClient, Text)) {
   with_server(() => {
     ann = sign_up("ann")
-    lines = up_to(12).map(i => ("line {i}", "dam", "town", 10, Thousandths(100)))
-    path = enter(ann, named_grid(["dam", "town"], lines))
+    path = enter(ann, ladder(12))
     expect forecast(ann, path, [to_town(0, 40, 10)]).status() == 200
     scene(ann, path)
   })
@@ -564,12 +555,12 @@ fn chain(length: Int) -> List<Booked> {
 }
 
 fn book_chain(ann: TestClient, path: Str, length: Int) -> List<Text> {
-  chain(length).map(job => book(ann, path, "line {job.line}", job.first, job.last).text_at("id"))
+  chain(length).map(job => book(ann, path, letter(job.line), job.first, job.last).text_at("id"))
 }
 
 // Books the first `count` lines for days 1 to 2.
 fn book_together(ann: TestClient, path: Str, count: Int) -> List<Text> {
-  up_to(count).map(line => book(ann, path, "line {line}", 1, 2).text_at("id"))
+  up_to(count).map(line => book(ann, path, letter(line), 1, 2).text_at("id"))
 }
 
 test "with five jobs at a time, an unsafe day lists just its own" {
@@ -578,7 +569,7 @@ test "with five jobs at a time, an unsafe day lists just its own" {
     expect has_unsafe_days(ann, path, [])
     expect is_review(forecast(ann, path, [to_town(10, 10, 900)]), ids[..5] + ids[10..], ids[5..10])
     expect has_unsafe_days(ann, path, [10])
-    expect book(ann, path, "line 5", 25, 25).status() == 201
+    expect book(ann, path, "F", 25, 25).status() == 201
   })
 }
 
@@ -603,7 +594,7 @@ test "a day with six jobs under review has room" {
   on_ladder((ann, path) => {
     ids = book_together(ann, path, 6)
     expect is_review(forecast(ann, path, [to_town(1, 1, 900)]), [], ids)
-    expect book(ann, path, "line 6", 2, 2).status() == 201
+    expect book(ann, path, "G", 2, 2).status() == 201
   })
 }
 
@@ -612,7 +603,7 @@ test "a day with seven jobs under review has no room until one is cancelled" {
     ids = book_together(ann, path, 7)
     expect is_review(forecast(ann, path, [to_town(1, 1, 900)]), [], ids)
 
-    refused = book(ann, path, "line 7", 2, 2)
+    refused = book(ann, path, "H", 2, 2)
     expect refused.status() == 409
     expect refused.text_at("problems.0.reason") == "too_many_under_review"
     expect refused.json_at("problems.0.conflicts") == json.encode([copy ids[6]])
@@ -620,20 +611,22 @@ test "a day with seven jobs under review has no room until one is cancelled" {
     expect refused.text_at("clear_later.first_day") == date_text(3)
     expect has_unsafe_days(ann, path, [1])
     _ = ann.delete("{path}/bookings/{ids[6]}")
-    expect book(ann, path, "line 7", 2, 2).status() == 201
+    expect book(ann, path, "H", 2, 2).status() == 201
   })
 }
 
-const two_ways = """
-  \{"name": "Two ways", "junctions": ["dam", "town", "mid", "hill"], "lines": [
-    \{"name": "main1", "from": "dam", "to": "town", "reactance": 2, "limit_mw": 100},
-    \{"name": "main2", "from": "dam", "to": "town", "reactance": 2, "limit_mw": 100},
-    \{"name": "weak1", "from": "dam", "to": "mid", "reactance": 2, "limit_mw": 30},
-    \{"name": "weak2", "from": "mid", "to": "town", "reactance": 2, "limit_mw": 30},
-    \{"name": "east", "from": "dam", "to": "hill", "reactance": 2, "limit_mw": 100},
-    \{"name": "west", "from": "dam", "to": "hill", "reactance": 4, "limit_mw": 200},
-    \{"name": "down", "from": "hill", "to": "town", "reactance": 4, "limit_mw": 100}]}
-  """
+const two_ways = GridBody {
+  junctions: ["dam", "town", "mid", "hill"],
+  lines: [
+    LineBody { name: "main1", reactance: 2 },
+    LineBody { name: "main2", reactance: 2 },
+    LineBody { name: "weak1", from: "dam", to: "mid", reactance: 2, limit_mw: 30 },
+    LineBody { name: "weak2", from: "mid", to: "town", reactance: 2, limit_mw: 30 },
+    LineBody { name: "east", from: "dam", to: "hill", reactance: 2 },
+    LineBody { name: "west", from: "dam", to: "hill", reactance: 4, limit_mw: 200 },
+    LineBody { name: "down", from: "hill", to: "town", reactance: 4 },
+  ],
+}
 
 test "an outage is refused if just one of sixteen mixtures is unsafe" {
   with_server(() => {
@@ -660,8 +653,8 @@ test "an outage is refused if just one of sixteen mixtures is unsafe" {
 
 test "an unsafe day is named if it has a booking, until it has passed" {
   on_ladder((ann, path) => {
-    _ = book(ann, path, "line 0", 0, 5)
-    _ = book(ann, path, "line 1", 3, 3)
+    _ = book(ann, path, "A", 0, 5)
+    _ = book(ann, path, "B", 3, 3)
     _ = forecast(ann, path, [0, 3, 8].map(n => to_town(n, n, 1_300)))
     expect has_unsafe_days(ann, path, [0, 3])
     wait(24h)
@@ -678,9 +671,9 @@ test "an unsafe day is named if it has a booking, until it has passed" {
 test "a day on which someone would be disconnected is named until its job is cancelled" {
   with_server(() => {
     ann = sign_up("ann")
-    path = enter(ann, named_grid(["dam", "town"], [("line 0", "dam", "town", 10, 100)]))
+    path = enter(ann, ladder(1))
     _ = forecast(ann, path, [to_town(1, 2, 0)])
-    id = book(ann, path, "line 0", 1, 2).text_at("id")
+    id = book(ann, path, "A", 1, 2).text_at("id")
     _ = forecast(ann, path, [to_town(2, 2, 10)])
     expect has_unsafe_days(ann, path, [2])
     _ = ann.delete("{path}/bookings/{id}")
@@ -815,30 +808,13 @@ test "a day on which a listed booking would cut someone off has no flows" {
 
 // ## The security setting
 
-// Each line is its name, its two ends, its reactance and its limit.
-fn named_grid(junctions: [Text], lines: [(Text, Str, Str, Int, Thousandths)]) -> Text {
-  entries = lines.map(((name, from, to, reactance, limit)) => {
-    json.object()
-      .put("name", name)
-      .put("from", from)
-      .put("to", to)
-      .put("reactance", reactance)
-      .put("limit_mw", limit)
-      .finish()
-  })
-
-  names = json.encode(junctions)
-  "\{\"name\": \"Named\", \"junctions\": {names}, \"lines\": [{entries.join(", ")}]}"
-}
-
-const rungs: List<Text> = ["L1", "L2", "L3", "L4"]
+const rungs: List<Text> = ["A", "B", "C", "D"]
 
 // Four equal lines of 100 MW carry 150 MW to the town, on days 0 to 10.
 fn on_short_ladder(scene: fn(TestClient, Text)) {
   with_server(() => {
     ann = sign_up("ann")
-    lines = rungs.map(name => (name, "dam", "town", 10, Thousandths(100)))
-    path = enter(ann, named_grid(["dam", "town"], lines))
+    path = enter(ann, ladder(4))
     expect forecast(ann, path, [to_town(0, 10, 150)]).status() == 200
     scene(ann, path)
   })
@@ -855,10 +831,10 @@ fn watch(analyst: TestClient, path: Str, lines: [Text], percent: Int) -> Reply {
 test "a setting is replaced whole, reads back in the grid's order, and outlasts a crash" {
   on_short_ladder((ann, path) => {
     expect is_review(watch(ann, path, rungs, 200), [], [])
-    expect is_review(watch(ann, path, ["L4", "L3"], 120), [], [])
+    expect is_review(watch(ann, path, ["D", "C"], 120), [], [])
     kill()
     start([])
-    expect ann.get("{path}/security").body == setting(["L3", "L4"], 120)
+    expect ann.get("{path}/security").body == setting(["C", "D"], 120)
     expect ann.get("{enter(ann, valley)}/security").body == setting([], 100)
   })
 }
@@ -873,9 +849,9 @@ test "only an analyst changes a setting, and a bad one changes nothing" {
       (setting(rungs, 99), "emergency_percent"),
       (setting(rungs, 201), "emergency_percent"),
       (setting(rungs, 120).replace("120", "120.5"), "emergency_percent"),
-      (setting(["L1", "L9"], 120), "watched_lines[1]"),
-      (setting(["L1", "L2", "L1"], 120), "watched_lines[2]"),
-      (`{"watched_lines": ["L1"]}`, "emergency_percent"),
+      (setting(["A", "Z"], 120), "watched_lines[1]"),
+      (setting(["A", "B", "A"], 120), "watched_lines[2]"),
+      (`{"watched_lines": ["A"]}`, "emergency_percent"),
       (`{"emergency_percent": 120}`, "watched_lines"),
       (`{"watched_lines": null, "emergency_percent": 120}`, "watched_lines"),
     ] {
@@ -929,28 +905,32 @@ test "the team can study any day with a forecast, booked or not" {
 
 test "a past day is studied with its jobs, by the present setting" {
   on_short_ladder((ann, path) => {
-    _ = book(ann, path, "L1", 0, 0)
+    _ = book(ann, path, "A", 0, 0)
     wait(48h)
-    _ = watch(ann, path, ["L1", "L2"], 120)
-    expect has_trips(study(ann, path, 0), [trip("L2", "ok")])
+    _ = watch(ann, path, ["A", "B"], 120)
+    expect has_trips(study(ann, path, 0), [trip("B", "ok")])
   })
 }
 
 test "an emergency limit may be over the largest ordinary one" {
   with_server(() => {
     ann = sign_up("ann")
-    lines = rungs[..2].map(name => (name, "dam", "town", 1, Thousandths(100_000)))
-      + [("feed", "gas", "dam", 1, 100_000), ("spur", "town", "mill", 1, 100_000)]
-    path = enter(ann, named_grid(["dam", "gas", "town", "mill"], lines))
+    var largest = parallel([(1, 100_000), (1, 100_000)])
+    largest.junctions = ["dam", "gas", "town", "mill"]
+    for (name, from, to) in [("feed", "gas", "dam"), ("spur", "town", "mill")] {
+      largest.lines.push(LineBody { name, from, to, reactance: 1, limit_mw: 100_000 })
+    }
+
+    path = enter(ann, largest)
     generation: List<(Text, Thousandths)> = [("gas", 100_000), ("dam", 100_000)]
     busiest = period(0, 0, generation, [("town", 100_000), ("mill", 100_000)])
     expect forecast(ann, path, [busiest]).status() == 200
 
-    _ = watch(ann, path, ["L1"], 199)
-    overloads = overloaded(["L2"], 200_000, 199_000)
-    expect has_trips(study(ann, path, 0), [trip("L1", "overload", overloads)])
-    _ = watch(ann, path, ["L1"], 200)
-    expect has_trips(study(ann, path, 0), [trip("L1", "ok")])
+    _ = watch(ann, path, ["A"], 199)
+    overloads = overloaded(["B"], 200_000, 199_000)
+    expect has_trips(study(ann, path, 0), [trip("A", "overload", overloads)])
+    _ = watch(ann, path, ["A"], 200)
+    expect has_trips(study(ann, path, 0), [trip("A", "ok")])
   })
 }
 
@@ -967,36 +947,30 @@ fn has_trip_problem(reply: Reply, day: Int, line: Str, conflicts: [Text]) -> Boo
 test "an outage is refused if a trip would put a line over its emergency limit" {
   on_short_ladder((ann, path) => {
     _ = watch(ann, path, rungs, 120)
-    id = book(ann, path, "L1", 2, 4).text_at("id")
-    refused = book(ann, path, "L2", 4, 5)
-    expect refused.status() == 409 and has_trip_problem(refused, 4, "L3", [id])
-    expect refused.json_at("problems.0.overloaded_lines") == overloaded(["L4"], 150, 120)
+    id = book(ann, path, "A", 2, 4).text_at("id")
+    refused = book(ann, path, "B", 4, 5)
+    expect refused.status() == 409 and has_trip_problem(refused, 4, "C", [id])
+    expect refused.json_at("problems.0.overloaded_lines") == overloaded(["D"], 150, 120)
     expect refused.json_at("problems.0.disconnected") == "[]"
     expect refused.json_at("clear_earlier") == `{"first_day":"2027-03-01","last_day":"2027-03-02"}`
     expect refused.json_at("clear_later") == `{"first_day":"2027-03-06","last_day":"2027-03-07"}`
 
     expect is_review(watch(ann, path, rungs, 150), [id], [])
-    expect book(ann, path, "L2", 4, 5).status() == 201
+    expect book(ann, path, "B", 4, 5).status() == 201
   })
 }
 
 test "a customer's two feeds can be maintained, but not two of three at once" {
   with_server(() => {
     ann = sign_up("ann")
-    path = enter(
-      ann,
-      named_grid(
-        ["dam", "town", "farm", "mill"],
-        [
-          ("A", "dam", "town", 10, 100),
-          ("B", "dam", "town", 10, 100),
-          ("C", "dam", "town", 10, 100),
-          ("spur", "town", "farm", 10, 100),
-          ("M1", "town", "mill", 10, 100),
-          ("M2", "town", "mill", 10, 100),
-        ],
-      ),
-    )
+    path = enter(ann, GridBody {
+      junctions: ["dam", "town", "farm", "mill"],
+      lines: ladder(3).lines + [
+        LineBody { name: "spur", from: "town", to: "farm" },
+        LineBody { name: "M1", from: "town", to: "mill" },
+        LineBody { name: "M2", from: "town", to: "mill" },
+      ],
+    })
 
     to_each = period(1, 1, [("dam", 30)], [("town", 10), ("mill", 10), ("farm", 10)])
     _ = forecast(ann, path, [to_each])
@@ -1032,18 +1006,18 @@ test "of four requests at once, any two of which fail a trip, exactly one is app
 
 test "a new setting reconfirms each booking or lists it once" {
   on_short_ladder((ann, path) => {
-    ids = [("L1", 2, 4), ("L2", 4, 5), ("L3", 8, 8)].map(((line, first, last)) => {
+    ids = [("A", 2, 4), ("B", 4, 5), ("C", 8, 8)].map(((line, first, last)) => {
       book(ann, path, line, first, last).text_at("id")
     })
 
-    expect is_review(watch(ann, path, ["L4", "L3"], 120), ids[2..], ids[..2])
-    expect ann.get("{path}/security").body == setting(["L3", "L4"], 120)
+    expect is_review(watch(ann, path, ["D", "C"], 120), ids[2..], ids[..2])
+    expect ann.get("{path}/security").body == setting(["C", "D"], 120)
     expect has_unsafe_days(ann, path, [4])
     expect has_trips(study(ann, path, 4), [
-      trip("L3", "overload", overloaded(["L4"], 150, 120)),
-      trip("L4", "overload", overloaded(["L3"], 150, 120)),
+      trip("C", "overload", overloaded(["D"], 150, 120)),
+      trip("D", "overload", overloaded(["C"], 150, 120)),
     ])
-    expect has_trips(study(ann, path, 8), [trip("L4", "ok")])
+    expect has_trips(study(ann, path, 8), [trip("D", "ok")])
 
     expect is_review(watch(ann, path, [], 120), ids, [])
     expect has_trips(study(ann, path, 4), []) and has_unsafe_days(ann, path, [])
@@ -1053,18 +1027,18 @@ test "a new setting reconfirms each booking or lists it once" {
 test "a forecast that fails a trip lists the job, and a day's other problems come first" {
   on_short_ladder((ann, path) => {
     _ = watch(ann, path, rungs, 120)
-    id = book(ann, path, "L1", 2, 4).text_at("id")
+    id = book(ann, path, "A", 2, 4).text_at("id")
     expect is_review(forecast(ann, path, [to_town(3, 3, 240)]), [id], [])
-    refused = book(ann, path, "L2", 3, 3)
+    refused = book(ann, path, "B", 3, 3)
     expect refused.text_at("problems.0.reason") == "overload"
-    expect refused.json_at("problems.0.overloaded_lines") == overloaded(["L3", "L4"], 120, 100)
+    expect refused.json_at("problems.0.overloaded_lines") == overloaded(["C", "D"], 120, 100)
     expect refused.json_at("problems.0.tripped_line") == "null"
 
     expect is_review(forecast(ann, path, [to_town(3, 3, 240.002)]), [], [id])
     why = ann.get("{path}/review/{id}")
-    expect has_trip_problem(why, 3, "L2", [])
-    expect why.json_at("problems.0.overloaded_lines") == overloaded(["L3", "L4"], 120.001, 120)
-    expect book(ann, path, "L1", 3, 3).text_at("problems.0.reason") == "line_booked"
+    expect has_trip_problem(why, 3, "B", [])
+    expect why.json_at("problems.0.overloaded_lines") == overloaded(["C", "D"], 120.001, 120)
+    expect book(ann, path, "A", 3, 3).text_at("problems.0.reason") == "line_booked"
   })
 }
 
@@ -1072,9 +1046,9 @@ test "trips are studied with a listed job's line out, until it's cancelled" {
   with_server(() => {
     ann = sign_up("ann")
     mains: List<Text> = ["main1", "main2", "main3"]
-    lines = mains.map(name => (name, "dam", "town", 2, Thousandths(100)))
-      + [("weak", "dam", "town", 2, 30.004)]
-    path = enter(ann, named_grid(["dam", "town"], lines))
+    lines = mains.map(name => LineBody { name, reactance: 2 })
+      + [LineBody { name: "weak", reactance: 2, limit_mw: 30.004 }]
+    path = enter(ann, GridBody { junctions: ["dam", "town"], lines })
     _ = forecast(ann, path, [to_town(1, 2, 90)])
     _ = watch(ann, path, mains, 120)
     on_weak = book(ann, path, "weak", 1, 2).text_at("id")
@@ -1127,10 +1101,10 @@ fn shortened(booked: Reply, to: Int) -> Text {
 test "the days that a job hands back are free at once" {
   on_short_ladder((ann, path) => {
     _ = watch(ann, path, rungs, 120)
-    job = job_body("L1", 2, 6).put("description", "New insulators")
+    job = job_body("A", 2, 6).put("description", "New insulators")
     booked = ann.post("{path}/bookings", job.finish())
     id = booked.text_at("id")
-    expect book(ann, path, "L2", 5, 6).status() == 409
+    expect book(ann, path, "B", 5, 6).status() == 409
 
     finished = finish(ann, path, id, 4)
     expect finished.status() == 200 and finished.json_at("booking") == shortened(booked, to: 4)
@@ -1142,18 +1116,18 @@ test "the days that a job hands back are free at once" {
     expect flows_of(ann.get("{path}/flows/{date_text(5)}")).all(flow => flow == "37.500000")
     expect has_trips(study(ann, path, 5), rungs.map(line => trip(line, "ok")))
 
-    refused = book(ann, path, "L2", 4, 5)
-    expect refused.status() == 409 and has_trip_problem(refused, 4, "L3", [id])
+    refused = book(ann, path, "B", 4, 5)
+    expect refused.status() == 409 and has_trip_problem(refused, 4, "C", [id])
     expect refused.json_at("clear_later") == `{"first_day":"2027-03-06","last_day":"2027-03-07"}`
-    expect book(ann, path, "L2", 5, 6).status() == 201
+    expect book(ann, path, "B", 5, 6).status() == 201
   })
 }
 
 test "a finished job keeps its place in the list, and can't take its days again" {
   on_short_ladder((ann, path) => {
-    first = book(ann, path, "L1", 0, 5).text_at("id")
+    first = book(ann, path, "A", 0, 5).text_at("id")
     finished = finish(ann, path, first, 0)
-    second = book(ann, path, "L1", 1, 5).text_at("id")
+    second = book(ann, path, "A", 1, 5).text_at("id")
     repeated = finish(ann, path, first, 0)
     expect repeated.status() == 200 and repeated.json_at("booking") == finished.json_at("booking")
     expect hands_back(finished, [first], [], []) and hands_back(repeated, [first, second], [], [])
@@ -1164,7 +1138,7 @@ test "a finished job keeps its place in the list, and can't take its days again"
 
 test "a listed job is approved once it hands back its unsafe day" {
   on_short_ladder((ann, path) => {
-    id = book(ann, path, "L1", 2, 6).text_at("id")
+    id = book(ann, path, "A", 2, 6).text_at("id")
     expect is_review(forecast(ann, path, [to_town(5, 5, 330)]), [], [id])
     expect has_unsafe_days(ann, path, [5])
     expect finish(ann, path, id, 5).text_at("booking.status") == "under_review"
@@ -1175,7 +1149,7 @@ test "a listed job is approved once it hands back its unsafe day" {
 
 test "a finish needs a booking and one of its days, or it changes nothing" {
   on_short_ladder((ann, path) => {
-    booked = book(ann, path, "L1", 3, 6)
+    booked = book(ann, path, "A", 3, 6)
     id = booked.text_at("id")
     for day in [2, 7, -700_000, 2_000_000] {
       refused = finish(ann, path, id, day)
@@ -1195,7 +1169,7 @@ test "a finish needs a booking and one of its days, or it changes nothing" {
 test "a booking is finished by its planner or an analyst" {
   on_short_ladder((ann, path) => {
     (bo, cy, di) = (add_planner(ann, path, "bo"), add_planner(ann, path, "cy"), sign_up("di"))
-    booked = book(bo, path, "L1", 2, 8)
+    booked = book(bo, path, "A", 2, 8)
     id = booked.text_at("id")
     expect finish(cy, path, id, 7).status() == 403 and finish(di, path, id, 7).status() == 404
     expect cy.post("{path}/bookings/{id}/finish", `{}`).status() == 403
@@ -1215,7 +1189,7 @@ fn has_ended(reply: Reply) -> Bool { reply.status() == 409 and reply.text_at("er
 
 test "a job that finished yesterday has ended, and keeps its past days" {
   on_short_ladder((ann, path) => {
-    id = book(ann, path, "L1", 0, 6).text_at("id")
+    id = book(ann, path, "A", 0, 6).text_at("id")
     expect finish(ann, path, id, -1).status() == 400
     wait(72h)
     expect finish(ann, path, id, 1).status() == 400
@@ -1226,13 +1200,13 @@ test "a job that finished yesterday has ended, and keeps its past days" {
     for day in -1..=7 { expect has_ended(finish(ann, path, id, day)) }
     expect has_ended(ann.post("{path}/bookings/{id}/finish", `{"last_day": "soon"}`))
     expect has_ended(ann.delete("{path}/bookings/{id}"))
-    expect book(ann, path, "L1", 3, 3).status() == 201
+    expect book(ann, path, "A", 3, 3).status() == 201
   })
 }
 
 test "a listed job that finished yesterday keeps its status, and the other of its pair is approved" {
   on_short_ladder((ann, path) => {
-    ids = ["L1", "L2"].map(line => book(ann, path, line, 0, 3).text_at("id"))
+    ids = ["A", "B"].map(line => book(ann, path, line, 0, 3).text_at("id"))
     expect is_review(forecast(ann, path, [to_town(3, 3, 250)]), [], ids)
     wait(24h)
     expect finish(ann, path, ids[0], 0).text_at("booking.status") == "under_review"
@@ -1243,7 +1217,7 @@ test "a listed job that finished yesterday keeps its status, and the other of it
 
 test "giving the present last day reviews a job, but a refused finish doesn't" {
   on_short_ladder((ann, path) => {
-    id = book(ann, path, "L1", 0, 3).text_at("id")
+    id = book(ann, path, "A", 0, 3).text_at("id")
     _ = forecast(ann, path, [to_town(0, 0, 330)])
     wait(24h)
     expect finish(ann, path, id, 4).status() == 400
@@ -1267,7 +1241,7 @@ test "finishing early lists another planner's job that was safe only during the 
 
 test "of three finishes at once, the earliest day stands" {
   on_short_ladder((ann, path) => {
-    booked = book(ann, path, "L1", 2, 6)
+    booked = book(ann, path, "A", 2, 6)
     id = booked.text_at("id")
     replies = simulate(only: [], () => tasks.map_index(3, i => finish(ann, path, id, 3 + i)))
     for i, reply in replies {
@@ -1281,9 +1255,9 @@ test "of three finishes at once, the earliest day stands" {
 
 test "a request that races a finish is approved, or told of the job as it was" {
   on_short_ladder((ann, path) => {
-    id = book(ann, path, "L1", 2, 6).text_at("id")
+    id = book(ann, path, "A", 2, 6).text_at("id")
     replies = simulate(only: [], () => tasks.map_index(2, i => {
-      if i == 0 { book(ann, path, "L1", 5, 6) } else { finish(ann, path, id, 4) }
+      if i == 0 { book(ann, path, "A", 5, 6) } else { finish(ann, path, id, 4) }
     }))
 
     expect replies[1].status() == 200
@@ -1294,7 +1268,7 @@ test "a request that races a finish is approved, or told of the job as it was" {
 
 test "whatever fails, a finish and its review are saved together, and a retry gets its answer" {
   on_short_ladder((ann, path) => {
-    ids = ["L1", "L2"].map(line => book(ann, path, line, 0, 3).text_at("id"))
+    ids = ["A", "B"].map(line => book(ann, path, line, 0, 3).text_at("id"))
     _ = forecast(ann, path, [to_town(3, 3, 250)])
     wait(24h)
     keyed = ann.with_header("idempotency-key", "k")
@@ -1308,16 +1282,6 @@ test "whatever fails, a finish and its review are saved together, and a retry ge
 
 // ## Moving a listed job
 
-// Enters lines A, B and so on from the dam to the town. Each is its reactance and its limit.
-fn enter_parallel(ann: TestClient, lines: [(Int, Thousandths)]) -> Text {
-  named = up_to(lines.size).map(i => ("{Char(u8('A' + i))}", "dam", "town", lines[i].0, lines[i].1))
-  enter(ann, named_grid(["dam", "town"], named))
-}
-
-fn enter_with_weak_c(ann: TestClient) -> Text {
-  enter_parallel(ann, [(10, 100), (10, 100), (10, 40)])
-}
-
 // The JSON of a suggestion.
 fn dates_json(first: Int, last: Int) -> Text {
   json.object().put("first_day", date_text(first)).put("last_day", date_text(last)).finish()
@@ -1326,7 +1290,7 @@ fn dates_json(first: Int, last: Int) -> Text {
 test "a listed job isn't offered dates that its own cancellation would spoil" {
   with_server(() => {
     ann = sign_up("ann")
-    path = enter_parallel(ann, [(10, 100), (10, 100), (10, 40), (10, 25)])
+    path = enter(ann, parallel([(10, 100), (10, 100), (10, 40), (10, 25)]))
     _ = forecast(ann, path, [to_town(1, 3, 40)])
     _ = watch(ann, path, ["A"], 100)
     on_c = book(ann, path, "C", 1, 2).text_at("id")
@@ -1351,7 +1315,7 @@ test "a listed job isn't offered dates that its own cancellation would spoil" {
 test "a listed job is offered dates that its own cancellation would clear" {
   with_server(() => {
     ann = sign_up("ann")
-    path = enter_with_weak_c(ann)
+    path = enter(ann, ladder_with_weak_c())
     _ = forecast(ann, path, [to_town(1, 9, 90)])
     on_c = book(ann, path, "C", 1, 9).text_at("id")
     on_b = book(ann, path, "B", 1, 2).text_at("id")
@@ -1389,7 +1353,7 @@ test "once a listed job is cancelled, the nearest dates approved are those sugge
 // Enters a model's grid and returns its path. The jobs are booked while no power flows, so that
 // they're all approved, and the model is given their ids. Its setting and its forecast come last.
 fn enter_drawn(ann: TestClient, edit drawn: Model) -> Text {
-  path = enter(ann, grid_body(drawn))
+  path = enter(ann, grid_of_model(drawn))
   idle = List.filled(drawn.junction_count, 0)
   _ = forecast(ann, path, drawn.surpluses.map((day, _) => period_of_model(day, day, idle)))
   for edit job in drawn.bookings {
@@ -1425,7 +1389,7 @@ fn follow_advice(ann: TestClient, path: Str, job: Booked, direction: Int) {
 fn with_weak_c_booked(scene: fn(TestClient, Text, Text, Text)) {
   with_server(() => {
     ann = sign_up("ann")
-    path = enter_with_weak_c(ann)
+    path = enter(ann, ladder_with_weak_c())
     _ = forecast(ann, path, [to_town(1, 4, 90)])
     on_c = book(ann, path, "C", 1, 4).text_at("id")
     on_b = book(ann, path, "B", 3, 3).text_at("id")
@@ -1473,7 +1437,7 @@ test "a job that has begun hands back today, but no earlier day" {
 test "a day that's handed back is unsafe if a trip fails" {
   with_server(() => {
     ann = sign_up("ann")
-    path = enter_with_weak_c(ann)
+    path = enter(ann, ladder_with_weak_c())
     _ = forecast(ann, path, [to_town(1, 2, 90)])
     _ = watch(ann, path, ["A"], 100)
     id = book(ann, path, "C", 1, 2).text_at("id")
@@ -1493,7 +1457,7 @@ fn names_just(refused: Reply, id: Text) -> Bool {
 test "a refusal names the newest job that could give way" {
   with_server(() => {
     ann = sign_up("ann")
-    path = enter_parallel(ann, [(10, 100), (10, 35), (10, 100), (10, 100), (10, 100)])
+    path = enter(ann, parallel([(10, 100), (10, 35), (10, 100), (10, 100), (10, 100)]))
     _ = forecast(ann, path, [to_town(1, 1, 120)])
     ids = ["A", "B", "C"].map(line => book(ann, path, line, 1, 1).text_at("id"))
 
@@ -1509,7 +1473,7 @@ test "a refusal names the newest job that could give way" {
 test "a refusal doesn't name two jobs where one would do" {
   with_server(() => {
     ann = sign_up("ann")
-    path = enter_parallel(ann, [(5, 200), (5, 200), (10, 100), (10, 100), (5, 200), (10, 50)])
+    path = enter(ann, parallel([(5, 200), (5, 200), (10, 100), (10, 100), (5, 200), (10, 50)]))
     _ = forecast(ann, path, [to_town(1, 1, 150)])
     ids = ["A", "B", "C", "D"].map(line => book(ann, path, line, 1, 1).text_at("id"))
 
@@ -1544,7 +1508,7 @@ fn compare_with_model(seed: u64, shape: Shape, is_watched: Bool = false) {
     var rng = random.new(seed)
     var expected = draw_model(edit rng, shape)
     ann = sign_up("ann")
-    path = enter(ann, grid_body(expected))
+    path = enter(ann, grid_of_model(expected))
     for _ in 0..70 {
       first = expected.today + rng.below(6)
       last = first + rng.below(3)
@@ -1592,21 +1556,6 @@ fn compare_trips(ann: TestClient, path: Str, edit expected: Model, day: Int, edi
   } else {
     expect shown.status() == 404
   }
-}
-
-fn grid_body(expected: Model) -> Text {
-  lines = up_to(expected.lines.size).map(i => {
-    json.object()
-      .put("name", "line {i}")
-      .put("from", "junction {expected.lines[i].from}")
-      .put("to", "junction {expected.lines[i].to}")
-      .put("reactance", expected.lines[i].reactance)
-      .put("limit_mw", expected.lines[i].limit)
-      .finish()
-  })
-
-  junctions = json.encode(up_to(expected.junction_count).map(at => "junction {at}"))
-  "\{\"name\": \"Drawn\", \"junctions\": {junctions}, \"lines\": [{lines.join(", ")}]}"
 }
 
 fn compare_review(reply: Reply, edit expected: Model) {
@@ -1692,6 +1641,12 @@ fn after_upgrade(saved: [Model], scene: fn(TestClient)) {
   })
 }
 
+// This many equal lines of 100 MW join junction 0 to junction 1.
+fn saved_ladder(count: Size) -> Model {
+  rung = Wire { from: 0, to: 1, reactance: 10, limit: 100 }
+  Model { junction_count: 2, lines: List.filled(count, rung) }
+}
+
 // The first version approved line 2 here, as it tried only both or neither of the listed jobs.
 fn with_unsafe_approval() -> Model {
   var rng = random.new(0)
@@ -1714,7 +1669,7 @@ test "an unsafe approval by an earlier version is listed, and doesn't stop new r
 }
 
 test "an upgrade reconfirms the bookings that only the limit of three had listed" {
-  var saved = ladder()
+  var saved = saved_ladder(12)
   for n in 0..=40 {
     saved.surpluses[n] = if n == 10 { [900, -900] } else { [10, -10] }
   }
@@ -1730,8 +1685,7 @@ test "an upgrade reconfirms the bookings that only the limit of three had listed
 
 test "a grid from before there were trips watches no lines, until an analyst says so" {
   saved = Model {
-    ..ladder(),
-    lines: ladder().lines[..4],
+    ..saved_ladder(4),
     surpluses: Map.of(up_to(11), n => (n, [150, -150])),
     bookings: [
       Booked { id: "a", line: 0, first: 2, last: 4 },
@@ -1761,8 +1715,7 @@ test "a grid from before there were trips watches no lines, until an analyst say
 
 test "a job from before jobs could finish early can, and that outlasts a crash" {
   saved = Model {
-    ..ladder(),
-    lines: ladder().lines[..4],
+    ..saved_ladder(4),
     surpluses: Map.of(up_to(11), n => (n, [150, -150])),
     bookings: [Booked { id: "a", line: 0, first: 2, last: 6 }],
   }
@@ -1830,6 +1783,16 @@ fn renew(member: TestClient, name: Str) -> TestClient {
   as_user(name).with_login(change_password(member, "{name} password", "{name} password"))
 }
 
+// The valley, with the customer's name in some of its names, so that a leak of them is recognized.
+fn customer_grid(name: Str) -> GridBody {
+  var named = GridBody { ..valley, name: "{name} Valley" }
+  named.junctions[2] = "{name} farm"
+  named.lines[1].name = "{name} middle"
+  named.lines[2].name = "{name} south"
+  named.lines[3].to = "{name} farm"
+  named
+}
+
 // The farm is named too, so that the forecast has a text of this customer's that could leak.
 fn customer_period(name: Str, first: Int, last: Int, megawatts: Thousandths) -> Text {
   period(first, last, [("dam", megawatts)], [("town", megawatts), ("{name} farm", 0)])
@@ -1839,9 +1802,7 @@ fn customer_period(name: Str, first: Int, last: Int, megawatts: Thousandths) -> 
 // that route one here.
 fn set_up_customer(name: Str) -> Customer {
   analyst = renew(sign_up(name), name)
-  var grid = copy valley
-  for word in ["Valley", "farm", "middle", "south"] { grid = grid.replace(word, "{name} {word}") }
-  path = enter(analyst, grid)
+  path = enter(analyst, customer_grid(name))
   planner = add_planner(analyst, path, "{name}-planner")
   spare = add_planner(analyst, path, "{name}-spare")
   _ = forecast(analyst, path, [customer_period(name, 0, 8, 150)])
@@ -1884,7 +1845,7 @@ test "an outsider can't tell that a grid exists, or what is booked on it" {
     own = enter(bo, valley)
     _ = forecast(bo, own, [to_town(4, 5, 150)])
     entered = worlds.secretly(owner: ann, outsiders: [bo, anonymous()], () => {
-      made = ann.post("/grids", valley)
+      made = post_grid(ann, valley)
       hidden = "/grids/{made.text_at("id")}"
       _ = forecast(ann, hidden, [to_town(4, 5, 150)])
       _ = book(ann, hidden, "north", 4, 5)
