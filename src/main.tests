@@ -8,36 +8,33 @@ import server/request_search
 import server/scenarios { Reply, TestClient, anonymous, as_user, kill, set_disk_fault, start, wait }
 import server/two_worlds
 import ./comparison {
-  Shape, compare_explanation, compare_listed_explanation, compare_study, draw_busy_model,
-  draw_interlocked_model, draw_model, draw_security, draw_surpluses,
+  Shape, compare_study, draw_busy_model, draw_interlocked_model, draw_model, draw_security,
+  draw_surpluses,
 }
 import ./earlier
-import ./explanation { Flow }
 import ./grid { Thousandths }
 import ./model { Booked, Model, Wire, up_to }
 import ./samples { date_text }
-import ./scenes/bodies {
+import ./scenes/support/bodies {
   GridBody, LineBody, grid_of_model, ladder, ladder_with_weak_c, letter, parallel, period,
   period_of_model, to_town, valley, valley_with_weak_north,
+}
+import ./scenes/support/compared { compare_listed, compare_request, compare_review }
+import ./scenes/support/replies {
+  dates_json, flows_of, hands_back, has_trip_problem, has_trips, has_unsafe_days, is_bad, is_review,
+  listed_ids, overloaded, trip,
+}
+import ./scenes/support/requests {
+  add_planner, book, change_password, enter, finish, forecast, job_body, log_in, post_grid,
+  send_login, setting, sign_up, study, watch,
+}
+import ./scenes/support/set_ups {
+  chain, in_valley, on_grid, on_ladder, on_short_ladder, rungs, with_server,
 }
 
 with scenarios
 
-fn with_server(scenario: fn()) { scenarios.run(main, scenario) }
-
-fn sign_up(name: Str) -> TestClient {
-  as_user(name).with_login(anonymous().post("/join", "name={name}&password={name}+password", :form))
-}
-
 // ## Passwords
-
-fn send_login(path: Str, name: Str, password: Str) -> Reply {
-  anonymous().post(path, json.object().put("name", name).put("password", password).finish())
-}
-
-fn change_password(member: TestClient, from: Str, to: Str) -> Reply {
-  member.post("/password", json.object().put("old_password", from).put("new_password", to).finish())
-}
 
 test "changing a password takes the old one, and ends every earlier session" {
   with_server(() => {
@@ -93,7 +90,7 @@ test "a new password is refused just when signing up would refuse it" {
 
 test "of two changes at once just one is made, and a login that races them doesn't last" {
   with_server(() => {
-    sessions = [sign_up("ann"), log_in_as_ann()]
+    sessions = [sign_up("ann"), log_in("ann")]
     replies = simulate(only: [], () => tasks.map_index(3, i => {
       if i < 2 {
         change_password(sessions[i], "ann password", "new password {i}")
@@ -126,10 +123,6 @@ test "whatever fails, a password is changed just when its sessions are ended" {
 
 // ## Grids
 
-fn is_bad(reply: Reply, field: Str) -> Bool {
-  reply.status() == 400 and reply.text_at("field") == field
-}
-
 test "a member enters a grid" {
   with_server(() => {
     expect post_grid(anonymous(), valley).status() == 401
@@ -159,15 +152,6 @@ test "a grid that makes no sense is refused" {
   })
 }
 
-fn post_grid(member: TestClient, body: GridBody) -> Reply {
-  member.post("/grids", json.encode(body))
-}
-
-// Returns the new grid's path.
-fn enter(analyst: TestClient, body: GridBody) -> Text {
-  "/grids/{post_grid(analyst, body).text_at("id")}"
-}
-
 test "a grid outlasts a crash" {
   with_server(() => {
     ann = sign_up("ann")
@@ -189,16 +173,8 @@ test "a member enters at most 100 grids" {
 
 // ## Teams
 
-fn add_planner(analyst: TestClient, path: Str, name: Str) -> TestClient {
-  planner = sign_up(name)
-  expect analyst.put("{path}/team/{name}", `{"role":"planner"}`).status() == 200
-  planner
-}
-
 test "analysts choose who is on the team" {
-  with_server(() => {
-    ann = sign_up("ann")
-    path = enter(ann, valley)
+  on_grid(valley, (ann, path) => {
     bo = add_planner(ann, path, "bo")
     expect bo.get("{path}/team").json_at("team")
       == `[{"name":"ann","role":"analyst"},{"name":"bo","role":"planner"}]`
@@ -246,14 +222,8 @@ test "nobody signs up with an email address, since no team could add them" {
 
 // ## Forecasts
 
-fn forecast(analyst: TestClient, path: Str, periods: [Text]) -> Reply {
-  analyst.post("{path}/forecast", "\{\"periods\": [{periods.join(", ")}]}")
-}
-
 test "a forecast replaces just the days that it covers" {
-  with_server(() => {
-    ann = sign_up("ann")
-    path = enter(ann, valley)
+  on_grid(valley, (ann, path) => {
     expect forecast(ann, path, [to_town(0, 730, 90)]).status() == 200
     expect forecast(ann, path, [period(4, 5, [("dam", 160)], [("town", 150), ("farm", 10)])])
         .status()
@@ -266,9 +236,7 @@ test "a forecast replaces just the days that it covers" {
 }
 
 test "a forecast with a bad period saves nothing" {
-  with_server(() => {
-    ann = sign_up("ann")
-    path = enter(ann, valley)
+  on_grid(valley, (ann, path) => {
     for (bad, field) in [
       (to_town(-1, 0, 90), "periods[1]"),
       (to_town(8, 7, 90), "periods[1]"),
@@ -286,28 +254,6 @@ test "a forecast with a bad period saves nothing" {
 }
 
 // ## Bookings
-
-fn job_body(line: Str, first: Int, last: Int) -> json.Writer {
-  json.object()
-    .put("line", line)
-    .put("first_day", date_text(first))
-    .put("last_day", date_text(last))
-}
-
-fn book(planner: TestClient, path: Str, line: Str, first: Int, last: Int) -> Reply {
-  planner.post("{path}/bookings", job_body(line, first, last).finish())
-}
-
-// Runs a scene with an analyst, a planner and a valley. On days 0 to 30 it needs two of its
-// three lines.
-fn in_valley(scene: fn(TestClient, TestClient, Text)) {
-  with_server(() => {
-    ann = sign_up("ann")
-    path = enter(ann, valley)
-    expect forecast(ann, path, [to_town(0, 30, 150)]).status() == 200
-    scene(ann, add_planner(ann, path, "bo"), path)
-  })
-}
 
 test "a safe outage is approved, and outlasts a crash" {
   in_valley((ann, bo, path) => {
@@ -401,24 +347,6 @@ test "whatever fails, an approval is kept and a retry doesn't book twice" {
 
 // ## Reviews
 
-fn is_review(reply: Reply, reconfirmed: [Text], for_review: [Text]) -> Bool {
-  reply.body == json.object().put("reconfirmed", reconfirmed).put("for_review", for_review).finish()
-}
-
-// Whether a cancellation's answer is just these, or a finish's is just these after its booking.
-fn hands_back(reply: Reply, reconfirmed: [Text], for_review: [Text], unsafe_days: [Int]) -> Bool {
-  lists = json.object()
-    .put("reconfirmed", reconfirmed)
-    .put("for_review", for_review)
-    .put("unsafe_freed_days", unsafe_days.map(n => date_text(n)))
-    .finish()
-  reply.body == lists or reply.body == "\{\"booking\":{reply.json_at("booking")},{lists[1..]}"
-}
-
-fn listed_ids(reply: Reply) -> List<Text> {
-  List.filled_by(reply.int_at("bookings.size"), i => reply.text_at("bookings.{i}.id"))
-}
-
 test "a new forecast reconfirms each booking or lists it once" {
   in_valley((ann, bo, path) => {
     early = book(bo, path, "north", 1, 2).text_at("id")
@@ -488,9 +416,7 @@ const hill_country = GridBody {
 }
 
 test "an outage has to be safe if only some of the listed jobs go ahead" {
-  with_server(() => {
-    ann = sign_up("ann")
-    path = enter(ann, hill_country)
+  on_grid(hill_country, (ann, path) => {
     _ = forecast(ann, path, [to_town(0, 1, 90)])
     ids = [("weak", 0), ("main", 1), ("east", 1)].map(((line, first)) => {
       book(ann, path, line, first, 1).text_at("id")
@@ -532,27 +458,6 @@ test "whatever fails, a forecast and its review are saved together or not at all
 }
 
 // ## Many jobs under review
-
-fn has_unsafe_days(ann: TestClient, path: Str, days: [Int]) -> Bool {
-  ann.get("{path}/review").json_at("unsafe_days") == json.encode(days.map(n => date_text(n)))
-}
-
-// Twelve equal lines of 100 MW carry 10 MW to the town, on days 0 to 40.
-fn on_ladder(scene: fn(TestClient, Text)) {
-  with_server(() => {
-    ann = sign_up("ann")
-    path = enter(ann, ladder(12))
-    expect forecast(ann, path, [to_town(0, 40, 10)]).status() == 200
-    scene(ann, path)
-  })
-}
-
-// Thirty jobs of this length, each a day after the last. They take the ladder's lines in turn.
-fn chain(length: Int) -> List<Booked> {
-  up_to(30).map(i => {
-    Booked { id: "job-{(i + 1).zero_pad(2)}", line: i % 12, first: i + 1, last: i + length }
-  })
-}
 
 fn book_chain(ann: TestClient, path: Str, length: Int) -> List<Text> {
   chain(length).map(job => book(ann, path, letter(job.line), job.first, job.last).text_at("id"))
@@ -629,9 +534,7 @@ const two_ways = GridBody {
 }
 
 test "an outage is refused if just one of sixteen mixtures is unsafe" {
-  with_server(() => {
-    ann = sign_up("ann")
-    path = enter(ann, two_ways)
+  on_grid(two_ways, (ann, path) => {
     _ = forecast(ann, path, [to_town(1, 2, 90)])
     ids = ["weak1", "weak2", "main1", "main2"].map(line => {
       book(ann, path, line, 1, 2).text_at("id")
@@ -669,9 +572,7 @@ test "an unsafe day is named if it has a booking, until it has passed" {
 }
 
 test "a day on which someone would be disconnected is named until its job is cancelled" {
-  with_server(() => {
-    ann = sign_up("ann")
-    path = enter(ann, ladder(1))
+  on_grid(ladder(1), (ann, path) => {
     _ = forecast(ann, path, [to_town(1, 2, 0)])
     id = book(ann, path, "A", 1, 2).text_at("id")
     _ = forecast(ann, path, [to_town(2, 2, 10)])
@@ -682,9 +583,7 @@ test "a day on which someone would be disconnected is named until its job is can
 }
 
 test "a day that's unsafe only if a listed job doesn't go ahead isn't named" {
-  with_server(() => {
-    ann = sign_up("ann")
-    path = enter(ann, valley_with_weak_north())
+  on_grid(valley_with_weak_north(), (ann, path) => {
     _ = forecast(ann, path, [to_town(4, 5, 90)])
     ids = [("north", 4), ("south", 5)].map(((line, first)) => {
       book(ann, path, line, first, 5).text_at("id")
@@ -722,10 +621,8 @@ test "cancelling one of an unsafe pair reconfirms the other" {
 }
 
 test "cancelling an outage lists another that was safe only during it" {
-  with_server(() => {
+  on_grid(valley_with_weak_north(), (ann, path) => {
     // With just one other line, the north line takes half of the load, which is too much for it.
-    ann = sign_up("ann")
-    path = enter(ann, valley_with_weak_north())
     _ = forecast(ann, path, [to_town(4, 4, 90)])
     expect book(ann, path, "south", 4, 4).status() == 409
 
@@ -773,10 +670,6 @@ test "a request is tried again if its conflict is cancelled before the refusal i
 
 // ## Flows
 
-fn flows_of(reply: Reply) -> List<Text> {
-  List.filled_by(4, i => reply.json_at("lines.{i}.flow_mw"))
-}
-
 test "a day's flows take its outages into account" {
   in_valley((ann, bo, path) => {
     _ = forecast(ann, path, [period(4, 5, [("dam", 100)], [("town", 99), ("farm", 1)])])
@@ -807,26 +700,6 @@ test "a day on which a listed booking would cut someone off has no flows" {
 }
 
 // ## The security setting
-
-const rungs: List<Text> = ["A", "B", "C", "D"]
-
-// Four equal lines of 100 MW carry 150 MW to the town, on days 0 to 10.
-fn on_short_ladder(scene: fn(TestClient, Text)) {
-  with_server(() => {
-    ann = sign_up("ann")
-    path = enter(ann, ladder(4))
-    expect forecast(ann, path, [to_town(0, 10, 150)]).status() == 200
-    scene(ann, path)
-  })
-}
-
-fn setting(lines: [Text], percent: Int) -> Text {
-  json.object().put("watched_lines", lines).put("emergency_percent", percent).finish()
-}
-
-fn watch(analyst: TestClient, path: Str, lines: [Text], percent: Int) -> Reply {
-  analyst.put("{path}/security", setting(lines, percent))
-}
 
 test "a setting is replaced whole, reads back in the grid's order, and outlasts a crash" {
   on_short_ladder((ann, path) => {
@@ -863,28 +736,6 @@ test "only an analyst changes a setting, and a bad one changes nothing" {
 }
 
 // ## A day's study
-
-fn study(client: TestClient, path: Str, day: Int) -> Reply {
-  client.get("{path}/trips/{date_text(day)}")
-}
-
-// The JSON for lines that have the same flow and the same limit.
-fn overloaded(lines: [Text], flow: Flow, limit: Thousandths) -> Text {
-  entries = lines.map(line => {
-    json.object().put("line", line).put("flow_mw", flow).put("limit_mw", limit).finish()
-  })
-
-  "[{entries.join(",")}]"
-}
-
-fn trip(line: Str, verdict: Str, overloads: Str = "[]", disconnected: [Text] = []) -> Text {
-  "\{\"line\":\"{line}\",\"result\":\"{verdict}\","
-    + "\"overloaded_lines\":{overloads},\"disconnected\":{json.encode(disconnected)}}"
-}
-
-fn has_trips(reply: Reply, trips: [Text]) -> Bool {
-  reply.json_at("trips") == "[{trips.join(",")}]"
-}
 
 test "the team can study any day with a forecast, booked or not" {
   on_short_ladder((ann, path) => {
@@ -935,14 +786,6 @@ test "an emergency limit may be over the largest ordinary one" {
 }
 
 // ## Requests that fail a trip
-
-fn has_trip_problem(reply: Reply, day: Int, line: Str, conflicts: [Text]) -> Bool {
-  reply.int_at("problems.size") == 1
-    and reply.text_at("problems.0.day") == date_text(day)
-    and reply.text_at("problems.0.reason") == "trip"
-    and reply.text_at("problems.0.tripped_line") == line
-    and reply.json_at("problems.0.conflicts") == json.encode(conflicts)
-}
 
 test "an outage is refused if a trip would put a line over its emergency limit" {
   on_short_ladder((ann, path) => {
@@ -1088,11 +931,6 @@ test "whatever fails, a setting and its review are saved together or not at all"
 
 // ## Finishing early
 
-fn finish(planner: TestClient, path: Str, id: Str, day: Int) -> Reply {
-  body = json.object().put("last_day", date_text(day)).finish()
-  planner.post("{path}/bookings/{id}/finish", body)
-}
-
 // The JSON of a booking of several days, with nothing changed but its last day.
 fn shortened(booked: Reply, to: Int) -> Text {
   booked.body.replace(booked.text_at("last_day"), date_text(to))
@@ -1227,9 +1065,7 @@ test "giving the present last day reviews a job, but a refused finish doesn't" {
 }
 
 test "finishing early lists another planner's job that was safe only during the outage" {
-  with_server(() => {
-    ann = sign_up("ann")
-    path = enter(ann, valley_with_weak_north())
+  on_grid(valley_with_weak_north(), (ann, path) => {
     bo = add_planner(ann, path, "bo")
     _ = forecast(ann, path, [to_town(4, 5, 90)])
     on_north = book(bo, path, "north", 4, 5).text_at("id")
@@ -1282,15 +1118,8 @@ test "whatever fails, a finish and its review are saved together, and a retry ge
 
 // ## Moving a listed job
 
-// The JSON of a suggestion.
-fn dates_json(first: Int, last: Int) -> Text {
-  json.object().put("first_day", date_text(first)).put("last_day", date_text(last)).finish()
-}
-
 test "a listed job isn't offered dates that its own cancellation would spoil" {
-  with_server(() => {
-    ann = sign_up("ann")
-    path = enter(ann, parallel([(10, 100), (10, 100), (10, 40), (10, 25)]))
+  on_grid(parallel([(10, 100), (10, 100), (10, 40), (10, 25)]), (ann, path) => {
     _ = forecast(ann, path, [to_town(1, 3, 40)])
     _ = watch(ann, path, ["A"], 100)
     on_c = book(ann, path, "C", 1, 2).text_at("id")
@@ -1313,9 +1142,7 @@ test "a listed job isn't offered dates that its own cancellation would spoil" {
 }
 
 test "a listed job is offered dates that its own cancellation would clear" {
-  with_server(() => {
-    ann = sign_up("ann")
-    path = enter(ann, ladder_with_weak_c())
+  on_grid(ladder_with_weak_c(), (ann, path) => {
     _ = forecast(ann, path, [to_town(1, 9, 90)])
     on_c = book(ann, path, "C", 1, 9).text_at("id")
     on_b = book(ann, path, "B", 1, 2).text_at("id")
@@ -1387,9 +1214,7 @@ fn follow_advice(ann: TestClient, path: Str, job: Booked, direction: Int) {
 // C is booked for days 1 to 4, and B for day 3. C would be overloaded on days 2 and 3. The scene is
 // given the ids of C's job and of B's.
 fn with_weak_c_booked(scene: fn(TestClient, Text, Text, Text)) {
-  with_server(() => {
-    ann = sign_up("ann")
-    path = enter(ann, ladder_with_weak_c())
+  on_grid(ladder_with_weak_c(), (ann, path) => {
     _ = forecast(ann, path, [to_town(1, 4, 90)])
     on_c = book(ann, path, "C", 1, 4).text_at("id")
     on_b = book(ann, path, "B", 3, 3).text_at("id")
@@ -1435,9 +1260,7 @@ test "a job that has begun hands back today, but no earlier day" {
 }
 
 test "a day that's handed back is unsafe if a trip fails" {
-  with_server(() => {
-    ann = sign_up("ann")
-    path = enter(ann, ladder_with_weak_c())
+  on_grid(ladder_with_weak_c(), (ann, path) => {
     _ = forecast(ann, path, [to_town(1, 2, 90)])
     _ = watch(ann, path, ["A"], 100)
     id = book(ann, path, "C", 1, 2).text_at("id")
@@ -1455,9 +1278,7 @@ fn names_just(refused: Reply, id: Text) -> Bool {
 }
 
 test "a refusal names the newest job that could give way" {
-  with_server(() => {
-    ann = sign_up("ann")
-    path = enter(ann, parallel([(10, 100), (10, 35), (10, 100), (10, 100), (10, 100)]))
+  on_grid(parallel([(10, 100), (10, 35), (10, 100), (10, 100), (10, 100)]), (ann, path) => {
     _ = forecast(ann, path, [to_town(1, 1, 120)])
     ids = ["A", "B", "C"].map(line => book(ann, path, line, 1, 1).text_at("id"))
 
@@ -1471,9 +1292,7 @@ test "a refusal names the newest job that could give way" {
 }
 
 test "a refusal doesn't name two jobs where one would do" {
-  with_server(() => {
-    ann = sign_up("ann")
-    path = enter(ann, parallel([(5, 200), (5, 200), (10, 100), (10, 100), (5, 200), (10, 50)]))
+  on_grid(parallel([(5, 200), (5, 200), (10, 100), (10, 100), (5, 200), (10, 50)]), (ann, path) => {
     _ = forecast(ann, path, [to_town(1, 1, 150)])
     ids = ["A", "B", "C", "D"].map(line => book(ann, path, line, 1, 1).text_at("id"))
 
@@ -1558,27 +1377,10 @@ fn compare_trips(ann: TestClient, path: Str, edit expected: Model, day: Int, edi
   }
 }
 
-fn compare_review(reply: Reply, edit expected: Model) {
-  expected.review()
-  expect is_review(reply, expected.ids(is_approved: true), expected.ids(is_approved: false))
-  expect reply.int_at("for_review.size") == 0 or not expected.unsafe_days().is_empty()
-}
-
 fn compare_hand_back(reply: Reply, expected: Model, first: Int, last: Int) {
   days = expected.unsafe_freed_days(first, last)
   expect hands_back(reply, expected.ids(is_approved: true), expected.ids(is_approved: false), days)
   expect reply.int_at("for_review.size") == 0 or not expected.unsafe_days().is_empty()
-}
-
-fn compare_request(ann: TestClient, path: Str, edit expected: Model, wanted: Booked) {
-  reply = book(ann, path, "line {wanted.line}", wanted.first, wanted.last)
-  if expected.bad_days(wanted.line, wanted.first, wanted.last).is_empty() {
-    expect reply.status() == 201
-    expected.bookings.push(Booked { ..wanted, id: reply.text_at("id") })
-  } else {
-    expect reply.status() == 409
-    compare_explanation(reply.body, expected, wanted)
-  }
 }
 
 // Finishes a drawn booking, on one of its days or just outside them.
@@ -1607,19 +1409,6 @@ fn compare_finish(ann: TestClient, path: Str, edit expected: Model, edit rng: ra
   }
 }
 
-// Compares the list of bookings under review, the unsafe days, and one booking's explanation.
-fn compare_listed(ann: TestClient, path: Str, expected: Model, edit rng: random.Rng) {
-  listed = ann.get("{path}/review")
-  expect listed_ids(listed) == expected.ids(is_approved: false)
-  unsafe_days = expected.unsafe_days()
-  expect listed.json_at("unsafe_days") == json.encode(unsafe_days.map(day => date_text(day)))
-  expect unsafe_days.all(day => expected.booked_on(day).all(booked => not booked.is_approved))
-
-  under_review = expected.bookings.filter(booked => not booked.is_approved)
-  chosen = rng.choice(under_review) else return
-  compare_listed_explanation(ann.get("{path}/review/{chosen.id}").body, expected, chosen)
-}
-
 // ## An earlier version's data
 
 // Runs a scene on these grids, before the server's first start. Their paths are /grids/0 and so on.
@@ -1630,14 +1419,10 @@ fn with_earlier_data(saved: [Model], scene: fn()) {
   })
 }
 
-fn log_in_as_ann() -> TestClient {
-  as_user("ann").with_login(anonymous().post("/login", "name=ann&password=ann+password", :form))
-}
-
 fn after_upgrade(saved: [Model], scene: fn(TestClient)) {
   with_earlier_data(saved, () => {
     start([])
-    scene(log_in_as_ann())
+    scene(log_in("ann"))
   })
 }
 
@@ -1678,7 +1463,7 @@ test "an upgrade reconfirms the bookings that only the limit of three had listed
   with_earlier_data([copy saved], () => {
     scenarios.main_host().run_function(() => earlier.mark_as_version(1))
     start([])
-    expect listed_ids(log_in_as_ann().get("/grids/0/review"))
+    expect listed_ids(log_in("ann").get("/grids/0/review"))
       == ["job-06", "job-07", "job-08", "job-09", "job-10"]
   })
 }
@@ -1697,7 +1482,7 @@ test "a grid from before there were trips watches no lines, until an analyst say
   with_earlier_data([copy saved], () => {
     scenarios.main_host().run_function(() => earlier.mark_as_version(2))
     start([])
-    ann = log_in_as_ann()
+    ann = log_in("ann")
     for id in ["a", "b", "c"] {
       expect ann.get("/grids/0/bookings/{id}").text_at("status") == "approved"
     }
@@ -1723,7 +1508,7 @@ test "a job from before jobs could finish early can, and that outlasts a crash" 
   with_earlier_data([copy saved], () => {
     scenarios.main_host().run_function(() => earlier.mark_as_version(2))
     start([])
-    ann = log_in_as_ann()
+    ann = log_in("ann")
     expect finish(ann, "/grids/0", "a", 3).status() == 200
 
     kill()
@@ -1759,7 +1544,7 @@ test "whatever fails during an upgrade, every grid is reviewed before any is ser
     })
 
     expect scenarios.becomes_true(10s, () => anonymous().get("/healthz").end is :status(200))
-    ann = log_in_as_ann()
+    ann = log_in("ann")
     for i in 0..2 {
       expect ann.get("/grids/{i}/review").int_at("bookings.size") == 3
     }

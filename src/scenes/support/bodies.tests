@@ -1,8 +1,8 @@
 // The grids and forecasts that scenes send. Nothing is checked here, so they can send bad ones too.
 import json { Json }
-import ../grid { Thousandths }
-import ../model { Model, up_to }
-import ../samples { date_text }
+import /src/grid { Thousandths }
+import /src/model { Model, up_to }
+import /src/samples { date_text }
 
 // ## Grids
 
