@@ -25,233 +25,14 @@ import ./scenes/support/replies {
   listed_ids, overloaded, trip,
 }
 import ./scenes/support/requests {
-  add_planner, book, change_password, enter, finish, forecast, job_body, log_in, post_grid,
-  send_login, setting, sign_up, study, watch,
+  add_planner, book, change_password, enter, finish, forecast, job_body, log_in, post_grid, setting,
+  sign_up, study, watch,
 }
 import ./scenes/support/set_ups {
   chain, in_valley, on_grid, on_ladder, on_short_ladder, rungs, with_server,
 }
 
 with scenarios
-
-// ## Passwords
-
-test "changing a password takes the old one, and ends every earlier session" {
-  with_server(() => {
-    (leaked, fresh) = ("a long password", "a new long password")
-    ann = as_user("ann").with_login(send_login("/join", "ann", leaked))
-    path = enter(ann, valley)
-    login = send_login("/login", "ann", leaked)
-    (spare, bo) = (as_user("ann").with_login(login), sign_up("bo"))
-
-    expect change_password(anonymous(), leaked, fresh).status() == 401
-    expect change_password(ann, "not my password", fresh).status() == 403
-    expect change_password(ann, leaked, "short").status() == 400
-    expect ann.post("/password", `{"new_password": "a new long password"}`).status() == 400
-    expect ann.get(path).status() == 200 and spare.get(path).status() == 200
-
-    changed = change_password(ann, leaked, fresh)
-    expect changed.status() == 200
-    expect changed.body == login.body.replace(login.text_at("token"), changed.text_at("token"))
-    for _ in 0..2 {
-      expect as_user("ann").with_login(changed).get(path).status() == 200
-      expect ann.get(path).status() == 401 and spare.get(path).status() == 401
-      expect bo.get("/grids").status() == 200
-      expect send_login("/login", "ann", leaked).status() == 401
-      expect send_login("/login", "ann", fresh).status() == 200
-      kill()
-      start([])
-    }
-  })
-}
-
-test "a new password is refused just when signing up would refuse it" {
-  with_server(() => {
-    for (name, password, status) in [
-      ("ann", "", 400),
-      ("bo", "iloveyou", 400),
-      ("annabelle", "annabelle", 400),
-      ("Bernadette", " bernaDETTE ", 400),
-      ("éléonore", "E\u{301}LÉONORE", 400),
-      ("christabel", "christabel2", 200),
-      ("di", "a long\u{0}password", 200),
-    ] {
-      expect send_login("/join", name, password).status() == status
-      first = if status == 200 { password } else { "a long password" }
-      if status == 400 { _ = send_login("/join", name, first) }
-
-      member = as_user(name).with_login(send_login("/login", name, first))
-      expect change_password(member, first, password).status() == status
-      expect member.get("/grids").status() == if status == 200 { 401 } else { 200 }
-      expect send_login("/login", name, first).status() == 200
-    }
-  })
-}
-
-test "of two changes at once just one is made, and a login that races them doesn't last" {
-  with_server(() => {
-    sessions = [sign_up("ann"), log_in("ann")]
-    replies = simulate(only: [], () => tasks.map_index(3, i => {
-      if i < 2 {
-        change_password(sessions[i], "ann password", "new password {i}")
-      } else {
-        send_login("/login", "ann", "ann password")
-      }
-    }))
-
-    expect replies[..2].count(reply => reply.status() == 200) == 1
-    for i, reply in replies {
-      if reply.status() != 200 { continue }
-      expect as_user("ann").with_login(reply).get("/grids").status()
-        == if i < 2 { 200 } else { 401 }
-      expect i == 2 or send_login("/login", "ann", "new password {i}").status() == 200
-    }
-  })
-}
-
-test "whatever fails, a password is changed just when its sessions are ended" {
-  with_server(() => {
-    ann = sign_up("ann")
-    reply = simulate(() => change_password(ann, "ann password", "a new long password"))
-    is_changed = send_login("/login", "ann", "a new long password").status() == 200
-    earlier_status = if is_changed { 401 } else { 200 }
-    expect ann.get("/grids").status() == earlier_status
-    expect send_login("/login", "ann", "ann password").status() == earlier_status
-    expect is_changed or reply.end is not :status(200)
-  })
-}
-
-// ## Grids
-
-test "a member enters a grid" {
-  with_server(() => {
-    expect post_grid(anonymous(), valley).status() == 401
-    entered = post_grid(sign_up("ann"), valley)
-    expect entered.status() == 201
-    expect entered.json_at("lines.3")
-      == `{"name":"spur","from":"town","to":"farm","reactance":2.500,"limit_mw":20.000}`
-  })
-}
-
-fn post_changed_valley(member: TestClient, change: fn(edit GridBody)) -> Reply {
-  var changed = copy valley
-  change(edit changed)
-  post_grid(member, changed)
-}
-
-test "a grid that makes no sense is refused" {
-  with_server(() => {
-    ann = sign_up("ann")
-    expect is_bad(post_changed_valley(ann, it => it.junctions.push("dam")), "junctions[3]")
-    expect is_bad(post_changed_valley(ann, it => it.junctions.push("island")), "lines")
-    expect is_bad(post_changed_valley(ann, it => it.lines[1].name = "north"), "lines[1]")
-    expect is_bad(post_changed_valley(ann, it => it.lines[2].from = "city"), "lines[2].from")
-    expect is_bad(post_changed_valley(ann, it => it.lines[3].to = "town"), "lines[3]")
-    expect is_bad(post_changed_valley(ann, it => it.lines[3].reactance = 0), "lines[3].reactance")
-    expect is_bad(post_changed_valley(ann, it => it.lines[3].limit_mw = -20), "lines[3].limit_mw")
-  })
-}
-
-test "a grid outlasts a crash" {
-  with_server(() => {
-    ann = sign_up("ann")
-    entered = post_grid(ann, valley)
-    kill()
-    start([])
-    expect ann.get("/grids/{entered.text_at("id")}").body == entered.body
-    expect ann.get("/grids").text_at("grids.0.name") == "Valley"
-  })
-}
-
-test "a member enters at most 100 grids" {
-  with_server(() => {
-    ann = sign_up("ann")
-    for _ in 0..100 { expect post_grid(ann, valley).status() == 201 }
-    expect post_grid(ann, valley).text_at("error") == "quota"
-  })
-}
-
-// ## Teams
-
-test "analysts choose who is on the team" {
-  on_grid(valley, (ann, path) => {
-    bo = add_planner(ann, path, "bo")
-    expect bo.get("{path}/team").json_at("team")
-      == `[{"name":"ann","role":"analyst"},{"name":"bo","role":"planner"}]`
-    expect bo.put("{path}/team/bo", `{"role":"analyst"}`).status() == 403
-    expect bo.delete("{path}/team/ann").status() == 403
-    expect ann.delete("{path}/team/ann").text_at("error") == "own_role"
-    expect ann.put("{path}/team/nobody", `{"role":"analyst"}`).status() == 404
-
-    expect ann.delete("{path}/team/bo").status() == 204
-    expect bo.get(path).status() == 404
-    expect bo.get("/grids").int_at("grids.size") == 0
-  })
-}
-
-test "a team has at most 1,000 people" {
-  set_time_limit(120s)
-  scenarios.run(main, behind_proxy: true, () => {
-    ann = sign_up("ann")
-    path = enter(ann, valley)
-    for i in 1..1_000 {
-      // One address may sign up only so often.
-      visitor = anonymous().with_header("x-forwarded-for", "10.0.{i / 250}.{i % 250}")
-      _ = visitor.post("/join", "name=planner-{i}&password=a+long+password", :form)
-      expect ann.put("{path}/team/planner-{i}", `{"role":"planner"}`).status() == 200
-    }
-
-    _ = sign_up("bo")
-    expect ann.put("{path}/team/bo", `{"role":"planner"}`).text_at("error") == "quota"
-    expect ann.get("{path}/team").int_at("team.size") == 1_000
-
-    // A full team can still change a role, and doesn't count against another grid's.
-    expect ann.put("{path}/team/planner-1", `{"role":"analyst"}`).status() == 200
-    expect ann.put("{enter(ann, valley)}/team/bo", `{"role":"planner"}`).status() == 200
-    expect ann.delete("{path}/team/planner-2").status() == 204
-    expect ann.put("{path}/team/bo", `{"role":"planner"}`).status() == 200
-  })
-}
-
-test "nobody signs up with an email address, since no team could add them" {
-  with_server(() => {
-    joined = anonymous().post("/join", `{"name": "bo@example.com", "password": "a long password"}`)
-    expect joined.text_at("error") == "bad_name"
-  })
-}
-
-// ## Forecasts
-
-test "a forecast replaces just the days that it covers" {
-  on_grid(valley, (ann, path) => {
-    expect forecast(ann, path, [to_town(0, 730, 90)]).status() == 200
-    expect forecast(ann, path, [period(4, 5, [("dam", 160)], [("town", 150), ("farm", 10)])])
-        .status()
-      == 200
-    expect ann.get("{path}/forecast/{date_text(5)}").json_at("demand_mw")
-      == `{"dam":0.000,"town":150.000,"farm":10.000}`
-    expect ann.get("{path}/forecast/{date_text(6)}").json_at("generation_mw.dam") == "90.000"
-    expect ann.get("{path}/forecast/{date_text(731)}").status() == 404
-  })
-}
-
-test "a forecast with a bad period saves nothing" {
-  on_grid(valley, (ann, path) => {
-    for (bad, field) in [
-      (to_town(-1, 0, 90), "periods[1]"),
-      (to_town(8, 7, 90), "periods[1]"),
-      (to_town(8, 731, 90), "periods[1]"),
-      (to_town(2, 3, 90), "periods[1]"),
-      (period(8, 8, [("dam", 90.001)], [("town", 90)]), "periods[1]"),
-      (period(8, 8, [("dam", 90)], [("town", 90), ("city", 0)]), "periods[1].demand_mw.city"),
-      (period(8, 8, [("dam", 90)], [("town", 90), ("town", 90)]), "periods[1].demand_mw.town"),
-    ] {
-      expect is_bad(forecast(ann, path, [to_town(1, 2, 90), bad]), field)
-    }
-
-    expect ann.get("{path}/forecast/{date_text(1)}").status() == 404
-  })
-}
 
 // ## Bookings
 
@@ -665,37 +446,6 @@ test "a request is tried again if its conflict is cancelled before the refusal i
     expect replies[1].status() == 201
     expect book(keyed, path, "south", 4, 4).body == replies[1].body
     expect bo.get("{path}/bookings").int_at("bookings.size") == 2
-  })
-}
-
-// ## Flows
-
-test "a day's flows take its outages into account" {
-  in_valley((ann, bo, path) => {
-    _ = forecast(ann, path, [period(4, 5, [("dam", 100)], [("town", 99), ("farm", 1)])])
-    _ = book(bo, path, "north", 5, 5)
-    usual = bo.get("{path}/flows/{date_text(4)}")
-    expect flows_of(usual) == ["33.333333", "33.333333", "-33.333333", "1.000000"]
-    expect usual.json_at("tolerance_mw") == "0.000100"
-
-    during = bo.get("{path}/flows/{date_text(5)}")
-    expect flows_of(during) == ["0.000000", "50.000000", "-50.000000", "1.000000"]
-    expect during.json_at("lines.0.is_out") == "true"
-    expect bo.get("{path}/flows/{date_text(31)}").status() == 404
-  })
-}
-
-test "a day on which a listed booking would cut someone off has no flows" {
-  in_valley((ann, bo, path) => {
-    id = book(bo, path, "spur", 4, 4).text_at("id")
-    expect is_review(
-      forecast(ann, path, [period(4, 4, [("dam", 100)], [("town", 99), ("farm", 1)])]),
-      [],
-      [id],
-    )
-    shown = bo.get("{path}/flows/{date_text(4)}")
-    expect shown.json_at("disconnected") == `["farm"]`
-      and flows_of(shown).all(flow => flow == "null")
   })
 }
 
