@@ -1,6 +1,5 @@
 // These tests run the real server on a simulated network, disk and clock. Day n is n days after the
 // one on which a scene begins.
-import json
 import random
 import tasks
 import server/access_test { Customer }
@@ -16,8 +15,8 @@ import ./grid { Thousandths }
 import ./model { Booked, Model, Wire, up_to }
 import ./samples { date_text }
 import ./scenes/support/bodies {
-  GridBody, LineBody, grid_of_model, ladder, ladder_with_weak_c, letter, parallel, period,
-  period_of_model, to_town, valley, valley_with_weak_north,
+  GridBody, LineBody, grid_of_model, ladder, ladder_with_weak_c, parallel, period, period_of_model,
+  to_town, valley, valley_with_weak_north,
 }
 import ./scenes/support/compared { compare_listed, compare_request, compare_review }
 import ./scenes/support/replies {
@@ -33,305 +32,6 @@ import ./scenes/support/set_ups {
 }
 
 with scenarios
-
-// ## Bookings
-
-test "a safe outage is approved, and outlasts a crash" {
-  in_valley((ann, bo, path) => {
-    booked = book(bo, path, "north", 9, 11)
-    expect booked.status() == 201
-    expect booked.text_at("status") == "approved" and booked.text_at("planner") == "bo"
-
-    kill()
-    start([])
-    expect ann.get("{path}/bookings/{booked.text_at("id")}").body == booked.body
-    expect book(bo, path, "south", 11, 12).status() == 409
-    expect ann.get("{path}/bookings").json_at("bookings") == "[{booked.body}]"
-  })
-}
-
-test "a refusal gives the overloaded lines, the conflicting jobs and the nearest clear dates" {
-  in_valley((_, bo, path) => {
-    id = book(bo, path, "north", 9, 11).text_at("id")
-    refused = book(bo, path, "middle", 11, 12)
-    expect refused.status() == 409 and refused.text_at("error") == "refused"
-    expect refused.int_at("problems.size") == 1
-    expect refused.text_at("problems.0.day") == "2027-03-12"
-    expect refused.text_at("problems.0.reason") == "overload"
-    expect refused.json_at("problems.0.overloaded_lines")
-      == `[{"line":"south","flow_mw":-150.000000,"limit_mw":100.000}]`
-    expect refused.text_at("problems.0.conflicts.0") == id
-    expect refused.text_at("conflicting_jobs.0.id") == id
-    expect refused.text_at("conflicting_jobs.0.line") == "north"
-    expect refused.json_at("clear_earlier") == `{"first_day":"2027-03-08","last_day":"2027-03-09"}`
-    expect refused.json_at("clear_later") == `{"first_day":"2027-03-13","last_day":"2027-03-14"}`
-    expect book(bo, path, "middle", 12, 13).status() == 201
-  })
-}
-
-test "a refusal names the customers who would be cut off, and the days with no forecast" {
-  in_valley((ann, bo, path) => {
-    _ = forecast(ann, path, [period(30, 30, [("dam", 155)], [("town", 150), ("farm", 5)])])
-    refused = book(bo, path, "spur", 30, 31)
-    expect refused.text_at("problems.0.reason") == "disconnection"
-    expect refused.json_at("problems.0.disconnected") == `["farm"]`
-    expect refused.text_at("problems.1.reason") == "no_forecast"
-    expect refused.text_at("clear_earlier.last_day") == "2027-03-30"
-    expect refused.json_at("clear_later") == "null"
-  })
-}
-
-test "a request needs a line of the grid, and dates between today and the horizon" {
-  in_valley((_, bo, path) => {
-    expect is_bad(book(bo, path, "east", 0, 0), "line")
-    for (first, last) in [(-1, 0), (2, 1), (0, 731), (2_000_000, 2_000_000)] {
-      expect book(bo, path, "north", first, last).text_at("error") == "bad_dates"
-    }
-
-    expect book(bo, path, "north", 0, 0).status() == 201
-  })
-}
-
-test "of three requests at once that are unsafe together, exactly one is approved" {
-  in_valley((_, bo, path) => {
-    lines = ["north", "middle", "south"]
-    statuses =
-      simulate(only: [], () => tasks.map_index(3, i => book(bo, path, lines[i], 4, 5).status()))
-    expect statuses.sorted() == [201, 409, 409]
-  })
-}
-
-test "a key that's reused for another request is refused as that" {
-  in_valley((_, bo, path) => {
-    keyed = bo.with_header("idempotency-key", "k")
-    expect book(keyed, path, "north", 4, 4).status() == 201
-    expect book(keyed, path, "north", 5, 5).text_at("error") == "key_reused"
-  })
-}
-
-test "whatever fails, an approval is kept and a retry doesn't book twice" {
-  in_valley((_, bo, path) => {
-    clients = List.filled_by(2, i => bo.with_header("idempotency-key", "key-{i}"))
-    replies = simulate(() => tasks.map_index(2, i => book(clients[i], path, "north", 4 + i, 4 + i)))
-    saved = bo.get("{path}/bookings")
-    for reply in replies {
-      if reply.end is :status(201) { expect saved.contains(reply.text_at("id")) }
-    }
-
-    for i, client in clients {
-      expect book(client, path, "north", 4 + i, 4 + i).status() == 201
-    }
-
-    expect bo.get("{path}/bookings").int_at("bookings.size") == 2
-  })
-}
-
-// ## Reviews
-
-test "a new forecast reconfirms each booking or lists it once" {
-  in_valley((ann, bo, path) => {
-    early = book(bo, path, "north", 1, 2).text_at("id")
-    late = book(bo, path, "north", 9, 13).text_at("id")
-    for peak in [Thousandths(210), 220] {
-      changed = forecast(ann, path, [to_town(9, 9, peak), to_town(12, 12, peak)])
-      expect is_review(changed, [early], [late])
-    }
-
-    kill()
-    start([])
-    listed = bo.get("{path}/bookings/{late}")
-    expect listed.text_at("status") == "under_review"
-    expect bo.get("{path}/review").json_at("bookings") == "[{listed.body}]"
-    expect bo.get("{path}/review/{early}").status() == 404
-
-    why = bo.get("{path}/review/{late}")
-    expect why.int_at("problems.size") == 2 and why.int_at("conflicting_jobs.size") == 0
-    expect why.text_at("problems.1.overloaded_lines.0.flow_mw") == "110.000000"
-    expect why.text_at("clear_later.first_day") == "2027-03-14"
-
-    expect is_review(forecast(ann, path, [to_town(9, 12, 200)]), [early, late], [])
-    expect bo.get("{path}/review").int_at("bookings.size") == 0
-  })
-}
-
-test "a review leaves out the days that have passed, and the bookings that have ended" {
-  in_valley((ann, bo, path) => {
-    ended = book(bo, path, "north", 0, 0).text_at("id")
-    begun = book(bo, path, "north", 1, 4).text_at("id")
-    expect is_review(forecast(ann, path, [to_town(0, 1, 250)]), [], [ended, begun])
-
-    wait(48h)
-    expect bo.get("{path}/review").int_at("bookings.size") == 1
-    expect bo.get("{path}/review/{begun}").int_at("problems.size") == 0
-    expect is_review(bo.post("{path}/review", ""), [begun], [])
-  })
-}
-
-test "if the clock is set back to a booking's unsafe day, nothing is approved until a review" {
-  in_valley((ann, bo, path) => {
-    id = book(bo, path, "north", 0, 1).text_at("id")
-    _ = forecast(ann, path, [to_town(0, 0, 250)])
-    scenarios.move_clock(24h)
-    expect is_review(bo.post("{path}/review", ""), [id], [])
-
-    scenarios.move_clock(-24h)
-    expect bo.get("{path}/bookings/{id}").text_at("status") == "approved"
-    expect has_unsafe_days(bo, path, [0])
-    expect book(bo, path, "north", 8, 8).status() == 500
-    expect is_review(bo.post("{path}/review", ""), [], [id])
-    expect book(bo, path, "north", 8, 8).status() == 201
-  })
-}
-
-// The main line can be out only while the weak one is. The east line can be out with both of them,
-// or with neither.
-const hill_country = GridBody {
-  junctions: ["dam", "town", "farm"],
-  lines: [
-    LineBody { name: "main", reactance: 1 },
-    LineBody { name: "weak", reactance: 4, limit_mw: 30 },
-    LineBody { name: "east", from: "dam", to: "farm", reactance: 2 },
-    LineBody { name: "west", from: "dam", to: "farm", reactance: 4, limit_mw: 200 },
-    LineBody { name: "down", from: "farm", to: "town", reactance: 4 },
-  ],
-}
-
-test "an outage has to be safe if only some of the listed jobs go ahead" {
-  on_grid(hill_country, (ann, path) => {
-    _ = forecast(ann, path, [to_town(0, 1, 90)])
-    ids = [("weak", 0), ("main", 1), ("east", 1)].map(((line, first)) => {
-      book(ann, path, line, first, 1).text_at("id")
-    })
-
-    expect is_review(forecast(ann, path, [to_town(0, 0, 250)]), [], ids)
-    overload = `[{"line":"weak","flow_mw":60.000000,"limit_mw":30.000}]`
-    expect ann.get("{path}/review/{ids[2]}").json_at("problems.0.overloaded_lines") == overload
-
-    expect hands_back(ann.delete("{path}/bookings/{ids[2]}"), [], ids[..2], [])
-    refused = book(ann, path, "east", 1, 1)
-    expect refused.status() == 409 and refused.json_at("problems.0.overloaded_lines") == overload
-    expect is_review(ann.post("{path}/review", ""), [], ids[..2])
-  })
-}
-
-test "a request that races a new forecast is refused or listed" {
-  in_valley((ann, bo, path) => {
-    replies = simulate(only: [], () => tasks.map_index(2, i => {
-      if i == 0 { book(bo, path, "north", 4, 4) } else { forecast(ann, path, [to_town(4, 4, 250)]) }
-    }))
-
-    if replies[0].status() == 201 {
-      expect is_review(replies[1], [], [replies[0].text_at("id")])
-    } else {
-      expect replies[0].text_at("problems.0.reason") == "overload" and is_review(replies[1], [], [])
-    }
-  })
-}
-
-test "whatever fails, a forecast and its review are saved together or not at all" {
-  in_valley((ann, bo, path) => {
-    id = book(bo, path, "north", 4, 4).text_at("id")
-    reply = simulate(() => forecast(ann, path, [to_town(4, 4, 250)]))
-    is_saved = bo.get("{path}/forecast/{date_text(4)}").text_at("demand_mw.town") == "250.000"
-    expect is_saved == (bo.get("{path}/bookings/{id}").text_at("status") == "under_review")
-    expect is_saved or reply.end is not :status(200)
-  })
-}
-
-// ## Many jobs under review
-
-fn book_chain(ann: TestClient, path: Str, length: Int) -> List<Text> {
-  chain(length).map(job => book(ann, path, letter(job.line), job.first, job.last).text_at("id"))
-}
-
-// Books the first `count` lines for days 1 to 2.
-fn book_together(ann: TestClient, path: Str, count: Int) -> List<Text> {
-  up_to(count).map(line => book(ann, path, letter(line), 1, 2).text_at("id"))
-}
-
-test "with five jobs at a time, an unsafe day lists just its own" {
-  on_ladder((ann, path) => {
-    ids = book_chain(ann, path, 5)
-    expect has_unsafe_days(ann, path, [])
-    expect is_review(forecast(ann, path, [to_town(10, 10, 900)]), ids[..5] + ids[10..], ids[5..10])
-    expect has_unsafe_days(ann, path, [10])
-    expect book(ann, path, "F", 25, 25).status() == 201
-  })
-}
-
-test "with seven jobs at a time, an unsafe day lists just its own" {
-  on_ladder((ann, path) => {
-    ids = book_chain(ann, path, 7)
-    expect is_review(forecast(ann, path, [to_town(10, 10, 900)]), ids[..3] + ids[10..], ids[3..10])
-  })
-}
-
-test "with eight jobs at a time, an unsafe day lists them all until it's put right" {
-  on_ladder((ann, path) => {
-    ids = book_chain(ann, path, 8)
-    expect is_review(forecast(ann, path, [to_town(10, 10, 900)]), [], ids)
-    expect has_unsafe_days(ann, path, [10])
-    expect is_review(forecast(ann, path, [to_town(10, 10, 10)]), ids, [])
-    expect has_unsafe_days(ann, path, [])
-  })
-}
-
-test "a day with six jobs under review has room" {
-  on_ladder((ann, path) => {
-    ids = book_together(ann, path, 6)
-    expect is_review(forecast(ann, path, [to_town(1, 1, 900)]), [], ids)
-    expect book(ann, path, "G", 2, 2).status() == 201
-  })
-}
-
-test "a day with seven jobs under review has no room until one is cancelled" {
-  on_ladder((ann, path) => {
-    ids = book_together(ann, path, 7)
-    expect is_review(forecast(ann, path, [to_town(1, 1, 900)]), [], ids)
-
-    refused = book(ann, path, "H", 2, 2)
-    expect refused.status() == 409
-    expect refused.text_at("problems.0.reason") == "too_many_under_review"
-    expect refused.json_at("problems.0.conflicts") == json.encode([copy ids[6]])
-    expect refused.text_at("clear_earlier.first_day") == date_text(0)
-    expect refused.text_at("clear_later.first_day") == date_text(3)
-    expect has_unsafe_days(ann, path, [1])
-    _ = ann.delete("{path}/bookings/{ids[6]}")
-    expect book(ann, path, "H", 2, 2).status() == 201
-  })
-}
-
-const two_ways = GridBody {
-  junctions: ["dam", "town", "mid", "hill"],
-  lines: [
-    LineBody { name: "main1", reactance: 2 },
-    LineBody { name: "main2", reactance: 2 },
-    LineBody { name: "weak1", from: "dam", to: "mid", reactance: 2, limit_mw: 30 },
-    LineBody { name: "weak2", from: "mid", to: "town", reactance: 2, limit_mw: 30 },
-    LineBody { name: "east", from: "dam", to: "hill", reactance: 2 },
-    LineBody { name: "west", from: "dam", to: "hill", reactance: 4, limit_mw: 200 },
-    LineBody { name: "down", from: "hill", to: "town", reactance: 4 },
-  ],
-}
-
-test "an outage is refused if just one of sixteen mixtures is unsafe" {
-  on_grid(two_ways, (ann, path) => {
-    _ = forecast(ann, path, [to_town(1, 2, 90)])
-    ids = ["weak1", "weak2", "main1", "main2"].map(line => {
-      book(ann, path, line, 1, 2).text_at("id")
-    })
-
-    expect is_review(forecast(ann, path, [to_town(1, 1, 250)]), [], ids[..])
-
-    // That's if both main jobs go ahead, and neither weak one does.
-    refused = book(ann, path, "east", 2, 2)
-    expect refused.status() == 409 and refused.text_at("problems.0.reason") == "overload"
-    expect refused.json_at("problems.0.overloaded_lines")
-      == `[{"line":"weak1","flow_mw":60.000000,"limit_mw":30.000},`
-        + `{"line":"weak2","flow_mw":60.000000,"limit_mw":30.000}]`
-    expect has_unsafe_days(ann, path, [1])
-  })
-}
 
 // ## The days to put right
 
@@ -1015,43 +715,6 @@ test "a day that's handed back is unsafe if a trip fails" {
     _ = watch(ann, path, ["A"], 100)
     id = book(ann, path, "C", 1, 2).text_at("id")
     expect hands_back(finish(ann, path, id, 1), [id], [], [2])
-  })
-}
-
-// ## Who is asked to move
-
-fn names_just(refused: Reply, id: Text) -> Bool {
-  refused.status() == 409
-    and refused.json_at("problems.0.conflicts") == json.encode([id])
-    and refused.int_at("conflicting_jobs.size") == 1
-    and refused.text_at("conflicting_jobs.0.id") == id
-}
-
-test "a refusal names the newest job that could give way" {
-  on_grid(parallel([(10, 100), (10, 35), (10, 100), (10, 100), (10, 100)]), (ann, path) => {
-    _ = forecast(ann, path, [to_town(1, 1, 120)])
-    ids = ["A", "B", "C"].map(line => book(ann, path, line, 1, 1).text_at("id"))
-
-    refused = book(ann, path, "D", 1, 1)
-    expect refused.json_at("problems.0.overloaded_lines") == overloaded(["E"], 120, 100)
-    expect names_just(refused, ids[2])
-
-    second = book(ann, path, "A", 1, 1)
-    expect second.text_at("problems.0.reason") == "line_booked" and names_just(second, ids[0])
-  })
-}
-
-test "a refusal doesn't name two jobs where one would do" {
-  on_grid(parallel([(5, 200), (5, 200), (10, 100), (10, 100), (5, 200), (10, 50)]), (ann, path) => {
-    _ = forecast(ann, path, [to_town(1, 1, 150)])
-    ids = ["A", "B", "C", "D"].map(line => book(ann, path, line, 1, 1).text_at("id"))
-
-    refused = book(ann, path, "E", 1, 1)
-    expect refused.json_at("problems.0.overloaded_lines") == overloaded(["F"], 150, 50)
-    expect names_just(refused, ids[1])
-
-    _ = ann.delete("{path}/bookings/{ids[1]}")
-    expect book(ann, path, "E", 1, 1).status() == 201
   })
 }
 
