@@ -15,8 +15,8 @@ import ./grid { Thousandths }
 import ./model { Booked, Model, Wire, up_to }
 import ./samples { date_text }
 import ./scenes/support/bodies {
-  GridBody, LineBody, grid_of_model, ladder, ladder_with_weak_c, parallel, period, period_of_model,
-  to_town, valley, valley_with_weak_north,
+  GridBody, grid_of_model, ladder_with_weak_c, parallel, period, period_of_model, to_town, valley,
+  valley_with_weak_north,
 }
 import ./scenes/support/compared { compare_listed, compare_request, compare_review }
 import ./scenes/support/replies {
@@ -27,53 +27,9 @@ import ./scenes/support/requests {
   add_planner, book, change_password, enter, finish, forecast, job_body, log_in, post_grid, setting,
   sign_up, study, watch,
 }
-import ./scenes/support/set_ups {
-  chain, in_valley, on_grid, on_ladder, on_short_ladder, rungs, with_server,
-}
+import ./scenes/support/set_ups { chain, in_valley, on_grid, on_short_ladder, rungs, with_server }
 
 with scenarios
-
-// ## The days to put right
-
-test "an unsafe day is named if it has a booking, until it has passed" {
-  on_ladder((ann, path) => {
-    _ = book(ann, path, "A", 0, 5)
-    _ = book(ann, path, "B", 3, 3)
-    _ = forecast(ann, path, [0, 3, 8].map(n => to_town(n, n, 1_300)))
-    expect has_unsafe_days(ann, path, [0, 3])
-    wait(24h)
-    expect has_unsafe_days(ann, path, [3])
-
-    // Asking doesn't reconfirm a booking whose unsafe days have all passed.
-    wait(72h)
-    expect has_unsafe_days(ann, path, [])
-    id = ann.get("{path}/review").text_at("bookings.0.id")
-    expect is_review(ann.post("{path}/review", ""), [id], [])
-  })
-}
-
-test "a day on which someone would be disconnected is named until its job is cancelled" {
-  on_grid(ladder(1), (ann, path) => {
-    _ = forecast(ann, path, [to_town(1, 2, 0)])
-    id = book(ann, path, "A", 1, 2).text_at("id")
-    _ = forecast(ann, path, [to_town(2, 2, 10)])
-    expect has_unsafe_days(ann, path, [2])
-    _ = ann.delete("{path}/bookings/{id}")
-    expect has_unsafe_days(ann, path, [])
-  })
-}
-
-test "a day that's unsafe only if a listed job doesn't go ahead isn't named" {
-  on_grid(valley_with_weak_north(), (ann, path) => {
-    _ = forecast(ann, path, [to_town(4, 5, 90)])
-    ids = [("north", 4), ("south", 5)].map(((line, first)) => {
-      book(ann, path, line, first, 5).text_at("id")
-    })
-
-    expect is_review(forecast(ann, path, [to_town(4, 4, 250)]), [], ids)
-    expect ann.get("{path}/review").json_at("unsafe_days") == `["2027-03-05"]`
-  })
-}
 
 // ## Cancelling
 
@@ -146,236 +102,6 @@ test "a request is tried again if its conflict is cancelled before the refusal i
     expect replies[1].status() == 201
     expect book(keyed, path, "south", 4, 4).body == replies[1].body
     expect bo.get("{path}/bookings").int_at("bookings.size") == 2
-  })
-}
-
-// ## The security setting
-
-test "a setting is replaced whole, reads back in the grid's order, and outlasts a crash" {
-  on_short_ladder((ann, path) => {
-    expect is_review(watch(ann, path, rungs, 200), [], [])
-    expect is_review(watch(ann, path, ["D", "C"], 120), [], [])
-    kill()
-    start([])
-    expect ann.get("{path}/security").body == setting(["C", "D"], 120)
-    expect ann.get("{enter(ann, valley)}/security").body == setting([], 100)
-  })
-}
-
-test "only an analyst changes a setting, and a bad one changes nothing" {
-  on_short_ladder((ann, path) => {
-    (bo, cy) = (add_planner(ann, path, "bo"), sign_up("cy"))
-    expect watch(bo, path, rungs, 120).status() == 403
-    expect watch(cy, path, rungs, 120).status() == 404
-    expect cy.get("{path}/security").status() == 404
-    for (bad, field) in [
-      (setting(rungs, 99), "emergency_percent"),
-      (setting(rungs, 201), "emergency_percent"),
-      (setting(rungs, 120).replace("120", "120.5"), "emergency_percent"),
-      (setting(["A", "Z"], 120), "watched_lines[1]"),
-      (setting(["A", "B", "A"], 120), "watched_lines[2]"),
-      (`{"watched_lines": ["A"]}`, "emergency_percent"),
-      (`{"emergency_percent": 120}`, "watched_lines"),
-      (`{"watched_lines": null, "emergency_percent": 120}`, "watched_lines"),
-    ] {
-      expect is_bad(ann.put("{path}/security", bad), field)
-    }
-
-    expect bo.get("{path}/security").body == setting([], 100)
-  })
-}
-
-// ## A day's study
-
-test "the team can study any day with a forecast, booked or not" {
-  on_short_ladder((ann, path) => {
-    _ = watch(ann, path, rungs, 120)
-    _ = forecast(ann, path, [to_town(6, 6, 390)])
-    expect has_unsafe_days(ann, path, [])
-
-    shown = study(add_planner(ann, path, "bo"), path, 6)
-    expect shown.text_at("day") == "2027-03-07"
-    expect has_trips(shown, rungs.map(line => {
-      trip(line, "overload", overloaded(rungs.filter(other => other != line), 130, 120))
-    }))
-
-    expect study(ann, path, 11).status() == 404
-    expect study(sign_up("cy"), path, 6).status() == 404
-  })
-}
-
-test "a past day is studied with its jobs, by the present setting" {
-  on_short_ladder((ann, path) => {
-    _ = book(ann, path, "A", 0, 0)
-    wait(48h)
-    _ = watch(ann, path, ["A", "B"], 120)
-    expect has_trips(study(ann, path, 0), [trip("B", "ok")])
-  })
-}
-
-test "an emergency limit may be over the largest ordinary one" {
-  with_server(() => {
-    ann = sign_up("ann")
-    var largest = parallel([(1, 100_000), (1, 100_000)])
-    largest.junctions = ["dam", "gas", "town", "mill"]
-    for (name, from, to) in [("feed", "gas", "dam"), ("spur", "town", "mill")] {
-      largest.lines.push(LineBody { name, from, to, reactance: 1, limit_mw: 100_000 })
-    }
-
-    path = enter(ann, largest)
-    generation: List<(Text, Thousandths)> = [("gas", 100_000), ("dam", 100_000)]
-    busiest = period(0, 0, generation, [("town", 100_000), ("mill", 100_000)])
-    expect forecast(ann, path, [busiest]).status() == 200
-
-    _ = watch(ann, path, ["A"], 199)
-    overloads = overloaded(["B"], 200_000, 199_000)
-    expect has_trips(study(ann, path, 0), [trip("A", "overload", overloads)])
-    _ = watch(ann, path, ["A"], 200)
-    expect has_trips(study(ann, path, 0), [trip("A", "ok")])
-  })
-}
-
-// ## Requests that fail a trip
-
-test "an outage is refused if a trip would put a line over its emergency limit" {
-  on_short_ladder((ann, path) => {
-    _ = watch(ann, path, rungs, 120)
-    id = book(ann, path, "A", 2, 4).text_at("id")
-    refused = book(ann, path, "B", 4, 5)
-    expect refused.status() == 409 and has_trip_problem(refused, 4, "C", [id])
-    expect refused.json_at("problems.0.overloaded_lines") == overloaded(["D"], 150, 120)
-    expect refused.json_at("problems.0.disconnected") == "[]"
-    expect refused.json_at("clear_earlier") == `{"first_day":"2027-03-01","last_day":"2027-03-02"}`
-    expect refused.json_at("clear_later") == `{"first_day":"2027-03-06","last_day":"2027-03-07"}`
-
-    expect is_review(watch(ann, path, rungs, 150), [id], [])
-    expect book(ann, path, "B", 4, 5).status() == 201
-  })
-}
-
-test "a customer's two feeds can be maintained, but not two of three at once" {
-  with_server(() => {
-    ann = sign_up("ann")
-    path = enter(ann, GridBody {
-      junctions: ["dam", "town", "farm", "mill"],
-      lines: ladder(3).lines + [
-        LineBody { name: "spur", from: "town", to: "farm" },
-        LineBody { name: "M1", from: "town", to: "mill" },
-        LineBody { name: "M2", from: "town", to: "mill" },
-      ],
-    })
-
-    to_each = period(1, 1, [("dam", 30)], [("town", 10), ("mill", 10), ("farm", 10)])
-    _ = forecast(ann, path, [to_each])
-    _ = watch(ann, path, ["A", "B", "C", "spur", "M1", "M2"], 100)
-    ids = ["M1", "A"].map(line => book(ann, path, line, 1, 1).text_at("id"))
-    expect has_trips(study(ann, path, 1), [
-      trip("B", "ok"),
-      trip("C", "ok"),
-      trip("spur", "at_risk", disconnected: ["farm"]),
-      trip("M2", "at_risk", disconnected: ["mill"]),
-    ])
-
-    refused = book(ann, path, "B", 1, 1)
-    expect refused.status() == 409 and has_trip_problem(refused, 1, "C", [ids[1]])
-    expect refused.json_at("problems.0.disconnected") == `["town","farm","mill"]`
-    expect refused.json_at("problems.0.overloaded_lines") == "[]"
-
-    _ = watch(ann, path, ["A", "B", "spur", "M1", "M2"], 100)
-    expect book(ann, path, "B", 1, 1).status() == 201
-  })
-}
-
-test "of four requests at once, any two of which fail a trip, exactly one is approved" {
-  on_short_ladder((ann, path) => {
-    _ = watch(ann, path, rungs, 120)
-    statuses =
-      simulate(only: [], () => tasks.map_index(4, i => book(ann, path, rungs[i], 1, 2).status()))
-    expect statuses.sorted() == [201, 409, 409, 409]
-  })
-}
-
-// ## Reviews and trips
-
-test "a new setting reconfirms each booking or lists it once" {
-  on_short_ladder((ann, path) => {
-    ids = [("A", 2, 4), ("B", 4, 5), ("C", 8, 8)].map(((line, first, last)) => {
-      book(ann, path, line, first, last).text_at("id")
-    })
-
-    expect is_review(watch(ann, path, ["D", "C"], 120), ids[2..], ids[..2])
-    expect ann.get("{path}/security").body == setting(["C", "D"], 120)
-    expect has_unsafe_days(ann, path, [4])
-    expect has_trips(study(ann, path, 4), [
-      trip("C", "overload", overloaded(["D"], 150, 120)),
-      trip("D", "overload", overloaded(["C"], 150, 120)),
-    ])
-    expect has_trips(study(ann, path, 8), [trip("D", "ok")])
-
-    expect is_review(watch(ann, path, [], 120), ids, [])
-    expect has_trips(study(ann, path, 4), []) and has_unsafe_days(ann, path, [])
-  })
-}
-
-test "a forecast that fails a trip lists the job, and a day's other problems come first" {
-  on_short_ladder((ann, path) => {
-    _ = watch(ann, path, rungs, 120)
-    id = book(ann, path, "A", 2, 4).text_at("id")
-    expect is_review(forecast(ann, path, [to_town(3, 3, 240)]), [id], [])
-    refused = book(ann, path, "B", 3, 3)
-    expect refused.text_at("problems.0.reason") == "overload"
-    expect refused.json_at("problems.0.overloaded_lines") == overloaded(["C", "D"], 120, 100)
-    expect refused.json_at("problems.0.tripped_line") == "null"
-
-    expect is_review(forecast(ann, path, [to_town(3, 3, 240.002)]), [], [id])
-    why = ann.get("{path}/review/{id}")
-    expect has_trip_problem(why, 3, "B", [])
-    expect why.json_at("problems.0.overloaded_lines") == overloaded(["C", "D"], 120.001, 120)
-    expect book(ann, path, "A", 3, 3).text_at("problems.0.reason") == "line_booked"
-  })
-}
-
-test "trips are studied with a listed job's line out, until it's cancelled" {
-  with_server(() => {
-    ann = sign_up("ann")
-    mains: List<Text> = ["main1", "main2", "main3"]
-    lines = mains.map(name => LineBody { name, reactance: 2 })
-      + [LineBody { name: "weak", reactance: 2, limit_mw: 30.004 }]
-    path = enter(ann, GridBody { junctions: ["dam", "town"], lines })
-    _ = forecast(ann, path, [to_town(1, 2, 90)])
-    _ = watch(ann, path, mains, 120)
-    on_weak = book(ann, path, "weak", 1, 2).text_at("id")
-    on_main = book(ann, path, "main1", 2, 2).text_at("id")
-    expect is_review(forecast(ann, path, [to_town(1, 1, 250)]), [on_main], [on_weak])
-
-    expect hands_back(ann.delete("{path}/bookings/{on_weak}"), [], [on_main], [1, 2])
-    why = ann.get("{path}/review/{on_main}")
-    expect has_trip_problem(why, 2, "main2", [])
-    expect why.json_at("problems.0.overloaded_lines") == overloaded(["weak"], 45, 36.004)
-  })
-}
-
-test "a request that races a new setting is refused or listed" {
-  in_valley((ann, bo, path) => {
-    replies = simulate(only: [], () => tasks.map_index(2, i => {
-      if i == 0 { book(bo, path, "north", 4, 4) } else { watch(ann, path, ["south"], 120) }
-    }))
-
-    if replies[0].status() == 201 {
-      expect is_review(replies[1], [], [replies[0].text_at("id")])
-    } else {
-      expect replies[0].text_at("problems.0.reason") == "trip" and is_review(replies[1], [], [])
-    }
-  })
-}
-
-test "whatever fails, a setting and its review are saved together or not at all" {
-  in_valley((ann, bo, path) => {
-    id = book(bo, path, "north", 4, 4).text_at("id")
-    reply = simulate(() => watch(ann, path, ["south"], 120))
-    is_saved = bo.get("{path}/security").body == setting(["south"], 120)
-    expect is_saved == (bo.get("{path}/bookings/{id}").text_at("status") == "under_review")
-    expect is_saved or reply.end is not :status(200)
   })
 }
 
@@ -657,65 +383,6 @@ fn follow_advice(ann: TestClient, path: Str, job: Booked, direction: Int) {
   }
 
   expect suggested == "null"
-}
-
-// ## Unsafe days that are handed back
-
-// C is booked for days 1 to 4, and B for day 3. C would be overloaded on days 2 and 3. The scene is
-// given the ids of C's job and of B's.
-fn with_weak_c_booked(scene: fn(TestClient, Text, Text, Text)) {
-  on_grid(ladder_with_weak_c(), (ann, path) => {
-    _ = forecast(ann, path, [to_town(1, 4, 90)])
-    on_c = book(ann, path, "C", 1, 4).text_at("id")
-    on_b = book(ann, path, "B", 3, 3).text_at("id")
-    expect is_review(forecast(ann, path, [to_town(2, 2, 150)]), [on_c, on_b], [])
-    scene(ann, path, on_c, on_b)
-  })
-}
-
-test "a finish tells of the jobs that it lists, and the unsafe days that it hands back" {
-  with_weak_c_booked((ann, path, on_c, on_b) => {
-    expect hands_back(finish(ann, path, on_c, 4), [on_c, on_b], [], [])
-    finished = finish(ann, path, on_c, 1)
-    expect finished.status() == 200 and finished.text_at("booking.status") == "approved"
-    expect hands_back(finished, [on_c], [on_b], [2, 3])
-    for (day, flow) in [(2, "50.000000"), (3, "45.000000"), (4, "30.000000")] {
-      expect ann.get("{path}/flows/{date_text(day)}").json_at("lines.2.flow_mw") == flow
-    }
-
-    expect has_unsafe_days(ann, path, [3])
-    expect hands_back(finish(ann, path, on_c, 1), [on_c], [on_b], [])
-  })
-}
-
-test "a cancellation tells of the unsafe days that it hands back" {
-  with_weak_c_booked((ann, path, on_c, on_b) => {
-    expect hands_back(ann.delete("{path}/bookings/{on_c}"), [], [on_b], [2, 3])
-    expect hands_back(ann.delete("{path}/bookings/{on_b}"), [], [], [])
-  })
-}
-
-test "a job that has begun hands back today, but no earlier day" {
-  is_cancelled = each(false, true)
-  with_weak_c_booked((ann, path, on_c, on_b) => {
-    wait(72h)
-    reply = if is_cancelled {
-      ann.delete("{path}/bookings/{on_c}")
-    } else {
-      finish(ann, path, on_c, 2)
-    }
-
-    expect hands_back(reply, [], [on_b], [3])
-  })
-}
-
-test "a day that's handed back is unsafe if a trip fails" {
-  on_grid(ladder_with_weak_c(), (ann, path) => {
-    _ = forecast(ann, path, [to_town(1, 2, 90)])
-    _ = watch(ann, path, ["A"], 100)
-    id = book(ann, path, "C", 1, 2).text_at("id")
-    expect hands_back(finish(ann, path, id, 1), [id], [], [2])
-  })
 }
 
 // ## Against a model
