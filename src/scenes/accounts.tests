@@ -14,6 +14,19 @@ test "nobody signs up with an email address, since no team could add them" {
   })
 }
 
+test "logging out ends just that session, and that outlasts a restart" {
+  with_server(() => {
+    _ = sign_up("ann")
+    (first, second) = (log_in("ann"), log_in("ann"))
+    expect first.post("/logout", "").status() == 204
+    expect first.get("/grids").status() == 401 and second.get("/grids").status() == 200
+
+    kill()
+    start([])
+    expect first.get("/grids").status() == 401 and second.get("/grids").status() == 200
+  })
+}
+
 test "changing a password takes the old one, and ends every earlier session" {
   with_server(() => {
     (leaked, fresh) = ("a long password", "a new long password")

@@ -2,9 +2,9 @@
 import tasks
 import server/scenarios { kill, start }
 import ./support/bodies { period }
-import ./support/replies { is_bad }
-import ./support/requests { book, forecast }
-import ./support/set_ups { in_valley }
+import ./support/replies { ids_at, is_bad }
+import ./support/requests { book, forecast, job_body }
+import ./support/set_ups { in_valley, on_three_lines }
 
 with scenarios
 
@@ -95,5 +95,33 @@ test "whatever fails, an approval is kept and a retry doesn't book twice" {
     }
 
     expect bo.get("{path}/bookings").int_at("bookings.size") == 2
+  })
+}
+
+test "a description has up to 500 characters" {
+  on_three_lines((ann, path) => {
+    longest = job_body("A", 1, 1).put("description", "é".repeat(500))
+    booked = ann.post("{path}/bookings", longest.finish())
+    expect booked.status() == 201 and booked.text_at("status") == "approved"
+    expect booked.text_at("description") == "é".repeat(500)
+
+    too_long = job_body("A", 2, 2).put("description", "é".repeat(501))
+    expect is_bad(ann.post("{path}/bookings", too_long.finish()), "description")
+  })
+}
+
+test "bookings come in pages of 1 to 500, in the order that they were made" {
+  on_three_lines((ann, path) => {
+    ids = [5, 4, 3, 2, 1].map(day => book(ann, path, "A", day, day).text_at("id"))
+    var page = ann.get("{path}/bookings?limit=2")
+    for first in [0, 2] {
+      expect ids_at(page, "bookings") == ids[first..first + 2]
+      page = ann.get("{path}/bookings?limit=2&from={page.text_at("next").percent_encode()}")
+    }
+
+    expect ids_at(page, "bookings") == ids[4..] and page.json_at("next") == "null"
+    for (limit, status) in [(0, 400), (1, 200), (500, 200), (501, 400)] {
+      expect ann.get("{path}/bookings?limit={limit}").status() == status
+    }
   })
 }

@@ -4,8 +4,8 @@ import server/scenarios { Reply, wait }
 import /src/samples { date_text }
 import ./support/bodies { to_town, valley, valley_with_weak_north }
 import ./support/replies {
-  flows_of, hands_back, has_trip_problem, has_trips, has_unsafe_days, is_bad, is_review, listed_ids,
-  trip,
+  flows_of, hands_back, has_trip_problem, has_trips, has_unsafe_days, ids_at, is_bad, is_review,
+  listed_ids, trip,
 }
 import ./support/requests {
   add_planner, book, enter, finish, forecast, job_body, sign_up, study, watch,
@@ -53,7 +53,7 @@ test "a finished job keeps its place in the list, and can't take its days again"
     expect repeated.status() == 200 and repeated.json_at("booking") == finished.json_at("booking")
     expect hands_back(finished, [first], [], []) and hands_back(repeated, [first, second], [], [])
     expect finish(ann, path, first, 1).status() == 400
-    expect listed_ids(ann.get("{path}/bookings")) == [first, second]
+    expect ids_at(ann.get("{path}/bookings"), "bookings") == [first, second]
   })
 }
 

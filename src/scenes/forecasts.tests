@@ -1,10 +1,10 @@
 // Saving forecasts. What they do to bookings is in reviews.tests.
 import server/scenarios
 import /src/samples { date_text }
-import ./support/bodies { period, to_town, valley }
+import ./support/bodies { forecast_body, period, to_town, valley }
 import ./support/replies { is_bad }
 import ./support/requests { forecast }
-import ./support/set_ups { on_grid }
+import ./support/set_ups { on_grid, on_three_lines }
 
 with scenarios
 
@@ -36,5 +36,15 @@ test "a forecast with a bad period saves nothing" {
     }
 
     expect ann.get("{path}/forecast/{date_text(1)}").status() == 404
+  })
+}
+
+test "a forecast's body has up to 8,388,608 bytes" {
+  on_three_lines((ann, path) => {
+    body = forecast_body([to_town(6, 6, 60)])
+    expect ann.post("{path}/forecast", body.pad_end(8_388_609)).status() == 413
+    expect ann.get("{path}/forecast/{date_text(6)}").status() == 404
+    expect ann.post("{path}/forecast", body.pad_end(8_388_608)).status() == 200
+    expect ann.get("{path}/forecast/{date_text(6)}").status() == 200
   })
 }

@@ -3,8 +3,8 @@ import tasks
 import server/scenarios { kill, start, wait }
 import /src/grid { Thousandths }
 import /src/samples { date_text }
-import ./support/bodies { GridBody, LineBody, to_town }
-import ./support/replies { hands_back, has_unsafe_days, is_review }
+import ./support/bodies { GridBody, LineBody, ladder_with_weak_c, to_town }
+import ./support/replies { hands_back, has_unsafe_days, is_review, overloaded }
 import ./support/requests { book, forecast }
 import ./support/set_ups { in_valley, on_grid }
 
@@ -117,5 +117,22 @@ test "whatever fails, a forecast and its review are saved together or not at all
     is_saved = bo.get("{path}/forecast/{date_text(4)}").text_at("demand_mw.town") == "250.000"
     expect is_saved == (bo.get("{path}/bookings/{id}").text_at("status") == "under_review")
     expect is_saved or reply.end is not :status(200)
+  })
+}
+
+test "a listed job that a new booking makes safe stays listed until a review" {
+  on_grid(ladder_with_weak_c(), (ann, path) => {
+    _ = forecast(ann, path, [to_town(1, 5, 60)])
+    on_b = book(ann, path, "B", 1, 1).text_at("id")
+    expect is_review(forecast(ann, path, [to_town(1, 1, 90)]), [], [on_b])
+    why = ann.get("{path}/review/{on_b}")
+    expect why.json_at("problems.0.overloaded_lines") == overloaded(["C"], 45, 40)
+
+    on_c = book(ann, path, "C", 1, 1)
+    expect on_c.status() == 201 and on_c.text_at("status") == "approved"
+    expect ann.get("{path}/bookings/{on_b}").text_at("status") == "under_review"
+    expect ann.get("{path}/review/{on_b}").json_at("problems") == "[]"
+    expect has_unsafe_days(ann, path, [])
+    expect is_review(ann.post("{path}/review", ""), [on_b, on_c.text_at("id")], [])
   })
 }

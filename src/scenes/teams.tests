@@ -2,8 +2,8 @@
 import server/scenarios { anonymous }
 import /src/main
 import ./support/bodies { valley }
-import ./support/requests { add_planner, enter, sign_up }
-import ./support/set_ups { on_grid }
+import ./support/requests { add_planner, book, enter, sign_up }
+import ./support/set_ups { on_grid, on_three_lines }
 
 with scenarios
 
@@ -44,5 +44,19 @@ test "a team has at most 1,000 people" {
     expect ann.put("{enter(ann, valley)}/team/bo", `{"role":"planner"}`).status() == 200
     expect ann.delete("{path}/team/planner-2").status() == 204
     expect ann.put("{path}/team/bo", `{"role":"planner"}`).status() == 200
+  })
+}
+
+test "someone who is removed leaves their booking behind, and isn't shown it on a repeat" {
+  on_three_lines((ann, path) => {
+    bo = add_planner(ann, path, "bo").with_header("idempotency-key", "k")
+    (booked, repeated) = (book(bo, path, "A", 1, 1), book(bo, path, "A", 1, 1))
+    expect booked.status() == 201 and repeated.status() == 201 and repeated.body == booked.body
+
+    expect ann.delete("{path}/team/bo").status() == 204
+    withheld = book(bo, path, "A", 1, 1)
+    expect withheld.status() == 409 and withheld.text_at("error") == "already_done"
+    expect ann.get("{path}/bookings").json_at("bookings") == "[{booked.body}]"
+    expect ann.delete("{path}/bookings/{booked.text_at("id")}").status() == 200
   })
 }

@@ -69,6 +69,10 @@ pub fn grid_of_model(drawn: Model) -> GridBody {
 
 // ## Forecasts
 
+pub fn forecast_body(periods: [Text]) -> Text {
+  json.object().raw_list("periods", periods).finish()
+}
+
 // One period of a forecast. Each entry is a junction and its megawatts.
 pub fn period(
   first: Int,

@@ -9,6 +9,11 @@ pub fn is_bad(reply: Reply, field: Str) -> Bool {
   reply.status() == 400 and reply.text_at("field") == field
 }
 
+// The id of each item in one of the reply's lists.
+pub fn ids_at(reply: Reply, list: Str) -> List<Text> {
+  List.filled_by(reply.int_at("{list}.size"), i => reply.text_at("{list}.{i}.id"))
+}
+
 // The JSON of a suggestion.
 pub fn dates_json(first: Int, last: Int) -> Text {
   json.object().put("first_day", date_text(first)).put("last_day", date_text(last)).finish()
@@ -39,9 +44,7 @@ pub fn hands_back(
   reply.body == lists or reply.body == "\{\"booking\":{reply.json_at("booking")},{lists[1..]}"
 }
 
-pub fn listed_ids(reply: Reply) -> List<Text> {
-  List.filled_by(reply.int_at("bookings.size"), i => reply.text_at("bookings.{i}.id"))
-}
+pub fn listed_ids(reply: Reply) -> List<Text> { ids_at(reply, "bookings") }
 
 pub fn has_unsafe_days(ann: TestClient, path: Str, days: [Int]) -> Bool {
   ann.get("{path}/review").json_at("unsafe_days") == json.encode(days.map(n => date_text(n)))

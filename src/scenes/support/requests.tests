@@ -2,7 +2,7 @@
 import json
 import server/scenarios { Reply, TestClient, anonymous, as_user }
 import /src/samples { date_text }
-import ./bodies { GridBody }
+import ./bodies { GridBody, forecast_body }
 
 // ## Members
 
@@ -42,7 +42,7 @@ pub fn add_planner(analyst: TestClient, path: Str, name: Str) -> TestClient {
 }
 
 pub fn forecast(analyst: TestClient, path: Str, periods: [Text]) -> Reply {
-  analyst.post("{path}/forecast", "\{\"periods\": [{periods.join(", ")}]}")
+  analyst.post("{path}/forecast", forecast_body(periods))
 }
 
 pub fn setting(lines: [Text], percent: Int) -> Text {

@@ -24,6 +24,14 @@ pub fn in_valley(scene: fn(TestClient, TestClient, Text)) {
   })
 }
 
+// Three equal lines of 100 MW carry 60 MW to the town, on days 1 to 5.
+pub fn on_three_lines(scene: fn(TestClient, Text)) {
+  on_grid(ladder(3), (ann, path) => {
+    expect forecast(ann, path, [to_town(1, 5, 60)]).status() == 200
+    scene(ann, path)
+  })
+}
+
 // Twelve equal lines of 100 MW carry 10 MW to the town, on days 0 to 40.
 pub fn on_ladder(scene: fn(TestClient, Text)) {
   on_grid(ladder(12), (ann, path) => {
