@@ -29,6 +29,9 @@ pub data Calendar {
 }
 
 // ## What has to hold
+//
+// "Safe" is about the ordinary limits, before any trip. A line that's within the tolerance of its
+// limit can meet both a spec and its opposite, so neither is written as `not` the other.
 
 // Whether `is_out` flags the lines that could be out of service during these outages. An approved
 // one goes ahead, and each that's under review may or may not.
@@ -43,7 +46,7 @@ pub spec fn is_outcome(grid: Grid, outages: [Outage], is_out: [Bool]) -> Bool {
 }
 
 // A line's return can overload another just as its outage can, so every outcome has to be safe.
-pub spec fn Calendar.is_safe_with(self, day: Int, outages: [Outage]) -> Bool {
+pub spec fn Calendar.is_safe_in_every_outcome(self, day: Int, outages: [Outage]) -> Bool {
   @loads.get(day) is some(load) and every is_out: List<Bool> {
     if is_outcome(@grid, outages, is_out) { safety.is_safe(@grid, load, is_out) }
   }
@@ -65,7 +68,7 @@ spec fn Calendar.fails_trip_with(self, day: Int, outages: [Outage]) -> Bool {
 }
 
 // The only grounds on which a day may be held against a job.
-spec fn Calendar.is_unsafe_with(self, day: Int, outages: [Outage]) -> Bool {
+spec fn Calendar.has_grounds_against(self, day: Int, outages: [Outage]) -> Bool {
   load = @loads.get(day) else return true
   outages.count(outage => outage.status is :under_review) > max_under_review
     or @fails_trip_with(day, outages)
@@ -78,13 +81,34 @@ pub spec fn booked_on(jobs: [Job], day: Int) -> [Outage] {
   jobs.filter(job => job.days.first <= day <= job.days.last).map(job => job.outage)
 }
 
+// With all of the day's booked lines out, it's safe and no trip fails.
+spec fn Calendar.passes_as_booked(self, day: Int) -> Bool {
+  all_out = all_lines_of(@grid, booked_on(@jobs, day))
+  @loads.get(day) is some(load)
+    and safety.is_safe(@grid, load, all_out)
+    and @security.is_met(@grid, load, all_out)
+}
+
+// With all of them out, it's unsafe or a trip fails. A day with no forecast neither passes nor
+// fails.
+spec fn Calendar.fails_as_booked(self, day: Int) -> Bool {
+  all_out = all_lines_of(@grid, booked_on(@jobs, day))
+  @loads.get(day) is some(load)
+    and (safety.is_unsafe(@grid, load, all_out) or @security.is_broken(@grid, load, all_out))
+}
+
+// Whether `day` is one of `days`, and hasn't passed.
+pub spec fn Calendar.is_remaining_day(self, days: Span, day: Int) -> Bool {
+  max(days.first, @today) <= day <= days.last
+}
+
 // On each remaining day of each approved job, nobody is cut off, no line is overloaded and no trip
 // fails.
 pub spec fn Calendar.is_sound(self) -> Bool {
   every job in @jobs {
-    every day in max(job.days.first, @today)..job.days.last + 1 {
-      if job.outage.status is :approved {
-        @is_safe_with(day, booked_on(@jobs, day))
+    every day: Int {
+      if @is_remaining_day(job.days, day) and job.outage.status is :approved {
+        @is_safe_in_every_outcome(day, booked_on(@jobs, day))
           and @survives_trips_with(day, booked_on(@jobs, day))
       }
     }
@@ -99,11 +123,16 @@ pub fn Calendar.outages_on(self, day: Int) -> List<Outage> {
   @jobs.filter(job => job.days.has(day)).map(job => job.outage)
 }
 
-// The lines that these outages take out of service, with or without those under review.
-pub fn lines_out(grid: Grid, outages: [Outage], with_review: Bool) -> List<Bool> {
-  List.filled_by(grid.lines.size, line => {
-    outages.any(outage => outage.line == line and (with_review or outage.status is :approved))
-  })
+// Flags the lines that are out if all of these outages go ahead.
+fn lines_out(grid: Grid, outages: [Outage]) -> List<Bool> {
+  List.filled_by(grid.lines.size, line => outages.any(outage => outage.line == line))
+}
+
+// Flags the lines of all of the day's jobs, whatever their statuses.
+pub fn Calendar.booked_lines(self, day: Int) -> List<Bool> {
+  claim result == all_lines_of(@grid, booked_on(@jobs, day))
+
+  lines_out(@grid, @outages_on(day))
 }
 
 pub type Problem =
@@ -116,16 +145,25 @@ pub type Problem =
 
 // Returns none if the day is safe in every outcome. The first that's tried has all the lines out.
 pub fn Calendar.problem_with(self, day: Int, outages: [Outage]) -> Problem? {
-  claim if result is none { @is_safe_with(day, outages) } else { @is_unsafe_with(day, outages) }
+  claim if result is none {
+    @is_safe_in_every_outcome(day, outages)
+  } else {
+    @has_grounds_against(day, outages)
+  }
+
   claim safety.examine.calls.size
     <= 1 << min(outages.count(outage => outage.status is :under_review), max_under_review)
 
   load = @loads.get(day) else return :no_forecast
-  all_out = lines_out(@grid, outages, with_review: true)
-  approved_out = lines_out(@grid, outages, with_review: false)
+  all_out = lines_out(@grid, outages)
   is_crowded = outages.count(outage => outage.status is :under_review) > max_under_review
   lines = List.filled_by(all_out.size, line => line)
-  undecided = lines.filter(line => not is_crowded and all_out[line] and not approved_out[line])
+  undecided = lines.filter(line => {
+    not is_crowded
+      and all_out[line]
+      and not outages.any(outage => outage.line == line and outage.status is :approved)
+  })
+
   proof each_line_takes_a_job(outages, undecided, lines.size)
   match examine_mixtures(@grid, load, all_out, undecided) {
     :cuts_off(junctions) => :cuts_off(junctions)
@@ -178,7 +216,7 @@ pub fn Calendar.failing_trip(self, day: Int, outages: [Outage]) -> Trip? {
 
   if @security.watched_lines.is_empty() { return none }
   load = try @loads.get(day)
-  @security.first_failure(@grid, load, lines_out(@grid, outages, with_review: true))
+  @security.first_failure(@grid, load, lines_out(@grid, outages))
 }
 
 fn Calendar.fails_trip_as_booked(self, day: Int) -> Bool {
@@ -191,7 +229,7 @@ fn Calendar.fails_trip_as_booked(self, day: Int) -> Bool {
 // The day's trips, or none if it has no forecast.
 pub fn Calendar.study(self, day: Int) -> List<Trip>? {
   load = try @loads.get(day)
-  @security.study(@grid, load, lines_out(@grid, @outages_on(day), with_review: true))
+  @security.study(@grid, load, @booked_lines(day))
 }
 
 // Whether one more job could be approved for this line and day.
@@ -200,9 +238,11 @@ pub fn Calendar.has_room(self, line: Size, day: Int) -> Bool {
   spec is_taken = booked.any(outage => outage.line == line)
   spec with_new = booked + [Outage { line, status: :approved }]
   claim if result {
-    not is_taken and @is_safe_with(day, with_new) and @survives_trips_with(day, with_new)
+    not is_taken
+      and @is_safe_in_every_outcome(day, with_new)
+      and @survives_trips_with(day, with_new)
   } else {
-    is_taken or @is_unsafe_with(day, with_new)
+    is_taken or @has_grounds_against(day, with_new)
   }
 
   var outages = @outages_on(day)
@@ -226,28 +266,20 @@ pub fn Calendar.are_approvals_safe(self) -> Bool {
 pub fn Calendar.unsafe_days(self) -> List<Int> {
   claim every day: Int {
     result.has(day)
-      == (day >= @today and @jobs.any(job => job.days.has(day)) and @is_unsafe_as_booked(day))
+      == (day >= @today and @jobs.any(job => job.days.has(day)) and @is_unsafe_day(day))
   }
 
   claim every i in 1..result.size { result[i - 1] < result[i] }
 
-  @days_of(@jobs).filter(day => @is_unsafe_as_booked(day))
+  @days_of(@jobs).filter(day => @is_unsafe_day(day))
 }
 
-fn Calendar.is_unsafe_as_booked(self, day: Int) -> Bool {
-  spec all_out = all_lines_of(@grid, booked_on(@jobs, day))
-  claim match @loads.get(day) {
-    some(load) => if result {
-      safety.is_unsafe(@grid, load, all_out) or @security.is_broken(@grid, load, all_out)
-    } else {
-      safety.is_safe(@grid, load, all_out) and @security.is_met(@grid, load, all_out)
-    }
-    none => not result
-  }
+// This is "unsafe" as `unsafe_days` and `unsafe_freed_days` mean it, which includes trips.
+fn Calendar.is_unsafe_day(self, day: Int) -> Bool {
+  claim if result { @fails_as_booked(day) } else { @passes_as_booked(day) or not @loads.has(day) }
 
   load = @loads.get(day) else return false
-  safety.examine(@grid, load, lines_out(@grid, @outages_on(day), with_review: true)) is not :safe
-    or @fails_trip_as_booked(day)
+  safety.examine(@grid, load, @booked_lines(day)) is not :safe or @fails_trip_as_booked(day)
 }
 
 // ## Booking
@@ -284,8 +316,9 @@ spec fn booked_if_approved(jobs: [Job], at: Int, day: Int) -> [Outage] {
 
 // The job at this position has a remaining day on which it couldn't be approved.
 spec fn Calendar.has_grounds_to_list(self, at: Int) -> Bool {
-  @jobs.get(at) is some(job) and any day in max(job.days.first, @today)..job.days.last + 1 {
-    @is_unsafe_with(day, booked_if_approved(@jobs, at, day))
+  @jobs.get(at) is some(job) and any day: Int {
+    @is_remaining_day(job.days, day)
+      and @has_grounds_against(day, booked_if_approved(@jobs, at, day))
   }
 }
 
@@ -293,20 +326,10 @@ pub spec fn Calendar.lists_none_needlessly(self) -> Bool {
   every at, job in @jobs { job.outage.status is :approved or @has_grounds_to_list(at) }
 }
 
-// Whether the day has a forecast, and is safe with all of its booked lines out.
-spec fn Calendar.is_safe_as_booked(self, day: Int) -> Bool {
-  @loads.get(day) is some(load)
-    and safety.is_safe(@grid, load, all_lines_of(@grid, booked_on(@jobs, day)))
-}
-
-// Whether each remaining day of each job has a forecast, isn't unsafe with all of them out, and
-// fails no trip.
 spec fn Calendar.has_no_unsafe_day(self) -> Bool {
   every job in @jobs {
-    every day in max(job.days.first, @today)..job.days.last + 1 {
-      @loads.get(day) is some(load)
-        and not safety.is_unsafe(@grid, load, all_lines_of(@grid, booked_on(@jobs, day)))
-        and not @fails_trip_with(day, booked_on(@jobs, day))
+    every day: Int {
+      if @is_remaining_day(job.days, day) { @loads.has(day) and not @fails_as_booked(day) }
     }
   }
 }
@@ -328,10 +351,12 @@ pub fn Calendar.review(edit self) -> Review {
     }
   }
 
-  // A job on a day that isn't safe as booked is listed, and if no day is unsafe then none is.
+  // A job on a day that doesn't pass as booked is listed, and if no day is unsafe then none is.
   claim every job in @jobs {
-    every day in max(job.days.first, @today)..job.days.last + 1 {
-      job.outage.status is :under_review or @is_safe_as_booked(day)
+    every day: Int {
+      if @is_remaining_day(job.days, day) and job.outage.status is :approved {
+        @passes_as_booked(day)
+      }
     }
   }
 
@@ -364,17 +389,17 @@ pub fn Calendar.review(edit self) -> Review {
   }
 
   proof approvals_survive_trips(afresh, self, failing)
-  proof approvals_are_safe_as_booked(self)
+  proof approvals_pass_as_booked(self)
   Review { reconfirmed: @ids_of(:approved), for_review: @ids_of(:under_review) }
 }
 
 spec fn Calendar.is_no_threat(self, day: Int) -> Bool {
   booked = booked_on(@jobs, day)
-  not booked.any(outage => outage.status is :approved) or @is_safe_with(day, booked)
+  not booked.any(outage => outage.status is :approved) or @is_safe_in_every_outcome(day, booked)
 }
 
 fn Calendar.threatens_approval(self, day: Int) -> Bool {
-  claim if result { @is_unsafe_with(day, booked_on(@jobs, day)) } else { @is_no_threat(day) }
+  claim if result { @has_grounds_against(day, booked_on(@jobs, day)) } else { @is_no_threat(day) }
 
   outages = @outages_on(day)
   outages.any(outage => outage.status is :approved) and @problem_with(day, outages) is not none
@@ -389,9 +414,9 @@ pub spec fn are_same_jobs(before: [Job], after: [Job]) -> Bool {
 
 spec fn Calendar.is_sound_except(self, days: [Int]) -> Bool {
   every job in @jobs {
-    every day in max(job.days.first, @today)..job.days.last + 1 {
-      if job.outage.status is :approved and not days.has(day) {
-        @is_safe_with(day, booked_on(@jobs, day))
+    every day: Int {
+      if @is_remaining_day(job.days, day) and job.outage.status is :approved and not days.has(day) {
+        @is_safe_in_every_outcome(day, booked_on(@jobs, day))
       }
     }
   }
@@ -422,7 +447,9 @@ fn Job.is_approved_on_any(self, days: [Int]) -> Bool {
 // The days from today on that any of these jobs has.
 fn Calendar.days_of(self, jobs: [Job]) -> List<Int> {
   claim every job in jobs {
-    every day in max(job.days.first, @today)..job.days.last + 1 { result.has(day) }
+    every day: Int {
+      if @is_remaining_day(job.days, day) { result.has(day) }
+    }
   }
 
   claim every day in result { day >= @today }
@@ -469,35 +496,29 @@ pub fn Calendar.after_cancelling(self, at: Size) -> Calendar {
 // left go ahead. It's given the days that the job had before it was finished or cancelled.
 pub fn Calendar.unsafe_freed_days(self, id: Str, had: Span) -> List<Int> {
   proved require @is_sound()
-  claim every day in result {
-    all_out = all_lines_of(@grid, booked_on(@jobs, day))
-    @is_freed(id, had, day)
-      and @loads.get(day) is some(load)
-      and (safety.is_unsafe(@grid, load, all_out) or @security.is_broken(@grid, load, all_out))
-  }
-
+  claim every day in result { @is_freed(id, had, day) and @fails_as_booked(day) }
   claim every day: Int {
     if @is_freed(id, had, day) and @loads.has(day) and not result.has(day) {
-      @is_safe_as_booked(day) and @survives_trips_with(day, booked_on(@jobs, day))
+      @passes_as_booked(day)
     }
   }
 
   claim every i in 1..result.size { result[i - 1] < result[i] }
 
-  proof approvals_are_safe_as_booked(self)
+  proof approvals_pass_as_booked(self)
   var found = List<Int>()
   for day in max(had.first, @today)..had.last + 1 {
     if @jobs.any(job => job.id == id and job.days.has(day)) { continue }
 
     // A day that has an approved job is safe, so its trips needn't be studied again.
     if @jobs.any(job => job.outage.status is :approved and job.days.has(day)) { continue }
-    if @is_unsafe_as_booked(day) { found.push(day) }
+    if @is_unsafe_day(day) { found.push(day) }
   }
 
   found
 }
 
 spec fn Calendar.is_freed(self, id: Str, had: Span, day: Int) -> Bool {
-  max(had.first, @today) <= day <= had.last
+  @is_remaining_day(had, day)
     and not any job in @jobs { job.id == id and job.days.first <= day <= job.days.last }
 }

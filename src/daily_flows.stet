@@ -5,7 +5,6 @@ import time { Date }
 import server/http { Request, SignedIn }
 import server/verbs { Verbs }
 import ./access
-import ./calendar { lines_out }
 import ./explanation { Flow }
 import ./flow
 import ./grid { Megawatts, Name }
@@ -28,7 +27,7 @@ fn show(caller: SignedIn<Text>, request: Request, grid_id: Str, day: Date) -> Fl
   database.read(request, state => {
     calendar = access.viewer(state, caller, grid_id).calendar(state, today: day.day_number())
     (grid, load) = (calendar.grid, error.found(calendar.loads.get(calendar.today)))
-    is_out = lines_out(grid, calendar.outages_on(calendar.today), with_review: true)
+    is_out = calendar.booked_lines(calendar.today)
     stranded = safety.cut_off(grid, load, is_out)
     power = if stranded.is_empty() { some(flow.solve(grid, load, is_out)) } else { none }
     FlowsReply {

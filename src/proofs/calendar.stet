@@ -63,8 +63,8 @@ proof fn no_fewer_are_listed(before: [Outage], after: [Outage]) {
 }
 
 proof fn stays_unsafe(calendar: Calendar, day: Int, before: [Outage], after: [Outage]) {
-  require is_less_certain(before, after), calendar.is_unsafe_with(day, before)
-  claim calendar.is_unsafe_with(day, after)
+  require is_less_certain(before, after), calendar.has_grounds_against(day, before)
+  claim calendar.has_grounds_against(day, after)
 
   no_fewer_are_listed(before, after)
 }
@@ -81,8 +81,8 @@ proof fn grounds_remain(before: Calendar, after: Calendar, at: Int) {
   claim after.has_grounds_to_list(at)
 
   prove every day in before.today..before.jobs[at].days.last + 1 {
-    if before.is_unsafe_with(day, booked_if_approved(before.jobs, at, day)) {
-      after.is_unsafe_with(day, booked_if_approved(after.jobs, at, day))
+    if before.has_grounds_against(day, booked_if_approved(before.jobs, at, day)) {
+      after.has_grounds_against(day, booked_if_approved(after.jobs, at, day))
     }
   } by {
     days_are_less_certain(before.jobs[..at], after.jobs[..at], day)
@@ -101,7 +101,7 @@ proof fn listing_is_needed(before: Calendar, after: Calendar, days: [Int]) {
     are_same_jobs(before.jobs, after.jobs)
   require before.lists_none_needlessly()
   require every day in days {
-    day >= before.today and before.is_unsafe_with(day, booked_on(before.jobs, day))
+    day >= before.today and before.has_grounds_against(day, booked_on(before.jobs, day))
   }
 
   require every at, job in before.jobs {
@@ -146,8 +146,10 @@ proof fn approvals_survive_trips(before: Calendar, after: Calendar, failing: [In
   require identical(after, Calendar { ..before, jobs: after.jobs }),
     lists_more(before.jobs, after.jobs)
   require every job in before.jobs {
-    every day in max(job.days.first, before.today)..job.days.last + 1 {
-      failing.has(day) or before.survives_trips_with(day, booked_on(before.jobs, day))
+    every day: Int {
+      if before.is_remaining_day(job.days, day) {
+        failing.has(day) or before.survives_trips_with(day, booked_on(before.jobs, day))
+      }
     }
   }
 
@@ -156,8 +158,8 @@ proof fn approvals_survive_trips(before: Calendar, after: Calendar, failing: [In
   }
 
   claim every job in after.jobs {
-    every day in max(job.days.first, after.today)..job.days.last + 1 {
-      if job.outage.status is :approved {
+    every day: Int {
+      if after.is_remaining_day(job.days, day) and job.outage.status is :approved {
         after.survives_trips_with(day, booked_on(after.jobs, day))
       }
     }
@@ -168,11 +170,13 @@ proof fn approvals_survive_trips(before: Calendar, after: Calendar, failing: [In
 
 // ## A review and the days to put right
 
-proof fn approvals_are_safe_as_booked(calendar: Calendar) {
+proof fn approvals_pass_as_booked(calendar: Calendar) {
   require calendar.is_sound()
   claim every job in calendar.jobs {
-    every day in max(job.days.first, calendar.today)..job.days.last + 1 {
-      job.outage.status is :under_review or calendar.is_safe_as_booked(day)
+    every day: Int {
+      if calendar.is_remaining_day(job.days, day) and job.outage.status is :approved {
+        calendar.passes_as_booked(day)
+      }
     }
   }
 }
@@ -195,8 +199,10 @@ proof fn nothing_threatens(before: Calendar, after: Calendar) {
     are_same_jobs(before.jobs, after.jobs)
   require every job in after.jobs { job.outage.status is :approved }
   claim every job in after.jobs {
-    every day in max(job.days.first, after.today)..job.days.last + 1 {
-      if before.has_no_unsafe_day() { not after.is_unsafe_with(day, booked_on(after.jobs, day)) }
+    every day: Int {
+      if after.is_remaining_day(job.days, day) and before.has_no_unsafe_day() {
+        not after.has_grounds_against(day, booked_on(after.jobs, day))
+      }
     }
   } by {
     one_outcome(after.grid, before.jobs, after.jobs, day)

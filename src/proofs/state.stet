@@ -21,7 +21,10 @@ proof fn outcomes_match(state: State, reader: Reader, loaded: Calendar, day: Dat
 
 proof fn day_is_safe(state: State, reader: Reader, loaded: Calendar, day: Date) {
   require state.is_read_as(reader, loaded), day.day_number() >= loaded.today
-  require loaded.is_safe_with(day.day_number(), calendar.booked_on(loaded.jobs, day.day_number()))
+  require loaded.is_safe_in_every_outcome(
+    day.day_number(),
+    calendar.booked_on(loaded.jobs, day.day_number()),
+  )
   claim state.is_safe_on(reader, day)
 
   prove every is_out: List<Bool> {
@@ -63,7 +66,7 @@ proof fn rows_are_sound(state: State, reader: Reader, loaded: Calendar) {
 
   prove every day: Date {
     if day.day_number() >= loaded.today
-        and loaded.is_safe_with(
+        and loaded.is_safe_in_every_outcome(
           day.day_number(),
           calendar.booked_on(loaded.jobs, day.day_number()),
         ) {
@@ -115,7 +118,7 @@ proof fn job_is_safe(state: State, reader: Reader, loaded: Calendar, job: Job, n
     job.outage.status is :approved,
     job.days.has(number),
     number >= loaded.today
-  claim loaded.is_safe_with(number, calendar.booked_on(loaded.jobs, number))
+  claim loaded.is_safe_in_every_outcome(number, calendar.booked_on(loaded.jobs, number))
   claim loaded.survives_trips_with(number, calendar.booked_on(loaded.jobs, number))
 
   day = dates.date_of(number)
@@ -135,9 +138,9 @@ proof fn calendar_is_sound(state: State, reader: Reader, loaded: Calendar) {
 
   if not state.is_sound(reader, loaded.today) { return }
   prove every job in loaded.jobs {
-    every day in max(job.days.first, loaded.today)..job.days.last + 1 {
-      if job.outage.status is :approved {
-        loaded.is_safe_with(day, calendar.booked_on(loaded.jobs, day))
+    every day: Int {
+      if loaded.is_remaining_day(job.days, day) and job.outage.status is :approved {
+        loaded.is_safe_in_every_outcome(day, calendar.booked_on(loaded.jobs, day))
           and loaded.survives_trips_with(day, calendar.booked_on(loaded.jobs, day))
       }
     }
