@@ -8,7 +8,7 @@ test "advice names the overloaded line and the conflicting job, but not a harmle
 
   overload = Overload { line: 2, watts: 150_000_000 }
   expect advise(calendar, 1, span(3, 4)) == Advice {
-    bad_days: [BadDay { day: 4, problem: :overloads([overload]), conflicts: ["a"] }],
+    bad_days: [BadDay { day: 4, problem: :unsafe(:overloads([overload])), conflicts: ["a"] }],
     earlier: span(2, 3),
     later: span(6, 7),
   }
@@ -31,7 +31,7 @@ test "where either of two jobs could give way, the newer is named" {
   var calendar = three_lines([50])
   expect calendar.book("a", 0, span(0, 0)) and calendar.book("b", 1, span(0, 0))
   expect advise(calendar, 2, span(0, 0)).bad_days
-    == [BadDay { day: 0, problem: :cuts_off([1]), conflicts: ["b"] }]
+    == [BadDay { day: 0, problem: :unsafe(:cuts_off([1])), conflicts: ["b"] }]
 }
 
 test "a job isn't named if a newer one makes it harmless" {

@@ -8,7 +8,7 @@ import time { DayNumber }
 import ./dates { Span }
 import ./flow { Load }
 import ./grid { Grid }
-import ./safety { Finding, Overload }
+import ./safety { Finding, Harm }
 import ./trips { Security, Trip }
 
 // Each job under review doubles the work of examining a day, so a day with more has no room.

@@ -62,16 +62,11 @@ fn day_problem(calendar: Calendar, bad: BadDay) -> DayProblem {
     :no_forecast => DayProblem { day, reason: :no_forecast, conflicts }
     :line_booked => DayProblem { day, reason: :line_booked, conflicts }
     :too_many_under_review => DayProblem { day, reason: :too_many_under_review, conflicts }
-    :cuts_off(junctions) => DayProblem {
+    :unsafe(harm) => DayProblem {
       day,
-      reason: :disconnection,
-      disconnected: disconnected(grid, :cuts_off(junctions)),
-      conflicts,
-    }
-    :overloads(overloads) => DayProblem {
-      day,
-      reason: :overload,
-      overloaded_lines: overloaded_lines(grid, :overloads(overloads), percent: 100),
+      reason: if harm is :cuts_off(_) { :disconnection } else { :overload },
+      overloaded_lines: overloaded_lines(grid, harm, percent: 100),
+      disconnected: disconnected(grid, harm),
       conflicts,
     }
     :trip(trip) => DayProblem {

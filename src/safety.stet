@@ -6,6 +6,7 @@ pub data Overload { line: Int, watts: Int }
 
 // `:cuts_off` lists junctions. Flows aren't worked out then, since an island may not balance.
 pub type Finding = safe | cuts_off(List<Int>) | overloads(List<Overload>)
+pub type Harm = Finding where it is not :safe
 
 pub spec fn is_in_use(load: Load, junction: Int) -> Bool {
   0 <= junction < load.demand.size and (load.demand[junction] > 0 or load.generation[junction] > 0)

@@ -1,13 +1,7 @@
 // What's wrong with one day, if anything.
 part of calendar
 
-pub type Problem =
-  | no_forecast
-  | line_booked
-  | too_many_under_review
-  | cuts_off(List<Int>)
-  | overloads(List<Overload>)
-  | trip(Trip)
+pub type Problem = no_forecast | line_booked | too_many_under_review | unsafe(Harm) | trip(Trip)
 
 // Returns none if the day is safe in every outcome. The first that's tried has all the lines out.
 pub fn Calendar.problem_with(self, day: Int, outages: [Outage]) -> Problem? {
@@ -31,11 +25,9 @@ pub fn Calendar.problem_with(self, day: Int, outages: [Outage]) -> Problem? {
   })
 
   proof each_line_takes_a_job(outages, undecided, lines.size)
-  match examine_mixtures(@grid, load, all_out, undecided) {
-    :cuts_off(junctions) => :cuts_off(junctions)
-    :overloads(overloads) => :overloads(overloads)
-    :safe => if is_crowded { :too_many_under_review } else { none }
-  }
+  finding = examine_mixtures(@grid, load, all_out, undecided)
+  if finding is not :safe { return :unsafe(finding) }
+  if is_crowded { :too_many_under_review } else { none }
 }
 
 // Returns the first finding that isn't `:safe`, if any mixture has one.
