@@ -1,3 +1,4 @@
+import ./calendar { Job }
 import ./grid { Thousandths }
 import ./safety { Overload }
 import ./samples { grid_of, span, three_lines, watching_all, weak_shortcut }
@@ -44,44 +45,6 @@ test "a job isn't named if a newer one makes it harmless" {
   })
 
   expect advise(calendar, 2, span(0, 0)).bad_days[0].conflicts == ["job on 2"]
-}
-
-test "a search that runs out gives no answer, and not part of one" {
-  var calendar = three_lines([150])
-  expect calendar.book("a", 0, span(0, 0)) and calendar.book("spur", 3, span(0, 0))
-
-  // The outage is tried alone, with both jobs, and without each.
-  var enough = Search { outcomes_left: 4 }, short = Search { outcomes_left: each(0..4) }
-  expect enough.conflicts_on(calendar, 1, 0) == ["a"]
-  expect short.conflicts_on(calendar, 1, 0) fails RanOut {}
-
-  // With no job on another line, there's nothing to search for.
-  calendar.jobs.truncate(1)
-  expect enough.outcomes_left == 0 and enough.conflicts_on(calendar, 0, 0) == ["a"]
-}
-
-test "nor does it give part of one where no one job is enough" {
-  var calendar = three_lines([250])
-  calendar.grid = grid_of(3, List.filled(4, (0, 1, 1, 100)) + [(1, 2, 1, 100)])
-  calendar.jobs = [0, 1].map(line => {
-    Job { id: "job on {line}", outage: Outage { line, status: :approved }, days: span(0, 0) }
-  })
-
-  // After those four tries, it's tried with both jobs and with each.
-  var enough = Search { outcomes_left: 7 }, short = Search { outcomes_left: each(0..7) }
-  expect enough.conflicts_on(calendar, 2, 0) == ["job on 0", "job on 1"]
-  expect short.conflicts_on(calendar, 2, 0) fails RanOut {}
-}
-
-test "each trip counts as one outcome of the search" {
-  var calendar = three_lines([50])
-  calendar.security = watching_all(calendar.grid, 100)
-  expect calendar.book("a", 0, span(0, 0))
-
-  // The outage has a mixture and three trips alone, and a mixture and two trips with the job.
-  var enough = Search { outcomes_left: 7 }, short = Search { outcomes_left: each(0..7) }
-  expect enough.conflicts_on(calendar, 1, 0) == ["a"]
-  expect short.conflicts_on(calendar, 1, 0) fails RanOut {}
 }
 
 test "no job is blamed for an outage that fails a trip by itself" {

@@ -132,17 +132,23 @@ fn is_unavoidable(grid: Grid, load: Load, tripped: [Bool], line: Size) -> Bool {
   require tripped.size == grid.lines.size, load.demand.size == grid.junctions.size, tripped[line]
   claim result == has_pair(grid, load, tripped, line)
 
-  search = Search { grid, load, in_use: safety.junctions_in_use(load), line }
+  search = RiskSearch { grid, load, in_use: safety.junctions_in_use(load), line }
   search.needs_just_one(tripped, grid.islands(tripped), 0, tripped.size)
 }
 
 // `line` is the one that trips, and `in_use` has the junctions that `load` uses.
-type Search { grid: read Grid, load: read Load, in_use: List<Int>, line: Size }
+type RiskSearch { grid: read Grid, load: read Load, in_use: List<Int>, line: Size }
 
 // The same, where the booked lines in `tripped` are all in `first..end`, and it leaves `islands`.
 // Trying each of them would take far longer than solving the flows. So they're tried in halves,
 // since if nobody is disconnected with a whole half out, nobody is with just one of its lines out.
-fn Search.needs_just_one(self, tripped: [Bool], islands: [Int], first: Size, end: Size) -> Bool {
+fn RiskSearch.needs_just_one(
+  self,
+  tripped: [Bool],
+  islands: [Int],
+  first: Size,
+  end: Size,
+) -> Bool {
   proved require tripped.size == @grid.lines.size and @load.demand.size == @grid.junctions.size
   proved require every at: Int { @in_use.has(at) == safety.is_in_use(@load, at) }
   proved require @grid.has_islands(tripped, islands) and tripped.get(@line) == true
