@@ -77,6 +77,10 @@ spec fn Calendar.fails_as_booked(self, day: Int) -> Bool {
     and (safety.is_unsafe(@grid, load, all_out) or @security.is_broken(@grid, load, all_out))
 }
 
+// The most outcomes that judging a day may examine: 64 mixtures, and a trip for each watched line.
+// The 64 isn't worked out from `max_under_review`, so that raising that limit breaks the claims.
+pub spec fn Calendar.most_daily_outcomes(self) -> Int { 64 + @security.watched_lines.size }
+
 // ## Every day
 
 // Whether `day` is one of `days`, and hasn't passed.
