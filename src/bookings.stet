@@ -158,10 +158,9 @@ data HandBack is Json { review: format.Flat<Review>, unsafe_freed_days: List<Dat
 fn HandBack.new(review: Review, calendar: Calendar, id: Str, was: Booking) -> HandBack {
   proved require calendar.is_sound()
 
-  had = Span { first: was.first_day.day_number(), last: was.last_day.day_number() }
   HandBack {
     review: format.Flat(review),
-    unsafe_freed_days: calendar.unsafe_freed_days(id, had).map(day => dates.date_of(day)),
+    unsafe_freed_days: calendar.unsafe_freed_days(id, was.days()).map(day => dates.date_of(day)),
   }
 }
 

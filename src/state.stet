@@ -28,6 +28,14 @@ pub data Booking {
   planner_name: Text,
 }
 
+pub fn Booking.days(self) -> Span {
+  Span { first: @first_day.day_number(), last: @last_day.day_number() }
+}
+
+pub fn Booking.may_end_on(self, day: Date, today: DayNumber) -> Bool {
+  max(@first_day.day_number(), today - 1) <= day.day_number() <= @last_day.day_number()
+}
+
 pub data TeamIndexes { member: store.Index<Text> }
 
 pub TeamIndexes is store.Indexes<(Text, Text), Role> {
@@ -141,11 +149,9 @@ fn State.read_jobs(self, reader: Reader, today: DayNumber) -> List<Job> {
         }
     }
 
-    Booking { line, first_day, last_day, status, .. } = open(row.value(), reader)
-    days = Span { first: first_day.day_number(), last: last_day.day_number() }
-    if days.last >= today {
-      jobs.push(Job { id: row.key().1, outage: Outage { line, status }, days })
-    }
+    booking = open(row.value(), reader)
+    (outage, days) = (Outage { line: booking.line, status: booking.status }, booking.days())
+    if days.last >= today { jobs.push(Job { id: row.key().1, outage, days }) }
   }
 
   jobs
@@ -205,8 +211,7 @@ pub fn State.book(
   claim if (old self).is_sound(reader, old calendar.today) { @is_sound(reader, old calendar.today) }
 
   proof calendar_is_sound(self, reader, calendar)
-  days = Span { first: booking.first_day.day_number(), last: booking.last_day.day_number() }
-  if not calendar.book(id, booking.line, days) { return false }
+  if not calendar.book(id, booking.line, booking.days()) { return false }
   @bookings.insert((reader.owner, id), Private(reader.owner, booking))
   prove @has_jobs(reader, calendar.today, calendar.jobs)
   proof rows_are_sound(self, reader, calendar)
@@ -306,10 +311,6 @@ fn rescheduled_grids(before: State, after: State) -> Set<Text> {
   })
 
   ids
-}
-
-pub fn Booking.may_end_on(self, day: Date, today: DayNumber) -> Bool {
-  max(@first_day.day_number(), today - 1) <= day.day_number() <= @last_day.day_number()
 }
 
 // Tests each booking that was edited, given its grid's id, what it was and what it has become.
