@@ -210,6 +210,26 @@ test "only its planner or an analyst finishes a booking" {
   expect not may_change_days(each("cy", "outsider", ""), span(2, 6), span(2, 4))
 }
 
+test "its planner neither finishes nor cancels a booking once they've left the team" {
+  (is_on_team, is_cancelled) = (each(true, false), each(true, false))
+  is_saved = is_allowed_after(
+    state => {
+      book_south_in_earlier_version(edit state)
+      list_south(edit state)
+      move_south(edit state, span(2, 6))
+      if not is_on_team { state.roles.remove(("g", "bo")) }
+    },
+    "bo",
+    state => if is_cancelled {
+      state.bookings.remove(("g", "job on 1"))
+    } else {
+      move_south(edit state, span(2, 4))
+    },
+  )
+
+  expect is_saved == is_on_team
+}
+
 fn book_south_in_earlier_version(edit state: State) {
   book_south(edit state)
   state.reviewed_by_version = 0
