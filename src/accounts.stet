@@ -5,7 +5,7 @@ import server/account
 import server/http { Anyone, NoLimit, Request, Response, SignedIn }
 import server/members
 import server/verbs { Verbs }
-import ./state { database }
+import ./state { database, member_name }
 
 pub fn add_routes(edit router: http.Router<Text>) {
   router.write("POST /logout", log_out)
@@ -59,7 +59,6 @@ fn change_password(caller: SignedIn<Text>, request: Request) -> Response {
 fn check_new_password_isnt_name(caller: SignedIn<Text>, request: Request) {
   // `text_in` refuses a NUL, which a password may have and a name may not.
   typed = account.text_in(request, "new_password") catch error.Error { status: 400, .. } { return }
-  name = database.members().get(caller.id)?.name else panic("the caller is a member")
-  is_name = unicode.name_key(typed) == unicode.name_key(name)
+  is_name = unicode.name_key(typed) == unicode.name_key(member_name(caller.id))
   error.check(not is_name, "A password can't be your name.", code: "bad_password")
 }

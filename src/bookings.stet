@@ -10,14 +10,11 @@ import ./calendar { Calendar, Review, Status }
 import ./dates { Span }
 import ./explanation { Explanation }
 import ./grid { Grid, Name }
+import ./route_options { solving }
 import ./state { Booking, database, Description }
 
 // Bookings that have ended don't count.
 const max_open_bookings = 2_000
-
-// At the largest sizes, with six jobs under review on every day and every line watched, a change or
-// an explanation takes up to about 10 s. The rest is for a slower or busier machine.
-pub const solving: http.Options = http.Options { cpu: 30s }
 
 pub fn add_routes(edit router: http.Router<Text>) {
   router.read("GET /grids/:grid_id/bookings", list)

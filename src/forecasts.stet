@@ -5,17 +5,17 @@ import time { Date, DayNumber }
 import server/http { Request, Response, SignedIn }
 import server/verbs { Verbs }
 import ./access
-import ./bookings
 import ./dates
 import ./flow { Load }
 import ./grid { Grid, Megawatts, Name }
+import ./route_options { solving }
 import ./state { database }
 
 pub fn add_routes(edit router: http.Router<Text>) {
   router.read("GET /grids/:grid_id/forecast/:day", show)
 
   // There's room for a different forecast at each junction on each day up to the horizon.
-  router.with(http.Options { ..bookings.solving, max_body: 8 << 20 }, group => {
+  router.with(http.Options { ..solving, max_body: 8 << 20 }, group => {
     group.write("POST /grids/:grid_id/forecast", change)
   })
 }

@@ -26,7 +26,6 @@ pub data Grid { name: Name, junctions: List<Name>, lines: List<Line> }
     lines.size <= max_lines,
     every line in lines { line.from < junctions.size and line.to < junctions.size }
 
-pub fn Grid.find_junction(self, name: Str) -> Size? { @junctions.find_where(each => each == name) }
 pub fn Grid.find_line(self, name: Str) -> Size? { @lines.find_where(line => line.name == name) }
 
 // ## Which junctions are connected

@@ -6,6 +6,7 @@ import server/private_rows { Private }
 import server/verbs { Verbs }
 import ./access
 import ./grid { Grid, Line, Megawatts, Name, Ohms, max_junctions, max_lines }
+import ./names { check_unique }
 import ./state { database, Role }
 
 const max_grids_entered = 100
@@ -84,14 +85,6 @@ fn NewGrid.to_grid(self) -> Grid {
   }
 
   entered
-}
-
-pub fn check_unique(names: [Name], field: Str) {
-  for i, name in names {
-    if names[..i].has(name) {
-      fail error.with_field(error.bad_request("has the name of an earlier one"), "{field}[{i}]")
-    }
-  }
 }
 
 fn grid_reply(id: Str, shown: Grid) -> GridReply {

@@ -8,10 +8,11 @@ import ./access
 import ./bookings { BookingReply, booking_reply }
 import ./dates
 import ./explanation { Explanation }
+import ./route_options { solving }
 import ./state { database }
 
 pub fn add_routes(edit router: http.Router<Text>) {
-  router.with(bookings.solving, group => {
+  router.with(solving, group => {
     group.read("GET /grids/:grid_id/review", list)
     group.read("GET /grids/:grid_id/review/:id", explain)
     group.write("POST /grids/:grid_id/review", repeat)

@@ -5,16 +5,16 @@ import server/http { Request, Response, SignedIn }
 import server/private_rows { Private }
 import server/verbs { Verbs }
 import ./access
-import ./bookings
 import ./dates
 import ./grid { Grid, Name, Percent }
-import ./grids
+import ./names { check_unique }
+import ./route_options { solving }
 import ./state { database }
 import ./trips { Security }
 
 pub fn add_routes(edit router: http.Router<Text>) {
   router.read("GET /grids/:grid_id/security", show)
-  router.with(bookings.solving, group => { group.write("PUT /grids/:grid_id/security", change) })
+  router.with(solving, group => { group.write("PUT /grids/:grid_id/security", change) })
 }
 
 // A setting as clients write it, with its lines' names in place of their positions.
@@ -48,6 +48,6 @@ fn NamedSecurity.resolve(self, grid: Grid) -> Security {
     lines.push(error.check_field(field, grid.find_line(name), "isn't a line of this grid"))
   }
 
-  grids.check_unique(@watched_lines, "watched_lines")
+  check_unique(@watched_lines, "watched_lines")
   Security { watched_lines: lines.sorted(), emergency_percent: @emergency_percent }
 }

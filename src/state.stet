@@ -74,6 +74,10 @@ pub fn State.awaits_upgrade(self) -> Bool { @reviewed_by_version < safety_versio
 
 pub const database = saved_state.Database<State>.new()
 
+pub fn member_name(id: Str) -> Text {
+  database.members().get(id)?.name else panic("no route removes a member")
+}
+
 // ## A grid's rows
 
 pub fn open<T: Copy>(stored: Private<T>, reader: Reader) -> T {

@@ -4,7 +4,7 @@ import json { Json }
 import server/http { Request, Response, SignedIn }
 import server/verbs { Verbs }
 import ./access
-import ./state { database, Role }
+import ./state { database, member_name, Role }
 
 const max_team_size = 1_000
 
@@ -17,10 +17,6 @@ pub fn add_routes(edit router: http.Router<Text>) {
 data Person is Json { name: Text, role: Role }
 data TeamReply is Json { team: List<Person> }
 data Assignment is Json { role: Role }
-
-pub fn member_name(id: Str) -> Text {
-  database.members().get(id)?.name else panic("no route removes a member")
-}
 
 fn list(caller: SignedIn<Text>, request: Request, grid_id: Str) -> TeamReply {
   roles = database.read(request, state => {
