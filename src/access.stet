@@ -89,6 +89,13 @@ pub fn Teammate.calendar(self, state: State, today: DayNumber) -> Calendar {
   state.calendar(@reader, today)
 }
 
+// A calendar leaves out the forecasts and the bookings from before its `today`. So to show a day
+// that may have passed, this reads the calendar as if that day were today. It's only for showing
+// it.
+pub fn Teammate.calendar_from(self, state: State, day: Date) -> Calendar {
+  state.calendar(@reader, today: day.day_number())
+}
+
 pub fn Teammate.load(self, state: State, day: Date) -> Load {
   open(error.found(state.loads.get((@reader.owner, day))), @reader)
 }

@@ -1,17 +1,19 @@
-// The routes for requesting outages, and for reading the bookings.
+// The routes for requesting outages, reading the bookings, cancelling them and finishing them
+// early.
 import error
 import format
 import json { Json }
 import time { Date, DayNumber }
 import server/http { Created, Reply, Request, Response, SignedIn }
+import server/saved_state { Tx }
 import server/verbs { Verbs }
-import ./access
+import ./access { Teammate }
 import ./calendar { Calendar, Review, Status }
 import ./dates { Span }
 import ./explanation { Explanation }
 import ./grid { Grid, Name }
 import ./route_options { solving }
-import ./state { Booking, database, Description }
+import ./state { Booking, database, Description, State }
 
 // Bookings that have ended don't count.
 const max_open_bookings = 2_000
@@ -24,13 +26,6 @@ pub fn add_routes(edit router: http.Router<Text>) {
     group.write("DELETE /grids/:grid_id/bookings/:id", cancel)
     group.write("POST /grids/:grid_id/bookings/:id/finish", finish)
   })
-}
-
-data NewBooking is Json {
-  line: Name,
-  first_day: Date,
-  last_day: Date,
-  description: Description = "",
 }
 
 pub data BookingReply is Json {
@@ -53,6 +48,15 @@ pub fn booking_reply(grid: Grid, id: Str, booking: Booking) -> BookingReply {
     description: booking.description,
     planner: booking.planner_name,
   }
+}
+
+// ## Requesting
+
+data NewBooking is Json {
+  line: Name,
+  first_day: Date,
+  last_day: Date,
+  description: Description = "",
 }
 
 // It begins as the server's other errors do.
@@ -124,6 +128,8 @@ fn try_to_book(
   })
 }
 
+// ## Reading
+
 type PageSize = Int where 1 <= it <= 500
 data Wanted is http.Query { from: Text = "", limit: PageSize = 100 }
 data BookingsReply { bookings: List<BookingReply>, next: Text? }
@@ -148,6 +154,8 @@ fn show(caller: SignedIn<Text>, request: Request, grid_id: Str, id: Str) -> Book
   })
 }
 
+// ## Cancelling and finishing
+
 // What a cancellation or a finish has done to the grid.
 data HandBack is Json { review: format.Flat<Review>, unsafe_freed_days: List<Date> }
 
@@ -161,24 +169,27 @@ fn HandBack.new(review: Review, calendar: Calendar, id: Str, was: Booking) -> Ha
   }
 }
 
+// Returns the caller, the booking and today. Fails with 404, 403 or 409 unless the caller may
+// cancel or finish that booking.
+fn begin_hand_back(state: State, tx: Tx, grid_id: Str, id: Str) -> (Teammate, Booking, DayNumber) {
+  writer = access.writer(state, tx, grid_id)
+  (booking, today) = (writer.booking(state, id), dates.day_of(tx.now))
+  writer.check_may_change(booking)
+  if booking.last_day.day_number() < today {
+    fail error.conflict("That booking has ended.", code: "ended")
+  }
+
+  (writer, booking, today)
+}
+
 // The others are reviewed, since a line's return can clear one of them, or make one unsafe.
 fn cancel(caller: SignedIn<Text>, request: Request, grid_id: Str, id: Str) -> Response {
   database.write(request, caller, (state, tx) => {
-    writer = access.writer(state, tx, grid_id)
-    (booking, today) = (writer.booking(state, id), dates.day_of(tx.now))
-    writer.check_may_change(booking)
-    check_is_open(booking, today)
-
+    (writer, booking, today) = begin_hand_back(state, tx, grid_id, id)
     state.bookings.remove((grid_id, id))
     review = writer.review(edit state, today)
     http.json_of(200, HandBack(review, writer.calendar(state, today), id, booking))
   })
-}
-
-fn check_is_open(booking: Booking, today: DayNumber) {
-  if booking.last_day.day_number() < today {
-    fail error.conflict("That booking has ended.", code: "ended")
-  }
 }
 
 data EarlyFinish is Json { last_day: Date }
@@ -193,10 +204,7 @@ fn finish(
   body: http.Later<EarlyFinish>,
 ) -> Response {
   database.write(request, caller, (state, tx) => {
-    writer = access.writer(state, tx, grid_id)
-    (booking, today) = (writer.booking(state, id), dates.day_of(tx.now))
-    writer.check_may_change(booking)
-    check_is_open(booking, today)
+    (writer, booking, today) = begin_hand_back(state, tx, grid_id, id)
     last_day = body.read().last_day
     check_last_day(booking, last_day, today)
 

@@ -25,9 +25,9 @@ FlowsReply is Json { writes_null = true }
 // Every line that's booked for the day is out, even if its booking is under review.
 fn show(caller: SignedIn<Text>, request: Request, grid_id: Str, day: Date) -> FlowsReply {
   database.read(request, state => {
-    calendar = access.viewer(state, caller, grid_id).calendar(state, today: day.day_number())
-    (grid, load) = (calendar.grid, error.found(calendar.loads.get(calendar.today)))
-    is_out = calendar.booked_lines(calendar.today)
+    calendar = access.viewer(state, caller, grid_id).calendar_from(state, day)
+    (grid, load) = (calendar.grid, error.found(calendar.loads.get(day.day_number())))
+    is_out = calendar.booked_lines(day.day_number())
     stranded = safety.cut_off(grid, load, is_out)
     power = if stranded.is_empty() { some(flow.solve(grid, load, is_out)) } else { none }
     FlowsReply {

@@ -25,9 +25,9 @@ data StudyReply is Json { day: Date, trips: List<TripReply> }
 
 fn show(caller: SignedIn<Text>, request: Request, grid_id: Str, day: Date) -> StudyReply {
   database.read(request, state => {
-    calendar = access.viewer(state, caller, grid_id).calendar(state, today: day.day_number())
+    calendar = access.viewer(state, caller, grid_id).calendar_from(state, day)
     (grid, percent) = (calendar.grid, calendar.security.emergency_percent)
-    trips = error.found(calendar.study(calendar.today)).map(trip => TripReply {
+    trips = error.found(calendar.study(day.day_number())).map(trip => TripReply {
       line: grid.lines[trip.line].name,
       result: trip.verdict,
       overloaded_lines: explanation.overloaded_lines(grid, trip.finding, percent),
