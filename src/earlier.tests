@@ -6,10 +6,12 @@ import server/private_rows { Private }
 import server/rules
 import server/saved_state { Tx }
 import server/store
+import ./calendar { Calendar }
+import ./dates { date_of }
 import ./flow { Load }
-import ./grid { Grid, Megawatts, Ohms, Thousandths }
-import ./model { Booked, Model }
-import ./samples { date, grid_of, load_of }
+import ./grid { Grid }
+import ./model { Model }
+import ./samples { calendar_of }
 import ./state { Booking, Role }
 
 type Earlier {
@@ -35,36 +37,30 @@ pub fn save(models: [Model], password: Str) {
     hash = members.hash_password(password, database)
     database.change(rules.no_caller(), (state, tx) => {
       ann = members.add_account(edit tx, "ann", hash, database)
-      for i, saved in models { state.add("{i}", saved, analyst_id: ann.id) }
+      for i, saved in models { state.add("{i}", calendar_of(saved), analyst_id: ann.id) }
     })
   }
 }
 
-fn Earlier.add(edit self, grid_id: Str, saved: Model, analyst_id: Str) {
-  var lines = List<(Size, Size, Ohms, Megawatts)>()
-  for wire in saved.lines {
-    lines.push((wire.from, wire.to, Thousandths(wire.reactance), Thousandths(wire.limit)))
-  }
-
-  @grids.insert(grid_id, Private(grid_id, grid_of(saved.junction_count, lines)))
+fn Earlier.add(edit self, grid_id: Str, saved: Calendar, analyst_id: Str) {
+  @grids.insert(grid_id, Private(grid_id, saved.grid))
   @roles.insert((grid_id, analyst_id), :analyst)
-  for day, surpluses in saved.surpluses {
-    load = load_of(surpluses.map(surplus => Thousandths(surplus)))
-    @loads.insert((grid_id, date(day)), Private(grid_id, load))
+  for day, load in saved.loads {
+    @loads.insert((grid_id, date_of(day)), Private(grid_id, load))
   }
 
-  for booked in saved.bookings {
+  for job in saved.jobs {
     booking = Booking {
-      line: booked.line,
-      first_day: date(booked.first),
-      last_day: date(booked.last),
-      status: if booked.is_approved { :approved } else { :under_review },
+      line: job.outage.line,
+      first_day: date_of(job.days.first),
+      last_day: date_of(job.days.last),
+      status: job.outage.status,
       description: "",
       planner_id: analyst_id,
       planner_name: "ann",
     }
 
-    @bookings.insert((grid_id, booked.id), Private(grid_id, booking))
+    @bookings.insert((grid_id, job.id), Private(grid_id, booking))
   }
 }
 

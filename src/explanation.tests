@@ -2,47 +2,12 @@
 // So they meet busy days, with several jobs under review, far more often than a run of requests
 // does.
 import random
-import ./calendar { Outage }
 import ./comparison {
   Shape, compare_explanation, compare_listed_explanation, draw_busy_model, draw_crowded_model,
   draw_interlocked_model, draw_security,
 }
-import ./grid { Megawatts, Ohms }
-import ./model { Booked, Model, up_to }
-import ./samples { date, grid_of, load_of, three_lines }
-import ./trips { Security }
-import ./flow
-
-fn span_of(booked: Booked) -> Span {
-  Span { first: date(booked.first).day_number(), last: date(booked.last).day_number() }
-}
-
-fn calendar_of(drawn: Model) -> Calendar {
-  var lines = List<(Size, Size, Ohms, Megawatts)>(), loads = Map<Int, flow.Load>()
-  for wire in drawn.lines {
-    lines.push((wire.from, wire.to, Thousandths(wire.reactance), Thousandths(wire.limit)))
-  }
-
-  for day, surpluses in drawn.surpluses {
-    loads[date(day).day_number()] = load_of(surpluses.map(surplus => Thousandths(surplus)))
-  }
-
-  jobs = drawn.bookings.map(booked => {
-    status = if booked.is_approved { Status.approved } else { :under_review }
-    Job { id: booked.id, outage: Outage { line: booked.line, status }, days: span_of(booked) }
-  })
-
-  Calendar {
-    grid: grid_of(drawn.junction_count, lines),
-    security: Security {
-      watched_lines: drawn.watched.map(line => Size(line)),
-      emergency_percent: drawn.emergency_percent,
-    },
-    today: date(0).day_number(),
-    loads,
-    jobs,
-  }
-}
+import ./model { Booked, Model }
+import ./samples { calendar_of, date, span_of, three_lines }
 
 test "decisions and explanations agree with a plain model" (seed: u64) {
   var rng = random.new(seed)

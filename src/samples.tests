@@ -1,9 +1,10 @@
-// Small grids and dates for the other tests.
+// Small grids, calendars and dates for the other tests.
 import time { Date, DayNumber }
-import ./calendar { Calendar }
+import ./calendar { Calendar, Job, Outage, Status }
 import ./dates { Span }
 import ./flow { Load }
 import ./grid { Grid, Line, Megawatts, Ohms, Percent, Thousandths }
+import ./model { Booked, Model }
 import ./trips { Security }
 
 // Each line is its two ends, its reactance and its limit.
@@ -70,3 +71,36 @@ pub fn date(day: Int) -> Date {
 }
 
 pub fn date_text(day: Int) -> Text { "{date(day)}" }
+
+// ## A model's data, as the code has it
+
+pub fn span_of(booked: Booked) -> Span {
+  Span { first: date(booked.first).day_number(), last: date(booked.last).day_number() }
+}
+
+pub fn calendar_of(drawn: Model) -> Calendar {
+  var lines = List<(Size, Size, Ohms, Megawatts)>(), loads = Map<Int, Load>()
+  for wire in drawn.lines {
+    lines.push((wire.from, wire.to, Thousandths(wire.reactance), Thousandths(wire.limit)))
+  }
+
+  for day, surpluses in drawn.surpluses {
+    loads[date(day).day_number()] = load_of(surpluses.map(surplus => Thousandths(surplus)))
+  }
+
+  jobs = drawn.bookings.map(booked => {
+    status = if booked.is_approved { Status.approved } else { :under_review }
+    Job { id: booked.id, outage: Outage { line: booked.line, status }, days: span_of(booked) }
+  })
+
+  Calendar {
+    grid: grid_of(drawn.junction_count, lines),
+    security: Security {
+      watched_lines: drawn.watched.map(line => Size(line)),
+      emergency_percent: drawn.emergency_percent,
+    },
+    today: date(drawn.today).day_number(),
+    loads,
+    jobs,
+  }
+}

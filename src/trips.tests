@@ -1,8 +1,8 @@
 import random
-import ./grid { Megawatts, Ohms, Thousandths }
+import ./grid { Thousandths }
 import ./model { Model, Wire, up_to }
 import ./safety { Overload }
-import ./samples { grid_of, load_of, watching_all, without }
+import ./samples { calendar_of, grid_of, load_of, watching_all, without }
 
 fn study_of(sample: Grid, surpluses: [Thousandths], booked: [Int], percent: Percent) -> List<Trip> {
   watching_all(sample, percent).study(sample, load_of(surpluses), without(sample, booked))
@@ -79,9 +79,8 @@ test "on larger grids, the same trips are at risk as in the model" (seed: u64) {
   booked = up_to(wires.size).filter(_ => rng.below(4) == 0)
 
   expected = Model { junction_count: size, lines: wires }
-  var lines = List<(Size, Size, Ohms, Megawatts)>()
-  for wire in wires { lines.push((wire.from, wire.to, 1, 100)) }
-  for trip in study_of(grid_of(size, lines), surpluses.map(it => Thousandths(it)), booked, 100) {
+  sample = calendar_of(expected).grid
+  for trip in study_of(sample, surpluses.map(it => Thousandths(it)), booked, 100) {
     is_at_risk = expected.disconnects(surpluses, [trip.line])
       or booked.any(one => expected.disconnects(surpluses, [trip.line, one]))
     expect (trip.verdict is :at_risk) == is_at_risk
