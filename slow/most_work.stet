@@ -8,7 +8,7 @@ import time { Date }
 import web
 import /test/support/largest {
   Line, Listed, after, book, book_half_of_ring, cancel, check, enter_lines, explain, finish,
-  forecast, job, join, last_day, long_name, refusal, send_down_corridor, send_to, start, watch_all,
+  forecast, horizon, job, join, long_name, refusal, start, supply, watch_all,
 }
 
 fn timed<T, E>(name: Str, work: fn() -> T fails E) -> T {
@@ -51,7 +51,7 @@ fn book_jobs_in_turn(api: web.Client, today: Date, last: Int) -> Text {
 }
 
 fn list_six_jobs_in_turn(api: web.Client, today: Date, is_watched: Bool) {
-  grid_id = book_jobs_in_turn(api, today, last_day)
+  grid_id = book_jobs_in_turn(api, today, horizon)
   if is_watched { _ = watch_all(api, grid_id) }
   review = timed("forecast", () => forecast(api, grid_id, today, peak: 60, first_peak: 100_000))
   check(review.for_review.size == 36 and review.reconfirmed.size == 1, "the wrong jobs are listed")
@@ -60,16 +60,16 @@ fn list_six_jobs_in_turn(api: web.Client, today: Date, is_watched: Bool) {
 
   if is_watched { _ = timed("setting", () => watch_all(api, grid_id)) }
 
-  timed("approval", () => book(api, grid_id, job(76, today, 7, last_day)))
+  timed("approval", () => book(api, grid_id, job(76, today, 7, horizon)))
 
   // With so few jobs nearly every line can trip, and only the last days are refused.
-  book(api, grid_id, job(78, today, last_day - 60, last_day))
-  refused = timed("refusal beside 8 jobs", () => refusal(api, grid_id, job(78, today, 7, last_day)))
+  book(api, grid_id, job(78, today, horizon - 60, horizon))
+  refused = timed("refusal beside 8 jobs", () => refusal(api, grid_id, job(78, today, 7, horizon)))
   check(refused.has_every_day(61), "the wrong days are refused")
 
   // Handing back just one day leaves the most to review.
   finished =
-    timed("finish", () => finish(api, grid_id, review.reconfirmed[0], after(today, last_day - 1)))
+    timed("finish", () => finish(api, grid_id, review.reconfirmed[0], after(today, horizon - 1)))
   check(finished.status == "approved", "a safe job is listed")
 
   _ = timed("cancellation", () => cancel(api, grid_id, review.reconfirmed[0]))
@@ -78,19 +78,19 @@ fn list_six_jobs_in_turn(api: web.Client, today: Date, is_watched: Bool) {
 // An eighth job is listed for its last day, which crowds all of its others. So its explanation
 // searches for conflicts on each of them, and then does all the work of that review.
 fn explain_beside_jobs_in_turn(api: web.Client, today: Date, is_watched: Bool) {
-  grid_id = book_jobs_in_turn(api, today, last_day - 1)
-  book(api, grid_id, job(76, today, 8, last_day))
-  send_down_corridor(api, grid_id, after(today, last_day), after(today, last_day), 100_000)
+  grid_id = book_jobs_in_turn(api, today, horizon - 1)
+  book(api, grid_id, job(76, today, 8, horizon))
+  supply(api, grid_id, after(today, horizon), after(today, horizon), 100_000)
   if is_watched { _ = watch_all(api, grid_id) }
-  send_down_corridor(api, grid_id, after(today, 1), after(today, 1), 100_000)
+  supply(api, grid_id, after(today, 1), after(today, 1), 100_000)
   listed = api.get_json<Listed>("/grids/{grid_id}/review").bookings
   why = timed("listed job's explanation", () => explain(api, grid_id, listed[37].id))
-  check(why.problems.size == last_day - 7, "a day's problem is missing")
+  check(why.problems.size == horizon - 7, "a day's problem is missing")
   check(why.clear_earlier?.first_day == after(today, 7), "the wrong dates are suggested")
 
   // Once no approved job is left, each day that's handed back has to be studied.
   freed = cancel(api, grid_id, listed[37].id).unsafe_freed_days
-  check(freed == [after(today, last_day)], "the wrong freed days are named")
+  check(freed == [after(today, horizon)], "the wrong freed days are named")
   last = timed("cancellation of the last approved job", () => cancel(api, grid_id, listed[36].id))
   check(last.for_review.size == 36 and last.unsafe_freed_days.is_empty(), "a safe day is named")
 }
@@ -114,16 +114,16 @@ fn enter_weak_path(api: web.Client) -> Text {
 // the more lines can trip.
 fn refuse_beside_six_listed_jobs(api: web.Client, today: Date, others: Int, is_watched: Bool) {
   grid_id = enter_weak_path(api)
-  send_down_corridor(api, grid_id, after(today, 1), after(today, 700), 10)
-  send_down_corridor(api, grid_id, after(today, 701), after(today, last_day), 605)
-  for line in 0..6 { book(api, grid_id, job(line, today, 1, last_day)) }
-  for line in 7..7 + others { book(api, grid_id, job(line, today, 2, last_day)) }
+  supply(api, grid_id, after(today, 1), after(today, 700), 10)
+  supply(api, grid_id, after(today, 701), after(today, horizon), 605)
+  for line in 0..6 { book(api, grid_id, job(line, today, 1, horizon)) }
+  for line in 7..7 + others { book(api, grid_id, job(line, today, 2, horizon)) }
 
-  send_down_corridor(api, grid_id, after(today, 1), after(today, 1), 100_000)
+  supply(api, grid_id, after(today, 1), after(today, 1), 100_000)
   if is_watched { _ = watch_all(api, grid_id) }
   refused = timed(
     "refusal beside {others + 6} jobs",
-    () => refusal(api, grid_id, job(6, today, 2, last_day)),
+    () => refusal(api, grid_id, job(6, today, 2, horizon)),
   )
   check(refused.problems.size == 30, "a day's problem is missing")
   check(refused.problems[0].conflicts?.size == others, "the first day's conflicts are missing")
@@ -134,11 +134,11 @@ fn refuse_beside_six_listed_jobs(api: web.Client, today: Date, others: Int, is_w
 // refused, when junction 30 needs line 29, and the search for conflicts runs out among them.
 fn refuse_among_trips_at_risk(api: web.Client, today: Date) {
   grid_id = book_half_of_ring(api, today)
-  send_to(api, grid_id, after(today, last_day - 399), after(today, last_day), [1, 30], 10)
+  supply(api, grid_id, after(today, horizon - 399), after(today, horizon), 10, customers: [1, 30])
   review = timed("setting with trips at risk", () => watch_all(api, grid_id))
   check(review.for_review.size == 6 and review.reconfirmed.size == 83, "the wrong jobs are listed")
 
-  wanted = job(29, today, 2, last_day)
+  wanted = job(29, today, 2, horizon)
   refused = timed("refusal with trips at risk", () => refusal(api, grid_id, wanted))
   check(refused.problems.size == 400, "the wrong days are refused")
   check(refused.problems[399].conflicts is none, "the search didn't run out")

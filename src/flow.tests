@@ -1,14 +1,15 @@
 import random
 import ./grid { Ohms, Thousandths, max_lines }
-import ./samples { grid_of, load_of, without }
+import ./samples { grid_of, load_of, out_flags }
 
 test "power divides in inverse proportion to reactance" {
   // The way round by junction 1 has three times the reactance of the direct line.
   triangle = grid_of(3, [(0, 2, 10, 100), (0, 1, 10, 100), (2, 1, 20, 100)])
   load = load_of([80, 0, -80])
-  expect solve(triangle, load, without(triangle, [])).watts == [60_000_000, 20_000_000, -20_000_000]
-  expect solve(triangle, load, without(triangle, [0])).watts == [0, 80_000_000, -80_000_000]
-  expect solve(triangle, load, without(triangle, [1, 2])).watts == [80_000_000, 0, 0]
+  expect solve(triangle, load, out_flags(triangle, [])).watts
+    == [60_000_000, 20_000_000, -20_000_000]
+  expect solve(triangle, load, out_flags(triangle, [0])).watts == [0, 80_000_000, -80_000_000]
+  expect solve(triangle, load, out_flags(triangle, [1, 2])).watts == [80_000_000, 0, 0]
 }
 
 test "the check refuses an imbalance of more than 100 W" {
@@ -28,7 +29,7 @@ test "short lines at the end of the longest and busiest chain are right to the w
   }
 
   chain = grid_of(60, lines)
-  watts = solve(chain, load_of(surpluses), without(chain, [])).watts
+  watts = solve(chain, load_of(surpluses), out_flags(chain, [])).watts
   expect watts[..2] == [66_666_000_000, 33_333_000_000]
   expect watts[30] == 30 * 99_999_000_000
 }
@@ -96,7 +97,7 @@ test "flows agree with the average over spanning trees, to the nearest watt" (se
   sample = random_grid(edit rng, junction_count, junction_count - 1 + rng.below(5))
   load = random_load(edit rng, junction_count)
   expected = watts_by_trees(sample, load)
-  for i, watts in solve(sample, load, without(sample, [])).watts {
+  for i, watts in solve(sample, load, out_flags(sample, [])).watts {
     expect (F64(watts) - expected[i]).abs() <= 0.501
   }
 }
@@ -105,5 +106,5 @@ test "the largest grids are solved, with any reactances" (seed: u64) {
   var rng = random.new(seed)
   sample = random_grid(edit rng, max_junctions, max_lines - rng.below(60))
   load = random_load(edit rng, max_junctions)
-  expect is_balanced(sample, load, solve(sample, load, without(sample, [])).watts)
+  expect is_balanced(sample, load, solve(sample, load, out_flags(sample, [])).watts)
 }

@@ -20,7 +20,7 @@ pub fn grid_of(junction_count: Size, lines: [(Size, Size, Ohms, Megawatts)]) -> 
 }
 
 // The flags for a grid in which just these lines are out of service.
-pub fn without(sample: Grid, lines: [Int]) -> List<Bool> {
+pub fn out_flags(sample: Grid, lines: [Int]) -> List<Bool> {
   List.filled_by(sample.lines.size, i => lines.has(i))
 }
 

@@ -2,10 +2,10 @@ import random
 import ./grid { Thousandths }
 import ./model { Model, Wire, up_to }
 import ./safety { Overload }
-import ./samples { calendar_of, grid_of, load_of, watching_all, without }
+import ./samples { calendar_of, grid_of, load_of, out_flags, watching_all }
 
 fn study_of(sample: Grid, surpluses: [Thousandths], booked: [Int], percent: Percent) -> List<Trip> {
-  watching_all(sample, percent).study(sample, load_of(surpluses), without(sample, booked))
+  watching_all(sample, percent).study(sample, load_of(surpluses), out_flags(sample, booked))
 }
 
 test "a line may be at its emergency limit, which is rounded down, but not over it" {
@@ -22,8 +22,8 @@ test "a line may be at its emergency limit, which is rounded down, but not over 
 test "only watched lines that are in service trip, but any line can be overloaded" {
   sample = grid_of(2, [(0, 1, 1, 100), (0, 1, 1, 100), (0, 1, 1, 100), (0, 1, 1, 40)])
   (security, load) = (Security { watched_lines: [0, 1, 2] }, load_of([90, -90]))
-  expect security.first_failure(sample, load, without(sample, [])) is none
-  expect security.first_failure(sample, load, without(sample, [0])) == Trip {
+  expect security.first_failure(sample, load, out_flags(sample, [])) is none
+  expect security.first_failure(sample, load, out_flags(sample, [0])) == Trip {
     line: 1,
     verdict: :overload,
     finding: :overloads([Overload { line: 3, watts: 45_000_000 }]),

@@ -6,17 +6,17 @@ import time { Date }
 import unix
 import web
 import ./support/largest {
-  Listed, after, book, check, enter_grid, finish, forecast, job, join, last_day, refusal, start,
+  Listed, after, book, check, enter_grid, finish, forecast, horizon, job, join, refusal, start,
 }
 
 // Takes out as many lines as can be out at once, for as long as can be booked, and asks for more.
 fn book_longest_jobs(api: web.Client, today: Date) -> Text {
   grid_id = enter_grid(api)
   _ = forecast(api, grid_id, today, peak: 60)
-  for line in 59..120 { book(api, grid_id, job(line, today, 1, last_day)) }
+  for line in 59..120 { book(api, grid_id, job(line, today, 1, horizon)) }
 
-  for refused in tasks.map_index(3, line => refusal(api, grid_id, job(line, today, 1, last_day))) {
-    check(refused.has_every_day(last_day), "a day's problem is missing")
+  for refused in tasks.map_index(3, line => refusal(api, grid_id, job(line, today, 1, horizon))) {
+    check(refused.has_every_day(horizon), "a day's problem is missing")
     check(refused.conflicting_jobs.size > 0, "no job is said to conflict")
   }
 
@@ -24,8 +24,8 @@ fn book_longest_jobs(api: web.Client, today: Date) -> Text {
 
   // Now just the first day is unsafe, so on the others all but six of the jobs are in the way.
   _ = forecast(api, grid_id, today, peak: 60, first_peak: 100_000)
-  crowded = refusal(api, grid_id, job(0, today, 2, last_day))
-  check(crowded.has_every_day(last_day - 1), "a crowded day's problem is missing")
+  crowded = refusal(api, grid_id, job(0, today, 2, horizon))
+  check(crowded.has_every_day(horizon - 1), "a crowded day's problem is missing")
   grid_id
 }
 

@@ -2,15 +2,15 @@
 import exec
 import time
 import ./support/largest {
-  Listed, Study, after, book, book_half_of_ring, cancel, check, explain, finish, job, join,
-  last_day, refusal, start, watch_all,
+  Listed, Study, after, book, book_half_of_ring, cancel, check, explain, finish, horizon, job, join,
+  refusal, start, watch_all,
 }
 
 fn main() {
   server = start()
   (api, today) = (join(), time.date(Clock.now()))
   grid_id = book_half_of_ring(api, today)
-  book(api, grid_id, job(29, today, last_day, last_day))
+  book(api, grid_id, job(29, today, horizon, horizon))
 
   review = watch_all(api, grid_id)
   check(review.for_review.size == 6 and review.reconfirmed.size == 84, "the wrong jobs are listed")
@@ -21,7 +21,7 @@ fn main() {
   check(study.trips.size == 31, "a trip is missing")
   check(study.trips.count(trip => trip.result == "at_risk") == 29, "the wrong trips are at risk")
 
-  refused = refusal(api, grid_id, job(29, today, last_day, last_day))
+  refused = refusal(api, grid_id, job(29, today, horizon, horizon))
   check(refused.has_every_day(1), "the day's problem is missing")
 
   finished = finish(api, grid_id, review.for_review[0], after(today, 2))

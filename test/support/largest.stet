@@ -42,8 +42,9 @@ data Finished is Json { booking: Booking }
 pub data Trip { result: Text }
 pub data Study is Json { trips: List<Trip> }
 
-// Days count from today. Day 0 isn't used, since it may pass while this runs.
-pub const last_day = 730
+// The last day that can be forecast or booked. Days count from today, and day 0 isn't used, since
+// it may pass while this runs.
+pub const horizon = 730
 
 pub fn check(holds: Bool, problem: Str) {
   if not holds { panic("{problem}") }
@@ -88,8 +89,8 @@ pub fn forecast(
   peak: Int,
   first_peak: Int? = none,
 ) -> Review {
-  peaks = List.filled_by(last_day, i => if i == 0 { first_peak else peak } else { peak })
-  periods = List.filled_by(last_day, i => Period {
+  peaks = List.filled_by(horizon, i => if i == 0 { first_peak else peak } else { peak })
+  periods = List.filled_by(horizon, i => Period {
     first_day: after(today, i + 1),
     last_day: after(today, i + 1),
     demand_mw: powers(peaks[i], turn: i),
@@ -155,18 +156,14 @@ pub fn enter_corridor(api: web.Client) -> Text {
   }))
 }
 
-pub fn send_down_corridor(api: web.Client, grid_id: Str, first: Date, last: Date, megawatts: Int) {
-  send_to(api, grid_id, first, last, [1], megawatts)
-}
-
-// Junction 0 sends this much to each of the customers.
-pub fn send_to(
+// Forecasts that junction 0 sends this much to each of the customers.
+pub fn supply(
   api: web.Client,
   grid_id: Str,
   first: Date,
   last: Date,
-  customers: [Int],
   megawatts: Int,
+  customers: [Int] = [1],
 ) {
   period = Period {
     first_day: first,
@@ -195,12 +192,12 @@ fn enter_ring(api: web.Client) -> Text {
 // A trip of any of the first 29 lines is then at risk, and only the last booked line shows that.
 pub fn book_half_of_ring(api: web.Client, today: Date) -> Text {
   grid_id = enter_ring(api)
-  send_down_corridor(api, grid_id, after(today, 1), after(today, last_day), 10)
+  supply(api, grid_id, after(today, 1), after(today, horizon), 10)
   for line in reverse 31..120 {
-    book(api, grid_id, job(line, today, if line < 37 { 1 } else { 2 }, last_day))
+    book(api, grid_id, job(line, today, if line < 37 { 1 } else { 2 }, horizon))
   }
 
-  send_down_corridor(api, grid_id, after(today, 1), after(today, 1), 100_000)
+  supply(api, grid_id, after(today, 1), after(today, 1), 100_000)
   grid_id
 }
 
