@@ -20,59 +20,70 @@
 10. Changing a password takes the old one, and ends every earlier session.
 
 ## Other rules
-- A grid has to be in one piece, and can't be changed or removed. To correct one, enter another.
+
+### Grids, forecasts and flows
+- A grid has to be in one piece, and can't be changed. To correct one, enter another.
 - Names of junctions and lines are matched exactly. Two lines may join the same junctions.
-- A flow is positive from a line's `from` to its `to`. It's rounded to the watt before it's compared
-  with the limit, and a line that's exactly at its limit isn't overloaded.
 - A junction that a forecast's period leaves out has 0. One request's periods mustn't overlap.
-- A forecast whose generation doesn't equal its demand is refused. Nothing is redispatched.
-- A junction with demand or generation on a day has to stay connected. One with neither may be cut off.
+- A forecast whose generation doesn't equal its demand is refused. Nothing is redispatched, even after a trip.
+- A flow is positive from a line's `from` to its `to`. It's rounded to the watt before it's compared
+  with the limit.
+- A junction with demand or generation on a day has to stay connected. One with neither may be cut off, by
+  a job or by a trip. `disconnected` lists those in use that aren't on the island with the most generation.
+- A past day's flows and trips have the lines out that were booked for it, and go by the present setting.
+
+### Requests and trips
 - Today can be forecast and booked, but no earlier day can.
-- A line has one job at a time. A second is refused, and told of the first.
-- A job under review keeps its dates, and may or may not go ahead.
-- A day is judged in every mixture of up to six jobs under review. On a day with seven or more, nothing
-  is approved or reconfirmed, though it might be safe.
-- An outage is refused if any line would be overloaded, even one that's overloaded without it.
-- A trip that overloads a line fails, even if it would without any job.
-- A trip is `at_risk` if it would disconnect anyone with at most one booked line out, even if that isn't
-  everyone whom it disconnects with all of them out. Its flows aren't worked out.
-- A trip that cuts off only junctions with no demand or generation that day disconnects nobody.
-- Where listed jobs already disconnect someone, every trip counts as disconnecting them.
-- A past day's study has the lines out that were booked for it, and goes by the present setting.
-- Suggested dates aren't held.
-- `disconnected` lists the junctions in use that aren't on the island with the most generation.
-- A day's problem is what happens if all of its bookings go ahead. If that's safe, it's what happens
-  if some of those under review don't, so a line that's booked can be named as overloaded.
-- A day's conflicts are jobs without which it would be clear, and it wouldn't be if any one of them
-  stayed.
-- For an outage that's unsafe or fails a trip even alone, only a job on its own line is named. That's so
-  even if taking away another line's job would clear the day.
+- A line has one job at a time. A new booking never changes another's status.
+- An outage is refused if a line would be overloaded, before or after a trip, even one that would be
+  without any job.
+- `emergency_percent` starts at 100, and an emergency limit is rounded down to three places.
+- A trip is `at_risk` even if it disconnects more junctions with all of the booked lines out than with
+  one. Its flows aren't worked out. Where listed jobs already disconnect someone, every trip counts as
+  disconnecting them.
+
+### Explanations
+- A day's problem is what happens if all of its bookings go ahead. If that's safe, it's what happens if
+  some listed jobs don't, so a line that's booked can be named as overloaded.
+- For a `trip`, `tripped_line` is the first in the grid's order that fails, and the lines and junctions
+  are that trip's, with emergency limits.
+- A day's conflicts always have any job on the requested line. For an outage that's unsafe or fails a trip
+  even alone, they have no job on another line, even if taking one away would clear the day.
+- Otherwise they're jobs without which the day would be clear, and it wouldn't be if any one of them stayed.
+  If taking away one other line's job is enough, it's the newest such. If not, they needn't be the fewest
+  or the newest. They go by the jobs' present statuses, which a cancellation may change.
 - Conflicts are searched for from the first bad day on, in up to 100,000 outcomes for one explanation.
-  A day that the search doesn't finish has null, and adds nothing to `conflicting_jobs`. Each set of
-  jobs that it tries counts one for each mixture and, if those are safe, one for each trip, even if an
-  early one fails.
-- A review covers the bookings that haven't ended, and only their days from today on. It reconfirms
-  one that was under review if it's now safe. A new booking never changes another's status.
-- Both jobs of an unsafe pair are listed. Cancelling one reconfirms the other.
-- `unsafe_days` has each date from today on that a booking covers, and on which someone is disconnected
-  or a line is overloaded with all of its booked lines out, or a trip fails. A day isn't in it merely
-  for being crowded, or for being unsafe only if some listed jobs don't go ahead. Asking for it changes
-  no status.
-- The first start on data from when the limit was three reviews every grid by the limit of six.
-- If the clock is set back to an earlier day, a grid may need a review. Rules 1 and 4 may not
-  hold of the days that have come back until it has had one.
-- A cancellation or an early finish can put another booking under review, since a line that returns can
-  be overloaded, or can trip. That can in turn list the finished job, if it has days left.
-- Every finish reviews the grid, even one that gives the present last day.
+  Each set of jobs that's tried counts one for each mixture of its listed jobs and, if those are safe, one
+  for each trip. `conflicting_jobs` has each job that was found, once.
+- A listed job's explanation is about its remaining days, and its suggestions may include a day that has a
+  problem. Asking for it, or for `unsafe_days`, changes no status.
+- A suggestion has the same length as the job, or is null. Its dates aren't held.
+
+### Reviews
+- A review covers only the days from today on. Both jobs of an unsafe pair are listed.
+- A job whose problem goes away, as when its day passes or a new booking makes it safe, stays listed until
+  the next review.
+- A day with seven or more listed jobs has its other jobs listed too, though it might be safe. So where eight
+  jobs always overlap, one unsafe day lists them all, until it's put right, or has passed and there's a review.
+- A day isn't in `unsafe_days` merely for being crowded, or for being unsafe only if some listed jobs
+  don't go ahead.
+- If the clock is set back, rules 1 and 4 may not hold of the days that have come back until there's a review.
+
+### Cancelling and finishing
+- A cancellation or a finish goes ahead even if it lists another job or hands back an unsafe day. That day
+  is named whether or not it has a booking left, or was unsafe before. A finish can list the finished job too.
+- A job can finish early whatever its status, and whether or not it has begun. Giving its present last day
+  is allowed, and still reviews the grid.
 - A finish is refused with the first of 404, 403, 409 `ended` and 400 that fits. So a booking that has
   ended gets 409 even if the date is missing or malformed. A date that's out of range is `bad_dates`.
+- A booking whose last day has passed has ended. It can't be cancelled, and keeps its last status.
 - A cancelled booking is deleted, even if it has begun, so its past days' flows show its line in service.
-- A booking that has ended can't be cancelled, and keeps its last status.
 - To move a booking, cancel it and request the new dates. Days that were handed back take a new request.
-- Anyone may sign up, and an analyst may add any member to a team, unasked.
-- Analysts may book too. Nobody changes their own role, so a grid always has an analyst.
+
+### Members and teams
+- A member's name can't have an @ in it.
+- An analyst may add any member to a team, unasked. Analysts may book too.
 - Someone's bookings stay when they're removed from a team. A repeat of any of their earlier writes, on
   any grid, then gets 409 `already_done`.
-- A member's name can't have an @ in it.
-- A password can be changed to itself, which still ends the earlier sessions. After five wrong old
-  passwords, a further try waits or gets 429, as a login does.
+- A wrong old password gets 403, and after five a further try waits or gets 429, as a login does. A new
+  password that signing up would refuse gets 400. It may be the same as the old one.

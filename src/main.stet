@@ -1,5 +1,5 @@
 // A service that books outages of power lines, and refuses those that the rest of the grid couldn't
-// carry. NOTES.md lists the rules that must always hold, and README.md says what checks each.
+// carry. NOTES.md lists the rules that must always hold, and README.md says which are proved.
 
 import cores
 import settings
